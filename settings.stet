@@ -7,6 +7,10 @@ pub type ClockRate = Int where 1 <= it <= 1_000_000_000
 // A part of a scan, which can't be longer than the second that the whole has.
 pub type Interval = Duration where 0s <= it <= 1s
 
+// A change in a loop's frequency, in parts per million. A loop that's further off than this is
+// broken.
+pub type Ppm = Int where 1 <= it <= 100_000
+
 pub data Settings {
   // The card's reference clock.
   clock_hertz: ClockRate = 16_000_000,
@@ -14,4 +18,10 @@ pub data Settings {
   gate: Interval = 20ms,
   // How long a loop goes on disturbing its neighbors after it's switched off.
   ring_down: Interval = 2ms,
+  // The weakest signal that's a vehicle. A change of a sixth of this is a movement.
+  presence: Ppm = 600,
+  // The fastest that weather moves a loop's frequency. Anything faster is taken for metal.
+  drift_per_minute: Ppm = 240,
+  // How long a signal has to hold still before it's believed to have stopped.
+  settle_time: Duration = 3s,
 }

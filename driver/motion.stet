@@ -1,0 +1,42 @@
+// Tells vehicles from weather by speed: weather moves a loop slowly, and metal moves it quickly.
+//
+// This module sees only a loop's own readings. It knows nothing of baselines or neighbors.
+import ./limits { Limits, Ppb }
+
+// A loop is `stopped` for the one scan that ends a movement. A resting one holds that scan's drift.
+pub type Movement = moving | stopped | resting(Ppb)
+
+pub type Motion {
+  // The reading with its noise smoothed away.
+  pub readonly level: Ppb = 0,
+  pub readonly movement: Movement = :moving,
+  pub readonly still_for: Duration = 0s,
+}
+
+pub fn Motion.new() -> Motion { Motion {} }
+
+pub fn Motion.observe(edit self, reading: Ppb, limits: Limits) {
+  change = reading - @level
+  if limits.is_after_gap() or change.abs() > limits.stillness + limits.drift {
+    @level = reading
+    @unsettle()
+    return
+  }
+
+  drift = change.clamp(-limits.drift, limits.drift)
+  @level += drift
+  @still_for += limits.elapsed
+  if @movement is not :moving {
+    @movement = :resting(drift)
+  } else if @still_for >= limits.settle_time {
+    // Take up the last of the movement now, or it would pass for drift later.
+    @level = reading
+    @movement = :stopped
+  }
+}
+
+// Makes the loop hold still for the whole settling time again.
+pub fn Motion.unsettle(edit self) {
+  @movement = :moving
+  @still_for = 0s
+}
