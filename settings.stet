@@ -22,6 +22,8 @@ pub data Settings {
   presence: Ppm = 600,
   // The fastest that weather moves a loop's frequency. Anything faster is taken for metal.
   drift_per_minute: Ppm = 240,
+  // The fastest that a loop drifts apart from its neighbors, as it does in a truck's shade.
+  local_drift_per_minute: Ppm = 30,
   // How long a signal has to hold still before it's believed to have stopped.
   settle_time: Duration = 3s,
 }

@@ -11,6 +11,15 @@ pub data Limits {
   // The time since the last scan, and the furthest that weather can have moved a loop in it.
   elapsed: Duration,
   drift: Margin,
+  // How much of that its neighbors may not have shared.
+  local_drift: Margin,
+  // The signals at which a space is taken and given up. The gap between them prevents chatter.
+  arrival: Margin,
+  departure: Margin,
+  // How far borrowed drift may take a baseline from what its own loop shows.
+  max_disagreement: Margin,
+  // How uncertain a baseline may become before it's no use.
+  max_doubt: Margin,
   // How far a reading may stray, by noise, from a loop over which nothing is moving.
   stillness: Margin,
   settle_time: Duration,
@@ -23,6 +32,11 @@ pub fn Limits.new(settings: Settings, elapsed: Duration) -> Limits {
   Limits {
     elapsed,
     drift: drift_in(elapsed, settings.drift_per_minute),
+    local_drift: drift_in(elapsed, settings.local_drift_per_minute),
+    arrival: presence,
+    departure: presence * 2 / 3,
+    max_disagreement: presence / 4,
+    max_doubt: presence / 2,
     stillness: presence / 6,
     settle_time: settings.settle_time,
   }

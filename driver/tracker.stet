@@ -1,0 +1,87 @@
+// Follows one calibrated loop: what it would read if it were empty, and what's standing on it.
+//
+// Each scan calls `observe` or `miss`, and then `update`. In between, the loops lend their drift.
+import ./limits { Limits, Ppb }
+import ./motion { Motion }
+
+pub type Contents = empty | vehicle
+
+pub type Tracker {
+  pub readonly motion: Motion = Motion.new(),
+  pub readonly contents: Contents = :empty,
+  // What the loop would read if it were empty. The signal is the level above this.
+  pub readonly baseline: Ppb = 0,
+  // How wrong the baseline may have gone since the loop was last still.
+  doubt: Ppb = 0,
+  // The signal of what's standing here, as of its last stop.
+  load: Ppb = 0,
+  // The loop's own level when a vehicle arrived, or was last still. No baseline goes into this.
+  pub readonly parked_level: Ppb = 0,
+}
+
+// Starts on an empty loop, whose readings are measured from its present frequency.
+pub fn Tracker.new() -> Tracker { Tracker {} }
+
+pub fn Tracker.observe(edit self, reading: Ppb, limits: Limits) { @motion.observe(reading, limits) }
+
+// Notes a scan that gave no good reading.
+pub fn Tracker.miss(edit self) { @motion.unsettle() }
+
+// The drift that this loop measured for itself in this scan, which takes a loop at rest.
+pub fn Tracker.own_drift(self) -> Ppb? {
+  if @motion.movement is :resting(drift) { drift } else { none }
+}
+
+// Whether weather that the driver couldn't follow may now be hiding a vehicle, or imitating one.
+pub fn Tracker.is_lost(self, limits: Limits) -> Bool { @doubt > limits.max_doubt }
+
+// Moves the baseline by this scan's drift, if anything is known of it, and decides what's here.
+pub fn Tracker.update(edit self, drift: Ppb?, limits: Limits) {
+  @baseline += drift else 0
+  match @motion.movement {
+    :moving => @doubt += if drift is none { limits.drift } else { limits.local_drift }
+    :stopped => @weigh(limits)
+    :resting(_) => @trim(limits)
+  }
+
+  // A space is taken at once, but is only given up when the movement has stopped.
+  if @contents is :empty and @signal() >= limits.arrival {
+    @contents = :vehicle
+    @parked_level = @motion.level
+    @motion.unsettle()
+  }
+}
+
+fn Tracker.signal(self) -> Ppb { @motion.level - @baseline }
+
+// Decides what a movement has left on the loop.
+fn Tracker.weigh(edit self, limits: Limits) {
+  if (@signal() - @load).abs() <= @doubt + limits.stillness / 2 {
+    // Nothing has changed. Blame the baseline, or each disturbance would add its error to the load.
+    @baseline = @motion.level - @load
+  } else if @contents is not :empty {
+    @load = @signal()
+  }
+
+  // A low signal isn't enough, since the baseline may be what moved. The loop itself has to fall.
+  has_fallen = @motion.level < @parked_level - limits.stillness
+  if has_fallen and @load < limits.departure {
+    @contents = :empty
+    @load = 0
+  }
+
+  @parked_level = @motion.level
+  @doubt = 0
+}
+
+// While nothing moves the load is constant, so the loop's own level shows where the baseline is.
+// This corrects for the weather that its neighbors don't share.
+fn Tracker.trim(edit self, limits: Limits) {
+  own = @motion.level - @load
+  @baseline += (own - @baseline).clamp(-limits.local_drift, limits.local_drift)
+  if @contents is not :empty {
+    @baseline = @baseline.clamp(own - limits.max_disagreement, own + limits.max_disagreement)
+  }
+
+  @parked_level = @motion.level
+}

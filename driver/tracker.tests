@@ -1,0 +1,84 @@
+import ../settings { Settings }
+
+const each_second = Limits.new(Settings {}, 1s)
+
+// Runs one scan a second with the same reading, and the same drift lent by the neighbors.
+fn Tracker.hold(edit self, ppm: Int, seconds: Int, lent: Ppb? = 0) {
+  for _ in 0..seconds {
+    @observe(ppm * 1_000, each_second)
+    @update(lent, each_second)
+  }
+}
+
+fn Tracker.go_blind(edit self, seconds: Int, lent: Ppb?) {
+  for _ in 0..seconds {
+    @miss()
+    @update(lent, each_second)
+  }
+}
+
+fn parked(ppm: Int) -> Tracker {
+  var tracker = Tracker.new()
+  tracker.hold(0, 5)
+  tracker.hold(ppm, 10)
+  tracker
+}
+
+test "a space is taken in one scan, and given up after the settling time" {
+  var tracker = parked(0)
+  tracker.hold(600, 1)
+  expect tracker.contents == :vehicle
+  tracker.hold(0, 3)
+  expect tracker.contents == :vehicle
+  tracker.hold(0, 1)
+  expect tracker.contents == :empty
+}
+
+test "a signal between the two thresholds changes nothing" {
+  expect parked(590).contents == :empty
+  var tracker = parked(1_000)
+  tracker.hold(400, 10)
+  expect tracker.contents == :vehicle
+  tracker.hold(0, 10)
+  expect tracker.contents == :empty
+}
+
+test "no borrowed drift frees a space, at rest or through a fault, however wrong it is" {
+  var tracker = parked(each(700, 1_200))
+  ppm = tracker.motion.level / 1_000
+  lent = each(4_000, -4_000, 1_000_000)
+  tracker.hold(ppm, 2_000, lent)
+  expect tracker.contents == :vehicle
+  tracker.go_blind(300, lent)
+  tracker.hold(ppm, 100, lent)
+  expect tracker.contents == :vehicle
+}
+
+test "neighbors in other weather neither hide a departure nor invent one" {
+  var tracker = parked(2_000)
+  tracker.hold(2_000, 2_000, each(4_000, -4_000))
+  tracker.hold(800, 10)
+  expect tracker.contents == :vehicle
+  tracker.hold(0, 10)
+  expect tracker.contents == :empty
+}
+
+test "a hundred outages in cooling weather don't wear a load away" {
+  var tracker = parked(1_200)
+  for outage in 1..=100 {
+    tracker.go_blind(50, none)
+    tracker.hold(1_200 - outage * 200, 4, none)
+    expect tracker.contents == :vehicle and not tracker.is_lost(each_second)
+  }
+
+  expect tracker.load == 1_200_000
+}
+
+test "a baseline lasts 75 seconds on its own, and ten minutes on borrowed drift" {
+  var tracker = parked(0)
+  lent: Ppb? = each(none, 0)
+  tracker.go_blind(if lent is none { 75 } else { 600 }, lent)
+  expect not tracker.is_lost(each_second)
+  tracker.go_blind(1, lent)
+  expect tracker.is_lost(each_second)
+}
