@@ -20,10 +20,14 @@ pub data Settings {
   ring_down: Interval = 2ms,
   // The weakest signal that's a vehicle. A change of a sixth of this is a movement.
   presence: Ppm = 600,
+  // The weakest signal of a truck with its tractor. A lone trailer's is less by `presence` or more.
+  truck: Ppm = 3_000,
   // The fastest that weather moves a loop's frequency. Anything faster is taken for metal.
   drift_per_minute: Ppm = 240,
   // The fastest that a loop drifts apart from its neighbors, as it does in a truck's shade.
   local_drift_per_minute: Ppm = 30,
   // How long a signal has to hold still before it's believed to have stopped.
   settle_time: Duration = 3s,
+  // How long a trailer has to stand still without its tractor before it counts as dropped.
+  trailer_time: Duration = 30s,
 }

@@ -16,6 +16,9 @@ pub data Limits {
   // The signals at which a space is taken and given up. The gap between them prevents chatter.
   arrival: Margin,
   departure: Margin,
+  // The signals at which a tractor has come and has gone.
+  truck: Margin,
+  trailer: Ppb,
   // How far borrowed drift may take a baseline from what its own loop shows.
   max_disagreement: Margin,
   // How uncertain a baseline may become before it's no use.
@@ -23,6 +26,7 @@ pub data Limits {
   // How far a reading may stray, by noise, from a loop over which nothing is moving.
   stillness: Margin,
   settle_time: Duration,
+  trailer_time: Duration,
 }
 
 pub fn Limits.new(settings: Settings, elapsed: Duration) -> Limits {
@@ -35,10 +39,13 @@ pub fn Limits.new(settings: Settings, elapsed: Duration) -> Limits {
     local_drift: drift_in(elapsed, settings.local_drift_per_minute),
     arrival: presence,
     departure: presence * 2 / 3,
+    truck: settings.truck * 1_000,
+    trailer: settings.truck * 1_000 - presence,
     max_disagreement: presence / 4,
     max_doubt: presence / 2,
     stillness: presence / 6,
     settle_time: settings.settle_time,
+    trailer_time: settings.trailer_time,
   }
 }
 

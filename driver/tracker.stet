@@ -4,7 +4,9 @@
 import ./limits { Limits, Ppb }
 import ./motion { Motion }
 
-pub type Contents = empty | vehicle
+// A `vehicle` is anything that hasn't stopped here with a tractor's signal, such as a car. Only
+// what was a `truck` can become a `trailer`.
+pub type Contents = empty | vehicle | truck | trailer
 
 pub type Tracker {
   pub readonly motion: Motion = Motion.new(),
@@ -50,6 +52,11 @@ pub fn Tracker.update(edit self, drift: Ppb?, limits: Limits) {
     @parked_level = @motion.level
     @motion.unsettle()
   }
+
+  // The wait keeps a truck that pauses on its way out from being taken for a trailer.
+  if @contents is :truck and @load < limits.trailer and @motion.still_for >= limits.trailer_time {
+    if @motion.movement is not :moving { @contents = :trailer }
+  }
 }
 
 fn Tracker.signal(self) -> Ppb { @motion.level - @baseline }
@@ -68,6 +75,8 @@ fn Tracker.weigh(edit self, limits: Limits) {
   if has_fallen and @load < limits.departure {
     @contents = :empty
     @load = 0
+  } else if @load >= limits.truck {
+    @contents = :truck
   }
 
   @parked_level = @motion.level

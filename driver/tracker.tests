@@ -74,6 +74,23 @@ test "a hundred outages in cooling weather don't wear a load away" {
   expect tracker.load == 1_200_000
 }
 
+test "a truck becomes a trailer when its tractor has been gone a while, until one comes back" {
+  var tracker = parked(6_000)
+  tracker.hold(1_200, 30)
+  expect tracker.contents == :truck
+  tracker.hold(1_200, 1)
+  expect tracker.contents == :trailer
+  tracker.hold(5_000, 4)
+  expect tracker.contents == :truck
+}
+
+test "a car isn't a trailer, and nor is a light truck that shifts a little" {
+  var car = parked(1_200), truck = parked(3_000)
+  car.hold(1_200, 100)
+  truck.hold(2_500, 100)
+  expect car.contents == :vehicle and truck.contents == :truck
+}
+
 test "a baseline lasts 75 seconds on its own, and ten minutes on borrowed drift" {
   var tracker = parked(0)
   lent: Ppb? = each(none, 0)
