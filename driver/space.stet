@@ -1,0 +1,99 @@
+// One space: turns its loop's counts into readings, and keeps it faulty until they can be trusted.
+import ../status { Fault, Status }
+import ./limits { Limits, Ppb }
+import ./tracker { Tracker }
+
+pub type Space {
+  // This only changes in `update`, so that every change is reported.
+  pub readonly status: Status = :faulty(:uncalibrated),
+  pub readonly rated_ticks: Int,
+  // The last scan's count, if it was in range.
+  ticks: Ticks? = none,
+  // What was wrong with the last scan's count.
+  fault: Fault? = none,
+  calibration: Calibration? = none,
+}
+
+type Ticks = u32 where it > 0
+
+// Readings are relative to the empty loop, so that loops of any frequency can share their drift.
+data Calibration { empty_ticks: Ticks, tracker: Tracker }
+
+pub type CalibrationError = no_reading | already_calibrated
+
+CalibrationError is Shown {
+  fn text(self) -> Text {
+    match self {
+      :no_reading => "the last scan got no good reading from this loop"
+      :already_calibrated => "this space has to be reset before it's calibrated again"
+    }
+  }
+}
+
+pub fn Space.new(rated_ticks: Int) -> Space { Space { rated_ticks } }
+
+// Takes the last scan's count as what the loop reads when it's empty.
+pub fn Space.calibrate(edit self) fails CalibrationError {
+  if @calibration is not none { fail :already_calibrated }
+  empty_ticks = @ticks else fail :no_reading
+  @calibration = Calibration { empty_ticks, tracker: Tracker.new() }
+}
+
+pub fn Space.reset(edit self) { @calibration = none }
+
+// The first half of a scan, which takes in the loop's own count.
+pub fn Space.observe(edit self, count: u32?, limits: Limits) {
+  @ticks = in_range(count, @rated_ticks)
+  @fault = if count is none { :no_signal } else if @ticks is none { :out_of_range } else { none }
+
+  edit calibration = @calibration else return
+  edit tracker = calibration.tracker
+  ticks = @ticks else return tracker.miss()
+  reading = (Int(calibration.empty_ticks) - ticks) * 1_000_000_000 / ticks
+
+  // Metal only raises the frequency. So this is damage, or the space wasn't empty when calibrated.
+  if reading < tracker.baseline - limits.arrival {
+    @fault = :below_empty
+    tracker.miss()
+  } else {
+    tracker.observe(reading, limits)
+  }
+}
+
+fn in_range(count: u32?, rated_ticks: Int) -> Ticks? {
+  ticks = try Ticks.of(try count)
+  if (rated_ticks - ticks).abs() <= rated_ticks / 10 { ticks } else { none }
+}
+
+// The drift that the loop measured for itself in this scan.
+pub fn Space.own_drift(self) -> Ppb? { (try @calibration).tracker.own_drift() }
+
+// The drift that others may borrow. Under a vehicle, a slow change may be the vehicle's doing.
+pub fn Space.lent_drift(self) -> Ppb? {
+  tracker = (try @calibration).tracker
+  if tracker.contents is :empty { tracker.own_drift() } else { none }
+}
+
+// The second half of a scan, once the drift is known.
+pub fn Space.update(edit self, drift: Ppb?, limits: Limits) {
+  if edit @calibration is some(calibration) {
+    calibration.tracker.update(drift, limits)
+    if calibration.tracker.is_lost(limits) { @calibration = none }
+  }
+
+  @status = @next_status()
+}
+
+fn Space.next_status(self) -> Status {
+  if @fault is some(fault) { return :faulty(fault) }
+  calibration = @calibration else return :faulty(:uncalibrated)
+
+  // A fault lasts until the loop holds still, so one that comes and goes is never free in between.
+  if @status is :faulty(_) and calibration.tracker.motion.movement is :moving { return @status }
+
+  match calibration.tracker.contents {
+    :empty => :free
+    :vehicle | :truck => :occupied
+    :trailer => :dropped_trailer
+  }
+}

@@ -1,0 +1,95 @@
+import ../settings { Settings }
+
+const each_second = Limits.new(Settings {}, 1s)
+const empty: u32 = 320_000
+const truck: u32 = 318_000
+
+fn Space.hold(edit self, count: u32?, seconds: Int) {
+  for _ in 0..seconds {
+    @observe(count, each_second)
+    @update(@own_drift(), each_second)
+  }
+}
+
+fn calibrated_at(count: u32) -> Space {
+  var space = Space.new(empty)
+  space.hold(count, 1)
+  space.calibrate()
+  space.hold(count, 3)
+  space
+}
+
+fn status_after(count: u32?) -> Status {
+  var space = calibrated_at(empty)
+  space.hold(count, 1)
+  space.status
+}
+
+test status_after {
+  320_000       => :free
+  318_000       => :occupied
+  288_000       => :occupied
+  none          => :faulty(:no_signal)
+  0             => :faulty(:out_of_range)
+  287_999       => :faulty(:out_of_range)
+  320_200       => :faulty(:below_empty)
+  352_000       => :faulty(:below_empty)
+  352_001       => :faulty(:out_of_range)
+  4_294_967_295 => :faulty(:out_of_range)
+}
+
+test "a space is faulty until it's calibrated, which takes a good reading" {
+  var space = Space.new(empty)
+  expect space.calibrate() fails :no_reading
+  space.hold(empty, 100)
+  expect space.status == :faulty(:uncalibrated)
+  space.hold(each(none, 5), 1)
+  expect space.calibrate() fails :no_reading
+}
+
+test "calibrating can't free a truck's space, unless the space is reset first" {
+  var space = calibrated_at(empty)
+  space.hold(truck, 10)
+  expect space.calibrate() fails :already_calibrated
+  space.reset()
+  space.hold(truck, 1)
+  expect space.status == :faulty(:uncalibrated)
+  expect space.calibrate() succeeds
+}
+
+test "a space that was calibrated under a truck is faulty once the truck leaves" {
+  var space = calibrated_at(truck)
+  space.hold(empty, 1)
+  expect space.status == :faulty(:below_empty)
+  space.hold(empty, 100)
+  expect space.status == :faulty(:uncalibrated)
+}
+
+test "a loop that comes and goes stays faulty until it has been steady" {
+  var space = calibrated_at(empty)
+  for _ in 0..10 {
+    space.hold(none, 1)
+    space.hold(empty, 2)
+    expect space.status == :faulty(:no_signal)
+  }
+
+  space.hold(empty, 1)
+  expect space.status == :free
+}
+
+test "after a short fault, a space shows what's there now" {
+  var space = calibrated_at(empty)
+  space.hold(each(empty, truck), 10)
+  space.hold(none, 30)
+  now = each(empty, truck)
+  space.hold(now, 5)
+  expect space.status == if now == empty { :free } else { :occupied }
+}
+
+test "only an empty loop at rest lends its drift" {
+  var space = calibrated_at(empty)
+  space.hold(empty - 1, 1)
+  expect space.lent_drift() == 3_125
+  space.hold(truck, each(1, 10))
+  expect space.lent_drift() is none
+}
