@@ -2,6 +2,7 @@
 import ../status { Fault, Status }
 import ./limits { Limits, Ppb }
 import ./tracker { Tracker }
+import ./weather { Sample }
 
 pub type Space {
   // This only changes in `update`, so that every change is reported.
@@ -65,13 +66,11 @@ fn in_range(count: u32?, rated_ticks: Int) -> Ticks? {
   if (rated_ticks - ticks).abs() <= rated_ticks / 10 { ticks } else { none }
 }
 
-// The drift that the loop measured for itself in this scan.
-pub fn Space.own_drift(self) -> Ppb? { (try @calibration).tracker.own_drift() }
-
-// The drift that others may borrow. Under a vehicle, a slow change may be the vehicle's doing.
-pub fn Space.lent_drift(self) -> Ppb? {
-  tracker = (try @calibration).tracker
-  if tracker.contents is :empty { tracker.own_drift() } else { none }
+// The drift that the loop measured for itself in this scan, which takes a loop at rest.
+pub fn Space.sample(self) -> Sample {
+  tracker = @calibration?.tracker else return :unknown
+  :resting(drift) = tracker.motion.movement else return :unknown
+  if tracker.contents is :empty { :empty(drift) } else { :covered(drift) }
 }
 
 // The second half of a scan, once the drift is known.

@@ -1,4 +1,5 @@
 import ../settings { Settings }
+import ./weather
 
 const each_second = Limits.new(Settings {}, 1s)
 const empty: u32 = 320_000
@@ -7,7 +8,7 @@ const truck: u32 = 318_000
 fn Space.hold(edit self, count: u32?, seconds: Int) {
   for _ in 0..seconds {
     @observe(count, each_second)
-    @update(@own_drift(), each_second)
+    @update(weather.across_lot([@sample()]), each_second)
   }
 }
 
@@ -86,10 +87,12 @@ test "after a short fault, a space shows what's there now" {
   expect space.status == if now == empty { :free } else { :occupied }
 }
 
-test "only an empty loop at rest lends its drift" {
+test "a loop measures its own drift only at rest, and says whether it's empty" {
   var space = calibrated_at(empty)
   space.hold(empty - 1, 1)
-  expect space.lent_drift() == 3_125
-  space.hold(truck, each(1, 10))
-  expect space.lent_drift() is none
+  expect space.sample() == :empty(3_125)
+  space.hold(truck, 1)
+  expect space.sample() == :unknown
+  space.hold(truck, 10)
+  expect space.sample() == :covered(0)
 }

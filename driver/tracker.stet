@@ -29,11 +29,6 @@ pub fn Tracker.observe(edit self, reading: Ppb, limits: Limits) { @motion.observ
 // Notes a scan that gave no good reading.
 pub fn Tracker.miss(edit self) { @motion.unsettle() }
 
-// The drift that this loop measured for itself in this scan, which takes a loop at rest.
-pub fn Tracker.own_drift(self) -> Ppb? {
-  if @motion.movement is :resting(drift) { drift } else { none }
-}
-
 // Whether weather that the driver couldn't follow may now be hiding a vehicle, or imitating one.
 pub fn Tracker.is_lost(self, limits: Limits) -> Bool { @doubt > limits.max_doubt }
 
