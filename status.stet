@@ -10,3 +10,12 @@ pub table Fault | meaning: Str {
 }
 
 pub type Status = free | occupied | dropped_trailer | faulty(Fault)
+
+// Dropped trailers count as occupied.
+pub data Counts { free: Size, occupied: Size, faulty: Size }
+
+// A space is `restored` when it stops being faulty, whatever came or went in the meantime.
+pub type Change = arrived | departed | trailer_dropped | trailer_collected | failed | restored
+
+// A change in a space's status, and the status that it has now.
+pub data Event { space: Size, change: Change, status: Status }

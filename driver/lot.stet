@@ -1,0 +1,69 @@
+// All the spaces together. It's given each scan's counts, and never touches the card.
+import ../status { Change, Counts, Event, Status }
+import ./graph { Graph }
+import ./limits { Limits }
+import ./space { CalibrationError, Space }
+import ./weather { Sample }
+
+pub type Lot {
+  pub readonly spaces: List<Space>,
+  graph: Graph,
+  // Only used during an update. It's kept so that a quiet scan allocates nothing.
+  samples: List<Sample>,
+}
+
+pub fn Lot.new(rated_ticks: [Int], take graph: Graph) -> Lot {
+  require rated_ticks.size == graph.size()
+
+  spaces = rated_ticks.map(ticks => Space.new(ticks))
+  Lot { spaces, graph, samples: List.filled(rated_ticks.size, Sample.unknown) }
+}
+
+pub fn Lot.calibrate(edit self, space: Size) fails CalibrationError { @spaces[space].calibrate() }
+
+pub fn Lot.reset(edit self, space: Size) { @spaces[space].reset() }
+
+// Takes in one count for each space, and returns an event for each status that changed.
+pub fn Lot.update(edit self, counts: [u32?], limits: Limits) -> List<Event> {
+  require counts.size == @spaces.size
+
+  for at, edit space in @spaces {
+    space.observe(counts[at], limits)
+    @samples[at] = space.sample()
+  }
+
+  lot_drift = weather.across_lot(@samples)
+  var events = List<Event>()
+  for at, edit space in @spaces {
+    previous = space.status
+    space.update(weather.drift_at(at, @samples, @graph, lot_drift), limits)
+    if space.status != previous {
+      events.push(Event { space: at, change: change(previous, space.status), status: space.status })
+    }
+  }
+
+  events
+}
+
+// Names the step between two different statuses.
+table change(previous: Status, next: Status) -> Change {
+  _                | :faulty(_)       => :failed
+  :faulty(_)       | _                => :restored
+  _                | :free            => :departed
+  _                | :dropped_trailer => :trailer_dropped
+  :dropped_trailer | :occupied        => :trailer_collected
+  _                | :occupied        => :arrived
+}
+
+pub fn Lot.counts(self) -> Counts {
+  var counts = Counts { free: 0, occupied: 0, faulty: 0 }
+  for space in @spaces {
+    match space.status {
+      :free => counts.free += 1
+      :occupied | :dropped_trailer => counts.occupied += 1
+      :faulty(_) => counts.faulty += 1
+    }
+  }
+
+  counts
+}
