@@ -10,7 +10,7 @@ const ppm_per_degree = 60.0
 const noise_ppm = 10.0
 
 // The share of the metal above a loop that each adjacent loop also senses.
-const spill = 0.02
+const spill = 0.005
 
 // How far a loop is pulled by an adjacent one that's oscillating.
 const crosstalk_ppm = 900.0

@@ -29,7 +29,7 @@ pub fn Lot.update(edit self, counts: [u32?], limits: Limits) -> List<Event> {
 
   for at, edit space in @spaces {
     space.observe(counts[at], limits)
-    @samples[at] = space.sample()
+    @samples[at] = space.sample(limits)
   }
 
   lot_drift = weather.across_lot(@samples)

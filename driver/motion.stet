@@ -11,6 +11,8 @@ pub type Motion {
   pub readonly level: Ppb = 0,
   pub readonly movement: Movement = :moving,
   pub readonly still_for: Duration = 0s,
+  // Whether a reading has been missed since the loop last stopped.
+  is_suspect: Bool = false,
 }
 
 pub fn Motion.new() -> Motion { Motion {} }
@@ -28,12 +30,22 @@ pub fn Motion.observe(edit self, reading: Ppb, limits: Limits) {
   @still_for += limits.elapsed
   if @movement is not :moving {
     @movement = :resting(drift)
-  } else if @still_for >= limits.settle_time {
+  } else if @still_for >= if @is_suspect { limits.recovery_time } else { limits.settle_time } {
     // Take up the last of the movement now, or it would pass for drift later.
     @level = reading
     @movement = :stopped
+    @is_suspect = false
   }
 }
+
+// Notes a scan that gave no good reading.
+pub fn Motion.miss(edit self) {
+  @unsettle()
+  @is_suspect = true
+}
+
+// Whether the loop has been still for so long that nothing can be crawling over it.
+pub fn Motion.is_quiet(self, limits: Limits) -> Bool { @still_for >= limits.quiet_time }
 
 // Makes the loop hold still for the whole settling time again.
 pub fn Motion.unsettle(edit self) {

@@ -66,10 +66,11 @@ fn in_range(count: u32?, rated_ticks: Int) -> Ticks? {
   if (rated_ticks - ticks).abs() <= rated_ticks / 10 { ticks } else { none }
 }
 
-// The drift that the loop measured for itself in this scan, which takes a loop at rest.
-pub fn Space.sample(self) -> Sample {
+// The drift that the loop measured for itself in this scan, which takes a loop that's long at rest.
+pub fn Space.sample(self, limits: Limits) -> Sample {
   tracker = @calibration?.tracker else return :unknown
   :resting(drift) = tracker.motion.movement else return :unknown
+  if not tracker.motion.is_quiet(limits) { return :unknown }
   if tracker.contents is :empty { :empty(drift) } else { :covered(drift) }
 }
 

@@ -8,7 +8,7 @@ const truck: u32 = 318_000
 fn Space.hold(edit self, count: u32?, seconds: Int) {
   for _ in 0..seconds {
     @observe(count, each_second)
-    @update(weather.across_lot([@sample()]), each_second)
+    @update(weather.across_lot([@sample(each_second)]), each_second)
   }
 }
 
@@ -68,9 +68,9 @@ test "a space that was calibrated under a truck is faulty once the truck leaves"
 
 test "a loop that comes and goes stays faulty until it has been steady" {
   var space = calibrated_at(empty)
-  for _ in 0..10 {
+  for _ in 0..7 {
     space.hold(none, 1)
-    space.hold(empty, 2)
+    space.hold(empty, 8)
     expect space.status == :faulty(:no_signal)
   }
 
@@ -83,16 +83,19 @@ test "after a short fault, a space shows what's there now" {
   space.hold(each(empty, truck), 10)
   space.hold(none, 30)
   now = each(empty, truck)
-  space.hold(now, 5)
+  space.hold(now, 10)
   expect space.status == if now == empty { :free } else { :occupied }
 }
 
-test "a loop measures its own drift only at rest, and says whether it's empty" {
+test "a loop measures its own drift only when it's long at rest, and says whether it's empty" {
   var space = calibrated_at(empty)
+  space.hold(empty, 30)
   space.hold(empty - 1, 1)
-  expect space.sample() == :empty(3_125)
+  expect space.sample(each_second) == :empty(3_125)
   space.hold(truck, 1)
-  expect space.sample() == :unknown
-  space.hold(truck, 10)
-  expect space.sample() == :covered(0)
+  expect space.sample(each_second) == :unknown
+  space.hold(truck, 29)
+  expect space.sample(each_second) == :unknown
+  space.hold(truck, 1)
+  expect space.sample(each_second) == :covered(0)
 }

@@ -15,6 +15,8 @@ pub type Tracker {
   pub readonly baseline: Ppb = 0,
   // How wrong the baseline may have gone since the loop was last still.
   doubt: Ppb = 0,
+  // How far borrowed drift had taken the baseline from the loop's own, when it was last at rest.
+  disagreement: Ppb = 0,
   // The signal of what's standing here, as of its last stop.
   load: Ppb = 0,
   // The loop's own level when a vehicle arrived, or was last still. No baseline goes into this.
@@ -27,18 +29,23 @@ pub fn Tracker.new() -> Tracker { Tracker {} }
 pub fn Tracker.observe(edit self, reading: Ppb, limits: Limits) { @motion.observe(reading, limits) }
 
 // Notes a scan that gave no good reading.
-pub fn Tracker.miss(edit self) { @motion.unsettle() }
+pub fn Tracker.miss(edit self) { @motion.miss() }
 
 // Whether weather that the driver couldn't follow may now be hiding a vehicle, or imitating one.
 pub fn Tracker.is_lost(self, limits: Limits) -> Bool { @doubt > limits.max_doubt }
 
 // Moves the baseline by this scan's drift, if anything is known of it, and decides what's here.
 pub fn Tracker.update(edit self, drift: Ppb?, limits: Limits) {
-  @baseline += drift else 0
   match @motion.movement {
-    :moving => @doubt += if drift is none { limits.drift } else { limits.local_drift }
-    :stopped => @weigh(limits)
-    :resting(_) => @trim(limits)
+    :moving => @coast(drift, limits)
+    :stopped => {
+      @coast(drift, limits)
+      @weigh(limits)
+    }
+    :resting(own) => {
+      @baseline += drift else own
+      @trim(limits)
+    }
   }
 
   // A space is taken at once, but is only given up when the movement has stopped.
@@ -56,8 +63,20 @@ pub fn Tracker.update(edit self, drift: Ppb?, limits: Limits) {
 
 fn Tracker.signal(self) -> Ppb { @motion.level - @baseline }
 
+// Carries the baseline through a scan in which the loop's own reading says nothing of the weather.
+fn Tracker.coast(edit self, drift: Ppb?, limits: Limits) {
+  @baseline += drift else 0
+  @doubt += if drift is none { limits.drift } else { limits.local_drift }
+}
+
 // Decides what a movement has left on the loop.
 fn Tracker.weigh(edit self, limits: Limits) {
+  // A small step may be part of a crawl, in which case the neighbors were right, and the loop's own
+  // drift was the vehicle's doing. Otherwise they were in other weather, so take back what they
+  // lent.
+  step = (@motion.level - @parked_level).abs()
+  if not limits.stillness <= step < limits.arrival { @baseline -= @disagreement }
+
   if (@signal() - @load).abs() <= @doubt + limits.stillness / 2 {
     // Nothing has changed. Blame the baseline, or each disturbance would add its error to the load.
     @baseline = @motion.level - @load
@@ -76,15 +95,20 @@ fn Tracker.weigh(edit self, limits: Limits) {
 
   @parked_level = @motion.level
   @doubt = 0
+  @disagreement = 0
 }
 
 // While nothing moves the load is constant, so the loop's own level shows where the baseline is.
 // This corrects for the weather that its neighbors don't share.
 fn Tracker.trim(edit self, limits: Limits) {
   own = @motion.level - @load
-  @baseline += (own - @baseline).clamp(-limits.local_drift, limits.local_drift)
+  if @motion.is_quiet(limits) {
+    @baseline += (own - @baseline).clamp(-limits.local_drift, limits.local_drift)
+  }
+
   if @contents is not :empty {
-    @baseline = @baseline.clamp(own - limits.max_disagreement, own + limits.max_disagreement)
+    @disagreement = (@baseline - own).clamp(-limits.max_disagreement, limits.max_disagreement)
+    @baseline = own + @disagreement
   }
 
   @parked_level = @motion.level

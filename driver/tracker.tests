@@ -67,7 +67,7 @@ test "a hundred outages in cooling weather don't wear a load away" {
   var tracker = parked(1_200)
   for outage in 1..=100 {
     tracker.go_blind(50, none)
-    tracker.hold(1_200 - outage * 200, 4, none)
+    tracker.hold(1_200 - outage * 200, 10, none)
     expect tracker.contents == :vehicle and not tracker.is_lost(each_second)
   }
 

@@ -1,0 +1,72 @@
+// A calibrated detector on a simulated lot, used only as another program could use it.
+import loopdetector { Detector }
+import loopdetector/card { Card }
+import loopdetector/layout { Layout }
+import loopdetector/pavement { Pavement }
+import loopdetector/status { Change, Event, Status }
+
+pub const truck_ppm = 6_000.0
+pub const trailer_ppm = 1_200.0
+
+pub data Rig {
+  detector: Detector,
+  pavement: Pavement,
+  // How fast each loop is warming, in degrees a minute.
+  warming: List<F64>,
+  events: List<Event> = [],
+}
+
+pub fn Rig.new(rows: Size, columns: Size, seed: u64 = 0) -> Rig {
+  var layout = Layout.grid(rows, columns)
+  for space, edit frequency in layout.frequencies { frequency = 30_000 + space % 7 * 9_001 }
+
+  var rig = Rig {
+    detector: Detector.new(layout),
+    pavement: Pavement.new(layout, seed),
+    warming: List.filled(layout.size(), 0.0),
+  }
+
+  rig.run(1s)
+  for space in 0..layout.size() { rig.detector.calibrate(space) }
+  rig.run(5s)
+  rig.events.clear()
+  rig
+}
+
+// Scans once a second, and checks what has to hold after every scan.
+pub fn Rig.run(edit self, time: Duration) {
+  for _ in 0..time.seconds() {
+    for space, edit here in @pavement.spaces { here.degrees += @warming[space] / 60.0 }
+    start = @pavement.time
+    @events.append(with Card = edit @pavement { @detector.scan() })
+    expect @pavement.time - start <= 1s
+    @pavement.pass(start + 1s - @pavement.time)
+
+    counts = @detector.counts()
+    expect counts.free + counts.occupied + counts.faulty == @pavement.spaces.size
+    expect @pavement.collisions == 0 and not @pavement.is_energized()
+    for space, here in @pavement.spaces {
+      if here.damage is :cut | :shorted | :wet { expect @detector.status(space) is :faulty(_) }
+    }
+  }
+}
+
+// Changes the metal above a space gradually, as a moving vehicle does.
+pub fn Rig.drive(edit self, space: Size, ppm: F64, time: Duration = 20s) {
+  from = @pavement.spaces[space].metal_ppm
+  for second in 1..=time.seconds() {
+    @pavement.spaces[space].metal_ppm = from + (ppm - from) * F64(second) / F64(time.seconds())
+    @run(1s)
+  }
+
+  @run(5s)
+}
+
+// Returns the changes since this was last called.
+pub fn Rig.changes(edit self) -> List<(Size, Change)> {
+  replace(edit @events, []).map(event => (event.space, event.change))
+}
+
+pub fn Rig.statuses(self) -> List<Status> {
+  List.filled_by(@detector.size(), space => @detector.status(space))
+}

@@ -1,0 +1,114 @@
+// Things that happen at a truck stop, from the pavement to the attendant's count.
+import loopdetector/status { Counts }
+import ./rig { Rig, trailer_ppm, truck_ppm }
+
+test "a truck arrives, drops its trailer, collects it and leaves" {
+  var rig = Rig.new(1, 3)
+  rig.drive(1, truck_ppm)
+  expect rig.changes() == [(1, :arrived)]
+
+  rig.drive(1, trailer_ppm)
+  rig.run(1m)
+  expect rig.changes() == [(1, :trailer_dropped)]
+  expect rig.detector.counts() == Counts { free: 2, occupied: 1, faulty: 0 }
+
+  rig.drive(1, truck_ppm)
+  rig.drive(1, 0.0)
+  expect rig.changes() == [(1, :trailer_collected), (1, :departed)]
+}
+
+test "a truck is seen in and out, at any speed from a jump to a five-minute crawl, in a cloudburst" {
+  var rig = Rig.new(1, 3)
+  rig.warming.fill(each(-3.0, 0.0, 3.0))
+  time = each(1s, 1m, 5m)
+  rig.drive(1, truck_ppm, time)
+  rig.drive(1, 0.0, time)
+  expect rig.changes() == [(1, :arrived), (1, :departed)]
+}
+
+// The night's 36 degrees move each loop by nearly twice a trailer's signal.
+test "nothing is forgotten in a cold night, with empty neighbors or in a full lot" {
+  set_time_limit(120s)
+  var rig = Rig.new(1, 3)
+  rig.drive(0, truck_ppm)
+  rig.drive(1, truck_ppm)
+  rig.drive(1, trailer_ppm)
+  rig.drive(2, each(0.0, truck_ppm))
+  rig.run(1m)
+  _ = rig.changes()
+
+  rig.warming = [-0.03, -0.04, -0.05]
+  rig.run(12h)
+  expect rig.changes() == []
+
+  rig.drive(0, 0.0)
+  rig.drive(1, 0.0)
+  expect rig.changes() == [(0, :departed), (1, :departed)]
+}
+
+test "sun or rain on the neighbors alone doesn't lose a sheltered trailer" {
+  var rig = Rig.new(1, 3)
+  rig.drive(1, truck_ppm)
+  rate = each(-3.0, 3.0)
+  rig.warming = [rate, 0.0, rate]
+  rig.run(10m)
+  rig.drive(1, trailer_ppm)
+  rig.run(1m)
+  expect rig.statuses() == [:free, :dropped_trailer, :free]
+  rig.drive(1, 0.0)
+  expect rig.statuses() == [:free, :free, :free]
+}
+
+// Only borrowing can do this: the loop drifts by more than a trailer's signal while it's dead.
+test "a loop that's broken through a cloudburst comes back knowing what's on it" {
+  var rig = Rig.new(1, 3)
+  metal = each(0.0, trailer_ppm)
+  rig.drive(1, metal)
+  _ = rig.changes()
+
+  rig.pavement.spaces[1].damage = each(:cut, :shorted, :wet, :loose)
+  rig.warming.fill(each(-3.0, 3.0))
+  rig.run(8m)
+  expect rig.detector.status(1) is :faulty(_)
+  rig.pavement.spaces[1].damage = none
+  rig.run(10s)
+  expect rig.statuses() == [:free, if metal == 0.0 { :free } else { :occupied }, :free]
+}
+
+test "a loop that has been broken for too long needs an attendant" {
+  var rig = Rig.new(1, 2)
+  rig.pavement.spaces[0].damage = :cut
+  rig.run(11m)
+  rig.pavement.spaces[0].damage = none
+  rig.run(1m)
+  expect rig.statuses() == [:faulty(:uncalibrated), :free]
+
+  rig.detector.calibrate(0)
+  rig.run(3s)
+  expect rig.statuses() == [:free, :free]
+}
+
+test "an empty space stays free between eight trucks" {
+  var rig = Rig.new(3, 3)
+  for metal in [truck_ppm, 0.0] {
+    for space in 0..9 {
+      if space != 4 { rig.drive(space, metal) }
+    }
+  }
+
+  expect rig.events.size == 16 and rig.events.all(event => event.space != 4)
+}
+
+// Generated traffic found that each crawl passed partly for drift, until the space stayed occupied.
+test "cars that crawl out, one after another, leave nothing behind in a full lot" {
+  var rig = Rig.new(1, 3)
+  rig.drive(0, truck_ppm)
+  rig.drive(2, truck_ppm)
+  rig.run(1m)
+  _ = rig.changes()
+  for seconds in 50..90 {
+    rig.drive(1, 1_500.0, 1s)
+    rig.drive(1, 0.0, seconds * 1s)
+    expect rig.changes() == [(1, :arrived), (1, :departed)]
+  }
+}
