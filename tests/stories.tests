@@ -112,3 +112,18 @@ test "cars that crawl out, one after another, leave nothing behind in a full lot
     expect rig.changes() == [(1, :arrived), (1, :departed)]
   }
 }
+
+test "a lot of a thousand spaces fills and empties at once, with some loops cut" {
+  set_time_limit(120s)
+  var rig = Rig.new(20, 50)
+  for space, edit here in rig.pavement.spaces {
+    if space % 100 == 0 { here.damage = :cut } else { here.metal_ppm = truck_ppm }
+  }
+
+  rig.run(1s)
+  expect rig.detector.counts() == Counts { free: 0, occupied: 990, faulty: 10 }
+  rig.run(1m)
+  for edit here in rig.pavement.spaces { here.metal_ppm = 0.0 }
+  rig.run(4s)
+  expect rig.detector.counts() == Counts { free: 990, occupied: 0, faulty: 10 }
+}

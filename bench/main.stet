@@ -1,0 +1,55 @@
+// Times the driver's own work on large lots, with a card that answers at once.
+import loopdetector { Detector }
+import loopdetector/card { Card }
+import loopdetector/layout { Layout }
+
+// Its counts are noisy, and once `is_busy` is set, two spaces in three hold a truck.
+type InstantCard { time: Duration = 0s, is_busy: Bool = false }
+
+InstantCard is Card {
+  fn arm(self, _space: Size, _cycles: Int) {}
+  fn energize(self, _spaces: [Size]) {}
+  fn switch_off(self) {}
+  fn wait(edit self, time: Duration) { @time += time }
+  fn uptime(self) -> Duration { @time }
+
+  fn ticks(self, space: Size) -> u32? {
+    noise = (space + @time.ms()) % 5
+    has_truck = @is_busy and space % 3 != 0
+    u32(noise + if has_truck { 318_000 } else { 320_000 })
+  }
+}
+
+fn scan(edit detector: Detector, edit card: InstantCard, times: Int) {
+  with Card = edit card {
+    for _ in 0..times { _ = detector.scan() }
+  }
+}
+
+fn time_lot(rows: Size, columns: Size) {
+  start = Clock.monotonic()
+  var detector = Detector.new(Layout.grid(rows, columns))
+  setup = Clock.monotonic() - start
+
+  var card = InstantCard {}
+  scan(edit detector, edit card, 1)
+  for space in 0..detector.size() { detector.calibrate(space) }
+  scan(edit detector, edit card, 40)
+  card.is_busy = true
+  scan(edit detector, edit card, 350)
+
+  scans = 50_000_000 / detector.size()
+  settled = Clock.monotonic()
+  scan(edit detector, edit card, scans)
+  work = (Clock.monotonic() - settled) / scans
+
+  Console.print(
+    "{detector.size()} spaces, {detector.counts().free} free: set up in {setup}, "
+      + "and a scan takes {work} of work and {detector.scan_time()} of waiting"
+  )
+}
+
+fn main() {
+  time_lot(20, 50)
+  time_lot(1_000, 1_000)
+}
