@@ -41,10 +41,13 @@ pub type Detector {
   ticks: List<u32?>,
   last_scan: Duration? = none,
 }
+  claim every pub method { @scanner.adjacent == old @scanner.adjacent }
 
 // Plans the scan, without touching the card. Every space is faulty until it's calibrated.
 pub fn Detector.new(layout: Layout, settings: Settings = Settings {}) -> Detector
     fails SetupError | TooSlow {
+  claim if succeeds { result.scanner.adjacent == layout.adjacent }
+
   if layout.bad_pair() is some((a, b)) { fail SetupError.bad_pair(a, b) }
   if settings.truck < 2 * settings.presence { fail SetupError.weak_truck }
 
@@ -68,6 +71,13 @@ pub fn Detector.new(layout: Layout, settings: Settings = Settings {}) -> Detecto
 
 // Measures every loop, and returns an event for each space whose status changed.
 pub fn Detector.scan(edit self) -> List<Event> uses Card {
+  // Loops that interfere are never energized together, and each group is off before the next is on.
+  claim before Card.energize(spaces) { scanner.are_apart(spaces, old @scanner.adjacent) }
+  claim before Card.energize(_) { Card.switch_off.calls.size == Card.energize.calls.size + 1 }
+
+  // A scan leaves a tenth of its second for work.
+  claim Card.wait.calls.sum(call => call.args.time.micros()) <= 900_000
+
   now = Card.uptime()
   elapsed = time_since(@last_scan else now, now)
   @last_scan = now

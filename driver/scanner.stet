@@ -1,7 +1,7 @@
 // Measures every loop, one group at a time. This is the only module that energizes loops.
 import ../card { Card }
 import ../layout { Hertz, Layout }
-import ../settings { Settings }
+import ../settings { Interval, Settings }
 import ./coloring
 import ./graph { Graph }
 
@@ -19,9 +19,18 @@ TooSlow is Shown {
 
 pub type Scanner {
   pub readonly groups: List<List<Size>>,
+  pub readonly adjacent: ProofOnly<List<(Size, Size)>>,
   cycles: List<Int>,
-  ring_down: Duration,
+  ring_down: Interval,
   window: Duration,
+}
+  claim every group in @groups { are_apart(group, @adjacent) }
+  claim @window >= 0s
+  claim (@ring_down.micros() + @window.micros()) * @groups.size <= 900_000
+
+// No two of these loops interfere.
+pub spec fn are_apart(spaces: [Size], adjacent: [(Size, Size)]) -> Bool {
+  every pair in adjacent { not (spaces.has(pair.0) and spaces.has(pair.1)) }
 }
 
 // The whole cycles of a loop that fit in the gate.
@@ -35,26 +44,37 @@ pub fn rated_ticks(frequency: Hertz, settings: Settings) -> Int {
 }
 
 pub fn Scanner.new(layout: Layout, graph: Graph, settings: Settings) -> Scanner fails TooSlow {
-  scanner = Scanner {
-    groups: group_by_color(coloring.color(graph)),
-    cycles: layout.frequencies.map(frequency => cycles_in_gate(frequency, settings)),
-    ring_down: settings.ring_down,
-    // The slowest loop that's in range needs a tenth longer than the gate.
-    window: settings.gate + settings.gate / 8,
+  claim if succeeds { result.adjacent == layout.adjacent }
+
+  // The coloring is only a proposal. It's checked against the caller's own list, and not the graph.
+  colors = coloring.color(graph)
+  for pair in layout.adjacent {
+    if colors[pair.0] == colors[pair.1] { panic("adjacent loops were given the same color") }
   }
 
-  time = scanner.time()
-  if time > max_waiting { fail TooSlow { groups: scanner.groups.size, time } }
-  scanner
+  groups = group_by_color(colors)
+
+  // The slowest loop that's in range needs a tenth longer than the gate.
+  window = settings.gate + settings.gate / 8
+  time = (settings.ring_down + window) * groups.size
+  if time > max_waiting { fail TooSlow { groups: groups.size, time } }
+
+  Scanner {
+    groups,
+    adjacent: proof_only(layout.adjacent),
+    cycles: layout.frequencies.map(frequency => cycles_in_gate(frequency, settings)),
+    ring_down: settings.ring_down,
+    window,
+  }
 }
 
 fn group_by_color(colors: [Size]) -> List<List<Size>> {
-  var groups = List<List<Size>>()
-  for space, color in colors {
-    while groups.size <= color { groups.push([]) }
-    groups[color].push(space)
+  claim every color, group in result {
+    every space in group { space < colors.size and colors[space] == color }
   }
 
+  var groups = List.filled(if colors.max() is some(last) { last + 1 } else { 0 }, List<Size>())
+  for space, color in colors { groups[color].push(space) }
   groups
 }
 
@@ -65,9 +85,17 @@ pub fn Scanner.time(self) -> Duration { (@ring_down + @window) * @groups.size }
 pub fn Scanner.measure(self, edit counts: [u32?]) {
   require counts.size == @cycles.size
 
+  claim before Card.energize(spaces) { are_apart(spaces, @adjacent) }
+  claim before Card.energize(_) { Card.switch_off.calls.size == Card.energize.calls.size + 1 }
+  claim Card.switch_off.calls.size == Card.energize.calls.size + 1
+  claim Card.wait.calls.sum(call => call.args.time.micros()) <= 900_000
+
   // A program that was stopped partway through a scan may have left loops on.
   Card.switch_off()
-  for group in @groups {
+  for done, group in @groups {
+    invariant Card.wait.calls.sum(call => call.args.time.micros())
+      == (@ring_down.micros() + @window.micros()) * done
+
     for space in group { Card.arm(space, @cycles[space]) }
     Card.wait(@ring_down)
     Card.energize(group)
