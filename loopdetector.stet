@@ -41,12 +41,16 @@ pub type Detector {
   ticks: List<u32?>,
   last_scan: Duration? = none,
 }
-  claim every pub method { @scanner.adjacent == old @scanner.adjacent }
+  claim every pub method {
+    @scanner.adjacent == old @scanner.adjacent and @size() == (old self).size()
+  }
 
 // Plans the scan, without touching the card. Every space is faulty until it's calibrated.
 pub fn Detector.new(layout: Layout, settings: Settings = Settings {}) -> Detector
     fails SetupError | TooSlow {
-  claim if succeeds { result.scanner.adjacent == layout.adjacent }
+  claim if succeeds {
+    result.scanner.adjacent == layout.adjacent and result.size() == layout.size()
+  }
 
   if layout.bad_pair() is some((a, b)) { fail SetupError.bad_pair(a, b) }
   if settings.truck < 2 * settings.presence { fail SetupError.weak_truck }
@@ -77,6 +81,11 @@ pub fn Detector.scan(edit self) -> List<Event> uses Card {
 
   // A scan leaves a tenth of its second for work.
   claim Card.wait.calls.sum(call => call.args.time.micros()) <= 900_000
+
+  // A broken loop is never counted as free.
+  claim every at, each in @lot.spaces {
+    if space.is_broken(@ticks[at], each.rated_ticks) { each.status is :faulty(_) }
+  }
 
   now = Card.uptime()
   elapsed = time_since(@last_scan else now, now)
@@ -113,7 +122,13 @@ pub fn Detector.status(self, at: Size) -> Status {
   @lot.spaces[at].status
 }
 
-pub fn Detector.counts(self) -> Counts { @lot.counts() }
+pub fn Detector.counts(self) -> Counts {
+  claim result.free + result.occupied + result.faulty == @size()
+  claim result.free == @lot.spaces.count(each => each.status is :free)
+  claim result.faulty == @lot.spaces.count(each => each.status is :faulty(_))
+
+  @lot.counts()
+}
 
 // The sets of loops that are energized together, in the order that they're scanned.
 pub fn Detector.groups(self) -> [List<Size>] { @scanner.groups }

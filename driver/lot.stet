@@ -2,7 +2,7 @@
 import ../status { Change, Counts, Event, Status }
 import ./graph { Graph }
 import ./limits { Limits }
-import ./space { CalibrationError, Space }
+import ./space { CalibrationError, Space, is_broken }
 import ./weather { Sample }
 
 pub type Lot {
@@ -26,6 +26,12 @@ pub fn Lot.reset(edit self, space: Size) { @spaces[space].reset() }
 // Takes in one count for each space, and returns an event for each status that changed.
 pub fn Lot.update(edit self, counts: [u32?], limits: Limits) -> List<Event> {
   require counts.size == @spaces.size
+
+  claim @spaces.size == old @spaces.size
+  claim every at, space in @spaces {
+    space.rated_ticks == old @spaces[at].rated_ticks
+      and if is_broken(counts[at], space.rated_ticks) { space.status is :faulty(_) }
+  }
 
   for at, edit space in @spaces {
     space.observe(counts[at], limits)
@@ -56,6 +62,10 @@ table change(previous: Status, next: Status) -> Change {
 }
 
 pub fn Lot.counts(self) -> Counts {
+  claim result.free + result.occupied + result.faulty == @spaces.size
+  claim result.free == @spaces.count(space => space.status is :free)
+  claim result.faulty == @spaces.count(space => space.status is :faulty(_))
+
   var counts = Counts { free: 0, occupied: 0, faulty: 0 }
   for space in @spaces {
     match space.status {

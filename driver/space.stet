@@ -31,6 +31,15 @@ CalibrationError is Shown {
   }
 }
 
+// A loop is broken if it gives no count, or one that's more than a tenth off its rating.
+pub spec fn is_broken(count: u32?, rated_ticks: Int) -> Bool {
+  not (count is some(ticks) and 9 * rated_ticks <= 10 * ticks <= 11 * rated_ticks)
+}
+
+pub spec fn Space.has_fault(self) -> Bool { @fault is not none }
+
+pub spec fn Space.tracker(self) -> Tracker? { @calibration?.tracker }
+
 pub fn Space.new(rated_ticks: Int) -> Space { Space { rated_ticks } }
 
 // Takes the last scan's count as what the loop reads when it's empty.
@@ -44,6 +53,9 @@ pub fn Space.reset(edit self) { @calibration = none }
 
 // The first half of a scan, which takes in the loop's own count.
 pub fn Space.observe(edit self, count: u32?, limits: Limits) {
+  claim @rated_ticks == old @rated_ticks
+  claim if is_broken(count, @rated_ticks) { @has_fault() }
+
   @ticks = in_range(count, @rated_ticks)
   @fault = if count is none { :no_signal } else if @ticks is none { :out_of_range } else { none }
 
@@ -76,6 +88,12 @@ pub fn Space.sample(self, limits: Limits) -> Sample {
 
 // The second half of a scan, once the drift is known.
 pub fn Space.update(edit self, drift: Ppb?, limits: Limits) {
+  claim @rated_ticks == old @rated_ticks
+  claim if (old self).has_fault() { @status is :faulty(_) }
+
+  // Only a calibrated loop whose tracker finds it empty is free.
+  claim if @status is :free { @tracker() is some(tracker) and tracker.contents is :empty }
+
   if edit @calibration is some(calibration) {
     calibration.tracker.update(drift, limits)
     if calibration.tracker.is_lost(limits) { @calibration = none }

@@ -36,6 +36,14 @@ pub fn Tracker.is_lost(self, limits: Limits) -> Bool { @doubt > limits.max_doubt
 
 // Moves the baseline by this scan's drift, if anything is known of it, and decides what's here.
 pub fn Tracker.update(edit self, drift: Ppb?, limits: Limits) {
+  // Whatever the drift, a space is only given up when its own loop has fallen.
+  claim if old @contents is not :empty and @contents is :empty {
+    @motion.level < old @parked_level - limits.stillness
+  }
+
+  // A space with a vehicle's signal is never left empty.
+  claim if @contents is :empty { @motion.level - @baseline < limits.arrival }
+
   match @motion.movement {
     :moving => @coast(drift, limits)
     :stopped => {

@@ -1,0 +1,60 @@
+// Laws about a whole series of scans. This file is only here for its proofs.
+import ./driver/limits { Limits, Ppb }
+import ./driver/tracker { Tracker }
+
+// One scan of one loop: its reading if it gave a good one, and the drift that it was lent.
+pub data Scan { reading: Ppb?, drift: Ppb?, limits: Limits }
+
+// An occupied space never becomes free through baseline adjustment alone. So long as its own
+// readings stay within the noise, it doesn't matter what it's lent, or how often its loop fails.
+pub fn adjust_baseline(edit tracker: Tracker, scans: [Scan], low: Ppb, high: Ppb) {
+  proved require tracker.contents is not :empty
+  proved require low <= tracker.motion.level <= high and low <= tracker.parked_level <= high
+  proved require every scan in scans {
+    high - low <= scan.limits.stillness
+      and if scan.reading is some(reading) { low <= reading <= high }
+  }
+
+  claim tracker.contents is not :empty
+
+  for scan in scans {
+    invariant tracker.contents is not :empty
+    invariant low <= tracker.motion.level <= high and low <= tracker.parked_level <= high
+
+    if scan.reading is some(reading) {
+      tracker.observe(reading, scan.limits)
+    } else {
+      tracker.miss()
+    }
+
+    tracker.update(scan.drift, scan.limits)
+  }
+}
+
+// One scan of a loop under a parked truck: how the weather has moved it, and the reading's noise.
+pub data NightScan { weather: Ppb, noise: Ppb, drift: Ppb?, limits: Limits }
+
+// A truck that stands still is never forgotten. The weather may take its loop any distance, so long
+// as it's no faster than the settings say, and the neighbors may lend it anything.
+pub fn stand_all_night(edit tracker: Tracker, scans: [NightScan], start: Ppb, max_noise: Ppb) {
+  proved require tracker.contents is not :empty and tracker.motion.movement is not :moving
+  proved require (tracker.motion.level - start).abs() <= max_noise
+  proved require every scan in scans {
+    scan.weather.abs() <= scan.limits.drift
+      and scan.noise.abs() <= max_noise
+      and 2 * max_noise <= scan.limits.stillness
+      and not scan.limits.is_after_gap()
+  }
+
+  claim tracker.contents is not :empty
+
+  var true_level = start
+  for scan in scans {
+    invariant tracker.contents is not :empty and tracker.motion.movement is not :moving
+    invariant (tracker.motion.level - true_level).abs() <= max_noise
+
+    true_level += scan.weather
+    tracker.observe(true_level + scan.noise, scan.limits)
+    tracker.update(scan.drift, scan.limits)
+  }
+}
