@@ -82,7 +82,11 @@ pub fn Detector.scan(edit self) -> List<Event> uses Card {
   // A scan leaves a tenth of its second for work.
   claim Card.wait.calls.sum(call => call.args.time.micros()) <= 900_000
 
-  // A broken loop is never counted as free.
+  // Every loop is read, and a broken one is never counted as free.
+  claim every at in 0..@ticks.size {
+    any Card.ticks(asked) returned count { asked == at and @ticks[at] == count }
+  }
+
   claim every at, each in @lot.spaces {
     if space.is_broken(@ticks[at], each.rated_ticks) { each.status is :faulty(_) }
   }

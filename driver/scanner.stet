@@ -25,6 +25,10 @@ pub type Scanner {
   window: Duration,
 }
   claim every group in @groups { are_apart(group, @adjacent) }
+  claim every space in 0..@cycles.size { @groups.any(group => group.has(space)) }
+  claim every group in @groups {
+    every space in group { space < @cycles.size }
+  }
   claim @window >= 0s
   claim (@ring_down.micros() + @window.micros()) * @groups.size <= 900_000
 
@@ -48,6 +52,7 @@ pub fn Scanner.new(layout: Layout, graph: Graph, settings: Settings) -> Scanner 
 
   // The coloring is only a proposal. It's checked against the caller's own list, and not the graph.
   colors = coloring.color(graph)
+  if colors.size != layout.size() { panic("the graph comes from the layout") }
   for pair in layout.adjacent {
     if colors[pair.0] == colors[pair.1] { panic("adjacent loops were given the same color") }
   }
@@ -73,6 +78,8 @@ fn group_by_color(colors: [Size]) -> List<List<Size>> {
     every space in group { space < colors.size and colors[space] == color }
   }
 
+  claim every space, color in colors { color < result.size and result[color].has(space) }
+
   var groups = List.filled(if colors.max() is some(last) { last + 1 } else { 0 }, List<Size>())
   for space, color in colors { groups[color].push(space) }
   groups
@@ -89,18 +96,47 @@ pub fn Scanner.measure(self, edit counts: [u32?]) {
   claim before Card.energize(_) { Card.switch_off.calls.size == Card.energize.calls.size + 1 }
   claim Card.switch_off.calls.size == Card.energize.calls.size + 1
   claim Card.wait.calls.sum(call => call.args.time.micros()) <= 900_000
+  claim every space in 0..counts.size {
+    any Card.ticks(asked) returned count { asked == space and counts[space] == count }
+  }
 
   // A program that was stopped partway through a scan may have left loops on.
   Card.switch_off()
   for done, group in @groups {
     invariant Card.wait.calls.sum(call => call.args.time.micros())
       == (@ring_down.micros() + @window.micros()) * done
+    invariant every earlier in 0..done {
+      every space in @groups[earlier] {
+        any Card.ticks(asked) returned count { asked == space and counts[space] == count }
+      }
+    }
 
     for space in group { Card.arm(space, @cycles[space]) }
     Card.wait(@ring_down)
     Card.energize(group)
     Card.wait(@window)
     Card.switch_off()
-    for space in group { counts[space] = Card.ticks(space) }
+    read_group(group, edit counts)
+  }
+}
+
+fn read_group(group: [Size], edit counts: [u32?]) {
+  proved require every space in group { space < counts.size }
+
+  claim every space in 0..counts.size { group.has(space) or counts[space] == old counts[space] }
+  claim every space in group {
+    any Card.ticks(asked) returned count { asked == space and counts[space] == count }
+  }
+
+  for done, space in group {
+    invariant every other in 0..counts.size {
+      group.has(other) or counts[other] == old counts[other]
+    }
+
+    invariant every other in group[..done] {
+      any Card.ticks(asked) returned count { asked == other and counts[other] == count }
+    }
+
+    counts[space] = Card.ticks(space)
   }
 }
