@@ -18,7 +18,12 @@ import ./status { Counts, Event, Status }
 pub type CalibrationError = space.CalibrationError
 pub type TooSlow = scanner.TooSlow
 
-pub type SetupError = bad_pair(Size, Size) | too_coarse(Size) | weak_truck | fast_weather
+pub type SetupError =
+  | bad_pair(Size, Size)
+  | too_coarse(Size)
+  | weak_truck
+  | fast_weather
+  | fast_local_drift
 
 SetupError is Shown {
   fn text(self) -> Text {
@@ -27,6 +32,7 @@ SetupError is Shown {
       :too_coarse(at) => "loop {at} counts too few ticks to resolve `presence`: try a longer gate"
       :weak_truck => "`truck` has to be at least twice `presence`, to leave room for a trailer"
       :fast_weather => "`drift_per_minute` could pass for a movement within `settle_time`"
+      :fast_local_drift => "`local_drift_per_minute` can't be more than `drift_per_minute`"
     }
   }
 }
@@ -56,8 +62,11 @@ pub fn Detector.new(layout: Layout, settings: Settings = Settings {}) -> Detecto
   if settings.truck < 2 * settings.presence { fail SetupError.weak_truck }
 
   // With a scan each second, this is the longest that settling takes.
-  settling = Limits.new(settings, max(settings.settle_time, 0s) + 1s)
+  settling = Limits.new(settings, settings.settle_time + 1s)
   if settling.is_after_gap() { fail SetupError.fast_weather }
+  if settings.local_drift_per_minute > settings.drift_per_minute {
+    fail SetupError.fast_local_drift
+  }
 
   rated_ticks = layout.frequencies.map(frequency => scanner.rated_ticks(frequency, settings))
   too_few =

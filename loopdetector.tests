@@ -10,6 +10,7 @@ test "a layout or settings that can't work are refused" {
   expect refusal(Settings { gate: 200ms }) fails TooSlow { groups: 4, .. }
   expect refusal(Settings { truck: 1_199 }) fails :weak_truck
   expect refusal(Settings { drift_per_minute: 1_501 }) fails :fast_weather
+  expect refusal(Settings { local_drift_per_minute: 241 }) fails :fast_local_drift
 }
 
 test "a lot of no spaces can be scanned" with Card = Pavement.new(Layout.grid(0, 0)) {

@@ -7,6 +7,8 @@ pub type ClockRate = Int where 1 <= it <= 1_000_000_000
 // A part of a scan, which can't be longer than the second that the whole has.
 pub type Interval = Duration where 0s <= it <= 1s
 
+pub type Wait = Duration where it >= 0s
+
 // A change in a loop's frequency, in parts per million. A loop that's further off than this is
 // broken.
 pub type Ppm = Int where 1 <= it <= 100_000
@@ -27,7 +29,7 @@ pub data Settings {
   // The fastest that a loop drifts apart from its neighbors, as it does in a truck's shade.
   local_drift_per_minute: Ppm = 30,
   // How long a signal has to hold still before it's believed to have stopped.
-  settle_time: Duration = 3s,
+  settle_time: Wait = 3s,
   // How long a trailer has to stand still without its tractor before it counts as dropped.
-  trailer_time: Duration = 30s,
+  trailer_time: Wait = 30s,
 }
