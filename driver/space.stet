@@ -55,6 +55,11 @@ pub fn Space.reset(edit self) { @calibration = none }
 pub fn Space.observe(edit self, count: u32?, limits: Limits) {
   claim @rated_ticks == old @rated_ticks
   claim if is_broken(count, @rated_ticks) { @has_fault() }
+  claim if (old self).tracker() is some(was) {
+    @tracker() is some(now)
+      and now.contents == was.contents
+      and now.parked_level == was.parked_level
+  }
 
   @ticks = in_range(count, @rated_ticks)
   @fault = if count is none { :no_signal } else if @ticks is none { :out_of_range } else { none }
@@ -93,6 +98,11 @@ pub fn Space.update(edit self, drift: Ppb?, limits: Limits) {
 
   // Only a calibrated loop whose tracker finds it empty is free.
   claim if @status is :free { @tracker() is some(tracker) and tracker.contents is :empty }
+
+  // Whatever the drift, a space that held something is only free if its own loop has fallen.
+  claim if (old self).tracker() is some(was) and was.contents is not :empty and @status is :free {
+    was.motion.level < was.parked_level - limits.stillness
+  }
 
   if edit @calibration is some(calibration) {
     calibration.tracker.update(drift, limits)
