@@ -18,7 +18,6 @@ pub fn adjust_baseline(edit tracker: Tracker, scans: [Scan], low: Ppb, high: Ppb
   claim tracker.contents is not :empty
 
   for scan in scans {
-    invariant tracker.contents is not :empty
     invariant low <= tracker.motion.level <= high and low <= tracker.parked_level <= high
 
     if scan.reading is some(reading) {

@@ -128,15 +128,5 @@ fn read_group(group: [Size], edit counts: [u32?]) {
     any Card.ticks(asked) returned count { asked == space and counts[space] == count }
   }
 
-  for done, space in group {
-    invariant every other in 0..counts.size {
-      group.has(other) or counts[other] == old counts[other]
-    }
-
-    invariant every other in group[..done] {
-      any Card.ticks(asked) returned count { asked == other and counts[other] == count }
-    }
-
-    counts[space] = Card.ticks(space)
-  }
+  for space in group { counts[space] = Card.ticks(space) }
 }
