@@ -27,8 +27,8 @@ pub data Limits {
   stillness: Margin,
   settle_time: Duration,
   trailer_time: Duration,
-  // The settling time after a fault. It's longer, since an erratic loop can hold still by chance.
-  recovery_time: Duration,
+  // Longer than an erratic loop holds still by chance. It's the settling time after a fault.
+  steady_time: Duration,
   // How long a loop has to be still before its drift is believed. A crawling vehicle seems to stop
   // and rest again and again, but never for this long.
   quiet_time: Duration,
@@ -51,7 +51,7 @@ pub fn Limits.new(settings: Settings, elapsed: Duration) -> Limits {
     stillness: presence / 6,
     settle_time: settings.settle_time,
     trailer_time: settings.trailer_time,
-    recovery_time: settings.settle_time * 3,
+    steady_time: settings.settle_time * 3,
     quiet_time: settings.settle_time * 10,
   }
 }

@@ -30,7 +30,7 @@ pub fn Motion.observe(edit self, reading: Ppb, limits: Limits) {
   @still_for += limits.elapsed
   if @movement is not :moving {
     @movement = :resting(drift)
-  } else if @still_for >= if @is_suspect { limits.recovery_time } else { limits.settle_time } {
+  } else if @still_for >= if @is_suspect { limits.steady_time } else { limits.settle_time } {
     // Take up the last of the movement now, or it would pass for drift later.
     @level = reading
     @movement = :stopped

@@ -63,9 +63,16 @@ pub fn Tracker.update(edit self, drift: Ppb?, limits: Limits) {
     @motion.unsettle()
   }
 
-  // The wait keeps a truck that pauses on its way out from being taken for a trailer.
-  if @contents is :truck and @load < limits.trailer and @motion.still_for >= limits.trailer_time {
-    if @motion.movement is not :moving { @contents = :trailer }
+  if @contents is not :empty and @motion.movement is not :moving { @check_for_tractor(limits) }
+}
+
+// The waits keep an erratic loop from passing for a tractor, and a truck that pauses on its way out
+// from passing for a trailer.
+fn Tracker.check_for_tractor(edit self, limits: Limits) {
+  if @load >= limits.truck {
+    if @motion.still_for >= limits.steady_time { @contents = :truck }
+  } else if @contents is :truck and @load < limits.trailer {
+    if @motion.still_for >= limits.trailer_time { @contents = :trailer }
   }
 }
 
@@ -97,8 +104,6 @@ fn Tracker.weigh(edit self, limits: Limits) {
   if has_fallen and @load < limits.departure {
     @contents = :empty
     @load = 0
-  } else if @load >= limits.truck {
-    @contents = :truck
   }
 
   @parked_level = @motion.level

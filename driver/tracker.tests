@@ -80,7 +80,7 @@ test "a truck becomes a trailer when its tractor has been gone a while, until on
   expect tracker.contents == :truck
   tracker.hold(1_200, 1)
   expect tracker.contents == :trailer
-  tracker.hold(5_000, 4)
+  tracker.hold(5_000, 10)
   expect tracker.contents == :truck
 }
 
@@ -89,6 +89,14 @@ test "a car isn't a trailer, and nor is a light truck that shifts a little" {
   car.hold(1_200, 100)
   truck.hold(2_500, 100)
   expect car.contents == :vehicle and truck.contents == :truck
+}
+
+// Generated traffic found a loose loop that gave four such readings in a row.
+test "a car isn't a trailer after its loop reads like a truck for a moment" {
+  var tracker = parked(1_500)
+  tracker.hold(5_000, 4)
+  tracker.hold(1_500, 100)
+  expect tracker.contents == :vehicle
 }
 
 test "a baseline lasts 75 seconds on its own, and ten minutes on borrowed drift" {

@@ -13,6 +13,7 @@ pub data Rig {
   pavement: Pavement,
   // How fast each loop is warming, in degrees a minute.
   warming: List<F64>,
+  scans_per_second: Int = 1,
   events: List<Event> = [],
 }
 
@@ -33,14 +34,18 @@ pub fn Rig.new(rows: Size, columns: Size, seed: u64 = 0) -> Rig {
   rig
 }
 
-// Scans once a second, and checks what has to hold after every scan.
+// Scans for a while, and checks what has to hold after every scan.
 pub fn Rig.run(edit self, time: Duration) {
-  for _ in 0..time.seconds() {
-    for space, edit here in @pavement.spaces { here.degrees += @warming[space] / 60.0 }
+  period = 1s / @scans_per_second
+  for _ in 0..time / period {
+    for space, edit here in @pavement.spaces {
+      here.degrees += @warming[space] * period.float_seconds() / 60.0
+    }
+
     start = @pavement.time
     @events.append(with Card = edit @pavement { @detector.scan() })
     expect @pavement.time - start <= 1s
-    @pavement.pass(start + 1s - @pavement.time)
+    @pavement.pass(start + period - @pavement.time)
 
     counts = @detector.counts()
     expect counts.free + counts.occupied + counts.faulty == @pavement.spaces.size
@@ -59,7 +64,9 @@ pub fn Rig.drive(edit self, space: Size, ppm: F64, time: Duration = 20s) {
     @run(1s)
   }
 
-  @run(5s)
+  // It takes 3 s to settle, or 9 s to recognize a tractor. A last step that's about the size of the
+  // noise may only be noticed two scans late.
+  @run(2s + if ppm == truck_ppm { 9s } else { 3s })
 }
 
 // Returns the changes since this was last called.

@@ -33,9 +33,10 @@ table next(load: Load, choice: Bool) -> (Load, Change) {
   :truck or :car | _     => (:nothing, :departed)
 }
 
-test "the driver reports what really happened" (steps: Steps, seed: u64) {
+test "the driver reports what really happened" (steps: Steps, seed: u64, is_hurried: Bool) {
   set_time_limit(120s)
   var rig = Rig.new(2, 3, seed)
+  if is_hurried { rig.scans_per_second = 10 }
   var loads = List.filled(6, Load.nothing)
   for step in steps {
     match step {
