@@ -18,3 +18,20 @@
 5. A broken loop is never counted as free.
 6. Every scan covers the whole lot, within a second.
 7. Each arrival, departure and dropped trailer is reported once.
+
+## Other rules
+Times and signals here are for the default settings.
+- An arrival shows in the first scan with a signal of 600 ppm. A departure shows once the signal is
+  under 400 ppm and has been still for 3 s. So a truck that drives across a space is reported in and
+  out, and one that replaces another within 3 s isn't reported.
+- A trailer counts as dropped after 30 s without its tractor, and as collected when a tractor has stood
+  there for 9 s. A weak signal that was never a truck's, such as a car's, is just occupied.
+- A loop is also faulty if it reads 600 ppm below empty. That's how a space that was calibrated
+  under a truck shows up, once the truck leaves.
+- A faulty loop has to be steady for 9 s before it's restored. What came or went meanwhile isn't
+  reported as an arrival or a departure, but the `restored` event has the new status.
+- A loop that's broken or never still loses its calibration after 10 minutes, or after 75 s if no
+  loop can lend it drift. So does every loop if scanning stops for 75 s, or the card's clock goes back.
+- A calibrated space can't be calibrated again until it's reset, so calibrating the whole lot can't
+  free a parked truck's space by accident.
+- Naming a space that isn't in the lot is the caller's bug, and panics.
