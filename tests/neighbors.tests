@@ -1,0 +1,105 @@
+// A vehicle stands in space 1, while others come and go in space 2 and in the aisle.
+import loopdetector/status { Change, Status }
+import ./rig { Rig, trailer_ppm, truck_ppm }
+
+// What the pavement itself lets space 1 sense of a truck in space 2.
+const spill_ppm = 30.0
+
+// How long a truck takes to come into space 2 and to go, and what it adds to space 1's loop in all.
+data Visit { coming: Duration = 40s, going: Duration = 5s, ppm: F64 = 200.0 }
+
+// A lot in which space 1's vehicle has stood for ten minutes.
+fn lot_with(metal: F64, trucks: [Size] = []) -> Rig {
+  var rig = Rig.new(2, 3)
+  for space in trucks { rig.drive(space, truck_ppm) }
+  rig.drive(1, truck_ppm)
+  rig.run(1m)
+  rig.drive(1, metal)
+  rig.run(10m)
+  _ = rig.changes()
+  rig
+}
+
+fn come(edit rig: Rig, visit: Visit) {
+  rig.add_metal([(2, truck_ppm), (1, visit.ppm - spill_ppm)], visit.coming)
+}
+
+fn go(edit rig: Rig, visit: Visit) {
+  rig.add_metal([(2, -truck_ppm), (1, spill_ppm - visit.ppm)], visit.going)
+}
+
+fn stand_through(edit rig: Rig, visits: Int, visit: Visit, status: Status) {
+  for _ in 0..visits {
+    come(edit rig, visit)
+    rig.run(15m)
+    go(edit rig, visit)
+    rig.run(15m)
+    expect rig.changes() == [(2, :arrived), (2, :departed)]
+    expect rig.detector.status(1) == status
+  }
+}
+
+fn leave(edit rig: Rig, metal: F64, time: Duration = 10s) {
+  rig.add_metal([(1, -metal)], time)
+  rig.run(1m)
+  expect rig.changes() == [(1, :departed)]
+  expect rig.detector.status(1) == :free
+}
+
+test "a trailer stands through visits that come slowly and go quickly, or the other way" {
+  set_time_limit(120s)
+  var rig = lot_with(trailer_ppm)
+  stand_through(edit rig, 24, each(Visit {}, Visit { coming: 5s, going: 40s }), :dropped_trailer)
+  leave(edit rig, trailer_ppm)
+}
+
+test "a truck stands through visits" {
+  set_time_limit(120s)
+  var rig = lot_with(truck_ppm)
+  stand_through(edit rig, 24, Visit {}, :occupied)
+  leave(edit rig, truck_ppm)
+}
+
+test "a truck stands while others pass in the aisle" {
+  var rig = lot_with(truck_ppm)
+  for _ in 0..20 {
+    rig.add_metal([(1, 150.0)], 5s)
+    rig.add_metal([(1, -150.0)], 5s)
+    rig.run(90s)
+  }
+
+  expect rig.changes() == []
+  leave(edit rig, truck_ppm)
+}
+
+test "a trailer stands through the heaviest visits, in a full lot that's cooling" {
+  set_time_limit(120s)
+  var rig = lot_with(trailer_ppm, trucks: [0, 3, 4, 5])
+  rig.warming.fill(-2.0 / 60.0)  // 2 ppm a minute
+  stand_through(edit rig, 24, Visit { ppm: 300.0 }, :dropped_trailer)
+  leave(edit rig, trailer_ppm)
+}
+
+test "a trailer leaves during a visit, and its space stays free when the visitor goes" {
+  set_time_limit(120s)
+  var rig = lot_with(trailer_ppm)
+  stand_through(edit rig, 23, Visit {}, :dropped_trailer)
+  come(edit rig, Visit {})
+  rig.run(10m)
+  expect rig.changes() == [(2, :arrived)]
+  leave(edit rig, trailer_ppm)
+  rig.run(4m)
+  go(edit rig, Visit {})
+  rig.run(15m)
+  expect rig.changes() == [(2, :departed)]
+}
+
+test "after the visits, a truck drops its trailer, which then crawls out" {
+  set_time_limit(120s)
+  var rig = lot_with(truck_ppm)
+  stand_through(edit rig, 24, Visit {}, :occupied)
+  rig.drive(1, trailer_ppm)
+  rig.run(5m)
+  expect rig.changes() == [(1, :trailer_dropped)]
+  leave(edit rig, trailer_ppm, 90s)
+}
