@@ -40,6 +40,20 @@ pub spec fn Space.has_fault(self) -> Bool { @fault is not none }
 
 pub spec fn Space.tracker(self) -> Tracker? { @calibration?.tracker }
 
+// What a count reads as, if the space is calibrated and the count is in range.
+pub spec fn Space.reading(self, count: u32) -> Int? {
+  calibration = try @calibration
+  if count == 0 or is_broken(count, @rated_ticks) { return none }
+  (Int(calibration.empty_ticks) - count) * 1_000_000_000 / count
+}
+
+// Whether a vehicle has come to rest and been reported, with its loop between `low` and `high`.
+pub spec fn Space.is_parked(self, low: Int, high: Int, limits: Limits) -> Bool {
+  @tracker() is some(tracker)
+    and tracker.is_parked(low, high, limits)
+    and @status == if tracker.contents is :trailer { :dropped_trailer } else { :occupied }
+}
+
 pub fn Space.new(rated_ticks: Int) -> Space { Space { rated_ticks } }
 
 // Takes the last scan's count as what the loop reads when it's empty.

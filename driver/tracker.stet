@@ -23,6 +23,22 @@ pub type Tracker {
   pub readonly parked_level: Ppb = 0,
 }
 
+// Whether a vehicle has come to rest and been recognized, with its loop between `low` and `high`.
+pub spec fn Tracker.is_parked(self, low: Int, high: Int, limits: Limits) -> Bool {
+  is_recognized = match @contents {
+    :empty => false
+    :vehicle => true
+    :truck => @load >= limits.trailer
+    :trailer => @load < limits.truck
+  }
+
+  is_recognized
+    and @doubt == 0
+    and @motion.movement is not :moving
+    and low <= @motion.level <= high
+    and @baseline <= high
+}
+
 // Starts on an empty loop, whose readings are measured from its present frequency.
 pub fn Tracker.new() -> Tracker { Tracker {} }
 

@@ -103,3 +103,69 @@ test "after the visits, a truck drops its trailer, which then crawls out" {
   expect rig.changes() == [(1, :trailer_dropped)]
   leave(edit rig, trailer_ppm, 90s)
 }
+
+// Other vehicles come to add `ppm` to space 1's loop, which takes `seconds`, and then they pause.
+// The slowest of them pass for weather, and the busiest never let the loop be still.
+data Passing { ppm: TrafficPpm, seconds: Seconds, pause: Pause }
+
+type TrafficPpm = Int where 0 <= it <= 300
+type Seconds = Int where 1 <= it <= 120
+type Pause = Int where 0 <= it <= 120
+type Traffic = List<Passing> where 2 <= it.size <= 5
+
+// In tenths of a degree a minute, up to the default limit of 240 ppm a minute.
+type Warming = Int where -35 <= it <= 35
+
+table Vehicle | ppm: F64    | status: Status {
+  small_car   | 650.0       | :occupied
+  trailer     | trailer_ppm | :dropped_trailer
+  truck       | truck_ppm   | :occupied
+}
+
+// Repeats the traffic for half an hour, so that any error that it leaves adds up.
+fn endure(edit rig: Rig, traffic: [Passing]) {
+  end = rig.pavement.time + 30m
+  var added = 0
+  while rig.pavement.time < end {
+    for Passing { ppm, seconds, pause } in traffic {
+      rig.add_metal([(1, F64(ppm - added))], seconds * 1s)
+      rig.run(pause * 1s)
+      added = ppm
+    }
+  }
+}
+
+test "a vehicle stands through any traffic, and is then seen to leave" (
+  vehicle: Vehicle,
+  traffic: Traffic,
+  tenths: Warming,
+  is_full: Bool,
+) {
+  set_time_limit(120s)
+  var rig = Rig.new(1, 3)
+  if is_full { rig.add_metal([(0, truck_ppm), (2, truck_ppm)], 1s) }
+  if vehicle is :trailer { rig.drive(1, truck_ppm) }
+  rig.drive(1, vehicle.ppm, 5s)
+  rig.run(1m)
+  _ = rig.changes()
+
+  rig.warming.fill(F64(tenths) / 10.0)
+  endure(edit rig, traffic)
+  expect rig.changes() == []
+  expect rig.detector.status(1) == vehicle.status
+  leave(edit rig, vehicle.ppm)
+}
+
+test "an empty space stays free through any traffic, and then sees a truck in and out" (
+  traffic: Traffic,
+) {
+  set_time_limit(120s)
+  var rig = Rig.new(1, 3)
+  endure(edit rig, traffic)
+  expect rig.changes() == []
+
+  rig.add_metal([(1, truck_ppm)], 10s)
+  rig.run(1m)
+  expect rig.changes() == [(1, :arrived)]
+  leave(edit rig, truck_ppm)
+}
