@@ -35,6 +35,15 @@ pub fn adjust_baseline(edit tracker: Tracker, scans: [Scan], low: Ppb, high: Ppb
 // One scan of a loop under a parked truck: how the weather has moved it, and the reading's noise.
 pub data NightScan { weather: Ppb, noise: Ppb, drift: Ppb?, limits: Limits }
 
+// Whether a loop has lately seen nothing but noise, or else has just seen a vehicle stop on it.
+spec fn is_alone(tracker: Tracker, level: Int, max_noise: Int, limits: Limits) -> Bool {
+  if tracker.band.course is :standing {
+    level - max_noise <= tracker.band.low and tracker.band.high <= level + max_noise
+  } else {
+    tracker.load >= limits.arrival
+  }
+}
+
 // A truck that stands still is never forgotten. The weather may take its loop any distance, so long
 // as it's no faster than the settings say, and the neighbors may lend it anything.
 pub fn stand_all_night(edit tracker: Tracker, scans: [NightScan], start: Ppb, max_noise: Ppb) {
@@ -43,7 +52,8 @@ pub fn stand_all_night(edit tracker: Tracker, scans: [NightScan], start: Ppb, ma
   proved require every scan in scans {
     scan.weather.abs() <= scan.limits.drift
       and scan.noise.abs() <= max_noise
-      and 2 * max_noise <= scan.limits.stillness
+      and 2 * max_noise <= scan.limits.stillness <= scan.limits.sway
+      and is_alone(tracker, start, max_noise, scan.limits)
       and not scan.limits.is_after_gap()
   }
 
@@ -53,6 +63,7 @@ pub fn stand_all_night(edit tracker: Tracker, scans: [NightScan], start: Ppb, ma
   for scan in scans {
     invariant tracker.contents is not :empty and tracker.motion.movement is not :moving
     invariant (tracker.motion.level - true_level).abs() <= max_noise
+    invariant every any_scan in scans { is_alone(tracker, true_level, max_noise, any_scan.limits) }
 
     true_level += scan.weather
     tracker.observe(true_level + scan.noise, scan.limits)

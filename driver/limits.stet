@@ -19,12 +19,12 @@ pub data Limits {
   // The signals at which a tractor has come and has gone.
   truck: Margin,
   trailer: Ppb,
-  // How far borrowed drift may take a baseline from what its own loop shows.
-  max_disagreement: Margin,
   // How uncertain a baseline may become before it's no use.
   max_doubt: Margin,
   // How far a reading may stray, by noise, from a loop over which nothing is moving.
   stillness: Margin,
+  // How far readings may differ, by other traffic and noise, under a vehicle that stands still.
+  sway: Margin,
   settle_time: Duration,
   trailer_time: Duration,
   // Longer than an erratic loop holds still by chance. It's the settling time after a fault.
@@ -32,6 +32,9 @@ pub data Limits {
   // How long a loop has to be still before its drift is believed. A crawling vehicle seems to stop
   // and rest again and again, but never for this long.
   quiet_time: Duration,
+  // How long the readings have to stay within `sway` before a vehicle's move is over. Noise can
+  // hide a slow crawl for a while, however short the settling time is.
+  rest_time: Duration,
 }
 
 pub fn Limits.new(settings: Settings, elapsed: Duration) -> Limits {
@@ -46,13 +49,14 @@ pub fn Limits.new(settings: Settings, elapsed: Duration) -> Limits {
     departure: presence * 2 / 3,
     truck: settings.truck * 1_000,
     trailer: settings.truck * 1_000 - presence,
-    max_disagreement: presence / 4,
     max_doubt: presence / 2,
     stillness: presence / 6,
+    sway: presence / 2 + presence / 12,
     settle_time: settings.settle_time,
     trailer_time: settings.trailer_time,
     steady_time: settings.settle_time * 3,
     quiet_time: settings.settle_time * 10,
+    rest_time: max(settings.settle_time * 10, 30s),
   }
 }
 

@@ -1,4 +1,5 @@
 // Tells vehicles from weather by speed: weather moves a loop slowly, and metal moves it quickly.
+// Whose metal it was is for band.stet to say.
 //
 // This module sees only a loop's own readings. It knows nothing of baselines or neighbors.
 import ./limits { Limits, Ppb }

@@ -123,15 +123,15 @@ pub fn Space.update(edit self, drift: Ppb?, limits: Limits) {
     if calibration.tracker.is_lost(limits) { @calibration = none }
   }
 
-  @status = @next_status()
+  @status = @next_status(limits)
 }
 
-fn Space.next_status(self) -> Status {
+fn Space.next_status(self, limits: Limits) -> Status {
   if @fault is some(fault) { return :faulty(fault) }
   calibration = @calibration else return :faulty(:uncalibrated)
 
   // A fault lasts until the loop holds still, so one that comes and goes is never free in between.
-  if @status is :faulty(_) and calibration.tracker.motion.movement is :moving { return @status }
+  if @status is :faulty(_) and calibration.tracker.is_moving(limits) { return @status }
 
   match calibration.tracker.contents {
     :empty => :free

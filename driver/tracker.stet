@@ -1,6 +1,7 @@
 // Follows one calibrated loop: what it would read if it were empty, and what's standing on it.
 //
 // Each scan calls `observe` or `miss`, and then `update`. In between, the loops lend their drift.
+import ./band { Band }
 import ./limits { Limits, Ppb }
 import ./motion { Motion }
 
@@ -10,17 +11,22 @@ pub type Contents = empty | vehicle | truck | trailer
 
 pub type Tracker {
   pub readonly motion: Motion = Motion.new(),
+  pub readonly band: Band = Band.new(),
   pub readonly contents: Contents = :empty,
   // What the loop would read if it were empty. The signal is the level above this.
   pub readonly baseline: Ppb = 0,
   // How wrong the baseline may have gone since the loop was last still.
   doubt: Ppb = 0,
-  // How far borrowed drift had taken the baseline from the loop's own, when it was last at rest.
-  disagreement: Ppb = 0,
-  // The signal of what's standing here, as of its last stop.
-  load: Ppb = 0,
-  // The loop's own level when a vehicle arrived, or was last still. No baseline goes into this.
+  // The signal of what's standing here, as of its last move. Traffic doesn't change it.
+  pub readonly load: Ppb = 0,
+  // The loop's own level before any fall that's under way. No baseline goes into this.
   pub readonly parked_level: Ppb = 0,
+  // An empty loop's highest level since it was last seen to come back down.
+  peak: Ppb = 0,
+  // Whether a reading has been missed under a standing vehicle, since the loop last stopped.
+  is_interrupted: Bool = false,
+  // Whether a vehicle that has given up the space may still be crawling off the loop.
+  is_leaving: Bool = false,
 }
 
 // Whether a vehicle has come to rest and been recognized, with its loop between `low` and `high`.
@@ -34,42 +40,60 @@ pub spec fn Tracker.is_parked(self, low: Int, high: Int, limits: Limits) -> Bool
 
   is_recognized
     and @doubt == 0
-    and @motion.movement is not :moving
-    and low <= @motion.level <= high
-    and @baseline <= high
+    and @band.course is :standing
+    and @band.calm_for > limits.steady_time
+    and low <= @band.low
+    and @band.high <= high
+    and @baseline <= @band.high
 }
 
 // Starts on an empty loop, whose readings are measured from its present frequency.
 pub fn Tracker.new() -> Tracker { Tracker {} }
 
-pub fn Tracker.observe(edit self, reading: Ppb, limits: Limits) { @motion.observe(reading, limits) }
+pub fn Tracker.observe(edit self, reading: Ppb, limits: Limits) {
+  was_standing = @band.course is :standing
+  @motion.observe(reading, limits)
+  @band.observe(reading, limits)
+
+  // A crawl can leave the band between two of its steps, and still has to be weighed.
+  if was_standing and @band.course is not :standing { @motion.unsettle() }
+}
 
 // Notes a scan that gave no good reading.
-pub fn Tracker.miss(edit self) { @motion.miss() }
+pub fn Tracker.miss(edit self) {
+  @motion.miss()
+  @band.miss()
+  if @contents is not :empty and @band.course is :standing { @is_interrupted = true }
+}
+
+// Traffic may never let a loop be still, so one that stays in its band counts as having stopped.
+pub fn Tracker.is_moving(self, limits: Limits) -> Bool {
+  @motion.movement is :moving and @band.calm_for <= limits.steady_time
+}
 
 // Whether weather that the driver couldn't follow may now be hiding a vehicle, or imitating one.
 pub fn Tracker.is_lost(self, limits: Limits) -> Bool { @doubt > limits.max_doubt }
 
 // Moves the baseline by this scan's drift, if anything is known of it, and decides what's here.
 pub fn Tracker.update(edit self, drift: Ppb?, limits: Limits) {
-  // Whatever the drift, a space is only given up when its own loop has fallen.
+  // Whatever the drift, a space is only given up when its own loop has left the band, and fallen.
   claim if old @contents is not :empty and @contents is :empty {
-    @motion.level < old @parked_level - limits.stillness
+    @motion.level < old @parked_level - limits.stillness and old @band.course is not :standing
   }
 
   // A space with a vehicle's signal is never left empty.
   claim if @contents is :empty { @motion.level - @baseline < limits.arrival }
 
-  match @motion.movement {
-    :moving => @coast(drift, limits)
-    :stopped => {
-      @coast(drift, limits)
-      @weigh(limits)
-    }
-    :resting(own) => {
-      @baseline += drift else own
-      @trim(limits)
-    }
+  if @motion.movement is :resting(own) {
+    @baseline += drift else own
+  } else {
+    @coast(drift, limits)
+    if not @is_moving(limits) { @weigh(limits) }
+  }
+
+  if not @is_moving(limits) {
+    if @band.course is not :standing { @finish_move(limits) }
+    if @band.course is :standing { @trim(limits) }
   }
 
   // A space is taken at once, but is only given up when the movement has stopped.
@@ -77,18 +101,20 @@ pub fn Tracker.update(edit self, drift: Ppb?, limits: Limits) {
     @contents = :vehicle
     @parked_level = @motion.level
     @motion.unsettle()
+    @band.rise(limits)
   }
 
-  if @contents is not :empty and @motion.movement is not :moving { @check_for_tractor(limits) }
+  if @contents is not :empty and not @is_moving(limits) { @check_for_tractor(limits) }
 }
 
 // The waits keep an erratic loop from passing for a tractor, and a truck that pauses on its way out
 // from passing for a trailer.
 fn Tracker.check_for_tractor(edit self, limits: Limits) {
+  stood_for = max(@motion.still_for, @band.calm_for)
   if @load >= limits.truck {
-    if @motion.still_for >= limits.steady_time { @contents = :truck }
+    if stood_for >= limits.steady_time { @contents = :truck }
   } else if @contents is :truck and @load < limits.trailer {
-    if @motion.still_for >= limits.trailer_time { @contents = :trailer }
+    if stood_for >= limits.trailer_time { @contents = :trailer }
   }
 }
 
@@ -102,43 +128,84 @@ fn Tracker.coast(edit self, drift: Ppb?, limits: Limits) {
 
 // Decides what a movement has left on the loop.
 fn Tracker.weigh(edit self, limits: Limits) {
-  // A small step may be part of a crawl, in which case the neighbors were right, and the loop's own
-  // drift was the vehicle's doing. Otherwise they were in other weather, so take back what they
-  // lent.
-  step = (@motion.level - @parked_level).abs()
-  if not limits.stillness <= step < limits.arrival { @baseline -= @disagreement }
+  change = (@signal() - @load).abs()
 
-  if (@signal() - @load).abs() <= @doubt + limits.stillness / 2 {
+  // The band can't follow the weather through an outage, so there the baseline has a say too.
+  if @is_interrupted and (@band.course is :standing or change <= @doubt + limits.sway) {
+    @band.rest()
+  }
+
+  if change <= @doubt + limits.stillness / 2 {
     // Nothing has changed. Blame the baseline, or each disturbance would add its error to the load.
     @baseline = @motion.level - @load
-  } else if @contents is not :empty {
+  } else if @contents is not :empty and @band.course is not :standing {
     @load = @signal()
   }
 
   // A low signal isn't enough, since the baseline may be what moved. The loop itself has to fall.
-  has_fallen = @motion.level < @parked_level - limits.stillness
-  if has_fallen and @load < limits.departure {
+  if @has_fallen(limits) and @load < limits.departure {
     @contents = :empty
     @load = 0
+    @is_leaving = true
+
+    // The last of a crawling vehicle, with traffic on top of it, mustn't pass for an arrival.
+    @baseline = max(@baseline, @motion.level - (limits.arrival - limits.sway))
   }
 
-  @parked_level = @motion.level
+  // That raised the baseline, so it follows the loop down as the vehicle goes.
+  if @band.course is not :falling { @is_leaving = false }
+  if @is_leaving { @baseline = min(@baseline, @motion.level) }
+
+  if @band.course is not :standing { @parked_level = @motion.level }
   @doubt = 0
-  @disagreement = 0
+  @is_interrupted = false
 }
 
-// While nothing moves the load is constant, so the loop's own level shows where the baseline is.
-// This corrects for the weather that its neighbors don't share.
+// A small step only counts as part of a fall that has already left the band.
+fn Tracker.has_fallen(self, limits: Limits) -> Bool {
+  fall = @parked_level - @motion.level
+  @contents is not :empty and fall > limits.stillness and match @band.course {
+    :standing => false
+    :rising => fall > limits.sway
+    :falling => true
+  }
+}
+
+// Ends a vehicle's move, once it can no longer be crawling. Traffic may hide a part of a crawl, so
+// a fall is given longer on a loop that isn't quiet.
+fn Tracker.finish_move(edit self, limits: Limits) {
+  is_hidden = @contents is not :empty and @band.course is :falling and not @motion.is_quiet(limits)
+  if @band.calm_for < limits.rest_time * if is_hidden { 3 } else { 1 } { return }
+
+  // A crawl's last step looks like weather, so it can only remove what's too weak for a vehicle.
+  if @load >= limits.arrival { @parked_level = @motion.level }
+  @weigh(limits)
+  @band.rest()
+}
+
+// While a vehicle stands its load is constant, so the loop's own level shows where the baseline is.
+// This corrects for traffic, and for the weather that its neighbors don't share.
 fn Tracker.trim(edit self, limits: Limits) {
   own = @motion.level - @load
   if @motion.is_quiet(limits) {
     @baseline += (own - @baseline).clamp(-limits.local_drift, limits.local_drift)
   }
 
-  if @contents is not :empty {
-    @disagreement = (@baseline - own).clamp(-limits.max_disagreement, limits.max_disagreement)
-    @baseline = own + @disagreement
+  // A small change may be the start of a crawl, so it's left in the signal until the band shows
+  // that it wasn't.
+  if not @band.has_dipped() {
+    @baseline = min(@baseline, own)
+    @parked_level = @motion.level
   }
 
-  @parked_level = @motion.level
+  // An empty loop also has to have come back down, or it would miss a vehicle that comes in steps.
+  @peak = max(@peak, @motion.level)
+  has_returned = @motion.level < @peak - limits.stillness / 2
+  if not @band.has_lifted() and (@contents is not :empty or has_returned) {
+    @baseline = max(@baseline, own)
+    @peak = @motion.level
+  }
+
+  // Metal only raises a loop, so no borrowed drift can make it read far below empty.
+  @baseline = min(@baseline, @band.high)
 }

@@ -107,3 +107,52 @@ test "a baseline lasts 75 seconds on its own, and ten minutes on borrowed drift"
   tracker.go_blind(1, lent)
   expect tracker.is_lost(each_second)
 }
+
+// This is where the law about traffic in proved.stet starts from.
+test "a vehicle is parked 30 s after its move, or 90 s after a fall that traffic follows" {
+  var tracker = parked(6_000)
+  tracker.hold(6_000, 21)
+  expect tracker.band.course == :standing and tracker.doubt == 0
+  expect tracker.band.low == 6_000_000 and tracker.band.high == 6_000_000
+
+  tracker.hold(1_200, 1)
+  for second in 1..=90 {
+    expect tracker.band.course == :falling
+    tracker.hold(1_200 + second % 2 * 300, 1)
+  }
+
+  expect tracker.band.course == :standing and tracker.contents == :trailer
+}
+
+test "the smallest car isn't lost when a neighbor leaves just after it has come" {
+  var tracker = parked(300)
+  tracker.hold(300, 1_000)
+  tracker.hold(900, each(1, 10, 29, 60))
+  tracker.hold(600, 1_000)
+  expect tracker.contents == :vehicle
+  tracker.hold(0, 4)
+  expect tracker.contents == :empty
+}
+
+test "traffic that changes during each of a hundred outages doesn't wear a load away" {
+  var tracker = parked(1_200)
+  tracker.hold(1_200, 100)
+  for outage in 1..=100 {
+    tracker.hold(1_500 - (outage - 1) * 200, 100)
+    tracker.go_blind(50, -4_000)
+    tracker.hold(1_200 - outage * 200, 10)
+    expect tracker.contents == :vehicle and tracker.load == 1_200_000
+  }
+}
+
+test "a crawl is seen out with no settling time at all" {
+  limits = Limits.new(Settings { settle_time: 0s }, 1s)
+  var tracker = parked(1_200)
+  tracker.hold(1_200, 100)
+  for second in 1..=160 {
+    tracker.observe(max(1_200_000 - second * 8_000, 0), limits)
+    tracker.update(0, limits)
+  }
+
+  expect tracker.contents == :empty
+}

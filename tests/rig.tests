@@ -72,7 +72,10 @@ pub fn Rig.drive(edit self, space: Size, ppm: F64, time: Duration = 20s) {
 // Adds to the metal above several spaces at once, evenly over a time.
 pub fn Rig.add_metal(edit self, additions: [(Size, F64)], time: Duration) {
   for _ in 0..time.seconds() {
-    for (space, ppm) in additions { @pavement.spaces[space].metal_ppm += ppm / F64(time.seconds()) }
+    for (space, ppm) in additions {
+      @pavement.spaces[space].metal_ppm += ppm / F64(time.seconds())
+    }
+
     @run(1s)
   }
 }

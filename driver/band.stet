@@ -1,0 +1,61 @@
+// Tells a loop's own vehicle from other traffic by size. Traffic can be as quick as a vehicle or as
+// slow as weather, but it only ever moves a loop within a narrow band.
+//
+// This module sees only a loop's own readings. It knows nothing of baselines or neighbors.
+import ./limits { Limits, Ppb }
+
+// Which way the readings last left the band, until they've stayed in it for the quiet time.
+pub type Course = standing | rising | falling
+
+pub type Band {
+  pub readonly reading: Ppb = 0,
+  // The highest and lowest readings, each brought nearer by all that weather can have done since.
+  pub readonly high: Ppb = 0,
+  pub readonly low: Ppb = 0,
+  pub readonly course: Course = :standing,
+  // How long every reading has been in the band.
+  pub readonly calm_for: Duration = 0s,
+}
+
+pub fn Band.new() -> Band { Band {} }
+
+pub fn Band.observe(edit self, reading: Ppb, limits: Limits) {
+  @reading = reading
+  @high = max(@high - limits.drift, reading)
+  @low = min(@low + limits.drift, reading)
+  @calm_for = if limits.is_after_gap() { 0s } else { @calm_for + limits.elapsed }
+  if @high - reading > limits.sway {
+    @fall(limits)
+  } else if reading - @low > limits.sway {
+    @rise(limits)
+  }
+}
+
+// Notes a scan that gave no good reading.
+pub fn Band.miss(edit self) { @calm_for = 0s }
+
+// A vehicle drags the band along, and stays at its edge, so the rest of even a crawl is seen.
+pub fn Band.rise(edit self, limits: Limits) {
+  @low = @reading - limits.sway
+  @course = :rising
+  @calm_for = 0s
+}
+
+fn Band.fall(edit self, limits: Limits) {
+  @high = @reading + limits.sway
+  @course = :falling
+  @calm_for = 0s
+}
+
+// Ends a vehicle's move, and leaves the whole band to traffic again.
+pub fn Band.rest(edit self) {
+  @high = @reading
+  @low = @reading
+  @course = :standing
+}
+
+// Whether a vehicle may be starting to leave, or to come: weather can't yet explain the distance
+// from the highest reading, or from the lowest.
+pub fn Band.has_dipped(self) -> Bool { @reading < @high }
+
+pub fn Band.has_lifted(self) -> Bool { @reading > @low }
