@@ -143,7 +143,10 @@ test "a vehicle stands through any traffic, and is then seen to leave" (
 ) {
   set_time_limit(120s)
   var rig = Rig.new(1, 3)
+
+  // The neighbors' own 60 ppm would take the traffic past its limit, so it goes into the baseline.
   if is_full { rig.add_metal([(0, truck_ppm), (2, truck_ppm)], 1s) }
+  rig.run(1m)
   if vehicle is :trailer { rig.drive(1, truck_ppm) }
   rig.drive(1, vehicle.ppm, 5s)
   rig.run(1m)
@@ -168,4 +171,74 @@ test "an empty space stays free through any traffic, and then sees a truck in an
   rig.run(1m)
   expect rig.changes() == [(1, :arrived)]
   leave(edit rig, truck_ppm)
+}
+
+// Trucks pass so closely that the loop is never still, while its own metal changes evenly.
+fn drive_in_a_stream(edit rig: Rig, change: F64, seconds: Int) {
+  for second in 0..600 {
+    own = if second < seconds { change / F64(seconds) } else { 0.0 }
+    rig.add_metal([(1, own + if second % 4 < 2 { 150.0 } else { -150.0 })], 1s)
+  }
+}
+
+test "traffic that never stops hides no event, and adds none" {
+  var rig = Rig.new(1, 3)
+  rig.scans_per_second = each(1, 10)
+  seconds = each(1, 20, 90)
+  drive_in_a_stream(edit rig, truck_ppm, seconds)
+  expect rig.changes() == [(1, :arrived)]
+  drive_in_a_stream(edit rig, trailer_ppm - truck_ppm, seconds)
+  expect rig.changes() == [(1, :trailer_dropped)]
+  drive_in_a_stream(edit rig, -trailer_ppm, seconds)
+  expect rig.changes() == [(1, :departed)]
+}
+
+test "a trailer that crawls out among passing trucks departs once" {
+  var rig = lot_with(trailer_ppm)
+  offset = each(0..20)
+  for second in 0..200 {
+    phase = (second + offset) % 20
+    aisle = if phase < 5 { 60.0 } else if phase < 10 { -60.0 } else { 0.0 }
+    own = if 20 <= second < 110 { -trailer_ppm / 90.0 } else { 0.0 }
+    rig.add_metal([(1, own + if second + offset < 20 { 0.0 } else { aisle })], 1s)
+  }
+
+  expect rig.changes() == [(1, :departed)]
+}
+
+test "slow crawls are still seen out" {
+  (ppm, time) = each((700.0, 80s), (1_200.0, 200s), (1_500.0, 4m), (truck_ppm, 12m))
+  var rig = Rig.new(1, 3)
+  rig.drive(1, ppm, 1s)
+  rig.run(10m)
+  expect rig.changes() == [(1, :arrived)]
+  leave(edit rig, ppm, time)
+}
+
+// The status of a trailer's space after it has left in equal steps, five minutes apart.
+fn after_leaving_in(steps: Int) -> Status {
+  var rig = lot_with(trailer_ppm)
+  for _ in 0..steps {
+    rig.add_metal([(1, -trailer_ppm / F64(steps))], 2s)
+    rig.run(5m)
+  }
+
+  rig.detector.status(1)
+}
+
+// Steps of 300 ppm could be traffic, which came as slowly as the weather cooled.
+test after_leaving_in {
+  3 => :free
+  4 => :dropped_trailer
+}
+
+test "a vehicle that comes in steps as small as traffic's still takes the space" {
+  var rig = Rig.new(1, 3)
+  pause = each(10s, 1m, 5m)
+  for _ in 0..4 {
+    rig.add_metal([(1, 300.0)], 2s)
+    rig.run(pause)
+  }
+
+  expect rig.changes() == [(1, :arrived)]
 }
