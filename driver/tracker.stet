@@ -148,8 +148,9 @@ fn Tracker.weigh(edit self, limits: Limits) {
     @load = 0
     @is_leaving = true
 
-    // The last of a crawling vehicle, with traffic on top of it, mustn't pass for an arrival.
-    @baseline = max(@baseline, @motion.level - (limits.arrival - limits.sway))
+    // What's left mustn't pass for an arrival when traffic adds to it, or carry over to the next
+    // vehicle's load.
+    @baseline = max(@baseline, @motion.level - limits.stillness)
   }
 
   // That raised the baseline, so it follows the loop down as the vehicle goes.

@@ -113,6 +113,17 @@ test "cars that crawl out, one after another, leave nothing behind in a full lot
   }
 }
 
+// Generated traffic found that what each crawl left behind built up, with no rest between them.
+test "cars that crawl in and straight out again leave nothing behind" {
+  var rig = Rig.new(2, 3, 2_188_404_881)
+  rig.warming.fill(each(0.0, 3.5, -3.5))
+  for _ in 0..20 {
+    rig.drive(4, 1_500.0, 77s)
+    rig.drive(4, 0.0, 77s)
+    expect rig.changes() == [(4, :arrived), (4, :departed)]
+  }
+}
+
 test "a lot of a thousand spaces fills and empties at once, with some loops cut" {
   set_time_limit(120s)
   var rig = Rig.new(20, 50)
