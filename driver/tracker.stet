@@ -162,12 +162,13 @@ fn Tracker.weigh(edit self, limits: Limits) {
   @is_interrupted = false
 }
 
-// A small step only counts as part of a fall that has already left the band.
+// A small step only counts as part of a fall that has already left the band. A large one can end in
+// a rise, as when an erratic loop settles.
 fn Tracker.has_fallen(self, limits: Limits) -> Bool {
   fall = @parked_level - @motion.level
   @contents is not :empty and fall > limits.stillness and match @band.course {
     :standing => false
-    :rising => fall > limits.sway
+    :rising => fall > limits.arrival
     :falling => true
   }
 }
@@ -182,6 +183,7 @@ fn Tracker.finish_move(edit self, limits: Limits) {
   if @load >= limits.arrival { @parked_level = @motion.level }
   @weigh(limits)
   @band.rest()
+  @is_leaving = false
 }
 
 // While a vehicle stands its load is constant, so the loop's own level shows where the baseline is.

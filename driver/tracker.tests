@@ -134,6 +134,22 @@ test "the smallest car isn't lost when a neighbor leaves just after it has come"
   expect tracker.contents == :empty
 }
 
+test "nor is it lost if the weather is cooling its loop as the neighbor leaves" {
+  var tracker = parked(300)
+  tracker.hold(300, 1_000)
+  for second in 0..100 {
+    tracker.hold(900 - second * 4 - if second < 20 { 0 } else { 300 }, 1, -4_000)
+    expect tracker.contents == :vehicle
+  }
+}
+
+test "once a vehicle has gone, the baseline doesn't follow a loop that sinks" {
+  var tracker = parked(1_200)
+  tracker.hold(0, 100)
+  tracker.hold(-500, 10)
+  expect tracker.baseline == 0
+}
+
 test "traffic that changes during each of a hundred outages doesn't wear a load away" {
   var tracker = parked(1_200)
   tracker.hold(1_200, 100)
