@@ -1,37 +1,41 @@
 # Notes
 
 ## Open questions about the spec
-- **How does the driver learn what an empty space reads?** One reading can't tell a truck from a
-  loop that runs a little fast, and taking the first reading as empty would forget every parked
-  truck at a restart. So a person has to see each space empty, and until then it counts as faulty.
-  That's also so after a restart, since nothing is saved, and the weather has moved meanwhile.
-- **What is a dropped trailer to a single loop?** It's taken to be a truck's strong signal that
-  falls to a weak one and stays there. It counts as occupied.
-- **Which loops are neighbors?** One list of adjacent pairs says both which loops interfere and
-  which share their weather.
+- **Is it right to keep a space occupied when traffic has spoiled the weighing?** Traffic that
+  changes during a vehicle's own move can't be told from the vehicle, so an empty space can be left
+  with 400 ppm or more. Freeing such spaces would also free some under weak trailers, so they stay
+  occupied. README.md says when it happens.
 
 ## Rules that must always hold
 1. Loops that interfere are never energized together.
 2. An occupied space never becomes free through baseline adjustment alone.
 3. A truck that stands still all night is never forgotten, whatever the temperature does.
-4. Free, occupied and faulty spaces always add up to the size of the lot.
-5. A broken loop is never counted as free.
-6. Every scan covers the whole lot, within a second.
-7. Each arrival, departure and dropped trailer is reported once.
+4. A vehicle that stands still is never forgotten, however many others come and go around it.
+5. Free, occupied and faulty spaces always add up to the size of the lot.
+6. A broken loop is never counted as free.
+7. Every scan covers the whole lot, within a second.
+8. Each arrival, departure and dropped trailer is reported once.
 
 ## Other rules
 Times and signals here are for the default settings.
+- A person has to see each space empty, and until then it counts as faulty. That's also so after a
+  restart, since nothing is saved. One reading can't tell a truck from a loop that runs a little fast.
+- One list of adjacent pairs says both which loops interfere and which share their weather.
 - An arrival shows in the first scan with a signal of 600 ppm. A departure shows once the signal is
   under 400 ppm and has been still for 3 s. So a truck that drives across a space is reported in and
-  out, and one that replaces another within 3 s isn't reported.
-- A trailer counts as dropped after 30 s without its tractor, and as collected when a tractor has stood
+  out, and one that replaces another within 3 s isn't reported. The last step of a crawl may take
+  30 s more to show.
+- If traffic never lets a loop be still, 10 s with no more than traffic on it count as still.
+- A dropped trailer is a truck's strong signal that falls to a weak one and stays there. It counts as
+  occupied. It's dropped after 30 s without its tractor, and collected when a tractor has stood
   there for 9 s. A weak signal that was never a truck's, such as a car's, is just occupied.
 - A loop is also faulty if it reads 600 ppm below empty. That's how a space that was calibrated
   under a truck shows up, once the truck leaves.
 - A faulty loop has to be steady for 9 s before it's restored. What came or went meanwhile isn't
   reported as an arrival or a departure, but the `restored` event has the new status.
-- A loop that's broken or never still loses its calibration after 10 minutes, or after 75 s if no
-  loop can lend it drift. So does every loop if scanning stops for 75 s, or the card's clock goes back.
+- A loop that's broken, or keeps moving by more than traffic could, loses its calibration after 10
+  minutes, or after 75 s if no loop can lend it drift. So does every loop if scanning stops for 75 s,
+  or the card's clock goes back.
 - A calibrated space can't be calibrated again until it's reset, so calibrating the whole lot can't
   free a parked truck's space by accident.
 - Naming a space that isn't in the lot is the caller's bug, and panics.
