@@ -23,6 +23,8 @@ pub type Tracker {
   pub readonly parked_level: Ppb = 0,
   // An empty loop's highest level since it was last seen to come back down.
   peak: Ppb = 0,
+  // Whether the band has been falling since the loop last stopped. It may have risen again since.
+  was_falling: Bool = false,
   // Whether a reading has been missed under a standing vehicle, since the loop last stopped.
   is_interrupted: Bool = false,
   // Whether a vehicle that has given up the space may still be crawling off the loop.
@@ -54,6 +56,7 @@ pub fn Tracker.observe(edit self, reading: Ppb, limits: Limits) {
   was_standing = @band.course is :standing
   @motion.observe(reading, limits)
   @band.observe(reading, limits)
+  if @band.course is :falling { @was_falling = true }
 
   // A crawl can leave the band between two of its steps, and still has to be weighed.
   if was_standing and @band.course is not :standing { @motion.unsettle() }
@@ -143,7 +146,7 @@ fn Tracker.weigh(edit self, limits: Limits) {
   }
 
   // A low signal isn't enough, since the baseline may be what moved. The loop itself has to fall.
-  if @has_fallen(limits) and @load < limits.departure {
+  if @contents is not :empty and @has_fallen(limits) and @load < limits.departure {
     @contents = :empty
     @load = 0
     @is_leaving = true
@@ -159,18 +162,15 @@ fn Tracker.weigh(edit self, limits: Limits) {
 
   if @band.course is not :standing { @parked_level = @motion.level }
   @doubt = 0
+  @was_falling = false
   @is_interrupted = false
 }
 
-// A small step only counts as part of a fall that has already left the band. A large one can end in
-// a rise, as when an erratic loop settles.
+// A small step only counts as part of a fall that has left the band.
 fn Tracker.has_fallen(self, limits: Limits) -> Bool {
-  fall = @parked_level - @motion.level
-  @contents is not :empty and fall > limits.stillness and match @band.course {
-    :standing => false
-    :rising => fall > limits.arrival
-    :falling => true
-  }
+  @was_falling
+    and @band.course is not :standing
+    and @motion.level < @parked_level - limits.stillness
 }
 
 // Ends a vehicle's move, once it can no longer be crawling. Traffic may hide a part of a crawl, so

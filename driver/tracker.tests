@@ -143,6 +143,14 @@ test "nor is it lost if the weather is cooling its loop as the neighbor leaves" 
   }
 }
 
+// Generated traffic found a loose loop that began like the smallest car, as the weather warmed.
+test "an erratic loop is empty again even if it settles from below" {
+  var tracker = parked(0)
+  for ppm in [610, 4_000, -400] { tracker.hold(ppm, 1) }
+  tracker.hold(40, 4)
+  expect tracker.contents == :empty
+}
+
 test "once a vehicle has gone, the baseline doesn't follow a loop that sinks" {
   var tracker = parked(1_200)
   tracker.hold(0, 100)
