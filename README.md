@@ -72,7 +72,8 @@ vehicle that comes and goes briskly. But when the traffic is near its limit:
 - A space can stay occupied, or turn faulty, after its vehicle has gone. That takes such a change
   during two or more of the vehicle's moves, or during a crawl out.
 - A signal that has just fallen to under about 700 ppm is taken for a departure, if a neighbor leaves
-  before the vehicle is standing again.
+  before the vehicle is standing again. The errors of a stay's moves add up, so with three or more
+  such changes the same could happen to a trailer as it's dropped.
 
 An empty space can also be taken by traffic that keeps coming quickly and going slowly, while the
 weather warms fast enough to hide its going. That reads just like a vehicle that comes in steps.
