@@ -23,8 +23,8 @@ Times and signals here are for the default settings.
 - One list of adjacent pairs says both which loops interfere and which share their weather.
 - An arrival shows in the first scan with a signal of 600 ppm. A departure shows once the signal is
   under 400 ppm and has been still for 3 s. So a truck that drives across a space is reported in and
-  out, and one that replaces another within 3 s isn't reported. The last step of a crawl may take
-  30 s more to show.
+  out, and one that replaces another within 3 s isn't reported. A crawl's last step doesn't
+  count if it's so small or slow that it could be noise and weather.
 - If traffic never lets a loop be still, 10 s with no more than traffic on it count as still.
 - A dropped trailer is a truck's strong signal that falls to a weak one and stays there. It counts as
   occupied. It's dropped after 30 s without its tractor, and collected when a tractor has stood

@@ -35,13 +35,10 @@ pub fn adjust_baseline(edit tracker: Tracker, scans: [Scan], low: Ppb, high: Ppb
 // One scan of a loop under a parked truck: how the weather has moved it, and the reading's noise.
 pub data NightScan { weather: Ppb, noise: Ppb, drift: Ppb?, limits: Limits }
 
-// Whether a loop has lately seen nothing but noise, or else has just seen a vehicle stop on it.
-spec fn is_alone(tracker: Tracker, level: Int, max_noise: Int, limits: Limits) -> Bool {
-  if tracker.band.course is :standing {
-    level - max_noise <= tracker.band.low and tracker.band.high <= level + max_noise
-  } else {
-    tracker.load >= limits.arrival
-  }
+// Whether a loop has seen nothing but noise since its vehicle's move was over, if it's over yet.
+spec fn is_alone(tracker: Tracker, level: Int, max_noise: Int) -> Bool {
+  tracker.band.course is not :standing
+    or (level - max_noise <= tracker.band.low and tracker.band.high <= level + max_noise)
 }
 
 // A truck that stands still is never forgotten. The weather may take its loop any distance, so long
@@ -49,11 +46,11 @@ spec fn is_alone(tracker: Tracker, level: Int, max_noise: Int, limits: Limits) -
 pub fn stand_all_night(edit tracker: Tracker, scans: [NightScan], start: Ppb, max_noise: Ppb) {
   proved require tracker.contents is not :empty and tracker.motion.movement is not :moving
   proved require (tracker.motion.level - start).abs() <= max_noise
+  proved require is_alone(tracker, start, max_noise)
   proved require every scan in scans {
     scan.weather.abs() <= scan.limits.drift
       and scan.noise.abs() <= max_noise
       and 2 * max_noise <= scan.limits.stillness <= scan.limits.sway
-      and is_alone(tracker, start, max_noise, scan.limits)
       and not scan.limits.is_after_gap()
   }
 
@@ -63,7 +60,7 @@ pub fn stand_all_night(edit tracker: Tracker, scans: [NightScan], start: Ppb, ma
   for scan in scans {
     invariant tracker.contents is not :empty and tracker.motion.movement is not :moving
     invariant (tracker.motion.level - true_level).abs() <= max_noise
-    invariant every any_scan in scans { is_alone(tracker, true_level, max_noise, any_scan.limits) }
+    invariant is_alone(tracker, true_level, max_noise)
 
     true_level += scan.weather
     tracker.observe(true_level + scan.noise, scan.limits)

@@ -179,8 +179,8 @@ fn Tracker.finish_move(edit self, limits: Limits) {
   is_hidden = @contents is not :empty and @band.course is :falling and not @motion.is_quiet(limits)
   if @band.calm_for < limits.rest_time * if is_hidden { 3 } else { 1 } { return }
 
-  // A crawl's last step looks like weather, so it can only remove what's too weak for a vehicle.
-  if @load >= limits.arrival { @parked_level = @motion.level }
+  // A crawl's last step looks like weather, so it corrects the load but never gives up the space.
+  @parked_level = @motion.level
   @weigh(limits)
   @band.rest()
   @is_leaving = false

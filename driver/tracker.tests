@@ -180,3 +180,16 @@ test "a crawl is seen out with no settling time at all" {
 
   expect tracker.contents == :empty
 }
+
+// Whatever is left may be a part of a vehicle, such as a high trailer's.
+test "a weak remainder isn't lost when its loop cools just after the move, and the neighbors don't" {
+  var tracker = parked(1_200)
+  tracker.hold(1_200, 100)
+  remainder = each(400, 450, 599)
+  tracker.hold(remainder, 4)
+  lent = each(0, 4_000)
+  for second in 1..=100 {
+    tracker.hold(remainder - second * 4, 1, lent)
+    expect tracker.contents == :vehicle
+  }
+}
