@@ -47,15 +47,20 @@ pub type Detector {
   ticks: List<u32?>,
   last_scan: Duration? = none,
 }
+  claim @scanner.ring_down == @settings.ring_down
   claim every pub method {
-    @scanner.adjacent == old @scanner.adjacent and @size() == (old self).size()
+    @scanner.adjacent == old @scanner.adjacent
+      and @settings == old @settings
+      and @size() == (old self).size()
   }
 
 // Plans the scan, without touching the card. Every space is faulty until it's calibrated.
 pub fn Detector.new(layout: Layout, settings: Settings = Settings {}) -> Detector
     fails SetupError | TooSlow {
   claim if succeeds {
-    result.scanner.adjacent == layout.adjacent and result.size() == layout.size()
+    result.scanner.adjacent == layout.adjacent
+      and result.settings == settings
+      and result.size() == layout.size()
   }
 
   if layout.bad_pair() is some((a, b)) { fail SetupError.bad_pair(a, b) }
@@ -87,6 +92,10 @@ pub fn Detector.scan(edit self) -> List<Event> uses Card {
   // Loops that interfere are never energized together, and each group is off before the next is on.
   claim before Card.energize(spaces) { scanner.are_apart(spaces, old @scanner.adjacent) }
   claim before Card.energize(_) { Card.switch_off.calls.size == Card.energize.calls.size + 1 }
+
+  // A group has stopped ringing before the next is on. The second claim puts that wait in order.
+  claim before Card.energize(_) { scanner.has_rung_down(old @settings.ring_down) }
+  claim before Card.switch_off() { Card.wait.calls.size == 2 * Card.energize.calls.size }
 
   // A scan leaves a tenth of its second for work.
   claim Card.wait.calls.sum(call => call.args.time.micros()) <= 900_000

@@ -21,7 +21,7 @@ pub type Scanner {
   pub readonly groups: List<List<Size>>,
   pub readonly adjacent: ProofOnly<List<(Size, Size)>>,
   cycles: List<Int>,
-  ring_down: Interval,
+  pub readonly ring_down: Interval,
   window: Duration,
 }
   claim every group in @groups { are_apart(group, @adjacent) }
@@ -37,6 +37,15 @@ pub spec fn are_apart(spaces: [Size], adjacent: [(Size, Size)]) -> Bool {
   every pair in adjacent { not (spaces.has(pair.0) and spaces.has(pair.1)) }
 }
 
+// Every loop is off, and has had this long to stop ringing. Each group has two waits, so counting
+// them shows that the last one came after the loops were switched off.
+pub spec fn has_rung_down(ring_down: Duration) -> Bool {
+  Card.switch_off.calls.size == Card.energize.calls.size + 1
+    and Card.wait.calls.size == 2 * Card.energize.calls.size + 1
+    and last Card.wait(time) returned _
+    and time >= ring_down
+}
+
 // The whole cycles of a loop that fit in the gate.
 fn cycles_in_gate(frequency: Hertz, settings: Settings) -> Int {
   frequency * settings.gate.micros() / 1_000_000
@@ -48,7 +57,9 @@ pub fn rated_ticks(frequency: Hertz, settings: Settings) -> Int {
 }
 
 pub fn Scanner.new(layout: Layout, graph: Graph, settings: Settings) -> Scanner fails TooSlow {
-  claim if succeeds { result.adjacent == layout.adjacent }
+  claim if succeeds {
+    result.adjacent == layout.adjacent and result.ring_down == settings.ring_down
+  }
 
   // The coloring is only a proposal. It's checked against the caller's own list, and not the graph.
   colors = coloring.color(graph)
@@ -93,7 +104,8 @@ pub fn Scanner.measure(self, edit counts: [u32?]) {
   require counts.size == @cycles.size
 
   claim before Card.energize(spaces) { are_apart(spaces, @adjacent) }
-  claim before Card.energize(_) { Card.switch_off.calls.size == Card.energize.calls.size + 1 }
+  claim before Card.energize(_) { has_rung_down(@ring_down) }
+  claim before Card.switch_off() { Card.wait.calls.size == 2 * Card.energize.calls.size }
   claim Card.switch_off.calls.size == Card.energize.calls.size + 1
   claim Card.wait.calls.sum(call => call.args.time.micros()) <= 900_000
   claim every space in 0..counts.size {
