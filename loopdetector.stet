@@ -54,6 +54,11 @@ pub type Detector {
       and @size() == (old self).size()
   }
 
+  // Only a scan changes a status, so no change goes without its event.
+  claim every pub method except [scan] {
+    every at in 0..@size() { @status(at) == (old self).status(at) }
+  }
+
 // Plans the scan, without touching the card. Every space is faulty until it's calibrated.
 pub fn Detector.new(layout: Layout, settings: Settings = Settings {}) -> Detector
     fails SetupError | TooSlow {
@@ -99,6 +104,9 @@ pub fn Detector.scan(edit self) -> List<Event> uses Card {
 
   // A scan leaves a tenth of its second for work.
   claim Card.wait.calls.sum(call => call.args.time.micros()) <= 900_000
+
+  // Each change of status is reported once, by its right name, and nothing else is.
+  claim lot.reports(result, old @lot.spaces, @lot.spaces)
 
   // Every loop is read, and a broken one is never counted as free.
   claim every at in 0..@ticks.size {

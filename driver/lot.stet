@@ -11,6 +11,35 @@ pub type Lot {
   // Only used during an update. It's kept so that a quiet scan allocates nothing.
   samples: List<Sample>,
 }
+  claim every space in @spaces { space.is_sound() }
+
+// Whether a change is what an attendant would call the step between two statuses.
+spec fn describes(change: Change, was: Status, now: Status) -> Bool {
+  match change {
+    :arrived => was is :free and now is :occupied
+    :departed => was is :occupied | :dropped_trailer and now is :free
+    :trailer_dropped => was is :occupied and now is :dropped_trailer
+    :trailer_collected => was is :dropped_trailer and now is :occupied
+    :failed => now is :faulty(_) and now != was
+    :restored => was is :faulty(_) and now is not :faulty(_)
+  }
+}
+
+// Whether there's one event for each space whose status changed, and no other, in order of space.
+pub spec fn reports(events: [Event], was: [Space], now: [Space]) -> Bool {
+  was.size == now.size
+    and (every event in events {
+      event.space < now.size
+        and event.status == now[event.space].status
+        and describes(event.change, was[event.space].status, event.status)
+    })
+    and (every at in 0..now.size {
+      now[at].status == was[at].status or any event in events { event.space == at }
+    })
+    and every later in 0..events.size {
+      every earlier in 0..later { events[earlier].space < events[later].space }
+    }
+}
 
 pub fn Lot.new(rated_ticks: [Int], take graph: Graph) -> Lot {
   require rated_ticks.size == graph.size()
@@ -27,6 +56,7 @@ pub fn Lot.reset(edit self, space: Size) { @spaces[space].reset() }
 pub fn Lot.update(edit self, counts: [u32?], limits: Limits) -> List<Event> {
   require counts.size == @spaces.size
 
+  claim reports(result, old @spaces, @spaces)
   claim @spaces.size == old @spaces.size
   claim every at, space in @spaces {
     space.rated_ticks == old @spaces[at].rated_ticks
@@ -41,6 +71,9 @@ pub fn Lot.update(edit self, counts: [u32?], limits: Limits) -> List<Event> {
   lot_drift = weather.across_lot(@samples)
   var events = List<Event>()
   for at, edit space in @spaces {
+    invariant reports(events, old @spaces[..at], @spaces[..at])
+    invariant every later in at..@spaces.size { @spaces[later].status == old @spaces[later].status }
+
     previous = space.status
     space.update(weather.drift_at(at, @samples, @graph, lot_drift), limits)
     if space.status != previous {

@@ -40,6 +40,11 @@ pub spec fn Space.has_fault(self) -> Bool { @fault is not none }
 
 pub spec fn Space.tracker(self) -> Tracker? { @calibration?.tracker }
 
+// What holds of every space between two scans.
+pub spec fn Space.is_sound(self) -> Bool {
+  if @status is :free and @tracker() is some(tracker) { tracker.contents is :empty }
+}
+
 // What a count reads as, if the space is calibrated and the count is in range.
 pub spec fn Space.reading(self, count: u32) -> Int? {
   calibration = try @calibration
