@@ -41,13 +41,14 @@ SetupError is Shown {
 const ticks_per_movement = 8
 
 pub type Detector {
-  settings: Settings,
+  internal readonly settings: Settings,
   scanner: Scanner,
-  lot: Lot,
-  ticks: List<u32?>,
-  last_scan: Duration? = none,
+  internal readonly lot: Lot,
+  internal readonly ticks: List<u32?>,
+  internal readonly last_scan: Duration? = none,
 }
-  claim @scanner.ring_down == @settings.ring_down
+  claim @scanner.ring_down == @settings.ring_down and @ticks.size == @lot.spaces.size
+  claim every each in @lot.spaces { each.is_sound(Limits.new(@settings, 0s)) }
   claim every pub method {
     @scanner.adjacent == old @scanner.adjacent
       and @settings == old @settings
@@ -117,6 +118,17 @@ pub fn Detector.scan(edit self) -> List<Event> uses Card {
     if space.is_broken(@ticks[at], each.rated_ticks) { each.status is :faulty(_) }
   }
 
+  // Each space goes by its own count and the card's clock, and by the drift that it's lent.
+  claim last Card.uptime returned now and @last_scan == now
+  claim @last_scan is some(now) and @lot.lent.size == @size() and every at, each in @lot.spaces {
+    each.follows(
+      old @lot.spaces[at],
+      @ticks[at],
+      @lot.lent[at],
+      Limits.new(@settings, time_since(old @last_scan else now, now)),
+    )
+  }
+
   now = Card.uptime()
   elapsed = time_since(@last_scan else now, now)
   @last_scan = now
@@ -125,7 +137,10 @@ pub fn Detector.scan(edit self) -> List<Event> uses Card {
 }
 
 // If the card's clock has gone back, the card has restarted, and may have been off for any time.
-fn time_since(earlier: Duration, now: Duration) -> Duration {
+internal fn time_since(earlier: Duration, now: Duration) -> Duration {
+  claim if 0s <= earlier <= now { result.micros() == now.micros() - earlier.micros() }
+  claim if now < earlier { result >= 100_000h }
+
   if now >= earlier { now - earlier } else { Duration.from_seconds(Int.max_value()) }
 }
 

@@ -1,36 +1,12 @@
-// Laws about a whole series of scans. This file is only here for its proofs.
+// Laws about a whole series of scans. This file and its parts are only here for their proofs.
+part laws/replay, laws/baseline
+
 import ./driver/limits { Limits, Ppb }
 import ./driver/space { Space }
 import ./driver/tracker { Tracker }
-import ./settings { Settings }
-
-// One scan of one loop: its reading if it gave a good one, and the drift that it was lent.
-pub data Scan { reading: Ppb?, drift: Ppb?, limits: Limits }
-
-// An occupied space never becomes free through baseline adjustment alone. So long as its own
-// readings stay within the noise, it doesn't matter what it's lent, or how often its loop fails.
-pub fn adjust_baseline(edit tracker: Tracker, scans: [Scan], low: Ppb, high: Ppb) {
-  proved require tracker.contents is not :empty
-  proved require low <= tracker.motion.level <= high and low <= tracker.parked_level <= high
-  proved require every scan in scans {
-    high - low <= scan.limits.stillness
-      and if scan.reading is some(reading) { low <= reading <= high }
-  }
-
-  claim tracker.contents is not :empty
-
-  for scan in scans {
-    invariant low <= tracker.motion.level <= high and low <= tracker.parked_level <= high
-
-    if scan.reading is some(reading) {
-      tracker.observe(reading, scan.limits)
-    } else {
-      tracker.miss()
-    }
-
-    tracker.update(scan.drift, scan.limits)
-  }
-}
+import ./loopdetector { Detector, time_since }
+import ./settings { Settings, Wait }
+import ./status { Status }
 
 // One scan of a loop under a parked truck: how the weather has moved it, and the reading's noise.
 pub data NightScan { weather: Ppb, noise: Ppb, drift: Ppb?, limits: Limits }

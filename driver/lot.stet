@@ -1,7 +1,7 @@
 // All the spaces together. It's given each scan's counts, and never touches the card.
 import ../status { Change, Counts, Event, Status }
 import ./graph { Graph }
-import ./limits { Limits }
+import ./limits { Limits, Ppb }
 import ./space { CalibrationError, Space, is_broken }
 import ./weather { Sample }
 
@@ -10,8 +10,9 @@ pub type Lot {
   graph: Graph,
   // Only used during an update. It's kept so that a quiet scan allocates nothing.
   samples: List<Sample>,
+  // The drift that each space was given in the last update.
+  pub readonly lent: ProofOnly<List<Ppb?>> = proof_only([]),
 }
-  claim every space in @spaces { space.is_sound() }
 
 // Whether a change is what an attendant would call the step between two statuses.
 spec fn describes(change: Change, was: Status, now: Status) -> Bool {
@@ -55,27 +56,53 @@ pub fn Lot.reset(edit self, space: Size) { @spaces[space].reset() }
 // Takes in one count for each space, and returns an event for each status that changed.
 pub fn Lot.update(edit self, counts: [u32?], limits: Limits) -> List<Event> {
   require counts.size == @spaces.size
+  proved require every space in @spaces { space.is_sound(limits) }
 
   claim reports(result, old @spaces, @spaces)
   claim @spaces.size == old @spaces.size
+  claim every space in @spaces { space.is_sound(limits) }
+
+  // The other spaces can only affect a space by the drift that they lend it.
+  claim @lent.size == @spaces.size and every at, space in @spaces {
+    space.follows(old @spaces[at], counts[at], @lent[at], limits)
+  }
+
   claim every at, space in @spaces {
     space.rated_ticks == old @spaces[at].rated_ticks
       and if is_broken(counts[at], space.rated_ticks) { space.status is :faulty(_) }
   }
 
   for at, edit space in @spaces {
+    invariant every done in 0..at {
+      @spaces[done].has_observed(old @spaces[done], counts[done], limits)
+    }
+
+    invariant every later in at..@spaces.size { @spaces[later] == old @spaces[later] }
+
     space.observe(counts[at], limits)
     @samples[at] = space.sample(limits)
   }
 
   lot_drift = weather.across_lot(@samples)
   var events = List<Event>()
+  @lent = proof_only([])
   for at, edit space in @spaces {
+    invariant @lent.size == at
+    invariant every done in 0..at {
+      @spaces[done].follows(old @spaces[done], counts[done], @lent[done], limits)
+    }
+
+    invariant every later in at..@spaces.size {
+      @spaces[later].has_observed(old @spaces[later], counts[later], limits)
+    }
+
     invariant reports(events, old @spaces[..at], @spaces[..at])
     invariant every later in at..@spaces.size { @spaces[later].status == old @spaces[later].status }
 
     previous = space.status
-    space.update(weather.drift_at(at, @samples, @graph, lot_drift), limits)
+    drift = weather.drift_at(at, @samples, @graph, lot_drift)
+    @lent = proof_only(@lent + [drift])
+    space.update(drift, limits)
     if space.status != previous {
       events.push(Event { space: at, change: change(previous, space.status), status: space.status })
     }

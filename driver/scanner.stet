@@ -115,6 +115,8 @@ pub fn Scanner.measure(self, edit counts: [u32?]) {
   // A program that was stopped partway through a scan may have left loops on.
   Card.switch_off()
   for done, group in @groups {
+    // Each group takes two waits.
+    invariant Card.energize.calls.size == done and Card.wait.calls.size == 2 * done
     invariant Card.wait.calls.sum(call => call.args.time.micros())
       == (@ring_down.micros() + @window.micros()) * done
     invariant every earlier in 0..done {

@@ -41,15 +41,29 @@ pub spec fn Space.has_fault(self) -> Bool { @fault is not none }
 pub spec fn Space.tracker(self) -> Tracker? { @calibration?.tracker }
 
 // What holds of every space between two scans.
-pub spec fn Space.is_sound(self) -> Bool {
-  if @status is :free and @tracker() is some(tracker) { tracker.contents is :empty }
+pub spec fn Space.is_sound(self, limits: Limits) -> Bool {
+  (@count() is none or not is_broken(@count(), @rated_ticks))
+    and if @tracker() is some(tracker) {
+      tracker.is_sound(limits)
+        and (if @status is :free { tracker.contents is :empty })
+        and if @status is not :faulty(_) { @reading(@count()) == tracker.band.reading }
+    }
+}
+
+// The count that the last scan gave, if it was in range.
+pub spec fn Space.count(self) -> u32? { @ticks }
+
+// Whether two spaces have the same rating and calibration, so that a count reads alike in both.
+pub spec fn Space.reads_like(self, other: Space) -> Bool {
+  @rated_ticks == other.rated_ticks and @calibration?.empty_ticks == other.calibration?.empty_ticks
 }
 
 // What a count reads as, if the space is calibrated and the count is in range.
-pub spec fn Space.reading(self, count: u32) -> Int? {
+pub spec fn Space.reading(self, count: u32?) -> Int? {
   calibration = try @calibration
-  if count == 0 or is_broken(count, @rated_ticks) { return none }
-  (Int(calibration.empty_ticks) - count) * 1_000_000_000 / count
+  ticks = try count
+  if ticks == 0 or is_broken(ticks, @rated_ticks) { return none }
+  (Int(calibration.empty_ticks) - ticks) * 1_000_000_000 / ticks
 }
 
 // Whether a vehicle has come to rest and been reported, with its loop between `low` and `high`.
@@ -143,4 +157,30 @@ fn Space.next_status(self, limits: Limits) -> Status {
     :vehicle | :truck => :occupied
     :trailer => :dropped_trailer
   }
+}
+
+// The space after the first half of a scan, and after the second. Only claims use these.
+pub fn Space.observed(self, count: u32?, limits: Limits) -> Space {
+  var next = copy self
+  next.observe(count, limits)
+  next
+}
+
+pub fn Space.updated(self, drift: Ppb?, limits: Limits) -> Space {
+  var next = copy self
+  next.update(drift, limits)
+  next
+}
+
+pub spec fn Space.has_observed(self, was: Space, count: u32?, limits: Limits) -> Bool {
+  was.observed(count, limits) returns _ and self == was.observed(count, limits)
+}
+
+// Whether this is what one whole scan makes of a space.
+pub spec fn Space.follows(self, was: Space, count: u32?, drift: Ppb?, limits: Limits) -> Bool {
+  opaque
+
+  was.observed(count, limits) returns _
+    and was.observed(count, limits).updated(drift, limits) returns _
+    and self == was.observed(count, limits).updated(drift, limits)
 }

@@ -31,6 +31,11 @@ pub type Tracker {
   is_leaving: Bool = false,
 }
 
+// What holds of every tracker between two scans.
+pub spec fn Tracker.is_sound(self, limits: Limits) -> Bool {
+  (@motion.level - @band.reading).abs() <= limits.stillness
+}
+
 // Whether a vehicle has come to rest and been recognized, with its loop between `low` and `high`.
 pub spec fn Tracker.is_parked(self, low: Int, high: Int, limits: Limits) -> Bool {
   is_recognized = match @contents {
