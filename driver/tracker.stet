@@ -25,8 +25,9 @@ pub type Tracker {
   peak: Ppb = 0,
   // Whether the band has been falling since the loop last stopped. It may have risen again since.
   was_falling: Bool = false,
-  // Whether a reading has been missed under a standing vehicle, since the loop last stopped.
-  is_interrupted: Bool = false,
+  // If a reading has been missed under a standing vehicle since the loop last stopped, how far the
+  // one before it was above the baseline.
+  before_outage: Ppb? = none,
   // Whether a vehicle that has given up the space may still be crawling off the loop.
   is_leaving: Bool = false,
 }
@@ -71,7 +72,9 @@ pub fn Tracker.observe(edit self, reading: Ppb, limits: Limits) {
 pub fn Tracker.miss(edit self) {
   @motion.miss()
   @band.miss()
-  if @contents is not :empty and @band.course is :standing { @is_interrupted = true }
+  if @contents is not :empty and @band.course is :standing and @before_outage is none {
+    @before_outage = @band.reading - @baseline
+  }
 }
 
 // Traffic may never let a loop be still, so one that stays in its band counts as having stopped.
@@ -136,13 +139,14 @@ fn Tracker.coast(edit self, drift: Ppb?, limits: Limits) {
 
 // Decides what a movement has left on the loop.
 fn Tracker.weigh(edit self, limits: Limits) {
-  change = (@signal() - @load).abs()
-
-  // The band can't follow the weather through an outage, so there the baseline has a say too.
-  if @is_interrupted and (@band.course is :standing or change <= @doubt + limits.sway) {
-    @band.rest()
+  // The band can't follow the weather through an outage, so there the baseline has a say too. It
+  // may have been off before the outage, so only the change since then counts.
+  if @before_outage is some(before) {
+    step = (@band.reading - @baseline - before).abs()
+    if @band.course is :standing or step <= @doubt + limits.sway { @band.rest() }
   }
 
+  change = (@signal() - @load).abs()
   if change <= @doubt + limits.stillness / 2 {
     // Nothing has changed. Blame the baseline, or each disturbance would add its error to the load.
     @baseline = @motion.level - @load
@@ -168,7 +172,7 @@ fn Tracker.weigh(edit self, limits: Limits) {
   if @band.course is not :standing { @parked_level = @motion.level }
   @doubt = 0
   @was_falling = false
-  @is_interrupted = false
+  @before_outage = none
 }
 
 // A small step only counts as part of a fall that has left the band.

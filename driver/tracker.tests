@@ -193,3 +193,23 @@ test "a weak remainder isn't lost when its loop cools just after the move, and t
     expect tracker.contents == :vehicle
   }
 }
+
+// Traffic keeps the baseline from being corrected, while the neighbors cool 30 ppm a minute slower.
+test "a car isn't lost in an outage that follows minutes of traffic in a cloudburst" {
+  var tracker = parked(800)
+  tracker.hold(800, 100)
+  tracker.hold(1_100, 1_000)
+  for second in 1..=400 {
+    passing = if second % 2 == 0 and second < 290 { 150_000 } else { 0 }
+    if 290 <= second < 350 {
+      tracker.miss()
+    } else {
+      tracker.observe(800_000 + passing - second * 3_500, each_second)
+    }
+
+    tracker.update(-3_000, each_second)
+    expect tracker.contents == :vehicle
+  }
+
+  expect tracker.load == 800_000
+}
