@@ -120,11 +120,11 @@ pub fn Detector.scan(edit self) -> List<Event> uses Card {
 
   // Each space goes by its own count and the card's clock, and by the drift that it's lent.
   claim last Card.uptime returned now and @last_scan == now
-  claim @last_scan is some(now) and @lot.lent.size == @size() and every at, each in @lot.spaces {
+  claim @last_scan is some(now) and every at, each in @lot.spaces {
     each.follows(
       old @lot.spaces[at],
       @ticks[at],
-      @lot.lent[at],
+      @lot.lent_to(at),
       Limits.new(@settings, time_since(old @last_scan else now, now)),
     )
   }

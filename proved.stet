@@ -1,5 +1,5 @@
 // Laws about a whole series of scans. This file and its parts are only here for their proofs.
-part laws/replay, laws/baseline
+part laws/replay, laws/baseline, laws/traffic
 
 import ./driver/limits { Limits, Ppb }
 import ./driver/space { Space }
@@ -41,43 +41,5 @@ pub fn stand_all_night(edit tracker: Tracker, scans: [NightScan], start: Ppb, ma
     true_level += scan.weather
     tracker.observe(true_level + scan.noise, scan.limits)
     tracker.update(scan.drift, scan.limits)
-  }
-}
-
-// One scan of a loop in a busy lot. `floor` is the lowest that it could have read: with no other
-// vehicle near, and the noise at its lowest. Only the weather moves that.
-pub data BusyScan { count: u32, floor: Ppb, elapsed: Duration, drift: Ppb? }
-
-// Other vehicles may add half of `presence` to a loop, and noise spreads it by another twelfth.
-spec fn spread(settings: Settings) -> Int {
-  settings.presence * 500 + settings.presence * 1_000 / 12
-}
-
-// A vehicle that stands still keeps its status, however often others come and go around it, at
-// whatever speed, and whatever the neighbors lend it. The weather may take its loop any distance.
-pub fn stand_in_traffic(edit space: Space, settings: Settings, start: Ppb, scans: [BusyScan]) {
-  proved require space.is_parked(start, start + spread(settings), Limits.new(settings, 0s))
-  proved require every at, scan in scans {
-    scan.elapsed >= 0s
-      and not Limits.new(settings, scan.elapsed).is_after_gap()
-      and (scan.floor - if at == 0 { start } else { scans[at - 1].floor }).abs()
-        <= Limits.new(settings, scan.elapsed).drift
-      and space.reading(scan.count) is some(reading)
-      and scan.floor <= reading <= scan.floor + spread(settings)
-  }
-
-  claim space.status == old space.status
-
-  spec var floor = start
-  for at, scan in scans {
-    invariant floor == if at == 0 { start } else { scans[at - 1].floor }
-    invariant space.status == old space.status
-    invariant space.is_parked(floor, floor + spread(settings), Limits.new(settings, 0s))
-    invariant every count: u32 { space.reading(count) == (old space).reading(count) }
-
-    limits = Limits.new(settings, scan.elapsed)
-    space.observe(scan.count, limits)
-    space.update(scan.drift, limits)
-    spec floor = scan.floor
   }
 }

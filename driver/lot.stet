@@ -10,8 +10,6 @@ pub type Lot {
   graph: Graph,
   // Only used during an update. It's kept so that a quiet scan allocates nothing.
   samples: List<Sample>,
-  // The drift that each space was given in the last update.
-  pub readonly lent: ProofOnly<List<Ppb?>> = proof_only([]),
 }
 
 // Whether a change is what an attendant would call the step between two statuses.
@@ -63,8 +61,8 @@ pub fn Lot.update(edit self, counts: [u32?], limits: Limits) -> List<Event> {
   claim every space in @spaces { space.is_sound(limits) }
 
   // The other spaces can only affect a space by the drift that they lend it.
-  claim @lent.size == @spaces.size and every at, space in @spaces {
-    space.follows(old @spaces[at], counts[at], @lent[at], limits)
+  claim every at, space in @spaces {
+    space.follows(old @spaces[at], counts[at], @lent_to(at), limits)
   }
 
   claim every at, space in @spaces {
@@ -85,11 +83,9 @@ pub fn Lot.update(edit self, counts: [u32?], limits: Limits) -> List<Event> {
 
   lot_drift = weather.across_lot(@samples)
   var events = List<Event>()
-  @lent = proof_only([])
   for at, edit space in @spaces {
-    invariant @lent.size == at
     invariant every done in 0..at {
-      @spaces[done].follows(old @spaces[done], counts[done], @lent[done], limits)
+      @spaces[done].follows(old @spaces[done], counts[done], @lent_to(done), limits)
     }
 
     invariant every later in at..@spaces.size {
@@ -100,15 +96,18 @@ pub fn Lot.update(edit self, counts: [u32?], limits: Limits) -> List<Event> {
     invariant every later in at..@spaces.size { @spaces[later].status == old @spaces[later].status }
 
     previous = space.status
-    drift = weather.drift_at(at, @samples, @graph, lot_drift)
-    @lent = proof_only(@lent + [drift])
-    space.update(drift, limits)
+    space.update(weather.drift_at(at, @samples, @graph, lot_drift), limits)
     if space.status != previous {
       events.push(Event { space: at, change: change(previous, space.status), status: space.status })
     }
   }
 
   events
+}
+
+// The drift that a space was given in the last update. Only the claims and the laws use this.
+pub fn Lot.lent_to(self, at: Size) -> Ppb? {
+  weather.drift_at(at, @samples, @graph, weather.across_lot(@samples))
 }
 
 // Names the step between two different statuses.

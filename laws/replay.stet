@@ -5,28 +5,49 @@
 // anything.
 part of proved
 
-// One scan of one loop: the card's time since the scan before, and the count that it gave.
-pub data Scan { elapsed: Wait, count: u32? }
+// One scan of one loop: the card's time since the scan before, the count that it gave, and the
+// drift that it borrowed.
+pub data Scan { elapsed: Wait, count: u32?, drift: Ppb? }
 
 spec fn space_of(detector: Detector, at: Size) -> Space { detector.lot.spaces[at] }
 
 // How far apart noise can put two readings: a sixth of `presence`.
 spec fn noise_spread(settings: Settings) -> Int { settings.presence * 1_000 / 6 }
 
+// How far a rate in ppm a minute goes in some time. No loop can lose more than its whole frequency.
+spec fn distance(per_minute: Int, time: Duration) -> Int {
+  min((time.micros() * per_minute + 59_999) / 60_000, 1_000_000_000)
+}
+
+// Whether a scan comes before the weather could have gone further than noise does: 25 s by default.
+spec fn is_in_time(scan: Scan, settings: Settings) -> Bool {
+  distance(settings.drift_per_minute, scan.elapsed) <= noise_spread(settings)
+}
+
+// The weather may take a loop any distance, but no faster than the settings say.
+spec fn is_weather(change: Int, scan: Scan, settings: Settings) -> Bool {
+  change.abs() <= distance(settings.drift_per_minute, scan.elapsed)
+}
+
+// Whether one scan takes a space from `was` to `now`.
+spec fn is_next(was: Space, now: Space, scan: Scan, settings: Settings) -> Bool {
+  was.is_sound(Limits.new(settings, 0s))
+    and now.follows(was, scan.count, scan.drift, Limits.new(settings, scan.elapsed))
+}
+
 // Scans the whole lot, and returns what the card gave for one space.
 fn scan_lot(edit detector: Detector, at: Size) -> Scan {
   proved require at < detector.size()
 
   claim detector.size() == (old detector).size() and detector.settings == old detector.settings
-  claim space_of(detector, at).follows(
-    space_of(old detector, at),
-    result.count,
-    detector.lot.lent[at],
-    Limits.new(detector.settings, result.elapsed),
-  )
+  claim is_next(space_of(old detector, at), space_of(detector, at), result, detector.settings)
 
   earlier = detector.last_scan
   _ = detector.scan()
   now = detector.last_scan else panic("a scan notes its time")
-  Scan { elapsed: time_since(earlier else now, now), count: detector.ticks[at] }
+  Scan {
+    elapsed: time_since(earlier else now, now),
+    count: detector.ticks[at],
+    drift: detector.lot.lent_to(at),
+  }
 }
