@@ -16,7 +16,7 @@ pub type Tracker {
   // What the loop would read if it were empty. The signal is the level above this.
   pub readonly baseline: Ppb = 0,
   // How wrong the baseline may have gone since the loop was last still.
-  doubt: Ppb = 0,
+  pub readonly doubt: Ppb = 0,
   // The signal of what's standing here, as of its last move. Traffic doesn't change it.
   pub readonly load: Ppb = 0,
   // The loop's own level before any fall that's under way. No baseline goes into this.
@@ -27,7 +27,7 @@ pub type Tracker {
   was_falling: Bool = false,
   // If a reading has been missed under a standing vehicle since the loop last stopped, how far the
   // one before it was above the baseline.
-  before_outage: Ppb? = none,
+  pub readonly before_outage: Ppb? = none,
   // Whether a vehicle that has given up the space may still be crawling off the loop.
   is_leaving: Bool = false,
 }
@@ -35,18 +35,23 @@ pub type Tracker {
 // What holds of every tracker between two scans.
 pub spec fn Tracker.is_sound(self, limits: Limits) -> Bool {
   (@motion.level - @band.reading).abs() <= limits.stillness
+    and @band.low <= @band.reading <= @band.high
+    and (@before_outage is none or (@contents is not :empty and @is_moving(limits)))
 }
 
-// Whether a vehicle has come to rest and been recognized, with its loop between `low` and `high`.
-pub spec fn Tracker.is_parked(self, low: Int, high: Int, limits: Limits) -> Bool {
-  is_recognized = match @contents {
+// Whether there's a vehicle whose load fits what it's taken for.
+pub spec fn Tracker.is_recognized(self, limits: Limits) -> Bool {
+  match @contents {
     :empty => false
     :vehicle => true
     :truck => @load >= limits.trailer
     :trailer => @load < limits.truck
   }
+}
 
-  is_recognized
+// Whether a vehicle has come to rest and been recognized, with its loop between `low` and `high`.
+pub spec fn Tracker.is_parked(self, low: Int, high: Int, limits: Limits) -> Bool {
+  @is_recognized(limits)
     and @doubt == 0
     and @band.course is :standing
     and @band.calm_for > limits.steady_time

@@ -1,0 +1,93 @@
+// A vehicle that stands still isn't forgotten while its loop gives no readings.
+part of proved
+
+// A parked vehicle's space is only ever faulty or as it was, in any traffic, however often its loop
+// is broken or the scans stall. A loop can't follow the weather by itself while it's out, so any
+// drift that it borrows has to be as near the truth as the settings say.
+pub fn stand_through_outages(
+  edit detector: Detector,
+  at: Size,
+  start: Ppb,
+  scans: [BusyScan],
+) -> List<Status> {
+  proved require at < detector.size()
+    and is_parked(space_of(detector, at), start, detector.settings)
+  proved require is_only_traffic(space_of(detector, at), start, scans, detector.settings)
+  proved require every done, busy in scans {
+    is_lent_fairly(busy.floor - floor_after(done, start, scans), busy.scan, detector.settings)
+  }
+
+  claim every status in result { status == (old detector).status(at) or status is :faulty(_) }
+
+  spec first = space_of(detector, at)
+  spec settings = detector.settings
+  var statuses = List<Status>()
+  for done, busy in scans {
+    invariant detector.size() == (old detector).size() and detector.settings == settings
+    invariant every status in statuses { status == first.status or status is :faulty(_) }
+    invariant if space_of(detector, at).tracker() is some(tracker) {
+      space_of(detector, at).reads_like(first)
+        and is_remembered(tracker, first.status, floor_after(done, start, scans), settings)
+    }
+
+    spec was = space_of(detector, at)
+    if scan_lot(edit detector, at) != busy.scan { break }
+    proof step_through_outages(
+      was,
+      space_of(detector, at),
+      first,
+      floor_after(done, start, scans),
+      busy,
+      settings,
+    )
+    statuses.push(detector.status(at))
+  }
+
+  statuses
+}
+
+spec fn is_lent_fairly(weather: Int, scan: Scan, settings: Settings) -> Bool {
+  if scan.drift is some(lent) {
+    (lent - weather).abs() <= distance(settings.local_drift_per_minute, scan.elapsed)
+  }
+}
+
+// Whether a tracker still knows its vehicle: by its band, or in an outage by its baseline.
+spec fn is_remembered(tracker: Tracker, status: Status, floor: Int, settings: Settings) -> Bool {
+  ceiling = floor + spread(settings)
+  tracker.is_recognized(Limits.new(settings, 0s))
+    and status == (if tracker.contents is :trailer { :dropped_trailer } else { :occupied })
+    and tracker.doubt >= 0
+    and if tracker.before_outage is some(before) {
+      floor - tracker.doubt <= tracker.baseline + before <= ceiling + tracker.doubt
+    } else {
+      tracker.band.course is :standing
+        and floor <= tracker.band.low
+        and tracker.band.high <= ceiling
+    }
+}
+
+proof fn step_through_outages(
+  was: Space,
+  now: Space,
+  first: Space,
+  floor: Int,
+  busy: BusyScan,
+  settings: Settings,
+) {
+  require is_next(was, now, busy.scan, settings)
+  require is_weather(busy.floor - floor, busy.scan, settings)
+  require is_lent_fairly(busy.floor - floor, busy.scan, settings)
+  require if first.reading(busy.scan.count) is some(reading) {
+    busy.floor <= reading <= busy.floor + spread(settings)
+  }
+
+  require if was.tracker() is some(tracker) {
+    was.reads_like(first) and is_remembered(tracker, first.status, floor, settings)
+  }
+
+  claim now.status == first.status or now.status is :faulty(_)
+  claim if now.tracker() is some(tracker) {
+    now.reads_like(first) and is_remembered(tracker, first.status, busy.floor, settings)
+  }
+}
