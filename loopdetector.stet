@@ -133,7 +133,12 @@ pub fn Detector.scan(edit self) -> List<Event> uses Card {
   elapsed = time_since(@last_scan else now, now)
   @last_scan = now
   @scanner.measure(edit @ticks)
-  @lot.update(@ticks, Limits.new(@settings, elapsed))
+  events = @lot.update(@ticks, Limits.new(@settings, elapsed))
+  prove every at, each in @lot.spaces { each.is_sound(Limits.new(@settings, 0s)) } by {
+    space.stays_sound(old @lot.spaces[at], each, @ticks[at], @lot.lent_to(at), @settings, elapsed)
+  }
+
+  events
 }
 
 // If the card's clock has gone back, the card has restarted, and may have been off for any time.

@@ -58,7 +58,6 @@ pub fn Lot.update(edit self, counts: [u32?], limits: Limits) -> List<Event> {
 
   claim reports(result, old @spaces, @spaces)
   claim @spaces.size == old @spaces.size
-  claim every space in @spaces { space.is_sound(limits) }
 
   // The other spaces can only affect a space by the drift that they lend it.
   claim every at, space in @spaces {

@@ -1,7 +1,8 @@
 // One space: turns its loop's counts into readings, and keeps it faulty until they can be trusted.
+import ../settings { Settings }
 import ../status { Fault, Status }
 import ./limits { Limits, Ppb }
-import ./tracker { Tracker }
+import ./tracker { Contents, Tracker }
 import ./weather { Sample }
 
 pub type Space {
@@ -45,7 +46,9 @@ pub spec fn Space.is_sound(self, limits: Limits) -> Bool {
   (@count() is none or not is_broken(@count(), @rated_ticks))
     and if @tracker() is some(tracker) {
       tracker.is_sound(limits)
-        and (if @status is :free { tracker.contents is :empty })
+        and (tracker.contents is :empty
+          or @status is :faulty(_)
+          or @status == status_of(tracker.contents))
         and if @status is not :faulty(_) { @reading(@count()) == tracker.band.reading }
     }
 }
@@ -70,7 +73,17 @@ pub spec fn Space.reading(self, count: u32?) -> Int? {
 pub spec fn Space.is_parked(self, low: Int, high: Int, limits: Limits) -> Bool {
   @tracker() is some(tracker)
     and tracker.is_parked(low, high, limits)
-    and @status == if tracker.contents is :trailer { :dropped_trailer } else { :occupied }
+    and @status == status_of(tracker.contents)
+}
+
+pub spec fn status_of(contents: Contents) -> Status {
+  if contents is :empty {
+    :free
+  } else if contents is :trailer {
+    :dropped_trailer
+  } else {
+    :occupied
+  }
 }
 
 pub fn Space.new(rated_ticks: Int) -> Space { Space { rated_ticks } }
@@ -183,4 +196,18 @@ pub spec fn Space.follows(self, was: Space, count: u32?, drift: Ppb?, limits: Li
   was.observed(count, limits) returns _
     and was.observed(count, limits).updated(drift, limits) returns _
     and self == was.observed(count, limits).updated(drift, limits)
+}
+
+pub proof fn stays_sound(
+  was: Space,
+  now: Space,
+  count: u32?,
+  drift: Ppb?,
+  settings: Settings,
+  elapsed: Duration,
+) {
+  require elapsed >= 0s and now.follows(was, count, drift, Limits.new(settings, elapsed))
+  require was.is_sound(Limits.new(settings, 0s))
+
+  claim now.is_sound(Limits.new(settings, 0s))
 }

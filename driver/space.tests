@@ -1,4 +1,3 @@
-import ../settings { Settings }
 import ./weather
 
 const each_second = Limits.new(Settings {}, 1s)
@@ -98,4 +97,30 @@ test "a loop measures its own drift only when it's long at rest, and says whethe
   expect space.sample(each_second) == :unknown
   space.hold(truck, 1)
   expect space.sample(each_second) == :covered(0)
+}
+
+// With this settling time, a move only ends 200 s after the vehicle has stopped.
+const patient = Limits.new(Settings { settle_time: 20s }, 1s)
+
+fn Space.stand(edit self, count: u32, seconds: Int, lent: Ppb) {
+  for _ in 0..seconds {
+    @observe(count, patient)
+    @update(lent, patient)
+  }
+}
+
+// A truck's signal changes to `count`, and then the neighbors lend drift that its loop doesn't
+// have.
+fn status_in_other_weather(count: u32, lent: Ppb) -> Status {
+  var space = calibrated_at(empty)
+  space.stand(truck, 400, 0)
+  space.stand(count, 21, 0)
+  space.stand(count, 1_000, lent)
+  space.status
+}
+
+test status_in_other_weather {
+  319_040, 4_000  => :occupied         // the lightest truck
+  319_250, -4_000 => :dropped_trailer  // nearly the heaviest trailer
+  319_870, 8_000  => :dropped_trailer  // the weakest remainder
 }

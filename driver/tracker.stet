@@ -35,7 +35,9 @@ pub type Tracker {
 // What holds of every tracker between two scans.
 pub spec fn Tracker.is_sound(self, limits: Limits) -> Bool {
   (@motion.level - @band.reading).abs() <= limits.stillness
-    and @band.low <= @band.reading <= @band.high
+    and @band.reading - limits.sway <= @band.low <= @band.reading
+    and @band.reading <= @band.high <= @band.reading + limits.sway
+    and (@is_moving(limits) or (@doubt == 0 and (@contents is :empty or @baseline <= @band.high)))
     and (@before_outage is none or (@contents is not :empty and @is_moving(limits)))
 }
 
@@ -110,6 +112,11 @@ pub fn Tracker.update(edit self, drift: Ppb?, limits: Limits) {
   if not @is_moving(limits) {
     if @band.course is not :standing { @finish_move(limits) }
     if @band.course is :standing { @trim(limits) }
+
+    // Metal only raises a loop, so no borrowed drift can make it read far below empty.
+    if @band.course is :standing or @contents is not :empty {
+      @baseline = min(@baseline, @band.high)
+    }
   }
 
   // A space is taken at once, but is only given up when the movement has stopped.
@@ -194,6 +201,9 @@ fn Tracker.finish_move(edit self, limits: Limits) {
   if @band.calm_for < limits.rest_time * if is_hidden { 3 } else { 1 } { return }
 
   // A crawl's last step looks like weather, so it corrects the load but never gives up the space.
+  // Nor can it be as much as a tractor, so anything more is the baseline's error.
+  own = @motion.level - @load
+  @baseline = @baseline.clamp(own - limits.arrival, own + limits.arrival)
   @parked_level = @motion.level
   @weigh(limits)
   @band.rest()
@@ -222,7 +232,4 @@ fn Tracker.trim(edit self, limits: Limits) {
     @baseline = max(@baseline, own)
     @peak = @motion.level
   }
-
-  // Metal only raises a loop, so no borrowed drift can make it read far below empty.
-  @baseline = min(@baseline, @band.high)
 }

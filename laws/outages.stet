@@ -56,7 +56,7 @@ spec fn is_lent_fairly(weather: Int, scan: Scan, settings: Settings) -> Bool {
 spec fn is_remembered(tracker: Tracker, status: Status, floor: Int, settings: Settings) -> Bool {
   ceiling = floor + spread(settings)
   tracker.is_recognized(Limits.new(settings, 0s))
-    and status == (if tracker.contents is :trailer { :dropped_trailer } else { :occupied })
+    and status == status_of(tracker.contents)
     and tracker.doubt >= 0
     and if tracker.before_outage is some(before) {
       floor - tracker.doubt <= tracker.baseline + before <= ceiling + tracker.doubt

@@ -1,0 +1,130 @@
+// A truck that stands still all night is never forgotten, whatever the temperature does.
+part of proved
+
+// One scan of a loop that no other vehicle is near. `level` is what it would read with no noise.
+pub data NightScan { scan: Scan, level: Ppb }
+
+spec fn level_after(done: Int, start: Ppb, scans: [NightScan]) -> Int {
+  if 0 < done <= scans.size { scans[done - 1].level } else { start }
+}
+
+// Whether a vehicle has stopped, for as little as one scan, on a loop that has seen only noise
+// since.
+spec fn has_stopped(tracker: Tracker, level: Int, max_noise: Int) -> Bool {
+  tracker.contents is not :empty
+    and tracker.motion.movement is not :moving
+    and (tracker.motion.level - level).abs() <= max_noise
+    and (tracker.band.reading - level).abs() <= max_noise
+    and if tracker.band.course is :standing {
+      level - max_noise <= tracker.band.low and tracker.band.high <= level + max_noise
+    }
+}
+
+// Whether a vehicle was never a truck, or was weighed clearly on its own side of the limits for
+// one. If its move is over, it has had the one correction that's left to come.
+spec fn is_clear(tracker: Tracker, settings: Settings) -> Bool {
+  margin = if tracker.band.course is :standing { 0 } else { settings.presence * 1_000 }
+  match tracker.contents {
+    :empty => false
+    :vehicle => true
+    :truck => tracker.load - margin >= (settings.truck - settings.presence) * 1_000
+    :trailer => tracker.load + margin < settings.truck * 1_000
+  }
+}
+
+// A vehicle that has stopped is never forgotten, however weak its signal is. Its loop isn't found
+// faulty either, and it isn't taken for a trailer, or a trailer for a truck. The neighbors may lend
+// it anything.
+pub fn stand_all_night(
+  edit detector: Detector,
+  at: Size,
+  start: Ppb,
+  max_noise: Ppb,
+  scans: [NightScan],
+) -> List<Status> {
+  proved require at < detector.size() and detector.status(at) is not :faulty(_)
+  proved require 2 * max_noise <= noise_spread(detector.settings)
+  proved require space_of(detector, at).tracker() is some(tracker)
+    and has_stopped(tracker, start, max_noise)
+  proved require every done, night in scans {
+    is_calm(
+      space_of(detector, at),
+      level_after(done, start, scans),
+      max_noise,
+      night,
+      detector.settings,
+    )
+  }
+
+  claim every status in result { status is :occupied | :dropped_trailer }
+  claim if space_of(old detector, at).tracker() is some(tracker)
+      and is_clear(tracker, old detector.settings) {
+    every status in result { status == (old detector).status(at) }
+  }
+
+  spec first = space_of(detector, at)
+  spec settings = detector.settings
+  spec was_clear = first.tracker() is some(tracker) and is_clear(tracker, settings)
+  var statuses = List<Status>()
+  for done, night in scans {
+    invariant detector.size() == (old detector).size() and detector.settings == settings
+    invariant every status in statuses {
+      status is :occupied | :dropped_trailer and (not was_clear or status == first.status)
+    }
+
+    invariant space_of(detector, at).reads_like(first) and detector.status(at) is not :faulty(_)
+    invariant space_of(detector, at).tracker() is some(tracker)
+      and has_stopped(tracker, level_after(done, start, scans), max_noise)
+      and if was_clear {
+        is_clear(tracker, settings) and detector.status(at) == first.status
+      }
+
+    spec was = space_of(detector, at)
+    if scan_lot(edit detector, at) != night.scan { break }
+    proof step_at_night(
+      was,
+      space_of(detector, at),
+      level_after(done, start, scans),
+      max_noise,
+      night,
+      settings,
+    )
+    statuses.push(detector.status(at))
+  }
+
+  statuses
+}
+
+// Whether a scan comes in time, and only weather and noise have moved the loop from `level`.
+spec fn is_calm(
+  space: Space,
+  level: Int,
+  max_noise: Int,
+  night: NightScan,
+  settings: Settings,
+) -> Bool {
+  is_in_time(night.scan, settings)
+    and is_weather(night.level - level, night.scan, settings)
+    and space.reading(night.scan.count) is some(reading)
+    and (reading - night.level).abs() <= max_noise
+}
+
+proof fn step_at_night(
+  was: Space,
+  now: Space,
+  level: Int,
+  max_noise: Int,
+  night: NightScan,
+  settings: Settings,
+) {
+  require is_next(was, now, night.scan, settings) and was.status is not :faulty(_)
+  require 2 * max_noise <= noise_spread(settings)
+    and is_calm(was, level, max_noise, night, settings)
+  require was.tracker() is some(tracker) and has_stopped(tracker, level, max_noise)
+
+  claim now.reads_like(was) and now.status is :occupied | :dropped_trailer
+  claim now.tracker() is some(tracker) and has_stopped(tracker, night.level, max_noise)
+  claim if was.tracker() is some(earlier) and is_clear(earlier, settings) {
+    now.status == was.status and now.tracker() is some(tracker) and is_clear(tracker, settings)
+  }
+}
