@@ -31,6 +31,8 @@ spec fn is_weather(change: Int, scan: Scan, settings: Settings) -> Bool {
 
 // Whether one scan takes a space from `was` to `now`.
 spec fn is_next(was: Space, now: Space, scan: Scan, settings: Settings) -> Bool {
+  opaque
+
   was.is_sound(Limits.new(settings, 0s))
     and now.follows(was, scan.count, scan.drift, Limits.new(settings, scan.elapsed))
 }
