@@ -13,7 +13,7 @@ pub type Motion {
   pub readonly movement: Movement = :moving,
   pub readonly still_for: Duration = 0s,
   // Whether a reading has been missed since the loop last stopped.
-  is_suspect: Bool = false,
+  pub readonly is_suspect: Bool = false,
 }
 
 pub fn Motion.new() -> Motion { Motion {} }

@@ -35,6 +35,7 @@ pub type Tracker {
 // What holds of every tracker between two scans.
 pub spec fn Tracker.is_sound(self, limits: Limits) -> Bool {
   (@motion.level - @band.reading).abs() <= limits.stillness
+    and (@contents is not :empty or @motion.level - @baseline < limits.arrival)
     and @band.calm_for >= 0s
     and @band.reading - limits.sway <= @band.low <= @band.reading
     and @band.reading <= @band.high <= @band.reading + limits.sway

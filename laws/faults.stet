@@ -1,0 +1,135 @@
+// A broken loop is never counted as free. `Detector.scan` has the claim about a count that's
+// missing or out of range.
+part of proved
+
+// Whether a count is missing, out of range, or more than `presence` below the empty loop's.
+spec fn is_bad(space: Space, count: u32?, settings: Settings) -> Bool {
+  space.reading(count) is none
+    or (space.reading(count) is some(reading)
+      and space.tracker() is some(tracker)
+      and reading < tracker.baseline - settings.presence * 1_000)
+}
+
+// Whether a loop moved further from one count to the next than traffic and weather can take it.
+spec fn is_jump(space: Space, count: u32?, next: Scan, settings: Settings) -> Bool {
+  space.reading(count) is some(was)
+    and space.reading(next.count) is some(now)
+    and (now - was).abs() > spread(settings) + distance(settings.drift_per_minute, next.elapsed)
+}
+
+// For how many microseconds a loop has been steady, as of one scan. The first scan starts the
+// count.
+spec fn steady_for(at: Int, space: Space, scans: [Scan], settings: Settings) -> Int {
+  claim result >= 0
+
+  if not 0 < at < scans.size or space.reading(scans[at].count) is none { return 0 }
+  if is_jump(space, scans[at - 1].count, scans[at], settings) { return scans[at].elapsed.micros() }
+  steady_for(at - 1, space, scans, settings) + scans[at].elapsed.micros()
+}
+
+// A loop that gives a bad count is faulty in that scan, whatever came before. It stays so until it
+// has gone three settling times without a missing count, a count out of range or a jump.
+pub fn stay_faulty(edit detector: Detector, at: Size, scans: [Scan]) -> List<Status> {
+  proved require at < detector.size() and scans.size > 0
+  proved require is_bad(space_of(detector, at), scans[0].count, detector.settings)
+  proved require every each in 1..scans.size {
+    steady_for(each, space_of(detector, at), scans, detector.settings)
+      < (detector.settings.settle_time * 3).micros()
+  }
+
+  claim every status in result { status is :faulty(_) }
+
+  spec first = space_of(detector, at)
+  spec settings = detector.settings
+  var statuses = List<Status>()
+  for done, scan in scans {
+    invariant detector.size() == (old detector).size() and detector.settings == settings
+    invariant every status in statuses { status is :faulty(_) }
+    invariant if done == 0 {
+      space_of(detector, at) == first
+    } else {
+      is_waiting(
+        space_of(detector, at),
+        first,
+        scans[done - 1].count,
+        steady_for(done - 1, first, scans, settings),
+      )
+    }
+
+    spec was = space_of(detector, at)
+    if scan_lot(edit detector, at) != scan { break }
+    proof if done == 0 {
+      step_to_a_fault(was, space_of(detector, at), scan, settings)
+    } else {
+      step_while_faulty(
+        was,
+        space_of(detector, at),
+        first,
+        scans[done - 1].count,
+        steady_for(done - 1, first, scans, settings),
+        scan,
+        settings,
+      )
+    }
+
+    statuses.push(detector.status(at))
+  }
+
+  statuses
+}
+
+// Whether a space is faulty, and has been steady for at most `micros` as of the count that it last
+// had.
+spec fn is_waiting(space: Space, first: Space, count: u32?, micros: Int) -> Bool {
+  space.status is :faulty(_)
+    and if space.tracker() is some(tracker) {
+      longest = max(tracker.motion.still_for.micros(), tracker.band.calm_for.micros())
+      space.reads_like(first)
+        and tracker.motion.is_suspect
+        and tracker.motion.movement is :moving
+        and longest <= if first.reading(count) == tracker.band.reading { micros } else { 0 }
+    }
+}
+
+proof fn step_to_a_fault(was: Space, now: Space, scan: Scan, settings: Settings) {
+  require is_next(was, now, scan, settings) and is_bad(was, scan.count, settings)
+
+  claim is_waiting(now, was, scan.count, 0)
+}
+
+proof fn step_while_faulty(
+  was: Space,
+  now: Space,
+  first: Space,
+  count: u32?,
+  micros: Int,
+  scan: Scan,
+  settings: Settings,
+) {
+  spec later = if first.reading(scan.count) is none {
+    0
+  } else {
+    scan.elapsed.micros() + if is_jump(first, count, scan, settings) { 0 } else { micros }
+  }
+
+  require is_next(was, now, scan, settings) and is_waiting(was, first, count, micros)
+  require micros >= 0 and later < (settings.settle_time * 3).micros()
+
+  claim is_waiting(now, first, scan.count, later)
+}
+
+// This doesn't go by the baseline, which is the driver's own idea of empty. An empty loop can read
+// up to `presence` above it, so a fall of twice that is always too far.
+pub proof fn a_free_loop_that_sinks_is_faulty(
+  was: Space,
+  now: Space,
+  scan: Scan,
+  settings: Settings,
+) {
+  require is_next(was, now, scan, settings) and was.status is :free
+  require was.reading(was.count()) is some(earlier)
+    and was.reading(scan.count) is some(reading)
+    and earlier - reading >= 2 * settings.presence * 1_000 + noise_spread(settings)
+
+  claim now.status == :faulty(:below_empty)
+}
