@@ -61,7 +61,7 @@ loop, from the next spaces or from the aisle, however often and at whatever spee
 (seven twelfths of `presence`), on top of what `drift_per_minute` allows in the time that it took.
 Anything less is taken for traffic, and the space stays as it was. From then on every step counts,
 so that a crawl is followed to its end. The vehicle is standing again after 30 s without such a
-change, or up to 90 s if its signal fell and traffic keeps the loop busy.
+change, or up to 90 s if traffic keeps the loop busy.
 
 So a space stays occupied if its vehicle leaves in steps of 300 ppm with minutes between them, or
 hardly faster than weather. In steady weather, a 1,200 ppm trailer is seen out if it takes up to

@@ -30,11 +30,9 @@ pub data Limits {
   // Longer than an erratic loop holds still by chance. It's the settling time after a fault.
   steady_time: Duration,
   // How long a loop has to be still before its drift is believed. A crawling vehicle seems to stop
-  // and rest again and again, but never for this long.
+  // and rest again and again, but never for this long, however short the settling time is. It's
+  // also how long the readings have to stay within `sway` before a vehicle's move is over.
   quiet_time: Duration,
-  // How long the readings have to stay within `sway` before a vehicle's move is over. Noise can
-  // hide a slow crawl for a while, however short the settling time is.
-  rest_time: Duration,
 }
 
 pub fn Limits.new(settings: Settings, elapsed: Duration) -> Limits {
@@ -55,8 +53,7 @@ pub fn Limits.new(settings: Settings, elapsed: Duration) -> Limits {
     settle_time: settings.settle_time,
     trailer_time: settings.trailer_time,
     steady_time: settings.settle_time * 3,
-    quiet_time: settings.settle_time * 10,
-    rest_time: max(settings.settle_time * 10, 30s),
+    quiet_time: max(settings.settle_time * 10, 30s),
   }
 }
 

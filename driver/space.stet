@@ -210,4 +210,10 @@ pub proof fn stays_sound(
   require was.is_sound(Limits.new(settings, 0s))
 
   claim now.is_sound(Limits.new(settings, 0s))
+
+  // The search is much shorter for one part at a time.
+  if now.tracker() is some(tracker) {
+    prove tracker.is_near_reading(Limits.new(settings, 0s))
+    prove tracker.is_weighed(Limits.new(settings, 0s))
+  }
 }

@@ -124,3 +124,16 @@ test status_in_other_weather {
   319_250, -4_000 => :dropped_trailer  // nearly the heaviest trailer
   319_870, 8_000  => :dropped_trailer  // the weakest remainder
 }
+
+// A generated rush found that the loop believed its own drift between the steps of the crawl.
+test "a car that crawls in is seen, however short the settling time is" {
+  limits = Limits.new(Settings { settle_time: each(0s, 1s) }, 1s)
+  var space = calibrated_at(empty)
+  space.hold(empty, 60)
+  for second in 1..=120 {
+    space.observe(u32(empty - min(second * 3, 255)), limits)  // 800 ppm in 85 s
+    space.update(weather.across_lot([space.sample(limits)]) else 0, limits)
+  }
+
+  expect space.status == :occupied
+}

@@ -34,13 +34,25 @@ pub type Tracker {
 
 // What holds of every tracker between two scans.
 pub spec fn Tracker.is_sound(self, limits: Limits) -> Bool {
+  @is_near_reading(limits) and @is_weighed(limits)
+}
+
+// The level and the band stay close to the last reading.
+pub spec fn Tracker.is_near_reading(self, limits: Limits) -> Bool {
   (@motion.level - @band.reading).abs() <= limits.stillness
-    and (@contents is not :empty or @motion.level - @baseline < limits.arrival)
-    and @band.calm_for >= 0s
     and @band.reading - limits.sway <= @band.low <= @band.reading
     and @band.reading <= @band.high <= @band.reading + limits.sway
-    and (@is_moving(limits) or (@doubt == 0 and (@contents is :empty or @baseline <= @band.high)))
-    and (@before_outage is none or (@contents is not :empty and @is_moving(limits)))
+    and @band.calm_for >= 0s
+}
+
+// An empty loop has no vehicle's signal, and one that has stopped has nothing left to decide.
+pub spec fn Tracker.is_weighed(self, limits: Limits) -> Bool {
+  (if @contents is :empty {
+    @motion.level - @baseline < limits.arrival and @before_outage is none
+  })
+    and if not @is_moving(limits) {
+      @doubt == 0 and @before_outage is none and (@contents is :empty or @baseline <= @band.high)
+    }
 }
 
 // Whether there's a vehicle whose load fits what it's taken for.
@@ -196,11 +208,10 @@ fn Tracker.has_fallen(self, limits: Limits) -> Bool {
     and @motion.level < @parked_level - limits.stillness
 }
 
-// Ends a vehicle's move, once it can no longer be crawling. Traffic may hide a part of a crawl, so
-// a fall is given longer on a loop that isn't quiet.
+// Ends a vehicle's move, once it can no longer be crawling. A loop that isn't quiet is given
+// longer, since traffic may be hiding a part of a crawl, or the next move may have begun.
 fn Tracker.finish_move(edit self, limits: Limits) {
-  is_hidden = @contents is not :empty and @band.course is :falling and not @motion.is_quiet(limits)
-  if @band.calm_for < limits.rest_time * if is_hidden { 3 } else { 1 } { return }
+  if @band.calm_for < limits.quiet_time * if @motion.is_quiet(limits) { 1 } else { 3 } { return }
 
   // A crawl's last step looks like weather, so it corrects the load but never gives up the space.
   // Nor can it be as much as a tractor, so anything more is the baseline's error.
@@ -210,6 +221,9 @@ fn Tracker.finish_move(edit self, limits: Limits) {
   @weigh(limits)
   @band.rest()
   @is_leaving = false
+
+  // The next vehicle may have begun to come, so the one that left mustn't count as a peak.
+  @peak = @motion.level
 }
 
 // While a vehicle stands its load is constant, so the loop's own level shows where the baseline is.

@@ -213,3 +213,33 @@ test "a car isn't lost in an outage that follows minutes of traffic in a cloudbu
 
   expect tracker.load == 800_000
 }
+
+// Changes the reading evenly, and then holds it for two minutes.
+fn Tracker.crawl(edit self, from: Int, to: Int, seconds: Int, limits: Limits = each_second) {
+  for second in 1..=seconds + 120 {
+    @observe((from + (to - from) * min(second, seconds) / seconds) * 1_000, limits)
+    @update(0, limits)
+  }
+}
+
+// A generated rush found this and the next: the end of one move cut the next one in two.
+test "a car is seen to come, however soon after the last vehicle left" {
+  var tracker = parked(1_200)
+  tracker.hold(1_200, 100)
+  tracker.hold(0, each(4..40))
+  if each(true, false) {
+    tracker.crawl(0, 750, 30)
+  } else {
+    tracker.hold(300, 60)
+    tracker.hold(650, 1)
+  }
+
+  expect tracker.contents == :vehicle
+}
+
+test "a car is seen to leave, however soon after it came" {
+  var tracker = parked(650)
+  tracker.hold(650, each(0..30))
+  tracker.crawl(650, 0, 15)
+  expect tracker.contents == :empty
+}
