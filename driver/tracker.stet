@@ -195,7 +195,15 @@ fn Tracker.weigh(edit self, limits: Limits) {
   if @band.course is not :falling { @is_leaving = false }
   if @is_leaving { @baseline = min(@baseline, @motion.level) }
 
-  if @band.course is not :standing { @parked_level = @motion.level }
+  // Once too little is left for a vehicle, a crawl's steps add up until they make a fall.
+  if @band.course is not :standing {
+    @parked_level = if @load < limits.departure {
+      max(@parked_level, @motion.level)
+    } else {
+      @motion.level
+    }
+  }
+
   @doubt = 0
   @was_falling = false
   @before_outage = none

@@ -243,3 +243,18 @@ test "a car is seen to leave, however soon after it came" {
   tracker.crawl(650, 0, 15)
   expect tracker.contents == :empty
 }
+
+// A generated rush found a crawl whose last steps were each too small to count as a fall.
+test "a crawl is seen out if its last steps are small, and each is weighed" {
+  limits = Limits.new(Settings { settle_time: 0s }, 250ms)
+  var tracker = parked(1_200)
+  tracker.hold(1_200, 100)
+  for step in [420, 325, 230, 135, 40] {
+    for noise in [-10, 0] {
+      tracker.observe((step + noise) * 1_000, limits)
+      tracker.update(0, limits)
+    }
+  }
+
+  expect tracker.contents == :empty
+}
