@@ -7,7 +7,6 @@ import ./card { Card }
 import ./layout { Layout }
 
 const ppm_per_degree = 60.0
-const noise_ppm = 10.0
 
 // The share of the metal above a loop that each adjacent loop also senses.
 const spill = 0.005
@@ -40,6 +39,8 @@ type Loop {
 
 pub type Pavement {
   pub spaces: List<Conditions>,
+  // How far noise can take each reading, either way.
+  pub noise_ppm: F64 = 10.0,
   pub readonly time: Duration = 0s,
   // How often a loop has been energized while an adjacent one was oscillating.
   pub readonly collisions: Int = 0,
@@ -77,7 +78,7 @@ pub fn Pavement.is_energized(self) -> Bool { not @running.is_empty() }
 // How far a loop's frequency is from its rating, or none if it doesn't oscillate.
 fn Pavement.shift_ppm(edit self, space: Size) -> F64? {
   here = @spaces[space]
-  var ppm = here.degrees * ppm_per_degree + here.metal_ppm + (2.0 * @rng.float() - 1.0) * noise_ppm
+  var ppm = here.degrees * ppm_per_degree + here.metal_ppm + (2.0 * @rng.float() - 1.0) * @noise_ppm
   for neighbor in @loops[space].neighbors {
     ppm += @spaces[neighbor].metal_ppm * spill
     if @loops[neighbor].is_on or @time < @loops[neighbor].rings_until {

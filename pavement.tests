@@ -41,3 +41,12 @@ test "a loop gives no count if it's cut, or is switched off too soon" {
   pavement.spaces[0].damage = :cut
   expect measure(edit pavement, [0]) is none
 }
+
+test "noise spreads the counts as far as it's set to" {
+  var pavement = Pavement.new(Layout.grid(1, 1))
+  (ppm, ticks) = each((0.0, 0), (50.0, 31))
+  pavement.noise_ppm = ppm
+  var counts = List<Int>()
+  for _ in 0..500 { counts.push(measure(edit pavement, [0]) else 0) }
+  expect (counts.max() else 0) - (counts.min() else 0) == ticks
+}

@@ -3,6 +3,7 @@ import loopdetector { Detector }
 import loopdetector/card { Card }
 import loopdetector/layout { Layout }
 import loopdetector/pavement { Pavement }
+import loopdetector/settings { Settings }
 import loopdetector/status { Change, Event, Status }
 
 pub const truck_ppm = 6_000.0
@@ -17,19 +18,26 @@ pub data Rig {
   events: List<Event> = [],
 }
 
-pub fn Rig.new(rows: Size, columns: Size, seed: u64 = 0) -> Rig {
+pub fn Rig.new(
+  rows: Size,
+  columns: Size,
+  seed: u64 = 0,
+  settings: Settings = Settings {},
+  noise_ppm: F64 = 10.0,
+) -> Rig {
   var layout = Layout.grid(rows, columns)
   for space, edit frequency in layout.frequencies { frequency = 30_000 + space % 7 * 9_001 }
 
   var rig = Rig {
-    detector: Detector.new(layout),
-    pavement: Pavement.new(layout, seed),
+    detector: Detector.new(layout, settings),
+    pavement: Pavement.new(layout, seed, settings.clock_hertz),
     warming: List.filled(layout.size(), 0.0),
   }
 
+  rig.pavement.noise_ppm = noise_ppm
   rig.run(1s)
   for space in 0..layout.size() { rig.detector.calibrate(space) }
-  rig.run(5s)
+  rig.run(settings.settle_time + 2s)
   rig.events.clear()
   rig
 }
