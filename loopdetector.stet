@@ -69,6 +69,10 @@ pub fn Detector.new(layout: Layout, settings: Settings = Settings {}) -> Detecto
       and result.size() == layout.size()
   }
 
+  claim if succeeds {
+    every each in result.lot.spaces { each.status is :faulty(_) and each.tracker() is none }
+  }
+
   if layout.bad_pair() is some((a, b)) { fail SetupError.bad_pair(a, b) }
   if settings.truck < 2 * settings.presence { fail SetupError.weak_truck }
 
@@ -118,6 +122,13 @@ pub fn Detector.scan(edit self) -> List<Event> uses Card {
     if space.is_broken(@ticks[at], each.rated_ticks) { each.status is :faulty(_) }
   }
 
+  // Nor is a space that nobody has calibrated, and a scan never calibrates one by itself.
+  claim every at, each in @lot.spaces {
+    if old @lot.spaces[at].tracker() is none {
+      each.tracker() is none and each.status is :faulty(_)
+    }
+  }
+
   // Each space goes by its own count and the card's clock, and by the drift that it's lent.
   claim last Card.uptime returned now and @last_scan == now
   claim @last_scan is some(now) and every at, each in @lot.spaces {
@@ -134,7 +145,12 @@ pub fn Detector.scan(edit self) -> List<Event> uses Card {
   @last_scan = now
   @scanner.measure(edit @ticks)
   events = @lot.update(@ticks, Limits.new(@settings, elapsed))
-  prove every at, each in @lot.spaces { each.is_sound(Limits.new(@settings, 0s)) } by {
+  prove every at, each in @lot.spaces {
+    each.is_sound(Limits.new(@settings, 0s))
+      and if old @lot.spaces[at].tracker() is none {
+        each.tracker() is none and each.status is :faulty(_)
+      }
+  } by {
     space.stays_sound(old @lot.spaces[at], each, @ticks[at], @lot.lent_to(at), @settings, elapsed)
   }
 
@@ -153,12 +169,24 @@ internal fn time_since(earlier: Duration, now: Duration) -> Duration {
 pub fn Detector.calibrate(edit self, at: Size) fails CalibrationError {
   require at < @size()
 
+  // It only ever changes a space that has no calibration, so it can't free a parked truck's.
+  claim every other, each in old @lot.spaces {
+    if other != at or each.tracker() is not none { @lot.spaces[other] == each }
+  }
+
+  claim succeeds
+    == (old @lot.spaces[at].tracker() is none and old @lot.spaces[at].count() is not none)
+
   @lot.calibrate(at)
 }
 
 // Discards a space's calibration, as after a repair. It's faulty from the next scan on.
 pub fn Detector.reset(edit self, at: Size) {
   require at < @size()
+
+  claim every other, each in @lot.spaces {
+    if other == at { each.tracker() is none } else { each == old @lot.spaces[other] }
+  }
 
   @lot.reset(at)
 }

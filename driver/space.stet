@@ -210,6 +210,7 @@ pub proof fn stays_sound(
   require was.is_sound(Limits.new(settings, 0s))
 
   claim now.is_sound(Limits.new(settings, 0s))
+  claim if was.tracker() is none { now.tracker() is none and now.status is :faulty(_) }
 
   // The search is much shorter for one part at a time.
   if now.tracker() is some(tracker) {

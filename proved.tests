@@ -1,0 +1,59 @@
+// A law that stopped at its first scan, or asked for a start that never comes, would say nothing.
+import ./card { Card }
+import ./layout { Layout }
+import ./pavement { Pavement }
+
+data Site { detector: Detector, pavement: Pavement }
+
+// Scans once a second, and returns what the middle space was given.
+fn Site.run(edit self, seconds: Int) -> List<Scan> {
+  var scans = List<Scan>()
+  for _ in 0..seconds {
+    @pavement.pass(1s - @detector.scan_time())
+    scans.push(with Card = edit @pavement { scan_lot(edit @detector, 1) })
+  }
+
+  scans
+}
+
+fn site_with(metal_ppm: F64) -> Site {
+  layout = Layout.grid(1, 3)
+  var site = Site { detector: Detector.new(layout), pavement: Pavement.new(layout) }
+  _ = site.run(1)
+  for at in 0..3 { site.detector.calibrate(at) }
+  _ = site.run(40)
+  site.pavement.spaces[1].metal_ppm = metal_ppm
+  site
+}
+
+test "a law sees the card's own times and counts" {
+  var site = site_with(6_000.0)
+  [scan] = site.run(1) else panic("there was one scan")
+  expect scan.elapsed == 1s
+  expect scan.count == with Card = edit site.pavement { Card.ticks(1) }
+}
+
+fn check_that_it_has_stopped(detector: Detector, level: Ppb) {
+  tested claim space_of(detector, 1).tracker() is some(tracker)
+    and has_stopped(tracker, level, 25_000)
+}
+
+test "the law about the night starts from the scan in which a vehicle has settled" {
+  ppm = each(650, 6_000)
+  var site = site_with(F64(ppm))
+  _ = site.run(4)
+  check_that_it_has_stopped(site.detector, ppm * 1_000)
+}
+
+test "a law gets past a scan that the card really gives" {
+  var site = site_with(6_000.0)
+  _ = site.run(40)
+  var rehearsal = copy site
+  scans = rehearsal.run(1).map(scan => BusyScan { scan, floor: 5_900_000 })
+  site.pavement.pass(1s - site.detector.scan_time())
+  statuses = with Card = edit site.pavement {
+    stand_in_traffic(edit site.detector, 1, 5_900_000, scans)
+  }
+
+  expect statuses == [:occupied]
+}
