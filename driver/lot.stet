@@ -74,8 +74,6 @@ pub fn Lot.update(edit self, counts: [u32?], limits: Limits) -> List<Event> {
       @spaces[done].has_observed(old @spaces[done], counts[done], limits)
     }
 
-    invariant every later in at..@spaces.size { @spaces[later] == old @spaces[later] }
-
     space.observe(counts[at], limits)
     @samples[at] = space.sample(limits)
   }
@@ -83,6 +81,7 @@ pub fn Lot.update(edit self, counts: [u32?], limits: Limits) -> List<Event> {
   lot_drift = weather.across_lot(@samples)
   var events = List<Event>()
   for at, edit space in @spaces {
+    // The spaces before this one have had both halves of the scan, and the rest only the first.
     invariant every done in 0..at {
       @spaces[done].follows(old @spaces[done], counts[done], @lent_to(done), limits)
     }

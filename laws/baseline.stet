@@ -14,9 +14,6 @@ pub fn keep_until_it_falls(edit detector: Detector, at: Size, scans: [Scan]) -> 
 
   var statuses = List<Status>()
   for done, scan in scans {
-    invariant detector.size() == (old detector).size()
-      and detector.settings == old detector.settings
-    invariant is_never_freed(statuses)
     invariant if space_of(detector, at).tracker() is some(tracker) {
       space_of(detector, at).reads_like(first)
         and (tracker.contents is not :empty

@@ -43,8 +43,6 @@ pub fn stay_faulty(edit detector: Detector, at: Size, scans: [Scan]) -> List<Sta
   spec settings = detector.settings
   var statuses = List<Status>()
   for done, scan in scans {
-    invariant detector.size() == (old detector).size() and detector.settings == settings
-    invariant every status in statuses { status is :faulty(_) }
     invariant if done == 0 {
       space_of(detector, at) == first
     } else {

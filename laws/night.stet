@@ -67,11 +67,6 @@ pub fn stand_all_night(
   spec was_clear = first.tracker() is some(tracker) and is_clear(tracker, settings)
   var statuses = List<Status>()
   for done, night in scans {
-    invariant detector.size() == (old detector).size() and detector.settings == settings
-    invariant every status in statuses {
-      status is :occupied | :dropped_trailer and (not was_clear or status == first.status)
-    }
-
     invariant space_of(detector, at).reads_like(first) and detector.status(at) is not :faulty(_)
     invariant space_of(detector, at).tracker() is some(tracker)
       and has_stopped(tracker, level_after(done, start, scans), max_noise)

@@ -23,8 +23,7 @@ pub fn stand_through_outages(
   spec settings = detector.settings
   var statuses = List<Status>()
   for done, busy in scans {
-    invariant detector.size() == (old detector).size() and detector.settings == settings
-    invariant every status in statuses { status == first.status or status is :faulty(_) }
+    // Either the calibration is lost for good, or the vehicle is remembered.
     invariant if space_of(detector, at).tracker() is some(tracker) {
       space_of(detector, at).reads_like(first)
         and is_remembered(tracker, first.status, floor_after(done, start, scans), settings)

@@ -49,7 +49,6 @@ pub fn come_to_rest(
   spec var calm = 0
   var statuses = List<Status>()
   for done, busy in scans {
-    invariant detector.size() == (old detector).size() and detector.settings == settings
     invariant statuses.size == done and space_of(detector, at).reads_like(first)
     invariant 0 <= excess <= spread(settings) and 0 <= calm <= (100_000h).micros()
     invariant if done <= closing {
@@ -75,12 +74,6 @@ pub fn come_to_rest(
     statuses.push(detector.status(at))
     if detector.status(at) is :free | :faulty(_) { break }
 
-    prove is_next(was, space_of(detector, at), busy.scan, settings)
-    prove is_in_time(busy.scan, settings)
-    prove is_weather(busy.floor - floor_after(done, start, scans), busy.scan, settings)
-    prove was.reading(busy.scan.count) == first.reading(busy.scan.count)
-    prove was.reading(busy.scan.count) is some(reading)
-      and busy.floor <= reading <= busy.floor + spread(settings)
     proof step_to_rest(
       was,
       space_of(detector, at),

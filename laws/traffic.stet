@@ -54,9 +54,9 @@ pub fn stand_in_traffic(
   spec settings = detector.settings
   var statuses = List<Status>()
   for done, busy in scans {
-    invariant detector.size() == (old detector).size() and detector.settings == settings
-    invariant every status in statuses { status == first.status }
     invariant space_of(detector, at).reads_like(first) and detector.status(at) == first.status
+
+    // The vehicle stays parked, above a floor that moves with the weather.
     invariant is_parked(space_of(detector, at), floor_after(done, start, scans), settings)
 
     spec was = space_of(detector, at)
