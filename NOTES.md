@@ -5,6 +5,10 @@
   changes during a vehicle's own move can't be told from the vehicle, so an empty space can be left
   with 400 ppm or more. Freeing such spaces would also free some under weak trailers, so they stay
   occupied. README.md says when it happens.
+- **Is a weak remainder worth the spaces that stay occupied for its sake?** The last step of a crawl
+  reads just like a remainder whose loop cools, so it never frees a space. If a neighbor that adds
+  300 ppm arrives while a trailer takes 90 s to crawl out, the space stays occupied about 3 times in
+  10. It would be 2 in 10 if that step counted, but then rule 3 wouldn't hold for the remainder.
 
 ## Rules that must always hold
 1. Loops that interfere are never energized together.
@@ -38,4 +42,6 @@ Times and signals here are for the default settings.
   or the card's clock goes back.
 - A calibrated space can't be calibrated again until it's reset, so calibrating the whole lot can't
   free a parked truck's space by accident.
+- A space that's reset and calibrated between two scans is never faulty for that. If it was occupied,
+  the next scan reports a departure. If it was faulty, it needs only 3 s to be restored.
 - Naming a space that isn't in the lot is the caller's bug, and panics.

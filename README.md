@@ -65,7 +65,9 @@ change, or up to 90 s if traffic keeps the loop busy.
 
 So a space stays occupied if its vehicle leaves in steps of 300 ppm with minutes between them, or
 hardly faster than weather. In steady weather, a 1,200 ppm trailer is seen out if it takes up to
-200 s, and a 700 ppm car if it takes up to 80 s. Arrivals don't wait for this rule.
+200 s, and a 700 ppm car if it takes up to 80 s. Arrivals don't wait for this rule. But the
+start and the end of a crawl can pass for weather, so a vehicle that crawls in may be missed if it's
+only a little stronger than `presence`.
 
 Traffic that changes while a vehicle is itself moving is weighed along with it. Once is harmless to a
 vehicle that comes and goes briskly. But when the traffic is near its limit:
@@ -79,30 +81,47 @@ An empty space can also be taken by traffic that keeps coming quickly and going 
 weather warms fast enough to hide its going. That reads just like a vehicle that comes in steps.
 
 ## What's proved
-- No two loops that the layout calls adjacent are energized together, and each group is switched off
-  before the next is on. This rests on a check of the coloring, which runs on every `Detector.new`.
-- Whatever drift it borrows, an occupied space only becomes free when its own loop's reading has
-  fallen, or when an attendant resets and calibrates it.
-- With no other traffic, a loop under a vehicle that has come to rest is never found empty, however
-  far the weather takes it, so long as the drift is within `drift_per_minute`, the noise is within a
-  twelfth of `presence`, and the scans keep coming. That's proved of one loop's readings
-  (proved.stet). Turning ticks into readings, and settings into thresholds, is only tested.
-- A vehicle that's standing, and has been reported, keeps its status through any traffic within the
-  limit, any weather within `drift_per_minute` and any borrowed drift. Here the noise has to be within
-  a twenty-fourth of `presence`, and every scan has to come in time and give a count. That's proved
-  of one space's counts. That a vehicle counts as standing soon after it stops, and the drift that's
-  allowed in one scan, are only tested.
+These hold for any settings, and the numbers are for the default ones.
+
+**Of every call** (loopdetector.stet):
+- No two loops that the layout calls adjacent are energized together. This rests on a check of the
+  coloring, which runs on every `Detector.new`.
+- Each group is switched off, and the card is asked to wait for `ring_down`, before the next is on.
+  A scan asks it to wait for at most 0.9 s in all. The time that the work takes is only measured.
 - Free, occupied and faulty spaces add up to the size of the lot, and match the spaces' statuses.
+- Only a scan changes a status. It returns one event for each space whose status changed, with the
+  right name for that change, and no other events.
 - Every scan reads every loop. One that gives no count, or a count that's more than a tenth off
   the one expected of it, is faulty in that same scan. Working out the expected count is only tested.
-- A scan asks the card to wait for at most 0.9 s in all.
+- A space is faulty until it's calibrated, and `calibrate` leaves a calibrated space alone.
+
+**Of one space through any series of scans** (laws/). Each law calls the real `Detector.scan`, with
+any card, and the other loops may read anything. The series has no `reset` or `calibrate` in it.
+Weather is anything within `drift_per_minute`, however far it goes, and a scan is in time if it's
+within 25 s of the last.
+
+| Law | What it says | Where it stops |
+|-|-|-|
+| `keep_until_it_falls` | A free space that's then taken is never free again unless its own loop falls. Borrowed drift, stalls and broken counts make no difference. | A fall is a reading that's over 100 ppm below an earlier one, or at all below the one that it started from. So this leaves out cooling. |
+| `stand_all_night` | With no other traffic, a vehicle that has stopped is never found gone or faulty, in any weather and with any borrowed drift. That includes a remainder weaker than `presence`, from the scan in which it stops. A car or a truck doesn't become a trailer, and a trailer isn't collected. | Noise is within 50 ppm, and every scan comes in time with a count. Until its move is over, a truck has to have been weighed at 3,000 ppm or more, and a trailer at under 2,400. |
+| `come_to_rest` | A vehicle that stands still, in any traffic, is parked within 3 minutes in steady weather, or 4.5 in weather at half the limit. The next two laws start from there. | It supposes that the space stays occupied meanwhile, which is only proved with no traffic. It gives no time for weather that stays right at the limit. Noise and scans are as in the next law. |
+| `stand_in_traffic` | A parked vehicle keeps its status through any traffic within the limit, any weather and any borrowed drift. | Noise is within 25 ppm, and every scan comes in time with a count. |
+| `stand_through_outages` | In the same traffic and noise, with any missed counts and stalls, a parked vehicle's space is only ever faulty or as it was. | Each scan's borrowed drift is right to within `local_drift_per_minute`. The calibration may be lost. |
+| `stay_faulty` | A loop is faulty as soon as it's broken or reads 600 ppm below empty. It stays so until it has gone 9 s with no broken count, and no jump of more than traffic and weather could make. | "Empty" is the driver's own baseline. Apart from that, a free loop is proved faulty if it drops by 1,300 ppm in one scan. |
 
 ## What's only tested
-That empty spaces are found free and stay so in traffic, that the events are right, the wait for
-loops to stop ringing, the borrowing of drift, the other kinds of fault and recovery from them. The
-tests compare the driver with what's really on the simulated pavement, through nights, cloudbursts,
-outages and generated traffic. It has never run on real loops, so the default thresholds will need
-tuning on site.
+- That a vehicle is weighed rightly as it comes, stops and goes, and so that the statuses follow what
+  really happens. Nothing is proved about an outage during a vehicle's move.
+- That empty spaces are found free, and stay so in traffic.
+- That a loop is restored once it's steady, and when a calibration is lost.
+- That borrowed drift is near the truth.
+
+The tests compare the driver with what's really on the simulated pavement, through nights,
+cloudbursts, outages and generated traffic. tests/rush.tests also draws the settings, the noise and
+each vehicle's size and speed, and has six spaces change at once. Its vehicles keep a third of
+`presence` from each threshold, on top of noise and their neighbors, and its moves are at least four
+times as fast as weather. The driver has never run on real loops, so the default thresholds will
+need tuning on site.
 
 One loop can't tell everything apart. Damage that exactly mimics a departure looks like one, and
 metal that moves as slowly as weather is taken for weather. If a space is ever stuck as occupied,

@@ -46,3 +46,21 @@ test "a long stall or a restarted card loses the calibration"
   _ = detector.scan()
   expect detector.status(0) == :faulty(:uncalibrated)
 }
+
+test "a space that's reset and calibrated between two scans is reported as a departure"
+    with Card = Pavement.new(Layout.grid(1, 1)) {
+  var detector = Detector.new(Layout.grid(1, 1))
+  _ = detector.scan()
+  detector.calibrate(0)
+  Card.spaces[0].metal_ppm = 700.0
+  for _ in 0..5 {
+    Card.pass(1s)
+    _ = detector.scan()
+  }
+
+  expect detector.status(0) == :occupied
+
+  detector.reset(0)
+  detector.calibrate(0)
+  expect detector.scan() == [Event { space: 0, change: :departed, status: :free }]
+}
