@@ -13,3 +13,36 @@ test "a loop that floods gradually under a truck ends up faulty" {
   rig.run(1_000s)
   expect rig.detector.status(1) is :faulty(_)
 }
+
+type Metal = Int where 0 <= it <= 6_000
+type Seconds = Int where 0 <= it <= 120
+
+// In tenths of a degree a minute, up to the default limit of 240 ppm a minute.
+type Warming = Int where -35 <= it <= 35
+
+// In ppm a second, from two and a half times the fastest weather.
+type Rate = Int where 10 <= it <= 100
+
+// It has another 600 ppm to spare, since a fall can pass for weather until it has left the band.
+test "a loop that keeps sinking is faulty once it's below empty, whatever was on it" (
+  metal: Metal,
+  stood: Seconds,
+  rate: Rate,
+  tenths: Warming,
+  is_full: Bool,
+) {
+  var rig = Rig.new(1, 3)
+  if is_full { rig.add_metal([(0, truck_ppm), (2, truck_ppm)], 1s) }
+  rig.warming.fill(F64(tenths) / 10.0)
+  rig.run(1m)
+  rig.add_metal([(1, F64(metal))], 1s)
+  rig.run(stood * 1s)
+
+  flood(edit rig, rate)
+  var above_empty = F64(metal)
+  while above_empty > -3_000.0 {
+    rig.run(1s)
+    above_empty -= F64(rate) + F64(tenths) / 10.0
+    if above_empty < -1_200.0 { expect rig.detector.status(1) is :faulty(_) }
+  }
+}
