@@ -115,8 +115,7 @@ pub fn Space.observe(edit self, count: u32?, limits: Limits) {
   ticks = @ticks else return tracker.miss()
   reading = (Int(calibration.empty_ticks) - ticks) * 1_000_000_000 / ticks
 
-  // Metal only raises the frequency. So this is damage, or the space wasn't empty when calibrated.
-  if reading < tracker.baseline - limits.arrival {
+  if tracker.is_below_empty(reading, limits) {
     @fault = :below_empty
     tracker.miss()
   } else {

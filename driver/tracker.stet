@@ -28,8 +28,9 @@ pub type Tracker {
   // If a reading has been missed under a standing vehicle since the loop last stopped, how far the
   // one before it was above the baseline.
   pub readonly before_outage: Ppb? = none,
-  // Whether a vehicle that has given up the space may still be crawling off the loop.
-  is_leaving: Bool = false,
+  // If a vehicle that has given up the space may still be crawling off the loop, how far the
+  // baseline has been moved for its sake.
+  leaving: Ppb? = none,
 }
 
 // What holds of every tracker between two scans.
@@ -49,6 +50,8 @@ pub spec fn Tracker.is_near_reading(self, limits: Limits) -> Bool {
 pub spec fn Tracker.is_weighed(self, limits: Limits) -> Bool {
   (if @contents is :empty {
     @motion.level - @baseline < limits.arrival and @before_outage is none
+  } else {
+    @leaving is none
   })
     and if not @is_moving(limits) {
       @doubt == 0 and @before_outage is none and (@contents is :empty or @baseline <= @band.high)
@@ -103,6 +106,13 @@ pub fn Tracker.is_moving(self, limits: Limits) -> Bool {
   @motion.movement is :moving and @band.calm_for <= limits.steady_time
 }
 
+// Metal only raises the frequency. So such a reading is damage, or the space wasn't empty when it
+// was calibrated. A sinking loop reads like a vehicle that's leaving, so the limit doesn't follow
+// one.
+pub fn Tracker.is_below_empty(self, reading: Ppb, limits: Limits) -> Bool {
+  reading < @baseline - min(@leaving else 0, 0) - limits.arrival
+}
+
 // Whether weather that the driver couldn't follow may now be hiding a vehicle, or imitating one.
 pub fn Tracker.is_lost(self, limits: Limits) -> Bool { @doubt > limits.max_doubt }
 
@@ -137,6 +147,7 @@ pub fn Tracker.update(edit self, drift: Ppb?, limits: Limits) {
   if @contents is :empty and @signal() >= limits.arrival {
     @contents = :vehicle
     @parked_level = @motion.level
+    @leaving = none
     @motion.unsettle()
     @band.rise(limits)
   }
@@ -184,16 +195,16 @@ fn Tracker.weigh(edit self, limits: Limits) {
   if @contents is not :empty and @has_fallen(limits) and @load < limits.departure {
     @contents = :empty
     @load = 0
-    @is_leaving = true
+    @leaving = 0
 
     // What's left mustn't pass for an arrival when traffic adds to it, or carry over to the next
     // vehicle's load.
-    @baseline = max(@baseline, @motion.level - limits.stillness)
+    @follow_out(max(@baseline, @motion.level - limits.stillness))
   }
 
   // That raised the baseline, so it follows the loop down as the vehicle goes.
-  if @band.course is not :falling { @is_leaving = false }
-  if @is_leaving { @baseline = min(@baseline, @motion.level) }
+  if @band.course is not :falling { @leaving = none }
+  @follow_out(min(@baseline, @motion.level))
 
   // Once too little is left for a vehicle, a crawl's steps add up until they make a fall.
   if @band.course is not :standing {
@@ -207,6 +218,13 @@ fn Tracker.weigh(edit self, limits: Limits) {
   @doubt = 0
   @was_falling = false
   @before_outage = none
+}
+
+// Moves the baseline, if a vehicle is leaving.
+fn Tracker.follow_out(edit self, baseline: Ppb) {
+  moved = @leaving else return
+  @leaving = moved + baseline - @baseline
+  @baseline = baseline
 }
 
 // A small step only counts as part of a fall that has left the band.
@@ -228,7 +246,7 @@ fn Tracker.finish_move(edit self, limits: Limits) {
   @parked_level = @motion.level
   @weigh(limits)
   @band.rest()
-  @is_leaving = false
+  @leaving = none
 
   // The next vehicle may have begun to come, so the one that left mustn't count as a peak.
   @peak = @motion.level
