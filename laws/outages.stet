@@ -90,3 +90,15 @@ proof fn step_through_outages(
     now.reads_like(first) and is_remembered(tracker, first.status, busy.floor, settings)
   }
 }
+
+// Nothing comes or goes in a scan that has no reading to show for it, whatever the loop is lent.
+pub proof fn a_broken_count_moves_no_vehicle(
+  was: Space,
+  now: Space,
+  scan: Scan,
+  settings: Settings,
+) {
+  require is_next(was, now, scan, settings) and was.reading(scan.count) is none
+
+  claim if now.tracker() is some(tracker) { was.tracker()?.contents == tracker.contents }
+}
