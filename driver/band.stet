@@ -15,12 +15,15 @@ pub type Band {
   pub readonly course: Course = :standing,
   // How long every reading has been in the band.
   pub readonly calm_for: Duration = 0s,
+  // Whether a scan has been missed since `reading`.
+  pub readonly is_stale: Bool = false,
 }
 
 pub fn Band.new() -> Band { Band {} }
 
 pub fn Band.observe(edit self, reading: Ppb, limits: Limits) {
   @reading = reading
+  @is_stale = false
   @high = max(@high - limits.drift, reading)
   @low = min(@low + limits.drift, reading)
   @calm_for = if limits.is_after_gap() { 0s } else { @calm_for + limits.elapsed }
@@ -32,7 +35,10 @@ pub fn Band.observe(edit self, reading: Ppb, limits: Limits) {
 }
 
 // Notes a scan that gave no good reading.
-pub fn Band.miss(edit self) { @calm_for = 0s }
+pub fn Band.miss(edit self) {
+  @calm_for = 0s
+  @is_stale = true
+}
 
 // A vehicle drags the band along, and stays at its edge, so the rest of even a crawl is seen.
 pub fn Band.rise(edit self, limits: Limits) {

@@ -49,7 +49,9 @@ pub spec fn Space.is_sound(self, limits: Limits) -> Bool {
         and (tracker.contents is :empty
           or @status is :faulty(_)
           or @status == status_of(tracker.contents))
-        and if @status is not :faulty(_) { @reading(@count()) == tracker.band.reading }
+        and if @status is not :faulty(_) {
+          @reading(@count()) == tracker.band.reading and not tracker.band.is_stale
+        }
     }
 }
 

@@ -49,7 +49,7 @@ pub spec fn Tracker.is_near_reading(self, limits: Limits) -> Bool {
 // An empty loop has no vehicle's signal, and one that has stopped has nothing left to decide.
 pub spec fn Tracker.is_weighed(self, limits: Limits) -> Bool {
   (if @contents is :empty {
-    @motion.level - @baseline < limits.arrival and @before_outage is none
+    (@band.is_stale or @motion.level - @baseline < limits.arrival) and @before_outage is none
   } else {
     @leaving is none
   })
@@ -124,7 +124,7 @@ pub fn Tracker.update(edit self, drift: Ppb?, limits: Limits) {
   }
 
   // A space with a vehicle's signal is never left empty.
-  claim if @contents is :empty { @motion.level - @baseline < limits.arrival }
+  claim if @contents is :empty and not @band.is_stale { @motion.level - @baseline < limits.arrival }
 
   if @motion.movement is :resting(own) {
     @baseline += drift else own
@@ -143,8 +143,8 @@ pub fn Tracker.update(edit self, drift: Ppb?, limits: Limits) {
     }
   }
 
-  // A space is taken at once, but is only given up when the movement has stopped.
-  if @contents is :empty and @signal() >= limits.arrival {
+  // A space is taken by its first reading, but is only given up when the movement has stopped.
+  if @contents is :empty and not @band.is_stale and @signal() >= limits.arrival {
     @contents = :vehicle
     @parked_level = @motion.level
     @leaving = none
