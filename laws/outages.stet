@@ -2,8 +2,7 @@
 part of proved
 
 // A parked vehicle's space is only ever faulty or as it was, in any traffic, however often its loop
-// is broken or the scans stall. A loop can't follow the weather by itself while it's out, so any
-// drift that it borrows has to be as near the truth as the settings say.
+// is broken or the scans stall, and whatever the neighbors lend it.
 pub fn stand_through_outages(
   edit detector: Detector,
   at: Size,
@@ -13,9 +12,6 @@ pub fn stand_through_outages(
   proved require at < detector.size()
     and is_parked(space_of(detector, at), start, detector.settings)
   proved require is_only_traffic(space_of(detector, at), start, scans, detector.settings)
-  proved require every done, busy in scans {
-    is_lent_fairly(busy.floor - floor_after(done, start, scans), busy.scan, detector.settings)
-  }
 
   claim every status in result { status == (old detector).status(at) or status is :faulty(_) }
 
@@ -45,12 +41,6 @@ pub fn stand_through_outages(
   statuses
 }
 
-spec fn is_lent_fairly(weather: Int, scan: Scan, settings: Settings) -> Bool {
-  if scan.drift is some(lent) {
-    (lent - weather).abs() <= distance(settings.local_drift_per_minute, scan.elapsed)
-  }
-}
-
 // Whether a tracker still knows its vehicle: by its band, or in an outage by its baseline.
 spec fn is_remembered(tracker: Tracker, status: Status, floor: Int, settings: Settings) -> Bool {
   ceiling = floor + spread(settings)
@@ -76,7 +66,6 @@ proof fn step_through_outages(
 ) {
   require is_next(was, now, busy.scan, settings)
   require is_weather(busy.floor - floor, busy.scan, settings)
-  require is_lent_fairly(busy.floor - floor, busy.scan, settings)
   require if first.reading(busy.scan.count) is some(reading) {
     busy.floor <= reading <= busy.floor + spread(settings)
   }
