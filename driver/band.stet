@@ -15,17 +15,18 @@ pub type Band {
   pub readonly course: Course = :standing,
   // How long every reading has been in the band.
   pub readonly calm_for: Duration = 0s,
-  // Whether a scan has been missed since `reading`.
-  pub readonly is_stale: Bool = false,
+  // If scans have been missed since `reading`, how far weather is allowed to have gone in them.
+  pub readonly unseen: Ppb? = none,
 }
 
 pub fn Band.new() -> Band { Band {} }
 
 pub fn Band.observe(edit self, reading: Ppb, limits: Limits) {
+  weather = limits.drift + (@unseen else 0)
   @reading = reading
-  @is_stale = false
-  @high = max(@high - limits.drift, reading)
-  @low = min(@low + limits.drift, reading)
+  @unseen = none
+  @high = max(@high - weather, reading)
+  @low = min(@low + weather, reading)
   @calm_for = if limits.is_after_gap() { 0s } else { @calm_for + limits.elapsed }
   if @high - reading > limits.sway {
     @fall(limits)
@@ -34,11 +35,14 @@ pub fn Band.observe(edit self, reading: Ppb, limits: Limits) {
   }
 }
 
-// Notes a scan that gave no good reading.
-pub fn Band.miss(edit self) {
+// Notes a scan that gave no good reading. A move that's under way gets no allowance for weather,
+// which could hide the rest of it.
+pub fn Band.miss(edit self, limits: Limits) {
   @calm_for = 0s
-  @is_stale = true
+  @unseen = (@unseen else 0) + if @course is :standing { limits.drift } else { 0 }
 }
+
+pub fn Band.is_stale(self) -> Bool { @unseen is not none }
 
 // A vehicle drags the band along, and stays at its edge, so the rest of even a crawl is seen.
 pub fn Band.rise(edit self, limits: Limits) {

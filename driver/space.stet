@@ -50,7 +50,7 @@ pub spec fn Space.is_sound(self, limits: Limits) -> Bool {
           or @status is :faulty(_)
           or @status == status_of(tracker.contents))
         and if @status is not :faulty(_) {
-          @reading(@count()) == tracker.band.reading and not tracker.band.is_stale
+          @reading(@count()) == tracker.band.reading and not tracker.band.is_stale()
         }
     }
 }
@@ -114,12 +114,12 @@ pub fn Space.observe(edit self, count: u32?, limits: Limits) {
 
   edit calibration = @calibration else return
   edit tracker = calibration.tracker
-  ticks = @ticks else return tracker.miss()
+  ticks = @ticks else return tracker.miss(limits)
   reading = (Int(calibration.empty_ticks) - ticks) * 1_000_000_000 / ticks
 
   if tracker.is_below_empty(reading, limits) {
     @fault = :below_empty
-    tracker.miss()
+    tracker.miss(limits)
   } else {
     tracker.observe(reading, limits)
   }

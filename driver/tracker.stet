@@ -28,6 +28,8 @@ pub type Tracker {
   // If a reading has been missed under a standing vehicle since the loop last stopped, how far the
   // one before it was above the baseline.
   pub readonly before_outage: Ppb? = none,
+  // Whether the borrowed drift says that a vehicle moved in an outage, and its own loop doesn't.
+  is_disputed: Bool = false,
   // If a vehicle that has given up the space may still be crawling off the loop, how far the
   // baseline has been moved for its sake.
   leaving: Ppb? = none,
@@ -35,7 +37,7 @@ pub type Tracker {
 
 // What holds of every tracker between two scans.
 pub spec fn Tracker.is_sound(self, limits: Limits) -> Bool {
-  @is_near_reading(limits) and @is_weighed(limits)
+  @is_near_reading(limits) and @is_weighed(limits) and not @is_disputed
 }
 
 // The level and the band stay close to the last reading.
@@ -44,12 +46,13 @@ pub spec fn Tracker.is_near_reading(self, limits: Limits) -> Bool {
     and @band.reading - limits.sway <= @band.low <= @band.reading
     and @band.reading <= @band.high <= @band.reading + limits.sway
     and @band.calm_for >= 0s
+    and (@band.unseen else 0) >= 0
 }
 
 // An empty loop has no vehicle's signal, and one that has stopped has nothing left to decide.
 pub spec fn Tracker.is_weighed(self, limits: Limits) -> Bool {
   (if @contents is :empty {
-    (@band.is_stale or @motion.level - @baseline < limits.arrival) and @before_outage is none
+    (@band.is_stale() or @motion.level - @baseline < limits.arrival) and @before_outage is none
   } else {
     @leaving is none
   })
@@ -93,9 +96,9 @@ pub fn Tracker.observe(edit self, reading: Ppb, limits: Limits) {
 }
 
 // Notes a scan that gave no good reading.
-pub fn Tracker.miss(edit self) {
+pub fn Tracker.miss(edit self, limits: Limits) {
   @motion.miss()
-  @band.miss()
+  @band.miss(limits)
   if @contents is not :empty and @band.course is :standing and @before_outage is none {
     @before_outage = @band.reading - @baseline
   }
@@ -114,7 +117,7 @@ pub fn Tracker.is_below_empty(self, reading: Ppb, limits: Limits) -> Bool {
 }
 
 // Whether weather that the driver couldn't follow may now be hiding a vehicle, or imitating one.
-pub fn Tracker.is_lost(self, limits: Limits) -> Bool { @doubt > limits.max_doubt }
+pub fn Tracker.is_lost(self, limits: Limits) -> Bool { @doubt > limits.max_doubt or @is_disputed }
 
 // Moves the baseline by this scan's drift, if anything is known of it, and decides what's here.
 pub fn Tracker.update(edit self, drift: Ppb?, limits: Limits) {
@@ -124,7 +127,9 @@ pub fn Tracker.update(edit self, drift: Ppb?, limits: Limits) {
   }
 
   // A space with a vehicle's signal is never left empty.
-  claim if @contents is :empty and not @band.is_stale { @motion.level - @baseline < limits.arrival }
+  claim if @contents is :empty and not @band.is_stale() {
+    @motion.level - @baseline < limits.arrival
+  }
 
   if @motion.movement is :resting(own) {
     @baseline += drift else own
@@ -144,7 +149,7 @@ pub fn Tracker.update(edit self, drift: Ppb?, limits: Limits) {
   }
 
   // A space is taken by its first reading, but is only given up when the movement has stopped.
-  if @contents is :empty and not @band.is_stale and @signal() >= limits.arrival {
+  if @contents is :empty and not @band.is_stale() and @signal() >= limits.arrival {
     @contents = :vehicle
     @parked_level = @motion.level
     @leaving = none
@@ -176,11 +181,17 @@ fn Tracker.coast(edit self, drift: Ppb?, limits: Limits) {
 
 // Decides what a movement has left on the loop.
 fn Tracker.weigh(edit self, limits: Limits) {
-  // The band can't follow the weather through an outage, so there the baseline has a say too. It
-  // may have been off before the outage, so only the change since then counts.
+  // After an outage, the band and the baseline have to agree that a vehicle moved. The band allows
+  // for any weather, so it can miss a move, and the baseline's lenders can be misled by their own
+  // traffic. The baseline may have been off before the outage, so only the change since then
+  // counts.
   if @before_outage is some(before) {
     step = (@band.reading - @baseline - before).abs()
-    if @band.course is :standing or step <= @doubt + limits.sway { @band.rest() }
+    if step <= @doubt + limits.sway {
+      @band.rest()
+    } else if @band.course is :standing {
+      @is_disputed = true
+    }
   }
 
   change = (@signal() - @load).abs()

@@ -12,7 +12,7 @@ fn Tracker.hold(edit self, ppm: Int, seconds: Int, lent: Ppb? = 0) {
 
 fn Tracker.go_blind(edit self, seconds: Int, lent: Ppb?) {
   for _ in 0..seconds {
-    @miss()
+    @miss(each_second)
     @update(lent, each_second)
   }
 }
@@ -202,7 +202,7 @@ test "a car isn't lost in an outage that follows minutes of traffic in a cloudbu
   for second in 1..=400 {
     passing = if second % 2 == 0 and second < 290 { 150_000 } else { 0 }
     if 290 <= second < 350 {
-      tracker.miss()
+      tracker.miss(each_second)
     } else {
       tracker.observe(800_000 + passing - second * 3_500, each_second)
     }

@@ -111,7 +111,7 @@ pub fn adjust_baseline(edit tracker: Tracker, scans: [Adjustment], low: Ppb, hig
     if scan.reading is some(reading) {
       tracker.observe(reading, scan.limits)
     } else {
-      tracker.miss()
+      tracker.miss(scan.limits)
     }
 
     tracker.update(scan.drift, scan.limits)

@@ -85,7 +85,11 @@ spec fn is_waiting(space: Space, first: Space, count: u32?, micros: Int) -> Bool
       space.reads_like(first)
         and tracker.motion.is_suspect
         and tracker.motion.movement is :moving
-        and longest <= if first.reading(count) == tracker.band.reading { micros } else { 0 }
+        and if tracker.band.is_stale() {
+          longest <= 0
+        } else {
+          longest <= micros and first.reading(count) == tracker.band.reading
+        }
     }
 }
 
@@ -114,6 +118,10 @@ proof fn step_while_faulty(
   require micros >= 0 and later < (settings.settle_time * 3).micros()
 
   claim is_waiting(now, first, scan.count, later)
+
+  // The search is much shorter for one half of the scan at a time.
+  spec halfway = was.observed(scan.count, Limits.new(settings, scan.elapsed))
+  prove is_waiting(halfway, first, scan.count, later)
 }
 
 // This doesn't go by the baseline, which is the driver's own idea of empty. An empty loop can read

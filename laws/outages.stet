@@ -41,19 +41,14 @@ pub fn stand_through_outages(
   statuses
 }
 
-// Whether a tracker still knows its vehicle: by its band, or in an outage by its baseline.
+// Whether a tracker still knows its vehicle, and has a band that weather and traffic can't leave.
 spec fn is_remembered(tracker: Tracker, status: Status, floor: Int, settings: Settings) -> Bool {
-  ceiling = floor + spread(settings)
+  unseen = tracker.band.unseen else 0
   tracker.is_recognized(Limits.new(settings, 0s))
     and status == status_of(tracker.contents)
-    and tracker.doubt >= 0
-    and if tracker.before_outage is some(before) {
-      floor - tracker.doubt <= tracker.baseline + before <= ceiling + tracker.doubt
-    } else {
-      tracker.band.course is :standing
-        and floor <= tracker.band.low
-        and tracker.band.high <= ceiling
-    }
+    and tracker.band.course is :standing
+    and floor - unseen <= tracker.band.low
+    and tracker.band.high <= floor + spread(settings) + unseen
 }
 
 proof fn step_through_outages(

@@ -1,4 +1,5 @@
 // Space 1's loop is cut for minutes, and has only its neighbors to tell it of the weather.
+import loopdetector/status { Status }
 import ./rig { Rig, trailer_ppm, truck_ppm }
 
 fn cut(edit rig: Rig) { rig.pavement.spaces[1].damage = :cut }
@@ -42,4 +43,20 @@ test "a trailer isn't lost in an outage because of the traffic beside its neighb
 
   mend(edit rig)
   expect rig.detector.status(1) is :dropped_trailer | :faulty(_)
+}
+
+test "a trailer that leaves in an outage frees its space, unless weather could read the same" {
+  (time, warming, status) = each(
+    (3m, 0.0, Status.free),
+    (8m, -3.0, Status.free),
+    (8m, 0.0, Status.faulty(:uncalibrated)),
+    (8m, 2.5, Status.faulty(:uncalibrated)),
+  )
+  var rig = Rig.new(1, 3)
+  drop_trailer(edit rig)
+  cut(edit rig)
+  rig.warming.fill(warming)
+  rig.add_metal([(1, -trailer_ppm)], time)
+  mend(edit rig)
+  expect rig.detector.status(1) == status
 }
