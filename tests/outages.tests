@@ -60,3 +60,18 @@ test "a trailer that leaves in an outage frees its space, unless weather could r
   mend(edit rig)
   expect rig.detector.status(1) == status
 }
+
+// A row in which every space but the second has a truck, and the sun is out at one end.
+test "the last free space is still free after an outage in weather that differs along the lot" {
+  var rig = Rig.new(1, 20)
+  for space, edit here in rig.pavement.spaces {
+    if space != 1 { here.metal_ppm = truck_ppm }
+  }
+
+  rig.run(5m)
+  for space in 0..8 { rig.warming[space] = 3.5 - 0.45 * F64(space) }
+  cut(edit rig)
+  rig.run(7m)
+  mend(edit rig)
+  expect rig.detector.status(1) == :free
+}
