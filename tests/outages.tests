@@ -75,3 +75,32 @@ test "the last free space is still free after an outage in weather that differs 
   mend(edit rig)
   expect rig.detector.status(1) == :free
 }
+
+// In tenths of a degree a minute. By default a loop may drift by 4 degrees, and by half a degree
+// more than its neighbor.
+type Warming = Int where -35 <= it <= 35
+type Slope = Int where -4 <= it <= 4
+type Seconds = Int where 1 <= it <= 540
+
+test "a loop whose neighbors work comes back as it was, whatever the rest of the lot is doing" (
+  has_trailer: Bool,
+  is_taken: [Bool; 12],
+  tenths: Warming,
+  slope: Slope,
+  seconds: Seconds,
+) {
+  var rig = Rig.new(1, 12)
+  for space, edit here in rig.pavement.spaces {
+    if space != 1 and is_taken[space] { here.metal_ppm = truck_ppm }
+  }
+
+  if has_trailer { drop_trailer(edit rig) } else { rig.run(5m) }
+  for space, edit warming in rig.warming {
+    warming = F64((tenths + slope * space).clamp(-35, 35)) / 10.0
+  }
+
+  cut(edit rig)
+  rig.run(seconds * 1s)
+  mend(edit rig)
+  expect rig.detector.status(1) == if has_trailer { :dropped_trailer } else { :free }
+}
