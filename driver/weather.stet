@@ -19,12 +19,16 @@ pub fn across_lot(samples: [Sample]) -> Ppb? {
   mean(total, count)
 }
 
-// The best estimate there is of a loop's drift. `lot_drift` is the last resort.
+// The best estimate there is of a loop's drift. Only neighbors are known to share their weather, so
+// `lot_drift` is the last resort.
 pub fn drift_at(space: Size, samples: [Sample], graph: Graph, lot_drift: Ppb?) -> Ppb? {
   match samples[space] {
     :empty(own) => own
     :covered(own) => of_empty(graph.neighbors(space), samples) else own
-    :unknown => of_empty(graph.neighbors(space), samples) else lot_drift
+    :unknown => {
+      neighbors = graph.neighbors(space)
+      of_empty(neighbors, samples) else of_covered(neighbors, samples) else lot_drift
+    }
   }
 }
 
@@ -32,6 +36,18 @@ fn of_empty(spaces: [Size], samples: [Sample]) -> Ppb? {
   var total = 0, count = 0
   for space in spaces {
     if samples[space] is :empty(drift) {
+      total += drift
+      count += 1
+    }
+  }
+
+  mean(total, count)
+}
+
+fn of_covered(spaces: [Size], samples: [Sample]) -> Ppb? {
+  var total = 0, count = 0
+  for space in spaces {
+    if samples[space] is :covered(drift) {
       total += drift
       count += 1
     }
