@@ -1,5 +1,6 @@
 // Space 1's loop is damaged in ways that still give a count.
-import ./rig { Rig, truck_ppm }
+import loopdetector/settings { Settings }
+import ./rig { Rig, trailer_ppm, truck_ppm }
 
 // Water lowers the loop by this many ppm a second. The pavement's `wet` is sudden, so this uses its
 // temperature, which moves a loop by 60 ppm a degree.
@@ -45,4 +46,24 @@ test "a loop that keeps sinking is faulty once it's below empty, whatever was on
     above_empty -= F64(rate) + F64(tenths) / 10.0
     if above_empty < -1_200.0 { expect rig.detector.status(1) is :faulty(_) }
   }
+}
+
+test "a loose loop under a trailer stays faulty, even with no settling time" {
+  var rig = Rig.new(1, 3, 0, Settings { settle_time: 0s })
+  rig.drive(1, trailer_ppm)
+  rig.pavement.spaces[1].damage = :loose
+  for _ in 0..600 {
+    rig.run(1s)
+    expect rig.detector.status(1) != :free
+  }
+}
+
+test "one good reading after a stall doesn't restore a loop" {
+  var rig = Rig.new(1, 3)
+  rig.pavement.spaces[1].damage = :cut
+  rig.run(30s)
+  rig.pavement.pass(10s)
+  rig.pavement.spaces[1].damage = none
+  rig.run(1s)
+  expect rig.detector.status(1) == :faulty(:no_signal)
 }
