@@ -10,11 +10,16 @@ spec fn is_bad(space: Space, count: u32?, settings: Settings) -> Bool {
       and reading < tracker.baseline - settings.presence * 1_000)
 }
 
-// Whether a loop moved further from one count to the next than traffic and weather can take it.
-spec fn is_jump(space: Space, count: u32?, next: Scan, settings: Settings) -> Bool {
+// Whether a loop gave two good counts in a row, no further apart than traffic and weather allow.
+spec fn is_steady(space: Space, count: u32?, next: Scan, settings: Settings) -> Bool {
   space.reading(count) is some(was)
     and space.reading(next.count) is some(now)
-    and (now - was).abs() > spread(settings) + distance(settings.drift_per_minute, next.elapsed)
+    and (now - was).abs() <= spread(settings) + distance(settings.drift_per_minute, next.elapsed)
+}
+
+// Three settling times, but at least 9 s.
+spec fn micros_to_restore(settings: Settings) -> Int {
+  max((settings.settle_time * 3).micros(), 9_000_000)
 }
 
 // For how many microseconds a loop has been steady, as of one scan. The first scan starts the
@@ -22,19 +27,19 @@ spec fn is_jump(space: Space, count: u32?, next: Scan, settings: Settings) -> Bo
 spec fn steady_for(at: Int, space: Space, scans: [Scan], settings: Settings) -> Int {
   claim result >= 0
 
-  if not 0 < at < scans.size or space.reading(scans[at].count) is none { return 0 }
-  if is_jump(space, scans[at - 1].count, scans[at], settings) { return scans[at].elapsed.micros() }
+  if not 0 < at < scans.size { return 0 }
+  if not is_steady(space, scans[at - 1].count, scans[at], settings) { return 0 }
   steady_for(at - 1, space, scans, settings) + scans[at].elapsed.micros()
 }
 
 // A loop that gives a bad count is faulty in that scan, whatever came before. It stays so until it
-// has gone three settling times without a missing count, a count out of range or a jump.
+// has been seen to be steady for long enough, with no missing count, count out of range or jump.
 pub fn stay_faulty(edit detector: Detector, at: Size, scans: [Scan]) -> List<Status> {
   proved require at < detector.size() and scans.size > 0
   proved require is_bad(space_of(detector, at), scans[0].count, detector.settings)
   proved require every each in 1..scans.size {
     steady_for(each, space_of(detector, at), scans, detector.settings)
-      < (detector.settings.settle_time * 3).micros()
+      < micros_to_restore(detector.settings)
   }
 
   claim every status in result { status is :faulty(_) }
@@ -108,14 +113,14 @@ proof fn step_while_faulty(
   scan: Scan,
   settings: Settings,
 ) {
-  spec later = if first.reading(scan.count) is none {
-    0
+  spec later = if is_steady(first, count, scan, settings) {
+    micros + scan.elapsed.micros()
   } else {
-    scan.elapsed.micros() + if is_jump(first, count, scan, settings) { 0 } else { micros }
+    0
   }
 
   require is_next(was, now, scan, settings) and is_waiting(was, first, count, micros)
-  require micros >= 0 and later < (settings.settle_time * 3).micros()
+  require micros >= 0 and later < micros_to_restore(settings)
 
   claim is_waiting(now, first, scan.count, later)
 
