@@ -24,10 +24,10 @@ pub fn Band.new() -> Band { Band {} }
 pub fn Band.observe(edit self, reading: Ppb, limits: Limits) {
   weather = limits.drift + (@unseen else 0)
   @reading = reading
-  @unseen = none
   @high = max(@high - weather, reading)
   @low = min(@low + weather, reading)
-  @calm_for = if limits.is_after_gap() { 0s } else { @calm_for + limits.elapsed }
+  @calm_for = if @is_stale() or limits.is_after_gap() { 0s } else { @calm_for + limits.elapsed }
+  @unseen = none
   if @high - reading > limits.sway {
     @fall(limits)
   } else if reading - @low > limits.sway {

@@ -27,7 +27,8 @@ pub data Limits {
   sway: Margin,
   settle_time: Duration,
   trailer_time: Duration,
-  // Longer than an erratic loop holds still by chance. It's the settling time after a fault.
+  // Longer than an erratic loop holds still by chance, however short the settling time is. A loop
+  // has to be steady for this long after a fault.
   steady_time: Duration,
   // How long a loop has to be still before its drift is believed. A crawling vehicle seems to stop
   // and rest again and again, but never for this long, however short the settling time is. It's
@@ -52,7 +53,7 @@ pub fn Limits.new(settings: Settings, elapsed: Duration) -> Limits {
     sway: presence / 2 + presence / 12,
     settle_time: settings.settle_time,
     trailer_time: settings.trailer_time,
-    steady_time: settings.settle_time * 3,
+    steady_time: max(settings.settle_time * 3, 9s),
     quiet_time: max(settings.settle_time * 10, 30s),
   }
 }

@@ -21,9 +21,7 @@ pub fn Motion.new() -> Motion { Motion {} }
 pub fn Motion.observe(edit self, reading: Ppb, limits: Limits) {
   change = reading - @level
   if limits.is_after_gap() or change.abs() > limits.stillness + limits.drift {
-    @level = reading
-    @unsettle()
-    return
+    return @restart(reading)
   }
 
   drift = change.clamp(-limits.drift, limits.drift)
@@ -37,6 +35,12 @@ pub fn Motion.observe(edit self, reading: Ppb, limits: Limits) {
     @movement = :stopped
     @is_suspect = false
   }
+}
+
+// Takes in a reading that doesn't show the loop to have been still since the last one.
+pub fn Motion.restart(edit self, reading: Ppb) {
+  @level = reading
+  @unsettle()
 }
 
 // Notes a scan that gave no good reading.

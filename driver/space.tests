@@ -69,7 +69,7 @@ test "a loop that comes and goes stays faulty until it has been steady" {
   var space = calibrated_at(empty)
   for _ in 0..7 {
     space.hold(none, 1)
-    space.hold(empty, 8)
+    space.hold(empty, 9)
     expect space.status == :faulty(:no_signal)
   }
 

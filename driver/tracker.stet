@@ -87,7 +87,7 @@ pub fn Tracker.new() -> Tracker { Tracker {} }
 
 pub fn Tracker.observe(edit self, reading: Ppb, limits: Limits) {
   was_standing = @band.course is :standing
-  @motion.observe(reading, limits)
+  if @band.is_stale() { @motion.restart(reading) } else { @motion.observe(reading, limits) }
   @band.observe(reading, limits)
   if @band.course is :falling { @was_falling = true }
 

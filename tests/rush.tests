@@ -56,6 +56,9 @@ fn Site.margin(self) -> F64 {
   5.0 * 0.005 * @heaviest_ppm() + 2.0 * @noise_ppm() + F64(@settings().presence) / 3.0
 }
 
+// How long a loop has to be steady to be restored, or for a tractor to be recognized.
+fn Site.steady_time(self) -> Duration { max(@settings().settle_time * 3, 9s) }
+
 type Kind = nothing | car | truck | trailer
 
 table Outage | damage: Damage {
@@ -114,7 +117,12 @@ fn Story.move(edit self, site: Site, choice: Bool, size: Percent, slowness: Perc
   }
 
   // Noise or a neighbor can start the wait again.
-  wait = settings.settle_time * 3 + if kind is :trailer { settings.trailer_time } else { 0s }
+  wait = match kind {
+    :truck => site.steady_time()
+    :trailer => settings.settle_time * 3 + settings.trailer_time
+    else => settings.settle_time * 3
+  }
+
   @hold(Second { metal_ppm, status, or_else: was.status }, wait * 2 + 5s)
   @hold(Second { metal_ppm, status }, 1s)
   @kind = kind
@@ -130,7 +138,7 @@ fn Story.outage(edit self, site: Site, damage: Damage, time: Duration) {
   })
 
   @hold(Second { ..was, damage, status: fault }, time)
-  @hold(Second { ..was, or_else: fault }, site.settings().settle_time * 6 + 5s)
+  @hold(Second { ..was, or_else: fault }, site.steady_time() * 2 + 5s)
   @hold(was, 1s)
   @changes.extend([:failed, :restored])
 }
