@@ -138,3 +138,12 @@ test "a lot of a thousand spaces fills and empties at once, with some loops cut"
   rig.run(4s)
   expect rig.detector.counts() == Counts { free: 990, occupied: 0, faulty: 10 }
 }
+
+test "a car that backs most of the way out to straighten up is seen to come back" {
+  var rig = Rig.new(1, 3)
+  rig.drive(1, 800.0, 2s)
+  rig.run(1m)
+  rig.drive(1, 370.0, 2s)
+  rig.drive(1, 800.0, 2s)
+  expect rig.changes() == [(1, :arrived), (1, :departed), (1, :arrived)]
+}
