@@ -147,3 +147,30 @@ test "a car that backs most of the way out to straighten up is seen to come back
   rig.drive(1, 800.0, 2s)
   expect rig.changes() == [(1, :arrived), (1, :departed), (1, :arrived)]
 }
+
+type Metal = Int where 700 <= it <= 1_500
+type Remainder = Int where 0 <= it < 400
+type Seconds = Int where 1 <= it <= 10
+type Pause = Int where 0 <= it <= 20
+
+// Anything less than 400 ppm on top of the remainder could be traffic, noise and weather.
+test "a vehicle takes the space, whatever the last one has only just left on the loop" (
+  first: Metal,
+  remainder: Remainder,
+  pause: Pause,
+  second: Metal,
+  seconds: Seconds,
+) {
+  metal = F64(max(second, remainder + 400 + 4 * seconds))
+  var rig = Rig.new(1, 3)
+  rig.drive(1, F64(first), 1s)
+  rig.run(1m)
+  rig.add_metal([(1, F64(remainder - first))], seconds * 1s)
+  rig.run(pause * 1s)
+  rig.drive(1, metal, seconds * 1s)
+  rig.run(2m)
+  expect rig.detector.status(1) == :occupied
+
+  rig.drive(1, 0.0, 1s)
+  expect rig.detector.status(1) == :free
+}
