@@ -149,7 +149,7 @@ pub fn Tracker.update(edit self, drift: Ppb?, limits: Limits) {
   }
 
   // A space is taken by its first reading, but is only given up when the movement has stopped.
-  if @contents is :empty and not @band.is_stale() and @signal() >= limits.arrival {
+  if @contents is :empty and @has_arrived(limits) {
     @contents = :vehicle
     @parked_level = @motion.level
     @leaving = none
@@ -158,6 +158,13 @@ pub fn Tracker.update(edit self, drift: Ppb?, limits: Limits) {
   }
 
   if @contents is not :empty and not @is_moving(limits) { @check_for_tractor(limits) }
+}
+
+// Only a vehicle can lift the loop out of its band. It may be the one that was leaving, so then
+// what was written off as it left counts again.
+fn Tracker.has_arrived(self, limits: Limits) -> Bool {
+  written_off = if @band.course is :rising { max(@leaving else 0, 0) } else { 0 }
+  not @band.is_stale() and @signal() + written_off >= limits.arrival
 }
 
 // The waits keep an erratic loop from passing for a tractor, and a truck that pauses on its way out
@@ -214,8 +221,7 @@ fn Tracker.weigh(edit self, limits: Limits) {
   }
 
   // That raised the baseline, so it follows the loop down as the vehicle goes.
-  if @band.course is not :falling { @leaving = none }
-  @follow_out(min(@baseline, @motion.level))
+  if @band.course is :falling { @follow_out(min(@baseline, @motion.level)) }
 
   // Once too little is left for a vehicle, a crawl's steps add up until they make a fall.
   if @band.course is not :standing {
