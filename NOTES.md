@@ -9,6 +9,24 @@
   reads just like a remainder whose loop cools, so it never frees a space. If a neighbor that adds
   300 ppm arrives while a trailer takes 90 s to crawl out, the space stays occupied about 3 times in
   10. It would be 2 in 10 if that step counted, but then rule 3 wouldn't hold for the remainder.
+- **Is 10 minutes too long to trust borrowed drift?** A parked vehicle is safe for any length of
+  outage, but one that moves in it, or just before it, is weighed by borrowed drift alone. A trailer
+  that came during a 6-minute outage was missed, as three slow 300 ppm visits misled the only lender.
+  With no neighbor to lend, the lot's mean can be as wrong. A limit of 75 s would rule out both, but
+  every longer outage would need an attendant.
+- **Should a signal that's too weak for a vehicle be written off?** It is, so that traffic and error
+  can't build up into an arrival. But an 800 ppm car is missed if it backs out to 370 ppm and waits a
+  minute before it pulls in again. So is a 1,000 ppm one that waits at 550 ppm while the loop cools by
+  a degree. Keeping such signals would leave more empty spaces occupied.
+- **Should a loop be faulty once it has drifted far from its neighbors?** Nothing compares them. So a
+  loop that sinks as slowly as weather, or by 500 ppm every 40 s, is never found faulty, and the steps
+  free its space even under a truck. Rule 6 doesn't hold for that damage. A limit would catch it, but
+  has to allow for the site's sun and shade.
+- **Should a settling time under 2 s be refused?** It's allowed. With it, a loose loop under a 4,000
+  ppm truck passed for a departure in 6% of runs, before it was first found faulty.
+- **Should a scan that overruns its second be thrown away?** It's used, as if it had been on time. If
+  it stalls for a minute in a cloudburst while 300 ppm of traffic leaves, an 850 ppm car is freed,
+  against rule 4. Throwing it away would make every space faulty for 10 s.
 
 ## Rules that must always hold
 1. Loops that interfere are never energized together.
@@ -35,11 +53,15 @@ Times and signals here are for the default settings.
   there for 9 s. A weak signal that was never a truck's, such as a car's, is just occupied.
 - A loop is also faulty if it reads 600 ppm below empty. That's how a space that was calibrated
   under a truck shows up, once the truck leaves.
-- A faulty loop has to be steady for 9 s before it's restored. What came or went meanwhile isn't
+- A faulty loop has to be steady for 9 s from its first good reading before it's restored. A shorter
+  settling time doesn't shorten that, or the wait for a tractor. What came or went meanwhile isn't
   reported as an arrival or a departure, but the `restored` event has the new status.
 - A loop that's broken, or keeps moving by more than traffic could, loses its calibration after 10
   minutes, or after 75 s if no loop can lend it drift. So does every loop if scanning stops for 75 s,
   or the card's clock goes back.
+- A loop also loses its calibration if its neighbors' drift says that a vehicle moved during an
+  outage, but weather alone could explain its own readings. In steady weather, that's so when a
+  1,200 ppm trailer leaves in an outage of more than 3.5 minutes.
 - A calibrated space can't be calibrated again until it's reset, so calibrating the whole lot can't
   free a parked truck's space by accident.
 - A space that's reset and calibrated between two scans is never faulty for that. If it was occupied,

@@ -49,7 +49,7 @@ It prints `space 7: arrived` and `19 free`. demo/main.stet plays a whole night: 
 - **Drift.** Weather is slow and vehicles are quick. An empty loop follows its own slow changes.
   An occupied, disturbed or broken loop borrows the drift of its empty neighbors, and a parked
   vehicle's own reading corrects that for its shade. With no empty neighbor, a loop uses its
-  own drift, or else the lot's.
+  own drift, or else its occupied neighbors', or else the lot's.
 - **Speed.** bench/main.stet measured 19 µs of work for a scan of 1,000 spaces, and 23 ms for a
   million, which took 0.9 s and 340 MB to set up. The card's own time is on top of that.
 
@@ -67,10 +67,12 @@ So a space stays occupied if its vehicle leaves in steps of 300 ppm with minutes
 hardly faster than weather. In steady weather, a 1,200 ppm trailer is seen out if it takes up to
 200 s, and a 700 ppm car if it takes up to 80 s. Arrivals don't wait for this rule. But the
 start and the end of a crawl can pass for weather, so a vehicle that crawls in may be missed if it's
-only a little stronger than `presence`.
+only a little stronger than `presence`. And if a vehicle waits with less than `presence` on a free
+loop, that much may be written off. One of under 1,200 ppm can then be missed when it pulls in.
 
-Traffic that changes while a vehicle is itself moving is weighed along with it. Once is harmless to a
-vehicle that comes and goes briskly. But when the traffic is near its limit:
+Traffic that changes while a vehicle is itself moving is weighed along with it. So is a change in the
+90 s before or after the move, or in the 10 minutes before an arrival. Once is harmless to a vehicle
+that comes and goes briskly. But with 200 ppm of traffic or more:
 - A space can stay occupied, or turn faulty, after its vehicle has gone. That takes such a change
   during two or more of the vehicle's moves, or during a crawl out.
 - A signal that has just fallen to under about 700 ppm is taken for a departure, if a neighbor leaves
@@ -92,13 +94,15 @@ These hold for any settings, and the numbers are for the default ones.
 - Only a scan changes a status. It returns one event for each space whose status changed, with the
   right name for that change, and no other events.
 - Every scan reads every loop. One that gives no count, or a count that's more than a tenth off
-  the one expected of it, is faulty in that same scan. Working out the expected count is only tested.
+  the one expected of it, is faulty in that same scan. Working out the expected count is only tested,
+  and so is arming and energizing each loop before it's read.
 - A space is faulty until it's calibrated, and `calibrate` leaves a calibrated space alone.
 
 **Of one space through any series of scans** (laws/). Each law calls the real `Detector.scan`, with
 any card, and the other loops may read anything. The series has no `reset` or `calibrate` in it.
 Weather is anything within `drift_per_minute`, however far it goes, and a scan is in time if it's
-within 25 s of the last.
+within 25 s of the last. Time is read as each scan starts, so no law covers the weather during a
+stall in the middle of a scan.
 
 | Law | What it says | Where it stops |
 |-|-|-|
@@ -106,15 +110,17 @@ within 25 s of the last.
 | `stand_all_night` | With no other traffic, a vehicle that has stopped is never found gone or faulty, in any weather and with any borrowed drift. That includes a remainder weaker than `presence`, from the scan in which it stops. A car or a truck doesn't become a trailer, and a trailer isn't collected. | Noise is within 50 ppm, and every scan comes in time with a count. Until its move is over, a truck has to have been weighed at 3,000 ppm or more, and a trailer at under 2,400. |
 | `come_to_rest` | A vehicle that stands still, in any traffic, is parked within 3 minutes in steady weather, or 4.5 in weather at half the limit. The next two laws start from there. | It supposes that the space stays occupied meanwhile, which is only proved with no traffic. It gives no time for weather that stays right at the limit. Noise and scans are as in the next law. |
 | `stand_in_traffic` | A parked vehicle keeps its status through any traffic within the limit, any weather and any borrowed drift. | Noise is within 25 ppm, and every scan comes in time with a count. |
-| `stand_through_outages` | In the same traffic and noise, with any missed counts and stalls, a parked vehicle's space is only ever faulty or as it was. | Each scan's borrowed drift is right to within `local_drift_per_minute`. The calibration may be lost. |
-| `stay_faulty` | A loop is faulty as soon as it's broken or reads 600 ppm below empty. It stays so until it has gone 9 s with no broken count, and no jump of more than traffic and weather could make. | "Empty" is the driver's own baseline. Apart from that, a free loop is proved faulty if it drops by 1,300 ppm in one scan. |
+| `stand_through_outages` | In the same traffic and noise, with any missed counts, stalls between scans and borrowed drift, a parked vehicle's space is only ever faulty or as it was. | The calibration may be lost. |
+| `a_broken_count_moves_no_vehicle` | Nothing is taken to have come or gone in a scan whose count is missing or out of range. | It says nothing of the scans that follow. |
+| `stay_faulty` | A loop is faulty as soon as it's broken or reads 600 ppm below empty. It stays so until it has given good counts for 9 s, with no jump of more than traffic and weather could make. | "Empty" is the driver's own baseline. Apart from that, a free loop is proved faulty if it drops by 1,300 ppm in one scan. One that sinks gradually is only tested. |
 
 ## What's only tested
 - That a vehicle is weighed rightly as it comes, stops and goes, and so that the statuses follow what
-  really happens. Nothing is proved about an outage during a vehicle's move.
+  really happens. That includes a vehicle that moves during an outage, or just before one.
 - That empty spaces are found free, and stay so in traffic.
 - That a loop is restored once it's steady, and when a calibration is lost.
-- That borrowed drift is near the truth.
+- That borrowed drift is near the truth. It may not be if a lender has slow traffic of its own, or if
+  no neighbor can lend. A vehicle that moves in a long outage can then be missed.
 
 The tests compare the driver with what's really on the simulated pavement, through nights,
 cloudbursts, outages and generated traffic. tests/rush.tests also draws the settings, the noise and
@@ -123,6 +129,6 @@ each vehicle's size and speed, and has six spaces change at once. Its vehicles k
 times as fast as weather. The driver has never run on real loops, so the default thresholds will
 need tuning on site.
 
-One loop can't tell everything apart. Damage that exactly mimics a departure looks like one, and
-metal that moves as slowly as weather is taken for weather. If a space is ever stuck as occupied,
-`reset` and `calibrate` it.
+One loop can't tell everything apart. Damage that mimics a departure looks like one, until the loop
+is 600 ppm below empty. Metal or damage that's as slow as weather is taken for weather. If a space is
+ever stuck as occupied, `reset` and `calibrate` it.
