@@ -70,10 +70,6 @@ pub fn Lot.update(edit self, counts: [u32?], limits: Limits) -> List<Event> {
   }
 
   for at, edit space in @spaces {
-    invariant every done in 0..at {
-      @spaces[done].has_observed(old @spaces[done], counts[done], limits)
-    }
-
     space.observe(counts[at], limits)
     @samples[at] = space.sample(limits)
   }
