@@ -12,8 +12,8 @@
 - **Is 10 minutes too long to trust borrowed drift?** A parked vehicle is safe for any length of
   outage, but one that moves in it, or just before it, is weighed by borrowed drift alone. A trailer
   that came during a 6-minute outage was missed, as three slow 300 ppm visits misled the only lender.
-  With no neighbor to lend, the lot's mean can be as wrong. A limit of 75 s would rule out both, but
-  every longer outage would need an attendant.
+  With no neighbor to lend, the lot's mean can be as wrong. A limit of 75 s would keep both errors
+  small, but every longer outage would need an attendant.
 - **Should a signal that's too weak for a vehicle be written off?** It is, so that traffic and error
   can't build up into an arrival. But an 800 ppm car is missed if it backs out to 370 ppm and waits a
   minute before it pulls in again. So is a 1,000 ppm one that waits at 550 ppm while the loop cools by
