@@ -1,4 +1,6 @@
 // Space 1's loop is damaged in ways that still give a count.
+import loopdetector { Detector }
+import loopdetector/layout { Layout }
 import loopdetector/settings { Settings }
 import ./rig { Rig, trailer_ppm, truck_ppm }
 
@@ -66,4 +68,20 @@ test "one good reading after a stall doesn't restore a loop" {
   rig.pavement.spaces[1].damage = none
   rig.run(1s)
   expect rig.detector.status(1) == :faulty(:no_signal)
+}
+
+// Whether the space is counted as free in a minute of a loose loop under a light truck.
+fn is_freed_by_a_loose_loop(settings: Settings, seed: u64) -> Bool {
+  var rig = Rig.new(1, 3, seed, settings)
+  rig.drive(1, 4_000.0)
+  rig.run(1m)
+  rig.pavement.spaces[1].damage = :loose
+  rig.run(1m)
+  rig.events.any(event => event.space == 1 and event.status is :free)
+}
+
+test "a loose loop under a truck doesn't pass for a departure, at any settling time that's allowed" {
+  settings = Settings { settle_time: each(0s, 1s, 2s) }
+  _ = Detector.new(Layout.grid(1, 3), settings) catch _ { return }
+  for seed in 0..300 { expect not is_freed_by_a_loose_loop(settings, u64(seed)) }
 }
