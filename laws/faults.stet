@@ -81,21 +81,25 @@ pub fn stay_faulty(edit detector: Detector, at: Size, scans: [Scan]) -> List<Sta
   statuses
 }
 
-// Whether a space is faulty, and has been steady for at most `micros` as of the count that it last
+// Whether a loop is moving, and has been steady for at most `micros` as of the count that it last
 // had.
+spec fn is_unsettled(space: Space, first: Space, count: u32?, micros: Int) -> Bool {
+  if space.tracker() is some(tracker) {
+    longest = max(tracker.motion.still_for.micros(), tracker.band.calm_for.micros())
+    space.reads_like(first)
+      and tracker.motion.movement is :moving
+      and if tracker.band.is_stale() {
+        longest <= 0
+      } else {
+        longest <= micros and first.reading(count) == tracker.band.reading
+      }
+  }
+}
+
 spec fn is_waiting(space: Space, first: Space, count: u32?, micros: Int) -> Bool {
   space.status is :faulty(_)
-    and if space.tracker() is some(tracker) {
-      longest = max(tracker.motion.still_for.micros(), tracker.band.calm_for.micros())
-      space.reads_like(first)
-        and tracker.motion.is_suspect
-        and tracker.motion.movement is :moving
-        and if tracker.band.is_stale() {
-          longest <= 0
-        } else {
-          longest <= micros and first.reading(count) == tracker.band.reading
-        }
-    }
+    and is_unsettled(space, first, count, micros)
+    and if space.tracker() is some(tracker) { tracker.motion.is_suspect }
 }
 
 proof fn step_to_a_fault(was: Space, now: Space, scan: Scan, settings: Settings) {
@@ -127,6 +131,97 @@ proof fn step_while_faulty(
   // The search is much shorter for one half of the scan at a time.
   spec halfway = was.observed(scan.count, Limits.new(settings, scan.elapsed))
   prove is_waiting(halfway, first, scan.count, later)
+}
+
+// A taken space isn't counted as free while its loop jumps about, even before it's found faulty. At
+// any settings, the loop has to be steady for 2 s first.
+pub fn stay_taken(edit detector: Detector, at: Size, scans: [Scan]) -> List<Status> {
+  proved require at < detector.size() and scans.size > 0
+  proved require detector.status(at) is :occupied | :dropped_trailer
+
+  // This leaves out a space that an attendant has calibrated since the last scan.
+  proved require space_of(detector, at).tracker()?.contents != :empty
+  proved require not is_steady(
+    space_of(detector, at),
+    space_of(detector, at).count(),
+    scans[0],
+    detector.settings,
+  )
+  proved require every each in 1..scans.size {
+    steady_for(each, space_of(detector, at), scans, detector.settings) < 2_000_000
+  }
+
+  claim every status in result { status is not :free }
+
+  spec first = space_of(detector, at)
+  spec settings = detector.settings
+  var statuses = List<Status>()
+  for done, scan in scans {
+    invariant if done == 0 {
+      space_of(detector, at) == first
+    } else {
+      is_held(
+        space_of(detector, at),
+        first,
+        scans[done - 1].count,
+        steady_for(done - 1, first, scans, settings),
+      )
+    }
+
+    spec was = space_of(detector, at)
+    if scan_lot(edit detector, at) != scan { break }
+    proof if done == 0 {
+      step_to_a_jump(was, space_of(detector, at), scan, settings)
+    } else {
+      step_while_jumping(
+        was,
+        space_of(detector, at),
+        first,
+        scans[done - 1].count,
+        steady_for(done - 1, first, scans, settings),
+        scan,
+        settings,
+      )
+    }
+
+    statuses.push(detector.status(at))
+  }
+
+  statuses
+}
+
+spec fn is_held(space: Space, first: Space, count: u32?, micros: Int) -> Bool {
+  space.status is not :free
+    and space.tracker()?.contents != :empty
+    and is_unsettled(space, first, count, micros)
+}
+
+proof fn step_to_a_jump(was: Space, now: Space, scan: Scan, settings: Settings) {
+  require is_next(was, now, scan, settings) and not is_steady(was, was.count(), scan, settings)
+  require was.status is not :faulty(_) and was.tracker()?.contents != :empty
+
+  claim is_held(now, was, scan.count, 0)
+}
+
+proof fn step_while_jumping(
+  was: Space,
+  now: Space,
+  first: Space,
+  count: u32?,
+  micros: Int,
+  scan: Scan,
+  settings: Settings,
+) {
+  spec later = if is_steady(first, count, scan, settings) {
+    micros + scan.elapsed.micros()
+  } else {
+    0
+  }
+
+  require is_next(was, now, scan, settings) and is_held(was, first, count, micros)
+  require micros >= 0 and later < settings.settle_time.micros()
+
+  claim is_held(now, first, scan.count, later)
 }
 
 // This doesn't go by the baseline, which is the driver's own idea of empty. An empty loop can read
