@@ -22,8 +22,6 @@
   loop that sinks as slowly as weather, or by 500 ppm every 40 s, is never found faulty, and the steps
   free its space even under a truck. Rule 6 doesn't hold for that damage. A limit would catch it, but
   has to allow for the site's sun and shade.
-- **Should a settling time under 2 s be refused?** It's allowed. With it, a loose loop under a 4,000
-  ppm truck passed for a departure in 6% of runs, before it was first found faulty.
 - **Should a scan that overruns its second be thrown away?** It's used, as if it had been on time. If
   it stalls for a minute in a cloudburst while 300 ppm of traffic leaves, an 850 ppm car is freed,
   against rule 4. Throwing it away would make every space faulty for 10 s.

@@ -36,7 +36,7 @@ It prints `space 7: arrived` and `19 free`. demo/main.stet plays a whole night: 
 
 | Call | What it does |
 |-|-|
-| `Detector.new(layout, settings)` | Plans the scan groups. It fails if the lot can't be measured finely enough within a second. settings.stet explains each setting. |
+| `Detector.new(layout, settings)` | Plans the scan groups. It fails if the lot can't be measured finely enough within a second, or if `settle_time` is under 2 s. settings.stet explains each setting. |
 | `scan()` | Measures every loop, and returns an event for each status that changed. Call it at least once a second. |
 | `calibrate(space)` | Says that a space was empty during the last scan. Until then it counts as faulty. |
 | `reset(space)` | Discards a space's calibration, as after a repair. |
@@ -113,6 +113,7 @@ stall in the middle of a scan.
 | `stand_through_outages` | In the same traffic and noise, with any missed counts, stalls between scans and borrowed drift, a parked vehicle's space is only ever faulty or as it was. | The calibration may be lost. |
 | `a_broken_count_moves_no_vehicle` | Nothing is taken to have come or gone in a scan whose count is missing or out of range. | It says nothing of the scans that follow. |
 | `stay_faulty` | A loop is faulty as soon as it's broken or reads 600 ppm below empty. It stays so until it has given good counts for 9 s, with no jump of more than traffic and weather could make. | "Empty" is the driver's own baseline. Apart from that, a free loop is proved faulty if it drops by 1,300 ppm in one scan. One that sinks gradually is only tested. |
+| `stay_taken` | Once a taken space's loop jumps by more than traffic and weather could make it, the space isn't free until the loop has been steady for 2 s. | A loose loop can be that steady by chance. In a minute of jumping by 5,000 ppm under a truck, it passed for a departure in 10 runs of 10,000 with a `settle_time` of 2 s, and in none with 3 s. |
 
 ## What's only tested
 - That a vehicle is weighed rightly as it comes, stops and goes, and so that the statuses follow what

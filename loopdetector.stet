@@ -22,6 +22,7 @@ pub type SetupError =
   | bad_pair(Size, Size)
   | too_coarse(Size)
   | weak_truck
+  | short_settle_time
   | fast_weather
   | fast_local_drift
 
@@ -31,6 +32,7 @@ SetupError is Shown {
       :bad_pair(a, b) => "{a} and {b} aren't two different spaces of the lot"
       :too_coarse(at) => "loop {at} counts too few ticks to resolve `presence`: try a longer gate"
       :weak_truck => "`truck` has to be at least twice `presence`, to leave room for a trailer"
+      :short_settle_time => "`settle_time` has to be at least {min_settle_time}"
       :fast_weather => "`drift_per_minute` could pass for a movement within `settle_time`"
       :fast_local_drift => "`local_drift_per_minute` can't be more than `drift_per_minute`"
     }
@@ -40,6 +42,9 @@ SetupError is Shown {
 // Noise has to be small beside a movement, so a movement has to change a count by this much.
 const ticks_per_movement = 8
 
+// In any less, a loose loop often holds still by chance, and passes for a departure.
+const min_settle_time = 2s
+
 pub type Detector {
   internal readonly settings: Settings,
   scanner: Scanner,
@@ -48,6 +53,7 @@ pub type Detector {
   internal readonly last_scan: Duration? = none,
 }
   claim @scanner.ring_down == @settings.ring_down and @ticks.size == @lot.spaces.size
+  claim @settings.settle_time >= min_settle_time
   claim every each in @lot.spaces { each.is_sound(Limits.new(@settings, 0s)) }
   claim every pub method {
     @scanner.adjacent == old @scanner.adjacent
@@ -75,6 +81,7 @@ pub fn Detector.new(layout: Layout, settings: Settings = Settings {}) -> Detecto
 
   if layout.bad_pair() is some((a, b)) { fail SetupError.bad_pair(a, b) }
   if settings.truck < 2 * settings.presence { fail SetupError.weak_truck }
+  if settings.settle_time < min_settle_time { fail SetupError.short_settle_time }
 
   // With a scan each second, this is the longest that settling takes.
   settling = Limits.new(settings, settings.settle_time + 1s)

@@ -13,6 +13,12 @@ test "a layout or settings that can't work are refused" {
   expect refusal(Settings { local_drift_per_minute: 241 }) fails :fast_local_drift
 }
 
+test "a settling time under 2 s is refused, and the error says so" {
+  expect refusal(Settings { settle_time: each(0s, 1s, 1_999ms) }) fails :short_settle_time
+  expect refusal(Settings { settle_time: 2s }) succeeds
+  expect "{SetupError.short_settle_time}" == "`settle_time` has to be at least 2s"
+}
+
 test "a lot of no spaces can be scanned" with Card = Pavement.new(Layout.grid(0, 0)) {
   var detector = Detector.new(Layout.grid(0, 0))
   expect detector.scan() == []

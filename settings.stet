@@ -28,8 +28,8 @@ pub data Settings {
   drift_per_minute: Ppm = 240,
   // The fastest that a loop drifts apart from its neighbors, as it does in a truck's shade.
   local_drift_per_minute: Ppm = 30,
-  // How long a signal has to hold still before it's believed to have stopped. With less than 2 s,
-  // an erratic loop can pass for a departure.
+  // How long a signal has to hold still before it's believed to have stopped. It has to be at
+  // least 2 s, or an erratic loop could pass for a departure.
   settle_time: Wait = 3s,
   // How long a trailer has to stand still without its tractor before it counts as dropped.
   trailer_time: Wait = 30s,

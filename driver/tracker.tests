@@ -169,8 +169,8 @@ test "traffic that changes during each of a hundred outages doesn't wear a load 
   }
 }
 
-test "a crawl is seen out with no settling time at all" {
-  limits = Limits.new(Settings { settle_time: 0s }, 1s)
+test "a crawl is seen out with the shortest settling time" {
+  limits = Limits.new(Settings { settle_time: 2s }, 1s)
   var tracker = parked(1_200)
   tracker.hold(1_200, 100)
   for second in 1..=160 {
@@ -246,7 +246,7 @@ test "a car is seen to leave, however soon after it came" {
 
 // A generated rush found a crawl whose last steps were each too small to count as a fall.
 test "a crawl is seen out if its last steps are small, and each is weighed" {
-  limits = Limits.new(Settings { settle_time: 0s }, 250ms)
+  limits = Limits.new(Settings { settle_time: 2s }, 2s)
   var tracker = parked(1_200)
   tracker.hold(1_200, 100)
   for step in [420, 325, 230, 135, 40] {

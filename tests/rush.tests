@@ -38,7 +38,7 @@ fn Site.settings(self) -> Settings {
     truck: whole(presence * 4, presence * 6, @truck),
     drift_per_minute: drift,
     local_drift_per_minute: whole(1, drift / 4, @local_drift),
-    settle_time: whole(0, 6, @settle_time) * 1s,
+    settle_time: whole(2, 6, @settle_time) * 1s,
     trailer_time: whole(10, 60, @trailer_time) * 1s,
   }
 }
