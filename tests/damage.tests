@@ -89,3 +89,47 @@ test "a loose loop under a truck hardly ever passes for a departure, at any sett
     expect is_freed_by_a_loose_loop(settings, u64(seed)) == is_unlucky
   }
 }
+
+// Drops the loop by 500 ppm every 40 s, and expects its space to be faulty from `deadline` on.
+fn sink_for_an_hour(edit rig: Rig, deadline: Duration) {
+  for second in 0..3_600 {
+    if second % 40 == 0 { rig.pavement.spaces[1].degrees -= 500.0 / 60.0 }
+    rig.run(1s)
+    if second * 1s >= deadline { expect rig.detector.status(1) is :faulty(_) }
+    expect rig.detector.status(0) == :free and rig.detector.status(2) == :free
+  }
+}
+
+test "an empty loop that sinks in steps is faulty within 4 minutes" {
+  var rig = Rig.new(1, 3)
+  sink_for_an_hour(edit rig, 4m)
+}
+
+test "a loop that sinks in steps under a truck is faulty within 12 minutes, until it's reset" {
+  var rig = Rig.new(1, 3)
+  rig.drive(1, truck_ppm)
+  rig.run(10m)
+  sink_for_an_hour(edit rig, 12m)
+
+  rig.drive(1, 0.0)
+  rig.detector.reset(1)
+  rig.detector.calibrate(1)
+  rig.run(15s)
+  expect rig.detector.status(1) == :free
+  _ = rig.changes()
+  rig.run(1h)
+  expect rig.changes() == []
+}
+
+test "four hours of fast cooling, with traffic that comes slowly, isn't taken for damage" {
+  var rig = Rig.new(1, 3)
+  rig.warming.fill(-200.0 / 60.0)
+  while rig.pavement.time < 4h {
+    rig.add_metal([(1, 300.0)], 90s)
+    rig.run(40s)
+    rig.add_metal([(1, -300.0)], 1s)
+    rig.run(59s)
+  }
+
+  expect rig.changes() == [] and rig.statuses() == [:free, :free, :free]
+}
