@@ -133,3 +133,34 @@ test "four hours of fast cooling, with traffic that comes slowly, isn't taken fo
 
   expect rig.changes() == [] and rig.statuses() == [:free, :free, :free]
 }
+
+// In ppm a minute, from a quarter faster than weather can be.
+type Sinking = Int where 300 <= it <= 2_000
+type Period = Int where 1 <= it <= 120
+
+// It's judged from the last moment that it was seen empty, with 30 ppm to spare for noise.
+test "a loop that keeps falling faster than weather isn't left free, in steps of any size" (
+  metal: Metal,
+  stood: Seconds,
+  per_minute: Sinking,
+  period: Period,
+  leaves_after: Seconds,
+) {
+  set_time_limit(120s)
+  var rig = Rig.new(1, 3)
+  rig.add_metal([(1, F64(metal))], 1s)
+  rig.run(stood * 1s)
+
+  var fallen = 0, second = 0, spare = 0
+  while spare > -1_000 {
+    second += 1
+    if second % period == 0 { fallen = per_minute * second / 60 }
+    if second == leaves_after * 10 { rig.pavement.spaces[1].metal_ppm = 0.0 }
+    rig.pavement.spaces[1].degrees = -F64(fallen) / 60.0
+    rig.run(1s)
+    spare = 1_830 + 4 * (1 + stood + second) - fallen
+    if rig.pavement.spaces[1].metal_ppm + F64(spare) <= 0.0 {
+      expect rig.detector.status(1) != :free
+    }
+  }
+}
