@@ -18,10 +18,6 @@
   can't build up into an arrival. But an 800 ppm car is missed if it backs out to 370 ppm and waits a
   minute before it pulls in again. So is a 1,000 ppm one that waits at 550 ppm while the loop cools by
   a degree. Keeping such signals would leave more empty spaces occupied.
-- **Should a loop be faulty once it has drifted far from its neighbors?** Nothing compares them. So a
-  loop that sinks as slowly as weather, or by 500 ppm every 40 s, is never found faulty, and the steps
-  free its space even under a truck. Rule 6 doesn't hold for that damage. A limit would catch it, but
-  has to allow for the site's sun and shade.
 - **Should a scan that overruns its second be thrown away?** It's used, as if it had been on time. If
   it stalls for a minute in a cloudburst while 300 ppm of traffic leaves, an 850 ppm car is freed,
   against rule 4. Throwing it away would make every space faulty for 10 s.
@@ -35,6 +31,7 @@
 6. A broken loop is never counted as free.
 7. Every scan covers the whole lot, within a second.
 8. Each arrival, departure and dropped trailer is reported once.
+9. A loop that keeps falling faster than weather is never left counted as free.
 
 ## Other rules
 Times and signals here are for the default settings.
@@ -51,6 +48,8 @@ Times and signals here are for the default settings.
   there for 9 s. A weak signal that was never a truck's, such as a car's, is just occupied.
 - A loop is also faulty if it reads 600 ppm below empty. That's how a space that was calibrated
   under a truck shows up, once the truck leaves.
+- A loop that has sunk shows as `sunk`, unless its count is missing or out of range. It lends no
+  drift, and `calibrate` refuses it until it's reset, however long it waits.
 - A faulty loop has to be steady for 9 s from its first good reading before it's restored. A shorter
   settling time doesn't shorten that, or the wait for a tractor. What came or went meanwhile isn't
   reported as an arrival or a departure, but the `restored` event has the new status.

@@ -39,7 +39,7 @@ It prints `space 7: arrived` and `19 free`. demo/main.stet plays a whole night: 
 | `Detector.new(layout, settings)` | Plans the scan groups. It fails if the lot can't be measured finely enough within a second, or if `settle_time` is under 2 s. settings.stet explains each setting. |
 | `scan()` | Measures every loop, and returns an event for each status that changed. Call it at least once a second. |
 | `calibrate(space)` | Says that a space was empty during the last scan. Until then it counts as faulty. |
-| `reset(space)` | Discards a space's calibration, as after a repair. |
+| `reset(space)` | Discards a space's calibration, as after a repair. A loop that has `sunk` needs this before it's calibrated. |
 | `status(space)`, `counts()` | One space's status, and the numbers of free, occupied and faulty spaces. |
 | `groups()`, `scan_time()` | The loops that are energized together, and how long a scan waits for the card. |
 
@@ -50,6 +50,10 @@ It prints `space 7: arrived` and `19 free`. demo/main.stet plays a whole night: 
   An occupied, disturbed or broken loop borrows the drift of its empty neighbors, and a parked
   vehicle's own reading corrects that for its shade. With no empty neighbor, a loop uses its
   own drift, or else its occupied neighbors', or else the lot's.
+- **Sinking.** A space can't be free if its loop reads 1,800 ppm (three times `presence`) or more
+  below any scan in which it was free since it was calibrated, on top of what `drift_per_minute`
+  allows for the time between. Where it would have been free it's faulty, as `sunk`, until it's reset
+  and calibrated. Loops aren't compared with their neighbors for this.
 - **Speed.** bench/main.stet measured 19 µs of work for a scan of 1,000 spaces, and 23 ms for a
   million, which took 0.9 s and 340 MB to set up. The card's own time is on top of that.
 
@@ -96,7 +100,8 @@ These hold for any settings, and the numbers are for the default ones.
 - Every scan reads every loop. One that gives no count, or a count that's more than a tenth off
   the one expected of it, is faulty in that same scan. Working out the expected count is only tested,
   and so is arming and energizing each loop before it's read.
-- A space is faulty until it's calibrated, and `calibrate` leaves a calibrated space alone.
+- A space is faulty until it's calibrated, and `calibrate` leaves a calibrated space alone. A loop that
+  has sunk can't be calibrated until it's reset.
 
 **Of one space through any series of scans** (laws/). Each law calls the real `Detector.scan`, with
 any card, and the other loops may read anything. The series has no `reset` or `calibrate` in it.
@@ -130,6 +135,7 @@ each vehicle's size and speed, and has six spaces change at once. Its vehicles k
 times as fast as weather. The driver has never run on real loops, so the default thresholds will
 need tuning on site.
 
-One loop can't tell everything apart. Damage that mimics a departure looks like one, until the loop
-is 600 ppm below empty. Metal or damage that's as slow as weather is taken for weather. If a space is
-ever stuck as occupied, `reset` and `calibrate` it.
+One loop can't tell everything apart. A sinking loop can look like a departure for a while, until it's
+600 ppm below empty or has sunk by 1,800. At 500 ppm every 40 s, a truck's space is free for 3 to 4
+minutes, and the nearer the rate is to weather's, the longer it takes. Metal or damage that's no faster
+than weather is taken for weather. If a space is ever stuck as occupied, `reset` and `calibrate` it.

@@ -66,6 +66,15 @@ pub type Detector {
     every at in 0..@size() { @status(at) == (old self).status(at) }
   }
 
+  // A loop that has sunk has no calibration, and can't be given one until it's reset.
+  claim every pub method except [reset] {
+    every at, each in old @lot.spaces {
+      if each.has_sunk {
+        @lot.spaces[at].has_sunk and @lot.spaces[at].tracker() is none
+      }
+    }
+  }
+
 // Plans the scan, without touching the card. Every space is faulty until it's calibrated.
 pub fn Detector.new(layout: Layout, settings: Settings = Settings {}) -> Detector
     fails SetupError | TooSlow {
@@ -154,6 +163,7 @@ pub fn Detector.scan(edit self) -> List<Event> uses Card {
   events = @lot.update(@ticks, Limits.new(@settings, elapsed))
   prove every at, each in @lot.spaces {
     each.is_sound(Limits.new(@settings, 0s))
+      and (each.has_sunk or not old @lot.spaces[at].has_sunk)
       and if old @lot.spaces[at].tracker() is none {
         each.tracker() is none and each.status is :faulty(_)
       }
@@ -181,8 +191,8 @@ pub fn Detector.calibrate(edit self, at: Size) fails CalibrationError {
     if other != at or each.tracker() is not none { @lot.spaces[other] == each }
   }
 
-  claim succeeds
-    == (old @lot.spaces[at].tracker() is none and old @lot.spaces[at].count() is not none)
+  spec was = old @lot.spaces[at]
+  claim succeeds == (was.tracker() is none and not was.has_sunk and was.count() is not none)
 
   @lot.calibrate(at)
 }
@@ -192,7 +202,11 @@ pub fn Detector.reset(edit self, at: Size) {
   require at < @size()
 
   claim every other, each in @lot.spaces {
-    if other == at { each.tracker() is none } else { each == old @lot.spaces[other] }
+    if other == at {
+      each.tracker() is none and not each.has_sunk
+    } else {
+      each == old @lot.spaces[other]
+    }
   }
 
   @lot.reset(at)

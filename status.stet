@@ -7,6 +7,7 @@ pub table Fault | meaning: Str {
   no_signal     | "the loop doesn't oscillate"
   out_of_range  | "the loop is more than a tenth off its rated frequency"
   below_empty   | "the loop runs slower than it should with nothing above it"
+  sunk          | "the loop has fallen further than weather could take it, and has to be reset"
 }
 
 pub type Status = free | occupied | dropped_trailer | faulty(Fault)

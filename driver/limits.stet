@@ -19,6 +19,8 @@ pub data Limits {
   // The signals at which a tractor has come and has gone.
   truck: Margin,
   trailer: Ppb,
+  // How far a loop may fall, beyond what weather can do, before it can't be free.
+  sinking: Margin,
   // How uncertain a baseline may become before it's no use.
   max_doubt: Margin,
   // How far a reading may stray, by noise, from a loop over which nothing is moving.
@@ -48,6 +50,7 @@ pub fn Limits.new(settings: Settings, elapsed: Duration) -> Limits {
     departure: presence * 2 / 3,
     truck: settings.truck * 1_000,
     trailer: settings.truck * 1_000 - presence,
+    sinking: presence * 3,
     max_doubt: presence / 2,
     stillness: presence / 6,
     sway: presence / 2 + presence / 12,

@@ -14,12 +14,19 @@ pub type Space {
   // What was wrong with the last scan's count.
   fault: Fault? = none,
   calibration: Calibration? = none,
+  // Whether the calibration was discarded because the loop sank. Only `reset` clears this.
+  pub readonly has_sunk: Bool = false,
 }
 
 type Ticks = u32 where it > 0
 
 // Readings are relative to the empty loop, so that loops of any frequency can share their drift.
-data Calibration { empty_ticks: Ticks, tracker: Tracker }
+data Calibration {
+  empty_ticks: Ticks,
+  tracker: Tracker,
+  // The highest reading with which the space was free, less all that weather can have done since.
+  highest_free: Ppb? = none,
+}
 
 pub type CalibrationError = no_reading | already_calibrated
 
@@ -46,6 +53,7 @@ pub spec fn Space.is_sound(self, limits: Limits) -> Bool {
   (@count() is none or not is_broken(@count(), @rated_ticks))
     and if @tracker() is some(tracker) {
       tracker.is_sound(limits)
+        and not @has_sunk
         and (tracker.contents is :empty
           or @status is :faulty(_)
           or @status == status_of(tracker.contents))
@@ -92,12 +100,15 @@ pub fn Space.new(rated_ticks: Int) -> Space { Space { rated_ticks } }
 
 // Takes the last scan's count as what the loop reads when it's empty.
 pub fn Space.calibrate(edit self) fails CalibrationError {
-  if @calibration is not none { fail :already_calibrated }
+  if @calibration is not none or @has_sunk { fail :already_calibrated }
   empty_ticks = @ticks else fail :no_reading
   @calibration = Calibration { empty_ticks, tracker: Tracker.new() }
 }
 
-pub fn Space.reset(edit self) { @calibration = none }
+pub fn Space.reset(edit self) {
+  @calibration = none
+  @has_sunk = false
+}
 
 // The first half of a scan, which takes in the loop's own count.
 pub fn Space.observe(edit self, count: u32?, limits: Limits) {
@@ -157,11 +168,28 @@ pub fn Space.update(edit self, drift: Ppb?, limits: Limits) {
   }
 
   @status = @next_status(limits)
+  @check_for_sinking(limits)
+}
+
+// The baseline follows a loop that sinks in small steps, so this goes by the readings alone.
+fn Space.check_for_sinking(edit self, limits: Limits) {
+  edit calibration = @calibration else return
+  if edit calibration.highest_free is some(highest) { highest -= limits.drift }
+  if @status is not :free { return }
+
+  reading = calibration.tracker.band.reading
+  highest = max(calibration.highest_free else reading, reading)
+  calibration.highest_free = highest
+  if highest - reading >= limits.sinking {
+    @calibration = none
+    @has_sunk = true
+    @status = :faulty(:sunk)
+  }
 }
 
 fn Space.next_status(self, limits: Limits) -> Status {
   if @fault is some(fault) { return :faulty(fault) }
-  calibration = @calibration else return :faulty(:uncalibrated)
+  calibration = @calibration else return :faulty(if @has_sunk { :sunk } else { :uncalibrated })
 
   // A fault lasts until the loop holds still, so one that comes and goes is never free in between.
   if @status is :faulty(_) and calibration.tracker.is_moving(limits) { return @status }
@@ -212,6 +240,7 @@ pub proof fn stays_sound(
 
   claim now.is_sound(Limits.new(settings, 0s))
   claim if was.tracker() is none { now.tracker() is none and now.status is :faulty(_) }
+  claim if was.has_sunk { now.has_sunk and now.status is :faulty(_) }
 
   // The search is much shorter for one part at a time.
   if now.tracker() is some(tracker) {

@@ -112,6 +112,9 @@ test "a loop that sinks in steps under a truck is faulty within 12 minutes, unti
   sink_for_an_hour(edit rig, 12m)
 
   rig.drive(1, 0.0)
+  rig.run(20m)
+  expect rig.detector.status(1) == :faulty(:sunk)
+  expect rig.detector.calibrate(1) fails :already_calibrated
   rig.detector.reset(1)
   rig.detector.calibrate(1)
   rig.run(15s)
@@ -132,6 +135,18 @@ test "four hours of fast cooling, with traffic that comes slowly, isn't taken fo
   }
 
   expect rig.changes() == [] and rig.statuses() == [:free, :free, :free]
+}
+
+test "a loop that has sunk stays faulty, even if it comes back up, or is cut and mended" {
+  var rig = Rig.new(1, 3)
+  sink_for_an_hour(edit rig, 4m)
+  rig.pavement.spaces[1].degrees = 0.0
+  rig.pavement.spaces[1].damage = each(none, :cut)
+  rig.run(11m)
+  rig.pavement.spaces[1].damage = none
+  rig.run(1m)
+  expect rig.detector.status(1) == :faulty(:sunk)
+  expect rig.detector.calibrate(1) fails :already_calibrated
 }
 
 // In ppm a minute, from a quarter faster than weather can be.
