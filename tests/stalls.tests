@@ -1,0 +1,122 @@
+// A scan hangs partway, and the world goes on meanwhile.
+import loopdetector/card { Card }
+import loopdetector/pavement { Conditions, Pavement }
+import ./rig { Rig, truck_ppm }
+
+// A scan of a row of three makes twelve calls that can take time. A stall comes after this many of
+// them: the first group is measured in the fifth, and the second in the tenth.
+type Place = Int where 0 <= it <= 12
+
+// What happens while a scan hangs: every loop warms, and some get more metal or less.
+data Stall { time: Duration, warming_ppm: F64 = 0.0, additions: List<(Size, F64)> = [] }
+
+fn Stall.happen(self, edit pavement: Pavement) {
+  pavement.pass(@time)
+  for edit here in pavement.spaces { here.degrees += @warming_ppm / 60.0 }
+  for (space, ppm) in @additions { pavement.spaces[space].metal_ppm += ppm }
+}
+
+type StallingCard { pavement: Pavement, stall: Stall, place: Place, calls: Int = 0 }
+
+fn StallingCard.pass_on(edit self, call: fn(edit Pavement)) {
+  if @calls == 0 and @place == 0 { @stall.happen(edit @pavement) }
+  call(edit @pavement)
+  @calls += 1
+  if @calls == @place { @stall.happen(edit @pavement) }
+}
+
+StallingCard is Card {
+  fn arm(edit self, space: Size, cycles: Int) {
+    @pass_on((edit card) => with Card = edit card { Card.arm(space, cycles) })
+  }
+
+  fn energize(edit self, spaces: [Size]) {
+    @pass_on((edit card) => with Card = edit card { Card.energize(spaces) })
+  }
+
+  fn switch_off(edit self) {
+    @pass_on((edit card) => with Card = edit card { Card.switch_off() })
+  }
+
+  fn wait(edit self, time: Duration) { @pass_on((edit card) => card.pass(time)) }
+
+  fn ticks(self, space: Size) -> u32? {
+    with Card = copy @pavement { Card.ticks(space) }
+  }
+
+  fn uptime(self) -> Duration { @pavement.time }
+}
+
+// One scan with a stall in it, and the rest of its second.
+fn scan_through(edit rig: Rig, stall: Stall, place: Place) {
+  var card = StallingCard { pavement: rig.pavement, stall, place }
+  rig.events.append(with Card = edit card { rig.detector.scan() })
+  expect card.calls == 12 and card.pavement.collisions == 0
+  rig.pavement = card.pavement
+  rig.pavement.pass(1s - rig.detector.scan_time())
+}
+
+fn lot_with(metal: F64) -> Rig {
+  var rig = Rig.new(1, 3)
+  rig.drive(1, metal, 1s)
+  rig.run(10m)
+  _ = rig.changes()
+  rig
+}
+
+test "a car stands through a stall in which the lot cools and the traffic leaves" {
+  var rig = lot_with(850.0)
+  rig.add_metal([(1, 300.0)], 1s)
+  rig.run(10m)
+  stall = Stall { time: 60s, warming_ppm: -230.0, additions: [(1, -300.0)] }
+  scan_through(edit rig, stall, each(0..=12))
+  rig.run(10m)
+  expect rig.changes() == []
+
+  rig.drive(1, 0.0, 1s)
+  rig.run(1m)
+  expect rig.changes() == [(1, :departed)]
+}
+
+test "what came and went in a stall is reported once" {
+  var rig = lot_with(truck_ppm)
+  stall = Stall { time: each(20s, 60s), additions: [(0, truck_ppm), (1, -truck_ppm)] }
+  scan_through(edit rig, stall, each(0..=12))
+  rig.run(14s)
+  expect rig.changes() == [(0, :arrived), (1, :departed)]
+  rig.run(10m)
+  expect rig.changes() == []
+}
+
+test "a card whose every scan takes 2 s sees a truck in and out" {
+  var rig = lot_with(0.0)
+  place = each(0..=12)
+  for metal in [0.0, truck_ppm, 0.0] {
+    rig.pavement.spaces[1].metal_ppm = metal
+    for _ in 0..300 {
+      scan_through(edit rig, Stall { time: 2s - rig.detector.scan_time() }, place)
+      rig.pavement.pass(rig.detector.scan_time())
+    }
+  }
+
+  expect rig.changes() == [(1, :arrived), (1, :departed)]
+}
+
+test "a stall of 80 s loses every calibration" {
+  var rig = lot_with(each(0.0, truck_ppm))
+  scan_through(edit rig, Stall { time: 80s }, each(0..=12))
+  rig.run(1s)
+  expect rig.statuses() == List.filled(3, :faulty(:uncalibrated))
+}
+
+test "a stall in the scan that finds a loop mended doesn't count as steady time" {
+  var rig = lot_with(0.0)
+  rig.pavement.spaces[1].damage = :cut
+  rig.run(30s)
+  rig.pavement.spaces[1].damage = none
+  scan_through(edit rig, Stall { time: 10s }, 0)
+  rig.run(8s)
+  expect rig.detector.status(1) == :faulty(:no_signal)
+  rig.run(1s)
+  expect rig.detector.status(1) == :free
+}
