@@ -120,3 +120,88 @@ test "a stall in the scan that finds a loop mended doesn't count as steady time"
   rig.run(1s)
   expect rig.detector.status(1) == :free
 }
+
+type Seconds = Int where 1 <= it <= 80
+type Pause = Int where 0 <= it <= 40
+
+// The weather and the traffic are at their limits, where they're likeliest to do harm.
+const weathers = [-4.0, 0.0, 4.0]  // in ppm a second
+const traffic_ppm = 300.0
+
+table Load | ppm: F64 {
+  nothing  | 0.0
+  small    | 650.0
+  car      | 850.0
+  van      | 1_500.0
+  truck    | truck_ppm
+}
+
+fn lot_in_traffic(load: Load, is_busy: Bool) -> Rig {
+  var rig = lot_with(load.ppm)
+  if is_busy { rig.add_metal([(1, traffic_ppm)], 1s) }
+  rig.run(10m)
+  rig
+}
+
+// A stall in which the traffic leaves, or else comes.
+fn stall_of(seconds: Int, weather: F64, was_busy: Bool) -> Stall {
+  Stall {
+    time: seconds * 1s,
+    warming_ppm: F64(seconds) * weather,
+    additions: [(1, if was_busy { -traffic_ppm } else { traffic_ppm })],
+  }
+}
+
+// Each stall is followed by a while in which the scans are on time.
+type Stalls = List<(Seconds, Place, Pause)> where it.size <= 6
+
+test "nothing comes or goes because of stalls, wherever they fall" (load: Load, stalls: Stalls) {
+  set_time_limit(120s)
+  start = lot_in_traffic(load, true)
+  for weather in weathers {
+    var rig = copy start
+    for done, (seconds, place, pause) in stalls {
+      scan_through(edit rig, stall_of(seconds, weather, done % 2 == 0), place)
+      rig.run(pause * 1s)
+    }
+
+    rig.run(2m)
+    for event in rig.events {
+      expect event.status is :faulty(_) or event.status == start.detector.status(event.space)
+    }
+  }
+}
+
+// With no noise, a lot reads alike whenever the stall comes.
+fn compare_stalls(start: Rig, stall: Stall) {
+  var between = copy start
+  between.pavement.noise_ppm = 0.0
+  between.run(1m)
+  quiet = copy between
+  stall.happen(edit between.pavement)
+  between.run(2m)
+  for place in 0..=12 {
+    var inside = copy quiet
+    scan_through(edit inside, stall, place)
+    inside.run(2m)
+    expect (place, inside.statuses()) == (place, between.statuses())
+    if between.events.all(event => event.change != :failed) {
+      expect inside.events == between.events
+    }
+  }
+}
+
+test "a stall inside a scan is reported as the same one between two scans is" (
+  from: Load,
+  to: Load,
+  was_busy: Bool,
+  seconds: Seconds,
+) {
+  set_time_limit(120s)
+  start = lot_in_traffic(from, was_busy)
+  for weather in weathers {
+    var stall = stall_of(seconds, weather, was_busy)
+    stall.additions.push((1, to.ppm - from.ppm))
+    compare_stalls(start, stall)
+  }
+}
