@@ -18,9 +18,6 @@
   can't build up into an arrival. But an 800 ppm car is missed if it backs out to 370 ppm and waits a
   minute before it pulls in again. So is a 1,000 ppm one that waits at 550 ppm while the loop cools by
   a degree. Keeping such signals would leave more empty spaces occupied.
-- **Should a scan that overruns its second be thrown away?** It's used, as if it had been on time. If
-  it stalls for a minute in a cloudburst while 300 ppm of traffic leaves, an 850 ppm car is freed,
-  against rule 4. Throwing it away would make every space faulty for 10 s.
 
 ## Rules that must always hold
 1. Loops that interfere are never energized together.
@@ -32,6 +29,7 @@
 7. Every scan covers the whole lot, within a second.
 8. Each arrival, departure and dropped trailer is reported once.
 9. A loop that keeps falling faster than weather is never left counted as free.
+10. A vehicle that stands still is never forgotten because of a stall, wherever the stall falls.
 
 ## Other rules
 Times and signals here are for the default settings.
@@ -55,7 +53,9 @@ Times and signals here are for the default settings.
   reported as an arrival or a departure, but the `restored` event has the new status.
 - A loop that's broken, or keeps moving by more than traffic could, loses its calibration after 10
   minutes, or after 75 s if no loop can lend it drift. So does every loop if scanning stops for 75 s,
-  or the card's clock goes back.
+  between scans or inside one, or the card's clock goes back.
+- A scan that overruns is still used. If it overran by more than the time since the last one started,
+  a wait that begins in it, such as the 3 s or the 9 s above, runs from its end.
 - A loop also loses its calibration if its neighbors' drift says that a vehicle moved during an
   outage, but weather alone could explain its own readings. In steady weather, that's so when a
   1,200 ppm trailer leaves in an outage of more than 3.5 minutes.

@@ -54,6 +54,10 @@ It prints `space 7: arrived` and `19 free`. demo/main.stet plays a whole night: 
   below any scan in which it was free since it was calibrated, on top of what `drift_per_minute`
   allows for the time between. Where it would have been free it's faulty, as `sunk`, until it's reset
   and calibrated. Loops aren't compared with their neighbors for this.
+- **Stalls.** The card's clock is read before and after each scan. A loop may have been read at any
+  time in a scan's overrun, so that reading is allowed the weather of all of it, and the time is
+  still only counted once. A stall inside a scan can put an event a scan later than one between scans.
+  A card that's always slow works as long as its scans start within 25 s of each other.
 - **Speed.** bench/main.stet measured 19 µs of work for a scan of 1,000 spaces, and 23 ms for a
   million, which took 0.9 s and 340 MB to set up. The card's own time is on top of that.
 
@@ -84,7 +88,8 @@ that comes and goes briskly. But with 200 ppm of traffic or more:
   such changes the same could happen to a trailer as it's dropped.
 
 An empty space can also be taken by traffic that keeps coming quickly and going slowly, while the
-weather warms fast enough to hide its going. That reads just like a vehicle that comes in steps.
+weather warms fast enough to hide its going. That reads just like a vehicle that comes in steps. So
+does traffic that comes during long stalls in which the lot warms.
 
 ## What's proved
 These hold for any settings, and the numbers are for the default ones.
@@ -106,18 +111,18 @@ These hold for any settings, and the numbers are for the default ones.
 **Of one space through any series of scans** (laws/). Each law calls the real `Detector.scan`, with
 any card, and the other loops may read anything. The series has no `reset` or `calibrate` in it.
 Weather is anything within `drift_per_minute`, however far it goes, and a scan is in time if it's
-within 25 s of the last. Time is read as each scan starts, so no law covers the weather during a
-stall in the middle of a scan.
+within 25 s of the last and overruns by no more than that. The laws cover stalls between scans and
+inside them, with the loop read at any moment of the overrun.
 
 | Law | What it says | Where it stops |
 |-|-|-|
 | `keep_until_it_falls` | A free space that's then taken is never free again unless its own loop falls. Borrowed drift, stalls and broken counts make no difference. | A fall is a reading that's over 100 ppm below an earlier one, or at all below the one that it started from. So this leaves out cooling. |
-| `stand_all_night` | With no other traffic, a vehicle that has stopped is never found gone or faulty, in any weather and with any borrowed drift. That includes a remainder weaker than `presence`, from the scan in which it stops. A car or a truck doesn't become a trailer, and a trailer isn't collected. | Noise is within 50 ppm, and every scan comes in time with a count. Until its move is over, a truck has to have been weighed at 3,000 ppm or more, and a trailer at under 2,400. |
-| `come_to_rest` | A vehicle that stands still, in any traffic, is parked within 3 minutes in steady weather, or 4.5 in weather at half the limit. The next two laws start from there. | It supposes that the space stays occupied meanwhile, which is only proved with no traffic. It gives no time for weather that stays right at the limit. Noise and scans are as in the next law. |
+| `stand_all_night` | With no other traffic, a vehicle that has stopped is never found gone or faulty, in any weather and with any borrowed drift. That includes a remainder weaker than `presence`, from the scan in which it stops. A car or a truck doesn't become a trailer, and a trailer isn't collected. | Noise is within 50 ppm, and every scan comes in time with a count, read within 25 s of the last. Until its move is over, a truck has to have been weighed at 3,000 ppm or more, and a trailer at under 2,400. |
+| `come_to_rest` | A vehicle that stands still, in any traffic, is parked within 3 minutes in steady weather, or 4.5 in weather at half the limit. If scans overrun, add up to twice the longest overrun, or three times in that weather. The next two laws start from there. | It supposes that the space stays occupied meanwhile, which is only proved with no traffic. It gives no time for weather that stays right at the limit. Noise and scans are as in the next law. |
 | `stand_in_traffic` | A parked vehicle keeps its status through any traffic within the limit, any weather and any borrowed drift. | Noise is within 25 ppm, and every scan comes in time with a count. |
-| `stand_through_outages` | In the same traffic and noise, with any missed counts, stalls between scans and borrowed drift, a parked vehicle's space is only ever faulty or as it was. | The calibration may be lost. |
+| `stand_through_outages` | In the same traffic and noise, with any missed counts, stalls between or inside scans, and borrowed drift, a parked vehicle's space is only ever faulty or as it was. | The calibration may be lost. |
 | `a_broken_count_moves_no_vehicle` | Nothing is taken to have come or gone in a scan whose count is missing or out of range. | It says nothing of the scans that follow. |
-| `stay_faulty` | A loop is faulty as soon as it's broken or reads 600 ppm below empty. It stays so until it has given good counts for 9 s, with no jump of more than traffic and weather could make. | "Empty" is the driver's own baseline. Apart from that, a free loop is proved faulty if it drops by 1,300 ppm in one scan. One that sinks gradually is only tested. |
+| `stay_faulty` | A loop is faulty as soon as it's broken or reads 600 ppm below empty. It stays so until it has given good counts for 9 s, with no jump of more than traffic and weather could make. | The 9 s run from the end of a scan that stalled, but on a card that's always slow, from the start. "Empty" is the driver's own baseline. Apart from that, a free loop is proved faulty if it drops by 1,300 ppm in one scan. One that sinks gradually is only tested. |
 | `stay_taken` | Once a taken space's loop jumps by more than traffic and weather could make it, the space isn't free until the loop has been steady for 2 s. | A loose loop can be that steady by chance. In a minute of jumping by 5,000 ppm under a truck, it passed for a departure in 10 runs of 10,000 with a `settle_time` of 2 s, and in none with 3 s. |
 
 ## What's only tested
@@ -125,6 +130,8 @@ stall in the middle of a scan.
   really happens. That includes a vehicle that moves during an outage, or just before one.
 - That empty spaces are found free, and stay so in traffic.
 - That a loop is restored once it's steady, and when a calibration is lost.
+- That a stall inside a scan brings the same events and faults as one between scans, and that a slow
+  card sees vehicles come and go. Right at a threshold, noise can still tip the two differently.
 - That borrowed drift is near the truth. It may not be if a lender has slow traffic of its own, or if
   no neighbor can lend. A vehicle that moves in a long outage can then be missed.
 

@@ -12,7 +12,7 @@ import ./driver/lot { Lot }
 import ./driver/scanner { Scanner }
 import ./driver/space
 import ./layout { Layout }
-import ./settings { Settings }
+import ./settings { Settings, Wait }
 import ./status { Counts, Event, Status }
 
 pub type CalibrationError = space.CalibrationError
@@ -50,7 +50,9 @@ pub type Detector {
   scanner: Scanner,
   internal readonly lot: Lot,
   internal readonly ticks: List<u32?>,
+  // When the last scan started, and how much longer than `scan_time` it took.
   internal readonly last_scan: Duration? = none,
+  internal readonly overrun: Wait = 0s,
 }
   claim @scanner.ring_down == @settings.ring_down and @ticks.size == @lot.spaces.size
   claim @settings.settle_time >= min_settle_time
@@ -145,14 +147,21 @@ pub fn Detector.scan(edit self) -> List<Event> uses Card {
     }
   }
 
+  // The card's clock is read before the first loop is measured, and after the last.
+  claim Card.uptime.calls.size == 2
+  claim before Card.switch_off() { Card.uptime.calls.size == 1 }
+  claim @last_scan is some(start)
+    and Card.uptime.calls[0].result == start
+    and last Card.uptime returned end
+    and @overrun == max(time_since(start, end) - @scan_time(), 0s)
+
   // Each space goes by its own count and the card's clock, and by the drift that it's lent.
-  claim last Card.uptime returned now and @last_scan == now
   claim @last_scan is some(now) and every at, each in @lot.spaces {
     each.follows(
       old @lot.spaces[at],
       @ticks[at],
       @lot.lent_to(at),
-      Limits.new(@settings, time_since(old @last_scan else now, now)),
+      Limits.new(@settings, time_since(old @last_scan else now, now), @overrun),
     )
   }
 
@@ -160,7 +169,8 @@ pub fn Detector.scan(edit self) -> List<Event> uses Card {
   elapsed = time_since(@last_scan else now, now)
   @last_scan = now
   @scanner.measure(edit @ticks)
-  events = @lot.update(@ticks, Limits.new(@settings, elapsed))
+  @overrun = max(time_since(now, Card.uptime()) - @scan_time(), 0s)
+  events = @lot.update(@ticks, Limits.new(@settings, elapsed, @overrun))
   prove every at, each in @lot.spaces {
     each.is_sound(Limits.new(@settings, 0s))
       and (each.has_sunk or not old @lot.spaces[at].has_sunk)
@@ -168,7 +178,15 @@ pub fn Detector.scan(edit self) -> List<Event> uses Card {
         each.tracker() is none and each.status is :faulty(_)
       }
   } by {
-    space.stays_sound(old @lot.spaces[at], each, @ticks[at], @lot.lent_to(at), @settings, elapsed)
+    space.stays_sound(
+      old @lot.spaces[at],
+      each,
+      @ticks[at],
+      @lot.lent_to(at),
+      @settings,
+      elapsed,
+      @overrun,
+    )
   }
 
   events

@@ -29,13 +29,13 @@ fn site_with(metal_ppm: F64) -> Site {
 test "a law sees the card's own times and counts" {
   var site = site_with(6_000.0)
   [scan] = site.run(1) else panic("there was one scan")
-  expect scan.elapsed == 1s
+  expect scan.elapsed == 1s and scan.overrun == 0s
   expect scan.count == with Card = edit site.pavement { Card.ticks(1) }
 }
 
 fn check_that_it_has_stopped(detector: Detector, level: Ppb) {
   tested claim space_of(detector, 1).tracker() is some(tracker)
-    and has_stopped(tracker, level, 25_000)
+    and has_stopped(tracker, Ground { level, late: 0 }, 25_000)
 }
 
 test "the law about the night starts from the scan in which a vehicle has settled" {
@@ -49,10 +49,11 @@ test "a law gets past a scan that the card really gives" {
   var site = site_with(6_000.0)
   _ = site.run(40)
   var rehearsal = copy site
-  scans = rehearsal.run(1).map(scan => BusyScan { scan, floor: 5_900_000 })
+  floor = Ground { level: 5_900_000, late: 0 }
+  scans = rehearsal.run(1).map(scan => BusyScan { scan, floor })
   site.pavement.pass(1s - site.detector.scan_time())
   statuses = with Card = edit site.pavement {
-    stand_in_traffic(edit site.detector, 1, 5_900_000, scans)
+    stand_in_traffic(edit site.detector, 1, floor, scans)
   }
 
   expect statuses == [:occupied]

@@ -13,10 +13,12 @@ pub type Band {
   pub readonly high: Ppb = 0,
   pub readonly low: Ppb = 0,
   pub readonly course: Course = :standing,
-  // How long every reading has been in the band.
+  // How long every reading has been in the band, counted as Motion's `still_for` is.
   pub readonly calm_for: Duration = 0s,
   // If scans have been missed since `reading`, how far weather is allowed to have gone in them.
   pub readonly unseen: Ppb? = none,
+  // How much wider the band was for `reading`, which may have been taken late.
+  pub readonly slack: Ppb = 0,
 }
 
 pub fn Band.new() -> Band { Band {} }
@@ -26,14 +28,18 @@ pub fn Band.observe(edit self, reading: Ppb, limits: Limits) {
   @reading = reading
   @high = max(@high - weather, reading)
   @low = min(@low + weather, reading)
-  @calm_for = if @is_stale() or limits.is_after_gap() { 0s } else { @calm_for + limits.elapsed }
+  @calm_for += limits.elapsed
+  if @is_stale() or limits.is_after_gap() { @calm_for = -limits.stall }
   @unseen = none
-  if @high - reading > limits.sway {
-    @fall(limits)
-  } else if reading - @low > limits.sway {
-    @rise(limits)
-  }
+  @slack = limits.slack
+  if reading - @low > @width(limits) { @rise(limits) }
+  if @high - reading > @width(limits) { @fall(limits) }
 }
+
+fn Band.width(self, limits: Limits) -> Ppb { limits.sway + @slack }
+
+// The most that the loop can be thought to read with no vehicle on it. A late reading adds nothing.
+pub fn Band.top(self, limits: Limits) -> Ppb { min(@high, @reading + limits.sway) }
 
 // Notes a scan that gave no good reading. A move that's under way gets no allowance for weather,
 // which could hide the rest of it.
@@ -46,15 +52,15 @@ pub fn Band.is_stale(self) -> Bool { @unseen is not none }
 
 // A vehicle drags the band along, and stays at its edge, so the rest of even a crawl is seen.
 pub fn Band.rise(edit self, limits: Limits) {
-  @low = @reading - limits.sway
+  @low = @reading - @width(limits)
   @course = :rising
-  @calm_for = 0s
+  @calm_for = -limits.stall
 }
 
 fn Band.fall(edit self, limits: Limits) {
-  @high = @reading + limits.sway
+  @high = @reading + @width(limits)
   @course = :falling
-  @calm_for = 0s
+  @calm_for = -limits.stall
 }
 
 // Ends a vehicle's move, and leaves the whole band to traffic again.

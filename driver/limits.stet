@@ -8,11 +8,21 @@ pub type Margin = Int where 0 <= it <= whole
 const whole = 1_000_000_000
 
 pub data Limits {
-  // The time since the last scan, and the furthest that weather can have moved a loop in it.
+  // The time since the last scan started, and the furthest that weather can have moved a loop in
+  // it.
   elapsed: Duration,
   drift: Margin,
   // How much of that its neighbors may not have shared.
   local_drift: Margin,
+  // The weather in the time by which this scan overran, since each loop may have been read that
+  // much late. The next scan's `drift` includes it, so it's only allowed for in judging this scan's
+  // readings, and is never added up.
+  slack: Margin,
+  // That time, if it's longer than `elapsed`. A wait that begins in such a scan runs from its end.
+  // A card that's always slow has no stalls, as it reads each loop about as late as the last time.
+  stall: Duration,
+  // The weather in a second, which is how often scans are due.
+  drift_a_second: Margin,
   // The signals at which a space is taken and given up. The gap between them prevents chatter.
   arrival: Margin,
   departure: Margin,
@@ -38,14 +48,17 @@ pub data Limits {
   quiet_time: Duration,
 }
 
-pub fn Limits.new(settings: Settings, elapsed: Duration) -> Limits {
-  require elapsed >= 0s
+pub fn Limits.new(settings: Settings, elapsed: Duration, overrun: Duration = 0s) -> Limits {
+  require elapsed >= 0s and overrun >= 0s
 
   presence = settings.presence * 1_000
   Limits {
     elapsed,
     drift: drift_in(elapsed, settings.drift_per_minute),
     local_drift: drift_in(elapsed, settings.local_drift_per_minute),
+    slack: drift_in(overrun, settings.drift_per_minute),
+    stall: if overrun > elapsed { overrun } else { 0s },
+    drift_a_second: drift_in(1s, settings.drift_per_minute),
     arrival: presence,
     departure: presence * 2 / 3,
     truck: settings.truck * 1_000,
@@ -61,8 +74,10 @@ pub fn Limits.new(settings: Settings, elapsed: Duration) -> Limits {
   }
 }
 
-// Whether the last scan was so long ago that a movement could pass for weather.
-pub fn Limits.is_after_gap(self) -> Bool { @drift > @stillness }
+// Whether the last reading may have been so long ago that a movement could pass for weather.
+pub fn Limits.is_after_gap(self) -> Bool { @drift > @stillness or @has_gap_inside() }
+
+pub fn Limits.has_gap_inside(self) -> Bool { @slack > @stillness }
 
 // Rounds up, so that quick scans still allow some drift. A loop can't lose more than its whole
 // frequency.

@@ -11,25 +11,31 @@ pub type Motion {
   // The reading with its noise smoothed away.
   pub readonly level: Ppb = 0,
   pub readonly movement: Movement = :moving,
+  // This runs to the start of the last scan, so it starts below zero in one that stalled.
   pub readonly still_for: Duration = 0s,
   // Whether a reading has been missed since the loop last stopped.
   pub readonly is_suspect: Bool = false,
+  // How much of the next scan's drift the level has had already, to keep up with a late reading.
+  pub readonly advance: Ppb = 0,
 }
 
 pub fn Motion.new() -> Motion { Motion {} }
 
 pub fn Motion.observe(edit self, reading: Ppb, limits: Limits) {
   change = reading - @level
-  if limits.is_after_gap() or change.abs() > limits.stillness + limits.drift {
-    return @restart(reading)
-  }
+  due = max(limits.drift - @advance, 0)
+  @advance = max(change.abs() - limits.stillness - due, 0)
+  if limits.is_after_gap() or @advance > limits.slack { return @restart(reading, limits) }
 
-  drift = change.clamp(-limits.drift, limits.drift)
+  drift = change.clamp(-due - @advance, due + @advance)
   @level += drift
   @still_for += limits.elapsed
+  wait = if @is_suspect { limits.steady_time } else { limits.settle_time }
+
+  // A loop doesn't stop in a stall, whose weather would be weighed before the baseline has had it.
   if @movement is not :moving {
     @movement = :resting(drift)
-  } else if @still_for >= if @is_suspect { limits.steady_time } else { limits.settle_time } {
+  } else if @still_for >= wait and limits.stall == 0s {
     // Take up the last of the movement now, or it would pass for drift later.
     @level = reading
     @movement = :stopped
@@ -38,14 +44,15 @@ pub fn Motion.observe(edit self, reading: Ppb, limits: Limits) {
 }
 
 // Takes in a reading that doesn't show the loop to have been still since the last one.
-pub fn Motion.restart(edit self, reading: Ppb) {
+pub fn Motion.restart(edit self, reading: Ppb, limits: Limits) {
   @level = reading
-  @unsettle()
+  @advance = 0
+  @unsettle(limits)
 }
 
 // Notes a scan that gave no good reading.
-pub fn Motion.miss(edit self) {
-  @unsettle()
+pub fn Motion.miss(edit self, limits: Limits) {
+  @unsettle(limits)
   @is_suspect = true
 }
 
@@ -53,7 +60,7 @@ pub fn Motion.miss(edit self) {
 pub fn Motion.is_quiet(self, limits: Limits) -> Bool { @still_for >= limits.quiet_time }
 
 // Makes the loop hold still for the whole settling time again.
-pub fn Motion.unsettle(edit self) {
+pub fn Motion.unsettle(edit self, limits: Limits) {
   @movement = :moving
-  @still_for = 0s
+  @still_for = -limits.stall
 }

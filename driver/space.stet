@@ -180,7 +180,7 @@ fn Space.check_for_sinking(edit self, limits: Limits) {
   reading = calibration.tracker.band.reading
   highest = max(calibration.highest_free else reading, reading)
   calibration.highest_free = highest
-  if highest - reading >= limits.sinking {
+  if highest - reading >= limits.sinking + limits.slack {
     @calibration = none
     @has_sunk = true
     @status = :faulty(:sunk)
@@ -234,8 +234,10 @@ pub proof fn stays_sound(
   drift: Ppb?,
   settings: Settings,
   elapsed: Duration,
+  overrun: Duration,
 ) {
-  require elapsed >= 0s and now.follows(was, count, drift, Limits.new(settings, elapsed))
+  require elapsed >= 0s and overrun >= 0s
+  require now.follows(was, count, drift, Limits.new(settings, elapsed, overrun))
   require was.is_sound(Limits.new(settings, 0s))
 
   claim now.is_sound(Limits.new(settings, 0s))

@@ -43,9 +43,10 @@ pub spec fn Tracker.is_sound(self, limits: Limits) -> Bool {
 // The level and the band stay close to the last reading.
 pub spec fn Tracker.is_near_reading(self, limits: Limits) -> Bool {
   (@motion.level - @band.reading).abs() <= limits.stillness
-    and @band.reading - limits.sway <= @band.low <= @band.reading
-    and @band.reading <= @band.high <= @band.reading + limits.sway
-    and @band.calm_for >= 0s
+    and @band.reading - limits.sway - @band.slack <= @band.low <= @band.reading
+    and @band.reading <= @band.high <= @band.reading + limits.sway + @band.slack
+    and @band.slack >= 0
+    and @motion.advance >= 0
     and (@band.unseen else 0) >= 0
 }
 
@@ -57,7 +58,9 @@ pub spec fn Tracker.is_weighed(self, limits: Limits) -> Bool {
     @leaving is none
   })
     and if not @is_moving(limits) {
-      @doubt == 0 and @before_outage is none and (@contents is :empty or @baseline <= @band.high)
+      @doubt == 0
+        and @before_outage is none
+        and (@contents is :empty or @baseline <= min(@band.high, @band.reading + limits.sway))
     }
 }
 
@@ -87,17 +90,17 @@ pub fn Tracker.new() -> Tracker { Tracker {} }
 
 pub fn Tracker.observe(edit self, reading: Ppb, limits: Limits) {
   was_standing = @band.course is :standing
-  if @band.is_stale() { @motion.restart(reading) } else { @motion.observe(reading, limits) }
+  if @band.is_stale() { @motion.restart(reading, limits) } else { @motion.observe(reading, limits) }
   @band.observe(reading, limits)
   if @band.course is :falling { @was_falling = true }
 
   // A crawl can leave the band between two of its steps, and still has to be weighed.
-  if was_standing and @band.course is not :standing { @motion.unsettle() }
+  if was_standing and @band.course is not :standing { @motion.unsettle(limits) }
 }
 
 // Notes a scan that gave no good reading.
 pub fn Tracker.miss(edit self, limits: Limits) {
-  @motion.miss()
+  @motion.miss(limits)
   @band.miss(limits)
   if @contents is not :empty and @band.course is :standing and @before_outage is none {
     @before_outage = @band.reading - @baseline
@@ -117,7 +120,11 @@ pub fn Tracker.is_below_empty(self, reading: Ppb, limits: Limits) -> Bool {
 }
 
 // Whether weather that the driver couldn't follow may now be hiding a vehicle, or imitating one.
-pub fn Tracker.is_lost(self, limits: Limits) -> Bool { @doubt > limits.max_doubt or @is_disputed }
+pub fn Tracker.is_lost(self, limits: Limits) -> Bool {
+  // Nothing is followed through a gap, so the next scan is sure to add all of that weather.
+  coming = if limits.has_gap_inside() { limits.slack } else { 0 }
+  @doubt + coming > limits.max_doubt or @is_disputed
+}
 
 // Moves the baseline by this scan's drift, if anything is known of it, and decides what's here.
 pub fn Tracker.update(edit self, drift: Ppb?, limits: Limits) {
@@ -144,7 +151,7 @@ pub fn Tracker.update(edit self, drift: Ppb?, limits: Limits) {
 
     // Metal only raises a loop, so no borrowed drift can make it read far below empty.
     if @band.course is :standing or @contents is not :empty {
-      @baseline = min(@baseline, @band.high)
+      @baseline = min(@baseline, @band.top(limits))
     }
   }
 
@@ -153,7 +160,7 @@ pub fn Tracker.update(edit self, drift: Ppb?, limits: Limits) {
     @contents = :vehicle
     @parked_level = @motion.level
     @leaving = none
-    @motion.unsettle()
+    @motion.unsettle(limits)
     @band.rise(limits)
   }
 
@@ -183,7 +190,11 @@ fn Tracker.signal(self) -> Ppb { @motion.level - @baseline }
 // Carries the baseline through a scan in which the loop's own reading says nothing of the weather.
 fn Tracker.coast(edit self, drift: Ppb?, limits: Limits) {
   @baseline += drift else 0
-  @doubt += if drift is none { limits.drift } else { limits.local_drift }
+  doubt = if drift is none { limits.drift } else { limits.local_drift }
+
+  // A gap inside a scan unsettles the loop in the next scan too. That extra second of settling is
+  // let off, or it could lose a calibration that the same gap between scans wouldn't.
+  @doubt += if limits.has_gap_inside() { max(doubt - limits.drift_a_second, 0) } else { doubt }
 }
 
 // Decides what a movement has left on the loop.

@@ -26,7 +26,7 @@ pub fn keep_until_it_falls(edit detector: Detector, at: Size, scans: [Scan]) -> 
 
     spec was = space_of(detector, at)
     if scan_lot(edit detector, at) != scan { break }
-    spec limits = Limits.new(detector.settings, scan.elapsed)
+    spec limits = limits_of(scan, detector.settings)
     proof step_without_a_fall(was, space_of(detector, at), first, scan.count, scan.drift, limits)
     statuses.push(detector.status(at))
   }

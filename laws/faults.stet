@@ -14,7 +14,10 @@ spec fn is_bad(space: Space, count: u32?, settings: Settings) -> Bool {
 spec fn is_steady(space: Space, count: u32?, next: Scan, settings: Settings) -> Bool {
   space.reading(count) is some(was)
     and space.reading(next.count) is some(now)
-    and (now - was).abs() <= spread(settings) + distance(settings.drift_per_minute, next.elapsed)
+    and (now - was).abs()
+      <= spread(settings)
+        + distance(settings.drift_per_minute, next.elapsed)
+        + distance(settings.drift_per_minute, next.overrun)
 }
 
 // Three settling times, but at least 9 s.
@@ -22,14 +25,31 @@ spec fn micros_to_restore(settings: Settings) -> Int {
   max((settings.settle_time * 3).micros(), 9_000_000)
 }
 
-// For how many microseconds a loop has been steady, as of one scan. The first scan starts the
+// A scan has stalled if it overran by more than the time since the last one started. What begins in
+// it is timed from its end, so as of its start, a count of microseconds is below zero.
+spec fn from_zero(scan: Scan) -> Int {
+  if scan.overrun > scan.elapsed { -scan.overrun.micros() } else { 0 }
+}
+
+// What one more scan makes of the microseconds for which a loop has been steady.
+spec fn steady_after(
+  micros: Int,
+  space: Space,
+  count: u32?,
+  next: Scan,
+  settings: Settings,
+) -> Int {
+  if not is_steady(space, count, next, settings) { return from_zero(next) }
+  max(micros + next.elapsed.micros(), 0)
+}
+
+// For how many microseconds a loop has been steady, as one scan starts. The first scan starts the
 // count.
 spec fn steady_for(at: Int, space: Space, scans: [Scan], settings: Settings) -> Int {
-  claim result >= 0
-
-  if not 0 < at < scans.size { return 0 }
-  if not is_steady(space, scans[at - 1].count, scans[at], settings) { return 0 }
-  steady_for(at - 1, space, scans, settings) + scans[at].elapsed.micros()
+  if not 0 <= at < scans.size { return 0 }
+  if at == 0 { return from_zero(scans[0]) }
+  micros = steady_for(at - 1, space, scans, settings)
+  steady_after(micros, space, scans[at - 1].count, scans[at], settings)
 }
 
 // A loop that gives a bad count is faulty in that scan, whatever came before. It stays so until it
@@ -105,7 +125,7 @@ spec fn is_waiting(space: Space, first: Space, count: u32?, micros: Int) -> Bool
 proof fn step_to_a_fault(was: Space, now: Space, scan: Scan, settings: Settings) {
   require is_next(was, now, scan, settings) and is_bad(was, scan.count, settings)
 
-  claim is_waiting(now, was, scan.count, 0)
+  claim is_waiting(now, was, scan.count, from_zero(scan))
 }
 
 proof fn step_while_faulty(
@@ -117,19 +137,15 @@ proof fn step_while_faulty(
   scan: Scan,
   settings: Settings,
 ) {
-  spec later = if is_steady(first, count, scan, settings) {
-    micros + scan.elapsed.micros()
-  } else {
-    0
-  }
+  spec later = steady_after(micros, first, count, scan, settings)
 
   require is_next(was, now, scan, settings) and is_waiting(was, first, count, micros)
-  require micros >= 0 and later < micros_to_restore(settings)
+  require later < micros_to_restore(settings)
 
   claim is_waiting(now, first, scan.count, later)
 
   // The search is much shorter for one half of the scan at a time.
-  spec halfway = was.observed(scan.count, Limits.new(settings, scan.elapsed))
+  spec halfway = was.observed(scan.count, limits_of(scan, settings))
   prove is_waiting(halfway, first, scan.count, later)
 }
 
@@ -200,7 +216,7 @@ proof fn step_to_a_jump(was: Space, now: Space, scan: Scan, settings: Settings) 
   require is_next(was, now, scan, settings) and not is_steady(was, was.count(), scan, settings)
   require was.status is not :faulty(_) and was.tracker()?.contents != :empty
 
-  claim is_held(now, was, scan.count, 0)
+  claim is_held(now, was, scan.count, from_zero(scan))
 }
 
 proof fn step_while_jumping(
@@ -212,14 +228,10 @@ proof fn step_while_jumping(
   scan: Scan,
   settings: Settings,
 ) {
-  spec later = if is_steady(first, count, scan, settings) {
-    micros + scan.elapsed.micros()
-  } else {
-    0
-  }
+  spec later = steady_after(micros, first, count, scan, settings)
 
   require is_next(was, now, scan, settings) and is_held(was, first, count, micros)
-  require micros >= 0 and later < settings.settle_time.micros()
+  require later < settings.settle_time.micros()
 
   claim is_held(now, first, scan.count, later)
 }

@@ -1,22 +1,24 @@
 // A truck that stands still all night is never forgotten, whatever the temperature does.
 part of proved
 
-// One scan of a loop that no other vehicle is near. `level` is what it would read with no noise.
-pub data NightScan { scan: Scan, level: Ppb }
+// One scan of a loop that no other vehicle is near. `ground` is what it would read with no noise.
+pub data NightScan { scan: Scan, ground: Ground }
 
-spec fn level_after(done: Int, start: Ppb, scans: [NightScan]) -> Int {
-  if 0 < done <= scans.size { scans[done - 1].level } else { start }
+spec fn ground_after(done: Int, start: Ground, scans: [NightScan]) -> Ground {
+  if 0 < done <= scans.size { scans[done - 1].ground } else { start }
 }
 
 // Whether a vehicle has stopped, for as little as one scan, on a loop that has seen only noise
 // since.
-spec fn has_stopped(tracker: Tracker, level: Int, max_noise: Int) -> Bool {
+spec fn has_stopped(tracker: Tracker, ground: Ground, max_noise: Int) -> Bool {
+  margin = max_noise + ground.late
   tracker.contents is not :empty
     and tracker.motion.movement is not :moving
-    and (tracker.motion.level - level).abs() <= max_noise
-    and (tracker.band.reading - level).abs() <= max_noise
+    and tracker.motion.advance <= ground.late
+    and (tracker.motion.level - ground.level).abs() <= margin - tracker.motion.advance
+    and (tracker.band.reading - ground.level).abs() <= max_noise
     and if tracker.band.course is :standing {
-      level - max_noise <= tracker.band.low and tracker.band.high <= level + max_noise
+      ground.level - margin <= tracker.band.low and tracker.band.high <= ground.level + margin
     }
 }
 
@@ -38,7 +40,7 @@ spec fn is_clear(tracker: Tracker, settings: Settings) -> Bool {
 pub fn stand_all_night(
   edit detector: Detector,
   at: Size,
-  start: Ppb,
+  start: Ground,
   max_noise: Ppb,
   scans: [NightScan],
 ) -> List<Status> {
@@ -49,7 +51,7 @@ pub fn stand_all_night(
   proved require every done, night in scans {
     is_calm(
       space_of(detector, at),
-      level_after(done, start, scans),
+      ground_after(done, start, scans),
       max_noise,
       night,
       detector.settings,
@@ -69,7 +71,7 @@ pub fn stand_all_night(
   for done, night in scans {
     invariant space_of(detector, at).reads_like(first) and detector.status(at) is not :faulty(_)
     invariant space_of(detector, at).tracker() is some(tracker)
-      and has_stopped(tracker, level_after(done, start, scans), max_noise)
+      and has_stopped(tracker, ground_after(done, start, scans), max_noise)
       and if was_clear {
         is_clear(tracker, settings) and detector.status(at) == first.status
       }
@@ -79,7 +81,7 @@ pub fn stand_all_night(
     proof step_at_night(
       was,
       space_of(detector, at),
-      level_after(done, start, scans),
+      ground_after(done, start, scans),
       max_noise,
       night,
       settings,
@@ -90,35 +92,37 @@ pub fn stand_all_night(
   statuses
 }
 
-// Whether a scan comes in time, and only weather and noise have moved the loop from `level`.
+// Whether a scan and its reading come in time, and only weather and noise have moved the loop from
+// `ground`.
 spec fn is_calm(
   space: Space,
-  level: Int,
+  ground: Ground,
   max_noise: Int,
   night: NightScan,
   settings: Settings,
 ) -> Bool {
   is_in_time(night.scan, settings)
-    and is_weather(night.level - level, night.scan, settings)
+    and reach(ground, night.ground, night.scan, settings) <= noise_spread(settings)
+    and is_weather(ground, night.ground, night.scan, settings)
     and space.reading(night.scan.count) is some(reading)
-    and (reading - night.level).abs() <= max_noise
+    and (reading - night.ground.level).abs() <= max_noise
 }
 
 proof fn step_at_night(
   was: Space,
   now: Space,
-  level: Int,
+  ground: Ground,
   max_noise: Int,
   night: NightScan,
   settings: Settings,
 ) {
   require is_next(was, now, night.scan, settings) and was.status is not :faulty(_)
   require 2 * max_noise <= noise_spread(settings)
-    and is_calm(was, level, max_noise, night, settings)
-  require was.tracker() is some(tracker) and has_stopped(tracker, level, max_noise)
+    and is_calm(was, ground, max_noise, night, settings)
+  require was.tracker() is some(tracker) and has_stopped(tracker, ground, max_noise)
 
   claim now.reads_like(was) and now.status is :occupied | :dropped_trailer
-  claim now.tracker() is some(tracker) and has_stopped(tracker, night.level, max_noise)
+  claim now.tracker() is some(tracker) and has_stopped(tracker, night.ground, max_noise)
   claim if was.tracker() is some(earlier) and is_clear(earlier, settings) {
     now.status == was.status and now.tracker() is some(tracker) and is_clear(tracker, settings)
   }

@@ -2,11 +2,11 @@
 part of proved
 
 // A parked vehicle's space is only ever faulty or as it was, in any traffic, however often its loop
-// is broken or the scans stall, and whatever the neighbors lend it.
+// is broken, wherever the scans stall, and whatever the neighbors lend it.
 pub fn stand_through_outages(
   edit detector: Detector,
   at: Size,
-  start: Ppb,
+  start: Ground,
   scans: [BusyScan],
 ) -> List<Status> {
   proved require at < detector.size()
@@ -42,27 +42,27 @@ pub fn stand_through_outages(
 }
 
 // Whether a tracker still knows its vehicle, and has a band that weather and traffic can't leave.
-spec fn is_remembered(tracker: Tracker, status: Status, floor: Int, settings: Settings) -> Bool {
-  unseen = tracker.band.unseen else 0
+spec fn is_remembered(tracker: Tracker, status: Status, floor: Ground, settings: Settings) -> Bool {
+  unseen = floor.late + (tracker.band.unseen else 0)
   tracker.is_recognized(Limits.new(settings, 0s))
     and status == status_of(tracker.contents)
     and tracker.band.course is :standing
-    and floor - unseen <= tracker.band.low
-    and tracker.band.high <= floor + spread(settings) + unseen
+    and floor.level - unseen <= tracker.band.low
+    and tracker.band.high <= floor.level + spread(settings) + unseen
 }
 
 proof fn step_through_outages(
   was: Space,
   now: Space,
   first: Space,
-  floor: Int,
+  floor: Ground,
   busy: BusyScan,
   settings: Settings,
 ) {
   require is_next(was, now, busy.scan, settings)
-  require is_weather(busy.floor - floor, busy.scan, settings)
+  require is_weather(floor, busy.floor, busy.scan, settings)
   require if first.reading(busy.scan.count) is some(reading) {
-    busy.floor <= reading <= busy.floor + spread(settings)
+    is_above(busy.floor, reading, settings)
   }
 
   require if was.tracker() is some(tracker) {

@@ -2,10 +2,13 @@
 part of proved
 
 // How much less the weather did in one scan than it might have. The band closes in by this much.
-spec fn lull(at: Int, start: Ppb, scans: [BusyScan], settings: Settings) -> Int {
+spec fn lull_in(busy: BusyScan, floor: Ground, settings: Settings) -> Int {
+  reach(floor, busy.floor, busy.scan, settings) - (busy.floor.level - floor.level).abs()
+}
+
+spec fn lull(at: Int, start: Ground, scans: [BusyScan], settings: Settings) -> Int {
   if not 0 <= at < scans.size { return 0 }
-  distance(settings.drift_per_minute, scans[at].scan.elapsed)
-    - (scans[at].floor - floor_after(at, start, scans)).abs()
+  lull_in(scans[at], floor_after(at, start, scans), settings)
 }
 
 spec fn micros_in(scans: [BusyScan]) -> Int { scans.sum(busy => busy.scan.elapsed.micros()) }
@@ -18,23 +21,28 @@ spec fn micros_to_park(settings: Settings) -> Int {
 // Whatever a vehicle did before it stood still, and in any traffic, it's parked within a set time
 // if its space stays occupied. The first `closing` scans let the band forget the vehicle's move,
 // which by default takes 88 s in steady weather, and 175 s in weather that's half as fast as the
-// limit.
+// limit. If scans overrun, by at most `overrun`, it may take that much longer, and the band has
+// that much more weather to forget.
 pub fn come_to_rest(
   edit detector: Detector,
   at: Size,
-  start: Ppb,
+  start: Ground,
   scans: [BusyScan],
   closing: Size,
+  overrun: Wait,
 ) -> List<Status> {
   proved require at < detector.size() and closing <= scans.size
   proved require space_of(detector, at).tracker() is some(tracker)
     and tracker.contents is not :empty
-    and start <= tracker.band.reading <= start + spread(detector.settings)
+    and is_above(start, tracker.band.reading, detector.settings)
+    and tracker.band.slack <= distance(detector.settings.drift_per_minute, overrun)
+    and tracker.band.calm_for >= -overrun
+  proved require every busy in scans { busy.scan.overrun <= overrun }
   proved require is_only_traffic(space_of(detector, at), start, scans, detector.settings)
   proved require is_unbroken(space_of(detector, at), scans, detector.settings)
   proved require range_list(0, closing).sum(each => lull(each, start, scans, detector.settings))
-    >= spread(detector.settings)
-  proved require micros_to_park(detector.settings)
+    >= spread(detector.settings) + distance(detector.settings.drift_per_minute, overrun)
+  proved require micros_to_park(detector.settings) + overrun.micros()
     <= micros_in(scans[closing..])
     <= (100_000h).micros()
 
@@ -45,20 +53,20 @@ pub fn come_to_rest(
 
   spec first = space_of(detector, at)
   spec settings = detector.settings
-  spec var excess = spread(settings)
-  spec var calm = 0
+  spec widest = spread(settings) + distance(settings.drift_per_minute, overrun)
+  spec least = -overrun.micros()
+  spec var excess = widest
+  spec var calm = least
   var statuses = List<Status>()
   for done, busy in scans {
     invariant statuses.size == done and space_of(detector, at).reads_like(first)
-    invariant 0 <= excess <= spread(settings) and 0 <= calm <= (100_000h).micros()
+    invariant 0 <= excess <= widest and least <= calm <= (100_000h).micros()
     invariant if done <= closing {
-      calm == 0
-        and excess <= max(
-          spread(settings) - range_list(0, done).sum(each => lull(each, start, scans, settings)),
-          0,
-        )
+      calm == least
+        and excess
+          <= max(widest - range_list(0, done).sum(each => lull(each, start, scans, settings)), 0)
     } else {
-      excess == 0 and calm == micros_in(scans[closing..done])
+      excess == 0 and calm == least + micros_in(scans[closing..done])
     }
 
     invariant is_settling(
@@ -80,6 +88,7 @@ pub fn come_to_rest(
       floor_after(done, start, scans),
       excess,
       calm,
+      least,
       busy,
       settings,
     )
@@ -92,11 +101,17 @@ pub fn come_to_rest(
 
 // The band reaches at most `excess` past what traffic can do, and has held every reading for
 // `calm`.
-spec fn is_settling(space: Space, floor: Int, excess: Int, calm: Int, settings: Settings) -> Bool {
+spec fn is_settling(
+  space: Space,
+  floor: Ground,
+  excess: Int,
+  calm: Int,
+  settings: Settings,
+) -> Bool {
   space.tracker() is some(tracker)
     and tracker.contents is not :empty
-    and tracker.band.low >= floor - excess
-    and tracker.band.high <= floor + spread(settings) + excess
+    and tracker.band.low >= floor.level - floor.late - excess
+    and tracker.band.high <= floor.level + floor.late + spread(settings) + excess
     and tracker.band.calm_for.micros() >= calm
     and if calm >= micros_to_park(settings) { is_parked(space, floor, settings) }
 }
@@ -104,25 +119,23 @@ spec fn is_settling(space: Space, floor: Int, excess: Int, calm: Int, settings: 
 proof fn step_to_rest(
   was: Space,
   now: Space,
-  floor: Int,
+  floor: Ground,
   excess: Int,
   calm: Int,
+  least: Int,
   busy: BusyScan,
   settings: Settings,
 ) {
-  spec left = max(
-    excess - distance(settings.drift_per_minute, busy.scan.elapsed) + (busy.floor - floor).abs(),
-    0,
-  )
+  spec left = max(excess - lull_in(busy, floor, settings), 0)
   spec later = calm + busy.scan.elapsed.micros()
 
   require is_next(was, now, busy.scan, settings) and now.status is :occupied | :dropped_trailer
-  require is_in_time(busy.scan, settings) and is_weather(busy.floor - floor, busy.scan, settings)
-  require was.reading(busy.scan.count) is some(reading)
-    and busy.floor <= reading <= busy.floor + spread(settings)
+  require is_in_time(busy.scan, settings) and is_weather(floor, busy.floor, busy.scan, settings)
+  require was.reading(busy.scan.count) is some(reading) and is_above(busy.floor, reading, settings)
+  require least <= calm and least <= -busy.scan.overrun.micros()
   require excess >= 0 and is_settling(was, floor, excess, calm, settings)
 
-  claim now.reads_like(was) and is_settling(now, busy.floor, left, 0, settings)
+  claim now.reads_like(was) and is_settling(now, busy.floor, left, least, settings)
   claim if excess == 0 and later <= (100_000h).micros() {
     is_settling(now, busy.floor, left, later, settings)
   }

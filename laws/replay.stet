@@ -5,9 +5,17 @@
 // anything.
 part of proved
 
-// One scan of one loop: the card's time since the scan before, the count that it gave, and the
-// drift that it borrowed.
-pub data Scan { elapsed: Wait, count: u32?, drift: Ppb? }
+// One scan of one loop: the card's time since the scan before started, how much longer than planned
+// this one took, the count that the loop gave, and the drift that it borrowed.
+pub data Scan { elapsed: Wait, overrun: Wait, count: u32?, drift: Ppb? }
+
+// Where the weather had taken a loop at the moment that it was read. That may have been at any time
+// in a scan's overrun, and `late` is how far weather can go in the part of it that came first.
+pub data Ground { level: Ppb, late: Size }
+
+spec fn limits_of(scan: Scan, settings: Settings) -> Limits {
+  Limits.new(settings, scan.elapsed, scan.overrun)
+}
 
 spec fn space_of(detector: Detector, at: Size) -> Space { detector.lot.spaces[at] }
 
@@ -19,14 +27,22 @@ spec fn distance(per_minute: Int, time: Duration) -> Int {
   min((time.micros() * per_minute + 59_999) / 60_000, 1_000_000_000)
 }
 
-// Whether a scan comes before the weather could have gone further than noise does: 25 s by default.
+// Whether a scan comes before the weather could have gone further than noise does, and overruns by
+// no more than that: 25 s by default.
 spec fn is_in_time(scan: Scan, settings: Settings) -> Bool {
   distance(settings.drift_per_minute, scan.elapsed) <= noise_spread(settings)
+    and distance(settings.drift_per_minute, scan.overrun) <= noise_spread(settings)
+}
+
+// How far the weather can go between two readings of a loop.
+spec fn reach(was: Ground, now: Ground, scan: Scan, settings: Settings) -> Int {
+  distance(settings.drift_per_minute, scan.elapsed) + now.late - was.late
 }
 
 // The weather may take a loop any distance, but no faster than the settings say.
-spec fn is_weather(change: Int, scan: Scan, settings: Settings) -> Bool {
-  change.abs() <= distance(settings.drift_per_minute, scan.elapsed)
+spec fn is_weather(was: Ground, now: Ground, scan: Scan, settings: Settings) -> Bool {
+  now.late <= distance(settings.drift_per_minute, scan.overrun)
+    and (now.level - was.level).abs() <= reach(was, now, scan, settings)
 }
 
 // Whether one scan takes a space from `was` to `now`.
@@ -34,7 +50,7 @@ spec fn is_next(was: Space, now: Space, scan: Scan, settings: Settings) -> Bool 
   opaque
 
   was.is_sound(Limits.new(settings, 0s))
-    and now.follows(was, scan.count, scan.drift, Limits.new(settings, scan.elapsed))
+    and now.follows(was, scan.count, scan.drift, limits_of(scan, settings))
 }
 
 // Scans the whole lot, and returns what the card gave for one space.
@@ -49,6 +65,7 @@ fn scan_lot(edit detector: Detector, at: Size) -> Scan {
   now = detector.last_scan else panic("a scan notes its time")
   Scan {
     elapsed: time_since(earlier else now, now),
+    overrun: detector.overrun,
     count: detector.ticks[at],
     drift: detector.lot.lent_to(at),
   }

@@ -3,23 +3,33 @@ part of proved
 
 // One scan of a loop in a busy lot. `floor` is the lowest that it could have read: with no other
 // vehicle near, and the noise at its lowest. Only the weather moves that.
-pub data BusyScan { scan: Scan, floor: Ppb }
+pub data BusyScan { scan: Scan, floor: Ground }
 
 // Other vehicles may add half of `presence` to a loop, and noise spreads it by another twelfth.
 spec fn spread(settings: Settings) -> Int {
   settings.presence * 500 + settings.presence * 1_000 / 12
 }
 
-spec fn floor_after(done: Int, start: Ppb, scans: [BusyScan]) -> Int {
+// Whether only traffic and noise are between a floor and a reading.
+spec fn is_above(floor: Ground, reading: Int, settings: Settings) -> Bool {
+  floor.level <= reading <= floor.level + spread(settings)
+}
+
+spec fn floor_after(done: Int, start: Ground, scans: [BusyScan]) -> Ground {
   if 0 < done <= scans.size { scans[done - 1].floor } else { start }
 }
 
 // Whether weather, traffic and noise are all that move a loop, in the scans that give a reading.
-spec fn is_only_traffic(space: Space, start: Ppb, scans: [BusyScan], settings: Settings) -> Bool {
+spec fn is_only_traffic(
+  space: Space,
+  start: Ground,
+  scans: [BusyScan],
+  settings: Settings,
+) -> Bool {
   every done, busy in scans {
-    is_weather(busy.floor - floor_after(done, start, scans), busy.scan, settings)
+    is_weather(floor_after(done, start, scans), busy.floor, busy.scan, settings)
       and if space.reading(busy.scan.count) is some(reading) {
-        busy.floor <= reading <= busy.floor + spread(settings)
+        is_above(busy.floor, reading, settings)
       }
   }
 }
@@ -31,8 +41,12 @@ spec fn is_unbroken(space: Space, scans: [BusyScan], settings: Settings) -> Bool
   }
 }
 
-spec fn is_parked(space: Space, floor: Int, settings: Settings) -> Bool {
-  space.is_parked(floor, floor + spread(settings), Limits.new(settings, 0s))
+spec fn is_parked(space: Space, floor: Ground, settings: Settings) -> Bool {
+  space.is_parked(
+    floor.level - floor.late,
+    floor.level + floor.late + spread(settings),
+    Limits.new(settings, 0s),
+  )
 }
 
 // A parked vehicle keeps its status, however often others come and go around it, at whatever speed,
@@ -40,7 +54,7 @@ spec fn is_parked(space: Space, floor: Int, settings: Settings) -> Bool {
 pub fn stand_in_traffic(
   edit detector: Detector,
   at: Size,
-  start: Ppb,
+  start: Ground,
   scans: [BusyScan],
 ) -> List<Status> {
   proved require at < detector.size()
@@ -74,11 +88,16 @@ pub fn stand_in_traffic(
   statuses
 }
 
-proof fn step_in_traffic(was: Space, now: Space, floor: Int, busy: BusyScan, settings: Settings) {
+proof fn step_in_traffic(
+  was: Space,
+  now: Space,
+  floor: Ground,
+  busy: BusyScan,
+  settings: Settings,
+) {
   require is_next(was, now, busy.scan, settings) and is_parked(was, floor, settings)
-  require is_in_time(busy.scan, settings) and is_weather(busy.floor - floor, busy.scan, settings)
-  require was.reading(busy.scan.count) is some(reading)
-    and busy.floor <= reading <= busy.floor + spread(settings)
+  require is_in_time(busy.scan, settings) and is_weather(floor, busy.floor, busy.scan, settings)
+  require was.reading(busy.scan.count) is some(reading) and is_above(busy.floor, reading, settings)
 
   claim now.reads_like(was) and now.status == was.status and is_parked(now, busy.floor, settings)
 }

@@ -88,18 +88,46 @@ test "what came and went in a stall is reported once" {
   expect rig.changes() == []
 }
 
-test "a card whose every scan takes 2 s sees a truck in and out" {
+// A scan that takes this long, and then a second before the next.
+fn scan_slowly(edit rig: Rig, time: Duration, place: Place) {
+  scan_through(edit rig, Stall { time: time - rig.detector.scan_time() }, place)
+  rig.pavement.pass(rig.detector.scan_time())
+}
+
+test "a card whose every scan takes 2 s, or 20, sees a truck in and out" {
   var rig = lot_with(0.0)
+  time = each(2s, 20s)
   place = each(0..=12)
   for metal in [0.0, truck_ppm, 0.0] {
     rig.pavement.spaces[1].metal_ppm = metal
-    for _ in 0..300 {
-      scan_through(edit rig, Stall { time: 2s - rig.detector.scan_time() }, place)
-      rig.pavement.pass(rig.detector.scan_time())
-    }
+    for _ in 0..15m / (time + 1s) { scan_slowly(edit rig, time, place) }
   }
 
   expect rig.changes() == [(1, :arrived), (1, :departed)]
+}
+
+// These two would fail if a scan's overrun were allowed for again in the next scan.
+test "a slow card still sees the slowest crawls out" {
+  (ppm, seconds) = each((700.0, 80), (1_200.0, 200))
+  var rig = lot_with(ppm)
+  place = each(0, 7, 12)
+  for second in 0..600 by 3 {
+    rig.pavement.spaces[1].metal_ppm = ppm * F64(max(seconds - second, 0)) / F64(seconds)
+    scan_slowly(edit rig, 2s, place)
+  }
+
+  expect rig.changes() == [(1, :departed)]
+}
+
+test "a slow card still finds a loop that sinks only a quarter faster than weather" {
+  var rig = lot_with(0.0)
+  place = each(0, 7, 12)
+  for second in 0..1_900 by 3 {
+    if second % 30 == 0 { rig.pavement.spaces[1].degrees = -5.0 * F64(second) / 60.0 }
+    scan_slowly(edit rig, 2s, place)
+  }
+
+  expect rig.detector.status(1) is :faulty(_)
 }
 
 test "a stall of 80 s loses every calibration" {
@@ -119,6 +147,15 @@ test "a stall in the scan that finds a loop mended doesn't count as steady time"
   expect rig.detector.status(1) == :faulty(:no_signal)
   rig.run(1s)
   expect rig.detector.status(1) == :free
+}
+
+test "a weak remainder that's just settling stands through a stall in which the lot cools" {
+  var rig = lot_with(1_200.0)
+  rig.add_metal([(1, -750.0)], 1s)
+  rig.run(each(0..5) * 1s)
+  scan_through(edit rig, Stall { time: 22s, warming_ppm: -85.0 }, each(0..=12))
+  rig.run(10m)
+  expect rig.changes() == []
 }
 
 type Seconds = Int where 1 <= it <= 80
@@ -159,6 +196,8 @@ test "nothing comes or goes because of stalls, wherever they fall" (load: Load, 
   set_time_limit(120s)
   start = lot_in_traffic(load, true)
   for weather in weathers {
+    // Traffic that comes as the lot warms can take an empty space, as README.md says.
+    if load is :nothing and weather > 0.0 { continue }
     var rig = copy start
     for done, (seconds, place, pause) in stalls {
       scan_through(edit rig, stall_of(seconds, weather, done % 2 == 0), place)
@@ -203,5 +242,16 @@ test "a stall inside a scan is reported as the same one between two scans is" (
     var stall = stall_of(seconds, weather, was_busy)
     stall.additions.push((1, to.ppm - from.ppm))
     compare_stalls(start, stall)
+  }
+}
+
+test "the longest stall that keeps a calibration is the same inside a scan as between two" {
+  start = lot_in_traffic(:truck, false)
+  for seconds in 70..=76 {
+    compare_stalls(start, Stall { time: seconds * 1s })
+    compare_stalls(start, Stall {
+      time: seconds * 1s,
+      additions: [(0, truck_ppm), (1, -truck_ppm)],
+    })
   }
 }
