@@ -1,6 +1,7 @@
 // A scan hangs partway, and the world goes on meanwhile.
 import loopdetector/card { Card }
 import loopdetector/pavement { Conditions, Pavement }
+import loopdetector/status { Event }
 import ./rig { Rig, truck_ppm }
 
 // A scan of a row of three makes twelve calls that can take time. A stall comes after this many of
@@ -254,4 +255,26 @@ test "the longest stall that keeps a calibration is the same inside a scan as be
       additions: [(0, truck_ppm), (1, -truck_ppm)],
     })
   }
+}
+
+// A tractor leaves its trailer in traffic, which then goes during a stall in which the lot cools.
+fn drop_before_a_stall(trailer: F64, pause: Duration, seconds: Int, place: Place?) -> List<Event> {
+  var rig = lot_in_traffic(:truck, true)
+  rig.add_metal([(1, trailer - truck_ppm)], 1s)
+  rig.run(pause)
+  _ = rig.changes()
+  stall = stall_of(seconds, -4.0, true)
+  if place is some(inside) {
+    scan_through(edit rig, stall, inside)
+  } else {
+    stall.happen(edit rig.pavement)
+  }
+
+  rig.run(5m)
+  rig.events
+}
+
+test "a weak trailer that has just been dropped stands through a stall, as it would with none" {
+  events = drop_before_a_stall(850.0, 10s, each(0, 60), each(none, 0, 12))
+  expect events.map(event => event.change) == [:trailer_dropped]
 }
