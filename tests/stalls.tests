@@ -278,3 +278,16 @@ test "a weak trailer that has just been dropped stands through a stall, as it wo
   events = drop_before_a_stall(850.0, 10s, each(0, 60), each(none, 0, 12))
   expect events.map(event => event.change) == [:trailer_dropped]
 }
+
+// From README.md's 700 ppm, under which traffic alone can do it, with room for noise.
+type Trailer = Int where 750 <= it <= 1_200
+
+test "a stall never frees a trailer, however soon after it was dropped" (
+  trailer: Trailer,
+  pause: Pause,
+  seconds: Seconds,
+  place: Place?,
+) {
+  events = drop_before_a_stall(F64(trailer), pause * 1s, seconds, place)
+  expect not events.any(event => event.space == 1 and event.status is :free)
+}
