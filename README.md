@@ -132,6 +132,9 @@ inside them, with the loop read at any moment of the overrun.
 - That a loop is restored once it's steady, and when a calibration is lost.
 - That a stall inside a scan brings the same events and faults as one between scans, and that a slow
   card sees vehicles come and go. Right at a threshold, noise can still tip the two differently.
+- That a vehicle stands through a stall that comes before it's parked. If no loop can lend drift, one
+  of up to 25 s raises the 700 ppm above by as much as 100. A vehicle that moves during a longer stall
+  is weighed with none of that weather known, so a weak one can be missed, or its space left occupied.
 - That borrowed drift is near the truth. It may not be if a lender has slow traffic of its own, or if
   no neighbor can lend. A vehicle that moves in a long outage can then be missed.
 

@@ -28,6 +28,9 @@ pub type Tracker {
   // If a reading has been missed under a standing vehicle since the loop last stopped, how far the
   // one before it was above the baseline.
   pub readonly before_outage: Ppb? = none,
+  // If there has been a gap during a vehicle's move since the loop last stopped, the reading
+  // before.
+  before_gap: Ppb? = none,
   // Whether the borrowed drift says that a vehicle moved in an outage, and its own loop doesn't.
   is_disputed: Bool = false,
   // If a vehicle that has given up the space may still be crawling off the loop, how far the
@@ -59,6 +62,7 @@ pub spec fn Tracker.is_weighed(self, limits: Limits) -> Bool {
   })
     and if not @is_moving(limits) {
       @doubt == 0
+        and @before_gap is none
         and @before_outage is none
         and (@contents is :empty or @baseline <= min(@band.high, @band.reading + limits.sway))
     }
@@ -90,6 +94,7 @@ pub fn Tracker.new() -> Tracker { Tracker {} }
 
 pub fn Tracker.observe(edit self, reading: Ppb, limits: Limits) {
   was_standing = @band.course is :standing
+  if limits.is_after_gap() and not was_standing { @before_gap = @before_gap else @band.reading }
   if @band.is_stale() { @motion.restart(reading, limits) } else { @motion.observe(reading, limits) }
   @band.observe(reading, limits)
   if @band.course is :falling { @was_falling = true }
@@ -217,6 +222,7 @@ fn Tracker.weigh(edit self, limits: Limits) {
     // Nothing has changed. Blame the baseline, or each disturbance would add its error to the load.
     @baseline = @motion.level - @load
   } else if @contents is not :empty and @band.course is not :standing {
+    @allow_for_gap(limits)
     @load = @signal()
   }
 
@@ -246,6 +252,19 @@ fn Tracker.weigh(edit self, limits: Limits) {
   @doubt = 0
   @was_falling = false
   @before_outage = none
+  @before_gap = none
+}
+
+// Until a vehicle's move is over, the band takes any fall for more of it. But the vehicle may have
+// stood still through a gap, if the fall is no more than weather and traffic could make. Then the
+// weather mustn't be what leaves too little for a vehicle.
+fn Tracker.allow_for_gap(edit self, limits: Limits) {
+  before = @before_gap else return
+  fall = before - @motion.level
+  cooling = min(fall, @doubt)
+  if fall <= @doubt + limits.sway and @signal() < limits.departure <= @signal() + cooling {
+    @baseline -= cooling
+  }
 }
 
 // Moves the baseline, if a vehicle is leaving.
