@@ -48,6 +48,8 @@ pub spec fn Space.has_fault(self) -> Bool { @fault is not none }
 
 pub spec fn Space.tracker(self) -> Tracker? { @calibration?.tracker }
 
+pub spec fn Space.highest_free(self) -> Ppb? { try (try @calibration).highest_free }
+
 // What holds of every space between two scans.
 pub spec fn Space.is_sound(self, limits: Limits) -> Bool {
   (@count() is none or not is_broken(@count(), @rated_ticks))

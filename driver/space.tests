@@ -77,6 +77,20 @@ test "a loop that comes and goes stays faulty until it has been steady" {
   expect space.status == :free
 }
 
+// The loop falls by 500 ppm every 40 s, and then by `last` ticks, which are about 3 ppm each.
+fn status_after_sinking(last: u32) -> Status {
+  var space = calibrated_at(empty)
+  for step in 1..=4 { space.hold(empty + u32(step) * 160, 40) }
+  space.hold(empty + 640 + last, 1)
+  space.status
+}
+
+// Weather may have done 644 ppm of it, so the limit is 2,444 ppm.
+test status_after_sinking {
+  143 => :free
+  144 => :faulty(:sunk)
+}
+
 test "after a short fault, a space shows what's there now" {
   var space = calibrated_at(empty)
   space.hold(each(empty, truck), 10)
