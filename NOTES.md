@@ -1,23 +1,7 @@
 # Notes
 
 ## Open questions about the spec
-- **Is it right to keep a space occupied when traffic has spoiled the weighing?** Traffic that
-  changes during a vehicle's own move can't be told from the vehicle, so an empty space can be left
-  with 400 ppm or more. Freeing such spaces would also free some under weak trailers, so they stay
-  occupied. README.md says when it happens.
-- **Is a weak remainder worth the spaces that stay occupied for its sake?** The last step of a crawl
-  reads just like a remainder whose loop cools, so it never frees a space. If a neighbor that adds
-  300 ppm arrives while a trailer takes 90 s to crawl out, the space stays occupied about 3 times in
-  10. It would be 2 in 10 if that step counted, but then rule 3 wouldn't hold for the remainder.
-- **Is 10 minutes too long to trust borrowed drift?** A parked vehicle is safe for any length of
-  outage, but one that moves in it, or just before it, is weighed by borrowed drift alone. A trailer
-  that came during a 6-minute outage was missed, as three slow 300 ppm visits misled the only lender.
-  With no neighbor to lend, the lot's mean can be as wrong. A limit of 75 s would keep both errors
-  small, but every longer outage would need an attendant.
-- **Should a signal that's too weak for a vehicle be written off?** It is, so that traffic and error
-  can't build up into an arrival. But an 800 ppm car is missed if it backs out to 370 ppm and waits a
-  minute before it pulls in again. So is a 1,000 ppm one that waits at 550 ppm while the loop cools by
-  a degree. Keeping such signals would leave more empty spaces occupied.
+None.
 
 ## Rules that must always hold
 1. Loops that interfere are never energized together.

@@ -58,8 +58,8 @@ It prints `space 7: arrived` and `19 free`. demo/main.stet plays a whole night: 
   time in a scan's overrun, so that reading is allowed the weather of all of it, and the time is
   still only counted once. A stall inside a scan can put an event a scan later than one between scans.
   A card that's always slow works as long as its scans start within 25 s of each other.
-- **Speed.** bench/main.stet measured 19 µs of work for a scan of 1,000 spaces, and 23 ms for a
-  million, which took 0.9 s and 340 MB to set up. The card's own time is on top of that.
+- **Speed.** bench/main.stet measured 23 µs of work for a scan of 1,000 spaces, and 65 ms for a
+  million, which took 1.1 s and 375 MB to set up. The card's own time is on top of that.
 
 ## Other traffic
 **The limit.** Other vehicles may together add up to half of `presence` (300 ppm by default) to a
@@ -76,13 +76,19 @@ hardly faster than weather. In steady weather, a 1,200 ppm trailer is seen out i
 200 s, and a 700 ppm car if it takes up to 80 s. Arrivals don't wait for this rule. But the
 start and the end of a crawl can pass for weather, so a vehicle that crawls in may be missed if it's
 only a little stronger than `presence`. And if a vehicle waits with less than `presence` on a free
-loop, that much may be written off. One of under 1,200 ppm can then be missed when it pulls in.
+loop, that much may be written off. One of under 1,200 ppm can then be missed when it pulls in,
+such as an 800 ppm car that backs out to 370 ppm and waits there for a minute. That's the price of
+not letting traffic and error build up into an arrival.
 
 Traffic that changes while a vehicle is itself moving is weighed along with it. So is a change in the
 90 s before or after the move, or in the 10 minutes before an arrival. Once is harmless to a vehicle
 that comes and goes briskly. But with 200 ppm of traffic or more:
 - A space can stay occupied, or turn faulty, after its vehicle has gone. That takes such a change
-  during two or more of the vehicle's moves, or during a crawl out.
+  during two or more of the vehicle's moves, or during a crawl out. Freeing such spaces would also
+  free some under weak trailers, and a false free is the worse answer.
+- For the same reason a crawl's last step never frees a space, as it reads just like a weak remainder
+  whose loop cools. If a neighbor that adds 300 ppm arrives while a trailer takes 90 s to crawl out,
+  the space stays occupied about 3 times in 10.
 - A signal that has just fallen to under about 700 ppm is taken for a departure, if a neighbor leaves
   before the vehicle is standing again. The errors of a stay's moves add up, so with three or more
   such changes the same could happen to a trailer as it's dropped.
@@ -138,7 +144,9 @@ inside them, with the loop read at any moment of the overrun.
   of up to 25 s raises the 700 ppm above by as much as 100. A vehicle that moves during a longer stall
   is weighed with none of that weather known, so a weak one can be missed, or its space left occupied.
 - That borrowed drift is near the truth. It may not be if a lender has slow traffic of its own, or if
-  no neighbor can lend. A vehicle that moves in a long outage can then be missed.
+  no neighbor can lend. It's trusted for 10 minutes, and a vehicle that moves in an outage, or just
+  before one, is weighed by it alone. So one can be missed, as a trailer was that came in a 6-minute
+  outage while slow traffic misled the only lender.
 
 The tests compare the driver with what's really on the simulated pavement, through nights,
 cloudbursts, outages and generated traffic. tests/rush.tests also draws the settings, the noise and
