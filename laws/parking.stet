@@ -60,7 +60,6 @@ pub fn come_to_rest(
   var statuses = List<Status>()
   for done, busy in scans {
     invariant statuses.size == done and space_of(detector, at).reads_like(first)
-    invariant 0 <= excess <= widest and least <= calm <= (100_000h).micros()
     invariant if done <= closing {
       calm == least
         and excess

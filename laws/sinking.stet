@@ -39,7 +39,6 @@ pub fn never_free_far_below(edit detector: Detector, at: Size, scans: [Scan]) ->
   var statuses = List<Status>()
   for done, scan in scans {
     invariant statuses.size == done
-    invariant space_of(detector, at).tracker() is none or space_of(detector, at).reads_like(first)
     invariant if done > 0
         and statuses[0] is :free
         and first.reading(scans[0].count) is some(start) {
@@ -107,7 +106,7 @@ pub fn never_sink_in_weather(
   spec settings = detector.settings
   var statuses = List<Status>()
   for done, busy in scans {
-    invariant statuses.size == done
+    // The highest free reading stays within traffic of a floor that moves with the weather.
     invariant is_afloat(space_of(detector, at), first, floor_after(done, start, scans), settings)
 
     spec was = space_of(detector, at)
