@@ -56,8 +56,8 @@ It prints `space 7: arrived` and `19 free`. demo/main.stet plays a whole night: 
   and calibrated. Loops aren't compared with their neighbors for this.
 - **Stalls.** The card's clock is read before and after each scan. A loop may have been read at any
   time in a scan's overrun, so that reading is allowed the weather of all of it, and the time is
-  still only counted once. A stall inside a scan can put an event a scan later than one between scans.
-  A card that's always slow works as long as its scans start within 25 s of each other.
+  still only counted once. A stall inside a scan can put an event a few seconds later than one between
+  scans. A card that's always slow works as long as its scans start within 25 s of each other.
 - **Speed.** bench/main.stet measured 23 µs of work for a scan of 1,000 spaces, and 65 ms for a
   million, which took 1.1 s and 375 MB to set up. The card's own time is on top of that.
 
@@ -128,10 +128,10 @@ inside them, with the loop read at any moment of the overrun.
 | `stand_in_traffic` | A parked vehicle keeps its status through any traffic within the limit, any weather and any borrowed drift. | Noise is within 25 ppm, and every scan comes in time with a count. |
 | `stand_through_outages` | In the same traffic and noise, with any missed counts, stalls between or inside scans, and borrowed drift, a parked vehicle's space is only ever faulty or as it was. | The calibration may be lost. |
 | `a_broken_count_moves_no_vehicle` | Nothing is taken to have come or gone in a scan whose count is missing or out of range. | It says nothing of the scans that follow. |
-| `stay_faulty` | A loop is faulty as soon as it's broken or reads 600 ppm below empty. It stays so until it has given good counts for 9 s, with no jump of more than traffic and weather could make. | The 9 s run from the end of a scan that stalled, but on a card that's always slow, from the start. "Empty" is the driver's own baseline. Apart from that, a free loop is proved faulty if it drops by 1,300 ppm in one scan. One that sinks gradually is only tested. |
+| `stay_faulty` | A loop is faulty as soon as it's broken or reads 600 ppm below empty. It stays so until it has given good counts for 9 s, with no jump of more than traffic and weather could make. | The 9 s run from the end of a scan that stalled, but on a card that's always slow, from the start. "Empty" is the driver's own baseline. Apart from that, a free loop is proved faulty if it drops by 1,300 ppm in one scan. The next law covers one that sinks gradually. |
 | `never_free_far_below` | After any scan in which a space is free, it's never free with its loop 1,800 ppm below that reading, on top of the weather since. Vehicles, outages, stalls and borrowed drift make no difference. | The weather since includes the later scan's overrun. That the space is then `sunk` is only tested. |
 | `never_sink_in_weather` | From its calibration on, an empty loop is never taken for sunk in any weather, traffic, outages or stalls. | Noise is within 25 ppm. With vehicles coming and going on it, this is only tested. |
-| `stay_taken` | Once a taken space's loop jumps by more than traffic and weather could make it, the space isn't free until the loop has been steady for 2 s. | A loose loop can be that steady by chance. In a minute of jumping by 5,000 ppm under a truck, it passed for a departure in 10 runs of 10,000 with a `settle_time` of 2 s, and in none with 3 s. |
+| `stay_taken` | Once a taken space's loop jumps by more than traffic and weather could make it, the space isn't free until the loop has been steady for 2 s. | The 2 s are timed as in `stay_faulty`. A loose loop can be that steady by chance. In a minute of jumping by 5,000 ppm under a truck, it passed for a departure in 10 runs of 10,000 with a `settle_time` of 2 s, and in none with 3 s. |
 
 ## What's only tested
 - That a vehicle is weighed rightly as it comes, stops and goes, and so that the statuses follow what
