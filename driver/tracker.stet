@@ -94,8 +94,12 @@ pub fn Tracker.new() -> Tracker { Tracker {} }
 
 pub fn Tracker.observe(edit self, reading: Ppb, limits: Limits) {
   was_standing = @band.course is :standing
-  if limits.is_after_gap() and not was_standing { @before_gap = @before_gap else @band.reading }
   if @band.is_stale() { @motion.restart(reading, limits) } else { @motion.observe(reading, limits) }
+
+  // A stall that's too short for a gap can still make one of the next scan.
+  is_gap = limits.is_after_gap() or (limits.stall > 0s and @motion.movement is :moving)
+  if is_gap and not was_standing { @before_gap = @before_gap else @band.reading }
+
   @band.observe(reading, limits)
   if @band.course is :falling { @was_falling = true }
 

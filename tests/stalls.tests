@@ -279,6 +279,12 @@ test "a weak trailer that has just been dropped stands through a stall, as it wo
   expect events.map(event => event.change) == [:trailer_dropped]
 }
 
+// Generated stalls found that the gap only showed in the next scan, when the fall had been read.
+test "so does one whose stall is just about long enough for a gap" {
+  events = drop_before_a_stall(750.0, 1s, each(23..=26), each(none, 0, 12))
+  expect events.map(event => event.change) == [:trailer_dropped]
+}
+
 // From README.md's 700 ppm, under which traffic alone can do it, with room for noise.
 type Trailer = Int where 750 <= it <= 1_200
 
