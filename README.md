@@ -82,7 +82,8 @@ not letting traffic and error build up into an arrival.
 
 Traffic that changes while a vehicle is itself moving is weighed along with it. So is a change in the
 90 s before or after the move, or in the 10 minutes before an arrival. Once is harmless to a vehicle
-that comes and goes briskly. But with 200 ppm of traffic or more:
+that comes and goes briskly, unless it's weak. But with 200 ppm of traffic or more:
+- A car of under about 900 ppm can be missed, if traffic leaves just as it comes.
 - A space can stay occupied, or turn faulty, after its vehicle has gone. That takes such a change
   during two or more of the vehicle's moves, or during a crawl out. Freeing such spaces would also
   free some under weak trailers, and a false free is the worse answer.
