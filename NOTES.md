@@ -14,11 +14,14 @@ None.
 8. Each arrival, departure and dropped trailer is reported once.
 9. A loop that keeps falling faster than weather is never left counted as free.
 10. A vehicle that stands still is never forgotten because of a stall, wherever the stall falls.
+11. A restart gives the same statuses and events as a stall of the same length.
+12. No break frees the space of a vehicle that stood still through it, whatever the rest of the lot did.
+13. A damaged save, or another lot's, is never resumed.
 
 ## Other rules
 Times and signals here are for the default settings.
 - A person has to see each space empty, and until then it counts as faulty. That's also so after a
-  restart, since nothing is saved. One reading can't tell a truck from a loop that runs a little fast.
+  restart with no save. One reading can't tell a truck from a loop that runs a little fast.
 - One list of adjacent pairs says both which loops interfere and which share their weather.
 - An arrival shows in the first scan with a signal of 600 ppm. A departure shows once the signal is
   under 400 ppm and has been still for 3 s. So a truck that drives across a space is reported in and
@@ -36,8 +39,23 @@ Times and signals here are for the default settings.
   settling time doesn't shorten that, or the wait for a tractor. What came or went meanwhile isn't
   reported as an arrival or a departure, but the `restored` event has the new status.
 - A loop that's broken, or keeps moving by more than traffic could, loses its calibration after 10
-  minutes, or after 75 s if no loop can lend it drift. So does every loop if scanning stops for 75 s,
-  between scans or inside one, or the card's clock goes back.
+  minutes, or after 75 s if no loop can lend it drift. So does every loop if the card's clock goes
+  back under a running detector, or after a long break that isn't bridged.
+- A save can be taken between any two scans, and changes nothing. A resumed detector goes on as the
+  saved one would after a stall as long as the break. A break that's unknown or negative is too long.
+- Resuming is refused for bytes that are damaged or of another format, or that were saved with another
+  layout or other settings. How the adjacent pairs are listed doesn't matter.
+- A break is long if it would otherwise lose every calibration before the loops had settled, at the
+  pace of the scans before it. That's over 73 s with a scan each second, over about 72 s with quicker
+  ones, and less if the loops haven't settled since the last break.
+- A long break of up to 8 minutes is bridged by the median change of the spaces that weren't faulty
+  before it, and have a count in range in the first whole scan after it. At least five of them, and two
+  thirds, have to be within 350 ppm of that median, and it has to be no more than weather can do.
+- In a bridged break, a space that agrees keeps what it had. One that changed by over 350 ppm more than
+  weather can do is weighed with the median. Both are faulty, as `coming_back`, until they're steady.
+  Any other loses its calibration, including one that's still coming back from the last break.
+- A scan with a long break inside it isn't whole. Its counts only show which loops are broken, and the
+  spaces that may come back show `coming_back` already.
 - A scan that overruns is still used. If it overran by more than the time since the last one started,
   a wait that begins in it, such as the 3 s or the 9 s above, runs from its end.
 - A loop also loses its calibration if its neighbors' drift says that a vehicle moved during an
