@@ -9,13 +9,15 @@ import ./card { Card }
 import ./driver/graph { Graph }
 import ./driver/limits { Limits }
 import ./driver/lot { Lot }
+import ./driver/memory { Memory }
 import ./driver/scanner { Scanner }
 import ./driver/space
-import ./layout { Layout }
+import ./layout { Hertz, Layout }
 import ./settings { Settings, Wait }
 import ./status { Counts, Event, Status }
 
 pub type CalibrationError = space.CalibrationError
+pub type ResumeError = memory.ResumeError
 pub type TooSlow = scanner.TooSlow
 
 pub type SetupError =
@@ -45,14 +47,20 @@ const ticks_per_movement = 8
 // In any less, a loose loop often holds still by chance, and passes for a departure.
 const min_settle_time = 2s
 
+// Stands for a time that isn't known, and so may be as long as any.
+const any_time = Duration.from_seconds(Int.max_value())
+
 pub type Detector {
   internal readonly settings: Settings,
+  frequencies: List<Hertz>,
   scanner: Scanner,
   internal readonly lot: Lot,
   internal readonly ticks: List<u32?>,
   // When the last scan started, and how much longer than `scan_time` it took.
   internal readonly last_scan: Duration? = none,
   internal readonly overrun: Wait = 0s,
+  // From resuming until the first scan, the time between that scan and the last one that was saved.
+  internal readonly break_time: Wait? = none,
 }
   claim @scanner.ring_down == @settings.ring_down and @ticks.size == @lot.spaces.size
   claim @settings.settle_time >= min_settle_time
@@ -109,10 +117,43 @@ pub fn Detector.new(layout: Layout, settings: Settings = Settings {}) -> Detecto
   graph = Graph.new(layout)
   Detector {
     settings,
+    frequencies: layout.frequencies,
     scanner: Scanner.new(layout, graph, settings),
     lot: Lot.new(rated_ticks, graph),
     ticks: List.filled(layout.size(), none),
   }
+}
+
+// Returns all that the detector remembers, for the caller to store and give to `resume`.
+pub fn Detector.save(self) -> List<u8> {
+  Memory {
+    settings: @settings,
+    frequencies: @frequencies,
+    graph: @lot.graph,
+    spaces: @lot.spaces,
+  }.encode()
+}
+
+// Makes a detector that goes on as the saved one would after a stall. `break_time` runs from the
+// start of the last scan before the save to the start of the next scan, by the caller's own clock.
+// One that's unknown or negative is too long, so the next scan loses every calibration.
+pub fn Detector.resume(
+  layout: Layout,
+  settings: Settings,
+  saved: [u8],
+  break_time: Duration?,
+) -> Detector fails ResumeError | SetupError | TooSlow {
+  var detector = Detector.new(layout, settings)
+  remembered = Memory.decode(saved)
+  if remembered.frequencies != layout.frequencies or remembered.graph != detector.lot.graph {
+    fail ResumeError.other_layout
+  }
+
+  if remembered.settings != settings { fail ResumeError.other_settings }
+
+  detector.lot.restore(take remembered.spaces)
+  detector.break_time = if break_time is some(time) and time >= 0s { time } else { any_time }
+  detector
 }
 
 // Measures every loop, and returns an event for each space whose status changed.
@@ -161,13 +202,14 @@ pub fn Detector.scan(edit self) -> List<Event> uses Card {
       old @lot.spaces[at],
       @ticks[at],
       @lot.lent_to(at),
-      Limits.new(@settings, time_since(old @last_scan else now, now), @overrun),
+      Limits.new(@settings, (old self).time_until(now), @overrun),
     )
   }
 
   now = Card.uptime()
-  elapsed = time_since(@last_scan else now, now)
+  elapsed = @time_until(now)
   @last_scan = now
+  @break_time = none
   @scanner.measure(edit @ticks)
   @overrun = max(time_since(now, Card.uptime()) - @scan_time(), 0s)
   events = @lot.update(@ticks, Limits.new(@settings, elapsed, @overrun))
@@ -192,12 +234,17 @@ pub fn Detector.scan(edit self) -> List<Event> uses Card {
   events
 }
 
+// The time from the start of the last scan to the start of one that the card's clock puts at `now`.
+internal fn Detector.time_until(self, now: Duration) -> Wait {
+  @break_time else time_since(@last_scan else now, now)
+}
+
 // If the card's clock has gone back, the card has restarted, and may have been off for any time.
-internal fn time_since(earlier: Duration, now: Duration) -> Duration {
+fn time_since(earlier: Duration, now: Duration) -> Duration {
   claim if 0s <= earlier <= now { result.micros() == now.micros() - earlier.micros() }
   claim if now < earlier { result >= 100_000h }
 
-  if now >= earlier { now - earlier } else { Duration.from_seconds(Int.max_value()) }
+  if now >= earlier { now - earlier } else { any_time }
 }
 
 // Says that a space was empty during the last scan. It becomes free once its loop has settled.

@@ -5,6 +5,6 @@ part laws/sinking
 import ./driver/limits { Limits, Ppb }
 import ./driver/space { Space, status_of }
 import ./driver/tracker { Tracker }
-import ./loopdetector { Detector, time_since }
+import ./loopdetector { Detector }
 import ./settings { Settings, Wait }
 import ./status { Status }

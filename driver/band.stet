@@ -2,6 +2,7 @@
 // slow as weather, but it only ever moves a loop within a narrow band.
 //
 // This module sees only a loop's own readings. It knows nothing of baselines or neighbors.
+import bytes { Bytes }
 import ./limits { Limits, Ppb }
 
 // Which way the readings last left the band, until they've stayed in it for the quiet time.
@@ -20,6 +21,8 @@ pub type Band {
   // How much wider the band was for `reading`, which may have been taken late.
   pub readonly slack: Ppb = 0,
 }
+
+pub Band is Bytes
 
 pub fn Band.new() -> Band { Band {} }
 

@@ -1,8 +1,12 @@
 // The interference graph, packed so that a scan reads each space's neighbors from one array.
+import bytes { Bytes }
 import ../layout { Layout }
 
-// The neighbors of a space are links[starts[space]..starts[space + 1]].
+// The neighbors of a space are links[starts[space]..starts[space + 1]]. They're in order, with no
+// repeats, so two graphs are equal however their pairs were listed.
 pub type Graph { starts: List<Size>, links: List<Size> }
+
+pub Graph is Bytes
 
 pub fn Graph.new(layout: Layout) -> Graph {
   require layout.bad_pair() is none

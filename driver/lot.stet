@@ -7,7 +7,7 @@ import ./weather { Sample }
 
 pub type Lot {
   pub readonly spaces: List<Space>,
-  graph: Graph,
+  pub readonly graph: Graph,
   // Only used during an update. It's kept so that a quiet scan allocates nothing.
   samples: List<Sample>,
 }
@@ -45,6 +45,13 @@ pub fn Lot.new(rated_ticks: [Int], take graph: Graph) -> Lot {
 
   spaces = rated_ticks.map(ticks => Space.new(ticks))
   Lot { spaces, graph, samples: List.filled(rated_ticks.size, Sample.unknown) }
+}
+
+// Takes up the spaces of a save.
+pub fn Lot.restore(edit self, take spaces: List<Space>) {
+  require spaces.size == @spaces.size
+
+  @spaces = spaces
 }
 
 pub fn Lot.calibrate(edit self, space: Size) fails CalibrationError { @spaces[space].calibrate() }

@@ -2,6 +2,7 @@
 // Whose metal it was is for band.stet to say.
 //
 // This module sees only a loop's own readings. It knows nothing of baselines or neighbors.
+import bytes { Bytes }
 import ./limits { Limits, Ppb }
 
 // A loop is `stopped` for the one scan that ends a movement. A resting one holds that scan's drift.
@@ -18,6 +19,8 @@ pub type Motion {
   // How much of the next scan's drift the level has had already, to keep up with a late reading.
   pub readonly advance: Ppb = 0,
 }
+
+pub Motion is Bytes
 
 pub fn Motion.new() -> Motion { Motion {} }
 

@@ -1,4 +1,5 @@
 // One space: turns its loop's counts into readings, and keeps it faulty until they can be trusted.
+import bytes { Bytes }
 import ../settings { Settings }
 import ../status { Fault, Status }
 import ./limits { Limits, Ppb }
@@ -17,6 +18,8 @@ pub type Space {
   // Whether the calibration was discarded because the loop sank. Only `reset` clears this.
   pub readonly has_sunk: Bool = false,
 }
+
+pub Space is Bytes
 
 type Ticks = u32 where it > 0
 

@@ -1,6 +1,7 @@
 // Follows one calibrated loop: what it would read if it were empty, and what's standing on it.
 //
 // Each scan calls `observe` or `miss`, and then `update`. In between, the loops lend their drift.
+import bytes { Bytes }
 import ./band { Band }
 import ./limits { Limits, Ppb }
 import ./motion { Motion }
@@ -37,6 +38,8 @@ pub type Tracker {
   // baseline has been moved for its sake.
   leaving: Ppb? = none,
 }
+
+pub Tracker is Bytes
 
 // What holds of every tracker between two scans.
 pub spec fn Tracker.is_sound(self, limits: Limits) -> Bool {

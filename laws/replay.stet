@@ -60,11 +60,11 @@ fn scan_lot(edit detector: Detector, at: Size) -> Scan {
   claim detector.size() == (old detector).size() and detector.settings == old detector.settings
   claim is_next(space_of(old detector, at), space_of(detector, at), result, detector.settings)
 
-  earlier = detector.last_scan
+  earlier = copy detector
   _ = detector.scan()
   now = detector.last_scan else panic("a scan notes its time")
   Scan {
-    elapsed: time_since(earlier else now, now),
+    elapsed: earlier.time_until(now),
     overrun: detector.overrun,
     count: detector.ticks[at],
     drift: detector.lot.lent_to(at),

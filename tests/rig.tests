@@ -8,8 +8,11 @@ import loopdetector/status { Change, Event, Status }
 
 pub const truck_ppm = 6_000.0
 pub const trailer_ppm = 1_200.0
+pub const car_ppm = 900.0
 
 pub data Rig {
+  layout: Layout,
+  settings: Settings,
   detector: Detector,
   pavement: Pavement,
   // How fast each loop is warming, in degrees a minute.
@@ -29,6 +32,8 @@ pub fn Rig.new(
   for space, edit frequency in layout.frequencies { frequency = 30_000 + space % 7 * 9_001 }
 
   var rig = Rig {
+    layout,
+    settings,
     detector: Detector.new(layout, settings),
     pavement: Pavement.new(layout, seed, settings.clock_hertz),
     warming: List.filled(layout.size(), 0.0),
@@ -38,6 +43,19 @@ pub fn Rig.new(
   rig.run(1s)
   for space in 0..layout.size() { rig.detector.calibrate(space) }
   rig.run(settings.settle_time + 2s)
+  rig.events.clear()
+  rig
+}
+
+// Six trucks, a dropped trailer, a car and four free spaces, which have all stood for 10 minutes.
+pub fn Rig.busy(settings: Settings = Settings {}, seed: u64 = 0) -> Rig {
+  var rig = Rig.new(2, 6, seed, settings)
+  for space in 0..=6 { rig.pavement.spaces[space].metal_ppm = truck_ppm }
+  rig.pavement.spaces[7].metal_ppm = car_ppm
+  rig.run(1m)
+  rig.pavement.spaces[6].metal_ppm = trailer_ppm
+  rig.run(10m)
+  expect rig.detector.counts().free == 4 and rig.detector.status(6) == :dropped_trailer
   rig.events.clear()
   rig
 }
@@ -62,6 +80,19 @@ pub fn Rig.run(edit self, time: Duration) {
       if here.damage is :cut | :shorted | :wet { expect @detector.status(space) is :faulty(_) }
     }
   }
+}
+
+// Saves the detector and resumes it, on a card whose clock starts again from `uptime`.
+pub fn Rig.restart(edit self, break_time: Duration?, uptime: Duration = 0s) {
+  statuses = @statuses()
+  @detector = Detector.resume(@layout, @settings, @detector.save(), break_time)
+  expect @statuses() == statuses
+
+  var pavement = Pavement.new(@layout, u64(@pavement.time.micros()), @settings.clock_hertz)
+  pavement.spaces = @pavement.spaces
+  pavement.noise_ppm = @pavement.noise_ppm
+  pavement.pass(uptime)
+  @pavement = pavement
 }
 
 // Changes the metal above a space gradually, as a moving vehicle does.
