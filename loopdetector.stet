@@ -151,7 +151,11 @@ pub fn Detector.resume(
 
   if remembered.settings != settings { fail ResumeError.other_settings }
 
-  detector.lot.restore(take remembered.spaces)
+  // A checksum only catches accidents, and other damage mustn't make a later scan panic either.
+  if not detector.lot.restore(take remembered.spaces, Limits.new(settings, 0s)) {
+    fail ResumeError.damaged
+  }
+
   detector.break_time = if break_time is some(time) and time >= 0s { time } else { any_time }
   detector
 }

@@ -79,6 +79,10 @@ pub fn Limits.is_after_gap(self) -> Bool { @drift > @stillness or @has_gap_insid
 
 pub fn Limits.has_gap_inside(self) -> Bool { @slack > @stillness }
 
+// Whether a saved number leaves room for a scan's sums. The fastest weather that the settings allow
+// would take centuries to carry one further.
+pub fn fits(number: Ppb?) -> Bool { -(1 << 56) <= (number else 0) <= 1 << 56 }
+
 // Rounds up, so that quick scans still allow some drift. A loop can't lose more than its whole
 // frequency.
 fn drift_in(time: Duration, per_minute: Ppm) -> Margin {

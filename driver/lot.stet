@@ -47,11 +47,15 @@ pub fn Lot.new(rated_ticks: [Int], take graph: Graph) -> Lot {
   Lot { spaces, graph, samples: List.filled(rated_ticks.size, Sample.unknown) }
 }
 
-// Takes up the spaces of a save.
-pub fn Lot.restore(edit self, take spaces: List<Space>) {
-  require spaces.size == @spaces.size
+// Takes up the spaces of a save. Returns false if they're not what this lot's could have become.
+pub fn Lot.restore(edit self, take spaces: List<Space>, limits: Limits) -> Bool {
+  if spaces.size != @spaces.size { return false }
+  for at, space in spaces {
+    if not space.is_valid(@spaces[at].rated_ticks, limits) { return false }
+  }
 
   @spaces = spaces
+  true
 }
 
 pub fn Lot.calibrate(edit self, space: Size) fails CalibrationError { @spaces[space].calibrate() }

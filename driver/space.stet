@@ -2,7 +2,7 @@
 import bytes { Bytes }
 import ../settings { Settings }
 import ../status { Fault, Status }
-import ./limits { Limits, Ppb }
+import ./limits { Limits, Ppb, fits }
 import ./tracker { Contents, Tracker }
 import ./weather { Sample }
 
@@ -103,6 +103,25 @@ pub spec fn status_of(contents: Contents) -> Status {
 
 pub fn Space.new(rated_ticks: Int) -> Space { Space { rated_ticks } }
 
+// Tests a space that was read from a save, which may hold anything.
+pub fn Space.is_valid(self, rated_ticks: Int, limits: Limits) -> Bool {
+  claim if result { @rated_ticks == rated_ticks and @is_sound(limits) }
+
+  if @rated_ticks != rated_ticks or in_range(@ticks, rated_ticks) != @ticks { return false }
+  calibration = @calibration else return true
+  tracker = calibration.tracker
+  if @has_sunk or not fits(calibration.highest_free) or not tracker.is_valid(limits) {
+    return false
+  }
+
+  if @status is :faulty(_) { return true }
+
+  ticks = @ticks else return false
+  reading_of(ticks, calibration.empty_ticks) == tracker.band.reading
+    and not tracker.band.is_stale()
+    and (tracker.contents is :empty or @status == shown_as(tracker.contents))
+}
+
 // Takes the last scan's count as what the loop reads when it's empty.
 pub fn Space.calibrate(edit self) fails CalibrationError {
   if @calibration is not none or @has_sunk { fail :already_calibrated }
@@ -131,7 +150,7 @@ pub fn Space.observe(edit self, count: u32?, limits: Limits) {
   edit calibration = @calibration else return
   edit tracker = calibration.tracker
   ticks = @ticks else return tracker.miss(limits)
-  reading = (Int(calibration.empty_ticks) - ticks) * 1_000_000_000 / ticks
+  reading = reading_of(ticks, calibration.empty_ticks)
 
   if tracker.is_below_empty(reading, limits) {
     @fault = :below_empty
@@ -139,6 +158,10 @@ pub fn Space.observe(edit self, count: u32?, limits: Limits) {
   } else {
     tracker.observe(reading, limits)
   }
+}
+
+fn reading_of(ticks: Ticks, empty_ticks: Ticks) -> Ppb {
+  (Int(empty_ticks) - ticks) * 1_000_000_000 / ticks
 }
 
 fn in_range(count: u32?, rated_ticks: Int) -> Ticks? {
@@ -199,7 +222,11 @@ fn Space.next_status(self, limits: Limits) -> Status {
   // A fault lasts until the loop holds still, so one that comes and goes is never free in between.
   if @status is :faulty(_) and calibration.tracker.is_moving(limits) { return @status }
 
-  match calibration.tracker.contents {
+  shown_as(calibration.tracker.contents)
+}
+
+fn shown_as(contents: Contents) -> Status {
+  match contents {
     :empty => :free
     :vehicle | :truck => :occupied
     :trailer => :dropped_trailer

@@ -3,7 +3,7 @@
 // Each scan calls `observe` or `miss`, and then `update`. In between, the loops lend their drift.
 import bytes { Bytes }
 import ./band { Band }
-import ./limits { Limits, Ppb }
+import ./limits { Limits, Ppb, fits }
 import ./motion { Motion }
 
 // A `vehicle` is anything that hasn't stopped here with a tractor's signal, such as a car. Only
@@ -69,6 +69,48 @@ pub spec fn Tracker.is_weighed(self, limits: Limits) -> Bool {
         and @before_outage is none
         and (@contents is :empty or @baseline <= min(@band.high, @band.reading + limits.sway))
     }
+}
+
+// Tests a tracker that was read from a save, which may hold anything.
+pub fn Tracker.is_valid(self, limits: Limits) -> Bool {
+  claim result == (@is_bounded() and @is_sound(limits))
+
+  if not @is_bounded() or @is_disputed { return false }
+
+  reading = @band.reading
+  width = limits.sway + @band.slack
+  if (@motion.level - reading).abs() > limits.stillness { return false }
+  if not (0 <= reading - @band.low <= width and 0 <= @band.high - reading <= width) { return false }
+  if @band.slack < 0 or @motion.advance < 0 or (@band.unseen else 0) < 0 { return false }
+
+  if @contents is :empty {
+    if @before_outage is not none { return false }
+    if not @band.is_stale() and @signal() >= limits.arrival { return false }
+  } else if @leaving is not none {
+    return false
+  }
+
+  if @is_moving(limits) { return true }
+  if @doubt != 0 or @before_gap is not none or @before_outage is not none { return false }
+  @contents is :empty or @baseline <= @band.top(limits)
+}
+
+pub fn Tracker.is_bounded(self) -> Bool {
+  fits(@motion.level)
+    and fits(@motion.advance)
+    and fits(@band.reading)
+    and fits(@band.high)
+    and fits(@band.low)
+    and fits(@band.unseen)
+    and fits(@band.slack)
+    and fits(@baseline)
+    and fits(@doubt)
+    and fits(@load)
+    and fits(@parked_level)
+    and fits(@peak)
+    and fits(@before_outage)
+    and fits(@before_gap)
+    and fits(@leaving)
 }
 
 // Whether there's a vehicle whose load fits what it's taken for.

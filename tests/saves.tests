@@ -1,4 +1,5 @@
 // The detector is saved, and another is made from the bytes.
+import crc
 import loopdetector { Detector, ResumeError }
 import loopdetector/card { Card }
 import loopdetector/layout { Layout }
@@ -100,4 +101,58 @@ test "the same pairs, listed differently, are the same layout" {
   rig.restart(1s)
   rig.run(1m)
   expect rig.changes() == []
+}
+
+// Gives bytes the checksum that a save ends with.
+fn reseal(edit saved: List<u8>) {
+  saved.truncate(saved.size - 8)
+  saved.put_le64(crc.crc64(0, saved))
+}
+
+// If a forgery is accepted, the detector has to go on working, whatever it then reports.
+fn try_forgery(start: Rig, take saved: List<u8>) -> Bool {
+  reseal(edit saved)
+  var rig = copy start
+  rig.detector = Detector.resume(rig.layout, rig.settings, saved, 1s) catch _ { return false }
+  rig.run(4s)
+  rig.pavement.spaces[0].metal_ppm = 0.0
+  rig.pavement.spaces[1].damage = :cut
+  rig.restart(5m)
+  rig.run(2s)
+  true
+}
+
+fn small_lot() -> Rig {
+  var rig = Rig.new(1, 2)
+  rig.drive(0, truck_ppm, 1s)
+  rig
+}
+
+test "no byte causes a panic, even if the checksum is made to match" {
+  set_time_limit(120s)
+  rig = small_lot()
+  saved = rig.detector.save()
+  expect try_forgery(rig, saved)
+  for at in 0..saved.size - 8 {
+    for byte in 0..=255 {
+      var forged = copy saved
+      forged[at] = u8(byte)
+      _ = try_forgery(rig, forged)
+    }
+  }
+}
+
+// In the save's encoding, an integer's first byte has its sign and says how many bytes follow.
+test "no number causes a panic, however large it's made" {
+  rig = small_lot()
+  saved = rig.detector.save()
+  for at in 0..saved.size - 16 {
+    if saved[at] >= 64 { continue }
+    size = 1 + max(Int(saved[at] % 32) - 23, 0)
+    for first in [u8(31), 63] {
+      for number in [u64(1) << 56, u64(1) << 60, (u64(1) << 63) - 1] {
+        _ = try_forgery(rig, concat([saved[..at], [first], number.le_bytes(), saved[at + size..]]))
+      }
+    }
+  }
 }
