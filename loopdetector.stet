@@ -6,6 +6,7 @@
 pub module
 
 import ./card { Card }
+import ./driver/breaks { Timing }
 import ./driver/graph { Graph }
 import ./driver/limits { Limits }
 import ./driver/lot { Lot }
@@ -59,6 +60,7 @@ pub type Detector {
   // When the last scan started, and how much longer than `scan_time` it took.
   internal readonly last_scan: Duration? = none,
   internal readonly overrun: Wait = 0s,
+  timing: Timing = Timing.new(),
   // From resuming until the first scan, the time between that scan and the last one that was saved.
   internal readonly break_time: Wait? = none,
 }
@@ -131,6 +133,7 @@ pub fn Detector.save(self) -> List<u8> {
     frequencies: @frequencies,
     graph: @lot.graph,
     spaces: @lot.spaces,
+    timing: @timing,
   }.encode()
 }
 
@@ -156,6 +159,7 @@ pub fn Detector.resume(
     fail ResumeError.damaged
   }
 
+  detector.timing = remembered.timing
   detector.break_time = if break_time is some(time) and time >= 0s { time } else { any_time }
   detector
 }
@@ -216,7 +220,12 @@ pub fn Detector.scan(edit self) -> List<Event> uses Card {
   @break_time = none
   @scanner.measure(edit @ticks)
   @overrun = max(time_since(now, Card.uptime()) - @scan_time(), 0s)
-  events = @lot.update(@ticks, Limits.new(@settings, elapsed, @overrun))
+  limits = Limits.new(@settings, elapsed, @overrun)
+  events = match @timing.judge(@lot.spaces, @ticks, @settings, limits) {
+    none => @lot.update(@ticks, limits)
+    some(crossing) => @lot.cross(@ticks, crossing, limits)
+  }
+
   prove every at, each in @lot.spaces {
     each.is_sound(Limits.new(@settings, 0s))
       and (each.has_sunk or not old @lot.spaces[at].has_sunk)

@@ -8,6 +8,7 @@ pub table Fault | meaning: Str {
   out_of_range  | "the loop is more than a tenth off its rated frequency"
   below_empty   | "the loop runs slower than it should with nothing above it"
   sunk          | "the loop has fallen further than weather could take it, and has to be reset"
+  coming_back   | "scanning has had a break: wait, and the space comes back once its loop is steady"
 }
 
 pub type Status = free | occupied | dropped_trailer | faulty(Fault)

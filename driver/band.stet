@@ -66,6 +66,16 @@ fn Band.fall(edit self, limits: Limits) {
   @calm_for = -limits.stall
 }
 
+// Starts again from the first reading after a long break.
+pub fn Band.restart(edit self, reading: Ppb, course: Course, limits: Limits) {
+  self = Band { reading, high: reading, low: reading, calm_for: -limits.stall, slack: limits.slack }
+  match course {
+    :standing => {}
+    :rising => @rise(limits)
+    :falling => @fall(limits)
+  }
+}
+
 // Ends a vehicle's move, and leaves the whole band to traffic again.
 pub fn Band.rest(edit self) {
   @high = @reading

@@ -5,6 +5,9 @@ import ./limits { Limits, Ppb }
 
 const fewest_agreeing = 5
 
+// How a long break ends: with the lot's weather, or with every calibration lost.
+pub type Crossing = bridged(Ppb) | lost
+
 // What one loop's change over a bridged break shows.
 pub type Verdict = agrees | moved | unclear
 

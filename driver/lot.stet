@@ -1,5 +1,6 @@
 // All the spaces together. It's given each scan's counts, and never touches the card.
 import ../status { Change, Counts, Event, Status }
+import ./bridge { Crossing }
 import ./graph { Graph }
 import ./limits { Limits, Ppb }
 import ./space { CalibrationError, Space, is_broken }
@@ -104,6 +105,22 @@ pub fn Lot.update(edit self, counts: [u32?], limits: Limits) -> List<Event> {
     space.update(weather.drift_at(at, @samples, @graph, lot_drift), limits)
     if space.status != previous {
       events.push(Event { space: at, change: change(previous, space.status), status: space.status })
+    }
+  }
+
+  events
+}
+
+// Takes the place of `update`, in the scan that ends a long break.
+pub fn Lot.cross(edit self, counts: [u32?], crossing: Crossing, limits: Limits) -> List<Event> {
+  require counts.size == @spaces.size
+
+  var events = List<Event>()
+  for at, edit space in @spaces {
+    previous = space.status
+    space.cross(counts[at], crossing, limits)
+    if space.status != previous {
+      events.push(Event { space: at, change: :failed, status: space.status })
     }
   }
 

@@ -2,6 +2,7 @@
 import bytes { Bytes }
 import ../layout { Hertz }
 import ../settings { Settings }
+import ./breaks { Timing }
 import ./envelope
 import ./graph { Graph }
 import ./space { Space }
@@ -20,7 +21,13 @@ ResumeError is Shown {
 }
 
 // The layout and the settings are kept whole, and not as a hash, so no other can pass for them.
-pub data Memory { settings: Settings, frequencies: List<Hertz>, graph: Graph, spaces: List<Space> }
+pub data Memory {
+  settings: Settings,
+  frequencies: List<Hertz>,
+  graph: Graph,
+  spaces: List<Space>,
+  timing: Timing,
+}
 
 Memory is Bytes
 

@@ -2,6 +2,7 @@
 import bytes { Bytes }
 import ../settings { Settings }
 import ../status { Fault, Status }
+import ./bridge { Crossing }
 import ./limits { Limits, Ppb, fits }
 import ./tracker { Contents, Tracker }
 import ./weather { Sample }
@@ -144,9 +145,7 @@ pub fn Space.observe(edit self, count: u32?, limits: Limits) {
       and now.parked_level == was.parked_level
   }
 
-  @ticks = in_range(count, @rated_ticks)
-  @fault = if count is none { :no_signal } else if @ticks is none { :out_of_range } else { none }
-
+  @note_count(count)
   edit calibration = @calibration else return
   edit tracker = calibration.tracker
   ticks = @ticks else return tracker.miss(limits)
@@ -158,6 +157,11 @@ pub fn Space.observe(edit self, count: u32?, limits: Limits) {
   } else {
     tracker.observe(reading, limits)
   }
+}
+
+fn Space.note_count(edit self, count: u32?) {
+  @ticks = in_range(count, @rated_ticks)
+  @fault = if count is none { :no_signal } else if @ticks is none { :out_of_range } else { none }
 }
 
 fn reading_of(ticks: Ticks, empty_ticks: Ticks) -> Ppb {
@@ -197,6 +201,49 @@ pub fn Space.update(edit self, drift: Ppb?, limits: Limits) {
 
   @status = @next_status(limits)
   @check_for_sinking(limits)
+}
+
+// How wrong the baseline may be, if there is one.
+pub fn Space.doubt(self) -> Ppb? { @calibration?.tracker.doubt }
+
+// How far the loop has changed over a long break, if it's one of those that are counted.
+pub fn Space.change(self, count: u32?) -> Ppb? {
+  calibration = try @calibration
+  if @status is :faulty(_) { return none }
+  ticks = try in_range(count, @rated_ticks)
+  reading_of(ticks, calibration.empty_ticks) - calibration.tracker.band.reading
+}
+
+// Takes the place of both halves, in the scan that ends a long break.
+pub fn Space.cross(edit self, count: u32?, crossing: Crossing, limits: Limits) {
+  @note_count(count)
+  if crossing is :bridged(weather) and @change(count) is some(change) {
+    @bridge(change, weather, limits)
+  } else {
+    @calibration = none
+  }
+
+  is_coming_back = @fault is none and @calibration is not none
+  @status = if is_coming_back { :faulty(:coming_back) } else { @next_status(limits) }
+  @check_for_sinking(limits)
+}
+
+fn Space.bridge(edit self, change: Ppb, weather: Ppb, limits: Limits) {
+  edit calibration = @calibration else return
+  edit tracker = calibration.tracker
+  reading = tracker.band.reading + change
+  match bridge.verdict(change, weather, limits.drift + limits.slack, limits) {
+    :agrees => tracker.stay_through(reading, limits)
+    :unclear => @calibration = none
+
+    // No vehicle's move explains this, so it's the start of an outage, and the vehicle is kept.
+    :moved if tracker.is_below_empty(reading - weather, limits) => {
+      tracker.miss(limits)
+      tracker.update(weather, limits)
+      @fault = :below_empty
+    }
+    :moved => tracker.move_through(reading, weather, limits)
+  }
 }
 
 // The baseline follows a loop that sinks in small steps, so this goes by the readings alone.

@@ -1,8 +1,9 @@
 // Follows one calibrated loop: what it would read if it were empty, and what's standing on it.
 //
 // Each scan calls `observe` or `miss`, and then `update`. In between, the loops lend their drift.
+// The scan that ends a long break calls `stay_through` or `move_through` instead.
 import bytes { Bytes }
-import ./band { Band }
+import ./band { Band, Course }
 import ./limits { Limits, Ppb, fits }
 import ./motion { Motion }
 
@@ -209,7 +210,49 @@ pub fn Tracker.update(edit self, drift: Ppb?, limits: Limits) {
     }
   }
 
-  // A space is taken by its first reading, but is only given up when the movement has stopped.
+  @check_for_arrival(limits)
+  if @contents is not :empty and not @is_moving(limits) { @check_for_tractor(limits) }
+}
+
+// Takes in the first reading after a long break in which nothing came or went. All of the change
+// goes into the baseline, so the load owes nothing to the lot's weather.
+pub fn Tracker.stay_through(edit self, reading: Ppb, limits: Limits) {
+  // A move that was under way ended where it was last seen, which may have been after a stall.
+  if @is_moving(limits) {
+    @doubt += @band.slack
+    @weigh(limits)
+  }
+
+  if @band.course is not :standing { @end_move(limits) }
+
+  @restart(reading, :standing, limits)
+  @baseline = if @contents is :empty { reading } else { reading - @load }
+  @parked_level = reading
+  @peak = reading
+}
+
+// Takes in the first reading after a long break in which a vehicle moved. It's weighed once the
+// loop is steady.
+pub fn Tracker.move_through(edit self, reading: Ppb, weather: Ppb, limits: Limits) {
+  has_fallen = reading < @band.reading
+  @baseline += weather
+  @parked_level = max(@parked_level, max(@motion.level, reading))
+  @was_falling = @was_falling or has_fallen
+  @restart(reading, if has_fallen { :falling } else { :rising }, limits)
+  @check_for_arrival(limits)
+}
+
+// After a long break, a loop has to be steady for as long as after any other fault.
+fn Tracker.restart(edit self, reading: Ppb, course: Course, limits: Limits) {
+  @motion.miss(limits)
+  @motion.restart(reading, limits)
+  @band.restart(reading, course, limits)
+  @before_outage = none
+  @before_gap = none
+}
+
+// A space is taken by its first reading, but is only given up when the movement has stopped.
+fn Tracker.check_for_arrival(edit self, limits: Limits) {
   if @contents is :empty and @has_arrived(limits) {
     @contents = :vehicle
     @parked_level = @motion.level
@@ -217,8 +260,6 @@ pub fn Tracker.update(edit self, drift: Ppb?, limits: Limits) {
     @motion.unsettle(limits)
     @band.rise(limits)
   }
-
-  if @contents is not :empty and not @is_moving(limits) { @check_for_tractor(limits) }
 }
 
 // Only a vehicle can lift the loop out of its band. It may be the one that was leaving, so then
@@ -334,7 +375,10 @@ fn Tracker.has_fallen(self, limits: Limits) -> Bool {
 // longer, since traffic may be hiding a part of a crawl, or the next move may have begun.
 fn Tracker.finish_move(edit self, limits: Limits) {
   if @band.calm_for < limits.quiet_time * if @motion.is_quiet(limits) { 1 } else { 3 } { return }
+  @end_move(limits)
+}
 
+fn Tracker.end_move(edit self, limits: Limits) {
   // A crawl's last step looks like weather, so it corrects the load but never gives up the space.
   // Nor can it be as much as a tractor, so anything more is the baseline's error.
   own = @motion.level - @load

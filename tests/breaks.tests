@@ -1,0 +1,165 @@
+// Scanning stops for minutes, and the world goes on meanwhile.
+import loopdetector/settings { Settings }
+import loopdetector/status { Change, Counts, Event, Status }
+import ./rig { Rig, trailer_ppm, truck_ppm }
+
+const coming_back = Status.faulty(:coming_back)
+const uncalibrated = Status.faulty(:uncalibrated)
+
+type Kind = restart | stall
+
+// Has the next scan start this long after the last one did.
+fn pause(edit rig: Rig, length: Duration, kind: Kind = :restart) {
+  match kind {
+    :restart => rig.restart(length)
+    :stall => rig.pavement.pass(length - 1s / rig.scans_per_second)
+  }
+}
+
+fn warm(edit rig: Rig, ppm: F64) {
+  for edit here in rig.pavement.spaces { here.degrees += ppm / 60.0 }
+}
+
+// Expects every space to be coming back in the next scan, and to have come back within 15 s.
+fn expect_back(edit rig: Rig, statuses: [Status]) {
+  rig.run(1s)
+  expect rig.statuses() == List.filled(12, coming_back)
+  expect replace(edit rig.events, []).map(event => event.change) == List.filled(12, Change.failed)
+  rig.run(14s)
+  rig.events.sort_by(event => event.space)
+  expect rig.events
+    == List.filled_by(12, space => Event { space, change: :restored, status: statuses[space] })
+  rig.events.clear()
+}
+
+test "a lot that cools in a break comes back as it was, and sees its weakest vehicles leave" {
+  var rig = Rig.busy()
+  before = rig.statuses()
+  pause(edit rig, 5m, each(Kind.all))
+  warm(edit rig, -1_000.0)
+  expect_back(edit rig, before)
+  expect rig.detector.counts() == Counts { free: 4, occupied: 8, faulty: 0 }
+
+  rig.run(10m)
+  rig.drive(6, 0.0)
+  rig.drive(7, 0.0)
+  expect rig.changes() == [(6, :departed), (7, :departed)]
+}
+
+fn lot_after_four_moves() -> Rig {
+  var rig = Rig.busy()
+  pause(edit rig, 5m, each(Kind.all))
+  warm(edit rig, 500.0)
+  for (space, ppm) in [(0, 0.0), (1, trailer_ppm), (6, 0.0), (8, truck_ppm)] {
+    rig.pavement.spaces[space].metal_ppm = ppm
+  }
+
+  rig
+}
+
+test "vehicles that moved in a break are weighed, unless weather could read the same" {
+  var rig = lot_after_four_moves()
+  rig.run(15s)
+  expect [0, 8, 6].map(space => rig.detector.status(space)) == [:free, :occupied, uncalibrated]
+  expect rig.detector.counts() == Counts { free: 4, occupied: 7, faulty: 1 }
+  rig.run(45s)
+  expect rig.detector.status(1) == :dropped_trailer
+  rig.run(10m)
+  expect not rig.events.any(event => event.change is :arrived | :departed)
+}
+
+test "a break is not bridged if only seven of twelve agree" {
+  var rig = lot_after_four_moves()
+  rig.pavement.spaces[2].metal_ppm = 0.0
+  for time in [1s, 10m] {
+    rig.run(time)
+    expect rig.statuses() == List.filled(12, uncalibrated)
+  }
+}
+
+test "a break of exactly 8 minutes is bridged, and a longer one isn't" {
+  var rig = Rig.busy()
+  before = rig.statuses()
+  kind = each(Kind.all)
+  pause(edit rig, 8m, kind)
+  expect_back(edit rig, before)
+  pause(edit rig, 8m + 1us, kind)
+  rig.run(1s)
+  expect rig.statuses() == List.filled(12, uncalibrated)
+}
+
+test "a trailer whose loop doesn't warm with the rest is never taken to have left" {
+  var rig = Rig.busy()
+  var expected = rig.statuses()
+  expected[6] = uncalibrated
+  pause(edit rig, 5m)
+  warm(edit rig, 1_000.0)
+  rig.pavement.spaces[6].degrees = 0.0
+  rig.run(15s)
+  expect rig.statuses() == expected
+  rig.run(10m)
+  expect rig.events.filter(event => event.space == 6).map(event => event.status) == [uncalibrated]
+}
+
+test "a loop that had sunk stays sunk, and one that's cut in a break loses its calibration" {
+  var rig = Rig.busy()
+  var expected = rig.statuses()
+  for _ in 0..6 {
+    rig.pavement.spaces[9].degrees -= 500.0 / 60.0
+    rig.run(40s)
+  }
+
+  expected[9] = :faulty(:sunk)
+  expect rig.statuses() == expected
+  pause(edit rig, 5m)
+  rig.pavement.spaces[10].damage = :cut
+  rig.run(15s)
+  expected[10] = :faulty(:no_signal)
+  expect rig.statuses() == expected
+
+  rig.pavement.spaces[10].damage = none
+  rig.run(15s)
+  expected[10] = uncalibrated
+  expect rig.statuses() == expected
+  expect rig.detector.calibrate(9) fails :already_calibrated
+  rig.detector.reset(9)
+  expect rig.detector.calibrate(9) succeeds
+}
+
+// The limits are those of the driver before it could bridge a break.
+test "a break is bridged just when it would have lost the calibrations, at any pace" {
+  (scans_per_second, longest) = each((1, 73s), (2, 72.5s), (10, 72.1s))
+  var rig = Rig.busy()
+  before = rig.statuses()
+  rig.scans_per_second = scans_per_second
+  rig.run(1s)
+  kind = each(Kind.all)
+  pause(edit rig, longest, kind)
+  rig.run(1m)
+  expect rig.changes() == []
+  pause(edit rig, longest + each(1ms, 1s, 3s), kind)
+  expect_back(edit rig, before)
+}
+
+test "two short breaks with no time to settle between them make a long one" {
+  var rig = Rig.busy()
+  before = rig.statuses()
+  pause(edit rig, 60s)
+  rig.run(2s)
+  pause(edit rig, 60s)
+  expect_back(edit rig, before)
+}
+
+test "the limits of a break follow the settings" {
+  var rig = Rig.busy(Settings { presence: 700, local_drift_per_minute: 20, settle_time: 10s })
+  var expected = rig.statuses()
+  expected[0] = :free
+  pause(edit rig, 14m)
+  rig.pavement.spaces[0].metal_ppm = 0.0
+  rig.pavement.spaces[11].degrees += 380.0 / 60.0
+  rig.run(35s)
+  expect rig.statuses() == expected
+  pause(edit rig, 14m + 1s)
+  rig.run(1s)
+  expect rig.statuses() == List.filled(12, uncalibrated)
+}
