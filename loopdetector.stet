@@ -221,7 +221,7 @@ pub fn Detector.scan(edit self) -> List<Event> uses Card {
   @scanner.measure(edit @ticks)
   @overrun = max(time_since(now, Card.uptime()) - @scan_time(), 0s)
   limits = Limits.new(@settings, elapsed, @overrun)
-  events = match @timing.judge(@lot.spaces, @ticks, @settings, limits) {
+  events = match @timing.judge(@lot.spaces, @ticks, @settings, elapsed, @overrun) {
     none => @lot.update(@ticks, limits)
     some(crossing) => @lot.cross(@ticks, crossing, limits)
   }

@@ -51,6 +51,9 @@ pub fn Band.miss(edit self, limits: Limits) {
   @unseen = (@unseen else 0) + if @course is :standing { limits.drift } else { 0 }
 }
 
+// Notes a scan whose reading is left out, because a long break fell inside it.
+pub fn Band.skip(edit self, limits: Limits) { @unseen = (@unseen else 0) + limits.drift }
+
 pub fn Band.is_stale(self) -> Bool { @unseen is not none }
 
 // A vehicle drags the band along, and stays at its edge, so the rest of even a crawl is seen.

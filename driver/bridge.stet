@@ -5,8 +5,10 @@ import ./limits { Limits, Ppb }
 
 const fewest_agreeing = 5
 
-// How a long break ends: with the lot's weather, or with every calibration lost.
-pub type Crossing = bridged(Ppb) | lost
+// What a scan makes of a long break. One that has a gap inside it leaves the break `unfinished`,
+// since each loop may have been read on either side. Otherwise the break ends, with the lot's
+// weather or with every calibration lost.
+pub type Crossing = unfinished | bridged(Ppb) | lost
 
 // What one loop's change over a bridged break shows.
 pub type Verdict = agrees | moved | unclear

@@ -111,7 +111,7 @@ pub fn Lot.update(edit self, counts: [u32?], limits: Limits) -> List<Event> {
   events
 }
 
-// Takes the place of `update`, in the scan that ends a long break.
+// Takes the place of `update`, in a scan that's part of a long break or ends it.
 pub fn Lot.cross(edit self, counts: [u32?], crossing: Crossing, limits: Limits) -> List<Event> {
   require counts.size == @spaces.size
 

@@ -30,6 +30,8 @@ data Calibration {
   tracker: Tracker,
   // The highest reading with which the space was free, less all that weather can have done since.
   highest_free: Ppb? = none,
+  // Whether the space is only faulty because of a long break that's unfinished.
+  is_interrupted: Bool = false,
 }
 
 pub type CalibrationError = no_reading | already_calibrated
@@ -209,15 +211,22 @@ pub fn Space.doubt(self) -> Ppb? { @calibration?.tracker.doubt }
 // How far the loop has changed over a long break, if it's one of those that are counted.
 pub fn Space.change(self, count: u32?) -> Ppb? {
   calibration = try @calibration
-  if @status is :faulty(_) { return none }
+  if not @was_working() { return none }
   ticks = try in_range(count, @rated_ticks)
   reading_of(ticks, calibration.empty_ticks) - calibration.tracker.band.reading
 }
 
-// Takes the place of both halves, in the scan that ends a long break.
+// Whether the space wasn't faulty before the long break that's being crossed.
+fn Space.was_working(self) -> Bool { @status is not :faulty(_) or @is_interrupted() }
+
+pub fn Space.is_interrupted(self) -> Bool { @calibration?.is_interrupted else false }
+
+// Takes the place of both halves, in a scan that's part of a long break or ends it.
 pub fn Space.cross(edit self, count: u32?, crossing: Crossing, limits: Limits) {
   @note_count(count)
-  if crossing is :bridged(weather) and @change(count) is some(change) {
+  if crossing is :unfinished and @was_working() {
+    @interrupt(limits)
+  } else if crossing is :bridged(weather) and @change(count) is some(change) {
     @bridge(change, weather, limits)
   } else {
     @calibration = none
@@ -228,11 +237,19 @@ pub fn Space.cross(edit self, count: u32?, crossing: Crossing, limits: Limits) {
   @check_for_sinking(limits)
 }
 
+fn Space.interrupt(edit self, limits: Limits) {
+  edit calibration = @calibration else return
+  calibration.is_interrupted = true
+  calibration.tracker.skip(limits)
+}
+
 fn Space.bridge(edit self, change: Ppb, weather: Ppb, limits: Limits) {
   edit calibration = @calibration else return
+  calibration.is_interrupted = false
   edit tracker = calibration.tracker
   reading = tracker.band.reading + change
-  match bridge.verdict(change, weather, limits.drift + limits.slack, limits) {
+  allowed = (tracker.band.unseen else 0) + limits.drift + limits.slack
+  match bridge.verdict(change, weather, allowed, limits) {
     :agrees => tracker.stay_through(reading, limits)
     :unclear => @calibration = none
 

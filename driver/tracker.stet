@@ -1,7 +1,7 @@
 // Follows one calibrated loop: what it would read if it were empty, and what's standing on it.
 //
 // Each scan calls `observe` or `miss`, and then `update`. In between, the loops lend their drift.
-// The scan that ends a long break calls `stay_through` or `move_through` instead.
+// The scans of a long break call `skip`, `stay_through` or `move_through` instead.
 import bytes { Bytes }
 import ./band { Band, Course }
 import ./limits { Limits, Ppb, fits }
@@ -161,6 +161,9 @@ pub fn Tracker.miss(edit self, limits: Limits) {
     @before_outage = @band.reading - @baseline
   }
 }
+
+// Notes a scan that has a long break inside it. The tracker stays as the last whole scan left it.
+pub fn Tracker.skip(edit self, limits: Limits) { @band.skip(limits) }
 
 // Traffic may never let a loop be still, so one that stays in its band counts as having stopped.
 pub fn Tracker.is_moving(self, limits: Limits) -> Bool {

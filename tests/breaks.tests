@@ -2,6 +2,7 @@
 import loopdetector/settings { Settings }
 import loopdetector/status { Change, Counts, Event, Status }
 import ./rig { Rig, trailer_ppm, truck_ppm }
+import ./stalling { Stall, last_place, scan_through }
 
 const coming_back = Status.faulty(:coming_back)
 const uncalibrated = Status.faulty(:uncalibrated)
@@ -162,4 +163,70 @@ test "the limits of a break follow the settings" {
   pause(edit rig, 14m + 1s)
   rig.run(1s)
   expect rig.statuses() == List.filled(12, uncalibrated)
+}
+
+test "a lot that cools in a stall inside a scan comes back too, wherever the stall falls" {
+  start = Rig.busy()
+  for place in 0..=last_place(start) {
+    var rig = copy start
+    scan_through(edit rig, Stall { time: 5m - 1s, warming_ppm: -1_000.0 }, place)
+    expect_back(edit rig, start.statuses())
+    rig.run(10m)
+    rig.drive(6, 0.0)
+    rig.drive(7, 0.0)
+    expect rig.changes() == [(6, :departed), (7, :departed)]
+  }
+}
+
+test "a stall of any length ends the same inside a scan as between two, even with a restart after it" {
+  start = Rig.busy()
+  seconds = each(71, 72, 73, 74, 76, 300, 479, 480)
+  stall = Stall {
+    time: seconds * 1s,
+    warming_ppm: F64(seconds),
+    additions: [(0, -truck_ppm), (8, truck_ppm)],
+  }
+
+  var between = copy start
+  stall.happen(edit between.pavement)
+  between.run(1m)
+  expect between.detector.counts().faulty == if seconds < 480 { 0 } else { 12 }
+
+  for place in 0..=last_place(start) {
+    for restarts in [false, true] {
+      var inside = copy start
+      scan_through(edit inside, stall, place)
+      if restarts { inside.restart(stall.time + 1s) }
+      inside.run(1m)
+      expect inside.statuses() == between.statuses()
+      expect inside.events.count(event => event.change is :restored)
+        == between.events.count(event => event.change is :restored)
+    }
+  }
+}
+
+test "stalls inside one scan after another add up to one break" {
+  var rig = Rig.busy()
+  before = rig.statuses()
+  (scans, is_bridged) = each((4, true), (5, false))
+  for _ in 0..scans {
+    scan_through(edit rig, Stall { time: 100s, warming_ppm: -390.0 }, 9)
+  }
+
+  if is_bridged {
+    expect_back(edit rig, before)
+  } else {
+    expect rig.statuses() == List.filled(12, uncalibrated)
+  }
+}
+
+test "a count that's only missing in the scan that stalled doesn't lose a calibration" {
+  var rig = Rig.busy()
+  before = rig.statuses()
+  rig.pavement.spaces[8].damage = :cut
+  scan_through(edit rig, Stall { time: 5m }, 0)
+  expect rig.detector.status(8) == :faulty(:no_signal)
+  rig.pavement.spaces[8].damage = none
+  rig.run(15s)
+  expect rig.statuses() == before
 }
