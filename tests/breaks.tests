@@ -230,3 +230,77 @@ test "a count that's only missing in the scan that stalled doesn't lose a calibr
   rig.run(15s)
   expect rig.statuses() == before
 }
+
+test "a move that hadn't settled before a break is weighed as it was last seen" {
+  var rig = Rig.busy()
+  var expected = rig.statuses()
+  (space, ppm, status) = each(
+    (0, 0.0, Status.free),
+    (6, 0.0, Status.free),
+    (0, trailer_ppm, Status.dropped_trailer),
+    (6, truck_ppm, Status.occupied),
+    (8, 700.0, Status.occupied),
+  )
+  expected[space] = status
+  rig.pavement.spaces[space].metal_ppm = ppm
+  rig.run(each(1s, 3s, 20s))
+  pause(edit rig, 8m)
+  warm(edit rig, each(-1_900.0, 0.0, 1_900.0))
+  rig.run(1m)
+  expect rig.statuses() == expected
+
+  rig.drive(space, 0.0, 1s)
+  expect rig.detector.status(space) == :free
+}
+
+test "a truck that's halfway in or out at either end of a break is followed" {
+  var rig = Rig.busy()
+  var expected = rig.statuses()
+  rig.add_metal([(0, -3_000.0), (8, 3_000.0)], 15s)
+  pause(edit rig, 8m)
+  warm(edit rig, each(-500.0, 500.0))
+  rig.add_metal([(0, -3_000.0), (8, 3_000.0), (1, -3_000.0), (9, 3_000.0)], 1s)
+  rig.add_metal([(1, -3_000.0), (9, 3_000.0)], 15s)
+  rig.run(15s)
+  for space in [0, 1] { expected[space] = :free }
+  for space in [8, 9] { expected[space] = :occupied }
+  expect rig.statuses() == expected
+}
+
+test "a loop that's wet after a break keeps its car, even if the lot's weather is wrong" {
+  var rig = Rig.busy()
+  pause(edit rig, 5m)
+  for space in 0..12 {
+    rig.pavement.spaces[space].degrees = if space == 7 { -5.0 } else { 5.0 }
+  }
+
+  rig.pavement.spaces[7].damage = :wet
+  rig.run(20s)
+  expect rig.detector.status(7) == :faulty(:below_empty)
+  rig.pavement.spaces[7].damage = none
+  rig.run(10m)
+  expect not rig.events.any(event => event.space == 7 and event.status is :free)
+}
+
+test "a loop that sinks a little in each of many breaks is found to have sunk" {
+  var rig = Rig.busy()
+  kind = each(Kind.all)
+  for _ in 0..8 {
+    pause(edit rig, 80s, kind)
+    warm(edit rig, -300.0)
+    rig.pavement.spaces[9].degrees -= 320.0 / 60.0
+    rig.run(12s)
+  }
+
+  expect rig.detector.status(9) == :faulty(:sunk)
+  expect rig.detector.counts() == Counts { free: 3, occupied: 8, faulty: 1 }
+}
+
+test "a space that's still coming back isn't counted in the next break" {
+  var rig = Rig.busy()
+  pause(edit rig, 5m)
+  rig.run(5s)
+  pause(edit rig, 5m)
+  rig.run(1s)
+  expect rig.statuses() == List.filled(12, uncalibrated)
+}
