@@ -61,8 +61,11 @@ Times and signals here are for the default settings.
 - A loop also loses its calibration if its neighbors' drift says that a vehicle moved during an
   outage, but weather alone could explain its own readings. In steady weather, that's so when a
   1,200 ppm trailer leaves in an outage of more than 3.5 minutes.
-- If scanning stalls for over 25 s before a vehicle's move is over, and its loop falls by no more than
-  weather and traffic could make it, the space is only given up if it would be in the fastest cooling.
+- If scanning stalls before a vehicle's move is over, and its loop falls by no more than weather and
+  traffic could make it, then or later in that move, the space is only given up if it would be had the
+  stall been in the fastest cooling.
+- If a loop agrees, a move that hadn't settled before the break is weighed as it was last seen. So a
+  truck that left a second before a break comes back as a free space.
 - A calibrated space can't be calibrated again until it's reset, so calibrating the whole lot can't
   free a parked truck's space by accident.
 - A space that's reset and calibrated between two scans is never faulty for that. If it was occupied,

@@ -79,6 +79,9 @@ pub fn Limits.is_after_gap(self) -> Bool { @drift > @stillness or @has_gap_insid
 
 pub fn Limits.has_gap_inside(self) -> Bool { @slack > @stillness }
 
+// Whether this scan stalled, or came over a second later than even a slow card's would.
+pub fn Limits.is_after_stall(self) -> Bool { @stall > 0s or @drift > @slack + 2 * @drift_a_second }
+
 // Whether a saved number leaves room for a scan's sums. The fastest weather that the settings allow
 // would take centuries to carry one further.
 pub fn fits(number: Ppb?) -> Bool { -(1 << 56) <= (number else 0) <= 1 << 56 }

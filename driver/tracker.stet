@@ -30,9 +30,11 @@ pub type Tracker {
   // If a reading has been missed under a standing vehicle since the loop last stopped, how far the
   // one before it was above the baseline.
   pub readonly before_outage: Ppb? = none,
-  // If there has been a gap during a vehicle's move since the loop last stopped, the reading
-  // before.
+  // If there has been a gap during a vehicle's move since the loop last stopped, how far the
+  // reading before it was above the baseline.
   before_gap: Ppb? = none,
+  // How far too high the gaps during a vehicle's move may have left the baseline.
+  unseen_cooling: Ppb = 0,
   // Whether the borrowed drift says that a vehicle moved in an outage, and its own loop doesn't.
   is_disputed: Bool = false,
   // If a vehicle that has given up the space may still be crawling off the loop, how far the
@@ -111,6 +113,7 @@ pub fn Tracker.is_bounded(self) -> Bool {
     and fits(@peak)
     and fits(@before_outage)
     and fits(@before_gap)
+    and fits(@unseen_cooling)
     and fits(@leaving)
 }
 
@@ -142,9 +145,9 @@ pub fn Tracker.observe(edit self, reading: Ppb, limits: Limits) {
   was_standing = @band.course is :standing
   if @band.is_stale() { @motion.restart(reading, limits) } else { @motion.observe(reading, limits) }
 
-  // A stall that's too short for a gap can still make one of the next scan.
-  is_gap = limits.is_after_gap() or (limits.stall > 0s and @motion.movement is :moving)
-  if is_gap and not was_standing { @before_gap = @before_gap else @band.reading }
+  // A stall that's too short for a gap counts as one if the loop moved in it.
+  is_gap = limits.is_after_gap() or (limits.is_after_stall() and @motion.movement is :moving)
+  if is_gap and not was_standing { @before_gap = @before_gap else (@band.reading - @baseline) }
 
   @band.observe(reading, limits)
   if @band.course is :falling { @was_falling = true }
@@ -241,6 +244,7 @@ pub fn Tracker.move_through(edit self, reading: Ppb, weather: Ppb, limits: Limit
   @baseline += weather
   @parked_level = max(@parked_level, max(@motion.level, reading))
   @was_falling = @was_falling or has_fallen
+  @unseen_cooling = 0
   @restart(reading, if has_fallen { :falling } else { :rising }, limits)
   @check_for_arrival(limits)
 }
@@ -260,6 +264,7 @@ fn Tracker.check_for_arrival(edit self, limits: Limits) {
     @contents = :vehicle
     @parked_level = @motion.level
     @leaving = none
+    @unseen_cooling = 0
     @motion.unsettle(limits)
     @band.rise(limits)
   }
@@ -310,10 +315,12 @@ fn Tracker.weigh(edit self, limits: Limits) {
     }
   }
 
-  change = (@signal() - @load).abs()
-  if change <= @doubt + limits.stillness / 2 {
+  if @before_gap is not none { @unseen_cooling += @doubt + limits.slack }
+  change = @signal() - @load
+  if change.abs() <= @doubt + limits.stillness / 2 {
     // Nothing has changed. Blame the baseline, or each disturbance would add its error to the load.
     @baseline = @motion.level - @load
+    if @before_gap is not none { @unseen_cooling += change }
   } else if @contents is not :empty and @band.course is not :standing {
     @allow_for_gap(limits)
     @load = @signal()
@@ -350,13 +357,15 @@ fn Tracker.weigh(edit self, limits: Limits) {
 
 // Until a vehicle's move is over, the band takes any fall for more of it. But the vehicle may have
 // stood still through a gap, if the fall is no more than weather and traffic could make. Then the
-// weather mustn't be what leaves too little for a vehicle.
+// weather mustn't be what leaves too little for a vehicle, now or when more traffic goes.
 fn Tracker.allow_for_gap(edit self, limits: Limits) {
-  before = @before_gap else return
-  fall = before - @motion.level
-  cooling = min(fall, @doubt)
-  if fall <= @doubt + limits.sway and @signal() < limits.departure <= @signal() + cooling {
+  fall = (@before_gap else @load) - @signal()
+  if fall > @doubt + limits.slack + limits.sway { @unseen_cooling = 0 }
+
+  cooling = min(fall, @unseen_cooling)
+  if @signal() < limits.departure <= @signal() + cooling {
     @baseline -= cooling
+    @unseen_cooling -= cooling
   }
 }
 
@@ -390,6 +399,7 @@ fn Tracker.end_move(edit self, limits: Limits) {
   @weigh(limits)
   @band.rest()
   @leaving = none
+  @unseen_cooling = 0
 
   // The next vehicle may have begun to come, so the one that left mustn't count as a peak.
   @peak = @motion.level

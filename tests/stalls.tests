@@ -1,7 +1,7 @@
 // A scan hangs partway, and the world goes on meanwhile.
 import loopdetector/status { Event }
 import ./rig { Rig, truck_ppm }
-import ./stalling { Stall, scan_through }
+import ./stalling { Stall, last_place, scan_through }
 
 // A scan of a row of three makes twelve calls that can take time. A stall comes after this many of
 // them: the first group is measured in the fifth, and the second in the tenth.
@@ -254,4 +254,75 @@ test "a stall never frees a trailer, however soon after it was dropped" (
 ) {
   events = drop_before_a_stall(F64(trailer), pause * 1s, seconds, place)
   expect not events.any(event => event.space == 1 and event.status is :free)
+}
+
+// Generated breaks found this. The traffic that came in the stall hid its cooling from the
+// weighing.
+test "a trailer that has just been dropped stands through a stall, and the traffic that follows it" {
+  (trailer, seconds, cooling) = each((750.0, 25, 64.0), (750.0, 40, 160.0), (900.0, 70, 280.0))
+  var rig = lot_in_traffic(:truck, true)
+  rig.add_metal([(1, trailer - truck_ppm - traffic_ppm)], 1s)
+  _ = rig.changes()
+  rig.run(each(0s, 5s))
+  stall = Stall { time: seconds * 1s, warming_ppm: -cooling, additions: [(1, traffic_ppm)] }
+  if each(none, 0, 12) is some(place) {
+    scan_through(edit rig, stall, place)
+  } else {
+    stall.happen(edit rig.pavement)
+  }
+
+  rig.run(7s)
+  rig.add_metal([(1, -traffic_ppm)], 1s)
+  rig.run(5m)
+  expect rig.changes() == [(1, :trailer_dropped)]
+
+  rig.drive(1, 0.0, 1s)
+  expect rig.changes() == [(1, :departed)]
+}
+
+// Generated breaks found this too. The trailer is weighed in the very scan that stalled.
+test "so does one whose loop has been calm for a while, in a short stall inside a scan" {
+  var rig = lot_in_traffic(:truck, true)
+  rig.add_metal([(1, 720.0 - truck_ppm)], 1s)
+  rig.run(8s)
+  rig.add_metal([(1, -traffic_ppm)], 1s)
+  rig.run(14s)
+  rig.add_metal([(1, traffic_ppm)], 1s)
+  _ = rig.changes()
+  scan_through(edit rig, stall_of(24, -4.0, true), each(0..=12))
+  rig.run(5m)
+  expect rig.changes() == [(1, :trailer_dropped)]
+}
+
+// And this. The cooling that the neighbors had lent made the fall seem too large for traffic.
+test "so does one that's in three stalls in a row, of which only the last is a gap" {
+  var rig = lot_in_traffic(:truck, true)
+  rig.add_metal([(1, 750.0 - truck_ppm)], 1s)
+  rig.run(each(0..4) * 1s)
+  _ = rig.changes()
+  scan_through(edit rig, stall_of(20, -4.0, true), 0)
+  scan_through(edit rig, stall_of(20, -4.0, false), 0)
+  stall_of(15, -4.0, true).happen(edit rig.pavement)
+  rig.run(5m)
+  expect rig.changes() == [(1, :trailer_dropped)]
+}
+
+test "so does one that has no loop to lend it drift, in a stall that's too short for a gap" {
+  var rig = Rig.new(1, 1)
+  rig.drive(0, truck_ppm, 1s)
+  rig.run(1m)
+  rig.add_metal([(0, traffic_ppm)], 1s)
+  rig.run(10m)
+  rig.add_metal([(0, 740.0 - truck_ppm)], 1s)
+  rig.run(each(0s, 10s))
+  _ = rig.changes()
+  stall = Stall { time: 23s, warming_ppm: -92.0, additions: [(0, -traffic_ppm)] }
+  if each(none, 0, last_place(rig)) is some(place) {
+    scan_through(edit rig, stall, place)
+  } else {
+    stall.happen(edit rig.pavement)
+  }
+
+  rig.run(5m)
+  expect rig.changes() == [(0, :trailer_dropped)]
 }
