@@ -7,6 +7,7 @@ pub module
 
 import ./card { Card }
 import ./driver/breaks { Timing }
+import ./driver/bridge { Crossing }
 import ./driver/graph { Graph }
 import ./driver/limits { Limits }
 import ./driver/lot { Lot }
@@ -60,13 +61,16 @@ pub type Detector {
   // When the last scan started, and how much longer than `scan_time` it took.
   internal readonly last_scan: Duration? = none,
   internal readonly overrun: Wait = 0s,
-  timing: Timing = Timing.new(),
+  // What the last scan made of a long break, if it was part of one.
+  internal readonly crossing: Crossing? = none,
+  internal readonly timing: Timing = Timing.new(),
   // From resuming until the first scan, the time between that scan and the last one that was saved.
   internal readonly break_time: Wait? = none,
 }
   claim @scanner.ring_down == @settings.ring_down and @ticks.size == @lot.spaces.size
   claim @settings.settle_time >= min_settle_time
   claim every each in @lot.spaces { each.is_sound(Limits.new(@settings, 0s)) }
+  claim every each in @lot.spaces { @timing.suits(each) }
   claim every pub method {
     @scanner.adjacent == old @scanner.adjacent
       and @settings == old @settings
@@ -155,7 +159,8 @@ pub fn Detector.resume(
   if remembered.settings != settings { fail ResumeError.other_settings }
 
   // A checksum only catches accidents, and other damage mustn't make a later scan panic either.
-  if not detector.lot.restore(take remembered.spaces, Limits.new(settings, 0s)) {
+  if not remembered.spaces.all(each => remembered.timing.suits(each))
+      or not detector.lot.restore(take remembered.spaces, Limits.new(settings, 0s)) {
     fail ResumeError.damaged
   }
 
@@ -204,12 +209,14 @@ pub fn Detector.scan(edit self) -> List<Event> uses Card {
     and last Card.uptime returned end
     and @overrun == max(time_since(start, end) - @scan_time(), 0s)
 
-  // Each space goes by its own count and the card's clock, and by the drift that it's lent.
+  // Each space goes by its own count and the card's clock, and by the drift that it's lent or what
+  // the lot makes of a long break.
   claim @last_scan is some(now) and every at, each in @lot.spaces {
-    each.follows(
+    each.is_after(
       old @lot.spaces[at],
       @ticks[at],
       @lot.lent_to(at),
+      @crossing,
       Limits.new(@settings, (old self).time_until(now), @overrun),
     )
   }
@@ -221,27 +228,27 @@ pub fn Detector.scan(edit self) -> List<Event> uses Card {
   @scanner.measure(edit @ticks)
   @overrun = max(time_since(now, Card.uptime()) - @scan_time(), 0s)
   limits = Limits.new(@settings, elapsed, @overrun)
-  events = match @timing.judge(@lot.spaces, @ticks, @settings, elapsed, @overrun) {
+  @crossing = @timing.judge(@lot.spaces, @ticks, @settings, elapsed, @overrun)
+  events = match @crossing {
     none => @lot.update(@ticks, limits)
     some(crossing) => @lot.cross(@ticks, crossing, limits)
   }
 
   prove every at, each in @lot.spaces {
-    each.is_sound(Limits.new(@settings, 0s))
+    each.is_after(old @lot.spaces[at], @ticks[at], @lot.lent_to(at), @crossing, limits)
+      and each.is_sound(Limits.new(@settings, 0s))
+      and @timing.suits(each)
       and (each.has_sunk or not old @lot.spaces[at].has_sunk)
       and if old @lot.spaces[at].tracker() is none {
         each.tracker() is none and each.status is :faulty(_)
       }
   } by {
-    space.stays_sound(
-      old @lot.spaces[at],
-      each,
-      @ticks[at],
-      @lot.lent_to(at),
-      @settings,
-      elapsed,
-      @overrun,
-    )
+    spec was = old @lot.spaces[at]
+    if @crossing is some(crossing) {
+      space.crosses_soundly(was, each, @ticks[at], crossing, @settings, elapsed, @overrun)
+    } else {
+      space.stays_sound(was, each, @ticks[at], @lot.lent_to(at), @settings, elapsed, @overrun)
+    }
   }
 
   events

@@ -2,6 +2,7 @@
 part laws/replay, laws/baseline, laws/night, laws/parking, laws/traffic, laws/outages, laws/faults
 part laws/sinking
 
+import ./driver/bridge { Crossing }
 import ./driver/limits { Limits, Ppb }
 import ./driver/space { Space, status_of }
 import ./driver/tracker { Tracker }

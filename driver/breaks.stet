@@ -18,6 +18,11 @@ pub Timing is Bytes
 
 pub fn Timing.new() -> Timing { Timing {} }
 
+// Every space is faulty while a break is unfinished, and none waits for the end of one that's over.
+pub fn Timing.suits(self, space: Space) -> Bool {
+  if @unfinished is none { not space.is_interrupted() } else { space.status is :faulty(_) }
+}
+
 // Returns none for a scan that each space takes in by itself. That includes one that shows a break
 // to be too long from the start, which loses every calibration that way.
 pub fn Timing.judge(
@@ -29,6 +34,13 @@ pub fn Timing.judge(
   overrun: Wait,
 ) -> Crossing? {
   require counts.size == spaces.size
+
+  claim (@unfinished is not none) == (result is some(:unfinished))
+  claim if old @unfinished is not none {
+    result is not none
+  } else if result is not none {
+    Limits.new(settings, elapsed, overrun).is_after_gap()
+  }
 
   limits = Limits.new(settings, elapsed, overrun)
   if not limits.is_after_gap() { @pace = Pace.of(elapsed) else @pace }

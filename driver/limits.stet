@@ -1,5 +1,5 @@
 // The settings, worked out for one scan in the units that the driver computes in.
-import ../settings { Ppm, Settings }
+import ../settings { Ppm, Settings, Wait }
 
 // A change in a loop's frequency, in parts per billion. One scan's drift is far less than one ppm.
 pub type Ppb = Int
@@ -20,7 +20,7 @@ pub data Limits {
   slack: Margin,
   // That time, if it's longer than `elapsed`. A wait that begins in such a scan runs from its end.
   // A card that's always slow has no stalls, as it reads each loop about as late as the last time.
-  stall: Duration,
+  stall: Wait,
   // The weather in a second, which is how often scans are due.
   drift_a_second: Margin,
   // The signals at which a space is taken and given up. The gap between them prevents chatter.
@@ -41,7 +41,7 @@ pub data Limits {
   trailer_time: Duration,
   // Longer than an erratic loop holds still by chance, however short the settling time is. A loop
   // has to be steady for this long after a fault.
-  steady_time: Duration,
+  steady_time: Wait,
   // How long a loop has to be still before its drift is believed. A crawling vehicle seems to stop
   // and rest again and again, but never for this long, however short the settling time is. It's
   // also how long the readings have to stay within `sway` before a vehicle's move is over.

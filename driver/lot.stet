@@ -50,6 +50,11 @@ pub fn Lot.new(rated_ticks: [Int], take graph: Graph) -> Lot {
 
 // Takes up the spaces of a save. Returns false if they're not what this lot's could have become.
 pub fn Lot.restore(edit self, take spaces: List<Space>, limits: Limits) -> Bool {
+  claim @spaces.size == old @spaces.size
+  claim if result {
+    @spaces == old spaces and every space in @spaces { space.is_sound(limits) }
+  }
+
   if spaces.size != @spaces.size { return false }
   for at, space in spaces {
     if not space.is_valid(@spaces[at].rated_ticks, limits) { return false }
@@ -115,8 +120,17 @@ pub fn Lot.update(edit self, counts: [u32?], limits: Limits) -> List<Event> {
 pub fn Lot.cross(edit self, counts: [u32?], crossing: Crossing, limits: Limits) -> List<Event> {
   require counts.size == @spaces.size
 
+  claim reports(result, old @spaces, @spaces)
+  claim every at, space in @spaces {
+    space.has_crossed(old @spaces[at], counts[at], crossing, limits)
+      and space.status is :faulty(_)
+      and if space.is_interrupted() { crossing is :unfinished }
+  }
+
   var events = List<Event>()
   for at, edit space in @spaces {
+    invariant reports(events, old @spaces[..at], @spaces[..at])
+
     previous = space.status
     space.cross(counts[at], crossing, limits)
     if space.status != previous {

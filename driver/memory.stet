@@ -34,6 +34,8 @@ Memory is Bytes
 pub fn Memory.encode(self) -> List<u8> { envelope.seal(bytes.encode(self)) }
 
 pub fn Memory.decode(saved: [u8]) -> Memory fails ResumeError {
+  claim never panics
+
   contents = envelope.open(saved) catch flaw {
     fail match flaw {
       :damaged => ResumeError.damaged

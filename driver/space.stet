@@ -71,6 +71,10 @@ pub spec fn Space.is_sound(self, limits: Limits) -> Bool {
     }
 }
 
+pub spec fn Space.is_bounded(self) -> Bool {
+  fits(@highest_free()) and if @tracker() is some(tracker) { tracker.is_bounded() }
+}
+
 // The count that the last scan gave, if it was in range.
 pub spec fn Space.count(self) -> u32? { @ticks }
 
@@ -108,7 +112,8 @@ pub fn Space.new(rated_ticks: Int) -> Space { Space { rated_ticks } }
 
 // Tests a space that was read from a save, which may hold anything.
 pub fn Space.is_valid(self, rated_ticks: Int, limits: Limits) -> Bool {
-  claim if result { @rated_ticks == rated_ticks and @is_sound(limits) }
+  // Nothing is refused that a scan could have left, unless a number in it is out of all reason.
+  claim result == (@rated_ticks == rated_ticks and @is_bounded() and @is_sound(limits))
 
   if @rated_ticks != rated_ticks or in_range(@ticks, rated_ticks) != @ticks { return false }
   calibration = @calibration else return true
@@ -223,6 +228,9 @@ pub fn Space.is_interrupted(self) -> Bool { @calibration?.is_interrupted else fa
 
 // Takes the place of both halves, in a scan that's part of a long break or ends it.
 pub fn Space.cross(edit self, count: u32?, crossing: Crossing, limits: Limits) {
+  claim @rated_ticks == old @rated_ticks and @status is :faulty(_)
+  claim if @is_interrupted() { crossing is :unfinished }
+
   @note_count(count)
   if crossing is :unfinished and @was_working() {
     @interrupt(limits)
@@ -244,6 +252,10 @@ fn Space.interrupt(edit self, limits: Limits) {
 }
 
 fn Space.bridge(edit self, change: Ppb, weather: Ppb, limits: Limits) {
+  claim if (old self).tracker() is some(was) and was.is_sound(limits) and limits.arrival > 0 {
+    if @tracker() is some(now) { now.is_sound(limits) }
+  }
+
   edit calibration = @calibration else return
   calibration.is_interrupted = false
   edit tracker = calibration.tracker
@@ -251,7 +263,10 @@ fn Space.bridge(edit self, change: Ppb, weather: Ppb, limits: Limits) {
   allowed = (tracker.band.unseen else 0) + limits.drift + limits.slack
   match bridge.verdict(change, weather, allowed, limits) {
     :agrees => tracker.stay_through(reading, limits)
-    :unclear => @calibration = none
+    :unclear => {
+      @calibration = none
+      return
+    }
 
     // No vehicle's move explains this, so it's the start of an outage, and the vehicle is kept.
     :moved if tracker.is_below_empty(reading - weather, limits) => {
@@ -261,6 +276,8 @@ fn Space.bridge(edit self, change: Ppb, weather: Ppb, limits: Limits) {
     }
     :moved => tracker.move_through(reading, weather, limits)
   }
+
+  if tracker.is_lost(limits) { @calibration = none }
 }
 
 // The baseline follows a loop that sinks in small steps, so this goes by the readings alone.
@@ -297,7 +314,8 @@ fn shown_as(contents: Contents) -> Status {
   }
 }
 
-// The space after the first half of a scan, and after the second. Only claims use these.
+// The space after the first half of a scan, after the second, and after a scan of a long break.
+// Only claims use these.
 pub fn Space.observed(self, count: u32?, limits: Limits) -> Space {
   var next = copy self
   next.observe(count, limits)
@@ -308,6 +326,24 @@ pub fn Space.updated(self, drift: Ppb?, limits: Limits) -> Space {
   var next = copy self
   next.update(drift, limits)
   next
+}
+
+pub fn Space.crossed(self, count: u32?, crossing: Crossing, limits: Limits) -> Space {
+  var next = copy self
+  next.cross(count, crossing, limits)
+  next
+}
+
+pub spec fn Space.has_crossed(
+  self,
+  was: Space,
+  count: u32?,
+  crossing: Crossing,
+  limits: Limits,
+) -> Bool {
+  opaque
+
+  was.crossed(count, crossing, limits) returns _ and self == was.crossed(count, crossing, limits)
 }
 
 pub spec fn Space.has_observed(self, was: Space, count: u32?, limits: Limits) -> Bool {
@@ -321,6 +357,23 @@ pub spec fn Space.follows(self, was: Space, count: u32?, drift: Ppb?, limits: Li
   was.observed(count, limits) returns _
     and was.observed(count, limits).updated(drift, limits) returns _
     and self == was.observed(count, limits).updated(drift, limits)
+}
+
+// Whether this is what any scan makes of a space. A long break only starts with a gap, and a space
+// that it interrupts takes no other scan until it ends.
+pub spec fn Space.is_after(
+  self,
+  was: Space,
+  count: u32?,
+  drift: Ppb?,
+  crossing: Crossing?,
+  limits: Limits,
+) -> Bool {
+  if crossing is some(step) {
+    @has_crossed(was, count, step, limits) and (limits.is_after_gap() or was.status is :faulty(_))
+  } else {
+    @follows(was, count, drift, limits) and not was.is_interrupted()
+  }
 }
 
 pub proof fn stays_sound(
@@ -339,8 +392,32 @@ pub proof fn stays_sound(
   claim now.is_sound(Limits.new(settings, 0s))
   claim if was.tracker() is none { now.tracker() is none and now.status is :faulty(_) }
   claim if was.has_sunk { now.has_sunk and now.status is :faulty(_) }
+  claim if now.is_interrupted() { was.is_interrupted() }
 
   // The search is much shorter for one part at a time.
+  if now.tracker() is some(tracker) {
+    prove tracker.is_near_reading(Limits.new(settings, 0s))
+    prove tracker.is_weighed(Limits.new(settings, 0s))
+  }
+}
+
+pub proof fn crosses_soundly(
+  was: Space,
+  now: Space,
+  count: u32?,
+  crossing: Crossing,
+  settings: Settings,
+  elapsed: Duration,
+  overrun: Duration,
+) {
+  require elapsed >= 0s and overrun >= 0s
+  require now.has_crossed(was, count, crossing, Limits.new(settings, elapsed, overrun))
+  require was.is_sound(Limits.new(settings, 0s))
+
+  claim now.is_sound(Limits.new(settings, 0s))
+  claim if was.tracker() is none { now.tracker() is none }
+  claim now.has_sunk == was.has_sunk
+
   if now.tracker() is some(tracker) {
     prove tracker.is_near_reading(Limits.new(settings, 0s))
     prove tracker.is_weighed(Limits.new(settings, 0s))

@@ -138,6 +138,20 @@ pub spec fn Tracker.is_parked(self, low: Int, high: Int, limits: Limits) -> Bool
     and @baseline <= @band.high
 }
 
+// Whether the loop has just been read after a long break, and has all of its wait still to come.
+pub spec fn Tracker.has_restarted(self, reading: Ppb, limits: Limits) -> Bool {
+  @motion.level == reading
+    and @motion.advance == 0
+    and @motion.movement is :moving
+    and @motion.is_suspect
+    and @motion.still_for == -limits.stall
+    and @band.reading == reading
+    and @band.calm_for == -limits.stall
+    and @band.slack == limits.slack
+    and not @band.is_stale()
+    and @before_outage is none
+}
+
 // Starts on an empty loop, whose readings are measured from its present frequency.
 pub fn Tracker.new() -> Tracker { Tracker {} }
 
@@ -223,6 +237,22 @@ pub fn Tracker.update(edit self, drift: Ppb?, limits: Limits) {
 // Takes in the first reading after a long break in which nothing came or went. All of the change
 // goes into the baseline, so the load owes nothing to the lot's weather.
 pub fn Tracker.stay_through(edit self, reading: Ppb, limits: Limits) {
+  claim @has_restarted(reading, limits) and @parked_level == reading
+  claim @band.course is :standing and @band.low == reading and @band.high == reading
+  claim if @contents is :empty {
+    @baseline == reading
+  } else {
+    @leaving == old @leaving or @leaving is none
+  }
+
+  // Only a move that was still to be weighed can change what's here, and only by a fall of its own.
+  claim @contents == old @contents
+    or (@contents is :empty
+      and (old self).is_moving(limits)
+      and old @band.course is not :standing
+      and old @motion.level < old @parked_level - limits.stillness)
+  claim if old @band.course is :standing { @load == old @load }
+
   // A move that was under way ended where it was last seen, which may have been after a stall.
   if @is_moving(limits) {
     @doubt += @band.slack
@@ -240,6 +270,10 @@ pub fn Tracker.stay_through(edit self, reading: Ppb, limits: Limits) {
 // Takes in the first reading after a long break in which a vehicle moved. It's weighed once the
 // loop is steady.
 pub fn Tracker.move_through(edit self, reading: Ppb, weather: Ppb, limits: Limits) {
+  claim @has_restarted(reading, limits) and @is_near_reading(limits)
+  claim if (old self).is_weighed(limits) { @is_weighed(limits) }
+  claim if old @contents is not :empty { @contents == old @contents }
+
   has_fallen = reading < @band.reading
   @baseline += weather
   @parked_level = max(@parked_level, max(@motion.level, reading))

@@ -27,7 +27,15 @@ pub fn keep_until_it_falls(edit detector: Detector, at: Size, scans: [Scan]) -> 
     spec was = space_of(detector, at)
     if scan_lot(edit detector, at) != scan { break }
     spec limits = limits_of(scan, detector.settings)
-    proof step_without_a_fall(was, space_of(detector, at), first, scan.count, scan.drift, limits)
+    proof step_without_a_fall(
+      was,
+      space_of(detector, at),
+      first,
+      scan.count,
+      scan.drift,
+      scan.crossing,
+      limits,
+    )
     statuses.push(detector.status(at))
   }
 
@@ -68,9 +76,10 @@ proof fn step_without_a_fall(
   first: Space,
   count: u32?,
   drift: Ppb?,
+  crossing: Crossing?,
   limits: Limits,
 ) {
-  require now.follows(was, count, drift, limits)
+  require now.is_after(was, count, drift, crossing, limits)
   require if was.tracker() is some(tracker) {
     was.reads_like(first)
       and tracker.motion.level >= top(tracker) - limits.stillness

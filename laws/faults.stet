@@ -116,10 +116,15 @@ spec fn is_unsettled(space: Space, first: Space, count: u32?, micros: Int) -> Bo
   }
 }
 
+// A loop that a long break has interrupted only starts to wait when the break ends.
 spec fn is_waiting(space: Space, first: Space, count: u32?, micros: Int) -> Bool {
   space.status is :faulty(_)
-    and is_unsettled(space, first, count, micros)
-    and if space.tracker() is some(tracker) { tracker.motion.is_suspect }
+    and if space.is_interrupted() {
+      space.reads_like(first)
+    } else {
+      is_unsettled(space, first, count, micros)
+        and if space.tracker() is some(tracker) { tracker.motion.is_suspect }
+    }
 }
 
 proof fn step_to_a_fault(was: Space, now: Space, scan: Scan, settings: Settings) {
@@ -145,8 +150,10 @@ proof fn step_while_faulty(
   claim is_waiting(now, first, scan.count, later)
 
   // The search is much shorter for one half of the scan at a time.
-  spec halfway = was.observed(scan.count, limits_of(scan, settings))
-  prove is_waiting(halfway, first, scan.count, later)
+  if scan.crossing is none {
+    spec halfway = was.observed(scan.count, limits_of(scan, settings))
+    prove is_waiting(halfway, first, scan.count, later)
+  }
 }
 
 // A taken space isn't counted as free while its loop jumps about, even before it's found faulty. At
@@ -207,9 +214,11 @@ pub fn stay_taken(edit detector: Detector, at: Size, scans: [Scan]) -> List<Stat
 }
 
 spec fn is_held(space: Space, first: Space, count: u32?, micros: Int) -> Bool {
-  space.status is not :free
-    and space.tracker()?.contents != :empty
-    and is_unsettled(space, first, count, micros)
+  is_waiting(space, first, count, micros)
+    or (space.status is not :free
+      and not space.is_interrupted()
+      and space.tracker()?.contents != :empty
+      and is_unsettled(space, first, count, micros))
 }
 
 proof fn step_to_a_jump(was: Space, now: Space, scan: Scan, settings: Settings) {
@@ -234,6 +243,10 @@ proof fn step_while_jumping(
   require later < settings.settle_time.micros()
 
   claim is_held(now, first, scan.count, later)
+
+  if is_waiting(was, first, count, micros) {
+    step_while_faulty(was, now, first, count, micros, scan, settings)
+  }
 }
 
 // This doesn't go by the baseline, which is the driver's own idea of empty. An empty loop can read
@@ -249,5 +262,7 @@ pub proof fn a_free_loop_that_sinks_is_faulty(
     and was.reading(scan.count) is some(reading)
     and earlier - reading >= 2 * settings.presence * 1_000 + noise_spread(settings)
 
-  claim now.status == :faulty(:below_empty)
+  // In a long break the fall may be the lot's weather, so the space may only have to wait.
+  claim now.status is :faulty(_)
+  claim if scan.crossing is none { now.status == :faulty(:below_empty) }
 }

@@ -6,8 +6,9 @@
 part of proved
 
 // One scan of one loop: the card's time since the scan before started, how much longer than planned
-// this one took, the count that the loop gave, and the drift that it borrowed.
-pub data Scan { elapsed: Wait, overrun: Wait, count: u32?, drift: Ppb? }
+// this one took, the count that the loop gave, the drift that it borrowed, and what the rest of the
+// lot made of a long break. After a restart, the time since the scan before is the caller's.
+pub data Scan { elapsed: Wait, overrun: Wait, count: u32?, drift: Ppb?, crossing: Crossing? }
 
 // Where the weather had taken a loop at the moment that it was read. That may have been at any time
 // in a scan's overrun, and `late` is how far weather can go in the part of it that came first.
@@ -50,7 +51,7 @@ spec fn is_next(was: Space, now: Space, scan: Scan, settings: Settings) -> Bool 
   opaque
 
   was.is_sound(Limits.new(settings, 0s))
-    and now.follows(was, scan.count, scan.drift, limits_of(scan, settings))
+    and now.is_after(was, scan.count, scan.drift, scan.crossing, limits_of(scan, settings))
 }
 
 // Scans the whole lot, and returns what the card gave for one space.
@@ -68,5 +69,6 @@ fn scan_lot(edit detector: Detector, at: Size) -> Scan {
     overrun: detector.overrun,
     count: detector.ticks[at],
     drift: detector.lot.lent_to(at),
+    crossing: detector.crossing,
   }
 }
