@@ -54,7 +54,7 @@ const any_time = Duration.from_seconds(Int.max_value())
 
 pub type Detector {
   internal readonly settings: Settings,
-  frequencies: List<Hertz>,
+  internal readonly frequencies: List<Hertz>,
   scanner: Scanner,
   internal readonly lot: Lot,
   internal readonly ticks: List<u32?>,

@@ -1,6 +1,5 @@
 // A law that stopped at its first scan, or asked for a start that never comes, would say nothing.
 import ./card { Card }
-import ./layout { Layout }
 import ./pavement { Pavement }
 
 data Site { detector: Detector, pavement: Pavement }
@@ -57,4 +56,25 @@ test "a law gets past a scan that the card really gives" {
   }
 
   expect statuses == [:occupied]
+}
+
+test "the law about a long break gets past one that's really bridged, just after a vehicle stopped" {
+  layout = Layout.grid(1, 5)
+  var site = Site { detector: Detector.new(layout), pavement: Pavement.new(layout) }
+  _ = site.run(1)
+  for at in 0..5 { site.detector.calibrate(at) }
+  _ = site.run(40)
+  site.pavement.spaces[1].metal_ppm = 700.0
+  _ = site.run(4)
+
+  site.detector = restart(site.detector, layout, Settings {}, 5m)
+  var rehearsal = copy site
+  floor = Ground { level: 600_000, late: 0 }
+  scans = rehearsal.run(1).map(scan => BusyScan { scan, floor })
+  site.pavement.pass(1s - site.detector.scan_time())
+  statuses = with Card = edit site.pavement {
+    stand_through_a_long_break(edit site.detector, 1, floor, scans)
+  }
+
+  expect statuses == [:faulty(:coming_back)]
 }

@@ -112,6 +112,10 @@ pub fn Space.new(rated_ticks: Int) -> Space { Space { rated_ticks } }
 
 // Tests a space that was read from a save, which may hold anything.
 pub fn Space.is_valid(self, rated_ticks: Int, limits: Limits) -> Bool {
+  require rated_ticks >= 0
+
+  claim never panics
+
   // Nothing is refused that a scan could have left, unless a number in it is out of all reason.
   claim result == (@rated_ticks == rated_ticks and @is_bounded() and @is_sound(limits))
 

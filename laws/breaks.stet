@@ -1,0 +1,140 @@
+// No break frees the space of a vehicle that stood still through it, and a restart forgets nothing.
+// `stand_through_outages` has a parked vehicle through any breaks, long or short.
+part of proved
+
+// A vehicle that has stopped, for as little as one scan, and then stands through a long break,
+// never has its space freed, then or later. The lot's weather may be taken to be anything.
+pub fn stand_through_a_long_break(
+  edit detector: Detector,
+  at: Size,
+  start: Ground,
+  scans: [BusyScan],
+) -> List<Status> {
+  proved require at < detector.size() and detector.status(at) is not :faulty(_)
+  proved require space_of(detector, at).tracker() is some(tracker)
+    and stood_before_break(tracker, start, detector.settings)
+  proved require scans.size > 0 and scans[0].scan.crossing is not none
+  proved require is_only_traffic(space_of(detector, at), start, scans, detector.settings)
+
+  claim every status in result { status is not :free }
+
+  spec first = space_of(detector, at)
+  spec settings = detector.settings
+  var statuses = List<Status>()
+  for done, busy in scans {
+    invariant if done == 0 {
+      space_of(detector, at) == first
+    } else {
+      is_kept(space_of(detector, at), first, floor_after(done, start, scans), settings)
+    }
+
+    spec was = space_of(detector, at)
+    if scan_lot(edit detector, at) != busy.scan { break }
+    spec floor = floor_after(done, start, scans)
+    proof if done == 0 or was.is_interrupted() {
+      step_into_a_break(was, space_of(detector, at), first, floor, busy, settings)
+    } else {
+      step_after_a_break(was, space_of(detector, at), first, floor, busy, settings)
+    }
+
+    statuses.push(detector.status(at))
+  }
+
+  statuses
+}
+
+// Whether a vehicle has no move still to be weighed, and its last reading was above `floor` by no
+// more than traffic, apart from the weather since.
+spec fn stood_before_break(tracker: Tracker, floor: Ground, settings: Settings) -> Bool {
+  unseen = floor.late + (tracker.band.unseen else 0)
+  tracker.contents is not :empty
+    and (tracker.band.course is :standing or not tracker.is_moving(Limits.new(settings, 0s)))
+    and floor.level - unseen <= tracker.band.reading <= floor.level + spread(settings) + unseen
+}
+
+// Whether a tracker has a vehicle, and a band that weather and traffic can't leave.
+spec fn is_standing(tracker: Tracker, floor: Ground, settings: Settings) -> Bool {
+  unseen = floor.late + (tracker.band.unseen else 0)
+  tracker.contents is not :empty
+    and tracker.band.course is :standing
+    and floor.level - unseen <= tracker.band.low
+    and tracker.band.high <= floor.level + spread(settings) + unseen
+}
+
+// Either the calibration is lost for good, or the vehicle is remembered.
+spec fn is_kept(space: Space, first: Space, floor: Ground, settings: Settings) -> Bool {
+  if space.tracker() is some(tracker) {
+    space.reads_like(first)
+      and if space.is_interrupted() {
+        stood_before_break(tracker, floor, settings)
+      } else {
+        is_standing(tracker, floor, settings)
+      }
+  }
+}
+
+// Whether weather, traffic and noise are all that move a loop in one scan.
+spec fn is_stood_through(first: Space, floor: Ground, busy: BusyScan, settings: Settings) -> Bool {
+  is_weather(floor, busy.floor, busy.scan, settings)
+    and if first.reading(busy.scan.count) is some(reading) {
+      is_above(busy.floor, reading, settings)
+    }
+}
+
+proof fn step_into_a_break(
+  was: Space,
+  now: Space,
+  first: Space,
+  floor: Ground,
+  busy: BusyScan,
+  settings: Settings,
+) {
+  require is_next(was, now, busy.scan, settings) and is_stood_through(first, floor, busy, settings)
+  require busy.scan.crossing is not none or was.is_interrupted()
+  require if was.tracker() is some(tracker) {
+    was.reads_like(first) and stood_before_break(tracker, floor, settings)
+  }
+
+  claim now.status is not :free and is_kept(now, first, busy.floor, settings)
+}
+
+proof fn step_after_a_break(
+  was: Space,
+  now: Space,
+  first: Space,
+  floor: Ground,
+  busy: BusyScan,
+  settings: Settings,
+) {
+  require is_next(was, now, busy.scan, settings) and is_stood_through(first, floor, busy, settings)
+  require not was.is_interrupted()
+  require if was.tracker() is some(tracker) {
+    was.reads_like(first) and is_standing(tracker, floor, settings)
+  }
+
+  claim now.status is not :free and is_kept(now, first, busy.floor, settings)
+}
+
+// A resumed detector has all that the saved one knew of its spaces and its scans, and its next scan
+// takes the break for the time since the last, whatever the card's clock shows.
+pub fn restart(
+  detector: Detector,
+  layout: Layout,
+  settings: Settings,
+  break_time: Wait,
+) -> Detector {
+  claim if succeeds {
+    result.lot.spaces == detector.lot.spaces
+      and result.timing == detector.timing
+      and result.break_time == break_time
+  }
+
+  // Nor is it ever resumed with other settings, or on other loops.
+  claim if succeeds {
+    settings == detector.settings
+      and layout.frequencies == detector.frequencies
+      and result.lot.graph == detector.lot.graph
+  }
+
+  Detector.resume(layout, settings, detector.save(), break_time)
+}
