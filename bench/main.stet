@@ -2,6 +2,7 @@
 import loopdetector { Detector }
 import loopdetector/card { Card }
 import loopdetector/layout { Layout }
+import loopdetector/settings { Settings }
 
 // Its counts are noisy, and once `is_busy` is set, two spaces in three hold a truck.
 type InstantCard { time: Duration = 0s, is_busy: Bool = false }
@@ -28,7 +29,8 @@ fn scan(edit detector: Detector, edit card: InstantCard, times: Int) {
 
 fn time_lot(rows: Size, columns: Size) {
   start = Clock.monotonic()
-  var detector = Detector.new(Layout.grid(rows, columns))
+  layout = Layout.grid(rows, columns)
+  var detector = Detector.new(layout)
   setup = Clock.monotonic() - start
 
   var card = InstantCard {}
@@ -46,6 +48,24 @@ fn time_lot(rows: Size, columns: Size) {
   Console.print(
     "{detector.size()} spaces, {detector.counts().free} free: set up in {setup}, "
       + "and a scan takes {work} of work and {detector.scan_time()} of waiting"
+  )
+
+  time_restart(detector, layout, edit card)
+}
+
+fn time_restart(detector: Detector, layout: Layout, edit card: InstantCard) {
+  start = Clock.monotonic()
+  saved = detector.save()
+  has_saved = Clock.monotonic()
+  var resumed = Detector.resume(layout, Settings {}, saved, 5m)
+  has_resumed = Clock.monotonic()
+  scan(edit resumed, edit card, 1)
+  bridging = Clock.monotonic() - has_resumed
+  scan(edit resumed, edit card, 100)
+
+  Console.print(
+    "  {saved.size} bytes are saved in {has_saved - start}, and resumed in {has_resumed - has_saved}. "
+      + "Bridging takes {bridging} of work, and {resumed.counts().free} come back free"
   )
 }
 
