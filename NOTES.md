@@ -1,7 +1,13 @@
 # Notes
 
 ## Open questions about the spec
-None.
+1. Should a short break stay exactly as it was, even where it freed a standing vehicle? The ticket asks
+   for both that and rule 12. A short break's cooling could free a weak trailer that had just been
+   dropped, so the rule was kept. In 40,000 simulated moves around a short break, 3 false frees went, and
+   9 more spaces stayed occupied after their vehicle had left.
+2. Should a space that's still `coming_back` be counted in the next long break? It's faulty, so as the
+   ticket reads it isn't, and two power cuts within 9 s of scanning lose every calibration.
+3. Should a save name its lot? Two lots with the same layout and settings accept each other's saves.
 
 ## Rules that must always hold
 1. Loops that interfere are never energized together.
@@ -41,19 +47,14 @@ Times and signals here are for the default settings.
 - A loop that's broken, or keeps moving by more than traffic could, loses its calibration after 10
   minutes, or after 75 s if no loop can lend it drift. So does every loop if the card's clock goes
   back under a running detector, or after a long break that isn't bridged.
-- A save can be taken between any two scans, and changes nothing. A resumed detector goes on as the
-  saved one would after a stall as long as the break. A break that's unknown or negative is too long.
-- Resuming is refused for bytes that are damaged or of another format, or that were saved with another
-  layout or other settings. How the adjacent pairs are listed doesn't matter.
+- A break that's negative is too long. How a layout's adjacent pairs are listed doesn't matter to a save.
 - A break is long if it would otherwise lose every calibration before the loops had settled, at the
   pace of the scans before it. That's over 73 s with a scan each second, over about 72 s with quicker
   ones, and less if the loops haven't settled since the last break.
-- A long break of up to 8 minutes is bridged by the median change of the spaces that weren't faulty
-  before it, and have a count in range in the first whole scan after it. At least five of them, and two
-  thirds, have to be within 350 ppm of that median, and it has to be no more than weather can do.
-- In a bridged break, a space that agrees keeps what it had. One that changed by over 350 ppm more than
-  weather can do is weighed with the median. Both are faulty, as `coming_back`, until they're steady.
-  Any other loses its calibration, including one that's still coming back from the last break.
+- The median of an even number of changes is the lower of the middle two. A space that has been reset
+  since the last scan isn't counted.
+- A loop that has moved in a bridged break, and reads 600 ppm below empty in the lot's weather, is
+  `below_empty`. It's then in an outage like any other, and keeps its vehicle.
 - A scan with a long break inside it isn't whole. Its counts only show which loops are broken, and the
   spaces that may come back show `coming_back` already.
 - A scan that overruns is still used. If it overran by more than the time since the last one started,

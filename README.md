@@ -1,7 +1,8 @@
 # loopdetector
 A driver for the wire loops under a truck stop's parking spaces. It counts the free spaces, and
 reports arrivals, departures and dropped trailers. It follows the temperature's drift without
-forgetting a truck that has stood still all night, however many others come and go around it.
+forgetting a truck that has stood still all night, however many others come and go around it,
+and keeps its count through a restart or a power cut of up to 8 minutes.
 
 ## Using it
 Add the package to your program with `stet add DIR local/loopdetector`. This example runs on the
@@ -41,7 +42,113 @@ It prints `space 7: arrived` and `19 free`. demo/main.stet plays a whole night: 
 | `calibrate(space)` | Says that a space was empty during the last scan. Until then it counts as faulty. |
 | `reset(space)` | Discards a space's calibration, as after a repair. A loop that has `sunk` needs this before it's calibrated. |
 | `status(space)`, `counts()` | One space's status, and the numbers of free, occupied and faulty spaces. |
+| `save()` | Returns the detector's memory as bytes, for you to store. It changes nothing. |
+| `Detector.resume(layout, settings, saved, break_time)` | Makes a detector from a save. It fails as `damaged`, `other_format`, `other_layout` or `other_settings`, or as `new` would. |
 | `groups()`, `scan_time()` | The loops that are energized together, and how long a scan waits for the card. |
+
+## Saving and resuming
+```stet
+import local/loopdetector { Detector }
+import local/loopdetector/card { Card }
+import local/loopdetector/layout { Layout }
+import local/loopdetector/pavement { Pavement }
+import local/loopdetector/settings { Settings }
+
+// Scans for 15 s, and returns the card's time at the start of the last scan.
+fn scan_a_while(edit detector: Detector, edit pavement: Pavement) -> Duration {
+  var started = pavement.time
+  for _ in 0..15 {
+    pavement.pass(1s - detector.scan_time())
+    started = pavement.time
+    _ = with Card = edit pavement { detector.scan() }
+  }
+
+  started
+}
+
+fn main() {
+  layout = Layout.grid(2, 10)
+  var pavement = Pavement.new(layout)
+  var detector = Detector.new(layout)
+  _ = scan_a_while(edit detector, edit pavement)
+  for space in 0..detector.size() { detector.calibrate(space) }
+  pavement.spaces[7].metal_ppm = 6_000.0
+
+  // Store these two together. On real hardware, take the time from a clock that survives a power cut.
+  last_scan = scan_a_while(edit detector, edit pavement)
+  saved = detector.save()
+
+  // The power is off for five minutes, and a second truck pulls in.
+  pavement.pass(5m)
+  pavement.spaces[8].metal_ppm = 6_000.0
+
+  // The break ends when the next scan starts, so scan straight away.
+  detector = Detector.resume(layout, Settings {}, saved, pavement.time - last_scan) catch e {
+    Log.line("every space has to be calibrated again: {e}")
+    Detector.new(layout)
+  }
+
+  _ = with Card = edit pavement { detector.scan() }
+  Console.print("space 7: {detector.status(7)}")
+  _ = scan_a_while(edit detector, edit pavement)
+  Console.print("{detector.counts().free} free")
+}
+```
+It prints `space 7: faulty(coming_back)` and `18 free`.
+
+The *break* runs from the start of the last scan before the save to the start of the first scan after
+resuming, by your own clock. The card's clock may show anything by then. The detector has the saved
+statuses, and goes on as the saved one would after a stall of that length. If you don't know the
+break, pass `none`, which loses every calibration. Don't guess: too short a break can make weather
+pass for a departure.
+
+A save of 1,000 spaces is about 166 KB. bench/main.stet measured 0.3 ms to make one and 0.7 ms to
+resume it. For a million spaces it's 182 MB, 0.35 s and 1.2 s. Storing it is on top of that.
+
+**When to save.** Save after each scan that returns events, after `calibrate` or `reset`, before a
+planned stop, and otherwise every 10 s or so. A save's age is part of the break, so one that's 3
+minutes old leaves only 5 for the power cut. Replace the stored save in one step, as `io.save` does,
+since half a save is refused.
+
+**An old save** knows nothing of the scans and calls that came after it.
+- It forgets a later `calibrate` or `reset`, and that a loop has since sunk or lost its calibration.
+- After a short break, it reports again the arrivals and departures that it had missed. After a long
+  one, they show in the `restored` events. A dropped trailer or a fault can be reported again too.
+- It can't tell two lots apart if they have the same layout and settings, so store each lot's apart.
+
+## Long breaks
+Restarts and stalls are treated alike. After a break of up to 73 s, each loop carries on by itself, and
+what came and went is reported as usual. One of over 8 minutes loses every calibration. That's four
+fifths of the time that borrowed drift is trusted. In between, the break may be *bridged*.
+
+**The rule.** Count each space that wasn't faulty before the break, and has a count in range in the
+first whole scan after it. The median of their changes is the lot's weather, and a loop *agrees* if its
+change is within 350 ppm of that. The break is bridged if at least five agree, and two thirds of those
+counted, and the median is within `drift_per_minute`. Otherwise every calibration is lost.
+
+| In a bridged break, a loop that | Comes back |
+|-|-|
+| agrees | with what it had |
+| changed by over 350 ppm more than `drift_per_minute` allows | with what's there now, weighed with the lot's weather |
+| did neither, or wasn't counted | uncalibrated, or still `sunk` |
+
+A space is faulty, as `coming_back`, until its loop has been steady for 9 s. It needs no attendant.
+What came or went shows only in its `restored` event, and a trailer counts as dropped 30 s on.
+
+**Its limits.**
+- Weak vehicles that fill most of the lot in one break pass for weather, and their spaces come back
+  free. That takes vehicles of no more than weather could do: 1,200 ppm in 5 minutes, or 1,920 in 8.
+  If they all leave instead, their spaces come back occupied. Either way, the loops that really stayed
+  the same lose their calibrations, and other moves are weighed wrongly by that much.
+- A weak vehicle that comes or goes alone usually costs its space the calibration. If its loop's own
+  weather, or traffic, hides all but 350 ppm of it, it isn't seen at all. Nor is one vehicle that
+  replaces a similar one.
+- A vehicle that moved is weighed with its loop's own weather unknown, and with any change in traffic.
+  In 8 minutes those can be 240 and 300 ppm, so a vehicle of under 1,150 ppm that came can be missed,
+  a trailer of under 950 that was dropped can be taken for a departure, or a space can stay occupied.
+- A lot with fewer than five working loops is never bridged, and nor is one in which over a third of
+  the spaces changed, or whose weather differs widely from end to end.
+- A second long break, before the spaces have come back from the first, loses their calibrations.
 
 ## How it works
 - **Scanning.** The interference graph is colored, and each color is measured at once, by counting
@@ -58,8 +165,9 @@ It prints `space 7: arrived` and `19 free`. demo/main.stet plays a whole night: 
   time in a scan's overrun, so that reading is allowed the weather of all of it, and the time is
   still only counted once. A stall inside a scan can put an event a few seconds later than one between
   scans. A card that's always slow works as long as its scans start within 25 s of each other.
-- **Speed.** bench/main.stet measured 23 µs of work for a scan of 1,000 spaces, and 65 ms for a
-  million, which took 1.1 s and 375 MB to set up. The card's own time is on top of that.
+- **Speed.** bench/main.stet measured 26 µs of work for a scan of 1,000 spaces, and 28 ms for a
+  million, which took 0.9 s and about 400 MB to set up. A scan that bridges a break takes about as
+  long. The card's own time is on top of that.
 
 ## Other traffic
 **The limit.** Other vehicles may together add up to half of `presence` (300 ppm by default) to a
@@ -114,12 +222,19 @@ These hold for any settings, and the numbers are for the default ones.
   and so is arming and energizing each loop before it's read.
 - A space is faulty until it's calibrated, and `calibrate` leaves a calibrated space alone. A loop that
   has sunk can't be calibrated until it's reset.
+- No bytes cause a panic as a save is read and its spaces are tested. If `resume` accepts them, all of
+  the above holds of that detector too.
+
+**Of a restart** (`restart`, in laws/breaks.stet): if a detector's save is resumed, then the settings,
+the frequencies and the graph of neighbors are the saved ones, and so is all that's known of each
+space. That it's accepted when they are is only tested.
 
 **Of one space through any series of scans** (laws/). Each law calls the real `Detector.scan`, with
 any card, and the other loops may read anything. The series has no `reset` or `calibrate` in it.
 Weather is anything within `drift_per_minute`, however far it goes, and a scan is in time if it's
 within 25 s of the last and overruns by no more than that. The laws cover stalls between scans and
-inside them, with the loop read at any moment of the overrun.
+inside them, with the loop read at any moment of the overrun. They cover long breaks, whatever the lot's
+weather is taken to be, and a series may start with the first scan after resuming.
 
 | Law | What it says | Where it stops |
 |-|-|-|
@@ -128,6 +243,7 @@ inside them, with the loop read at any moment of the overrun.
 | `come_to_rest` | A vehicle that stands still, in any traffic, is parked within 3 minutes in steady weather, or 4.5 in weather at half the limit. If scans overrun, add up to twice the longest overrun, or three times in that weather. The next two laws start from there. | It supposes that the space stays occupied meanwhile, which is only proved with no traffic. It gives no time for weather that stays right at the limit. Noise and scans are as in the next law. |
 | `stand_in_traffic` | A parked vehicle keeps its status through any traffic within the limit, any weather and any borrowed drift. | Noise is within 25 ppm, and every scan comes in time with a count. |
 | `stand_through_outages` | In the same traffic and noise, with any missed counts, stalls between or inside scans, and borrowed drift, a parked vehicle's space is only ever faulty or as it was. | The calibration may be lost. |
+| `stand_through_a_long_break` | A vehicle that has stopped, for as little as one scan, and then stands through a long break, never has its space freed, then or later. | Traffic and noise are as above. The calibration may be lost. |
 | `a_broken_count_moves_no_vehicle` | Nothing is taken to have come or gone in a scan whose count is missing or out of range. | It says nothing of the scans that follow. |
 | `stay_faulty` | A loop is faulty as soon as it's broken or reads 600 ppm below empty. It stays so until it has given good counts for 9 s, with no jump of more than traffic and weather could make. | The 9 s run from the end of a scan that stalled, but on a card that's always slow, from the start. "Empty" is the driver's own baseline. Apart from that, a free loop is proved faulty if it drops by 1,300 ppm in one scan. The next law covers one that sinks gradually. |
 | `never_free_far_below` | After any scan in which a space is free, it's never free with its loop 1,800 ppm below that reading, on top of the weather since. Vehicles, outages, stalls and borrowed drift make no difference. | The weather since includes the later scan's overrun. That the space is then `sunk` is only tested. |
@@ -141,9 +257,15 @@ inside them, with the loop read at any moment of the overrun.
 - That a loop is restored once it's steady, and when a calibration is lost.
 - That a stall inside a scan brings the same events and faults as one between scans, and that a slow
   card sees vehicles come and go. Right at a threshold, noise can still tip the two differently.
-- That a vehicle stands through a stall that comes before it's parked. If no loop can lend drift, one
-  of up to 25 s raises the 700 ppm above by as much as 100. A vehicle that moves during a longer stall
-  is weighed with none of that weather known, so a weak one can be missed, or its space left occupied.
+- That a vehicle stands through a short break that comes before it's parked, or a long one that comes
+  before it has stopped. If no loop can lend drift, a card that's always slow can raise the 700 ppm
+  above by as much as 100. A vehicle that moves during a stall of 25 to 73 s is weighed with none of that
+  weather known, so a weak one can be missed, or its space left occupied.
+- Which breaks are bridged, and what each space comes back as. tests/restarts.tests has a plain model.
+- That a restart brings the same statuses and events as a stall.
+- That damage is found. A 64-bit checksum finds any change within 8 bytes in a row, and all but
+  certainly any other. It doesn't stop a forgery, and that one can't make a later scan panic is only
+  tested.
 - That borrowed drift is near the truth. It may not be if a lender has slow traffic of its own, or if
   no neighbor can lend. It's trusted for 10 minutes, and a vehicle that moves in an outage, or just
   before one, is weighed by it alone. So one can be missed, as a trailer was that came in a 6-minute
