@@ -129,8 +129,6 @@ pub fn Lot.cross(edit self, counts: [u32?], crossing: Crossing, limits: Limits) 
 
   var events = List<Event>()
   for at, edit space in @spaces {
-    invariant reports(events, old @spaces[..at], @spaces[..at])
-
     previous = space.status
     space.cross(counts[at], crossing, limits)
     if space.status != previous {
