@@ -3,8 +3,8 @@
 ## Open questions about the spec
 1. Should a short break stay exactly as it was, even where it freed a standing vehicle? The ticket asks
    for both that and rule 12. A short break's cooling could free a weak trailer that had just been
-   dropped, so the rule was kept. In 40,000 simulated moves around a short break, 3 false frees went, and
-   9 more spaces stayed occupied after their vehicle had left.
+   dropped, so the rule was kept. In 40,000 simulated moves around a short break, 3 false frees went,
+   and 9 more spaces stayed occupied after their vehicle had left.
 2. Should a space that's still `coming_back` be counted in the next long break? It's faulty, so as the
    ticket reads it isn't, and two power cuts within 9 s of scanning lose every calibration.
 3. Should a save name its lot? Two lots with the same layout and settings accept each other's saves.
@@ -47,7 +47,8 @@ Times and signals here are for the default settings.
 - A loop that's broken, or keeps moving by more than traffic could, loses its calibration after 10
   minutes, or after 75 s if no loop can lend it drift. So does every loop if the card's clock goes
   back under a running detector, or after a long break that isn't bridged.
-- A break that's negative is too long. How a layout's adjacent pairs are listed doesn't matter to a save.
+- A break that's negative is too long. How a layout's adjacent pairs are listed doesn't matter to
+  a save.
 - A break is long if it would otherwise lose every calibration before the loops had settled, at the
   pace of the scans before it. That's over 73 s with a scan each second, over about 72 s with quicker
   ones, and less if the loops haven't settled since the last break.
