@@ -1,13 +1,10 @@
 # Notes
 
 ## Open questions about the spec
-1. Should a short break stay exactly as it was, even where it freed a standing vehicle? The ticket asks
-   for both that and rule 12. A short break's cooling could free a weak trailer that had just been
-   dropped, so the rule was kept. In 40,000 simulated moves around a short break, 3 false frees went,
-   and 9 more spaces stayed occupied after their vehicle had left.
-2. Should a space that's still `coming_back` be counted in the next long break? It's faulty, so as the
-   ticket reads it isn't, and two power cuts within 9 s of scanning lose every calibration.
-3. Should a save name its lot? Two lots with the same layout and settings accept each other's saves.
+1. Should a vehicle that's standing at a change of `presence` go by the new limits for traffic and
+   departures? The ticket says that every limit does, but in two cases that breaks rule 4 or 8, so the
+   rule was kept. After a cut, traffic that the old value allowed could free the vehicle by leaving.
+   After a raise, a weak vehicle could leave unseen. README.md says what happens instead.
 
 ## Rules that must always hold
 1. Loops that interfere are never energized together.
@@ -23,6 +20,8 @@
 11. A restart gives the same statuses and events as a stall of the same length.
 12. No break frees the space of a vehicle that stood still through it, whatever the rest of the lot did.
 13. A damaged save, or another lot's, is never resumed.
+14. A change of `presence` that's refused, or that's to the value in force, changes nothing.
+15. A vehicle that comes after a change of `presence` is judged by the new value.
 
 ## Other rules
 Times and signals here are for the default settings.
@@ -72,4 +71,5 @@ Times and signals here are for the default settings.
   free a parked truck's space by accident.
 - A space that's reset and calibrated between two scans is never faulty for that. If it was occupied,
   the next scan reports a departure. If it was faulty, it needs only 3 s to be restored.
+- A move that's under way when `presence` is raised is finished by the old value.
 - Naming a space that isn't in the lot is the caller's bug, and panics.
