@@ -110,6 +110,11 @@ planned stop, and otherwise every 10 s or so. A save's age is part of the break,
 minutes old leaves only 5 for the power cut. Replace the stored save in one step, as `io.save` does,
 since half a save is refused.
 
+But after a long break, **keep the earlier save until the spaces have come back**, which is when none
+is `coming_back`. A space that's coming back isn't counted in the next break, so with a save from those
+seconds, a second long power cut loses every calibration. Keep the earlier save's time too: the break
+then runs from that, through both cuts. If one unsteady loop holds out, save once the rest are back.
+
 **An old save** knows nothing of the scans and calls that came after it.
 - It forgets a later `calibrate` or `reset`, and that a loop has since sunk or lost its calibration.
 - After a short break, it reports again the arrivals and departures that it had missed. After a long
@@ -148,7 +153,8 @@ What came or went shows only in its `restored` event, and a trailer counts as dr
   a trailer of under 950 that was dropped can be taken for a departure, or a space can stay occupied.
 - A lot with fewer than five working loops is never bridged, and nor is one in which over a third of
   the spaces changed, or whose weather differs widely from end to end.
-- A second long break, before the spaces have come back from the first, loses their calibrations.
+- A second long break, before the spaces have come back from the first, loses their calibrations,
+  unless you resume the save from before the first.
 
 ## How it works
 - **Scanning.** The interference graph is colored, and each color is measured at once, by counting

@@ -1,4 +1,5 @@
 // Scanning stops for minutes, and the world goes on meanwhile.
+import loopdetector { Detector }
 import loopdetector/settings { Settings }
 import loopdetector/status { Change, Counts, Event, Status }
 import ./rig { Rig, trailer_ppm, truck_ppm }
@@ -303,4 +304,17 @@ test "a space that's still coming back isn't counted in the next break" {
   pause(edit rig, 5m)
   rig.run(1s)
   expect rig.statuses() == List.filled(12, uncalibrated)
+}
+
+test "the save from before a long break bridges a second one that comes before the spaces are back" {
+  var rig = Rig.busy()
+  before = rig.statuses()
+  earlier = rig.detector.save()
+  pause(edit rig, 3m)
+  rig.run(5s)
+  expect rig.statuses() == List.filled(12, coming_back)
+
+  rig.events.clear()
+  rig.detector = Detector.resume(rig.layout, rig.settings, earlier, 3m + 5s + 3m)
+  expect_back(edit rig, before)
 }
