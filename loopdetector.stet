@@ -15,7 +15,7 @@ import ./driver/memory { Memory }
 import ./driver/scanner { Scanner }
 import ./driver/space
 import ./layout { Hertz, Layout }
-import ./settings { Settings, Wait }
+import ./settings { Ppm, Settings, Wait }
 import ./status { Counts, Event, Status }
 
 pub type CalibrationError = space.CalibrationError
@@ -73,9 +73,11 @@ pub type Detector {
   claim every each in @lot.spaces { @timing.suits(each) }
   claim every pub method {
     @scanner.adjacent == old @scanner.adjacent
-      and @settings == old @settings
+      and @settings == Settings { ..old @settings, presence: @settings.presence }
       and @size() == (old self).size()
   }
+
+  claim every pub method except [set_presence] { @settings == old @settings }
 
   // Only a scan changes a status, so no change goes without its event.
   claim every pub method except [scan] {
@@ -105,6 +107,21 @@ pub fn Detector.new(layout: Layout, settings: Settings = Settings {}) -> Detecto
   }
 
   if layout.bad_pair() is some((a, b)) { fail SetupError.bad_pair(a, b) }
+
+  rated_ticks = layout.frequencies.map(frequency => scanner.rated_ticks(frequency, settings))
+  check_settings(settings, rated_ticks)
+
+  graph = Graph.new(layout)
+  Detector {
+    settings,
+    frequencies: layout.frequencies,
+    scanner: Scanner.new(layout, graph, settings),
+    lot: Lot.new(rated_ticks, graph),
+    ticks: List.filled(layout.size(), none),
+  }
+}
+
+fn check_settings(settings: Settings, rated_ticks: [Int]) fails SetupError {
   if settings.truck < 2 * settings.presence { fail SetupError.weak_truck }
   if settings.settle_time < min_settle_time { fail SetupError.short_settle_time }
 
@@ -115,19 +132,20 @@ pub fn Detector.new(layout: Layout, settings: Settings = Settings {}) -> Detecto
     fail SetupError.fast_local_drift
   }
 
-  rated_ticks = layout.frequencies.map(frequency => scanner.rated_ticks(frequency, settings))
   too_few =
     rated_ticks.find_where(ticks => ticks * settling.stillness / 1_000_000_000 < ticks_per_movement)
   if too_few is some(at) { fail SetupError.too_coarse(at) }
+}
 
-  graph = Graph.new(layout)
-  Detector {
-    settings,
-    frequencies: layout.frequencies,
-    scanner: Scanner.new(layout, graph, settings),
-    lot: Lot.new(rated_ticks, graph),
-    ticks: List.filled(layout.size(), none),
-  }
+// Changes `presence` from the next scan on, and keeps every calibration. It refuses what `new`
+// would. A save that's made after this can only be resumed with the new value.
+pub fn Detector.set_presence(edit self, presence: Ppm) fails SetupError {
+  if presence == @settings.presence { return }
+
+  changed = Settings { ..@settings, presence }
+  check_settings(changed, @lot.spaces.map(each => each.rated_ticks))
+  @lot.retune(Limits.new(@settings, 0s), Limits.new(changed, 0s))
+  @settings = changed
 }
 
 // Returns all that the detector remembers, for the caller to store and give to `resume`.

@@ -3,7 +3,7 @@
 //
 // This module sees only a loop's own readings. It knows nothing of baselines or neighbors.
 import bytes { Bytes }
-import ./limits { Limits, Ppb }
+import ./limits { Limits, Margin, Ppb, sway_at }
 
 // Which way the readings last left the band, until they've stayed in it for the quiet time.
 pub type Course = standing | rising | falling
@@ -20,6 +20,8 @@ pub type Band {
   pub readonly unseen: Ppb? = none,
   // How much wider the band was for `reading`, which may have been taken late.
   pub readonly slack: Ppb = 0,
+  // If `presence` has been changed, the earlier value that still sets the band's width.
+  pub readonly former: Margin? = none,
 }
 
 pub Band is Bytes
@@ -39,10 +41,20 @@ pub fn Band.observe(edit self, reading: Ppb, limits: Limits) {
   if @high - reading > @width(limits) { @fall(limits) }
 }
 
-fn Band.width(self, limits: Limits) -> Ppb { limits.sway + @slack }
+fn Band.width(self, limits: Limits) -> Ppb { @sway(limits) + @slack }
+
+pub fn Band.sway(self, limits: Limits) -> Margin {
+  if @former is some(presence) { sway_at(presence) } else { limits.sway }
+}
+
+// Notes that `presence` is being changed from this value. The band keeps its width until
+// `catch_up`.
+pub fn Band.keep_to(edit self, presence: Margin) { @former = @former else presence }
+
+pub fn Band.catch_up(edit self) { @former = none }
 
 // The most that the loop can be thought to read with no vehicle on it. A late reading adds nothing.
-pub fn Band.top(self, limits: Limits) -> Ppb { min(@high, @reading + limits.sway) }
+pub fn Band.top(self, limits: Limits) -> Ppb { min(@high, @reading + @sway(limits)) }
 
 // Notes a scan that gave no good reading. A move that's under way gets no allowance for weather,
 // which could hide the rest of it.
@@ -71,7 +83,15 @@ fn Band.fall(edit self, limits: Limits) {
 
 // Starts again from the first reading after a long break.
 pub fn Band.restart(edit self, reading: Ppb, course: Course, limits: Limits) {
-  self = Band { reading, high: reading, low: reading, calm_for: -limits.stall, slack: limits.slack }
+  self = Band {
+    reading,
+    high: reading,
+    low: reading,
+    calm_for: -limits.stall,
+    slack: limits.slack,
+    former: @former,
+  }
+
   match course {
     :standing => {}
     :rising => @rise(limits)

@@ -66,13 +66,15 @@ pub fn Limits.new(settings: Settings, elapsed: Duration, overrun: Duration = 0s)
     sinking: presence * 3,
     max_doubt: presence / 2,
     stillness: presence / 6,
-    sway: presence / 2 + presence / 12,
+    sway: sway_at(presence),
     settle_time: settings.settle_time,
     trailer_time: settings.trailer_time,
     steady_time: max(settings.settle_time * 3, 9s),
     quiet_time: max(settings.settle_time * 10, 30s),
   }
 }
+
+pub fn sway_at(presence: Margin) -> Margin { presence / 2 + presence / 12 }
 
 // Whether the last reading may have been so long ago that a movement could pass for weather.
 pub fn Limits.is_after_gap(self) -> Bool { @drift > @stillness or @has_gap_inside() }

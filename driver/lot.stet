@@ -68,6 +68,11 @@ pub fn Lot.calibrate(edit self, space: Size) fails CalibrationError { @spaces[sp
 
 pub fn Lot.reset(edit self, space: Size) { @spaces[space].reset() }
 
+// Notes a change of `presence`.
+pub fn Lot.retune(edit self, before: Limits, after: Limits) {
+  for edit space in @spaces { space.retune(before, after) }
+}
+
 // Takes in one count for each space, and returns an event for each status that changed.
 pub fn Lot.update(edit self, counts: [u32?], limits: Limits) -> List<Event> {
   require counts.size == @spaces.size

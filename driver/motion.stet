@@ -53,6 +53,11 @@ pub fn Motion.restart(edit self, reading: Ppb, limits: Limits) {
   @unsettle(limits)
 }
 
+// Brings the level as near to the last reading as new limits say that noise could have left it.
+pub fn Motion.retune(edit self, reading: Ppb, limits: Limits) {
+  @level = @level.clamp(reading - limits.stillness, reading + limits.stillness)
+}
+
 // Notes a scan that gave no good reading.
 pub fn Motion.miss(edit self, limits: Limits) {
   @unsettle(limits)

@@ -146,6 +146,10 @@ pub fn Space.reset(edit self) {
   @has_sunk = false
 }
 
+pub fn Space.retune(edit self, before: Limits, after: Limits) {
+  if edit @calibration is some(calibration) { calibration.tracker.retune(before, after) }
+}
+
 // The first half of a scan, which takes in the loop's own count.
 pub fn Space.observe(edit self, count: u32?, limits: Limits) {
   claim @rated_ticks == old @rated_ticks

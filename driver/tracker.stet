@@ -52,17 +52,19 @@ pub spec fn Tracker.is_sound(self, limits: Limits) -> Bool {
 // The level and the band stay close to the last reading.
 pub spec fn Tracker.is_near_reading(self, limits: Limits) -> Bool {
   (@motion.level - @band.reading).abs() <= limits.stillness
-    and @band.reading - limits.sway - @band.slack <= @band.low <= @band.reading
-    and @band.reading <= @band.high <= @band.reading + limits.sway + @band.slack
+    and @band.reading - @band.sway(limits) - @band.slack <= @band.low <= @band.reading
+    and @band.reading <= @band.high <= @band.reading + @band.sway(limits) + @band.slack
     and @band.slack >= 0
     and @motion.advance >= 0
     and (@band.unseen else 0) >= 0
 }
 
-// An empty loop has no vehicle's signal, and one that has stopped has nothing left to decide.
+// An empty loop has no vehicle's signal, once it has been read with this `presence`. One that has
+// stopped has nothing left to decide.
 pub spec fn Tracker.is_weighed(self, limits: Limits) -> Bool {
   (if @contents is :empty {
-    (@band.is_stale() or @motion.level - @baseline < limits.arrival) and @before_outage is none
+    (@band.is_stale() or @band.former is not none or @motion.level - @baseline < limits.arrival)
+      and @before_outage is none
   } else {
     @leaving is none
   })
@@ -70,7 +72,8 @@ pub spec fn Tracker.is_weighed(self, limits: Limits) -> Bool {
       @doubt == 0
         and @before_gap is none
         and @before_outage is none
-        and (@contents is :empty or @baseline <= min(@band.high, @band.reading + limits.sway))
+        and (@contents is :empty
+          or @baseline <= min(@band.high, @band.reading + @band.sway(limits)))
     }
 }
 
@@ -81,14 +84,16 @@ pub fn Tracker.is_valid(self, limits: Limits) -> Bool {
   if not @is_bounded() or @is_disputed { return false }
 
   reading = @band.reading
-  width = limits.sway + @band.slack
+  width = @band.sway(limits) + @band.slack
   if (@motion.level - reading).abs() > limits.stillness { return false }
   if not (0 <= reading - @band.low <= width and 0 <= @band.high - reading <= width) { return false }
   if @band.slack < 0 or @motion.advance < 0 or (@band.unseen else 0) < 0 { return false }
 
   if @contents is :empty {
     if @before_outage is not none { return false }
-    if not @band.is_stale() and @signal() >= limits.arrival { return false }
+    if not @band.is_stale() and @band.former is none and @signal() >= limits.arrival {
+      return false
+    }
   } else if @leaving is not none {
     return false
   }
@@ -155,7 +160,14 @@ pub spec fn Tracker.has_restarted(self, reading: Ppb, limits: Limits) -> Bool {
 // Starts on an empty loop, whose readings are measured from its present frequency.
 pub fn Tracker.new() -> Tracker { Tracker {} }
 
+// Notes a change of `presence`. Nothing is decided until the loop is next read.
+pub fn Tracker.retune(edit self, before: Limits, after: Limits) {
+  @band.keep_to(before.arrival)
+  @motion.retune(@band.reading, after)
+}
+
 pub fn Tracker.observe(edit self, reading: Ppb, limits: Limits) {
+  @band.catch_up()
   was_standing = @band.course is :standing
   if @band.is_stale() { @motion.restart(reading, limits) } else { @motion.observe(reading, limits) }
 

@@ -3,7 +3,7 @@ import loopdetector { Detector }
 import loopdetector/card { Card }
 import loopdetector/layout { Layout }
 import loopdetector/pavement { Pavement }
-import loopdetector/settings { Settings }
+import loopdetector/settings { Ppm, Settings }
 import loopdetector/status { Change, Event, Status }
 
 pub const truck_ppm = 6_000.0
@@ -30,7 +30,15 @@ pub fn Rig.new(
 ) -> Rig {
   var layout = Layout.grid(rows, columns)
   for space, edit frequency in layout.frequencies { frequency = 30_000 + space % 7 * 9_001 }
+  Rig.on(layout, seed, settings, noise_ppm)
+}
 
+pub fn Rig.on(
+  layout: Layout,
+  seed: u64 = 0,
+  settings: Settings = Settings {},
+  noise_ppm: F64 = 10.0,
+) -> Rig {
   var rig = Rig {
     layout,
     settings,
@@ -93,6 +101,15 @@ pub fn Rig.restart(edit self, break_time: Duration?, uptime: Duration = 0s) {
   pavement.noise_ppm = @pavement.noise_ppm
   pavement.pass(uptime)
   @pavement = pavement
+}
+
+// Changes `presence`, and checks that no status changes and that a save can be resumed at once.
+pub fn Rig.set_presence(edit self, presence: Ppm) {
+  statuses = @statuses()
+  @detector.set_presence(presence)
+  @settings.presence = presence
+  expect @statuses() == statuses
+  expect Detector.resume(@layout, @settings, @detector.save(), 1s) succeeds
 }
 
 // Changes the metal above a space gradually, as a moving vehicle does.

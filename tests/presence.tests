@@ -1,0 +1,166 @@
+// `presence` is changed on a running detector.
+import loopdetector { Detector, ResumeError, SetupError, TooSlow }
+import loopdetector/layout { Layout }
+import loopdetector/settings { Settings }
+import loopdetector/status { Status }
+import ./rig { Rig, truck_ppm }
+
+// Six trucks, a dropped trailer and five free spaces, which have all stood for 10 minutes.
+fn lot() -> Rig {
+  var rig = Rig.on(Layout.grid(2, 6))
+  for space in 0..=6 { rig.pavement.spaces[space].metal_ppm = truck_ppm }
+  rig.run(1m)
+  rig.pavement.spaces[6].metal_ppm = 1_800.0
+  rig.run(10m)
+  expect rig.detector.counts().free == 5 and rig.detector.status(6) == :dropped_trailer
+  rig.events.clear()
+  rig
+}
+
+// Puts this much metal on a space at once, and scans for a while.
+fn put(edit rig: Rig, space: Size, ppm: F64, time: Duration) {
+  rig.pavement.spaces[space].metal_ppm = ppm
+  rig.run(time)
+}
+
+test "a higher value ignores a weaker signal, and still sees a car come and a truck go" {
+  var rig = lot()
+  rig.set_presence(900)
+  rig.run(10m)
+  put(edit rig, 8, 700.0, 1m)
+  put(edit rig, 8, 0.0, 1m)
+  expect rig.changes() == []
+  put(edit rig, 9, 1_000.0, 1s)
+  expect rig.changes() == [(9, :arrived)]
+  put(edit rig, 0, 0.0, 15s)
+  expect rig.changes() == [(0, :departed)]
+}
+
+test "a lower value sees a pickup that the old one missed" {
+  var rig = lot()
+  is_changed = each(true, false)
+  if is_changed { rig.set_presence(400) }
+  put(edit rig, 8, 500.0, 1s)
+  expect rig.changes() == if is_changed { [(8, :arrived)] } else { [] }
+  rig.run(1m)
+  put(edit rig, 8, 0.0, 15s)
+  expect rig.changes() == if is_changed { [(8, :departed)] } else { [] }
+}
+
+test "a change that's refused, or that's to the value in force, changes nothing" {
+  var rig = lot()
+  saved = rig.detector.save()
+  expect rig.detector.set_presence(1_501) fails :weak_truck
+  expect rig.detector.save() == saved
+  expect rig.detector.set_presence(140) fails :too_coarse(0)
+  expect rig.detector.save() == saved
+  expect rig.detector.set_presence(90) fails :fast_weather
+  expect rig.detector.save() == saved
+  rig.set_presence(600)
+  expect rig.detector.save() == saved
+}
+
+fn refusal_of(call: fn() fails SetupError) -> SetupError? {
+  call() catch e { return e }
+  none
+}
+
+test "a value is refused just when a new detector would be, and with the same error" {
+  layout = Layout { frequencies: [50_000, 1_049, 30_000], adjacent: [(0, 1)] }
+  var detector = Detector.new(layout)
+  for presence in 1..=1_600 {
+    expect refusal_of(() => detector.set_presence(presence)) == refusal_of(() => {
+      _ = Detector.new(layout, Settings { presence }) catch TooSlow(_) { panic("600 wasn't") }
+    })
+  }
+}
+
+test "a save holds the value in force, even with no scan since the change" {
+  var rig = lot()
+  before = rig.detector.save()
+  rig.set_presence(900)
+  after = rig.detector.save()
+  (saved, own, other) = each((before, 600, 900), (after, 900, 600))
+  expect Detector.resume(
+    rig.layout,
+    Settings { presence: other },
+    saved,
+    1s,
+  ) fails ResumeError.other_settings
+  rig.detector = Detector.resume(rig.layout, Settings { presence: own }, saved, 1s)
+  rig.run(10m)
+  expect rig.changes() == []
+}
+
+test "the longest break that's bridged follows the new value" {
+  var rig = lot()
+  before = rig.statuses()
+  (presence, longest) = each((900, 12m), (400, 5m + 20s))
+  rig.set_presence(presence)
+  rig.run(each(0s, 1m))
+  is_longer = each(false, true)
+  rig.pavement.pass(if is_longer { longest } else { longest - 1s })
+  rig.run(15s)
+  expect rig.statuses()
+    == if is_longer { List.filled(12, Status.faulty(:uncalibrated)) } else { before }
+}
+
+fn status_after_drop(presence: Int, ppm: F64) -> Status {
+  var rig = lot()
+  rig.set_presence(presence)
+  rig.pavement.spaces[8].degrees -= ppm / 60.0
+  rig.run(1s)
+  status = rig.detector.status(8)
+  rig.run(5m)
+  expect rig.events.all(event => event.status == status)
+  status
+}
+
+test status_after_drop {
+  400, 500.0 => :faulty(:below_empty)
+  900, 700.0 => :free
+}
+
+test "trying one value after another reports nothing, and a trailer is then seen to leave" {
+  var rig = lot()
+  for presence in [900, 400, 600] {
+    rig.set_presence(presence)
+    rig.run(1m)
+  }
+
+  expect rig.changes() == []
+  put(edit rig, 6, 0.0, 15s)
+  expect rig.changes() == [(6, :departed)]
+}
+
+test "a weak vehicle that has just come is counted by the first scan after a cut, even in a restart" {
+  var rig = lot()
+  put(edit rig, 8, 500.0, each(1s, 10s, 1m))
+  rig.set_presence(400)
+  if each(true, false) { rig.restart(1s) }
+  rig.run(1s)
+  expect rig.changes() == [(8, :arrived)]
+  put(edit rig, 8, 0.0, 15s)
+  expect rig.changes() == [(8, :departed)]
+}
+
+test "a change before every scan hides no crawl" {
+  var rig = lot()
+  for second in 0..120 {
+    rig.set_presence(if second % 2 == 0 { 400 } else { 900 })
+    put(edit rig, 6, max(1_800.0 - 20.0 * F64(second), 0.0), 1s)
+  }
+
+  expect rig.changes() == [(6, :departed)]
+}
+
+test "a change before every scan hides no sinking loop" {
+  var rig = lot()
+  for second in 0..600 {
+    rig.set_presence(if second % 2 == 0 { 600 } else { 700 })
+    if second % 40 == 0 { rig.pavement.spaces[9].degrees -= 500.0 / 60.0 }
+    rig.run(1s)
+  }
+
+  expect rig.changes() == [(9, :failed)] and rig.detector.status(9) == :faulty(:sunk)
+}
