@@ -30,11 +30,14 @@ pub fn Band.new() -> Band { Band {} }
 
 pub fn Band.observe(edit self, reading: Ppb, limits: Limits) {
   weather = limits.drift + (@unseen else 0)
+
+  // A band that an earlier `presence` keeps wide can hold a jump, but isn't calm in it.
+  is_jump = (reading - @reading).abs() > limits.sway + limits.drift + limits.slack
   @reading = reading
   @high = max(@high - weather, reading)
   @low = min(@low + weather, reading)
   @calm_for += limits.elapsed
-  if @is_stale() or limits.is_after_gap() { @calm_for = -limits.stall }
+  if @is_stale() or limits.is_after_gap() or is_jump { @calm_for = -limits.stall }
   @unseen = none
   @slack = limits.slack
   if reading - @low > @width(limits) { @rise(limits) }

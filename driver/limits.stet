@@ -60,7 +60,7 @@ pub fn Limits.new(settings: Settings, elapsed: Duration, overrun: Duration = 0s)
     stall: if overrun > elapsed { overrun } else { 0s },
     drift_a_second: drift_in(1s, settings.drift_per_minute),
     arrival: presence,
-    departure: presence * 2 / 3,
+    departure: departure_at(presence),
     truck: settings.truck * 1_000,
     trailer: settings.truck * 1_000 - presence,
     sinking: presence * 3,
@@ -73,6 +73,8 @@ pub fn Limits.new(settings: Settings, elapsed: Duration, overrun: Duration = 0s)
     quiet_time: max(settings.settle_time * 10, 30s),
   }
 }
+
+pub fn departure_at(presence: Margin) -> Margin { presence * 2 / 3 }
 
 pub fn sway_at(presence: Margin) -> Margin { presence / 2 + presence / 12 }
 

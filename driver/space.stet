@@ -268,7 +268,10 @@ fn Space.bridge(edit self, change: Ppb, weather: Ppb, limits: Limits) {
   calibration.is_interrupted = false
   edit tracker = calibration.tracker
   reading = tracker.band.reading + change
-  allowed = (tracker.band.unseen else 0) + limits.drift + limits.slack
+
+  // Traffic that an earlier `presence` allowed can't show that a vehicle has moved.
+  old_traffic = max(tracker.band.sway(limits) - limits.sway, 0)
+  allowed = (tracker.band.unseen else 0) + limits.drift + limits.slack + old_traffic
   match bridge.verdict(change, weather, allowed, limits) {
     :agrees => tracker.stay_through(reading, limits)
     :unclear => {

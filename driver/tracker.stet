@@ -4,7 +4,7 @@
 // The scans of a long break call `skip`, `stay_through` or `move_through` instead.
 import bytes { Bytes }
 import ./band { Band, Course }
-import ./limits { Limits, Ppb, fits }
+import ./limits { Limits, Margin, Ppb, departure_at, fits }
 import ./motion { Motion }
 
 // A `vehicle` is anything that hasn't stopped here with a tractor's signal, such as a car. Only
@@ -166,8 +166,22 @@ pub fn Tracker.retune(edit self, before: Limits, after: Limits) {
   @motion.retune(@band.reading, after)
 }
 
+// Has the band go by the `presence` that's in force, unless that could lose the vehicle that's
+// here.
+fn Tracker.catch_up(edit self, limits: Limits) {
+  former = @band.former else return
+  if @contents is :empty or not @needs(former, limits) { @band.catch_up() }
+}
+
+// Traffic that a higher value allowed may still be on the loop, and its going mustn't pass for the
+// vehicle's. That's over once a move has left what that value would have taken for a departure.
+fn Tracker.needs(self, former: Margin, limits: Limits) -> Bool {
+  former > limits.arrival
+    and (@band.course is :standing or @is_moving(limits) or @load >= departure_at(former))
+}
+
 pub fn Tracker.observe(edit self, reading: Ppb, limits: Limits) {
-  @band.catch_up()
+  @catch_up(limits)
   was_standing = @band.course is :standing
   if @band.is_stale() { @motion.restart(reading, limits) } else { @motion.observe(reading, limits) }
 
@@ -286,6 +300,7 @@ pub fn Tracker.move_through(edit self, reading: Ppb, weather: Ppb, limits: Limit
   claim if (old self).is_weighed(limits) { @is_weighed(limits) }
   claim if old @contents is not :empty { @contents == old @contents }
 
+  @catch_up(limits)
   has_fallen = reading < @band.reading
   @baseline += weather
   @parked_level = max(@parked_level, max(@motion.level, reading))
@@ -354,7 +369,7 @@ fn Tracker.weigh(edit self, limits: Limits) {
   // counts.
   if @before_outage is some(before) {
     step = (@band.reading - @baseline - before).abs()
-    if step <= @doubt + limits.sway {
+    if step <= @doubt + @band.sway(limits) {
       @band.rest()
     } else if @band.course is :standing {
       @is_disputed = true
@@ -406,7 +421,7 @@ fn Tracker.weigh(edit self, limits: Limits) {
 // weather mustn't be what leaves too little for a vehicle, now or when more traffic goes.
 fn Tracker.allow_for_gap(edit self, limits: Limits) {
   fall = (@before_gap else @load) - @signal()
-  if fall > @doubt + limits.slack + limits.sway { @unseen_cooling = 0 }
+  if fall > @doubt + limits.slack + @band.sway(limits) { @unseen_cooling = 0 }
 
   cooling = min(fall, @unseen_cooling)
   if @signal() < limits.departure <= @signal() + cooling {
