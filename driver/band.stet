@@ -54,7 +54,16 @@ pub fn Band.sway(self, limits: Limits) -> Margin {
 // `catch_up`.
 pub fn Band.keep_to(edit self, presence: Margin) { @former = @former else presence }
 
-pub fn Band.catch_up(edit self) { @former = none }
+pub fn Band.catch_up(edit self, limits: Limits) {
+  @former = none
+  @high = min(@high, @reading + @width(limits))
+  @low = max(@low, @reading - @width(limits))
+}
+
+// Whether the band still goes by a lower `presence` than the one in force.
+pub fn Band.is_narrow(self, limits: Limits) -> Bool {
+  (@former else limits.arrival) < limits.arrival
+}
 
 // The most that the loop can be thought to read with no vehicle on it. A late reading adds nothing.
 pub fn Band.top(self, limits: Limits) -> Ppb { min(@high, @reading + @sway(limits)) }

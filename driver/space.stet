@@ -2,7 +2,7 @@
 import bytes { Bytes }
 import ../settings { Settings }
 import ../status { Fault, Status }
-import ./bridge { Crossing }
+import ./bridge { Crossing, Verdict }
 import ./limits { Limits, Ppb, fits }
 import ./tracker { Contents, Tracker }
 import ./weather { Sample }
@@ -268,11 +268,14 @@ fn Space.bridge(edit self, change: Ppb, weather: Ppb, limits: Limits) {
   calibration.is_interrupted = false
   edit tracker = calibration.tracker
   reading = tracker.band.reading + change
+  allowed = (tracker.band.unseen else 0) + limits.drift + limits.slack
+  tracker.catch_up(reading - weather, limits)
 
-  // Traffic that an earlier `presence` allowed can't show that a vehicle has moved.
-  old_traffic = max(tracker.band.sway(limits) - limits.sway, 0)
-  allowed = (tracker.band.unseen else 0) + limits.drift + limits.slack + old_traffic
-  match bridge.verdict(change, weather, allowed, limits) {
+  // If a vehicle keeps an earlier `presence`, both values have to say that it stayed, or moved.
+  own_limits = Limits { ..limits, sway: tracker.band.sway(limits) }
+  verdict = bridge.verdict(change, weather, allowed, limits)
+  is_disputed = verdict != bridge.verdict(change, weather, allowed, own_limits)
+  match if is_disputed { Verdict.unclear } else { verdict } {
     :agrees => tracker.stay_through(reading, limits)
     :unclear => {
       @calibration = none

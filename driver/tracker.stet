@@ -166,22 +166,37 @@ pub fn Tracker.retune(edit self, before: Limits, after: Limits) {
   @motion.retune(@band.reading, after)
 }
 
-// Has the band go by the `presence` that's in force, unless that could lose the vehicle that's
-// here.
-fn Tracker.catch_up(edit self, limits: Limits) {
+// Has the band go by the `presence` that's in force, unless that could lose track of a vehicle.
+pub fn Tracker.catch_up(edit self, reading: Ppb, limits: Limits) {
   former = @band.former else return
-  if @contents is :empty or not @needs(former, limits) { @band.catch_up() }
+  if @contents is :empty or not @needs(former, reading, limits) { @band.catch_up(limits) }
 }
 
-// Traffic that a higher value allowed may still be on the loop, and its going mustn't pass for the
-// vehicle's. That's over once a move has left what that value would have taken for a departure.
-fn Tracker.needs(self, former: Margin, limits: Limits) -> Bool {
-  former > limits.arrival
-    and (@band.course is :standing or @is_moving(limits) or @load >= departure_at(former))
+fn Tracker.needs(self, former: Margin, reading: Ppb, limits: Limits) -> Bool {
+  // Traffic that a higher value allowed may still be on the loop, and its going mustn't pass for
+  // the vehicle's. That's over once a move has left what that value would take for a departure.
+  if former > limits.arrival {
+    return @band.course is :standing or @is_moving(limits) or @load >= departure_at(former)
+  }
+
+  // A wider band would take a weak vehicle's going for traffic. But once there's more traffic than
+  // the lower value allowed, the two can't be told apart, and a false free is the worse answer.
+  is_unweighed = @band.course is not :standing and @is_moving(limits)
+  is_weak = @load < limits.departure and reading - @baseline <= @load + @band.sway(limits)
+  former < limits.arrival and (is_unweighed or is_weak)
+}
+
+// The signal under which the vehicle that's here has gone.
+fn Tracker.departure(self, limits: Limits) -> Margin {
+  if @band.former is some(former) {
+    min(departure_at(former), limits.departure)
+  } else {
+    limits.departure
+  }
 }
 
 pub fn Tracker.observe(edit self, reading: Ppb, limits: Limits) {
-  @catch_up(limits)
+  @catch_up(reading, limits)
   was_standing = @band.course is :standing
   if @band.is_stale() { @motion.restart(reading, limits) } else { @motion.observe(reading, limits) }
 
@@ -300,7 +315,6 @@ pub fn Tracker.move_through(edit self, reading: Ppb, weather: Ppb, limits: Limit
   claim if (old self).is_weighed(limits) { @is_weighed(limits) }
   claim if old @contents is not :empty { @contents == old @contents }
 
-  @catch_up(limits)
   has_fallen = reading < @band.reading
   @baseline += weather
   @parked_level = max(@parked_level, max(@motion.level, reading))
@@ -388,7 +402,7 @@ fn Tracker.weigh(edit self, limits: Limits) {
   }
 
   // A low signal isn't enough, since the baseline may be what moved. The loop itself has to fall.
-  if @contents is not :empty and @has_fallen(limits) and @load < limits.departure {
+  if @contents is not :empty and @has_fallen(limits) and @load < @departure(limits) {
     @contents = :empty
     @load = 0
     @leaving = 0
@@ -403,7 +417,7 @@ fn Tracker.weigh(edit self, limits: Limits) {
 
   // Once too little is left for a vehicle, a crawl's steps add up until they make a fall.
   if @band.course is not :standing {
-    @parked_level = if @load < limits.departure {
+    @parked_level = if @load < @departure(limits) {
       max(@parked_level, @motion.level)
     } else {
       @motion.level
@@ -424,7 +438,7 @@ fn Tracker.allow_for_gap(edit self, limits: Limits) {
   if fall > @doubt + limits.slack + @band.sway(limits) { @unseen_cooling = 0 }
 
   cooling = min(fall, @unseen_cooling)
-  if @signal() < limits.departure <= @signal() + cooling {
+  if @signal() < @departure(limits) <= @signal() + cooling {
     @baseline -= cooling
     @unseen_cooling -= cooling
   }
@@ -469,7 +483,11 @@ fn Tracker.end_move(edit self, limits: Limits) {
 // While a vehicle stands its load is constant, so the loop's own level shows where the baseline is.
 // This corrects for traffic, and for the weather that its neighbors don't share.
 fn Tracker.trim(edit self, limits: Limits) {
-  own = @motion.level - @load
+  var own = @motion.level - @load
+
+  // Traffic stays in the signal of a vehicle that keeps a lower `presence`, for `needs` to see.
+  if @band.is_narrow(limits) { own = min(own, @baseline) }
+
   if @motion.is_quiet(limits) {
     @baseline += (own - @baseline).clamp(-limits.local_drift, limits.local_drift)
   }

@@ -2,6 +2,7 @@
 import loopdetector/layout { Layout }
 import loopdetector/settings { Settings }
 import ./rig { Rig, truck_ppm }
+import ./stalling { Stall }
 
 // A vehicle that has stood on space 1 for 10 minutes.
 fn lot_with(ppm: F64, presence: Int) -> Rig {
@@ -74,4 +75,97 @@ test "the next vehicle goes by the lower value, however soon it comes" {
   expect rig.detector.status(1) == :occupied
   rig.events.clear()
   expect_to_see_it_leave(edit rig)
+}
+
+test "a vehicle that's too weak for a raised value is kept, and is then seen to leave" {
+  (ppm, before, after) = each((500.0, 400, 900), (650.0, 600, 1_500), (900.0, 600, 1_500))
+  var rig = lot_with(ppm, before)
+  rig.set_presence(after)
+  rig.warming.fill(each(-3.0, 0.0, 3.0))
+  rig.run(each(0s, 2h))
+  expect rig.changes() == []
+  rig.drive(1, 0.0, each(1s, 20s))
+  expect rig.changes() == [(1, :departed)]
+
+  // The space is then like any other.
+  rig.drive(1, ppm, 1s)
+  expect rig.changes() == []
+  rig.drive(1, F64(after) + 100.0, 1s)
+  expect rig.changes() == [(1, :arrived)]
+}
+
+test "such a vehicle stands through traffic at the new limit, however it comes" {
+  var rig = lot_with(500.0, 400)
+  rig.set_presence(900)
+  time = each(1s, 1m, 3m, 30m)
+  for _ in 0..3 {
+    rig.add_metal([(1, 450.0)], time)
+    rig.run(20m)
+    rig.add_metal([(1, -450.0)], 1s)
+    rig.run(5m)
+  }
+
+  expect rig.changes() == []
+}
+
+test "or if that traffic comes in a break" {
+  var rig = lot_with(500.0, 400)
+  rig.set_presence(900)
+  rig.pavement.spaces[1].metal_ppm += 450.0
+  rig.restart(each(20s, 100s, 10m))
+  rig.run(20m)
+  rig.add_metal([(1, -450.0)], 1s)
+  rig.run(5m)
+  expect rig.detector.status(1) == :occupied
+}
+
+test "once it has had such traffic, its space stays occupied until the next vehicle has gone" {
+  var rig = lot_with(500.0, 400)
+  rig.set_presence(900)
+  for ppm in [950.0, 500.0, 0.0, truck_ppm] {
+    rig.drive(1, ppm, 1s)
+    rig.run(5m)
+  }
+
+  expect rig.changes() == []
+  expect_to_see_it_leave(edit rig)
+}
+
+test "if it leaves in a long break, its space isn't left occupied" {
+  var rig = lot_with(500.0, 400)
+  rig.set_presence(900)
+  rig.pavement.spaces[1].metal_ppm = 0.0
+  rig.restart(5m)
+  rig.run(1m)
+  expect rig.detector.status(1) == :faulty(:uncalibrated)
+}
+
+test "a weak trailer that has just been dropped isn't freed by a raise, or by a stall after it" {
+  var rig = lot_with(truck_ppm, 600)
+  rig.pavement.spaces[1].metal_ppm = 500.0
+  rig.run(each(1s, 5s, 20s))
+  rig.set_presence(900)
+  seconds = each(0, 60)
+  Stall { time: seconds * 1s, warming_ppm: -4.0 * F64(seconds) }.happen(edit rig.pavement)
+  rig.run(5m)
+  expect rig.changes() == [(1, :trailer_dropped)]
+  expect_to_see_it_leave(edit rig)
+}
+
+test "a stronger vehicle goes by a raised value at once" {
+  (ppm, remainder) = each((620.0, 0.0), (truck_ppm, 500.0))
+  var rig = lot_with(ppm, 400)
+  rig.set_presence(900)
+  rig.warming[1] = -0.5
+  for _ in 0..10 {
+    rig.add_metal([(1, 450.0)], 3m)
+    rig.run(10m)
+    rig.add_metal([(1, -450.0)], 1s)
+  }
+
+  expect rig.changes() == []
+  rig.warming[1] = 0.0
+  rig.run(5m)
+  rig.drive(1, remainder, 1s)
+  expect rig.changes() == [(1, :departed)]
 }
