@@ -40,6 +40,9 @@ pub type Tracker {
   // If a vehicle that has given up the space may still be crawling off the loop, how far the
   // baseline has been moved for its sake.
   leaving: Ppb? = none,
+  // The signal of something that has stopped on an empty loop, and is too weak to count. The
+  // baseline writes it off, so this is only kept for a cut in `presence`.
+  ignored: Ppb? = none,
 }
 
 pub Tracker is Bytes
@@ -120,6 +123,7 @@ pub fn Tracker.is_bounded(self) -> Bool {
     and fits(@before_gap)
     and fits(@unseen_cooling)
     and fits(@leaving)
+    and fits(@ignored)
 }
 
 // Whether there's a vehicle whose load fits what it's taken for.
@@ -164,6 +168,12 @@ pub fn Tracker.new() -> Tracker { Tracker {} }
 pub fn Tracker.retune(edit self, before: Limits, after: Limits) {
   @band.keep_to(before.arrival)
   @motion.retune(@band.reading, after)
+
+  // What a higher value wrote off mustn't hide a vehicle, or read as below empty once it has gone.
+  if after.arrival < before.arrival and @contents is :empty and not @band.is_stale() {
+    standing = if @band.course is :falling { 0 } else { @ignored else 0 }
+    @baseline = min(@baseline, @band.reading - standing)
+  }
 }
 
 // Has the band go by the `presence` that's in force, unless that could lose track of a vehicle.
@@ -215,6 +225,7 @@ pub fn Tracker.observe(edit self, reading: Ppb, limits: Limits) {
 pub fn Tracker.miss(edit self, limits: Limits) {
   @motion.miss(limits)
   @band.miss(limits)
+  @ignored = none
   if @contents is not :empty and @band.course is :standing and @before_outage is none {
     @before_outage = @band.reading - @baseline
   }
@@ -339,6 +350,7 @@ fn Tracker.check_for_arrival(edit self, limits: Limits) {
     @contents = :vehicle
     @parked_level = @motion.level
     @leaving = none
+    @ignored = none
     @unseen_cooling = 0
     @motion.unsettle(limits)
     @band.rise(limits)
@@ -472,6 +484,7 @@ fn Tracker.end_move(edit self, limits: Limits) {
   @baseline = @baseline.clamp(own - limits.arrival, own + limits.arrival)
   @parked_level = @motion.level
   @weigh(limits)
+  @ignored = if @contents is :empty and @band.course is :rising { @signal() } else { none }
   @band.rest()
   @leaving = none
   @unseen_cooling = 0
@@ -498,6 +511,9 @@ fn Tracker.trim(edit self, limits: Limits) {
     @baseline = min(@baseline, own)
     @parked_level = @motion.level
   }
+
+  // Something that's ignored may leave too slowly for the band.
+  if @ignored is some(signal) and @band.high - @band.reading > signal / 3 { @ignored = none }
 
   // An empty loop also has to have come back down, or it would miss a vehicle that comes in steps.
   @peak = max(@peak, @motion.level)

@@ -169,3 +169,47 @@ test "a stronger vehicle goes by a raised value at once" {
   rig.drive(1, remainder, 1s)
   expect rig.changes() == [(1, :departed)]
 }
+
+test "a vehicle that was ignored is counted after a cut, even if it has been written off" {
+  var rig = Rig.on(Layout.grid(1, 7))
+  rig.warming.fill(each(-3.0, 0.0, 3.0))
+  rig.add_metal([(1, 500.0)], 1s)
+  rig.run(each(40s, 10m, 2h))
+  if each(false, true) {
+    rig.restart(5m)
+    rig.run(1m)
+    rig.events.clear()
+  }
+
+  rig.set_presence(400)
+  rig.run(1s)
+  expect rig.changes() == [(1, :arrived)]
+  rig.run(1m)
+  expect_to_see_it_leave(edit rig)
+  rig.drive(1, 500.0, 1s)
+  expect rig.changes() == [(1, :arrived)]
+}
+
+test "one that has gone by then leaves no trace, and the next is seen" {
+  var rig = Rig.on(Layout.grid(1, 7))
+  rig.add_metal([(1, 500.0)], 1s)
+  rig.run(each(1m, 1h))
+  rig.add_metal([(1, -500.0)], each(1s, 20s, 1m))
+  rig.run(each(0s, 10s, 1h))
+  rig.set_presence(400)
+  rig.run(each(1s, 10m))
+  expect rig.changes() == []
+  rig.add_metal([(1, 500.0)], 1s)
+  expect rig.changes() == [(1, :arrived)]
+}
+
+test "one that was small enough for traffic isn't remembered, and leaves its space faulty" {
+  var rig = Rig.on(Layout.grid(1, 7), settings: Settings { presence: 900 })
+  rig.add_metal([(1, 500.0)], 1s)
+  rig.run(1h)
+  rig.set_presence(400)
+  rig.run(1m)
+  expect rig.changes() == []
+  rig.drive(1, 0.0, 1s)
+  expect rig.detector.status(1) == :faulty(:below_empty)
+}
