@@ -110,6 +110,7 @@ test "a long break ends as the rule says" (
 
 type Seconds = Int where 0 <= it <= 500
 type Scans = Int where 1 <= it <= 40
+type Presence = Int where 200 <= it <= 1_500
 
 type Step =
   | scan(Scans)
@@ -120,6 +121,7 @@ type Step =
   | damage(Space, Damage?)
   | reset(Space)
   | calibrate(Space)
+  | change(Presence)
 
 type Steps = List<Step> where it.size <= 30
 
@@ -143,6 +145,10 @@ test "a restart before any scan gives the same statuses and events as a stall" (
       :calibrate(space) => {
         running.detector.calibrate(space) catch _ {}
         restarted.calibrate(space) catch _ {}
+      }
+      :change(presence) => {
+        running.set_presence(presence)
+        restarted.set_presence(presence)
       }
       :stall(seconds, place) =>
         scan_both(edit running, edit restarted, edit last_start, seconds, place)
