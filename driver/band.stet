@@ -50,19 +50,13 @@ pub fn Band.sway(self, limits: Limits) -> Margin {
   if @former is some(presence) { sway_at(presence) } else { limits.sway }
 }
 
-// Notes that `presence` is being changed from this value. The band keeps its width until
-// `catch_up`.
-pub fn Band.keep_to(edit self, presence: Margin) { @former = @former else presence }
+// Keeps the width that this `presence` gives, until `catch_up`.
+pub fn Band.keep_to(edit self, presence: Margin) { @former = presence }
 
 pub fn Band.catch_up(edit self, limits: Limits) {
   @former = none
   @high = min(@high, @reading + @width(limits))
   @low = max(@low, @reading - @width(limits))
-}
-
-// Whether the band still goes by a lower `presence` than the one in force.
-pub fn Band.is_narrow(self, limits: Limits) -> Bool {
-  (@former else limits.arrival) < limits.arrival
 }
 
 // The most that the loop can be thought to read with no vehicle on it. A late reading adds nothing.
@@ -87,7 +81,7 @@ pub fn Band.rise(edit self, limits: Limits) {
   @calm_for = -limits.stall
 }
 
-fn Band.fall(edit self, limits: Limits) {
+pub fn Band.fall(edit self, limits: Limits) {
   @high = @reading + @width(limits)
   @course = :falling
   @calm_for = -limits.stall

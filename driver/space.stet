@@ -272,11 +272,11 @@ fn Space.bridge(edit self, change: Ppb, weather: Ppb, limits: Limits) {
   tracker.catch_up(reading - weather, limits)
 
   // If a vehicle keeps an earlier `presence`, both values have to say that it stayed, or moved.
-  own_limits = Limits { ..limits, sway: tracker.band.sway(limits) }
+  own_limits = Limits { ..limits, sway: tracker.sway(limits) }
   verdict = bridge.verdict(change, weather, allowed, limits)
   is_disputed = verdict != bridge.verdict(change, weather, allowed, own_limits)
   match if is_disputed { Verdict.unclear } else { verdict } {
-    :agrees => tracker.stay_through(reading, limits)
+    :agrees => tracker.stay_through(reading, weather, limits)
     :unclear => {
       @calibration = none
       return

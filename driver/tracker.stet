@@ -4,6 +4,7 @@
 // The scans of a long break call `skip`, `stay_through` or `move_through` instead.
 import bytes { Bytes }
 import ./band { Band, Course }
+import ./faint { Faint }
 import ./limits { Limits, Margin, Ppb, departure_at, fits }
 import ./motion { Motion }
 
@@ -43,6 +44,8 @@ pub type Tracker {
   // The signal of something that has stopped on an empty loop, and is too weak to count. The
   // baseline writes it off, so this is only kept for a cut in `presence`.
   ignored: Ppb? = none,
+  // Only kept while a vehicle that was here when `presence` was raised may be too weak for it.
+  pub readonly faint: Faint? = none,
 }
 
 pub Tracker is Bytes
@@ -124,6 +127,7 @@ pub fn Tracker.is_bounded(self) -> Bool {
     and fits(@unseen_cooling)
     and fits(@leaving)
     and fits(@ignored)
+    and fits(@faint?.floor)
 }
 
 // Whether there's a vehicle whose load fits what it's taken for.
@@ -166,7 +170,14 @@ pub fn Tracker.new() -> Tracker { Tracker {} }
 
 // Notes a change of `presence`. Nothing is decided until the loop is next read.
 pub fn Tracker.retune(edit self, before: Limits, after: Limits) {
-  @band.keep_to(before.arrival)
+  presence = @band.former else before.arrival
+  if after.arrival > presence and @contents is not :empty and @may_be_faint(after.arrival, after) {
+    // The baseline may not yet have followed traffic that has gone, or a stall's cooling.
+    floor = if @is_unweighed(after) { @baseline } else { min(@baseline, @band.reading - @load) }
+    @faint = @faint else Faint.new(presence, floor)
+  }
+
+  @band.keep_to(presence)
   @motion.retune(@band.reading, after)
 
   // What a higher value wrote off mustn't hide a vehicle, or read as below empty once it has gone.
@@ -176,33 +187,42 @@ pub fn Tracker.retune(edit self, before: Limits, after: Limits) {
   }
 }
 
-// Has the band go by the `presence` that's in force, unless that could lose track of a vehicle.
+// Gives up what's kept of an earlier `presence`, as far as that can't lose track of a vehicle.
 pub fn Tracker.catch_up(edit self, reading: Ppb, limits: Limits) {
-  former = @band.former else return
-  if @contents is :empty or not @needs(former, reading, limits) { @band.catch_up(limits) }
+  if @band.former is some(former) and not @needs_width(former, limits) { @band.catch_up(limits) }
+  if @faint is some(faint) and not @needs_watch(faint, reading, limits) { @faint = none }
 }
 
-fn Tracker.needs(self, former: Margin, reading: Ppb, limits: Limits) -> Bool {
-  // Traffic that a higher value allowed may still be on the loop, and its going mustn't pass for
-  // the vehicle's. That's over once a move has left what that value would take for a departure.
-  if former > limits.arrival {
-    return @band.course is :standing or @is_moving(limits) or @load >= departure_at(former)
-  }
-
-  // A wider band would take a weak vehicle's going for traffic. But once there's more traffic than
-  // the lower value allowed, the two can't be told apart, and a false free is the worse answer.
-  is_unweighed = @band.course is not :standing and @is_moving(limits)
-  is_weak = @load < limits.departure and reading - @baseline <= @load + @band.sway(limits)
-  former < limits.arrival and (is_unweighed or is_weak)
+// Traffic that a higher value allowed may still be on the loop, and its going mustn't pass for the
+// vehicle's. That's over once a move has left what that value would take for a departure.
+fn Tracker.needs_width(self, former: Margin, limits: Limits) -> Bool {
+  if @contents is :empty or former <= limits.arrival { return false }
+  @band.course is :standing or @is_moving(limits) or @load >= departure_at(former)
 }
+
+// A false free is worse than a missed departure, so a vehicle in heavy traffic is left to the band.
+fn Tracker.needs_watch(self, faint: Faint, reading: Ppb, limits: Limits) -> Bool {
+  if @contents is :empty { return false }
+  if @band.course is :standing and faint.is_crowded(reading, @load) { return false }
+  @may_be_faint(@band.former else limits.arrival, limits)
+}
+
+// Whether this `presence` would take the vehicle for gone, or may once its move has been weighed.
+fn Tracker.may_be_faint(self, presence: Margin, limits: Limits) -> Bool {
+  @load < departure_at(presence) or @is_unweighed(limits)
+}
+
+fn Tracker.is_unweighed(self, limits: Limits) -> Bool {
+  @band.course is not :standing and @is_moving(limits)
+}
+
+// The most that the vehicle that's here can change its loop by, and still be taken for traffic.
+pub fn Tracker.sway(self, limits: Limits) -> Margin { @faint?.sway() else @band.sway(limits) }
 
 // The signal under which the vehicle that's here has gone.
 fn Tracker.departure(self, limits: Limits) -> Margin {
-  if @band.former is some(former) {
-    min(departure_at(former), limits.departure)
-  } else {
-    limits.departure
-  }
+  faint = @faint else return limits.departure
+  min(departure_at(faint.presence), limits.departure)
 }
 
 pub fn Tracker.observe(edit self, reading: Ppb, limits: Limits) {
@@ -215,6 +235,12 @@ pub fn Tracker.observe(edit self, reading: Ppb, limits: Limits) {
   if is_gap and not was_standing { @before_gap = @before_gap else (@band.reading - @baseline) }
 
   @band.observe(reading, limits)
+  if @faint is some(faint)
+      and @band.course is not :falling
+      and faint.has_gone(@band, @load, limits) {
+    @band.fall(limits)
+  }
+
   if @band.course is :falling { @was_falling = true }
 
   // A crawl can leave the band between two of its steps, and still has to be weighed.
@@ -266,7 +292,7 @@ pub fn Tracker.update(edit self, drift: Ppb?, limits: Limits) {
   }
 
   if @motion.movement is :resting(own) {
-    @baseline += drift else own
+    @drift_by(drift else own, limits)
   } else {
     @coast(drift, limits)
     if not @is_moving(limits) { @weigh(limits) }
@@ -288,7 +314,7 @@ pub fn Tracker.update(edit self, drift: Ppb?, limits: Limits) {
 
 // Takes in the first reading after a long break in which nothing came or went. All of the change
 // goes into the baseline, so the load owes nothing to the lot's weather.
-pub fn Tracker.stay_through(edit self, reading: Ppb, limits: Limits) {
+pub fn Tracker.stay_through(edit self, reading: Ppb, weather: Ppb, limits: Limits) {
   claim @has_restarted(reading, limits) and @parked_level == reading
   claim @band.course is :standing and @band.low == reading and @band.high == reading
   claim if @contents is :empty {
@@ -317,6 +343,7 @@ pub fn Tracker.stay_through(edit self, reading: Ppb, limits: Limits) {
   @baseline = if @contents is :empty { reading } else { reading - @load }
   @parked_level = reading
   @peak = reading
+  if edit @faint is some(faint) { faint.follow(weather, @baseline) }
 }
 
 // Takes in the first reading after a long break in which a vehicle moved. It's weighed once the
@@ -327,7 +354,7 @@ pub fn Tracker.move_through(edit self, reading: Ppb, weather: Ppb, limits: Limit
   claim if old @contents is not :empty { @contents == old @contents }
 
   has_fallen = reading < @band.reading
-  @baseline += weather
+  @drift_by(weather, limits)
   @parked_level = max(@parked_level, max(@motion.level, reading))
   @was_falling = @was_falling or has_fallen
   @unseen_cooling = 0
@@ -377,9 +404,16 @@ fn Tracker.check_for_tractor(edit self, limits: Limits) {
 
 fn Tracker.signal(self) -> Ppb { @motion.level - @baseline }
 
+// Weather that nothing measured may have been cooling, which mustn't pass for a faint vehicle's
+// going.
+fn Tracker.drift_by(edit self, drift: Ppb?, limits: Limits) {
+  @baseline += drift else 0
+  if edit @faint is some(faint) { faint.follow(drift else -limits.drift, @baseline) }
+}
+
 // Carries the baseline through a scan in which the loop's own reading says nothing of the weather.
 fn Tracker.coast(edit self, drift: Ppb?, limits: Limits) {
-  @baseline += drift else 0
+  @drift_by(drift, limits)
   doubt = if drift is none { limits.drift } else { limits.local_drift }
 
   // A gap inside a scan unsettles the loop in the next scan too. That extra second of settling is
@@ -395,7 +429,7 @@ fn Tracker.weigh(edit self, limits: Limits) {
   // counts.
   if @before_outage is some(before) {
     step = (@band.reading - @baseline - before).abs()
-    if step <= @doubt + @band.sway(limits) {
+    if step <= @doubt + @sway(limits) {
       @band.rest()
     } else if @band.course is :standing {
       @is_disputed = true
@@ -496,11 +530,7 @@ fn Tracker.end_move(edit self, limits: Limits) {
 // While a vehicle stands its load is constant, so the loop's own level shows where the baseline is.
 // This corrects for traffic, and for the weather that its neighbors don't share.
 fn Tracker.trim(edit self, limits: Limits) {
-  var own = @motion.level - @load
-
-  // Traffic stays in the signal of a vehicle that keeps a lower `presence`, for `needs` to see.
-  if @band.is_narrow(limits) { own = min(own, @baseline) }
-
+  own = @motion.level - @load
   if @motion.is_quiet(limits) {
     @baseline += (own - @baseline).clamp(-limits.local_drift, limits.local_drift)
   }

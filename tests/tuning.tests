@@ -28,15 +28,15 @@ fn lot(presence: Presence, warming: Warming) -> Rig {
   rig
 }
 
-// Traffic on space 1 goes up to half of the value in force, or of `calm_below` if that's less.
-fn play(edit rig: Rig, steps: [Step], calm_below: Presence) {
+// Traffic comes up to half of the value that's then in force, and may stay on through a cut.
+fn play(edit rig: Rig, steps: [Step]) {
   var traffic = 0
   for step in steps {
     match step {
       :change(presence) => rig.set_presence(presence)
       :wait(seconds) => rig.run(seconds * 1s)
       :traffic(share, seconds, is_quick) => {
-        next = min(rig.settings.presence, calm_below) * share / 200
+        next = rig.settings.presence * share / 200
         rig.add_metal([(1, F64(next - traffic))], if is_quick { 1s } else { seconds * 1s })
         traffic = next
       }
@@ -63,6 +63,13 @@ fn lot_with(presence: Presence, size: Percent, warming: Warming) -> Rig {
   rig
 }
 
+fn stand_through(presence: Presence, size: Percent, warming: Warming, steps: [Step]) {
+  var rig = lot_with(presence, size, warming)
+  play(edit rig, steps)
+  rig.run(3m)
+  expect not rig.events.any(event => event.space == 1 and event.status is :free)
+}
+
 test "no changes free a vehicle that stands still" (
   presence: Presence,
   size: Percent,
@@ -70,10 +77,81 @@ test "no changes free a vehicle that stands still" (
   steps: Steps,
 ) {
   set_time_limit(120s)
-  var rig = lot_with(presence, size, warming)
-  play(edit rig, steps, 1_500)
-  rig.run(3m)
-  expect not rig.events.any(event => event.space == 1 and event.status is :free)
+  stand_through(presence, size, warming, steps)
+}
+
+// A longer search found each of these ways to free a car, with traffic that was within the limit.
+test "traffic and weather don't add up to a weak vehicle's going" {
+  (presence, size, warming, steps) = each<(Presence, Percent, Warming, Steps)>(
+    (
+      636,
+      28,
+      -18,
+      [
+        :traffic(100, 265, false),
+        :change(1_216),
+        :traffic(51, 1, true),
+        :pause(81, none),
+        :traffic(100, 1, true),
+        :traffic(0, 38, false),
+      ],
+    ),
+    (
+      393,
+      11,
+      17,
+      [
+        :change(916),
+        :traffic(100, 210, false),
+        :change(1_367),
+        :traffic(91, 124, false),
+        :traffic(0, 1, true),
+      ],
+    ),
+    (
+      528,
+      13,
+      -29,
+      [
+        :traffic(100, 234, false),
+        :wait(300),
+        :change(1_068),
+        :traffic(90, 265, false),
+        :pause(101, some(4)),
+        :traffic(7, 1, true),
+      ],
+    ),
+    (
+      445,
+      27,
+      -34,
+      [
+        :change(749),
+        :traffic(79, 200, false),
+        :change(1_244),
+        :traffic(100, 161, false),
+        :traffic(0, 1, true),
+        :pause(121, none),
+      ],
+    ),
+    (
+      328,
+      19,
+      -32,
+      [
+        :change(817),
+        :traffic(100, 158, false),
+        :traffic(58, 1, true),
+        :pause(73, none),
+        :wait(47),
+        :change(970),
+        :traffic(100, 1, true),
+        :wait(7),
+        :traffic(0, 1, true),
+      ],
+    ),
+  )
+  stand_through(presence, size, warming, steps)
 }
 
 type Try = (Presence, Seconds?)
@@ -116,7 +194,9 @@ test "a vehicle that comes after any changes is judged by the last" (
   if had_truck { rig.drive(1, 0.0, 1s) }
   rig.events.clear()
 
-  rig.add_metal([(1, F64(rig.settings.presence) * if counts { 1.1 } else { 0.9 })], 1s)
+  // A truck spills 30 ppm onto its neighbors, which lend that back as drift while it leaves.
+  margin = F64(rig.settings.presence) / 10.0 + if had_truck { 30.0 } else { 0.0 }
+  rig.add_metal([(1, F64(rig.settings.presence) + if counts { margin } else { -margin })], 1s)
   expect rig.changes() == if counts { [(1, Change.arrived)] } else { [] }
   rig.run(stay * 1s)
   rig.drive(1, 0.0, 1s)
