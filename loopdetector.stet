@@ -139,7 +139,25 @@ fn check_settings(settings: Settings, rated_ticks: [Int]) fails SetupError {
 
 // Changes `presence` from the next scan on, and keeps every calibration. It refuses what `new`
 // would. A save that's made after this can only be resumed with the new value.
-pub fn Detector.set_presence(edit self, presence: Ppm) fails SetupError {
+pub fn Detector.set_presence(edit self, presence: Ppm) fails SetupError uses nothing {
+  claim if succeeds { @settings.presence == presence }
+  claim if fails or presence == old @settings.presence { identical(self, old self) }
+
+  // Each space keeps its calibration, and whatever is taken to be standing there.
+  claim every at, each in @lot.spaces {
+    each.reads_like(old @lot.spaces[at])
+      and each.tracker()?.contents == (old @lot.spaces[at]).tracker()?.contents
+  }
+
+  claim every at, each in @lot.spaces {
+    @settings == old @settings
+      or each.has_retuned(
+        old @lot.spaces[at],
+        Limits.new(old @settings, 0s),
+        Limits.new(@settings, 0s),
+      )
+  }
+
   if presence == @settings.presence { return }
 
   changed = Settings { ..@settings, presence }

@@ -1,6 +1,6 @@
 // Laws about a whole series of scans. This file and its parts are only here for their proofs.
 part laws/replay, laws/baseline, laws/night, laws/parking, laws/traffic, laws/outages, laws/faults
-part laws/sinking, laws/breaks
+part laws/sinking, laws/breaks, laws/changes
 
 import ./driver/bridge { Crossing }
 import ./driver/limits { Limits, Ppb }
@@ -8,5 +8,5 @@ import ./driver/space { Space, status_of }
 import ./driver/tracker { Tracker }
 import ./layout { Layout }
 import ./loopdetector { Detector }
-import ./settings { Settings, Wait }
+import ./settings { Ppm, Settings, Wait }
 import ./status { Status }

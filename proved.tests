@@ -78,3 +78,19 @@ test "the law about a long break gets past one that's really bridged, just after
 
   expect statuses == [:faulty(:coming_back)]
 }
+
+test "the law about changes gets past a real one, in either direction" {
+  var site = site_with(700.0)
+  _ = site.run(40)
+  presence = each(300, 1_500)
+  var rehearsal = copy site
+  rehearsal.detector.set_presence(presence)
+  floor = Ground { level: 600_000, late: 0 }
+  scans = rehearsal.run(1).map(scan => ChangedScan { presence, busy: BusyScan { scan, floor } })
+  site.pavement.pass(1s - site.detector.scan_time())
+  statuses = with Card = edit site.pavement {
+    stand_through_changes(edit site.detector, 1, Settings {}, floor, scans)
+  }
+
+  expect statuses == [:occupied] and site.detector.settings.presence == presence
+}

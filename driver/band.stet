@@ -60,7 +60,7 @@ pub fn Band.catch_up(edit self, limits: Limits) {
 }
 
 // The most that the loop can be thought to read with no vehicle on it. A late reading adds nothing.
-pub fn Band.top(self, limits: Limits) -> Ppb { min(@high, @reading + @sway(limits)) }
+pub fn Band.top(self, limits: Limits) -> Ppb { min(@high, @reading + limits.sway) }
 
 // Notes a scan that gave no good reading. A move that's under way gets no allowance for weather,
 // which could hide the rest of it.

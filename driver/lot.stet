@@ -70,6 +70,9 @@ pub fn Lot.reset(edit self, space: Size) { @spaces[space].reset() }
 
 // Notes a change of `presence`.
 pub fn Lot.retune(edit self, before: Limits, after: Limits) {
+  claim @spaces.size == old @spaces.size
+  claim every at, space in @spaces { space.has_retuned(old @spaces[at], before, after) }
+
   for edit space in @spaces { space.retune(before, after) }
 }
 

@@ -328,8 +328,8 @@ fn shown_as(contents: Contents) -> Status {
   }
 }
 
-// The space after the first half of a scan, after the second, and after a scan of a long break.
-// Only claims use these.
+// The space after the first half of a scan, after the second, after a scan of a long break, and
+// after a change of `presence`. Only claims use these.
 pub fn Space.observed(self, count: u32?, limits: Limits) -> Space {
   var next = copy self
   next.observe(count, limits)
@@ -346,6 +346,16 @@ pub fn Space.crossed(self, count: u32?, crossing: Crossing, limits: Limits) -> S
   var next = copy self
   next.cross(count, crossing, limits)
   next
+}
+
+pub fn Space.retuned(self, before: Limits, after: Limits) -> Space {
+  var next = copy self
+  next.retune(before, after)
+  next
+}
+
+pub spec fn Space.has_retuned(self, was: Space, before: Limits, after: Limits) -> Bool {
+  was.retuned(before, after) returns _ and self == was.retuned(before, after)
 }
 
 pub spec fn Space.has_crossed(

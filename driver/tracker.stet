@@ -78,8 +78,7 @@ pub spec fn Tracker.is_weighed(self, limits: Limits) -> Bool {
       @doubt == 0
         and @before_gap is none
         and @before_outage is none
-        and (@contents is :empty
-          or @baseline <= min(@band.high, @band.reading + @band.sway(limits)))
+        and (@contents is :empty or @baseline <= min(@band.high, @band.reading + limits.sway))
     }
 }
 
@@ -141,8 +140,10 @@ pub spec fn Tracker.is_recognized(self, limits: Limits) -> Bool {
 }
 
 // Whether a vehicle has come to rest and been recognized, with its loop between `low` and `high`.
+// That leaves out one that's too weak for a raised `presence`.
 pub spec fn Tracker.is_parked(self, low: Int, high: Int, limits: Limits) -> Bool {
   @is_recognized(limits)
+    and @faint is none
     and @doubt == 0
     and @band.course is :standing
     and @band.calm_for > limits.steady_time
@@ -184,6 +185,8 @@ pub fn Tracker.retune(edit self, before: Limits, after: Limits) {
   if after.arrival < before.arrival and @contents is :empty and not @band.is_stale() {
     standing = if @band.course is :falling { 0 } else { @ignored else 0 }
     @baseline = min(@baseline, @band.reading - standing)
+  } else if @contents is not :empty and not @is_moving(after) {
+    @baseline = min(@baseline, @band.top(after))
   }
 }
 

@@ -221,11 +221,23 @@ spec fn is_held(space: Space, first: Space, count: u32?, micros: Int) -> Bool {
       and is_unsettled(space, first, count, micros))
 }
 
+spec fn is_halfway_held(space: Space, first: Space, count: u32?, micros: Int) -> Bool {
+  (space.status is not :free or space.tracker() is none)
+    and not space.is_interrupted()
+    and space.tracker()?.contents != :empty
+    and is_unsettled(space, first, count, micros)
+}
+
 proof fn step_to_a_jump(was: Space, now: Space, scan: Scan, settings: Settings) {
   require is_next(was, now, scan, settings) and not is_steady(was, was.count(), scan, settings)
   require was.status is not :faulty(_) and was.tracker()?.contents != :empty
 
   claim is_held(now, was, scan.count, from_zero(scan))
+
+  if scan.crossing is none {
+    spec halfway = was.observed(scan.count, limits_of(scan, settings))
+    prove is_halfway_held(halfway, was, scan.count, from_zero(scan))
+  }
 }
 
 proof fn step_while_jumping(
@@ -246,6 +258,9 @@ proof fn step_while_jumping(
 
   if is_waiting(was, first, count, micros) {
     step_while_faulty(was, now, first, count, micros, scan, settings)
+  } else if scan.crossing is none {
+    spec halfway = was.observed(scan.count, limits_of(scan, settings))
+    prove is_halfway_held(halfway, first, scan.count, later)
   }
 }
 
@@ -258,6 +273,9 @@ pub proof fn a_free_loop_that_sinks_is_faulty(
   settings: Settings,
 ) {
   require is_next(was, now, scan, settings) and was.status is :free
+
+  // This leaves out the first scan after a change, when a vehicle of the old `presence` may leave.
+  require was.tracker() is some(tracker) and tracker.band.former is none
   require was.reading(was.count()) is some(earlier)
     and was.reading(scan.count) is some(reading)
     and earlier - reading >= 2 * settings.presence * 1_000 + noise_spread(settings)

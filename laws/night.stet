@@ -9,7 +9,7 @@ spec fn ground_after(done: Int, start: Ground, scans: [NightScan]) -> Ground {
 }
 
 // Whether a vehicle has stopped, for as little as one scan, on a loop that has seen only noise
-// since.
+// since. If it's too weak for a raised `presence`, the noise has to be within its old band.
 spec fn has_stopped(tracker: Tracker, ground: Ground, max_noise: Int) -> Bool {
   margin = max_noise + ground.late
   tracker.contents is not :empty
@@ -17,6 +17,7 @@ spec fn has_stopped(tracker: Tracker, ground: Ground, max_noise: Int) -> Bool {
     and tracker.motion.advance <= ground.late
     and (tracker.motion.level - ground.level).abs() <= margin - tracker.motion.advance
     and (tracker.band.reading - ground.level).abs() <= max_noise
+    and (if tracker.faint is some(faint) { 2 * max_noise <= faint.sway() })
     and if tracker.band.course is :standing {
       ground.level - margin <= tracker.band.low and tracker.band.high <= ground.level + margin
     }
@@ -126,4 +127,11 @@ proof fn step_at_night(
   claim if was.tracker() is some(earlier) and is_clear(earlier, settings) {
     now.status == was.status and now.tracker() is some(tracker) and is_clear(tracker, settings)
   }
+
+  // The search is much shorter for one half of the scan at a time.
+  prove night.scan.crossing is none
+
+  spec halfway = was.observed(night.scan.count, limits_of(night.scan, settings))
+  prove not halfway.has_fault() and halfway.reads_like(was)
+  prove halfway.tracker() is some(tracker) and has_stopped(tracker, night.ground, max_noise)
 }

@@ -18,6 +18,12 @@ spec fn micros_to_park(settings: Settings) -> Int {
   max(max(30 * settings.settle_time.micros(), 90_000_000), settings.trailer_time.micros())
 }
 
+// The band's width, which is that of traffic unless `presence` has been cut under the vehicle.
+spec fn width_of(space: Space, settings: Settings) -> Int {
+  former = (if space.tracker() is some(tracker) { tracker.band.former } else { none }) else 0
+  max(former / 2 + former / 12, spread(settings))
+}
+
 // Whatever a vehicle did before it stood still, and in any traffic, it's parked within a set time
 // if its space stays occupied. The first `closing` scans let the band forget the vehicle's move,
 // which by default takes 88 s in steady weather, and 175 s in weather that's half as fast as the
@@ -34,6 +40,7 @@ pub fn come_to_rest(
   proved require at < detector.size() and closing <= scans.size
   proved require space_of(detector, at).tracker() is some(tracker)
     and tracker.contents is not :empty
+    and tracker.faint is none
     and is_above(start, tracker.band.reading, detector.settings)
     and tracker.band.slack <= distance(detector.settings.drift_per_minute, overrun)
     and tracker.band.calm_for >= -overrun
@@ -41,7 +48,8 @@ pub fn come_to_rest(
   proved require is_only_traffic(space_of(detector, at), start, scans, detector.settings)
   proved require is_unbroken(space_of(detector, at), scans, detector.settings)
   proved require range_list(0, closing).sum(each => lull(each, start, scans, detector.settings))
-    >= spread(detector.settings) + distance(detector.settings.drift_per_minute, overrun)
+    >= width_of(space_of(detector, at), detector.settings)
+      + distance(detector.settings.drift_per_minute, overrun)
   proved require micros_to_park(detector.settings) + overrun.micros()
     <= micros_in(scans[closing..])
     <= (100_000h).micros()
@@ -53,7 +61,7 @@ pub fn come_to_rest(
 
   spec first = space_of(detector, at)
   spec settings = detector.settings
-  spec widest = spread(settings) + distance(settings.drift_per_minute, overrun)
+  spec widest = width_of(first, settings) + distance(settings.drift_per_minute, overrun)
   spec least = -overrun.micros()
   spec var excess = widest
   spec var calm = least
@@ -109,6 +117,7 @@ spec fn is_settling(
 ) -> Bool {
   space.tracker() is some(tracker)
     and tracker.contents is not :empty
+    and tracker.faint is none
     and tracker.band.low >= floor.level - floor.late - excess
     and tracker.band.high <= floor.level + floor.late + spread(settings) + excess
     and tracker.band.calm_for.micros() >= calm
