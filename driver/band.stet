@@ -32,7 +32,8 @@ pub fn Band.observe(edit self, reading: Ppb, limits: Limits) {
   weather = limits.drift + (@unseen else 0)
 
   // A band that an earlier `presence` keeps wide can hold a jump, but isn't calm in it.
-  is_jump = (reading - @reading).abs() > limits.sway + limits.drift + limits.slack
+  is_jump =
+    @former is not none and (reading - @reading).abs() > limits.sway + limits.drift + limits.slack
   @reading = reading
   @high = max(@high - weather, reading)
   @low = min(@low + weather, reading)
@@ -40,8 +41,9 @@ pub fn Band.observe(edit self, reading: Ppb, limits: Limits) {
   if @is_stale() or limits.is_after_gap() or is_jump { @calm_for = -limits.stall }
   @unseen = none
   @slack = limits.slack
-  if reading - @low > @width(limits) { @rise(limits) }
-  if @high - reading > @width(limits) { @fall(limits) }
+  width = @width(limits)
+  if reading - @low > width { @rise(limits) }
+  if @high - reading > width { @fall(limits) }
 }
 
 fn Band.width(self, limits: Limits) -> Ppb { @sway(limits) + @slack }
