@@ -21,6 +21,13 @@ fn car_in_traffic() -> Rig {
   rig
 }
 
+// Leaves no empty loop to lend its drift.
+fn fill_the_rest(edit rig: Rig) {
+  for space in [0, 2, 3, 4, 5, 6] { rig.pavement.spaces[space].metal_ppm = 2_000.0 }
+  rig.run(2m)
+  rig.events.clear()
+}
+
 fn expect_to_see_it_leave(edit rig: Rig) {
   rig.drive(1, 0.0, 1s)
   expect rig.changes() == [(1, :departed)]
@@ -80,6 +87,7 @@ test "the next vehicle goes by the lower value, however soon it comes" {
 test "a vehicle that's too weak for a raised value is kept, and is then seen to leave" {
   (ppm, before, after) = each((500.0, 400, 900), (650.0, 600, 1_500), (900.0, 600, 1_500))
   var rig = lot_with(ppm, before)
+  if each(false, true) { fill_the_rest(edit rig) }
   rig.set_presence(after)
   rig.warming.fill(each(-3.0, 0.0, 3.0))
   rig.run(each(0s, 2h))
@@ -96,6 +104,7 @@ test "a vehicle that's too weak for a raised value is kept, and is then seen to 
 
 test "such a vehicle stands through traffic at the new limit, however it comes" {
   var rig = lot_with(500.0, 400)
+  if each(false, true) { fill_the_rest(edit rig) }
   rig.set_presence(900)
   time = each(1s, 1m, 3m, 30m)
   for _ in 0..3 {
