@@ -133,11 +133,16 @@ fn reseal(edit saved: List<u8>) {
 }
 
 // If a forgery is accepted, the detector has to go on working, whatever it then reports.
-fn try_forgery(start: Rig, take saved: List<u8>) -> Bool {
+fn try_forgery(start: Rig, take saved: List<u8>, changes_presence: Bool = false) -> Bool {
   reseal(edit saved)
   var rig = copy start
   rig.detector = Detector.resume(rig.layout, rig.settings, saved, 1s) catch _ { return false }
   rig.run(4s)
+  if changes_presence {
+    rig.settings.presence = 300
+    rig.detector.set_presence(300)
+  }
+
   rig.pavement.spaces[0].metal_ppm = 0.0
   rig.pavement.spaces[1].damage = :cut
   rig.restart(5m)
@@ -165,16 +170,27 @@ test "no byte causes a panic, even if the checksum is made to match" {
   }
 }
 
+// A car that's too weak for a raised `presence`, beside something that was too weak to count.
+fn changed_lot() -> Rig {
+  var rig = Rig.new(1, 2)
+  rig.add_metal([(0, 700.0), (1, 500.0)], 1s)
+  rig.run(1m)
+  rig.set_presence(1_500)
+  rig
+}
+
 // In the save's encoding, an integer's first byte has its sign and says how many bytes follow.
 test "no number causes a panic, however large it's made" {
-  rig = small_lot()
+  changes_presence = each(false, true)
+  rig = if changes_presence { changed_lot() } else { small_lot() }
   saved = rig.detector.save()
   for at in 0..saved.size - 16 {
     if saved[at] >= 64 { continue }
     size = 1 + max(Int(saved[at] % 32) - 23, 0)
     for first in [u8(31), 63] {
       for number in [u64(1) << 56, u64(1) << 60, (u64(1) << 63) - 1] {
-        _ = try_forgery(rig, concat([saved[..at], [first], number.le_bytes(), saved[at + size..]]))
+        forged = concat([saved[..at], [first], number.le_bytes(), saved[at + size..]])
+        _ = try_forgery(rig, forged, changes_presence)
       }
     }
   }

@@ -1,6 +1,7 @@
 // A vehicle is already there when `presence` is changed.
 import loopdetector/layout { Layout }
 import loopdetector/settings { Settings }
+import loopdetector/status { Status }
 import ./rig { Rig, truck_ppm }
 import ./stalling { Stall }
 
@@ -221,4 +222,15 @@ test "one that was small enough for traffic isn't remembered, and leaves its spa
   expect rig.changes() == []
   rig.drive(1, 0.0, 1s)
   expect rig.detector.status(1) == :faulty(:below_empty)
+}
+
+test "one that leaves just after a cut to under a third of its signal has its loop taken for sunk" {
+  var rig = Rig.on(Layout.grid(1, 7), settings: Settings { presence: 1_500 })
+  rig.add_metal([(1, 1_400.0)], 1s)
+  rig.run(1h)
+  rig.set_presence(400)
+  (time, status) = each((10s, Status.faulty(:sunk)), (1m, Status.free))
+  rig.run(time)
+  rig.drive(1, 0.0, 1s)
+  expect rig.detector.status(1) == status
 }
