@@ -51,6 +51,19 @@ fn time_lot(rows: Size, columns: Size) {
   )
 
   time_restart(detector, layout, edit card)
+  time_change(edit detector, edit card)
+}
+
+fn time_change(edit detector: Detector, edit card: InstantCard) {
+  start = Clock.monotonic()
+  detector.set_presence(400)
+  has_changed = Clock.monotonic()
+  scan(edit detector, edit card, 100)
+
+  Console.print(
+    "  `presence` is cut in {has_changed - start}. A scan then takes "
+      + "{(Clock.monotonic() - has_changed) / 100} of work, and {detector.counts().free} are free"
+  )
 }
 
 fn time_restart(detector: Detector, layout: Layout, edit card: InstantCard) {
