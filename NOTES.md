@@ -5,6 +5,12 @@
    departures? The ticket says that every limit does, but in two cases that breaks rule 4 or 8, so the
    rule was kept. After a cut, traffic that the old value allowed could free the vehicle by leaving.
    After a raise, a weak vehicle could leave unseen. README.md says what happens instead.
+2. In heavy traffic, should a vehicle that's too weak for a raised value keep its space or lose it? Its
+   going and the traffic's then read alike, so rules 4 and 8 can't both be kept. It keeps it, since a
+   false free is the worse answer, and so the space can stay occupied after it has gone.
+3. Should a cut spare every space an attendant? Something that was small enough to pass for traffic is
+   written off for good, and its going reads like the drop that the ticket calls `below_empty`. So its
+   space is faulty, and a weak vehicle that follows it within minutes can be missed, against rule 15.
 
 ## Rules that must always hold
 1. Loops that interfere are never energized together.
@@ -71,5 +77,8 @@ Times and signals here are for the default settings.
   free a parked truck's space by accident.
 - A space that's reset and calibrated between two scans is never faulty for that. If it was occupied,
   the next scan reports a departure. If it was faulty, it needs only 3 s to be restored.
-- A move that's under way when `presence` is raised is finished by the old value.
+- A move that's under way when `presence` is raised only ends as a departure if it would by the old value.
+- A cut takes a free loop that's below its baseline for empty, since the old value had accepted it.
+- In a bridged break, a vehicle that keeps an earlier value has only stayed, or moved, if both values
+  say so. Otherwise its space loses its calibration.
 - Naming a space that isn't in the lot is the caller's bug, and panics.

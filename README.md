@@ -41,10 +41,78 @@ It prints `space 7: arrived` and `19 free`. demo/main.stet plays a whole night: 
 | `scan()` | Measures every loop, and returns an event for each status that changed. Call it at least once a second. |
 | `calibrate(space)` | Says that a space was empty during the last scan. Until then it counts as faulty. |
 | `reset(space)` | Discards a space's calibration, as after a repair. A loop that has `sunk` needs this before it's calibrated. |
+| `set_presence(presence)` | Changes that one setting from the next scan on, and keeps the calibrations. It fails as `new` would, and then changes nothing. |
 | `status(space)`, `counts()` | One space's status, and the numbers of free, occupied and faulty spaces. |
 | `save()` | Returns the detector's memory as bytes, for you to store. It changes nothing. |
 | `Detector.resume(layout, settings, saved, break_time)` | Makes a detector from a save. It fails as `damaged`, `other_format`, `other_layout` or `other_settings`, or as `new` would. |
 | `groups()`, `scan_time()` | The loops that are energized together, and how long a scan waits for the card. |
+
+## Changing the sensitivity
+Call `set_presence` between any two scans, as often as you like. It doesn't touch the card, and no
+status changes until the next scan. From then on, every limit that's worked out from `presence` follows
+the new value, and any vehicle that comes is judged by it. The numbers on this page are for 600 ppm,
+and those for departures, traffic, faults and breaks scale with it.
+
+```stet
+import local/loopdetector { Detector }
+import local/loopdetector/layout { Layout }
+import local/loopdetector/settings { Settings }
+
+fn main() {
+  layout = Layout.grid(2, 10)
+  var settings = Settings {}
+  var detector = Detector.new(layout, settings)
+
+  for presence in [400, 140] {
+    detector.set_presence(presence) catch e {
+      Console.print("{presence} is refused: {e}")
+      continue
+    }
+
+    settings.presence = presence
+  }
+
+  // Store the value with the save, which is only resumed with that value.
+  saved = detector.save()
+  detector = Detector.resume(layout, settings, saved, 1s)
+  Console.print("{detector.size()} spaces are resumed at {settings.presence}")
+}
+```
+It prints that 140 is refused, as too fine for the loops, and that 20 spaces are resumed at 400.
+
+**Before you use it on site:**
+- **Store the value with each save,** and save after a change. Under any other value a save is refused as
+  `other_settings`, so a program that starts again from its old settings loses the lot. If you're keeping
+  an earlier save while spaces come back, keep its value too.
+- **Judge a value by the vehicles that come after it,** since those that are there already are kept.
+- **A lower value tolerates less.** At 400, traffic may add only 200 ppm, a loop is faulty 400 ppm below
+  empty, and a break may last 5 minutes 20 s. At 900 those are 450, 900 and 12 minutes. A cut during an
+  outage or a long break can so lose a calibration. The limit for a trailer is `truck` less `presence`,
+  so a cut can also have a light truck reported as a dropped trailer.
+
+**After a cut,** a vehicle that was already counted keeps the highest limit for traffic that it has
+stood under, so that old traffic can't free it by going. It also has to leave as briskly as that limit
+asks (see "Other traffic"). So after trying a much higher value, a weak vehicle that crawls out can
+leave its space occupied.
+
+Something that was too weak to count arrives in the next scan, if it's strong enough now. But it's been
+written off into the baseline, and is only remembered if it changed its loop by more than traffic could
+(350 ppm at 600), with no outage and little traffic since. Otherwise its space stays free, and can be
+`below_empty` once it has gone. A weak vehicle that takes that space within minutes can be missed. So
+`reset` and `calibrate` any space that a cut leaves faulty. Cut in steps of no more than half, a few
+minutes apart: if something of three times the new value has just left a free loop, it's taken for `sunk`.
+
+**After a raise,** a vehicle that the new value wouldn't count stays occupied until it leaves. If it's
+under two thirds of that value it's *faint*, and its going is no bigger than the traffic that's now
+allowed. So it's watched by the old value, and has gone once its loop falls to nearly empty.
+- The watch is given up if its loop rises by more than the old value allowed for traffic, which can
+  also be shade or a stall's unknown weather. A departure can be missed with less than that, from a
+  third of the old value on, or if the vehicle is under a sixth of the new one. The space then stays
+  occupied until another vehicle has come and gone under the raised value, or it's reset and calibrated.
+- Traffic of more than the old limit can still free it, but only by creeping in while the loop cools more
+  than its neighbors, or has none to lend it drift, and then leaving at once. That reads just like the
+  vehicle's going.
+- If it leaves in a bridged break, its space usually loses its calibration.
 
 ## Saving and resuming
 ```stet
@@ -102,11 +170,12 @@ statuses, and goes on as the saved one would after a stall of that length. If yo
 break, pass `none`, which loses every calibration. Don't guess: too short a break can make weather
 pass for a departure.
 
-A save of 1,000 spaces is about 166 KB. bench/main.stet measured 0.3 ms to make one and 0.7 ms to
-resume it. For a million spaces it's 182 MB, 0.35 s and 1.2 s. Storing it is on top of that.
+A save of 1,000 spaces is about 175 KB. bench/main.stet measured 0.5 ms to make one and 1.5 ms to
+resume it. For a million spaces it's 191 MB, 0.35 s and 2.2 s. Storing it is on top of that. Saves from
+before `set_presence` existed are still resumed, but that older driver can't read today's.
 
-**When to save.** Save after each scan that returns events, after `calibrate` or `reset`, before a
-planned stop, and otherwise every 10 s or so. A save's age is part of the break, so one that's 3
+**When to save.** Save after each scan that returns events, after `calibrate`, `reset` or
+`set_presence`, before a planned stop, and otherwise every 10 s or so. A save's age is part of the break, so one that's 3
 minutes old leaves only 5 for the power cut. Replace the stored save in one step, as `io.save` does,
 since half a save is refused.
 
@@ -116,7 +185,8 @@ seconds, a second long power cut loses every calibration. Keep the earlier save'
 then runs from that, through both cuts. If one unsteady loop holds out, save once the rest are back.
 
 **An old save** knows nothing of the scans and calls that came after it.
-- It forgets a later `calibrate` or `reset`, and that a loop has since sunk or lost its calibration.
+- It forgets a later `calibrate`, `reset` or `set_presence`, and that a loop has since sunk or lost its
+  calibration.
 - After a short break, it reports again the arrivals and departures that it had missed. After a long
   one, they show in the `restored` events. A dropped trailer or a fault can be reported again too.
 - It can't tell two lots apart if they have the same layout and settings, so store each lot's apart.
@@ -171,9 +241,9 @@ What came or went shows only in its `restored` event, and a trailer counts as dr
   time in a scan's overrun, so that reading is allowed the weather of all of it, and the time is
   still only counted once. A stall inside a scan can put an event a few seconds later than one between
   scans. A card that's always slow works as long as its scans start within 25 s of each other.
-- **Speed.** bench/main.stet measured 26 µs of work for a scan of 1,000 spaces, and 28 ms for a
-  million, which took 0.9 s and about 400 MB to set up. A scan that bridges a break takes about as
-  long. The card's own time is on top of that.
+- **Speed.** bench/main.stet measured 60 µs of work for a scan of 1,000 spaces, and 90 ms for a
+  million, which took 1.5 s and about 430 MB to set up. A scan that bridges a break takes about as
+  long, and `set_presence` half as long. The card's own time is on top of that.
 
 ## Other traffic
 **The limit.** Other vehicles may together add up to half of `presence` (300 ppm by default) to a
@@ -228,6 +298,9 @@ These hold for any settings, and the numbers are for the default ones.
   and so is arming and energizing each loop before it's read.
 - A space is faulty until it's calibrated, and `calibrate` leaves a calibrated space alone. A loop that
   has sunk can't be calibrated until it's reset.
+- `set_presence` changes no other setting, and nothing else changes any. It never uses the card, and
+  each space keeps its calibration and its vehicle. If it's refused, or the value is already in force, it
+  changes nothing at all. That it refuses just what `new` does is only tested.
 - No bytes cause a panic as a save is read and its spaces are tested. If `resume` accepts them, all of
   the above holds of that detector too.
 
@@ -236,7 +309,10 @@ the frequencies and the graph of neighbors are the saved ones, and so is all tha
 space. That it's accepted when they are is only tested.
 
 **Of one space through any series of scans** (laws/). Each law calls the real `Detector.scan`, with
-any card, and the other loops may read anything. The series has no `reset` or `calibrate` in it.
+any card, and the other loops may read anything. The series has no `reset` or `calibrate` in it, and only
+`stand_through_changes` has `set_presence`. The others may start after a change, but those about traffic
+and long breaks (marked †) leave out a faint vehicle, and one whose move was under way at a raise until
+it's weighed.
 Weather is anything within `drift_per_minute`, however far it goes, and a scan is in time if it's
 within 25 s of the last and overruns by no more than that. The laws cover stalls between scans and
 inside them, with the loop read at any moment of the overrun. They cover long breaks, whatever the lot's
@@ -245,13 +321,15 @@ weather is taken to be, and a series may start with the first scan after resumin
 | Law | What it says | Where it stops |
 |-|-|-|
 | `keep_until_it_falls` | A free space that's then taken is never free again unless its own loop falls. Borrowed drift, stalls and broken counts make no difference. | A fall is a reading that's over 100 ppm below an earlier one, or at all below the one that it started from. So this leaves out cooling. |
-| `stand_all_night` | With no other traffic, a vehicle that has stopped is never found gone or faulty, in any weather and with any borrowed drift. That includes a remainder weaker than `presence`, from the scan in which it stops. A car or a truck doesn't become a trailer, and a trailer isn't collected. | Noise is within 50 ppm, and every scan comes in time with a count, read within 25 s of the last. Until its move is over, a truck has to have been weighed at 3,000 ppm or more, and a trailer at under 2,400. |
-| `come_to_rest` | A vehicle that stands still, in any traffic, is parked within 3 minutes in steady weather, or 4.5 in weather at half the limit. If scans overrun, add up to twice the longest overrun, or three times in that weather. The next two laws start from there. | It supposes that the space stays occupied meanwhile, which is only proved with no traffic. It gives no time for weather that stays right at the limit. Noise and scans are as in the next law. |
-| `stand_in_traffic` | A parked vehicle keeps its status through any traffic within the limit, any weather and any borrowed drift. | Noise is within 25 ppm, and every scan comes in time with a count. |
-| `stand_through_outages` | In the same traffic and noise, with any missed counts, stalls between or inside scans, and borrowed drift, a parked vehicle's space is only ever faulty or as it was. | The calibration may be lost. |
-| `stand_through_a_long_break` | A vehicle that has stopped, for as little as one scan, and then stands through a long break, never has its space freed, then or later. | Traffic and noise are as above. The calibration may be lost. |
+| `stand_all_night` | With no other traffic, a vehicle that has stopped is never found gone or faulty, in any weather and with any borrowed drift. That includes a remainder weaker than `presence`, from the scan in which it stops. A car or a truck doesn't become a trailer, and a trailer isn't collected. | Noise is within 50 ppm, and every scan comes in time with a count, read within 25 s of the last. Until its move is over, a truck has to have been weighed at 3,000 ppm or more, and a trailer at under 2,400. Under a faint vehicle, noise also has to be within half of its old band. |
+| `come_to_rest` † | A vehicle that stands still, in any traffic, is parked within 3 minutes in steady weather, or 4.5 in weather at half the limit. If scans overrun, add up to twice the longest overrun, or three times in that weather. The next two laws start from there. | It supposes that the space stays occupied meanwhile, which is only proved with no traffic. It gives no time for weather that stays right at the limit, and takes longer for a vehicle that keeps a wider band after a cut. Noise and scans are as in the next law. |
+| `stand_in_traffic` † | A parked vehicle keeps its status through any traffic within the limit, any weather and any borrowed drift. | Noise is within 25 ppm, and every scan comes in time with a count. |
+| `stand_through_outages` † | In the same traffic and noise, with any missed counts, stalls between or inside scans, and borrowed drift, a parked vehicle's space is only ever faulty or as it was. | The calibration may be lost. |
+| `stand_through_a_long_break` † | A vehicle that has stopped, for as little as one scan, and then stands through a long break, never has its space freed, then or later. | Traffic and noise are as above. The calibration may be lost. |
+| `stand_through_changes` | A vehicle whose move is over is never freed by any series of changes, with any outages, breaks and borrowed drift. | Traffic and noise stay within the limits of the value from before the changes. The calibration may be lost. |
+| `a_new_vehicle_goes_by_the_new_value` | No space is free with a signal of the `presence` in force. A vehicle that takes an empty space keeps nothing of an earlier value. | The signal is over the driver's own baseline. That the baseline is right after a change is only tested. |
 | `a_broken_count_moves_no_vehicle` | Nothing is taken to have come or gone in a scan whose count is missing or out of range. | It says nothing of the scans that follow. |
-| `stay_faulty` | A loop is faulty as soon as it's broken or reads 600 ppm below empty. It stays so until it has given good counts for 9 s, with no jump of more than traffic and weather could make. | The 9 s run from the end of a scan that stalled, but on a card that's always slow, from the start. "Empty" is the driver's own baseline. Apart from that, a free loop is proved faulty if it drops by 1,300 ppm in one scan. The next law covers one that sinks gradually. |
+| `stay_faulty` | A loop is faulty as soon as it's broken or reads 600 ppm below empty. It stays so until it has given good counts for 9 s, with no jump of more than traffic and weather could make. | The 9 s run from the end of a scan that stalled, but on a card that's always slow, from the start. "Empty" is the driver's own baseline. Apart from that, a free loop is proved faulty if it drops by 1,300 ppm in one scan, other than the first after a change. The next law covers one that sinks gradually. |
 | `never_free_far_below` | After any scan in which a space is free, it's never free with its loop 1,800 ppm below that reading, on top of the weather since. Vehicles, outages, stalls and borrowed drift make no difference. | The weather since includes the later scan's overrun. That the space is then `sunk` is only tested. |
 | `never_sink_in_weather` | From its calibration on, an empty loop is never taken for sunk in any weather, traffic, outages or stalls. | Noise is within 25 ppm. With vehicles coming and going on it, this is only tested. |
 | `stay_taken` | Once a taken space's loop jumps by more than traffic and weather could make it, the space isn't free until the loop has been steady for 2 s. | The 2 s are timed as in `stay_faulty`. A loose loop can be that steady by chance. In a minute of jumping by 5,000 ppm under a truck, it passed for a departure in 10 runs of 10,000 with a `settle_time` of 2 s, and in none with 3 s. |
@@ -268,6 +346,8 @@ weather is taken to be, and a series may start with the first scan after resumin
   above by as much as 100. A vehicle that moves during a stall of 25 to 73 s is weighed with none of that
   weather known, so a weak one can be missed, or its space left occupied.
 - Which breaks are bridged, and what each space comes back as. tests/restarts.tests has a plain model.
+- That a faint vehicle is seen to leave, and stands through traffic of more than its old limit, and that
+  a cut counts what had been written off. tests/tuning.tests generates changes, traffic and breaks.
 - That a restart brings the same statuses and events as a stall.
 - That damage is found. A 64-bit checksum finds any change within 8 bytes in a row, and all but
   certainly any other. It doesn't stop a forgery, and that one can't make a later scan panic is only
