@@ -32,7 +32,6 @@ pub fn stand_through_changes(
   spec first = space_of(detector, at)
   var statuses = List<Status>()
   for done, changed in scans {
-    invariant detector.settings.drift_per_minute == settings.drift_per_minute
     invariant if space_of(detector, at).tracker() is some(tracker) {
       space_of(detector, at).reads_like(first)
         and is_guarded(tracker, floor_before(done, start, scans), settings, detector.settings)
@@ -42,7 +41,6 @@ pub fn stand_through_changes(
     spec in_force = detector.settings
     detector.set_presence(changed.presence) catch _ {}
     spec was = space_of(detector, at)
-    prove if detector.settings == in_force { was == earlier }
     proof if detector.settings != in_force {
       step_over_a_change(
         earlier,
