@@ -102,9 +102,10 @@ written off into the baseline, and is only remembered if it changed its loop by 
 `reset` and `calibrate` any space that a cut leaves faulty. Cut in steps of no more than half, a few
 minutes apart: if something of three times the new value has just left a free loop, it's taken for `sunk`.
 
-**After a raise,** a vehicle that the new value wouldn't count stays occupied until it leaves. If it's
-under two thirds of that value it's *faint*, and its going is no bigger than the traffic that's now
-allowed. So it's watched by the old value, and has gone once its loop falls to nearly empty.
+**After a raise,** a vehicle that the new value wouldn't count stays occupied until it leaves, which it
+may have to do briskly. If it's under two thirds of that value it's *faint*, and its going is no bigger
+than the traffic that's now allowed. So it's watched by the old value, and has gone once its loop falls
+to nearly empty.
 - The watch is given up if its loop rises by more than the old value allowed for traffic, which can
   also be shade or a stall's unknown weather. A departure can be missed with less than that, from a
   third of the old value on, or if the vehicle is under a sixth of the new one. The space then stays
@@ -175,9 +176,9 @@ resume it. For a million spaces it's 191 MB, 0.35 s and 2.2 s. Storing it is on 
 before `set_presence` existed are still resumed, but that older driver can't read today's.
 
 **When to save.** Save after each scan that returns events, after `calibrate`, `reset` or
-`set_presence`, before a planned stop, and otherwise every 10 s or so. A save's age is part of the break, so one that's 3
-minutes old leaves only 5 for the power cut. Replace the stored save in one step, as `io.save` does,
-since half a save is refused.
+`set_presence`, before a planned stop, and otherwise every 10 s or so. A save's age is part of the
+break, so one that's 3 minutes old leaves only 5 for the power cut. Replace the stored save in one step,
+as `io.save` does, since half a save is refused.
 
 But after a long break, **keep the earlier save until the spaces have come back**, which is when none
 is `coming_back`. A space that's coming back isn't counted in the next break, so with a save from those
@@ -308,15 +309,14 @@ These hold for any settings, and the numbers are for the default ones.
 the frequencies and the graph of neighbors are the saved ones, and so is all that's known of each
 space. That it's accepted when they are is only tested.
 
-**Of one space through any series of scans** (laws/). Each law calls the real `Detector.scan`, with
-any card, and the other loops may read anything. The series has no `reset` or `calibrate` in it, and only
+**Of one space through any series of scans** (laws/). Each law calls the real `Detector.scan`, with any
+card, and the other loops may read anything. The series has no `reset` or `calibrate` in it, and only
 `stand_through_changes` has `set_presence`. The others may start after a change, but those about traffic
 and long breaks (marked †) leave out a faint vehicle, and one whose move was under way at a raise until
-it's weighed.
-Weather is anything within `drift_per_minute`, however far it goes, and a scan is in time if it's
-within 25 s of the last and overruns by no more than that. The laws cover stalls between scans and
-inside them, with the loop read at any moment of the overrun. They cover long breaks, whatever the lot's
-weather is taken to be, and a series may start with the first scan after resuming.
+it's weighed. Weather is anything within `drift_per_minute`, however far it goes, and a scan is in time
+if it's within 25 s of the last and overruns by no more than that. The laws cover stalls between scans
+and inside them, with the loop read at any moment of the overrun. They cover long breaks, whatever the
+lot's weather is taken to be, and a series may start with the first scan after resuming.
 
 | Law | What it says | Where it stops |
 |-|-|-|

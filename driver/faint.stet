@@ -24,7 +24,10 @@ pub fn Faint.follow(edit self, drift: Ppb, baseline: Ppb) { @floor = min(@floor 
 pub fn Faint.has_gone(self, band: Band, load: Ppb, limits: Limits) -> Bool {
   // The floor has yet to follow this scan's weather, which may have been cooling.
   left = band.reading - @floor + limits.drift + limits.slack
-  band.high - band.reading > @sway() + band.slack and left < min(@presence / 3, load - @sway())
+
+  // A vehicle that has only just come has no load yet, but took the space with at least this.
+  signal = if load == 0 { @presence } else { load }
+  band.high - band.reading > @sway() + band.slack and left < min(@presence / 3, signal - @sway())
 }
 
 // Whether there's more traffic than the old value allowed. Weather may hide in that, and then the

@@ -103,6 +103,15 @@ test "a vehicle that's too weak for a raised value is kept, and is then seen to 
   expect rig.changes() == [(1, :arrived)]
 }
 
+test "so is one that's only driving across as the value is raised" {
+  var rig = Rig.on(Layout.grid(1, 7), settings: Settings { presence: 400 })
+  rig.add_metal([(1, 500.0)], 1s)
+  rig.set_presence(900)
+  rig.run(each(0s, 2s, 5s))
+  rig.drive(1, 0.0, 1s)
+  expect rig.changes() == [(1, :arrived), (1, :departed)]
+}
+
 test "such a vehicle stands through traffic at the new limit, however it comes" {
   var rig = lot_with(500.0, 400)
   if each(false, true) { fill_the_rest(edit rig) }
