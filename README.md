@@ -299,39 +299,49 @@ These hold for any settings, and the numbers are for the default ones.
   and so is arming and energizing each loop before it's read.
 - A space is faulty until it's calibrated, and `calibrate` leaves a calibrated space alone. A loop that
   has sunk can't be calibrated until it's reset.
-- `set_presence` changes no other setting, and nothing else changes any. It never uses the card, and
-  each space keeps its calibration and its vehicle. If it's refused, or the value is already in force, it
-  changes nothing at all. That it refuses just what `new` does is only tested.
-- No bytes cause a panic as a save is read and its spaces are tested. If `resume` accepts them, all of
-  the above holds of that detector too.
+- `set_presence` changes no other setting, and nothing else changes any. The call never uses the card,
+  and discards no calibration or vehicle, though the scans after it may. If it's refused, or the value is
+  already in force, it changes nothing at all. That it refuses just what `new` does is only tested.
+- No bytes cause a panic as a save is read and its spaces are tested. If `resume` accepts them, the
+  rules above hold of that detector too. That it scans by the layout and settings that you passed is
+  only tested.
 
-**Of a restart** (`restart`, in laws/breaks.stet): if a detector's save is resumed, then the settings,
-the frequencies and the graph of neighbors are the saved ones, and so is all that's known of each
-space. That it's accepted when they are is only tested.
+**Of a restart** (`restart`, in laws/breaks.stet): a save is only resumed if you pass the settings and
+frequencies that it was made with. All that's known of each space, and which are its neighbors, is then
+as it was saved. That it's refused for other adjacent pairs, and accepted when everything matches, is
+only tested.
 
-**Of one space through any series of scans** (laws/). Each law calls the real `Detector.scan`, with any
-card, and the other loops may read anything. The series has no `reset` or `calibrate` in it, and only
-`stand_through_changes` has `set_presence`. The others may start after a change, but those about traffic
-and long breaks (marked †) leave out a faint vehicle, and one whose move was under way at a raise until
-it's weighed. Weather is anything within `drift_per_minute`, however far it goes, and a scan is in time
-if it's within 25 s of the last and overruns by no more than that. The laws cover stalls between scans
-and inside them, with the loop read at any moment of the overrun. They cover long breaks, whatever the
-lot's weather is taken to be, and a series may start with the first scan after resuming.
+**Of one space through any series of scans** (laws/). Each law is about the real `Detector.scan`, with any
+card, and the other loops may read anything. Most say that a vehicle is kept. None says that one is seen
+to leave. They use these words:
+- A vehicle has *stopped* once the driver has counted it and its loop has then settled, which takes 3 s,
+  or 10 s in busy traffic. It's *standing* once its move is over, 30 to 90 s after it last moved. It's
+  *parked* once it has also been recognized as a car, a truck or a trailer.
+- *Weather* is anything within `drift_per_minute`, however far it goes. *Traffic* is up to 300 ppm.
+- A scan is *in time* if it's within 25 s of the last, and overruns by no more than that. A *stall* may
+  fall between scans or inside one, with the loop read at any moment of it.
+- A loop is *broken* if its count is missing or more than a tenth off. One that's only loose may not be.
+
+Unless a law needs its scans in time, it covers stalls and long breaks, whatever the lot's weather is
+taken to be, and may start with the first scan after resuming. No law runs through a `reset` or a
+`calibrate`, and only `stand_through_changes` runs through `set_presence`. The others can start again
+after a change, unless the table says otherwise. But after a raise, those marked † leave out a faint
+vehicle, and one that was moving at the raise and hasn't yet stopped.
 
 | Law | What it says | Where it stops |
 |-|-|-|
 | `keep_until_it_falls` | A free space that's then taken is never free again unless its own loop falls. Borrowed drift, stalls and broken counts make no difference. | A fall is a reading that's over 100 ppm below an earlier one, or at all below the one that it started from. So this leaves out cooling. |
 | `stand_all_night` | With no other traffic, a vehicle that has stopped is never found gone or faulty, in any weather and with any borrowed drift. That includes a remainder weaker than `presence`, from the scan in which it stops. A car or a truck doesn't become a trailer, and a trailer isn't collected. | Noise is within 50 ppm, and every scan comes in time with a count, read within 25 s of the last. Until its move is over, a truck has to have been weighed at 3,000 ppm or more, and a trailer at under 2,400. Under a faint vehicle, noise also has to be within half of its old band. |
-| `come_to_rest` † | A vehicle that stands still, in any traffic, is parked within 3 minutes in steady weather, or 4.5 in weather at half the limit. If scans overrun, add up to twice the longest overrun, or three times in that weather. The next two laws start from there. | It supposes that the space stays occupied meanwhile, which is only proved with no traffic. It gives no time for weather that stays right at the limit, and takes longer for a vehicle that keeps a wider band after a cut. Noise and scans are as in the next law. |
+| `come_to_rest` † | A vehicle that keeps still, in traffic, is parked within 3 minutes in steady weather, or 4.5 in weather at half the limit. If scans overrun, add up to twice the longest overrun, or three times in that weather. The next two laws start from there. | It supposes that the space stays occupied meanwhile, which is only proved with no traffic. It gives no time for weather that stays right at the limit, and takes longer for a vehicle that keeps a wider band after a cut. Noise and scans are as in the next law. |
 | `stand_in_traffic` † | A parked vehicle keeps its status through any traffic within the limit, any weather and any borrowed drift. | Noise is within 25 ppm, and every scan comes in time with a count. |
 | `stand_through_outages` † | In the same traffic and noise, with any missed counts, stalls between or inside scans, and borrowed drift, a parked vehicle's space is only ever faulty or as it was. | The calibration may be lost. |
-| `stand_through_a_long_break` † | A vehicle that has stopped, for as little as one scan, and then stands through a long break, never has its space freed, then or later. | Traffic and noise are as above. The calibration may be lost. |
-| `stand_through_changes` | A vehicle whose move is over is never freed by any series of changes, with any outages, breaks and borrowed drift. | Traffic and noise stay within the limits of the value from before the changes. The calibration may be lost. |
-| `a_new_vehicle_goes_by_the_new_value` | No space is free with a signal of the `presence` in force. A vehicle that takes an empty space keeps nothing of an earlier value. | The signal is over the driver's own baseline. That the baseline is right after a change is only tested. |
+| `stand_through_a_long_break` † | A vehicle that has stopped before a long break never has its space freed, then or later, while it keeps still. | Traffic and noise are as above. The calibration may be lost. It's for a break that the driver tries to bridge, so not one of over 8 minutes. |
+| `stand_through_changes` | A standing vehicle is never freed by any series of changes, with any outages, breaks and borrowed drift. | It has to be standing before the first change, and not just stopped. Traffic and noise stay within the limits of the value from before the changes. The calibration may be lost. |
+| `a_new_vehicle_goes_by_the_new_value` | No space is free while the driver sees a signal of the `presence` in force. A vehicle that takes an empty space keeps none of an earlier value's limits. | The signal is measured from the driver's own idea of empty, which isn't proved right. It can include something that was too weak to count, and then a vehicle that's strong enough can be missed. |
 | `a_broken_count_moves_no_vehicle` | Nothing is taken to have come or gone in a scan whose count is missing or out of range. | It says nothing of the scans that follow. |
 | `stay_faulty` | A loop is faulty as soon as it's broken or reads 600 ppm below empty. It stays so until it has given good counts for 9 s, with no jump of more than traffic and weather could make. | The 9 s run from the end of a scan that stalled, but on a card that's always slow, from the start. "Empty" is the driver's own baseline. Apart from that, a free loop is proved faulty if it drops by 1,300 ppm in one scan, other than the first after a change. The next law covers one that sinks gradually. |
 | `never_free_far_below` | After any scan in which a space is free, it's never free with its loop 1,800 ppm below that reading, on top of the weather since. Vehicles, outages, stalls and borrowed drift make no difference. | The weather since includes the later scan's overrun. That the space is then `sunk` is only tested. |
-| `never_sink_in_weather` | From its calibration on, an empty loop is never taken for sunk in any weather, traffic, outages or stalls. | Noise is within 25 ppm. With vehicles coming and going on it, this is only tested. |
+| `never_sink_in_weather` | From its calibration on, an empty loop is never taken for sunk in any weather, traffic, outages or stalls. | Noise is within 25 ppm. It ends at the first change of `presence`, and doesn't start again until the space is next calibrated. With vehicles coming and going on it, this is only tested. |
 | `stay_taken` | Once a taken space's loop jumps by more than traffic and weather could make it, the space isn't free until the loop has been steady for 2 s. | The 2 s are timed as in `stay_faulty`. A loose loop can be that steady by chance. In a minute of jumping by 5,000 ppm under a truck, it passed for a departure in 10 runs of 10,000 with a `settle_time` of 2 s, and in none with 3 s. |
 
 ## What's only tested
@@ -346,8 +356,10 @@ lot's weather is taken to be, and a series may start with the first scan after r
   above by as much as 100. A vehicle that moves during a stall of 25 to 73 s is weighed with none of that
   weather known, so a weak one can be missed, or its space left occupied.
 - Which breaks are bridged, and what each space comes back as. tests/restarts.tests has a plain model.
-- That a faint vehicle is seen to leave, and stands through traffic of more than its old limit, and that
-  a cut counts what had been written off. tests/tuning.tests generates changes, traffic and breaks.
+- What a change of `presence` does to whatever was there already: that a vehicle is still seen to leave,
+  that one that wasn't yet standing is kept, that a faint one is kept in more traffic than its old limit,
+  and that a cut counts what had been written off, and nothing else. tests/tuning.tests generates changes,
+  traffic and breaks, but REVIEWS.md has cases in which each of these goes wrong.
 - That a restart brings the same statuses and events as a stall.
 - That damage is found. A 64-bit checksum finds any change within 8 bytes in a row, and all but
   certainly any other. It doesn't stop a forgery, and that one can't make a later scan panic is only
