@@ -81,3 +81,64 @@ An empty space is lost until an attendant sees to it:
 - After 1,500 was tried for one scan, a 1,200 ppm vehicle that crawls out in 90 s, an hour later, isn't
   seen to leave. With no change, that's so if it takes 5 minutes.
 - A cut from 1,500 to 200, just after 700 ppm of traffic has left, has the loop reported as `sunk`.
+
+## 2027-01-09, second review, of 826d9fd
+The first review looked mostly at `set_presence`, so this one never calls it. From programs that aren't
+committed, I tried crawls of up to 9 minutes, lots in which no loop can lend drift, slow cards, uneven
+scans, and about a million short random runs that put an outage or a break in the middle of a move.
+
+I found nothing wrong in the demo, in four months of a busy lot with restarts, in 5,000 odd layouts and
+card settings, or in 3,000 random orders of `reset`, `calibrate` and `resume`. All of 30,000 saves made
+by the driver of 950446c, from before `set_presence`, were resumed with their statuses.
+
+### Bugs
+The cases are set up as in the first review, whose numbers these follow. Each ran with 100 seeds.
+
+**6. With no loop to lend drift, a truck that crawled in frees its space by dropping its trailer.**
+- Input: 150 ppm of traffic passes each other loop for 2 s in every 20. While the lot cools by 2 degrees
+  a minute, a 6,000 ppm truck comes in evenly over 4 minutes. The cooling stops a minute later. After 8
+  hours the truck drops a 1,200 ppm trailer. It's the same in steady weather if it takes 7 minutes to
+  come, and with no traffic if 8 is the only calibrated space, as it may be at first in a full lot.
+- Right: `trailer_dropped`, as in a quiet lot. Or else a lost calibration, as when the truck takes 2
+  minutes. README.md only warns that a crawl in can hide a vehicle that's little over `presence`.
+- Seen, in all 100: `departed`, and the space is still free an hour later. When the trailer is collected
+  and taken away, the space is `below_empty`, and then loses its calibration.
+
+**7. A restart of 66 to 73 s can lose every calibration, where a longer one loses none.**
+- Input: the ticket's lot is saved, and resumed with a break of 70 s. No vehicle moves. For the next
+  15 s, 200 ppm of traffic is on every loop for 2 s in every 4. Or there's no traffic, and the card gives
+  no counts in the second scan. The first does it from 67 s on, and the second from 66.
+- Right: every space is as it was, as it is after a break of 60 s, 74 s or 5 minutes. README.md says that
+  the count is kept through a restart of up to 8 minutes, and that each loop carries on after up to 73 s.
+- Seen, in all 100: all 12 spaces are `uncalibrated`, and need an attendant.
+- Scans that are 1 s apart, give or take 1 ms, are enough: a break of 72.5 s then lost the lot in 23 runs.
+  One space is lost in all 100 if its truck takes 20 s to come or go straight after a break of 55 to 73 s.
+
+**8. With no loop to lend drift, a truck that crawls out leaves a dropped trailer for good.**
+- Input: the traffic of bug 6, or 8 as the only calibrated space, in steady weather. A 6,000 ppm truck
+  stands for 10 minutes, and leaves evenly over 4.
+- Right: one `departed` (rule 8), as in a quiet lot, or else a lost calibration. README.md only excuses a
+  vehicle that's hardly faster than weather, and this one is six times as fast as the limit.
+- Seen, in all 100: `trailer_dropped`, and the empty space is still taken 8 hours later. The next truck
+  there gives `trailer_collected` and `trailer_dropped`.
+
+**9. One missed count, as a trailer crawls out, leaves it in the space for good.**
+- Input: a dropped trailer of 1,200 ppm stands for 10 minutes, and leaves evenly over 90 s. The loop is
+  `cut` for the 30th scan of those alone.
+- Right: the space ends free, as it does with no missed count. Two thirds of the move come after the
+  outage, and README.md says that such a trailer is seen out if it takes up to 200 s.
+- Seen, in all 100: `restored` as a dropped trailer, with no `departed` in 8 hours. The next truck there
+  doesn't clear it.
+
+**Bug 5 is wider than it says.** The car needn't have just come, or leave in the outage. A 900 ppm car
+stands for an hour, and its loop is cut for 9 minutes in the same warming. If it leaves 2, 5 or 8 s after
+the loop is mended, its space is still occupied 2 hours later, in all 100.
+
+### Known gaps, for the owner to decide
+Each leaves a space free with a vehicle on it, with no warning.
+- NOTES.md weighs an unsettled move as it was last seen before a long break. So a 900 ppm car that's
+  13 s into a 20 s arrival at the start of a break of 2 minutes is missed, in all 100, with no weather or
+  traffic to hide it. It's counted if the break lasts 1 minute.
+- README.md says that a loose loop never passed for a departure in 10,000 runs, and that a slow card
+  works. If each scan takes 3 s, a minute of `loose` under a 4,000 ppm truck frees its space in 32 runs of
+  1,000. At 10 s, 5 minutes of it do in 141. None was still free 10 minutes after the loop was mended.
