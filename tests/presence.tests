@@ -17,22 +17,16 @@ fn lot() -> Rig {
   rig
 }
 
-// Puts this much metal on a space at once, and scans for a while.
-fn put(edit rig: Rig, space: Size, ppm: F64, time: Duration) {
-  rig.pavement.spaces[space].metal_ppm = ppm
-  rig.run(time)
-}
-
 test "a higher value ignores a weaker signal, and still sees a car come and a truck go" {
   var rig = lot()
   rig.set_presence(900)
   rig.run(10m)
-  put(edit rig, 8, 700.0, 1m)
-  put(edit rig, 8, 0.0, 1m)
+  rig.put(8, 700.0, 1m)
+  rig.put(8, 0.0, 1m)
   expect rig.changes() == []
-  put(edit rig, 9, 1_000.0, 1s)
+  rig.put(9, 1_000.0, 1s)
   expect rig.changes() == [(9, :arrived)]
-  put(edit rig, 0, 0.0, 15s)
+  rig.put(0, 0.0, 15s)
   expect rig.changes() == [(0, :departed)]
 }
 
@@ -40,10 +34,10 @@ test "a lower value sees a pickup that the old one missed" {
   var rig = lot()
   is_changed = each(true, false)
   if is_changed { rig.set_presence(400) }
-  put(edit rig, 8, 500.0, 1s)
+  rig.put(8, 500.0, 1s)
   expect rig.changes() == if is_changed { [(8, :arrived)] } else { [] }
   rig.run(1m)
-  put(edit rig, 8, 0.0, 15s)
+  rig.put(8, 0.0, 15s)
   expect rig.changes() == if is_changed { [(8, :departed)] } else { [] }
 }
 
@@ -129,18 +123,18 @@ test "trying one value after another reports nothing, and a trailer is then seen
   }
 
   expect rig.changes() == []
-  put(edit rig, 6, 0.0, 15s)
+  rig.put(6, 0.0, 15s)
   expect rig.changes() == [(6, :departed)]
 }
 
 test "a weak vehicle that has just come is counted by the first scan after a cut, even in a restart" {
   var rig = lot()
-  put(edit rig, 8, 500.0, each(1s, 10s, 1m))
+  rig.put(8, 500.0, each(1s, 10s, 1m))
   rig.set_presence(400)
   if each(true, false) { rig.restart(1s) }
   rig.run(1s)
   expect rig.changes() == [(8, :arrived)]
-  put(edit rig, 8, 0.0, 15s)
+  rig.put(8, 0.0, 15s)
   expect rig.changes() == [(8, :departed)]
 }
 
@@ -148,7 +142,7 @@ test "a change before every scan hides no crawl" {
   var rig = lot()
   for second in 0..120 {
     rig.set_presence(if second % 2 == 0 { 400 } else { 900 })
-    put(edit rig, 6, max(1_800.0 - 20.0 * F64(second), 0.0), 1s)
+    rig.put(6, max(1_800.0 - 20.0 * F64(second), 0.0), 1s)
   }
 
   expect rig.changes() == [(6, :departed)]

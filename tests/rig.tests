@@ -55,6 +55,13 @@ pub fn Rig.on(
   rig
 }
 
+// Two rows of six spaces, which have all been empty for 10 minutes.
+pub fn Rig.empty(presence: Ppm = 600, seed: u64 = 0) -> Rig {
+  var rig = Rig.on(Layout.grid(2, 6), seed, Settings { presence })
+  rig.run(10m)
+  rig
+}
+
 // Six trucks, a dropped trailer, a car and four free spaces, which have all stood for 10 minutes.
 pub fn Rig.busy(settings: Settings = Settings {}, seed: u64 = 0) -> Rig {
   var rig = Rig.new(2, 6, seed, settings)
@@ -110,6 +117,12 @@ pub fn Rig.set_presence(edit self, presence: Ppm) {
   @settings.presence = presence
   expect @statuses() == statuses
   expect Detector.resume(@layout, @settings, @detector.save(), 1s) succeeds
+}
+
+// Puts this much metal on a space at once, and scans for a while.
+pub fn Rig.put(edit self, space: Size, ppm: F64, time: Duration) {
+  @pavement.spaces[space].metal_ppm = ppm
+  @run(time)
 }
 
 // Changes the metal above a space gradually, as a moving vehicle does.
