@@ -1,6 +1,6 @@
 // Laws about a whole series of scans. This file and its parts are only here for their proofs.
 part laws/replay, laws/baseline, laws/night, laws/parking, laws/traffic, laws/outages, laws/faults
-part laws/sinking, laws/breaks, laws/changes
+part laws/sinking, laws/breaks, laws/changes, laws/arrivals
 
 import ./driver/bridge { Crossing }
 import ./driver/limits { Limits, Ppb }
