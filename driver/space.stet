@@ -156,8 +156,8 @@ pub fn Space.observe(edit self, count: u32?, limits: Limits) {
   claim if is_broken(count, @rated_ticks) { @has_fault() }
   claim if (old self).tracker() is some(was) {
     @tracker() is some(now)
-      and now.contents == was.contents
-      and now.parked_level == was.parked_level
+      and ((now.contents == was.contents and now.parked_level == was.parked_level)
+        or (was.contents is :empty and now.contents is :vehicle))
   }
 
   @note_count(count)

@@ -8,6 +8,9 @@ import ./faint { Faint }
 import ./limits { Limits, Margin, Ppb, departure_at, fits }
 import ./motion { Motion }
 
+// A loop that has been still for 9 s when a vehicle comes may only have been read for 8 of them.
+const still_before_arrival = 8s
+
 // A `vehicle` is anything that hasn't stopped here with a tractor's signal, such as a car. Only
 // what was a `truck` can become a `trailer`.
 pub type Contents = empty | vehicle | truck | trailer
@@ -230,6 +233,9 @@ fn Tracker.departure(self, limits: Limits) -> Margin {
 
 pub fn Tracker.observe(edit self, reading: Ppb, limits: Limits) {
   @catch_up(reading, limits)
+  is_sudden = @is_sudden_arrival(reading, limits)
+  if is_sudden { @forget_what_left() }
+
   was_standing = @band.course is :standing
   if @band.is_stale() { @motion.restart(reading, limits) } else { @motion.observe(reading, limits) }
 
@@ -248,7 +254,19 @@ pub fn Tracker.observe(edit self, reading: Ppb, limits: Limits) {
 
   // A crawl can leave the band between two of its steps, and still has to be weighed.
   if was_standing and @band.course is not :standing { @motion.unsettle(limits) }
+  if is_sudden { @arrive(limits) }
 }
+
+// Whether a still, empty loop has risen by a vehicle's signal since its last reading. It takes a
+// while for the baseline to follow something that has left, so this doesn't go by that.
+fn Tracker.is_sudden_arrival(self, reading: Ppb, limits: Limits) -> Bool {
+  @contents is :empty
+    and @motion.still_for >= still_before_arrival
+    and reading - @band.reading >= limits.arrival
+}
+
+// Has a sudden arrival weighed from where the loop stood just before it.
+fn Tracker.forget_what_left(edit self) { @baseline = min(@baseline, @motion.level) }
 
 // Notes a scan that gave no good reading.
 pub fn Tracker.miss(edit self, limits: Limits) {
@@ -357,12 +375,14 @@ pub fn Tracker.move_through(edit self, reading: Ppb, weather: Ppb, limits: Limit
   claim if old @contents is not :empty { @contents == old @contents }
 
   has_fallen = reading < @band.reading
+  is_sudden = @is_sudden_arrival(reading - weather, limits)
+  if is_sudden { @forget_what_left() }
   @drift_by(weather, limits)
   @parked_level = max(@parked_level, max(@motion.level, reading))
   @was_falling = @was_falling or has_fallen
   @unseen_cooling = 0
   @restart(reading, if has_fallen { :falling } else { :rising }, limits)
-  @check_for_arrival(limits)
+  if is_sudden { @arrive(limits) } else { @check_for_arrival(limits) }
 }
 
 // After a long break, a loop has to be steady for as long as after any other fault.
@@ -376,15 +396,17 @@ fn Tracker.restart(edit self, reading: Ppb, course: Course, limits: Limits) {
 
 // A space is taken by its first reading, but is only given up when the movement has stopped.
 fn Tracker.check_for_arrival(edit self, limits: Limits) {
-  if @contents is :empty and @has_arrived(limits) {
-    @contents = :vehicle
-    @parked_level = @motion.level
-    @leaving = none
-    @ignored = none
-    @unseen_cooling = 0
-    @motion.unsettle(limits)
-    @band.rise(limits)
-  }
+  if @contents is :empty and @has_arrived(limits) { @arrive(limits) }
+}
+
+fn Tracker.arrive(edit self, limits: Limits) {
+  @contents = :vehicle
+  @parked_level = @motion.level
+  @leaving = none
+  @ignored = none
+  @unseen_cooling = 0
+  @motion.unsettle(limits)
+  @band.rise(limits)
 }
 
 // Only a vehicle can lift the loop out of its band. It may be the one that was leaving, so then
