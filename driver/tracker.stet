@@ -44,8 +44,8 @@ pub type Tracker {
   // If a vehicle that has given up the space may still be crawling off the loop, how far the
   // baseline has been moved for its sake.
   leaving: Ppb? = none,
-  // The signal of something that has stopped on an empty loop, and is too weak to count. The
-  // baseline writes it off, so this is only kept for a cut in `presence`.
+  // The signal of something that has stopped on an empty loop, or been left there, and is too weak
+  // to count. The baseline writes it off, so this is only kept for a cut in `presence`.
   ignored: Ppb? = none,
   // Only kept while a vehicle that was here when `presence` was raised may be too weak for it.
   pub readonly faint: Faint? = none,
@@ -186,8 +186,10 @@ pub fn Tracker.retune(edit self, before: Limits, after: Limits) {
 
   // What a higher value wrote off mustn't hide a vehicle, or read as below empty once it has gone.
   if after.arrival < before.arrival and @contents is :empty and not @band.is_stale() {
+    @follow_out(@band.reading.clamp(@baseline - @written_off(), @baseline))
     standing = if @band.course is :falling { 0 } else { @ignored else 0 }
     @baseline = min(@baseline, @band.reading - standing)
+    if @has_remainder(before) { @ignored = @signal() + @written_off() }
   } else if @contents is not :empty and not @is_moving(after) {
     @baseline = min(@baseline, @band.top(after))
   }
@@ -254,7 +256,7 @@ pub fn Tracker.observe(edit self, reading: Ppb, limits: Limits) {
 
   // A crawl can leave the band between two of its steps, and still has to be weighed.
   if was_standing and @band.course is not :standing { @motion.unsettle(limits) }
-  if is_sudden { @arrive(limits) }
+  if is_sudden { @arrive(limits) } else { @recount(limits) }
 }
 
 // Whether a still, empty loop has risen by a vehicle's signal since its last reading. It takes a
@@ -319,6 +321,8 @@ pub fn Tracker.update(edit self, drift: Ppb?, limits: Limits) {
     if not @is_moving(limits) { @weigh(limits) }
   }
 
+  // What a cut has just uncovered has to be counted before it can be written off again.
+  @check_for_arrival(limits)
   if not @is_moving(limits) {
     if @band.course is not :standing { @finish_move(limits) }
     if @band.course is :standing { @trim(limits) }
@@ -412,8 +416,28 @@ fn Tracker.arrive(edit self, limits: Limits) {
 // Only a vehicle can lift the loop out of its band. It may be the one that was leaving, so then
 // what was written off as it left counts again.
 fn Tracker.has_arrived(self, limits: Limits) -> Bool {
-  written_off = if @band.course is :rising { max(@leaving else 0, 0) } else { 0 }
+  written_off = if @band.course is :rising { @written_off() } else { 0 }
   not @band.is_stale() and @signal() + written_off >= limits.arrival
+}
+
+// How much of a vehicle that's leaving has gone into the baseline.
+fn Tracker.written_off(self) -> Ppb { max(@leaving else 0, 0) }
+
+// Whether a vehicle that gave up the space has left more behind than traffic could be.
+fn Tracker.has_remainder(self, limits: Limits) -> Bool {
+  @leaving is not none and @signal() + @written_off() > limits.sway
+}
+
+// If a cut comes just after a departure, the remainder counts again once it's steady. Until then
+// it may be the last of a vehicle that's crawling out.
+fn Tracker.recount(edit self, limits: Limits) {
+  if @ignored is none or @leaving is none { return }
+
+  // The level lags behind a crawl that's too slow to have unsettled it yet.
+  is_level = @motion.level - @band.reading <= limits.stillness / 2
+  if max(@band.calm_for, if is_level { @motion.still_for } else { 0s }) >= limits.steady_time {
+    @follow_out(@baseline - @written_off())
+  }
 }
 
 // The waits keep an erratic loop from passing for a tractor, and a truck that pauses on its way out
@@ -543,7 +567,8 @@ fn Tracker.end_move(edit self, limits: Limits) {
   @baseline = @baseline.clamp(own - limits.arrival, own + limits.arrival)
   @parked_level = @motion.level
   @weigh(limits)
-  @ignored = if @contents is :empty and @band.course is :rising { @signal() } else { none }
+  has_weak_signal = (@contents is :empty and @band.course is :rising) or @has_remainder(limits)
+  @ignored = if has_weak_signal { @signal() + @written_off() } else { none }
   @band.rest()
   @leaving = none
   @unseen_cooling = 0

@@ -38,6 +38,30 @@ test "a cut doesn't find one that has been taken away" {
   expect rig.changes() == []
 }
 
+test "a cut straight after the departure finds it once it has been steady for 9 s" {
+  var rig = Rig.empty(900)
+  rig.put(8, truck_ppm, 10m)
+  pause = each(4..=9) * 1s
+  rig.put(8, 550.0, pause)
+  rig.set_presence(450)
+  rig.run(10s - pause)
+  expect rig.changes() == [(8, :arrived), (8, :departed), (8, :arrived)]
+}
+
+// The generated test found this. The loop's cooling passed for the signal's going, by the new
+// value.
+test "what a cut uncovers isn't written off again in the same scan" {
+  var rig = Rig.empty(1_200)
+  if each(false, true) { rig.put(8, 2_000.0, 2m) }
+  rig.put(8, 760.0, 40s)
+  rig.warming.fill(-0.5)
+  rig.run(each(110..150) * 1s)
+  rig.events.clear()
+  rig.set_presence(600)
+  rig.run(1s)
+  expect rig.changes() == [(8, :arrived)]
+}
+
 type Presence = Int where 1_200 <= it <= 1_500
 type Percent = Int where 0 <= it <= 100
 type Seconds = Int where 1 <= it <= 20
@@ -77,9 +101,13 @@ test "a cut counts a weak signal if it's there, however it got there" (
   if has_gone { rig.put(1, 0.0, pause * 1s) }
   rig.events.clear()
 
+  // A crawl's last step never frees a space, so it may not have been given up.
+  was_missed = not has_gone and rig.detector.status(1) is :free
+
+  // What a vehicle has only just left has to be steady first, or it could be the end of a crawl.
   rig.set_presence(presence / 2)
-  rig.run(1s)
-  expect rig.changes() == if has_gone { [] } else { [(1, Change.arrived)] }
+  rig.run(if origin is not :nothing and pause < 30 { 20s } else { 1s })
+  expect rig.changes() == if was_missed { [(1, Change.arrived)] } else { [] }
   rig.run(pause * 1s)
   rig.put(1, 0.0, 2m)
   expect rig.changes() == if has_gone { [] } else { [(1, Change.departed)] }
