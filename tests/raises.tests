@@ -1,4 +1,5 @@
 // `presence` is raised while a tractor is leaving its trailer.
+import loopdetector/layout { Layout }
 import ./rig { Rig, truck_ppm }
 
 fn lot_with_truck() -> Rig {
@@ -28,4 +29,68 @@ test "nor does one just after the drop, if traffic follows" {
   rig.put(8, 1_100.0, 10s)
   rig.put(8, 800.0, 10m)
   expect rig.changes() == [(8, :trailer_dropped)]
+}
+
+type Raised = Int where 700 <= it <= 1_500
+type Trailer = Int where 500 <= it <= 1_000
+type Partway = Int where 1_000 <= it <= 1_800
+type Seconds = Int where 1 <= it <= 120
+type Pause = Int where 0 <= it <= 20
+type TrafficPpm = Int where 0 <= it <= 300
+type Percent = Int where 0 <= it <= 100
+
+// A tractor pulls forward, pauses and pulls clear. After another pause, traffic passes for 10 s.
+data Drop {
+  partway: Partway,
+  forward: Seconds,
+  pause: Pause,
+  trailer: Trailer,
+  clear: Seconds,
+  lull: Pause,
+  traffic: TrafficPpm,
+}
+
+// The signal in each second of the drop.
+fn Drop.signals(self) -> List<F64> {
+  var signals = List<F64>()
+  var from = truck_ppm
+  for (to, seconds, pause) in [(@partway, @forward, @pause), (@trailer, @clear / 8 + 1, @lull)] {
+    for second in 1..=seconds {
+      signals.push(from + (F64(to) - from) * F64(second) / F64(seconds))
+    }
+
+    from = F64(to)
+    signals.grow_by(pause, from)
+  }
+
+  signals + List.filled(10, from + F64(@traffic)) + [from]
+}
+
+// By the old value these are all dropped trailers. The truck may have come under a higher one.
+test "no raise turns a drop into a departure, wherever in it the raise falls" (
+  drop: Drop,
+  first: Raised?,
+  raised: Raised,
+  moment: Percent,
+) {
+  set_time_limit(120s)
+  var rig = Rig.on(Layout.grid(1, 7))
+  rig.set_presence(first else 600)
+  rig.put(1, truck_ppm, 2m)
+  rig.set_presence(600)
+  rig.run(1m)
+
+  // The drop has begun once it has taken the loop further than noise could.
+  signals = drop.signals()
+  begun = signals.find_where(signal => signal < truck_ppm - 150.0) else panic("it ends lower")
+  for second, signal in signals {
+    rig.put(1, signal, 1s)
+    if second == begun + (signals.size - 1 - begun) * moment / 100 { rig.set_presence(raised) }
+  }
+
+  rig.run(5m)
+  expect rig.changes() == [(1, :arrived), (1, :trailer_dropped)]
+  rig.put(1, truck_ppm, 1m)
+  rig.put(1, 0.0, 15s)
+  expect rig.changes() == [(1, :trailer_collected), (1, :departed)]
 }
