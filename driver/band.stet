@@ -55,7 +55,9 @@ pub fn Band.sway(self, limits: Limits) -> Margin {
 // Keeps the width that this `presence` gives, until `catch_up`.
 pub fn Band.keep_to(edit self, presence: Margin) { @former = presence }
 
-pub fn Band.catch_up(edit self, limits: Limits) {
+// A band that widens would hide the next part of a crawl, so a fall can be kept at its edge.
+pub fn Band.catch_up(edit self, limits: Limits, keeps_falling: Bool) {
+  if keeps_falling and @course is :falling { @high += max(limits.sway - @sway(limits), 0) }
   @former = none
   @high = min(@high, @reading + @width(limits))
   @low = max(@low, @reading - @width(limits))

@@ -49,6 +49,8 @@ pub type Tracker {
   ignored: Ppb? = none,
   // Only kept while a vehicle that was here when `presence` was raised may be too weak for it.
   pub readonly faint: Faint? = none,
+  // If `presence` has been raised during the move that's under way, the lowest that it was.
+  pub readonly raised_from: Margin? = none,
 }
 
 pub Tracker is Bytes
@@ -174,6 +176,12 @@ pub fn Tracker.new() -> Tracker { Tracker {} }
 
 // Notes a change of `presence`. Nothing is decided until the loop is next read.
 pub fn Tracker.retune(edit self, before: Limits, after: Limits) {
+  // A fall that's more than noise may be the start of a move, though it's still within the band.
+  has_begun = @band.course is not :standing or @band.high - @band.reading > before.stillness / 2
+  if after.arrival > before.arrival and @contents is not :empty and has_begun {
+    @raised_from = min(@raised_from else before.arrival, before.arrival)
+  }
+
   presence = @band.former else before.arrival
   if after.arrival > presence and @contents is not :empty and @may_be_faint(after.arrival, after) {
     // The baseline may not yet have followed traffic that has gone, or a stall's cooling.
@@ -197,7 +205,12 @@ pub fn Tracker.retune(edit self, before: Limits, after: Limits) {
 
 // Gives up what's kept of an earlier `presence`, as far as that can't lose track of a vehicle.
 pub fn Tracker.catch_up(edit self, reading: Ppb, limits: Limits) {
-  if @band.former is some(former) and not @needs_width(former, limits) { @band.catch_up(limits) }
+  is_over = @band.course is :standing and not @band.has_dipped()
+  if is_over or @contents is :empty { @raised_from = none }
+  if @band.former is some(former) and not @needs_width(former, limits) {
+    @band.catch_up(limits, keeps_falling: @raised_from is not none)
+  }
+
   if @faint is some(faint) and not @needs_watch(faint, reading, limits) { @faint = none }
 }
 
@@ -215,9 +228,9 @@ fn Tracker.needs_watch(self, faint: Faint, reading: Ppb, limits: Limits) -> Bool
   @may_be_faint(@band.former else limits.arrival, limits)
 }
 
-// Whether this `presence` would take the vehicle for gone, or may once its move has been weighed.
+// Whether this `presence` would take the vehicle for gone, or may once its move is over.
 fn Tracker.may_be_faint(self, presence: Margin, limits: Limits) -> Bool {
-  @load < departure_at(presence) or @is_unweighed(limits)
+  @load < departure_at(presence) or @is_unweighed(limits) or @raised_from is not none
 }
 
 fn Tracker.is_unweighed(self, limits: Limits) -> Bool {
@@ -229,8 +242,8 @@ pub fn Tracker.sway(self, limits: Limits) -> Margin { @faint?.sway() else @band.
 
 // The signal under which the vehicle that's here has gone.
 fn Tracker.departure(self, limits: Limits) -> Margin {
-  faint = @faint else return limits.departure
-  min(departure_at(faint.presence), limits.departure)
+  earlier = min(@faint?.presence else limits.arrival, @raised_from else limits.arrival)
+  min(departure_at(earlier), limits.departure)
 }
 
 pub fn Tracker.observe(edit self, reading: Ppb, limits: Limits) {

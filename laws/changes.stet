@@ -131,7 +131,7 @@ proof fn step_after_a_change(
 }
 
 spec fn keeps_an_earlier_value(tracker: Tracker) -> Bool {
-  tracker.band.former is not none or tracker.faint is not none
+  tracker.band.former is not none or tracker.faint is not none or tracker.raised_from is not none
 }
 
 // No space is free with the signal that's now a vehicle's, and a vehicle that takes an empty one

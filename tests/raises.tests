@@ -31,10 +31,34 @@ test "nor does one just after the drop, if traffic follows" {
   expect rig.changes() == [(8, :trailer_dropped)]
 }
 
+// The generated test found that the wider band ended such a crawl's move, and the old value with
+// it.
+test "nor does one in a drop that takes 8 minutes" {
+  var rig = lot_with_truck()
+  raised_at = each(15, 160)
+  for second in 1..=480 {
+    rig.put(8, truck_ppm - 10.0 * F64(second), 1s)
+    if second == raised_at { rig.set_presence(1_500) }
+  }
+
+  rig.put(8, 750.0, 10m)
+  expect rig.changes() == [(8, :trailer_dropped)]
+}
+
+test "once the drop is over, the next move goes by the new value" {
+  var rig = lot_with_truck()
+  rig.put(8, 1_500.0, 10s)
+  rig.set_presence(1_200)
+  rig.run(1m)
+  rig.put(8, truck_ppm, 1m)
+  rig.put(8, 750.0, 15s)
+  expect rig.changes() == [(8, :trailer_dropped), (8, :trailer_collected), (8, :departed)]
+}
+
 type Raised = Int where 700 <= it <= 1_500
 type Trailer = Int where 500 <= it <= 1_000
 type Partway = Int where 1_000 <= it <= 1_800
-type Seconds = Int where 1 <= it <= 120
+type Seconds = Int where 1 <= it <= 480
 type Pause = Int where 0 <= it <= 20
 type TrafficPpm = Int where 0 <= it <= 300
 type Percent = Int where 0 <= it <= 100
@@ -54,7 +78,7 @@ data Drop {
 fn Drop.signals(self) -> List<F64> {
   var signals = List<F64>()
   var from = truck_ppm
-  for (to, seconds, pause) in [(@partway, @forward, @pause), (@trailer, @clear / 8 + 1, @lull)] {
+  for (to, seconds, pause) in [(@partway, @forward, @pause), (@trailer, @clear / 32 + 1, @lull)] {
     for second in 1..=seconds {
       signals.push(from + (F64(to) - from) * F64(second) / F64(seconds))
     }
