@@ -1,8 +1,8 @@
-// A truck crawls in, while no other loop can tell the weather.
+// A truck crawls in and out, with or without other loops to tell the weather.
 import ./rig { Rig, trailer_ppm, truck_ppm }
 
 // What the other loops are doing. In light traffic, none of them is quiet for long enough to lend.
-type Others = quiet | in_traffic | uncalibrated
+type Others = quiet | full | in_traffic | uncalibrated
 
 data Lot { rig: Rig, others: Others, second: Int = 0 }
 
@@ -21,8 +21,13 @@ fn Lot.new(others: Others) -> Lot {
 fn Lot.drive(edit self, ppm: F64, time: Duration = 1s) {
   from = @rig.pavement.spaces[8].metal_ppm
   for done in 1..=time.seconds() {
-    traffic = if @others is :in_traffic and @second % 20 < 2 { 150.0 } else { 0.0 }
-    for edit here in @rig.pavement.spaces { here.metal_ppm = traffic }
+    around = match @others {
+      :full => 2_000.0
+      :in_traffic if @second % 20 < 2 => 150.0
+      else => 0.0
+    }
+
+    for edit here in @rig.pavement.spaces { here.metal_ppm = around }
     @rig.put(8, from + (ppm - from) * F64(done) / F64(time.seconds()), 1s)
     @second += 1
   }
@@ -61,4 +66,57 @@ test "one that took a minute, or came into a quiet lot, is followed until it has
 
   lot.hold(15m)
   expect lot.rig.changes() == [(8, :trailer_collected), (8, :departed)]
+}
+
+type Truck = Int where 3_200 <= it <= 8_000
+type Trailer = Int where 750 <= it <= 1_800
+type Percent = Int where 0 <= it <= 100
+
+// In ppm a minute, up to the default limit.
+type Cooling = Int where -240 <= it <= 240
+
+// How slow one move is, the weather during it, and whether the vehicle then stands for long.
+data Move { slowness: Percent, cooling: Cooling, rests: Bool }
+
+// The slowest move is README.md's 720 ppm a minute.
+fn Lot.move(edit self, ppm: Int, move: Move) {
+  longest = (F64(ppm) - @rig.pavement.spaces[8].metal_ppm).abs().to_int_clamped(0, 8_000) / 12
+  @cool(move.cooling)
+  @drive(F64(ppm), (1 + (longest - 1) * move.slowness * move.slowness / 10_000) * 1s)
+  @cool(0)
+  @hold(if move.rests { 2m } else { 15s })
+}
+
+type Moves = List<Move> where 2 <= it.size <= 4
+
+test "no weather during a truck's moves frees the space under its trailer" (
+  others: Others,
+  truck: Truck,
+  trailer: Trailer,
+  moves: Moves,
+) {
+  set_time_limit(120s)
+  var lot = Lot.new(others)
+  for done, move in moves {
+    lot.move(if done % 2 == 0 { truck } else { trailer }, move)
+  }
+
+  lot.hold(2m)
+  expect lot.rig.detector.status(8) != :free
+  expect not lot.rig.events.any(event => event.space == 8 and event.status is :free)
+}
+
+// This keeps the one above honest. Only a loop with no lender may lose its calibration instead.
+test "a truck that crawls in and out in steady weather doesn't leave its space taken" (
+  others: Others,
+  truck: Truck,
+  coming: Percent,
+  going: Percent,
+) {
+  set_time_limit(120s)
+  var lot = Lot.new(others)
+  lot.move(min(truck, 6_000), Move { slowness: coming, cooling: 0, rests: true })
+  lot.move(0, Move { slowness: going, cooling: 0, rests: true })
+  status = lot.rig.detector.status(8)
+  expect status is :free or (status == :faulty(:uncalibrated) and others is not :quiet | :full)
 }
