@@ -91,6 +91,11 @@ pub fn Band.fall(edit self, limits: Limits) {
   @calm_for = -limits.stall
 }
 
+// Whether the last reading is at the band's edge.
+pub fn Band.is_dragged(self, limits: Limits) -> Bool {
+  max(@reading - @low, @high - @reading) >= @width(limits)
+}
+
 // Starts again from the first reading after a long break.
 pub fn Band.restart(edit self, reading: Ppb, course: Course, limits: Limits) {
   self = Band {

@@ -192,7 +192,7 @@ fn in_range(count: u32?, rated_ticks: Int) -> Ticks? {
 pub fn Space.sample(self, limits: Limits) -> Sample {
   tracker = @calibration?.tracker else return :unknown
   :resting(drift) = tracker.motion.movement else return :unknown
-  if not tracker.motion.is_quiet(limits) { return :unknown }
+  if not tracker.motion.is_quiet(limits) or tracker.may_be_crawling(limits) { return :unknown }
 
   // A faint vehicle has to borrow even in a full lot, or slow traffic would pass for its weather.
   if tracker.faint is not none { return :unknown }

@@ -39,7 +39,8 @@ pub type Tracker {
   before_gap: Ppb? = none,
   // How far too high the gaps during a vehicle's move may have left the baseline.
   unseen_cooling: Ppb = 0,
-  // Whether the borrowed drift says that a vehicle moved in an outage, and its own loop doesn't.
+  // Whether the readings can't tell a vehicle's move from the weather. That includes an outage in
+  // which the borrowed drift says that it moved, and its own loop doesn't.
   is_disputed: Bool = false,
   // If a vehicle that has given up the space may still be crawling off the loop, how far the
   // baseline has been moved for its sake.
@@ -51,6 +52,10 @@ pub type Tracker {
   pub readonly faint: Faint? = none,
   // If `presence` has been raised during the move that's under way, the lowest that it was.
   pub readonly raised_from: Margin? = none,
+  // All the weather that there can have been while a vehicle moved and no loop lent drift. It's
+  // `move_doubt` until it has been weighed into the load.
+  move_doubt: Ppb = 0,
+  load_doubt: Ppb = 0,
 }
 
 pub Tracker is Bytes
@@ -124,6 +129,8 @@ pub fn Tracker.is_bounded(self) -> Bool {
     and fits(@baseline)
     and fits(@doubt)
     and fits(@load)
+    and fits(@move_doubt)
+    and fits(@load_doubt)
     and fits(@parked_level)
     and fits(@peak)
     and fits(@before_outage)
@@ -240,11 +247,14 @@ fn Tracker.is_unweighed(self, limits: Limits) -> Bool {
 // The most that the vehicle that's here can change its loop by, and still be taken for traffic.
 pub fn Tracker.sway(self, limits: Limits) -> Margin { @faint?.sway() else @band.sway(limits) }
 
-// The signal under which the vehicle that's here has gone.
-fn Tracker.departure(self, limits: Limits) -> Margin {
+// The value that the vehicle that's here leaves by.
+fn Tracker.presence(self, limits: Limits) -> Margin {
   earlier = min(@faint?.presence else limits.arrival, @raised_from else limits.arrival)
-  min(departure_at(earlier), limits.departure)
+  min(earlier, limits.arrival)
 }
+
+// The signal under which it has gone.
+fn Tracker.departure(self, limits: Limits) -> Margin { departure_at(@presence(limits)) }
 
 pub fn Tracker.observe(edit self, reading: Ppb, limits: Limits) {
   @catch_up(reading, limits)
@@ -301,6 +311,18 @@ pub fn Tracker.is_moving(self, limits: Limits) -> Bool {
   @motion.movement is :moving and @band.calm_for <= limits.steady_time
 }
 
+// Whether a vehicle has only just moved. A crawl rests between its steps, and what the loop does in
+// those rests isn't weather.
+pub fn Tracker.may_be_crawling(self, limits: Limits) -> Bool {
+  @band.course is not :standing and @band.calm_for <= limits.steady_time
+}
+
+// Whether this scan may be part of a crawl. A gap only is if the move went on through it.
+fn Tracker.crawls_in_scan(self, limits: Limits) -> Bool {
+  @may_be_crawling(limits)
+    and (not limits.is_after_gap() or (@before_gap is not none and @band.is_dragged(limits)))
+}
+
 // Metal only raises the frequency. So such a reading is damage, or the space wasn't empty when it
 // was calibrated. A sinking loop reads like a vehicle that's leaving, so the limit doesn't follow
 // one.
@@ -327,11 +349,12 @@ pub fn Tracker.update(edit self, drift: Ppb?, limits: Limits) {
     @motion.level - @baseline < limits.arrival
   }
 
+  if drift is none and @crawls_in_scan(limits) { @move_doubt += limits.drift }
   if @motion.movement is :resting(own) {
-    @drift_by(drift else own, limits)
+    @drift_by(if @may_be_crawling(limits) { drift } else { drift else own }, limits)
   } else {
     @coast(drift, limits)
-    if not @is_moving(limits) { @weigh(limits) }
+    if not @is_moving(limits) { @weigh_or_wait(limits) }
   }
 
   // What a cut has just uncovered has to be counted before it can be written off again.
@@ -483,6 +506,15 @@ fn Tracker.coast(edit self, drift: Ppb?, limits: Limits) {
   @doubt += if limits.has_gap_inside() { max(doubt - limits.drift_a_second, 0) } else { doubt }
 }
 
+// A fall that's in doubt may yet become clear, if the vehicle is still crawling out.
+fn Tracker.weigh_or_wait(edit self, limits: Limits) {
+  if @is_unclear(@signal(), limits) and @may_be_crawling(limits) {
+    @motion.unsettle(limits)
+  } else {
+    @weigh(limits)
+  }
+}
+
 // Decides what a movement has left on the loop.
 fn Tracker.weigh(edit self, limits: Limits) {
   // After an outage, the band and the baseline have to agree that a vehicle moved. The band allows
@@ -504,15 +536,22 @@ fn Tracker.weigh(edit self, limits: Limits) {
     // Nothing has changed. Blame the baseline, or each disturbance would add its error to the load.
     @baseline = @motion.level - @load
     if @before_gap is not none { @unseen_cooling += change }
-  } else if @contents is not :empty and @band.course is not :standing {
-    @allow_for_gap(limits)
-    @load = @signal()
+  } else {
+    @load_doubt += @move_doubt
+    if @contents is not :empty and @band.course is not :standing {
+      @allow_for_gap(limits)
+      @load = @signal()
+    }
   }
+
+  @move_doubt = 0
+  if @is_unclear(@load, limits) { @is_disputed = true }
 
   // A low signal isn't enough, since the baseline may be what moved. The loop itself has to fall.
   if @contents is not :empty and @has_fallen(limits) and @load < @departure(limits) {
     @contents = :empty
     @load = 0
+    @load_doubt = 0
     @leaving = 0
 
     // What's left mustn't pass for an arrival when traffic adds to it, or carry over to the next
@@ -559,6 +598,19 @@ fn Tracker.follow_out(edit self, baseline: Ppb) {
   @baseline = baseline
 }
 
+// Whether a fall to this signal could have left a vehicle or an empty space, depending on the
+// weather that nothing measured.
+fn Tracker.is_unclear(self, signal: Ppb, limits: Limits) -> Bool {
+  if @contents is :empty or not @has_fallen(limits) { return false }
+
+  // A crawl only shows once it has left the band, which is up to an eighth of a truck's signal.
+  doubt = (@load_doubt + @move_doubt) * 9 / 8
+  if signal >= @departure(limits) { return signal < doubt + @presence(limits) / 6 }
+
+  // A slower start hides more than that, so a signal below empty proves no more than none.
+  max(signal, 0) + doubt >= @presence(limits)
+}
+
 // A small step only counts as part of a fall that has left the band.
 fn Tracker.has_fallen(self, limits: Limits) -> Bool {
   @was_falling
@@ -585,6 +637,11 @@ fn Tracker.end_move(edit self, limits: Limits) {
   @band.rest()
   @leaving = none
   @unseen_cooling = 0
+
+  // What can't be a truck has no trailer to leave behind.
+  if @contents is :empty or (@contents is :vehicle and @load + @load_doubt < limits.trailer) {
+    @load_doubt = 0
+  }
 
   // The next vehicle may have begun to come, so the one that left mustn't count as a peak.
   @peak = @motion.level

@@ -49,9 +49,22 @@ fn drop_after_a_crawl(others: Others, cooling: Int, crawl: Duration) -> Lot {
   lot
 }
 
-test "a truck that crawled in with no loop to lend drift drops its trailer" {
+// What's left reads just as an empty loop would, had the lot warmed during the crawl.
+test "a truck that crawled in with no loop to lend drift doesn't free its trailer's space" {
   (cooling, crawl) = each((120, 4m), (0, 7m))
   var lot = drop_after_a_crawl(each(Others.in_traffic, Others.uncalibrated), cooling, crawl)
+  expect lot.rig.changes() == [(8, :arrived), (8, :failed)]
+  expect lot.rig.detector.status(8) == :faulty(:uncalibrated)
+}
+
+test "its trailer is reported if no weather could read the same" {
+  var lot = Lot.new(each(Others.in_traffic, Others.uncalibrated))
+  lot.cool(120)
+  lot.drive(truck_ppm, 4m)
+  lot.cool(0)
+  lot.hold(5m)
+  lot.drive(1_800.0)
+  lot.hold(1m)
   expect lot.rig.changes() == [(8, :arrived), (8, :trailer_dropped)]
 }
 
@@ -68,8 +81,24 @@ test "one that took a minute, or came into a quiet lot, is followed until it has
   expect lot.rig.changes() == [(8, :trailer_collected), (8, :departed)]
 }
 
+test "the weather of a restart in the middle of a crawl counts too" {
+  var lot = Lot.new(each(Others.all))
+  lot.cool(240)
+  lot.drive(2_000.0, 30s)
+  seconds = each(1, 30, 70)
+  for edit here in lot.rig.pavement.spaces { here.degrees -= F64(seconds - 1) * 4.0 / 60.0 }
+  lot.rig.pavement.spaces[8].metal_ppm = 5_500.0
+  lot.rig.restart(seconds * 1s)
+  lot.drive(truck_ppm, 2s)
+  lot.cool(0)
+  lot.hold(5m)
+  lot.drive(750.0)
+  lot.hold(5m)
+  expect not lot.rig.events.any(event => event.space == 8 and event.status is :free)
+}
+
 type Truck = Int where 3_200 <= it <= 8_000
-type Trailer = Int where 750 <= it <= 1_800
+type Trailer = Int where 700 <= it <= 1_800
 type Percent = Int where 0 <= it <= 100
 
 // In ppm a minute, up to the default limit.
@@ -107,16 +136,17 @@ test "no weather during a truck's moves frees the space under its trailer" (
 }
 
 // This keeps the one above honest. Only a loop with no lender may lose its calibration instead.
-test "a truck that crawls in and out in steady weather doesn't leave its space taken" (
+test "a truck that crawls in, and out in steady weather, doesn't leave its space taken" (
   others: Others,
   truck: Truck,
-  coming: Percent,
+  coming: Move,
   going: Percent,
 ) {
   set_time_limit(120s)
   var lot = Lot.new(others)
-  lot.move(min(truck, 6_000), Move { slowness: coming, cooling: 0, rests: true })
+  lot.move(min(truck, 6_000), coming)
   lot.move(0, Move { slowness: going, cooling: 0, rests: true })
+  lot.hold(10m)
   status = lot.rig.detector.status(8)
   expect status is :free or (status == :faulty(:uncalibrated) and others is not :quiet | :full)
 }
