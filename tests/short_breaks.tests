@@ -1,0 +1,86 @@
+// A restart is short enough for each loop to carry on by itself, and the lot isn't quiet after it.
+import loopdetector/card { Card }
+import loopdetector/layout { Layout }
+import ./rig { Rig, truck_ppm }
+
+// Six trucks, a dropped trailer and five free spaces, which have all stood for 10 minutes.
+fn lot() -> Rig {
+  var rig = Rig.empty()
+  for space in 0..=6 { rig.pavement.spaces[space].metal_ppm = truck_ppm }
+  rig.run(1m)
+  rig.put(6, 1_800.0, 10m)
+  expect rig.detector.counts().free == 5 and rig.detector.status(6) == :dropped_trailer
+  rig.events.clear()
+  rig
+}
+
+fn add_everywhere(edit rig: Rig, ppm: F64) {
+  for edit here in rig.pavement.spaces { here.metal_ppm += ppm }
+}
+
+fn miss_a_scan(edit rig: Rig) {
+  for edit here in rig.pavement.spaces { here.damage = :cut }
+  rig.run(1s)
+  for edit here in rig.pavement.spaces { here.damage = none }
+}
+
+fn expect_as_it_was(edit rig: Rig, start: Rig) {
+  rig.run(2m)
+  expect rig.statuses() == start.statuses()
+  expect rig.events.all(event => event.change is :failed | :restored)
+}
+
+test "light traffic after a restart loses nothing, and nor does a scan with no counts" {
+  start = lot()
+  var rig = copy start
+  rig.restart(each(60s, 66s, 70s, 73s, 74s, 300s))
+  if each(true, false) {
+    for second in 0..16 by 2 {
+      add_everywhere(edit rig, if second % 4 == 0 { 200.0 } else { -200.0 })
+      rig.run(2s)
+    }
+  } else {
+    rig.run(1s)
+    miss_a_scan(edit rig)
+  }
+
+  expect_as_it_was(edit rig, start)
+}
+
+test "nor do scans that are a millisecond early or late" {
+  start = lot()
+  var rig = copy start
+  rig.restart(72.5s)
+  for jitter in [each(-1ms, 0ms, 1ms), each(-1ms, 0ms, 1ms), each(-1ms, 0ms, 1ms)] {
+    rig.events.append(with Card = edit rig.pavement { rig.detector.scan() })
+    rig.pavement.pass(1s + jitter - rig.detector.scan_time())
+  }
+
+  expect_as_it_was(edit rig, start)
+}
+
+test "a truck that takes 20 s to go or come straight after a restart is seen" {
+  var rig = lot()
+  rig.restart(each(60s, 73s))
+  leaves = each(true, false)
+  rig.add_metal([if leaves { (0, -truck_ppm) } else { (8, truck_ppm) }], 20s)
+  rig.run(2m)
+  expect rig.changes() == if leaves { [(0, :departed)] } else { [(8, :arrived)] }
+}
+
+test "what came and went in a restart of 70 s is reported as usual" {
+  var rig = lot()
+  rig.restart(70s)
+  rig.pavement.spaces[0].metal_ppm = 0.0
+  rig.put(8, truck_ppm, 2m)
+  expect rig.changes() == [(8, :arrived), (0, :departed)]
+}
+
+test "a lot that's too small to bridge a break is kept through one of 70 s" {
+  var start = Rig.on(Layout.grid(1, 2))
+  start.put(0, truck_ppm, 10m)
+  start.events.clear()
+  var rig = copy start
+  rig.restart(70s)
+  expect_as_it_was(edit rig, start)
+}
