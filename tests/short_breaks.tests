@@ -84,3 +84,64 @@ test "a lot that's too small to bridge a break is kept through one of 70 s" {
   rig.restart(70s)
   expect_as_it_was(edit rig, start)
 }
+
+type Seconds = Int where 1 <= it <= 73
+type TrafficPpm = Int where 0 <= it <= 200
+type Scan = Int where 0 <= it < 40
+type Jitter = Int where 0 <= it <= 20
+
+// In ppm a minute, up to the default limit.
+type Warming = Int where -240 <= it <= 240
+
+// The weather goes on through the break, and after it.
+fn restart_in(edit rig: Rig, warming: Warming, seconds: Seconds) {
+  rig.warming.fill(F64(warming) / 60.0)
+  for edit here in rig.pavement.spaces { here.degrees += F64(warming * (seconds - 1)) / 3_600.0 }
+  rig.restart(seconds * 1s)
+}
+
+test "no short restart loses a space, whatever light traffic and one missed scan do after it" (
+  seconds: Seconds,
+  warming: Warming,
+  scans: [(TrafficPpm, Jitter); 40],
+  missed: Scan?,
+) {
+  set_time_limit(120s)
+  start = lot()
+  var rig = copy start
+  restart_in(edit rig, warming, seconds)
+  for done, (traffic, jitter) in scans {
+    add_everywhere(edit rig, F64(traffic))
+    if done == missed { miss_a_scan(edit rig) } else { rig.run(1s) }
+    add_everywhere(edit rig, -F64(traffic))
+    rig.pavement.pass(jitter * 1ms)
+  }
+
+  expect_as_it_was(edit rig, start)
+}
+
+type Slowness = Int where 1 <= it <= 40
+
+// The weakest that a restart of 73 s could already tell from the fastest cooling, with 30 ppm to
+// spare.
+type Trailer = Int where 730 <= it <= 1_200
+type Car = Int where 930 <= it <= 1_200
+
+// Waiting longer for a loop lets more weather in, which mustn't give a wrong answer instead.
+test "a vehicle that moves straight after a restart is followed rightly, or not at all" (
+  seconds: Seconds,
+  warming: Warming,
+  slowness: Slowness,
+  trailer: Trailer,
+  car: Car,
+) {
+  set_time_limit(120s)
+  var rig = lot()
+  restart_in(edit rig, warming, seconds)
+  rig.add_metal([(0, F64(trailer) - truck_ppm), (3, -truck_ppm), (11, F64(car))], slowness * 1s)
+  rig.warming.fill(0.0)
+  rig.run(2m)
+  expect rig.detector.status(0) is :dropped_trailer | :faulty(_)
+  expect rig.detector.status(3) is :free | :faulty(_)
+  expect rig.detector.status(11) is :occupied | :faulty(_)
+}
