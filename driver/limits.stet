@@ -33,6 +33,8 @@ pub data Limits {
   sinking: Margin,
   // How uncertain a baseline may become before it's no use.
   max_doubt: Margin,
+  // How much more it may after a short break: the weather until the loops can lend drift again.
+  grace: Margin,
   // How far a reading may stray, by noise, from a loop over which nothing is moving.
   stillness: Margin,
   // How far readings may differ, by other traffic and noise, under a vehicle that stands still.
@@ -52,6 +54,7 @@ pub fn Limits.new(settings: Settings, elapsed: Duration, overrun: Duration = 0s)
   require elapsed >= 0s and overrun >= 0s
 
   presence = settings.presence * 1_000
+  quiet_time = max(settings.settle_time * 10, 30s)
   Limits {
     elapsed,
     drift: drift_in(elapsed, settings.drift_per_minute),
@@ -65,12 +68,13 @@ pub fn Limits.new(settings: Settings, elapsed: Duration, overrun: Duration = 0s)
     trailer: settings.truck * 1_000 - presence,
     sinking: presence * 3,
     max_doubt: presence / 2,
+    grace: drift_in(quiet_time, settings.drift_per_minute),
     stillness: presence / 6,
     sway: sway_at(presence),
     settle_time: settings.settle_time,
     trailer_time: settings.trailer_time,
     steady_time: max(settings.settle_time * 3, 9s),
-    quiet_time: max(settings.settle_time * 10, 30s),
+    quiet_time,
   }
 }
 

@@ -56,6 +56,8 @@ pub type Tracker {
   // `move_doubt` until it has been weighed into the load.
   move_doubt: Ppb = 0,
   load_doubt: Ppb = 0,
+  // How far `doubt` may pass its limit, to let the loop settle after a short break.
+  grace: Ppb = 0,
 }
 
 pub Tracker is Bytes
@@ -131,6 +133,7 @@ pub fn Tracker.is_bounded(self) -> Bool {
     and fits(@load)
     and fits(@move_doubt)
     and fits(@load_doubt)
+    and fits(@grace)
     and fits(@parked_level)
     and fits(@peak)
     and fits(@before_outage)
@@ -334,7 +337,7 @@ pub fn Tracker.is_below_empty(self, reading: Ppb, limits: Limits) -> Bool {
 pub fn Tracker.is_lost(self, limits: Limits) -> Bool {
   // Nothing is followed through a gap, so the next scan is sure to add all of that weather.
   coming = if limits.has_gap_inside() { limits.slack } else { 0 }
-  @doubt + coming > limits.max_doubt or @is_disputed
+  @doubt + coming > limits.max_doubt + @grace or @is_disputed
 }
 
 // Moves the baseline by this scan's drift, if anything is known of it, and decides what's here.
@@ -504,6 +507,12 @@ fn Tracker.coast(edit self, drift: Ppb?, limits: Limits) {
   // A gap inside a scan unsettles the loop in the next scan too. That extra second of settling is
   // let off, or it could lose a calibration that the same gap between scans wouldn't.
   @doubt += if limits.has_gap_inside() { max(doubt - limits.drift_a_second, 0) } else { doubt }
+
+  // A break that's too short to be bridged mustn't use up the time that traffic, a missed scan or a
+  // vehicle's move needs after it.
+  if limits.drift > limits.stillness and @doubt <= limits.max_doubt {
+    @grace = min(limits.drift, limits.grace)
+  }
 }
 
 // A fall that's in doubt may yet become clear, if the vehicle is still crawling out.
@@ -545,7 +554,7 @@ fn Tracker.weigh(edit self, limits: Limits) {
   }
 
   @move_doubt = 0
-  if @is_unclear(@load, limits) { @is_disputed = true }
+  if @is_unclear(@load, limits) or @turns_on_grace(limits) { @is_disputed = true }
 
   // A low signal isn't enough, since the baseline may be what moved. The loop itself has to fall.
   if @contents is not :empty and @has_fallen(limits) and @load < @departure(limits) {
@@ -572,6 +581,7 @@ fn Tracker.weigh(edit self, limits: Limits) {
   }
 
   @doubt = 0
+  @grace = 0
   @was_falling = false
   @before_outage = none
   @before_gap = none
@@ -609,6 +619,14 @@ fn Tracker.is_unclear(self, signal: Ppb, limits: Limits) -> Bool {
 
   // A slower start hides more than that, so a signal below empty proves no more than none.
   max(signal, 0) + doubt >= @presence(limits)
+}
+
+// Whether the doubt that's past its limit could be what hides a vehicle, or imitates one.
+fn Tracker.turns_on_grace(self, limits: Limits) -> Bool {
+  excess = min(@doubt - limits.max_doubt, @grace)
+  if excess <= 0 { return false }
+  if @contents is :empty { return @band.course is :rising and not @has_arrived(limits) }
+  @has_fallen(limits) and (@load - @departure(limits)).abs() < excess
 }
 
 // A small step only counts as part of a fall that has left the band.
