@@ -57,7 +57,7 @@ pub type Tracker {
   move_doubt: Ppb = 0,
   load_doubt: Ppb = 0,
   // How far `doubt` may pass its limit, to let the loop settle after a short break.
-  grace: Ppb = 0,
+  grace: Margin = 0,
 }
 
 pub Tracker is Bytes
@@ -133,7 +133,6 @@ pub fn Tracker.is_bounded(self) -> Bool {
     and fits(@load)
     and fits(@move_doubt)
     and fits(@load_doubt)
-    and fits(@grace)
     and fits(@parked_level)
     and fits(@peak)
     and fits(@before_outage)

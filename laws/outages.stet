@@ -74,6 +74,16 @@ proof fn step_through_outages(
   claim if now.tracker() is some(tracker) {
     now.reads_like(first) and is_remembered(tracker, first.status, busy.floor, settings)
   }
+
+  // The search is much shorter for one half of the scan at a time.
+  if busy.scan.crossing is none {
+    spec halfway = was.observed(busy.scan.count, limits_of(busy.scan, settings))
+    prove if halfway.tracker() is some(tracker) {
+      halfway.reads_like(first) and is_remembered(tracker, first.status, busy.floor, settings)
+    }
+  } else {
+    prove now.status is :faulty(_)
+  }
 }
 
 // Nothing comes or goes in a scan that has no reading to show for it, whatever the loop is lent.

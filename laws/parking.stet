@@ -41,6 +41,7 @@ pub fn come_to_rest(
   proved require space_of(detector, at).tracker() is some(tracker)
     and tracker.contents is not :empty
     and tracker.faint is none
+    and tracker.raised_from is none
     and is_above(start, tracker.band.reading, detector.settings)
     and tracker.band.slack <= distance(detector.settings.drift_per_minute, overrun)
     and tracker.band.calm_for >= -overrun
@@ -108,6 +109,21 @@ pub fn come_to_rest(
 
 // The band reaches at most `excess` past what traffic can do, and has held every reading for
 // `calm`.
+spec fn is_closing(
+  tracker: Tracker,
+  floor: Ground,
+  excess: Int,
+  calm: Int,
+  settings: Settings,
+) -> Bool {
+  tracker.contents is not :empty
+    and tracker.faint is none
+    and tracker.raised_from is none
+    and tracker.band.low >= floor.level - floor.late - excess
+    and tracker.band.high <= floor.level + floor.late + spread(settings) + excess
+    and tracker.band.calm_for.micros() >= calm
+}
+
 spec fn is_settling(
   space: Space,
   floor: Ground,
@@ -116,11 +132,7 @@ spec fn is_settling(
   settings: Settings,
 ) -> Bool {
   space.tracker() is some(tracker)
-    and tracker.contents is not :empty
-    and tracker.faint is none
-    and tracker.band.low >= floor.level - floor.late - excess
-    and tracker.band.high <= floor.level + floor.late + spread(settings) + excess
-    and tracker.band.calm_for.micros() >= calm
+    and is_closing(tracker, floor, excess, calm, settings)
     and if calm >= micros_to_park(settings) { is_parked(space, floor, settings) }
 }
 
@@ -147,4 +159,17 @@ proof fn step_to_rest(
   claim if excess == 0 and later <= (100_000h).micros() {
     is_settling(now, busy.floor, left, later, settings)
   }
+
+  // The search is much shorter for one half of the scan at a time.
+  prove busy.scan.crossing is none
+
+  spec halfway = was.observed(busy.scan.count, limits_of(busy.scan, settings))
+  prove not halfway.has_fault() and halfway.reads_like(was)
+  prove halfway.tracker() is some(tracker)
+    and is_closing(tracker, busy.floor, left, least, settings)
+  prove if excess == 0 and later <= (100_000h).micros() {
+    halfway.tracker() is some(tracker) and tracker.band.calm_for.micros() >= later
+  }
+
+  prove now.tracker() is some(tracker) and is_closing(tracker, busy.floor, left, least, settings)
 }
