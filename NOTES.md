@@ -1,16 +1,12 @@
 # Notes
 
 ## Open questions about the spec
-1. Should a vehicle that's standing at a change of `presence` go by the new limits for traffic and
-   departures? The ticket says that every limit does, but in two cases that breaks rule 4 or 8, so the
-   rule was kept. After a cut, traffic that the old value allowed could free the vehicle by leaving.
-   After a raise, a weak vehicle could leave unseen. README.md says what happens instead.
-2. In heavy traffic, should a vehicle that's too weak for a raised value keep its space or lose it? Its
-   going and the traffic's then read alike, so rules 4 and 8 can't both be kept. It keeps it, since a
-   false free is the worse answer, and so the space can stay occupied after it has gone.
-3. Should a cut spare every space an attendant? Something that was small enough to pass for traffic is
-   written off for good, and its going reads like the drop that the ticket calls `below_empty`. So its
-   space is faulty, and a weak vehicle that follows it within minutes can be missed, against rule 15.
+1. How far should rule 16 go? Kept for every signal and every kind of weather, it would cost a space
+   its calibration after quite ordinary moves. So it's kept for trailers of 700 ppm or more, as other
+   limits are, and borrowed drift is trusted through a crawl. README.md has the limits.
+2. With no loop to lend drift, should a weak signal after a long crawl be a trailer or a lost
+   calibration? It reads just like an empty space after a warm crawl, which would then stay taken for
+   good with no warning. So the calibration is lost, even in what was really steady weather.
 
 ## Rules that must always hold
 1. Loops that interfere are never energized together.
@@ -27,7 +23,12 @@
 12. No break frees the space of a vehicle that stood still through it, whatever the rest of the lot did.
 13. A damaged save, or another lot's, is never resumed.
 14. A change of `presence` that's refused, or that's to the value in force, changes nothing.
-15. A vehicle that comes after a change of `presence` is judged by the new value.
+15. A vehicle that comes after a change of `presence` is judged by the new value. But a space that's
+    `below_empty` after a cut may miss a weak one.
+16. Neither weather during a truck's crawl nor a raise of `presence` turns a dropped trailer into a
+    departure.
+17. A vehicle that comes at once onto a still, free loop is counted, whatever stood there before.
+18. Light traffic or one missed scan after a restart never loses a lot that a longer restart would keep.
 
 ## Other rules
 Times and signals here are for the default settings.
@@ -52,11 +53,13 @@ Times and signals here are for the default settings.
 - A loop that's broken, or keeps moving by more than traffic could, loses its calibration after 10
   minutes, or after 75 s if no loop can lend it drift. So does every loop if the card's clock goes
   back under a running detector, or after a long break that isn't bridged.
+- A break of over 25 s counts toward those 75 s, less up to 30 s if the loop was still within them
+  when the break ended.
 - A break that's negative is too long. How a layout's adjacent pairs are listed doesn't matter to
   a save.
-- A break is long if it would otherwise lose every calibration before the loops had settled, at the
-  pace of the scans before it. That's over 73 s with a scan each second, over about 72 s with quicker
-  ones, and less if the loops haven't settled since the last break.
+- A break is long if it would use up every loop's 75 s even with the quickest settling, at the pace of
+  the scans before it. That's over 73 s with a scan each second, over about 72 s with quicker ones, and
+  less if the loops haven't settled since the last break.
 - The median of an even number of changes is the lower of the middle two. A space that has been reset
   since the last scan isn't counted.
 - A loop that has moved in a bridged break, and reads 600 ppm below empty in the lot's weather, is
@@ -77,7 +80,11 @@ Times and signals here are for the default settings.
   free a parked truck's space by accident.
 - A space that's reset and calibrated between two scans is never faulty for that. If it was occupied,
   the next scan reports a departure. If it was faulty, it needs only 3 s to be restored.
-- A move that's under way when `presence` is raised only ends as a departure if it would by the old value.
+- If `presence` is raised more than once in a move, the move goes by the lowest value.
+- Where a change of `presence` sets rule 8 against rule 4, rule 4 wins, so a space can stay occupied.
+- The 9 s of stillness before a sudden arrival don't follow the settling time.
+- A vehicle that's too weak to have been a truck, in any weather, doesn't carry the unknown weather of
+  its arrival over to its departure.
 - A cut takes a free loop that's below its baseline for empty, since the old value had accepted it.
 - In a bridged break, a vehicle that keeps an earlier value has only stayed, or moved, if both values
   say so. Otherwise its space loses its calibration.

@@ -102,6 +102,13 @@ written off into the baseline, and is only remembered if it changed its loop by 
 `reset` and `calibrate` any space that a cut leaves faulty. Cut in steps of no more than half, a few
 minutes apart: if something of three times the new value has just left a free loop, it's taken for `sunk`.
 
+The same goes for a trailer that was so weak that its tractor's going gave `departed`. If it has only just
+been dropped, it arrives once it has been steady for 9 s, since it could be the end of a crawl.
+
+**During a raise,** a move that's under way is only a departure if it would be by the old value. That
+lasts until the move is over, 30 to 90 s after its last step. A fall is under way once it's 50 ppm more
+than weather could be.
+
 **After a raise,** a vehicle that the new value wouldn't count stays occupied until it leaves, which it
 may have to do briskly. If it's under two thirds of that value it's *faint*, and its going is no bigger
 than the traffic that's now allowed. So it's watched by the old value, and has gone once its loop falls
@@ -171,9 +178,9 @@ statuses, and goes on as the saved one would after a stall of that length. If yo
 break, pass `none`, which loses every calibration. Don't guess: too short a break can make weather
 pass for a departure.
 
-A save of 1,000 spaces is about 175 KB. bench/main.stet measured 0.5 ms to make one and 1.5 ms to
-resume it. For a million spaces it's 191 MB, 0.35 s and 2.2 s. Storing it is on top of that. Saves from
-before `set_presence` existed are still resumed, but that older driver can't read today's.
+A save of 1,000 spaces is about 190 KB. bench/main.stet measured 0.3 ms to make one and 0.8 ms to
+resume it. For a million spaces it's 205 MB, 0.5 s and 1.7 s. Storing it is on top of that. Saves from
+earlier versions of the driver are still resumed, but those can't read today's.
 
 **When to save.** Save after each scan that returns events, after `calibrate`, `reset` or
 `set_presence`, before a planned stop, and otherwise every 10 s or so. A save's age is part of the
@@ -196,6 +203,10 @@ then runs from that, through both cuts. If one unsteady loop holds out, save onc
 Restarts and stalls are treated alike. After a break of up to 73 s, each loop carries on by itself, and
 what came and went is reported as usual. One of over 8 minutes loses every calibration. That's four
 fifths of the time that borrowed drift is trusted. In between, the break may be *bridged*.
+
+Even after the longest short break, a loop has 30 s to settle. With a scan each second, that's enough for
+any traffic within the limit and one missed scan, or for a truck that takes 20 s to come or go. A space
+still loses its calibration if the weather in that extra time could change what a move is taken for.
 
 **The rule.** Count each space that wasn't faulty before the break, and has a count in range in the
 first whole scan after it. The median of their changes is the lot's weather, and a loop *agrees* if its
@@ -242,8 +253,8 @@ What came or went shows only in its `restored` event, and a trailer counts as dr
   time in a scan's overrun, so that reading is allowed the weather of all of it, and the time is
   still only counted once. A stall inside a scan can put an event a few seconds later than one between
   scans. A card that's always slow works as long as its scans start within 25 s of each other.
-- **Speed.** bench/main.stet measured 60 µs of work for a scan of 1,000 spaces, and 90 ms for a
-  million, which took 1.5 s and about 430 MB to set up. A scan that bridges a break takes about as
+- **Speed.** bench/main.stet measured 32 µs of work for a scan of 1,000 spaces, and 60 ms for a
+  million, which took 1 s and about 460 MB to set up. A scan that bridges a break takes about as
   long, and `set_presence` half as long. The card's own time is on top of that.
 
 ## Other traffic
@@ -282,6 +293,32 @@ that comes and goes briskly, unless it's weak. But with 200 ppm of traffic or mo
 An empty space can also be taken by traffic that keeps coming quickly and going slowly, while the
 weather warms fast enough to hide its going. That reads just like a vehicle that comes in steps. So
 does traffic that comes during long stalls in which the lot warms.
+
+## Sudden and slow moves
+**At once.** If a free loop has been still for 9 s, and then rises by 600 ppm from one scan to the next, a
+vehicle has arrived, whatever left before. One that's slower, or follows sooner, is measured from a
+baseline that may still hold what left. So it's only sure to be counted if it has 600 ppm more than that:
+1,100 after 500 ppm has gone. That lasts for about 35 s after something too weak to count, or up to 90 s
+if traffic keeps the loop busy. After a neighbor's 300 ppm, it fades over 75 s.
+
+**How slow a move can be.** One that changes its loop by no more than 240 ppm a minute, weather included,
+passes for weather. So does some of one that's under twice as fast as that, and a truck that's then
+weighed too light can free its space by dropping its trailer. So each move has to be at least this fast:
+
+| Weather | Slowest move | For a 6,000 ppm truck |
+|-|-|-|
+| steady | 480 ppm a minute | 12 minutes |
+| any within the limit | 720 ppm a minute | 8 minutes |
+
+Within that, a trailer of 700 ppm or more is never taken for a departure because of the lot's weather.
+Borrowed drift is trusted, so add 30 ppm for each minute that a truck crawls in the deepest shade.
+
+**With no loop to lend drift,** the weather during a move isn't known. That's so if traffic passes every
+other loop at least every 30 s, or none of them is calibrated. The most that it can have been is added up
+over the stay, at about 270 ppm for each minute of moving. If the signal then falls to where it could be a
+trailer or an empty space, the space loses its calibration. So in steady weather, a truck that takes a
+minute to come and a minute to go is still seen to leave, but a slower one can need an attendant.
+Warming leaves it less time, and a crawl out in fast warming can leave the space occupied.
 
 ## What's proved
 These hold for any settings, and the numbers are for the default ones.
@@ -326,7 +363,7 @@ Unless a law needs its scans in time, it covers stalls and long breaks, whatever
 taken to be, and may start with the first scan after resuming. No law runs through a `reset` or a
 `calibrate`, and only `stand_through_changes` runs through `set_presence`. The others can start again
 after a change, unless the table says otherwise. But after a raise, those marked † leave out a faint
-vehicle, and one that was moving at the raise and hasn't yet stopped.
+vehicle, and one whose move was under way at the raise and isn't yet over.
 
 | Law | What it says | Where it stops |
 |-|-|-|
@@ -338,6 +375,7 @@ vehicle, and one that was moving at the raise and hasn't yet stopped.
 | `stand_through_a_long_break` † | A vehicle that has stopped before a long break never has its space freed, then or later, while it keeps still. | Traffic and noise are as above. The calibration may be lost. It's for a break that the driver tries to bridge, so not one of over 8 minutes. |
 | `stand_through_changes` | A standing vehicle is never freed by any series of changes, with any outages, breaks and borrowed drift. | It has to be standing before the first change, and not just stopped. Traffic and noise stay within the limits of the value from before the changes. The calibration may be lost. |
 | `a_new_vehicle_goes_by_the_new_value` | No space is free while the driver sees a signal of the `presence` in force. A vehicle that takes an empty space keeps none of an earlier value's limits. | The signal is measured from the driver's own idea of empty, which isn't proved right. It can include something that was too weak to count, and then a vehicle that's strong enough can be missed. |
+| `a_sudden_vehicle_is_counted` | If a free loop has been still for 9 s, and its count then rises by 600 ppm in one scan, the space is taken or faulty in that scan, whatever the baseline was. | "Still" is by the driver's own timer. That the vehicle is then weighed rightly and seen to leave is only tested, and so is its coming in a long break. |
 | `a_broken_count_moves_no_vehicle` | Nothing is taken to have come or gone in a scan whose count is missing or out of range. | It says nothing of the scans that follow. |
 | `stay_faulty` | A loop is faulty as soon as it's broken or reads 600 ppm below empty. It stays so until it has given good counts for 9 s, with no jump of more than traffic and weather could make. | The 9 s run from the end of a scan that stalled, but on a card that's always slow, from the start. "Empty" is the driver's own baseline. Apart from that, a free loop is proved faulty if it drops by 1,300 ppm in one scan, other than the first after a change. The next law covers one that sinks gradually. |
 | `never_free_far_below` | After any scan in which a space is free, it's never free with its loop 1,800 ppm below that reading, on top of the weather since. Vehicles, outages, stalls and borrowed drift make no difference. | The weather since includes the later scan's overrun. That the space is then `sunk` is only tested. |
@@ -347,6 +385,8 @@ vehicle, and one that was moving at the raise and hasn't yet stopped.
 ## What's only tested
 - That a vehicle is weighed rightly as it comes, stops and goes, and so that the statuses follow what
   really happens. That includes a vehicle that moves during an outage, or just before one.
+- That weather during a crawl doesn't turn a dropped trailer into a departure, and the limits for slow
+  moves. tests/crawls.tests generates those, with and without loops that can lend drift.
 - That empty spaces are found free, and stay so in traffic.
 - That a loop is restored once it's steady, and when a calibration is lost.
 - That a stall inside a scan brings the same events and faults as one between scans, and that a slow
@@ -355,11 +395,12 @@ vehicle, and one that was moving at the raise and hasn't yet stopped.
   before it has stopped. If no loop can lend drift, a card that's always slow can raise the 700 ppm
   above by as much as 100. A vehicle that moves during a stall of 25 to 73 s is weighed with none of that
   weather known, so a weak one can be missed, or its space left occupied.
+- That traffic or a missed scan after a short break loses no calibration.
 - Which breaks are bridged, and what each space comes back as. tests/restarts.tests has a plain model.
 - What a change of `presence` does to whatever was there already: that a vehicle is still seen to leave,
   that one that wasn't yet standing is kept, that a faint one is kept in more traffic than its old limit,
-  and that a cut counts what had been written off, and nothing else. tests/tuning.tests generates changes,
-  traffic and breaks, but REVIEWS.md has cases in which each of these goes wrong.
+  and that a cut counts what had been written off, and nothing else. tests/tuning.tests, raises.tests and
+  remainders.tests generate these. But in bugs 3 and 4 of REVIEWS.md, a cut leaves an empty space taken.
 - That a restart brings the same statuses and events as a stall.
 - That damage is found. A 64-bit checksum finds any change within 8 bytes in a row, and all but
   certainly any other. It doesn't stop a forgery, and that one can't make a later scan panic is only

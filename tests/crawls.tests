@@ -81,6 +81,25 @@ test "one that took a minute, or came into a quiet lot, is followed until it has
   expect lot.rig.changes() == [(8, :trailer_collected), (8, :departed)]
 }
 
+test "a truck that takes a minute to come and a minute to go needs no loop to lend it drift" {
+  var lot = Lot.new(each(Others.in_traffic, Others.uncalibrated))
+  for ppm in [truck_ppm, 0.0] {
+    lot.drive(ppm, 1m)
+    lot.hold(5m)
+  }
+
+  expect lot.rig.changes() == [(8, :arrived), (8, :departed)]
+}
+
+test "the slowest truck that README.md allows in steady weather keeps the weakest trailer" {
+  var lot = Lot.new(each(Others.all))
+  lot.drive(truck_ppm, 12m)
+  lot.hold(5m)
+  lot.drive(700.0, each(1s, 11m))
+  lot.hold(5m)
+  expect lot.rig.detector.status(8) is :dropped_trailer | :faulty(_)
+}
+
 test "the weather of a restart in the middle of a crawl counts too" {
   var lot = Lot.new(each(Others.all))
   lot.cool(240)
