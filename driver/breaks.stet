@@ -82,8 +82,8 @@ fn end_break(spaces: [Space], counts: [u32?], limits: Limits) -> Crossing {
 // that led up to that scan is let off, so that a stall is as long inside a scan as between two.
 fn length_of(before: Duration, since: Duration) -> Duration { max(before - 1s, 0s) + since }
 
-// Whether a gap would take every loop's doubt past its limit. No loop lends drift just after one, so
-// doubt goes on growing until the last scan before the loops have settled.
+// Whether a gap would take every loop's doubt past its limit. No loop lends drift just after one,
+// so doubt goes on growing until the last scan before the loops have settled.
 fn Timing.is_long(self, spaces: [Space], settings: Settings, limits: Limits) -> Bool {
   if not limits.is_after_gap() { return false }
 

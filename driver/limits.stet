@@ -23,9 +23,8 @@ pub data Limits {
   stall: Wait,
   // The weather in a second, which is how often scans are due.
   drift_a_second: Margin,
-  // The signals at which a space is taken and given up. The gap between them prevents chatter.
+  // The signal at which a space is taken.
   arrival: Margin,
-  departure: Margin,
   // The signals at which a tractor has come and has gone.
   truck: Margin,
   trailer: Ppb,
@@ -63,7 +62,6 @@ pub fn Limits.new(settings: Settings, elapsed: Duration, overrun: Duration = 0s)
     stall: if overrun > elapsed { overrun } else { 0s },
     drift_a_second: drift_in(1s, settings.drift_per_minute),
     arrival: presence,
-    departure: departure_at(presence),
     truck: settings.truck * 1_000,
     trailer: settings.truck * 1_000 - presence,
     sinking: presence * 3,
@@ -78,6 +76,7 @@ pub fn Limits.new(settings: Settings, elapsed: Duration, overrun: Duration = 0s)
   }
 }
 
+// The signal under which a space is given up. The gap from `presence` prevents chatter.
 pub fn departure_at(presence: Margin) -> Margin { presence * 2 / 3 }
 
 pub fn sway_at(presence: Margin) -> Margin { presence / 2 + presence / 12 }
