@@ -1,37 +1,38 @@
 # Notes
 
 ## Open questions about the spec
-1. How far should rule 16 go? Kept for every signal and every kind of weather, it would cost a space
-   its calibration after quite ordinary moves. So it's kept for trailers of 700 ppm or more, as other
-   limits are, and borrowed drift is trusted through a crawl. README.md has the limits.
-2. With no loop to lend drift, should a weak signal after a long crawl be a trailer or a lost
-   calibration? It reads just like an empty space after a warm crawl, which would then stay taken for
-   good with no warning. So the calibration is lost, even in what was really steady weather.
+There are none.
 
 ## Rules that must always hold
+Times and signals on this page are for the default settings.
 1. Loops that interfere are never energized together.
-2. An occupied space never becomes free through baseline adjustment alone.
-3. A truck that stands still all night is never forgotten, whatever the temperature does.
-4. A vehicle that stands still is never forgotten, however many others come and go around it.
-5. Free, occupied and faulty spaces always add up to the size of the lot.
-6. A broken loop is never counted as free.
-7. Every scan covers the whole lot, within a second.
-8. Each arrival, departure and dropped trailer is reported once.
-9. A loop that keeps falling faster than weather is never left counted as free.
-10. A vehicle that stands still is never forgotten because of a stall, wherever the stall falls.
-11. A restart gives the same statuses and events as a stall of the same length.
-12. No break frees the space of a vehicle that stood still through it, whatever the rest of the lot did.
-13. A damaged save, or another lot's, is never resumed.
-14. A change of `presence` that's refused, or that's to the value in force, changes nothing.
-15. A vehicle that comes after a change of `presence` is judged by the new value. But a space that's
+2. Every scan covers the whole lot, within a second.
+3. Free, occupied and faulty spaces always add up to the size of the lot.
+4. A broken loop is never counted as free, and nor is one left so that keeps falling faster than
+   weather.
+5. An occupied space never becomes free through baseline adjustment alone.
+6. A vehicle that stands still is never forgotten. That holds all night, whatever the temperature does
+   and however many others come and go around it. It holds through any break, wherever a stall falls
+   and whatever the rest of the lot did meanwhile.
+7. Each arrival, departure and dropped trailer is reported once. Where a change of `presence` sets this
+   against rule 6, rule 6 wins, so a space can stay occupied.
+8. A vehicle that comes at once onto a still, free loop is counted, whatever stood there before.
+9. Neither weather during a truck's crawl nor a raise of `presence` turns a dropped trailer into a
+   departure. For a crawl, that has these limits:
+   - The trailer is 700 ppm or more, and each move is at least 720 ppm a minute, or 480 in steady
+     weather. Keeping the rule for every signal would cost calibrations after ordinary moves.
+   - Borrowed drift is trusted through the crawl.
+   - With no loop to lend drift, a weak signal after a long crawl loses the calibration, even if the
+     weather was really steady. It reads just like an empty space after a warm crawl, which would
+     otherwise stay taken for good with no warning.
+10. A restart gives the same statuses and events as a stall of the same length.
+11. Light traffic or one missed scan after a restart never loses a lot that a longer restart would keep.
+12. A damaged save, or another lot's, is never resumed.
+13. A change of `presence` that's refused, or that's to the value in force, changes nothing.
+14. A vehicle that comes after a change of `presence` is judged by the new value. But a space that's
     `below_empty` after a cut may miss a weak one.
-16. Neither weather during a truck's crawl nor a raise of `presence` turns a dropped trailer into a
-    departure.
-17. A vehicle that comes at once onto a still, free loop is counted, whatever stood there before.
-18. Light traffic or one missed scan after a restart never loses a lot that a longer restart would keep.
 
 ## Other rules
-Times and signals here are for the default settings.
 - A person has to see each space empty, and until then it counts as faulty. That's also so after a
   restart with no save. One reading can't tell a truck from a loop that runs a little fast.
 - One list of adjacent pairs says both which loops interfere and which share their weather.
@@ -81,7 +82,6 @@ Times and signals here are for the default settings.
 - A space that's reset and calibrated between two scans is never faulty for that. If it was occupied,
   the next scan reports a departure. If it was faulty, it needs only 3 s to be restored.
 - If `presence` is raised more than once in a move, the move goes by the lowest value.
-- Where a change of `presence` sets rule 8 against rule 4, rule 4 wins, so a space can stay occupied.
 - The 9 s of stillness before a sudden arrival don't follow the settling time.
 - A vehicle that's too weak to have been a truck, in any weather, doesn't carry the unknown weather of
   its arrival over to its departure.
