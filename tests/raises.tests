@@ -1,5 +1,6 @@
 // `presence` is raised while a tractor is leaving its trailer.
 import loopdetector/layout { Layout }
+import loopdetector/status { Change }
 import ./rig { Rig, truck_ppm }
 
 fn lot_with_truck() -> Rig {
@@ -53,6 +54,37 @@ test "once the drop is over, the next move goes by the new value" {
   rig.put(8, truck_ppm, 1m)
   rig.put(8, 750.0, 15s)
   expect rig.changes() == [(8, :trailer_dropped), (8, :trailer_collected), (8, :departed)]
+}
+
+test "a truck that has only just stopped is kept through a raise, a long break and traffic" {
+  var rig = Rig.empty()
+  rig.put(8, truck_ppm, 5s)
+  expect rig.changes() == [(8, :arrived)]
+  rig.set_presence(1_200)
+  rig.restart(5m)
+  rig.put(8, truck_ppm + 250.0, 1s)
+  expect rig.detector.status(8) == :faulty(:coming_back)
+  rig.events.clear()
+  rig.run(14s)
+  expect rig.changes().has((8, :restored)) and rig.detector.status(8) == :occupied
+  rig.put(8, truck_ppm, 10m)
+  expect rig.changes() == []
+  rig.put(8, 0.0, 15s)
+  expect rig.changes() == [(8, :departed)]
+}
+
+test "a move with two raises in it goes by the value from before both" {
+  (left, change) = each((500.0, Change.trailer_dropped), (300.0, Change.departed))
+  var rig = lot_with_truck()
+  rig.put(8, 1_100.0, 5s)
+  rig.set_presence(900)
+  rig.run(5s)
+  rig.set_presence(1_500)
+  rig.run(2s)
+  rig.put(8, left, 1m)
+  expect rig.changes() == [(8, change)]
+  rig.run(10m)
+  expect rig.changes() == []
 }
 
 type Raised = Int where 700 <= it <= 1_500

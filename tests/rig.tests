@@ -99,8 +99,13 @@ pub fn Rig.run(edit self, time: Duration) {
 
 // Saves the detector and resumes it, on a card whose clock starts again from `uptime`.
 pub fn Rig.restart(edit self, break_time: Duration?, uptime: Duration = 0s) {
+  @restart_from(@detector.save(), break_time, uptime)
+}
+
+// Does the same with a save that has been made already, and has the detector's statuses.
+pub fn Rig.restart_from(edit self, saved: [u8], break_time: Duration?, uptime: Duration = 0s) {
   statuses = @statuses()
-  @detector = Detector.resume(@layout, @settings, @detector.save(), break_time)
+  @detector = Detector.resume(@layout, @settings, saved, break_time)
   expect @statuses() == statuses
 
   var pavement = Pavement.new(@layout, u64(@pavement.time.micros()), @settings.clock_hertz)

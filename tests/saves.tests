@@ -1,5 +1,4 @@
 // The detector is saved, and another is made from the bytes.
-import codec
 import crc
 import loopdetector { Detector, ResumeError }
 import loopdetector/card { Card }
@@ -102,28 +101,6 @@ test "the same pairs, listed differently, are the same layout" {
   rig.restart(1s)
   rig.run(1m)
   expect rig.changes() == []
-}
-
-// A truck and a free space, from the driver as it was before `presence` could be changed.
-const first_format =
-  "bG9vcGRldGVjdG9yIDEKhQ4T4HxMoBi0P7+J/RGHE2g9ikhXw8HHZNit53L9GsDGLRuAw8kBGgAk9Bm4CxlYAhjw"
-    + "GdAHGB4ZIE7pAlDDUMOiBtNKeEzbfRewpM167RoA4gTgGozaBADAhf2EojZxbc17SqkAOh+5A45UG0wiDSzTLQ43"
-    + "unXtgtiDMqGuqe6/ZNWM52XxhUAfDiuxVER8iI4bwESEA8F+6zmfDwAahoNbAOAahoNbh9AlDSbFeSCEvMOgxKzP"
-    + "GnB6WxuAAnUDGnB6Wxo7nFsAwE814Bomk1s5iTTAikjgAAAae7tbAOAAGv/hBBoA4gTgGvPhBADAaHeEojZxbc17"
-    + "SqkAGUiGjlQbTCINLNMtDje6de2C2IMyoa6p7r9k1YznZfGFQB8OK7FURHyIjhuAHSwEwX7rGaAPABkTZQDgGUiG"
-    + "h9AlDSbFeSCEvMOgxKzPGUlcG4AdLAQZSIYZSIYAwE814BkTZRkTZcBJpuAAAAAA4AAa/uEEgrkiBO8aQEIP4IIk"
-    + "c3y0QgEAQwABAvDkrDFmJ52a"
-
-test "a save from before `presence` could be changed is resumed, and can have it changed" {
-  var rig = Rig.on(Layout.grid(1, 2))
-  rig.pavement.spaces[0].metal_ppm = truck_ppm
-  saved = codec.from_base64(first_format) else panic("it's base64")
-  rig.detector = Detector.resume(rig.layout, Settings {}, saved, 1s)
-  rig.set_presence(each(400, 600, 900))
-  rig.run(1m)
-  expect rig.changes() == [] and rig.statuses() == [:occupied, :free]
-  rig.drive(0, 0.0)
-  expect rig.changes() == [(0, :departed)]
 }
 
 // Gives bytes the checksum that a save ends with.

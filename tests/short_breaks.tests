@@ -59,6 +59,20 @@ test "nor do scans that are a millisecond early or late" {
   expect_as_it_was(edit rig, start)
 }
 
+test "three restarts in a row lose nothing, though each has a scan with no counts after it" {
+  start = lot()
+  var rig = copy start
+  for _ in 0..3 {
+    rig.restart(70s)
+    rig.run(1s)
+    miss_a_scan(edit rig)
+    rig.run(118s)
+  }
+
+  expect rig.statuses() == start.statuses()
+  expect rig.events.all(event => event.change is :failed | :restored)
+}
+
 test "a truck that takes 20 s to go or come straight after a restart is seen" {
   var rig = lot()
   rig.restart(each(60s, 73s))

@@ -7,6 +7,7 @@ test "a car is counted just after something weak has left, and is seen to leave"
     (600, 500.0, 30m, 20s, 900.0),
     (600, 300.0, 30m, 20s, 800.0),
     (900, 700.0, 5m, 30s, 1_000.0),
+    (600, 500.0, 30m, 2s, 1_200.0),
   )
   var rig = Rig.empty(presence)
   rig.put(8, weak, stay)
