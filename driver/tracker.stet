@@ -2,6 +2,8 @@
 //
 // Each scan calls `observe` or `miss`, and then `update`. In between, the loops lend their drift.
 // The scans of a long break call `skip`, `stay_through` or `move_through` instead.
+part tracker/saved, tracker/specs
+
 import bytes { Bytes }
 import ./band { Band, Course }
 import ./faint { Faint }
@@ -58,126 +60,6 @@ pub type Tracker {
   load_doubt: Ppb = 0,
   // How far `doubt` may pass its limit, to let the loop settle after a short break.
   grace: Margin = 0,
-}
-
-pub Tracker is Bytes
-
-// What holds of every tracker between two scans.
-pub spec fn Tracker.is_sound(self, limits: Limits) -> Bool {
-  @is_near_reading(limits) and @is_weighed(limits) and not @is_disputed
-}
-
-// The level and the band stay close to the last reading.
-pub spec fn Tracker.is_near_reading(self, limits: Limits) -> Bool {
-  (@motion.level - @band.reading).abs() <= limits.stillness
-    and @band.reading - @band.sway(limits) - @band.slack <= @band.low <= @band.reading
-    and @band.reading <= @band.high <= @band.reading + @band.sway(limits) + @band.slack
-    and @band.slack >= 0
-    and @motion.advance >= 0
-    and (@band.unseen else 0) >= 0
-}
-
-// An empty loop has no vehicle's signal, once it has been read with this `presence`. One that has
-// stopped has nothing left to decide.
-pub spec fn Tracker.is_weighed(self, limits: Limits) -> Bool {
-  (if @contents is :empty {
-    (@band.is_stale() or @band.former is not none or @motion.level - @baseline < limits.arrival)
-      and @before_outage is none
-  } else {
-    @leaving is none
-  })
-    and if not @is_moving(limits) {
-      @doubt == 0
-        and @before_gap is none
-        and @before_outage is none
-        and (@contents is :empty or @baseline <= min(@band.high, @band.reading + limits.sway))
-    }
-}
-
-// Tests a tracker that was read from a save, which may hold anything.
-pub fn Tracker.is_valid(self, limits: Limits) -> Bool {
-  claim result == (@is_bounded() and @is_sound(limits))
-
-  if not @is_bounded() or @is_disputed { return false }
-
-  reading = @band.reading
-  width = @band.sway(limits) + @band.slack
-  if (@motion.level - reading).abs() > limits.stillness { return false }
-  if not (0 <= reading - @band.low <= width and 0 <= @band.high - reading <= width) { return false }
-  if @band.slack < 0 or @motion.advance < 0 or (@band.unseen else 0) < 0 { return false }
-
-  if @contents is :empty {
-    if @before_outage is not none { return false }
-    if not @band.is_stale() and @band.former is none and @signal() >= limits.arrival {
-      return false
-    }
-  } else if @leaving is not none {
-    return false
-  }
-
-  if @is_moving(limits) { return true }
-  if @doubt != 0 or @before_gap is not none or @before_outage is not none { return false }
-  @contents is :empty or @baseline <= @band.top(limits)
-}
-
-pub fn Tracker.is_bounded(self) -> Bool {
-  fits(@motion.level)
-    and fits(@motion.advance)
-    and fits(@band.reading)
-    and fits(@band.high)
-    and fits(@band.low)
-    and fits(@band.unseen)
-    and fits(@band.slack)
-    and fits(@baseline)
-    and fits(@doubt)
-    and fits(@load)
-    and fits(@move_doubt)
-    and fits(@load_doubt)
-    and fits(@parked_level)
-    and fits(@peak)
-    and fits(@before_outage)
-    and fits(@before_gap)
-    and fits(@unseen_cooling)
-    and fits(@leaving)
-    and fits(@ignored)
-    and fits(@faint?.floor)
-}
-
-// Whether there's a vehicle whose load fits what it's taken for.
-pub spec fn Tracker.is_recognized(self, limits: Limits) -> Bool {
-  match @contents {
-    :empty => false
-    :vehicle => true
-    :truck => @load >= limits.trailer
-    :trailer => @load < limits.truck
-  }
-}
-
-// Whether a vehicle has come to rest and been recognized, with its loop between `low` and `high`.
-// That leaves out one that's too weak for a raised `presence`.
-pub spec fn Tracker.is_parked(self, low: Int, high: Int, limits: Limits) -> Bool {
-  @is_recognized(limits)
-    and @faint is none
-    and @doubt == 0
-    and @band.course is :standing
-    and @band.calm_for > limits.steady_time
-    and low <= @band.low
-    and @band.high <= high
-    and @baseline <= @band.high
-}
-
-// Whether the loop has just been read after a long break, and has all of its wait still to come.
-pub spec fn Tracker.has_restarted(self, reading: Ppb, limits: Limits) -> Bool {
-  @motion.level == reading
-    and @motion.advance == 0
-    and @motion.movement is :moving
-    and @motion.is_suspect
-    and @motion.still_for == -limits.stall
-    and @band.reading == reading
-    and @band.calm_for == -limits.stall
-    and @band.slack == limits.slack
-    and not @band.is_stale()
-    and @before_outage is none
 }
 
 // Starts on an empty loop, whose readings are measured from its present frequency.

@@ -1,0 +1,131 @@
+// How a tracker is written in a save, and tested when it's read back.
+part of tracker
+
+// Saves have always had these fields, under these names, so the tracker's own can be regrouped
+// without changing a byte. A field that an older save lacks gets its default.
+pub data SavedTracker {
+  motion: Motion = Motion.new(),
+  band: Band = Band.new(),
+  contents: Contents = :empty,
+  baseline: Ppb = 0,
+  doubt: Ppb = 0,
+  load: Ppb = 0,
+  parked_level: Ppb = 0,
+  peak: Ppb = 0,
+  was_falling: Bool = false,
+  before_outage: Ppb? = none,
+  before_gap: Ppb? = none,
+  unseen_cooling: Ppb = 0,
+  is_disputed: Bool = false,
+  leaving: Ppb? = none,
+  ignored: Ppb? = none,
+  faint: Faint? = none,
+  raised_from: Margin? = none,
+  move_doubt: Ppb = 0,
+  load_doubt: Ppb = 0,
+  grace: Margin = 0,
+}
+
+pub SavedTracker is Bytes
+
+// The law `restart` proves that nothing is lost on the way there and back.
+pub Tracker is StandIn {
+  fn stand_in(self) -> SavedTracker {
+    SavedTracker {
+      motion: @motion,
+      band: @band,
+      contents: @contents,
+      baseline: @baseline,
+      doubt: @doubt,
+      load: @load,
+      parked_level: @parked_level,
+      peak: @peak,
+      was_falling: @was_falling,
+      before_outage: @before_outage,
+      before_gap: @before_gap,
+      unseen_cooling: @unseen_cooling,
+      is_disputed: @is_disputed,
+      leaving: @leaving,
+      ignored: @ignored,
+      faint: @faint,
+      raised_from: @raised_from,
+      move_doubt: @move_doubt,
+      load_doubt: @load_doubt,
+      grace: @grace,
+    }
+  }
+
+  fn from_stand_in(take saved: SavedTracker) -> Tracker? {
+    Tracker {
+      motion: saved.motion,
+      band: saved.band,
+      contents: saved.contents,
+      baseline: saved.baseline,
+      doubt: saved.doubt,
+      load: saved.load,
+      parked_level: saved.parked_level,
+      peak: saved.peak,
+      was_falling: saved.was_falling,
+      before_outage: saved.before_outage,
+      before_gap: saved.before_gap,
+      unseen_cooling: saved.unseen_cooling,
+      is_disputed: saved.is_disputed,
+      leaving: saved.leaving,
+      ignored: saved.ignored,
+      faint: saved.faint,
+      raised_from: saved.raised_from,
+      move_doubt: saved.move_doubt,
+      load_doubt: saved.load_doubt,
+      grace: saved.grace,
+    }
+  }
+}
+
+// Tests a tracker that was read from a save, which may hold anything.
+pub fn Tracker.is_valid(self, limits: Limits) -> Bool {
+  claim result == (@is_bounded() and @is_sound(limits))
+
+  if not @is_bounded() or @is_disputed { return false }
+
+  reading = @band.reading
+  width = @band.sway(limits) + @band.slack
+  if (@motion.level - reading).abs() > limits.stillness { return false }
+  if not (0 <= reading - @band.low <= width and 0 <= @band.high - reading <= width) { return false }
+  if @band.slack < 0 or @motion.advance < 0 or (@band.unseen else 0) < 0 { return false }
+
+  if @contents is :empty {
+    if @before_outage is not none { return false }
+    if not @band.is_stale() and @band.former is none and @signal() >= limits.arrival {
+      return false
+    }
+  } else if @leaving is not none {
+    return false
+  }
+
+  if @is_moving(limits) { return true }
+  if @doubt != 0 or @before_gap is not none or @before_outage is not none { return false }
+  @contents is :empty or @baseline <= @band.top(limits)
+}
+
+pub fn Tracker.is_bounded(self) -> Bool {
+  fits(@motion.level)
+    and fits(@motion.advance)
+    and fits(@band.reading)
+    and fits(@band.high)
+    and fits(@band.low)
+    and fits(@band.unseen)
+    and fits(@band.slack)
+    and fits(@baseline)
+    and fits(@doubt)
+    and fits(@load)
+    and fits(@move_doubt)
+    and fits(@load_doubt)
+    and fits(@parked_level)
+    and fits(@peak)
+    and fits(@before_outage)
+    and fits(@before_gap)
+    and fits(@unseen_cooling)
+    and fits(@leaving)
+    and fits(@ignored)
+    and fits(@faint?.floor)
+}
