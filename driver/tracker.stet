@@ -9,6 +9,7 @@ import ./band { Band, Course }
 import ./faint { Faint }
 import ./limits { Limits, Margin, Ppb, departure_at, fits }
 import ./motion { Motion }
+import ./remainder { Remainder }
 
 // A loop that has been still for 9 s when a vehicle comes may only have been read for 8 of them.
 const still_before_arrival = 8s
@@ -44,12 +45,7 @@ pub type Tracker {
   // Whether the readings can't tell a vehicle's move from the weather. That includes an outage in
   // which the borrowed drift says that it moved, and its own loop doesn't.
   is_disputed: Bool = false,
-  // If a vehicle that has given up the space may still be crawling off the loop, how far the
-  // baseline has been moved for its sake.
-  leaving: Ppb? = none,
-  // The signal of something that has stopped on an empty loop, or been left there, and is too weak
-  // to count. The baseline writes it off, so this is only kept for a cut in `presence`.
-  ignored: Ppb? = none,
+  remainder: Remainder = Remainder {},
   // Only kept while a vehicle that was here when `presence` was raised may be too weak for it.
   pub readonly faint: Faint? = none,
   // If `presence` has been raised during the move that's under way, the lowest that it was.
@@ -83,12 +79,8 @@ pub fn Tracker.retune(edit self, before: Limits, after: Limits) {
   @band.keep_to(presence)
   @motion.retune(@band.reading, after)
 
-  // What a higher value wrote off mustn't hide a vehicle, or read as below empty once it has gone.
   if after.arrival < before.arrival and @contents is :empty and not @band.is_stale() {
-    @follow_out(@band.reading.clamp(@baseline - @written_off(), @baseline))
-    standing = if @band.course is :falling { 0 } else { @ignored else 0 }
-    @baseline = min(@baseline, @band.reading - standing)
-    if @has_remainder(before) { @ignored = @signal() + @written_off() }
+    @remainder.uncover(edit @baseline, @motion.level, @band, before)
   } else if @contents is not :empty and not @is_moving(after) {
     @baseline = min(@baseline, @band.top(after))
   }
@@ -163,7 +155,11 @@ pub fn Tracker.observe(edit self, reading: Ppb, limits: Limits) {
 
   // A crawl can leave the band between two of its steps, and still has to be weighed.
   if was_standing and @band.course is not :standing { @motion.unsettle(limits) }
-  if is_sudden { @arrive(limits) } else { @recount(limits) }
+  if is_sudden {
+    @arrive(limits)
+  } else {
+    @remainder.uncover_if_steady(edit @baseline, @motion, @band, limits)
+  }
 }
 
 // Whether a still, empty loop has risen by a vehicle's signal since its last reading. It takes a
@@ -181,7 +177,7 @@ fn Tracker.forget_what_left(edit self) { @baseline = min(@baseline, @motion.leve
 pub fn Tracker.miss(edit self, limits: Limits) {
   @motion.miss(limits)
   @band.miss(limits)
-  @ignored = none
+  @remainder.miss()
   if @contents is not :empty and @band.course is :standing and @before_outage is none {
     @before_outage = @band.reading - @baseline
   }
@@ -211,7 +207,7 @@ fn Tracker.crawls_in_scan(self, limits: Limits) -> Bool {
 // was calibrated. A sinking loop reads like a vehicle that's leaving, so the limit doesn't follow
 // one.
 pub fn Tracker.is_below_empty(self, reading: Ppb, limits: Limits) -> Bool {
-  reading < @baseline - min(@leaving else 0, 0) - limits.arrival
+  reading < @baseline + @remainder.overshoot() - limits.arrival
 }
 
 // Whether weather that the driver couldn't follow may now be hiding a vehicle, or imitating one.
@@ -265,7 +261,7 @@ pub fn Tracker.stay_through(edit self, reading: Ppb, weather: Ppb, limits: Limit
   claim if @contents is :empty {
     @baseline == reading
   } else {
-    @leaving == old @leaving or @leaving is none
+    @remainder.leaving == old @remainder.leaving or @remainder.leaving is none
   }
 
   // Only a move that was still to be weighed can change what's here, and only by a fall of its own.
@@ -326,8 +322,7 @@ fn Tracker.check_for_arrival(edit self, limits: Limits) {
 fn Tracker.arrive(edit self, limits: Limits) {
   @contents = :vehicle
   @parked_level = @motion.level
-  @leaving = none
-  @ignored = none
+  @remainder = Remainder {}
   @unseen_cooling = 0
   @motion.unsettle(limits)
   @band.rise(limits)
@@ -336,28 +331,8 @@ fn Tracker.arrive(edit self, limits: Limits) {
 // Only a vehicle can lift the loop out of its band. It may be the one that was leaving, so then
 // what was written off as it left counts again.
 fn Tracker.has_arrived(self, limits: Limits) -> Bool {
-  written_off = if @band.course is :rising { @written_off() } else { 0 }
+  written_off = if @band.course is :rising { @remainder.written_off() } else { 0 }
   not @band.is_stale() and @signal() + written_off >= limits.arrival
-}
-
-// How much of a vehicle that's leaving has gone into the baseline.
-fn Tracker.written_off(self) -> Ppb { max(@leaving else 0, 0) }
-
-// Whether a vehicle that gave up the space has left more behind than traffic could be.
-fn Tracker.has_remainder(self, limits: Limits) -> Bool {
-  @leaving is not none and @signal() + @written_off() > limits.sway
-}
-
-// If a cut comes just after a departure, the remainder counts again once it's steady. Until then
-// it may be the last of a vehicle that's crawling out.
-fn Tracker.recount(edit self, limits: Limits) {
-  if @ignored is none or @leaving is none { return }
-
-  // The level lags behind a crawl that's too slow to have unsettled it yet.
-  is_level = @motion.level - @band.reading <= limits.stillness / 2
-  if max(@band.calm_for, if is_level { @motion.still_for } else { 0s }) >= limits.steady_time {
-    @follow_out(@baseline - @written_off())
-  }
 }
 
 // The waits keep an erratic loop from passing for a tractor, and a truck that pauses on its way out
@@ -442,15 +417,10 @@ fn Tracker.weigh(edit self, limits: Limits) {
     @contents = :empty
     @load = 0
     @load_doubt = 0
-    @leaving = 0
-
-    // What's left mustn't pass for an arrival when traffic adds to it, or carry over to the next
-    // vehicle's load.
-    @follow_out(max(@baseline, @motion.level - limits.stillness))
+    @remainder.depart(edit @baseline, @motion.level, limits)
   }
 
-  // That raised the baseline, so it follows the loop down as the vehicle goes.
-  if @band.course is :falling { @follow_out(min(@baseline, @motion.level)) }
+  if @band.course is :falling { @remainder.follow_down(edit @baseline, @motion.level) }
 
   // Once too little is left for a vehicle, a crawl's steps add up until they make a fall.
   if @band.course is not :standing {
@@ -480,13 +450,6 @@ fn Tracker.allow_for_gap(edit self, limits: Limits) {
     @baseline -= cooling
     @unseen_cooling -= cooling
   }
-}
-
-// Moves the baseline, if a vehicle is leaving.
-fn Tracker.follow_out(edit self, baseline: Ppb) {
-  moved = @leaving else return
-  @leaving = moved + baseline - @baseline
-  @baseline = baseline
 }
 
 // Whether a fall to this signal could have left a vehicle or an empty space, depending on the
@@ -531,10 +494,8 @@ fn Tracker.end_move(edit self, limits: Limits) {
   @baseline = @baseline.clamp(own - limits.arrival, own + limits.arrival)
   @parked_level = @motion.level
   @weigh(limits)
-  has_weak_signal = (@contents is :empty and @band.course is :rising) or @has_remainder(limits)
-  @ignored = if has_weak_signal { @signal() + @written_off() } else { none }
+  @remainder.end_move(@signal(), has_come: @contents is :empty and @band.course is :rising, limits)
   @band.rest()
-  @leaving = none
   @unseen_cooling = 0
 
   // What can't be a truck has no trailer to leave behind.
@@ -561,8 +522,7 @@ fn Tracker.trim(edit self, limits: Limits) {
     @parked_level = @motion.level
   }
 
-  // Something that's ignored may leave too slowly for the band.
-  if @ignored is some(signal) and @band.high - @band.reading > signal / 3 { @ignored = none }
+  @remainder.watch(@band)
 
   // An empty loop also has to have come back down, or it would miss a vehicle that comes in steps.
   @peak = max(@peak, @motion.level)

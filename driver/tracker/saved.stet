@@ -45,8 +45,8 @@ pub Tracker is StandIn {
       before_gap: @before_gap,
       unseen_cooling: @unseen_cooling,
       is_disputed: @is_disputed,
-      leaving: @leaving,
-      ignored: @ignored,
+      leaving: @remainder.leaving,
+      ignored: @remainder.ignored,
       faint: @faint,
       raised_from: @raised_from,
       move_doubt: @move_doubt,
@@ -70,8 +70,7 @@ pub Tracker is StandIn {
       before_gap: saved.before_gap,
       unseen_cooling: saved.unseen_cooling,
       is_disputed: saved.is_disputed,
-      leaving: saved.leaving,
-      ignored: saved.ignored,
+      remainder: Remainder { leaving: saved.leaving, ignored: saved.ignored },
       faint: saved.faint,
       raised_from: saved.raised_from,
       move_doubt: saved.move_doubt,
@@ -98,7 +97,7 @@ pub fn Tracker.is_valid(self, limits: Limits) -> Bool {
     if not @band.is_stale() and @band.former is none and @signal() >= limits.arrival {
       return false
     }
-  } else if @leaving is not none {
+  } else if @remainder.leaving is not none {
     return false
   }
 
@@ -125,7 +124,7 @@ pub fn Tracker.is_bounded(self) -> Bool {
     and fits(@before_outage)
     and fits(@before_gap)
     and fits(@unseen_cooling)
-    and fits(@leaving)
-    and fits(@ignored)
+    and fits(@remainder.leaving)
+    and fits(@remainder.ignored)
     and fits(@faint?.floor)
 }

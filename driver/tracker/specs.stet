@@ -23,7 +23,7 @@ pub spec fn Tracker.is_weighed(self, limits: Limits) -> Bool {
     (@band.is_stale() or @band.former is not none or @motion.level - @baseline < limits.arrival)
       and @before_outage is none
   } else {
-    @leaving is none
+    @remainder.leaving is none
   })
     and if not @is_moving(limits) {
       @doubt == 0
