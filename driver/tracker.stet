@@ -1,8 +1,8 @@
 // Follows one calibrated loop: what it would read if it were empty, and what's standing on it.
 //
 // Each scan calls `observe` or `miss`, and then `update`. In between, the loops lend their drift.
-// The scans of a long break call `skip`, `stay_through` or `move_through` instead.
-part tracker/saved, tracker/specs
+// The parts in tracker/ weigh a move once it stops, bridge a long break, and read and write saves.
+part tracker/weighing, tracker/bridging, tracker/saved, tracker/specs
 
 import bytes { Bytes }
 import ./band { Band, Course }
@@ -18,6 +18,17 @@ const still_before_arrival = 8s
 // what was a `truck` can become a `trailer`.
 pub type Contents = empty | vehicle | truck | trailer
 
+// What has happened since the loop last stopped. `weigh` takes it into account, and clears it.
+pub data Pending {
+  // Whether the band has been falling. It may have risen again since.
+  was_falling: Bool = false,
+  // If there has been an outage under a standing vehicle, how far the reading before it was above
+  // the baseline.
+  before_outage: Ppb? = none,
+  // The same for a gap during a vehicle's move.
+  before_gap: Ppb? = none,
+}
+
 pub type Tracker {
   pub readonly motion: Motion = Motion.new(),
   pub readonly band: Band = Band.new(),
@@ -32,14 +43,7 @@ pub type Tracker {
   pub readonly parked_level: Ppb = 0,
   // An empty loop's highest level since it was last seen to come back down.
   peak: Ppb = 0,
-  // Whether the band has been falling since the loop last stopped. It may have risen again since.
-  was_falling: Bool = false,
-  // If a reading has been missed under a standing vehicle since the loop last stopped, how far the
-  // one before it was above the baseline.
-  pub readonly before_outage: Ppb? = none,
-  // If there has been a gap during a vehicle's move since the loop last stopped, how far the
-  // reading before it was above the baseline.
-  before_gap: Ppb? = none,
+  pub readonly pending: Pending = Pending {},
   // How far too high the gaps during a vehicle's move may have left the baseline.
   unseen_cooling: Ppb = 0,
   // Whether the readings can't tell a vehicle's move from the weather. That includes an outage in
@@ -142,7 +146,9 @@ pub fn Tracker.observe(edit self, reading: Ppb, limits: Limits) {
 
   // A stall that's too short for a gap counts as one if the loop moved in it.
   is_gap = limits.is_after_gap() or (limits.is_after_stall() and @motion.movement is :moving)
-  if is_gap and not was_standing { @before_gap = @before_gap else (@band.reading - @baseline) }
+  if is_gap and not was_standing {
+    @pending.before_gap = @pending.before_gap else (@band.reading - @baseline)
+  }
 
   @band.observe(reading, limits)
   if @faint is some(faint)
@@ -151,7 +157,7 @@ pub fn Tracker.observe(edit self, reading: Ppb, limits: Limits) {
     @band.fall(limits)
   }
 
-  if @band.course is :falling { @was_falling = true }
+  if @band.course is :falling { @pending.was_falling = true }
 
   // A crawl can leave the band between two of its steps, and still has to be weighed.
   if was_standing and @band.course is not :standing { @motion.unsettle(limits) }
@@ -178,13 +184,10 @@ pub fn Tracker.miss(edit self, limits: Limits) {
   @motion.miss(limits)
   @band.miss(limits)
   @remainder.miss()
-  if @contents is not :empty and @band.course is :standing and @before_outage is none {
-    @before_outage = @band.reading - @baseline
+  if @contents is not :empty and @band.course is :standing and @pending.before_outage is none {
+    @pending.before_outage = @band.reading - @baseline
   }
 }
-
-// Notes a scan that has a long break inside it. The tracker stays as the last whole scan left it.
-pub fn Tracker.skip(edit self, limits: Limits) { @band.skip(limits) }
 
 // Traffic may never let a loop be still, so one that stays in its band counts as having stopped.
 pub fn Tracker.is_moving(self, limits: Limits) -> Bool {
@@ -200,7 +203,8 @@ pub fn Tracker.may_be_crawling(self, limits: Limits) -> Bool {
 // Whether this scan may be part of a crawl. A gap only is if the move went on through it.
 fn Tracker.crawls_in_scan(self, limits: Limits) -> Bool {
   @may_be_crawling(limits)
-    and (not limits.is_after_gap() or (@before_gap is not none and @band.is_dragged(limits)))
+    and (not limits.is_after_gap()
+      or (@pending.before_gap is not none and @band.is_dragged(limits)))
 }
 
 // Metal only raises the frequency. So such a reading is damage, or the space wasn't empty when it
@@ -251,67 +255,6 @@ pub fn Tracker.update(edit self, drift: Ppb?, limits: Limits) {
 
   @check_for_arrival(limits)
   if @contents is not :empty and not @is_moving(limits) { @check_for_tractor(limits) }
-}
-
-// Takes in the first reading after a long break in which nothing came or went. All of the change
-// goes into the baseline, so the load owes nothing to the lot's weather.
-pub fn Tracker.stay_through(edit self, reading: Ppb, weather: Ppb, limits: Limits) {
-  claim @has_restarted(reading, limits) and @parked_level == reading
-  claim @band.course is :standing and @band.low == reading and @band.high == reading
-  claim if @contents is :empty {
-    @baseline == reading
-  } else {
-    @remainder.leaving == old @remainder.leaving or @remainder.leaving is none
-  }
-
-  // Only a move that was still to be weighed can change what's here, and only by a fall of its own.
-  claim @contents == old @contents
-    or (@contents is :empty
-      and (old self).is_moving(limits)
-      and old @band.course is not :standing
-      and old @motion.level < old @parked_level - limits.stillness)
-  claim if old @band.course is :standing { @load == old @load }
-
-  // A move that was under way ended where it was last seen, which may have been after a stall.
-  if @is_moving(limits) {
-    @doubt += @band.slack
-    @weigh(limits)
-  }
-
-  if @band.course is not :standing { @end_move(limits) }
-
-  @restart(reading, :standing, limits)
-  @baseline = if @contents is :empty { reading } else { reading - @load }
-  @parked_level = reading
-  @peak = reading
-  if edit @faint is some(faint) { faint.follow(weather, @baseline) }
-}
-
-// Takes in the first reading after a long break in which a vehicle moved. It's weighed once the
-// loop is steady.
-pub fn Tracker.move_through(edit self, reading: Ppb, weather: Ppb, limits: Limits) {
-  claim @has_restarted(reading, limits) and @is_near_reading(limits)
-  claim if (old self).is_weighed(limits) { @is_weighed(limits) }
-  claim if old @contents is not :empty { @contents == old @contents }
-
-  has_fallen = reading < @band.reading
-  is_sudden = @is_sudden_arrival(reading - weather, limits)
-  if is_sudden { @forget_what_left() }
-  @drift_by(weather, limits)
-  @parked_level = max(@parked_level, max(@motion.level, reading))
-  @was_falling = @was_falling or has_fallen
-  @unseen_cooling = 0
-  @restart(reading, if has_fallen { :falling } else { :rising }, limits)
-  if is_sudden { @arrive(limits) } else { @check_for_arrival(limits) }
-}
-
-// After a long break, a loop has to be steady for as long as after any other fault.
-fn Tracker.restart(edit self, reading: Ppb, course: Course, limits: Limits) {
-  @motion.miss(limits)
-  @motion.restart(reading, limits)
-  @band.restart(reading, course, limits)
-  @before_outage = none
-  @before_gap = none
 }
 
 // A space is taken by its first reading, but is only given up when the movement has stopped.
@@ -369,142 +312,6 @@ fn Tracker.coast(edit self, drift: Ppb?, limits: Limits) {
   if limits.drift > limits.stillness and @doubt <= limits.max_doubt {
     @grace = min(limits.drift, limits.grace)
   }
-}
-
-// A fall that's in doubt may yet become clear, if the vehicle is still crawling out.
-fn Tracker.weigh_or_wait(edit self, limits: Limits) {
-  if @is_unclear(@signal(), limits) and @may_be_crawling(limits) {
-    @motion.unsettle(limits)
-  } else {
-    @weigh(limits)
-  }
-}
-
-// Decides what a movement has left on the loop.
-fn Tracker.weigh(edit self, limits: Limits) {
-  // After an outage, the band and the baseline have to agree that a vehicle moved. The band allows
-  // for any weather, so it can miss a move, and the baseline's lenders can be misled by their own
-  // traffic. The baseline may have been off before the outage, so only the change since then
-  // counts.
-  if @before_outage is some(before) {
-    step = (@band.reading - @baseline - before).abs()
-    if step <= @doubt + @sway(limits) {
-      @band.rest()
-    } else if @band.course is :standing {
-      @is_disputed = true
-    }
-  }
-
-  if @before_gap is not none { @unseen_cooling += @doubt + limits.slack }
-  change = @signal() - @load
-  if change.abs() <= @doubt + limits.stillness / 2 {
-    // Nothing has changed. Blame the baseline, or each disturbance would add its error to the load.
-    @baseline = @motion.level - @load
-    if @before_gap is not none { @unseen_cooling += change }
-  } else {
-    @load_doubt += @move_doubt
-    if @contents is not :empty and @band.course is not :standing {
-      @allow_for_gap(limits)
-      @load = @signal()
-    }
-  }
-
-  @move_doubt = 0
-  if @is_unclear(@load, limits) or @turns_on_grace(limits) { @is_disputed = true }
-
-  // A low signal isn't enough, since the baseline may be what moved. The loop itself has to fall.
-  if @contents is not :empty and @has_fallen(limits) and @load < @departure(limits) {
-    @contents = :empty
-    @load = 0
-    @load_doubt = 0
-    @remainder.depart(edit @baseline, @motion.level, limits)
-  }
-
-  if @band.course is :falling { @remainder.follow_down(edit @baseline, @motion.level) }
-
-  // Once too little is left for a vehicle, a crawl's steps add up until they make a fall.
-  if @band.course is not :standing {
-    @parked_level = if @load < @departure(limits) {
-      max(@parked_level, @motion.level)
-    } else {
-      @motion.level
-    }
-  }
-
-  @doubt = 0
-  @grace = 0
-  @was_falling = false
-  @before_outage = none
-  @before_gap = none
-}
-
-// Until a vehicle's move is over, the band takes any fall for more of it. But the vehicle may have
-// stood still through a gap, if the fall is no more than weather and traffic could make. Then the
-// weather mustn't be what leaves too little for a vehicle, now or when more traffic goes.
-fn Tracker.allow_for_gap(edit self, limits: Limits) {
-  fall = (@before_gap else @load) - @signal()
-  if fall > @doubt + limits.slack + @band.sway(limits) { @unseen_cooling = 0 }
-
-  cooling = min(fall, @unseen_cooling)
-  if @signal() < @departure(limits) <= @signal() + cooling {
-    @baseline -= cooling
-    @unseen_cooling -= cooling
-  }
-}
-
-// Whether a fall to this signal could have left a vehicle or an empty space, depending on the
-// weather that nothing measured.
-fn Tracker.is_unclear(self, signal: Ppb, limits: Limits) -> Bool {
-  if @contents is :empty or not @has_fallen(limits) { return false }
-
-  // A crawl only shows once it has left the band, which is up to an eighth of a truck's signal.
-  doubt = (@load_doubt + @move_doubt) * 9 / 8
-  if signal >= @departure(limits) { return signal < doubt + @presence(limits) / 6 }
-
-  // A slower start hides more than that, so a signal below empty proves no more than none.
-  max(signal, 0) + doubt >= @presence(limits)
-}
-
-// Whether the doubt that's past its limit could be what hides a vehicle, or imitates one.
-fn Tracker.turns_on_grace(self, limits: Limits) -> Bool {
-  excess = min(@doubt - limits.max_doubt, @grace)
-  if excess <= 0 { return false }
-  if @contents is :empty { return @band.course is :rising and not @has_arrived(limits) }
-  @has_fallen(limits) and (@load - @departure(limits)).abs() < excess
-}
-
-// A small step only counts as part of a fall that has left the band.
-fn Tracker.has_fallen(self, limits: Limits) -> Bool {
-  @was_falling
-    and @band.course is not :standing
-    and @motion.level < @parked_level - limits.stillness
-}
-
-// Ends a vehicle's move, once it can no longer be crawling. A loop that isn't quiet is given
-// longer, since traffic may be hiding a part of a crawl, or the next move may have begun.
-fn Tracker.finish_move(edit self, limits: Limits) {
-  if @band.calm_for < limits.quiet_time * if @motion.is_quiet(limits) { 1 } else { 3 } { return }
-  @end_move(limits)
-}
-
-fn Tracker.end_move(edit self, limits: Limits) {
-  // A crawl's last step looks like weather, so it corrects the load but never gives up the space.
-  // Nor can it be as much as a tractor, so anything more is the baseline's error.
-  own = @motion.level - @load
-  @baseline = @baseline.clamp(own - limits.arrival, own + limits.arrival)
-  @parked_level = @motion.level
-  @weigh(limits)
-  @remainder.end_move(@signal(), has_come: @contents is :empty and @band.course is :rising, limits)
-  @band.rest()
-  @unseen_cooling = 0
-
-  // What can't be a truck has no trailer to leave behind.
-  if @contents is :empty or (@contents is :vehicle and @load + @load_doubt < limits.trailer) {
-    @load_doubt = 0
-  }
-
-  // The next vehicle may have begun to come, so the one that left mustn't count as a peak.
-  @peak = @motion.level
 }
 
 // While a vehicle stands its load is constant, so the loop's own level shows where the baseline is.

@@ -40,9 +40,9 @@ pub Tracker is StandIn {
       load: @load,
       parked_level: @parked_level,
       peak: @peak,
-      was_falling: @was_falling,
-      before_outage: @before_outage,
-      before_gap: @before_gap,
+      was_falling: @pending.was_falling,
+      before_outage: @pending.before_outage,
+      before_gap: @pending.before_gap,
       unseen_cooling: @unseen_cooling,
       is_disputed: @is_disputed,
       leaving: @remainder.leaving,
@@ -65,9 +65,11 @@ pub Tracker is StandIn {
       load: saved.load,
       parked_level: saved.parked_level,
       peak: saved.peak,
-      was_falling: saved.was_falling,
-      before_outage: saved.before_outage,
-      before_gap: saved.before_gap,
+      pending: Pending {
+        was_falling: saved.was_falling,
+        before_outage: saved.before_outage,
+        before_gap: saved.before_gap,
+      },
       unseen_cooling: saved.unseen_cooling,
       is_disputed: saved.is_disputed,
       remainder: Remainder { leaving: saved.leaving, ignored: saved.ignored },
@@ -93,7 +95,7 @@ pub fn Tracker.is_valid(self, limits: Limits) -> Bool {
   if @band.slack < 0 or @motion.advance < 0 or (@band.unseen else 0) < 0 { return false }
 
   if @contents is :empty {
-    if @before_outage is not none { return false }
+    if @pending.before_outage is not none { return false }
     if not @band.is_stale() and @band.former is none and @signal() >= limits.arrival {
       return false
     }
@@ -102,7 +104,10 @@ pub fn Tracker.is_valid(self, limits: Limits) -> Bool {
   }
 
   if @is_moving(limits) { return true }
-  if @doubt != 0 or @before_gap is not none or @before_outage is not none { return false }
+  if @doubt != 0 or @pending.before_gap is not none or @pending.before_outage is not none {
+    return false
+  }
+
   @contents is :empty or @baseline <= @band.top(limits)
 }
 
@@ -121,8 +126,8 @@ pub fn Tracker.is_bounded(self) -> Bool {
     and fits(@load_doubt)
     and fits(@parked_level)
     and fits(@peak)
-    and fits(@before_outage)
-    and fits(@before_gap)
+    and fits(@pending.before_outage)
+    and fits(@pending.before_gap)
     and fits(@unseen_cooling)
     and fits(@remainder.leaving)
     and fits(@remainder.ignored)

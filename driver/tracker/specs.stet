@@ -21,14 +21,14 @@ pub spec fn Tracker.is_near_reading(self, limits: Limits) -> Bool {
 pub spec fn Tracker.is_weighed(self, limits: Limits) -> Bool {
   (if @contents is :empty {
     (@band.is_stale() or @band.former is not none or @motion.level - @baseline < limits.arrival)
-      and @before_outage is none
+      and @pending.before_outage is none
   } else {
     @remainder.leaving is none
   })
     and if not @is_moving(limits) {
       @doubt == 0
-        and @before_gap is none
-        and @before_outage is none
+        and @pending.before_gap is none
+        and @pending.before_outage is none
         and (@contents is :empty or @baseline <= min(@band.high, @band.reading + limits.sway))
     }
 }
@@ -67,5 +67,5 @@ pub spec fn Tracker.has_restarted(self, reading: Ppb, limits: Limits) -> Bool {
     and @band.calm_for == -limits.stall
     and @band.slack == limits.slack
     and not @band.is_stale()
-    and @before_outage is none
+    and @pending.before_outage is none
 }
