@@ -23,8 +23,8 @@ pub data Limits {
   stall: Wait,
   // The weather in a second, which is how often scans are due.
   drift_a_second: Margin,
-  // The signal at which a space is taken.
-  arrival: Margin,
+  // The value in force, which is the signal at which a space is taken.
+  presence: Margin,
   // The signals at which a tractor has come and has gone.
   truck: Margin,
   trailer: Ppb,
@@ -61,7 +61,7 @@ pub fn Limits.new(settings: Settings, elapsed: Duration, overrun: Duration = 0s)
     slack: drift_in(overrun, settings.drift_per_minute),
     stall: if overrun > elapsed { overrun } else { 0s },
     drift_a_second: drift_in(1s, settings.drift_per_minute),
-    arrival: presence,
+    presence: presence,
     truck: settings.truck * 1_000,
     trailer: settings.truck * 1_000 - presence,
     sinking: presence * 3,

@@ -263,7 +263,7 @@ fn Space.interrupt(edit self, limits: Limits) {
 }
 
 fn Space.bridge(edit self, change: Ppb, weather: Ppb, limits: Limits) {
-  claim if (old self).tracker() is some(was) and was.is_sound(limits) and limits.arrival > 0 {
+  claim if (old self).tracker() is some(was) and was.is_sound(limits) and limits.presence > 0 {
     if @tracker() is some(now) { now.is_sound(limits) }
   }
 

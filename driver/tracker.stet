@@ -69,12 +69,14 @@ pub fn Tracker.new() -> Tracker { Tracker {} }
 pub fn Tracker.retune(edit self, before: Limits, after: Limits) {
   // A fall that's more than noise may be the start of a move, though it's still within the band.
   has_begun = @band.course is not :standing or @band.high - @band.reading > before.stillness / 2
-  if after.arrival > before.arrival and @contents is not :empty and has_begun {
-    @raised_from = min(@raised_from else before.arrival, before.arrival)
+  if after.presence > before.presence and @contents is not :empty and has_begun {
+    @raised_from = min(@raised_from else before.presence, before.presence)
   }
 
-  presence = @band.former else before.arrival
-  if after.arrival > presence and @contents is not :empty and @may_be_faint(after.arrival, after) {
+  presence = @band.former else before.presence
+  if after.presence > presence
+      and @contents is not :empty
+      and @may_be_faint(after.presence, after) {
     // The baseline may not yet have followed traffic that has gone, or a stall's cooling.
     floor = if @is_unweighed(after) { @baseline } else { min(@baseline, @band.reading - @load) }
     @faint = @faint else Faint.new(presence, floor)
@@ -83,7 +85,7 @@ pub fn Tracker.retune(edit self, before: Limits, after: Limits) {
   @band.keep_to(presence)
   @motion.retune(@band.reading, after)
 
-  if after.arrival < before.arrival and @contents is :empty and not @band.is_stale() {
+  if after.presence < before.presence and @contents is :empty and not @band.is_stale() {
     @remainder.uncover(edit @baseline, @motion.level, @band, before)
   } else if @contents is not :empty and not @is_moving(after) {
     @baseline = min(@baseline, @band.top(after))
@@ -104,7 +106,7 @@ pub fn Tracker.catch_up(edit self, reading: Ppb, limits: Limits) {
 // Traffic that a higher value allowed may still be on the loop, and its going mustn't pass for the
 // vehicle's. That's over once a move has left what that value would take for a departure.
 fn Tracker.needs_width(self, former: Margin, limits: Limits) -> Bool {
-  if @contents is :empty or former <= limits.arrival { return false }
+  if @contents is :empty or former <= limits.presence { return false }
   @band.course is :standing or @is_moving(limits) or @load >= departure_at(former)
 }
 
@@ -112,7 +114,7 @@ fn Tracker.needs_width(self, former: Margin, limits: Limits) -> Bool {
 fn Tracker.needs_watch(self, faint: Faint, reading: Ppb, limits: Limits) -> Bool {
   if @contents is :empty { return false }
   if @band.course is :standing and faint.is_crowded(reading, @load) { return false }
-  @may_be_faint(@band.former else limits.arrival, limits)
+  @may_be_faint(@band.former else limits.presence, limits)
 }
 
 // Whether this `presence` would take the vehicle for gone, or may once its move is over.
@@ -129,8 +131,8 @@ pub fn Tracker.sway(self, limits: Limits) -> Margin { @faint?.sway() else @band.
 
 // The value that the vehicle that's here leaves by.
 fn Tracker.presence(self, limits: Limits) -> Margin {
-  earlier = min(@faint?.presence else limits.arrival, @raised_from else limits.arrival)
-  min(earlier, limits.arrival)
+  earlier = min(@faint?.presence else limits.presence, @raised_from else limits.presence)
+  min(earlier, limits.presence)
 }
 
 // The signal under which it has gone.
@@ -173,7 +175,7 @@ pub fn Tracker.observe(edit self, reading: Ppb, limits: Limits) {
 fn Tracker.is_sudden_arrival(self, reading: Ppb, limits: Limits) -> Bool {
   @contents is :empty
     and @motion.still_for >= still_before_arrival
-    and reading - @band.reading >= limits.arrival
+    and reading - @band.reading >= limits.presence
 }
 
 // Has a sudden arrival weighed from where the loop stood just before it.
@@ -211,7 +213,7 @@ fn Tracker.crawls_in_scan(self, limits: Limits) -> Bool {
 // was calibrated. A sinking loop reads like a vehicle that's leaving, so the limit doesn't follow
 // one.
 pub fn Tracker.is_below_empty(self, reading: Ppb, limits: Limits) -> Bool {
-  reading < @baseline + @remainder.overshoot() - limits.arrival
+  reading < @baseline + @remainder.overshoot() - limits.presence
 }
 
 // Whether weather that the driver couldn't follow may now be hiding a vehicle, or imitating one.
@@ -230,7 +232,7 @@ pub fn Tracker.update(edit self, drift: Ppb?, limits: Limits) {
 
   // A space with a vehicle's signal is never left empty.
   claim if @contents is :empty and not @band.is_stale() {
-    @motion.level - @baseline < limits.arrival
+    @motion.level - @baseline < limits.presence
   }
 
   if drift is none and @crawls_in_scan(limits) { @move_doubt += limits.drift }
@@ -275,7 +277,7 @@ fn Tracker.arrive(edit self, limits: Limits) {
 // what was written off as it left counts again.
 fn Tracker.has_arrived(self, limits: Limits) -> Bool {
   written_off = if @band.course is :rising { @remainder.written_off() } else { 0 }
-  not @band.is_stale() and @signal() + written_off >= limits.arrival
+  not @band.is_stale() and @signal() + written_off >= limits.presence
 }
 
 // The waits keep an erratic loop from passing for a tractor, and a truck that pauses on its way out

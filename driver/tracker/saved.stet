@@ -96,7 +96,7 @@ pub fn Tracker.is_valid(self, limits: Limits) -> Bool {
 
   if @contents is :empty {
     if @pending.before_outage is not none { return false }
-    if not @band.is_stale() and @band.former is none and @signal() >= limits.arrival {
+    if not @band.is_stale() and @band.former is none and @signal() >= limits.presence {
       return false
     }
   } else if @remainder.leaving is not none {

@@ -20,7 +20,7 @@ pub spec fn Tracker.is_near_reading(self, limits: Limits) -> Bool {
 // stopped has nothing left to decide.
 pub spec fn Tracker.is_weighed(self, limits: Limits) -> Bool {
   (if @contents is :empty {
-    (@band.is_stale() or @band.former is not none or @motion.level - @baseline < limits.arrival)
+    (@band.is_stale() or @band.former is not none or @motion.level - @baseline < limits.presence)
       and @pending.before_outage is none
   } else {
     @remainder.leaving is none

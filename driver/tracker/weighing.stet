@@ -126,7 +126,7 @@ fn Tracker.end_move(edit self, limits: Limits) {
   // A crawl's last step looks like weather, so it corrects the load but never gives up the space.
   // Nor can it be as much as a tractor, so anything more is the baseline's error.
   own = @motion.level - @load
-  @baseline = @baseline.clamp(own - limits.arrival, own + limits.arrival)
+  @baseline = @baseline.clamp(own - limits.presence, own + limits.presence)
   @parked_level = @motion.level
   @weigh(limits)
   @remainder.end_move(@signal(), has_come: @contents is :empty and @band.course is :rising, limits)
