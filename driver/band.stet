@@ -1,9 +1,10 @@
 // Tells a loop's own vehicle from other traffic by size. Traffic can be as quick as a vehicle or as
 // slow as weather, but it only ever moves a loop within a narrow band.
 //
-// This module sees only a loop's own readings. It knows nothing of baselines or neighbors.
+// This module sees only a loop's own readings. It knows nothing of baselines or neighbors. It's
+// told its `sway`, since that may be an earlier `presence`'s and not the one in `limits`.
 import bytes { Bytes }
-import ./limits { Limits, Margin, Ppb, sway_at }
+import ./limits { Limits, Margin, Ppb }
 
 // Which way the readings last left the band, until they've stayed in it for the quiet time.
 pub type Course = standing | rising | falling
@@ -20,20 +21,15 @@ pub type Band {
   pub readonly unseen: Ppb? = none,
   // How much wider the band was for `reading`, which may have been taken late.
   pub readonly slack: Ppb = 0,
-  // If `presence` has been changed, the earlier value that still sets the band's width.
-  pub readonly former: Margin? = none,
 }
-
-pub Band is Bytes
 
 pub fn Band.new() -> Band { Band {} }
 
-pub fn Band.observe(edit self, reading: Ppb, limits: Limits) {
+pub fn Band.observe(edit self, reading: Ppb, sway: Margin, limits: Limits) {
   weather = limits.drift + (@unseen else 0)
 
   // A band that an earlier `presence` keeps wide can hold a jump, but isn't calm in it.
-  is_jump =
-    @former is not none and (reading - @reading).abs() > limits.sway + limits.drift + limits.slack
+  is_jump = (reading - @reading).abs() > limits.sway + limits.drift + limits.slack
   @reading = reading
   @high = max(@high - weather, reading)
   @low = min(@low + weather, reading)
@@ -41,26 +37,21 @@ pub fn Band.observe(edit self, reading: Ppb, limits: Limits) {
   if @is_stale() or limits.is_after_gap() or is_jump { @calm_for = -limits.stall }
   @unseen = none
   @slack = limits.slack
-  width = @width(limits)
-  if reading - @low > width { @rise(limits) }
-  if @high - reading > width { @fall(limits) }
+  if reading - @low > @width(sway) { @rise(sway, limits) }
+  if @high - reading > @width(sway) { @fall(sway, limits) }
 }
 
-fn Band.width(self, limits: Limits) -> Ppb { @sway(limits) + @slack }
+fn Band.width(self, sway: Margin) -> Ppb { sway + @slack }
 
-pub fn Band.sway(self, limits: Limits) -> Margin {
-  if @former is some(presence) { sway_at(presence) } else { limits.sway }
+// Brings each edge within a new width of the last reading.
+pub fn Band.fit(edit self, sway: Margin) {
+  @high = min(@high, @reading + @width(sway))
+  @low = max(@low, @reading - @width(sway))
 }
 
-// Keeps the width that this `presence` gives, until `catch_up`.
-pub fn Band.keep_to(edit self, presence: Margin) { @former = presence }
-
-// A band that widens would hide the next part of a crawl, so a fall can be kept at its edge.
-pub fn Band.catch_up(edit self, limits: Limits, keeps_falling: Bool) {
-  if keeps_falling and @course is :falling { @high += max(limits.sway - @sway(limits), 0) }
-  @former = none
-  @high = min(@high, @reading + @width(limits))
-  @low = max(@low, @reading - @width(limits))
+// Keeps a fall as near to the band's edge as it was, when the band widens by this much.
+pub fn Band.stretch_fall(edit self, widening: Ppb) {
+  if @course is :falling { @high += widening }
 }
 
 // The most that the loop can be thought to read with no vehicle on it. A late reading adds nothing.
@@ -79,38 +70,31 @@ pub fn Band.skip(edit self, limits: Limits) { @unseen = (@unseen else 0) + limit
 pub fn Band.is_stale(self) -> Bool { @unseen is not none }
 
 // A vehicle drags the band along, and stays at its edge, so the rest of even a crawl is seen.
-pub fn Band.rise(edit self, limits: Limits) {
-  @low = @reading - @width(limits)
+pub fn Band.rise(edit self, sway: Margin, limits: Limits) {
+  @low = @reading - @width(sway)
   @course = :rising
   @calm_for = -limits.stall
 }
 
-pub fn Band.fall(edit self, limits: Limits) {
-  @high = @reading + @width(limits)
+pub fn Band.fall(edit self, sway: Margin, limits: Limits) {
+  @high = @reading + @width(sway)
   @course = :falling
   @calm_for = -limits.stall
 }
 
 // Whether the last reading is at the band's edge.
-pub fn Band.is_dragged(self, limits: Limits) -> Bool {
-  max(@reading - @low, @high - @reading) >= @width(limits)
+pub fn Band.is_dragged(self, sway: Margin) -> Bool {
+  max(@reading - @low, @high - @reading) >= @width(sway)
 }
 
 // Starts again from the first reading after a long break.
-pub fn Band.restart(edit self, reading: Ppb, course: Course, limits: Limits) {
-  self = Band {
-    reading,
-    high: reading,
-    low: reading,
-    calm_for: -limits.stall,
-    slack: limits.slack,
-    former: @former,
-  }
+pub fn Band.restart(edit self, reading: Ppb, course: Course, sway: Margin, limits: Limits) {
+  self = Band { reading, high: reading, low: reading, calm_for: -limits.stall, slack: limits.slack }
 
   match course {
     :standing => {}
-    :rising => @rise(limits)
-    :falling => @fall(limits)
+    :rising => @rise(sway, limits)
+    :falling => @fall(sway, limits)
   }
 }
 
@@ -126,3 +110,27 @@ pub fn Band.rest(edit self) {
 pub fn Band.has_dipped(self) -> Bool { @reading < @high }
 
 pub fn Band.has_lifted(self) -> Bool { @reading > @low }
+
+// A band as it's written in a save, where `former` holds the tracker's `earlier.for_band`.
+pub data SavedBand {
+  reading: Ppb = 0,
+  high: Ppb = 0,
+  low: Ppb = 0,
+  course: Course = :standing,
+  calm_for: Duration = 0s,
+  unseen: Ppb? = none,
+  slack: Ppb = 0,
+  former: Margin? = none,
+}
+
+pub SavedBand is Bytes
+
+pub fn Band.saved(self, former: Margin?) -> SavedBand {
+  Band { reading, high, low, course, calm_for, unseen, slack } = self
+  SavedBand { reading, high, low, course, calm_for, unseen, slack, former }
+}
+
+pub fn Band.from_saved(saved: SavedBand) -> Band {
+  SavedBand { reading, high, low, course, calm_for, unseen, slack, .. } = saved
+  Band { reading, high, low, course, calm_for, unseen, slack }
+}

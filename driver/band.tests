@@ -4,7 +4,7 @@ const each_second = Limits.new(Settings {}, 1s)
 
 fn course_after(ppbs: [Ppb]) -> Course {
   var band = Band.new()
-  for reading in ppbs { band.observe(reading, each_second) }
+  for reading in ppbs { band.observe(reading, each_second.sway, each_second) }
   band.course
 }
 
@@ -25,7 +25,7 @@ test "a crawl that has left the band never seems calm" {
   var band = Band.new()
   step = each(6_000, -6_000)
   for second in 1..=300 {
-    band.observe(second * step, each_second)
+    band.observe(second * step, each_second.sway, each_second)
     expect (band.calm_for == 0s) == (second > 175)
   }
 }

@@ -195,7 +195,7 @@ pub fn Space.sample(self, limits: Limits) -> Sample {
   if not tracker.motion.is_quiet(limits) or tracker.may_be_crawling(limits) { return :unknown }
 
   // A faint vehicle has to borrow even in a full lot, or slow traffic would pass for its weather.
-  if tracker.faint is not none { return :unknown }
+  if tracker.earlier.watch is not none { return :unknown }
   if tracker.contents is :empty { :empty(drift) } else { :covered(drift) }
 }
 
@@ -275,7 +275,7 @@ fn Space.bridge(edit self, change: Ppb, weather: Ppb, limits: Limits) {
   tracker.catch_up(reading - weather, limits)
 
   // If a vehicle keeps an earlier `presence`, both values have to say that it stayed, or moved.
-  own_limits = Limits { ..limits, sway: tracker.sway(limits) }
+  own_limits = Limits { ..limits, sway: tracker.earlier.vehicle_sway(limits) }
   verdict = bridge.verdict(change, weather, allowed, limits)
   is_disputed = verdict != bridge.verdict(change, weather, allowed, own_limits)
   match if is_disputed { Verdict.unclear } else { verdict } {

@@ -5,11 +5,12 @@
 part tracker/weighing, tracker/bridging, tracker/saved, tracker/specs
 
 import bytes { Bytes }
-import ./band { Band, Course }
-import ./faint { Faint }
+import ./band { Band, Course, SavedBand }
+import ./earlier { Earlier, Vehicle }
 import ./limits { Limits, Margin, Ppb, departure_at, fits }
 import ./motion { Motion }
 import ./remainder { Remainder }
+import ./watch { Watch }
 
 // A loop that has been still for 9 s when a vehicle comes may only have been read for 8 of them.
 const still_before_arrival = 8s
@@ -50,10 +51,7 @@ pub type Tracker {
   // which the borrowed drift says that it moved, and its own loop doesn't.
   is_disputed: Bool = false,
   remainder: Remainder = Remainder {},
-  // Only kept while a vehicle that was here when `presence` was raised may be too weak for it.
-  pub readonly faint: Faint? = none,
-  // If `presence` has been raised during the move that's under way, the lowest that it was.
-  pub readonly raised_from: Margin? = none,
+  pub readonly earlier: Earlier = Earlier {},
   // All the weather that there can have been while a vehicle moved and no loop lent drift. It's
   // `move_doubt` until it has been weighed into the load.
   move_doubt: Ppb = 0,
@@ -67,22 +65,7 @@ pub fn Tracker.new() -> Tracker { Tracker {} }
 
 // Notes a change of `presence`. Nothing is decided until the loop is next read.
 pub fn Tracker.retune(edit self, before: Limits, after: Limits) {
-  // A fall that's more than noise may be the start of a move, though it's still within the band.
-  has_begun = @band.course is not :standing or @band.high - @band.reading > before.stillness / 2
-  if after.presence > before.presence and @contents is not :empty and has_begun {
-    @raised_from = min(@raised_from else before.presence, before.presence)
-  }
-
-  presence = @band.former else before.presence
-  if after.presence > presence
-      and @contents is not :empty
-      and @may_be_faint(after.presence, after) {
-    // The baseline may not yet have followed traffic that has gone, or a stall's cooling.
-    floor = if @is_unweighed(after) { @baseline } else { min(@baseline, @band.reading - @load) }
-    @faint = @faint else Faint.new(presence, floor)
-  }
-
-  @band.keep_to(presence)
+  @earlier.retune(@vehicle(after), @band, @baseline, before, after)
   @motion.retune(@band.reading, after)
 
   if after.presence < before.presence and @contents is :empty and not @band.is_stale() {
@@ -94,49 +77,12 @@ pub fn Tracker.retune(edit self, before: Limits, after: Limits) {
 
 // Gives up what's kept of an earlier `presence`, as far as that can't lose track of a vehicle.
 pub fn Tracker.catch_up(edit self, reading: Ppb, limits: Limits) {
-  is_over = @band.course is :standing and not @band.has_dipped()
-  if is_over or @contents is :empty { @raised_from = none }
-  if @band.former is some(former) and not @needs_width(former, limits) {
-    @band.catch_up(limits, keeps_falling: @raised_from is not none)
-  }
-
-  if @faint is some(faint) and not @needs_watch(faint, reading, limits) { @faint = none }
+  @earlier.catch_up(@vehicle(limits), edit @band, reading, limits)
 }
 
-// Traffic that a higher value allowed may still be on the loop, and its going mustn't pass for the
-// vehicle's. That's over once a move has left what that value would take for a departure.
-fn Tracker.needs_width(self, former: Margin, limits: Limits) -> Bool {
-  if @contents is :empty or former <= limits.presence { return false }
-  @band.course is :standing or @is_moving(limits) or @load >= departure_at(former)
+fn Tracker.vehicle(self, limits: Limits) -> Vehicle? {
+  if @contents is :empty { none } else { Vehicle { load: @load, is_moving: @is_moving(limits) } }
 }
-
-// A false free is worse than a missed departure, so a vehicle in heavy traffic is left to the band.
-fn Tracker.needs_watch(self, faint: Faint, reading: Ppb, limits: Limits) -> Bool {
-  if @contents is :empty { return false }
-  if @band.course is :standing and faint.is_crowded(reading, @load) { return false }
-  @may_be_faint(@band.former else limits.presence, limits)
-}
-
-// Whether this `presence` would take the vehicle for gone, or may once its move is over.
-fn Tracker.may_be_faint(self, presence: Margin, limits: Limits) -> Bool {
-  @load < departure_at(presence) or @is_unweighed(limits) or @raised_from is not none
-}
-
-fn Tracker.is_unweighed(self, limits: Limits) -> Bool {
-  @band.course is not :standing and @is_moving(limits)
-}
-
-// The most that the vehicle that's here can change its loop by, and still be taken for traffic.
-pub fn Tracker.sway(self, limits: Limits) -> Margin { @faint?.sway() else @band.sway(limits) }
-
-// The value that the vehicle that's here leaves by.
-fn Tracker.presence(self, limits: Limits) -> Margin {
-  earlier = min(@faint?.presence else limits.presence, @raised_from else limits.presence)
-  min(earlier, limits.presence)
-}
-
-// The signal under which it has gone.
-fn Tracker.departure(self, limits: Limits) -> Margin { departure_at(@presence(limits)) }
 
 pub fn Tracker.observe(edit self, reading: Ppb, limits: Limits) {
   @catch_up(reading, limits)
@@ -152,11 +98,12 @@ pub fn Tracker.observe(edit self, reading: Ppb, limits: Limits) {
     @pending.before_gap = @pending.before_gap else (@band.reading - @baseline)
   }
 
-  @band.observe(reading, limits)
-  if @faint is some(faint)
+  sway = @earlier.band_sway(limits)
+  @band.observe(reading, sway, limits)
+  if @earlier.watch is some(watch)
       and @band.course is not :falling
-      and faint.has_gone(@band, @load, limits) {
-    @band.fall(limits)
+      and watch.has_gone(@band, @load, limits) {
+    @band.fall(sway, limits)
   }
 
   if @band.course is :falling { @pending.was_falling = true }
@@ -206,7 +153,7 @@ pub fn Tracker.may_be_crawling(self, limits: Limits) -> Bool {
 fn Tracker.crawls_in_scan(self, limits: Limits) -> Bool {
   @may_be_crawling(limits)
     and (not limits.is_after_gap()
-      or (@pending.before_gap is not none and @band.is_dragged(limits)))
+      or (@pending.before_gap is not none and @band.is_dragged(@earlier.band_sway(limits))))
 }
 
 // Metal only raises the frequency. So such a reading is damage, or the space wasn't empty when it
@@ -270,7 +217,7 @@ fn Tracker.arrive(edit self, limits: Limits) {
   @remainder = Remainder {}
   @unseen_cooling = 0
   @motion.unsettle(limits)
-  @band.rise(limits)
+  @band.rise(@earlier.band_sway(limits), limits)
 }
 
 // Only a vehicle can lift the loop out of its band. It may be the one that was leaving, so then
@@ -297,7 +244,7 @@ fn Tracker.signal(self) -> Ppb { @motion.level - @baseline }
 // going.
 fn Tracker.drift_by(edit self, drift: Ppb?, limits: Limits) {
   @baseline += drift else 0
-  if edit @faint is some(faint) { faint.follow(drift else -limits.drift, @baseline) }
+  if edit @earlier.watch is some(watch) { watch.follow(drift else -limits.drift, @baseline) }
 }
 
 // Carries the baseline through a scan in which the loop's own reading says nothing of the weather.

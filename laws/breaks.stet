@@ -48,7 +48,7 @@ pub fn stand_through_a_long_break(
 spec fn stood_before_break(tracker: Tracker, floor: Ground, settings: Settings) -> Bool {
   unseen = floor.late + (tracker.band.unseen else 0)
   tracker.contents is not :empty
-    and tracker.faint is none
+    and tracker.earlier.watch is none
     and (tracker.band.course is :standing or not tracker.is_moving(Limits.new(settings, 0s)))
     and floor.level - unseen <= tracker.band.reading <= floor.level + spread(settings) + unseen
 }
@@ -69,7 +69,7 @@ spec fn is_kept(space: Space, first: Space, floor: Ground, settings: Settings) -
       and if space.is_interrupted() {
         stood_before_break(tracker, floor, settings)
       } else {
-        is_standing(tracker, floor, settings) and tracker.faint is none
+        is_standing(tracker, floor, settings) and tracker.earlier.watch is none
       }
   }
 }
@@ -110,7 +110,9 @@ proof fn step_after_a_break(
   require is_next(was, now, busy.scan, settings) and is_stood_through(first, floor, busy, settings)
   require not was.is_interrupted()
   require if was.tracker() is some(tracker) {
-    was.reads_like(first) and is_standing(tracker, floor, settings) and tracker.faint is none
+    was.reads_like(first)
+      and is_standing(tracker, floor, settings)
+      and tracker.earlier.watch is none
   }
 
   claim now.status is not :free and is_kept(now, first, busy.floor, settings)

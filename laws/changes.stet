@@ -81,8 +81,8 @@ spec fn is_guarded(
 ) -> Bool {
   least = settings.presence * 1_000
   is_standing(tracker, floor, settings)
-    and (tracker.band.former else in_force.presence * 1_000) >= least
-    and (tracker.faint?.presence else least) >= least
+    and (tracker.earlier.for_band else in_force.presence * 1_000) >= least
+    and (tracker.earlier.watch?.presence else least) >= least
 }
 
 proof fn step_over_a_change(
@@ -131,7 +131,9 @@ proof fn step_after_a_change(
 }
 
 spec fn keeps_an_earlier_value(tracker: Tracker) -> Bool {
-  tracker.band.former is not none or tracker.faint is not none or tracker.raised_from is not none
+  tracker.earlier.for_band is not none
+    or tracker.earlier.watch is not none
+    or tracker.earlier.for_move is not none
 }
 
 // No space is free with the signal that's now a vehicle's, and a vehicle that takes an empty one

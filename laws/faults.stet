@@ -275,7 +275,7 @@ pub proof fn a_free_loop_that_sinks_is_faulty(
   require is_next(was, now, scan, settings) and was.status is :free
 
   // This leaves out the first scan after a change, when a vehicle of the old `presence` may leave.
-  require was.tracker() is some(tracker) and tracker.band.former is none
+  require was.tracker() is some(tracker) and tracker.earlier.for_band is none
   require was.reading(was.count()) is some(earlier)
     and was.reading(scan.count) is some(reading)
     and earlier - reading >= 2 * settings.presence * 1_000 + noise_spread(settings)

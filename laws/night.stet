@@ -17,7 +17,7 @@ spec fn has_stopped(tracker: Tracker, ground: Ground, max_noise: Int) -> Bool {
     and tracker.motion.advance <= ground.late
     and (tracker.motion.level - ground.level).abs() <= margin - tracker.motion.advance
     and (tracker.band.reading - ground.level).abs() <= max_noise
-    and (if tracker.faint is some(faint) { 2 * max_noise <= faint.sway() })
+    and (if tracker.earlier.watch is some(watch) { 2 * max_noise <= watch.sway() })
     and if tracker.band.course is :standing {
       ground.level - margin <= tracker.band.low and tracker.band.high <= ground.level + margin
     }

@@ -45,7 +45,7 @@ pub fn stand_through_outages(
 spec fn is_remembered(tracker: Tracker, status: Status, floor: Ground, settings: Settings) -> Bool {
   unseen = floor.late + (tracker.band.unseen else 0)
   tracker.is_recognized(Limits.new(settings, 0s))
-    and tracker.faint is none
+    and tracker.earlier.watch is none
     and status == status_of(tracker.contents)
     and tracker.band.course is :standing
     and floor.level - unseen <= tracker.band.low

@@ -20,7 +20,7 @@ spec fn micros_to_park(settings: Settings) -> Int {
 
 // The band's width, which is that of traffic unless `presence` has been cut under the vehicle.
 spec fn width_of(space: Space, settings: Settings) -> Int {
-  former = (if space.tracker() is some(tracker) { tracker.band.former } else { none }) else 0
+  former = (if space.tracker() is some(tracker) { tracker.earlier.for_band } else { none }) else 0
   max(former / 2 + former / 12, spread(settings))
 }
 
@@ -40,8 +40,8 @@ pub fn come_to_rest(
   proved require at < detector.size() and closing <= scans.size
   proved require space_of(detector, at).tracker() is some(tracker)
     and tracker.contents is not :empty
-    and tracker.faint is none
-    and tracker.raised_from is none
+    and tracker.earlier.watch is none
+    and tracker.earlier.for_move is none
     and is_above(start, tracker.band.reading, detector.settings)
     and tracker.band.slack <= distance(detector.settings.drift_per_minute, overrun)
     and tracker.band.calm_for >= -overrun
@@ -117,8 +117,8 @@ spec fn is_closing(
   settings: Settings,
 ) -> Bool {
   tracker.contents is not :empty
-    and tracker.faint is none
-    and tracker.raised_from is none
+    and tracker.earlier.watch is none
+    and tracker.earlier.for_move is none
     and tracker.band.low >= floor.level - floor.late - excess
     and tracker.band.high <= floor.level + floor.late + spread(settings) + excess
     and tracker.band.calm_for.micros() >= calm

@@ -35,7 +35,7 @@ pub fn Tracker.stay_through(edit self, reading: Ppb, weather: Ppb, limits: Limit
   @baseline = if @contents is :empty { reading } else { reading - @load }
   @parked_level = reading
   @peak = reading
-  if edit @faint is some(faint) { faint.follow(weather, @baseline) }
+  if edit @earlier.watch is some(watch) { watch.follow(weather, @baseline) }
 }
 
 // Takes in the first reading after a long break in which a vehicle moved. It's weighed once the
@@ -60,7 +60,7 @@ pub fn Tracker.move_through(edit self, reading: Ppb, weather: Ppb, limits: Limit
 fn Tracker.restart(edit self, reading: Ppb, course: Course, limits: Limits) {
   @motion.miss(limits)
   @motion.restart(reading, limits)
-  @band.restart(reading, course, limits)
+  @band.restart(reading, course, @earlier.band_sway(limits), limits)
   @pending.before_outage = none
   @pending.before_gap = none
 }

@@ -5,7 +5,7 @@ part of tracker
 // without changing a byte. A field that an older save lacks gets its default.
 pub data SavedTracker {
   motion: Motion = Motion.new(),
-  band: Band = Band.new(),
+  band: SavedBand = SavedBand {},
   contents: Contents = :empty,
   baseline: Ppb = 0,
   doubt: Ppb = 0,
@@ -19,7 +19,7 @@ pub data SavedTracker {
   is_disputed: Bool = false,
   leaving: Ppb? = none,
   ignored: Ppb? = none,
-  faint: Faint? = none,
+  faint: Watch? = none,
   raised_from: Margin? = none,
   move_doubt: Ppb = 0,
   load_doubt: Ppb = 0,
@@ -33,7 +33,7 @@ pub Tracker is StandIn {
   fn stand_in(self) -> SavedTracker {
     SavedTracker {
       motion: @motion,
-      band: @band,
+      band: @band.saved(@earlier.for_band),
       contents: @contents,
       baseline: @baseline,
       doubt: @doubt,
@@ -47,8 +47,8 @@ pub Tracker is StandIn {
       is_disputed: @is_disputed,
       leaving: @remainder.leaving,
       ignored: @remainder.ignored,
-      faint: @faint,
-      raised_from: @raised_from,
+      faint: @earlier.watch,
+      raised_from: @earlier.for_move,
       move_doubt: @move_doubt,
       load_doubt: @load_doubt,
       grace: @grace,
@@ -58,7 +58,7 @@ pub Tracker is StandIn {
   fn from_stand_in(take saved: SavedTracker) -> Tracker? {
     Tracker {
       motion: saved.motion,
-      band: saved.band,
+      band: Band.from_saved(saved.band),
       contents: saved.contents,
       baseline: saved.baseline,
       doubt: saved.doubt,
@@ -73,8 +73,11 @@ pub Tracker is StandIn {
       unseen_cooling: saved.unseen_cooling,
       is_disputed: saved.is_disputed,
       remainder: Remainder { leaving: saved.leaving, ignored: saved.ignored },
-      faint: saved.faint,
-      raised_from: saved.raised_from,
+      earlier: Earlier {
+        for_band: saved.band.former,
+        for_move: saved.raised_from,
+        watch: saved.faint,
+      },
       move_doubt: saved.move_doubt,
       load_doubt: saved.load_doubt,
       grace: saved.grace,
@@ -89,14 +92,14 @@ pub fn Tracker.is_valid(self, limits: Limits) -> Bool {
   if not @is_bounded() or @is_disputed { return false }
 
   reading = @band.reading
-  width = @band.sway(limits) + @band.slack
+  width = @earlier.band_sway(limits) + @band.slack
   if (@motion.level - reading).abs() > limits.stillness { return false }
   if not (0 <= reading - @band.low <= width and 0 <= @band.high - reading <= width) { return false }
   if @band.slack < 0 or @motion.advance < 0 or (@band.unseen else 0) < 0 { return false }
 
   if @contents is :empty {
     if @pending.before_outage is not none { return false }
-    if not @band.is_stale() and @band.former is none and @signal() >= limits.presence {
+    if not @band.is_stale() and @earlier.for_band is none and @signal() >= limits.presence {
       return false
     }
   } else if @remainder.leaving is not none {
@@ -131,5 +134,5 @@ pub fn Tracker.is_bounded(self) -> Bool {
     and fits(@unseen_cooling)
     and fits(@remainder.leaving)
     and fits(@remainder.ignored)
-    and fits(@faint?.floor)
+    and fits(@earlier.watch?.floor)
 }

@@ -9,8 +9,8 @@ pub spec fn Tracker.is_sound(self, limits: Limits) -> Bool {
 // The level and the band stay close to the last reading.
 pub spec fn Tracker.is_near_reading(self, limits: Limits) -> Bool {
   (@motion.level - @band.reading).abs() <= limits.stillness
-    and @band.reading - @band.sway(limits) - @band.slack <= @band.low <= @band.reading
-    and @band.reading <= @band.high <= @band.reading + @band.sway(limits) + @band.slack
+    and @band.reading - @earlier.band_sway(limits) - @band.slack <= @band.low <= @band.reading
+    and @band.reading <= @band.high <= @band.reading + @earlier.band_sway(limits) + @band.slack
     and @band.slack >= 0
     and @motion.advance >= 0
     and (@band.unseen else 0) >= 0
@@ -20,7 +20,9 @@ pub spec fn Tracker.is_near_reading(self, limits: Limits) -> Bool {
 // stopped has nothing left to decide.
 pub spec fn Tracker.is_weighed(self, limits: Limits) -> Bool {
   (if @contents is :empty {
-    (@band.is_stale() or @band.former is not none or @motion.level - @baseline < limits.presence)
+    (@band.is_stale()
+        or @earlier.for_band is not none
+        or @motion.level - @baseline < limits.presence)
       and @pending.before_outage is none
   } else {
     @remainder.leaving is none
@@ -47,7 +49,7 @@ pub spec fn Tracker.is_recognized(self, limits: Limits) -> Bool {
 // That leaves out one that's too weak for a raised `presence`.
 pub spec fn Tracker.is_parked(self, low: Int, high: Int, limits: Limits) -> Bool {
   @is_recognized(limits)
-    and @faint is none
+    and @earlier.watch is none
     and @doubt == 0
     and @band.course is :standing
     and @band.calm_for > limits.steady_time

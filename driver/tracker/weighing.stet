@@ -29,7 +29,7 @@ fn Tracker.weigh(edit self, limits: Limits) {
 // traffic. The baseline may have been off before the outage, so only the change since then counts.
 fn Tracker.judge_outage(edit self, before: Ppb, limits: Limits) {
   step = (@band.reading - @baseline - before).abs()
-  if step <= @doubt + @sway(limits) {
+  if step <= @doubt + @earlier.vehicle_sway(limits) {
     @band.rest()
   } else if @band.course is :standing {
     @is_disputed = true
@@ -55,6 +55,9 @@ fn Tracker.update_load(edit self, limits: Limits) {
   @move_doubt = 0
 }
 
+// The signal under which the vehicle that's here has gone.
+fn Tracker.departure(self, limits: Limits) -> Margin { departure_at(@earlier.lowest(limits)) }
+
 // A low signal isn't enough, since the baseline may be what moved. The loop itself has to fall.
 fn Tracker.has_departed(self, limits: Limits) -> Bool {
   @contents is not :empty and @has_fallen(limits) and @load < @departure(limits)
@@ -78,7 +81,7 @@ fn Tracker.update_parked_level(edit self, limits: Limits) {
 // weather mustn't be what leaves too little for a vehicle, now or when more traffic goes.
 fn Tracker.allow_for_gap(edit self, limits: Limits) {
   fall = (@pending.before_gap else @load) - @signal()
-  if fall > @doubt + limits.slack + @band.sway(limits) { @unseen_cooling = 0 }
+  if fall > @doubt + limits.slack + @earlier.band_sway(limits) { @unseen_cooling = 0 }
 
   cooling = min(fall, @unseen_cooling)
   if @signal() < @departure(limits) <= @signal() + cooling {
@@ -94,10 +97,10 @@ fn Tracker.is_unclear(self, signal: Ppb, limits: Limits) -> Bool {
 
   // A crawl only shows once it has left the band, which is up to an eighth of a truck's signal.
   doubt = (@load_doubt + @move_doubt) * 9 / 8
-  if signal >= @departure(limits) { return signal < doubt + @presence(limits) / 6 }
+  if signal >= @departure(limits) { return signal < doubt + @earlier.lowest(limits) / 6 }
 
   // A slower start hides more than that, so a signal below empty proves no more than none.
-  max(signal, 0) + doubt >= @presence(limits)
+  max(signal, 0) + doubt >= @earlier.lowest(limits)
 }
 
 // Whether the doubt that's past its limit could be what hides a vehicle, or imitates one.

@@ -1,27 +1,27 @@
-// Watches for the going of a vehicle that's too weak for a raised `presence`. The wider band would
-// take that for traffic.
+// Watches for the going of a faint vehicle, which is one that a raised `presence` would take for
+// gone already. The wider band would take its going for traffic.
 import bytes { Bytes }
 import ./band { Band }
 import ./limits { Limits, Margin, Ppb, sway_at }
 
-pub type Faint {
+pub type Watch {
   // The value that the vehicle went by before the raise.
   pub readonly presence: Margin,
   // The baseline, but with no more traffic written off.
   pub readonly floor: Ppb,
 }
 
-pub Faint is Bytes
+pub Watch is Bytes
 
-pub fn Faint.new(presence: Margin, floor: Ppb) -> Faint { Faint { presence, floor } }
+pub fn Watch.new(presence: Margin, floor: Ppb) -> Watch { Watch { presence, floor } }
 
-pub fn Faint.sway(self) -> Margin { sway_at(@presence) }
+pub fn Watch.sway(self) -> Margin { sway_at(@presence) }
 
-pub fn Faint.follow(edit self, drift: Ppb, baseline: Ppb) { @floor = min(@floor + drift, baseline) }
+pub fn Watch.follow(edit self, drift: Ppb, baseline: Ppb) { @floor = min(@floor + drift, baseline) }
 
 // The loop has to fall as the old value required. What's left has to be small, and less than if the
 // vehicle had stayed and all the traffic that `floor` may have started with had gone.
-pub fn Faint.has_gone(self, band: Band, load: Ppb, limits: Limits) -> Bool {
+pub fn Watch.has_gone(self, band: Band, load: Ppb, limits: Limits) -> Bool {
   // The floor has yet to follow this scan's weather, which may have been cooling.
   left = band.reading - @floor + limits.drift + limits.slack
 
@@ -32,4 +32,4 @@ pub fn Faint.has_gone(self, band: Band, load: Ppb, limits: Limits) -> Bool {
 
 // Whether there's more traffic than the old value allowed. Weather may hide in that, and then the
 // traffic's going would read just like the vehicle's.
-pub fn Faint.is_crowded(self, reading: Ppb, load: Ppb) -> Bool { reading - @floor > load + @sway() }
+pub fn Watch.is_crowded(self, reading: Ppb, load: Ppb) -> Bool { reading - @floor > load + @sway() }

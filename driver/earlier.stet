@@ -1,0 +1,126 @@
+// What a vehicle keeps of the values that `presence` had before it was changed.
+//
+// A new vehicle goes by the value in force alone, which is `limits.presence`. But that value could
+// free the space of one that was here already, or miss its going. So such a vehicle keeps a higher
+// value for what counts as traffic, and a lower one for what counts as gone. It can have both.
+//
+// `retune` starts keeping a value, at the change. `catch_up` gives it up, before a later reading.
+import ./band { Band }
+import ./limits { Limits, Margin, Ppb, departure_at, sway_at }
+import ./watch { Watch }
+
+pub data Earlier {
+  // The value that sets the band's width. Every loop has this from a change until its next reading.
+  // After that, it's only kept under a vehicle, and only if it's higher than the value in force.
+  for_band: Margin? = none,
+  // After a raise during a move, the lowest value that the move has had. It's kept until the move
+  // is over, and the vehicle leaves by it.
+  for_move: Margin? = none,
+  // After a raise, the value that the band had until then. It's kept while the vehicle is faint, or
+  // its move may yet leave it so. The vehicle leaves by this too, if it's the lowest.
+  watch: Watch? = none,
+}
+
+// What these rules need to know of the vehicle that's on a loop.
+pub data Vehicle { load: Ppb, is_moving: Bool }
+
+// Whether this value would take the vehicle for gone.
+fn Vehicle.is_faint_at(self, presence: Margin) -> Bool { @load < departure_at(presence) }
+
+fn Vehicle.is_unweighed(self, band: Band) -> Bool { band.course is not :standing and @is_moving }
+
+// How much traffic and noise the band holds.
+pub fn Earlier.band_sway(self, limits: Limits) -> Margin {
+  if @for_band is some(presence) { sway_at(presence) } else { limits.sway }
+}
+
+// The most that the vehicle can change its loop by, and still be taken for traffic.
+pub fn Earlier.vehicle_sway(self, limits: Limits) -> Margin {
+  @watch?.sway() else @band_sway(limits)
+}
+
+// The value that the vehicle leaves by.
+pub fn Earlier.lowest(self, limits: Limits) -> Margin {
+  kept = min(@watch?.presence else limits.presence, @for_move else limits.presence)
+  min(kept, limits.presence)
+}
+
+// Notes a change of `presence`.
+pub fn Earlier.retune(
+  edit self,
+  here: Vehicle?,
+  band: Band,
+  baseline: Ppb,
+  before: Limits,
+  after: Limits,
+) {
+  presence = @for_band else before.presence
+  @for_band = presence
+  vehicle = here else return
+
+  // A fall that's more than noise may be the start of a move, though it's still within the band.
+  has_begun = band.course is not :standing or band.high - band.reading > before.stillness / 2
+  if after.presence > before.presence and has_begun {
+    @for_move = min(@for_move else before.presence, before.presence)
+  }
+
+  if after.presence > presence
+      and (vehicle.is_faint_at(after.presence) or @is_load_open(vehicle, band)) {
+    // The baseline may not yet have followed traffic that has gone, or a stall's cooling.
+    floor = if vehicle.is_unweighed(band) {
+      baseline
+    } else {
+      min(baseline, band.reading - vehicle.load)
+    }
+
+    @watch = @watch else Watch.new(presence, floor)
+  }
+}
+
+// Gives up each value that's no longer needed, before `reading` is taken in.
+pub fn Earlier.catch_up(edit self, here: Vehicle?, edit band: Band, reading: Ppb, limits: Limits) {
+  if here is none or (band.course is :standing and not band.has_dipped()) { @for_move = none }
+  if @for_band is some(presence) and not needs_width(presence, here, band, limits) {
+    @release_band(edit band, limits)
+  }
+
+  if @watch is some(watch) and not @needs_watch(watch, here, band, reading, limits) {
+    @watch = none
+  }
+}
+
+// Traffic that a higher value allowed may still be on the loop, and its going mustn't pass for the
+// vehicle's. That's over once a move has left what that value would take for a departure.
+fn needs_width(presence: Margin, here: Vehicle?, band: Band, limits: Limits) -> Bool {
+  vehicle = here else return false
+  presence > limits.presence
+    and (band.course is :standing or vehicle.is_moving or not vehicle.is_faint_at(presence))
+}
+
+// Gives the band the width of the value in force. A wider one would hide the next part of a crawl,
+// and so end its move and `for_move` too soon.
+fn Earlier.release_band(edit self, edit band: Band, limits: Limits) {
+  if @for_move is not none { band.stretch_fall(max(limits.sway - @band_sway(limits), 0)) }
+  band.fit(limits.sway)
+  @for_band = none
+}
+
+// A false free is worse than a missed departure, so a vehicle in heavy traffic is left to the band.
+fn Earlier.needs_watch(
+  self,
+  watch: Watch,
+  here: Vehicle?,
+  band: Band,
+  reading: Ppb,
+  limits: Limits,
+) -> Bool {
+  vehicle = here else return false
+  if band.course is :standing and watch.is_crowded(reading, vehicle.load) { return false }
+  vehicle.is_faint_at(@for_band else limits.presence) or @is_load_open(vehicle, band)
+}
+
+// Whether a move may still change the load. Even a truck may then turn out to leave a faint
+// trailer.
+fn Earlier.is_load_open(self, vehicle: Vehicle, band: Band) -> Bool {
+  vehicle.is_unweighed(band) or @for_move is not none
+}
