@@ -84,13 +84,15 @@ fn length_of(before: Duration, since: Duration) -> Duration { max(before - 1s, 0
 
 // Whether a gap would take every loop's doubt past its limit. No loop lends drift just after one,
 // so doubt goes on growing until the last scan before the loops have settled.
+//
+// A loop's `grace` is left out on purpose. It's for the traffic or the missed scan that may follow
+// a short break, and a break that needed it just to count as short would leave none for those.
 fn Timing.is_long(self, spaces: [Space], settings: Settings, limits: Limits) -> Bool {
   if not limits.is_after_gap() { return false }
 
   least = spaces.filter_map(space => space.doubt()).min() else return false
   settling = Limits.new(settings, (settings.settle_time - 1us).round_down(@pace))
-  coming = if limits.has_gap_inside() { limits.slack } else { 0 }
-  least + limits.drift + coming + settling.drift > limits.max_doubt
+  least + limits.drift + limits.doubt_to_come() + settling.drift > limits.max_doubt
 }
 
 // A break may last four fifths of the time for which borrowed drift is trusted.

@@ -1,4 +1,16 @@
 // The settings, worked out for one scan in the units that the driver computes in.
+//
+// The driver has five words for time in which a loop isn't read. The numbers are the defaults.
+// - An *overrun* is the time by which a scan took longer than planned. Each loop may have been read
+//   that much late. A card that's always slow has one in every scan.
+// - A *stall* is a delay that's out of the ordinary for the card. It can be inside a scan, as an
+//   overrun that's longer than the time since the last scan, or between two scans.
+// - A *gap* is a delay of any kind that's so long, at over 25 s, that a movement could pass for its
+//   weather. It's what one loop goes by.
+// - A *break* is a stall or a restart, as the whole lot goes by it. It's long if it would lose
+//   every calibration, and breaks.stet then tries to bridge it.
+// - An *outage* is a run of scans in which one loop gives no good reading. Scanning goes on, so
+//   the other loops can lend it their drift.
 import ../settings { Ppm, Settings, Wait }
 
 // A change in a loop's frequency, in parts per billion. One scan's drift is far less than one ppm.
@@ -67,7 +79,7 @@ pub fn Limits.new(settings: Settings, elapsed: Duration, overrun: Duration = 0s)
     sinking: presence * 3,
     max_doubt: presence / 2,
     grace: drift_in(quiet_time, settings.drift_per_minute),
-    stillness: presence / 6,
+    stillness: stillness_at(presence),
     sway: sway_at(presence),
     settle_time: settings.settle_time,
     trailer_time: settings.trailer_time,
@@ -79,12 +91,22 @@ pub fn Limits.new(settings: Settings, elapsed: Duration, overrun: Duration = 0s)
 // The signal under which a space is given up. The gap from `presence` prevents chatter.
 pub fn departure_at(presence: Margin) -> Margin { presence * 2 / 3 }
 
+pub fn stillness_at(presence: Margin) -> Margin { presence / 6 }
+
 pub fn sway_at(presence: Margin) -> Margin { presence / 2 + presence / 12 }
 
 // Whether the last reading may have been so long ago that a movement could pass for weather.
-pub fn Limits.is_after_gap(self) -> Bool { @drift > @stillness or @has_gap_inside() }
+pub fn Limits.is_after_gap(self) -> Bool { @has_gap_before() or @has_gap_inside() }
+
+pub fn Limits.has_gap_before(self) -> Bool { @drift > @stillness }
 
 pub fn Limits.has_gap_inside(self) -> Bool { @slack > @stillness }
+
+// Nothing is followed through a gap inside a scan, so the next scan is sure to add all of its
+// weather to a loop's doubt.
+pub fn Limits.doubt_to_come(self) -> Margin {
+  if @has_gap_inside() { @slack } else { 0 }
+}
 
 // Whether this scan stalled, or came over a second later than even a slow card's would.
 pub fn Limits.is_after_stall(self) -> Bool { @stall > 0s or @drift > @slack + 2 * @drift_a_second }

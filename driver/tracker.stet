@@ -7,7 +7,7 @@ part tracker/weighing, tracker/bridging, tracker/saved, tracker/specs
 import bytes { Bytes }
 import ./band { Band, Course, SavedBand }
 import ./earlier { Earlier, Vehicle }
-import ./limits { Limits, Margin, Ppb, departure_at, fits }
+import ./limits { Limits, Margin, Ppb, departure_at, fits, stillness_at }
 import ./motion { Motion }
 import ./remainder { Remainder }
 import ./watch { Watch }
@@ -165,9 +165,7 @@ pub fn Tracker.is_below_empty(self, reading: Ppb, limits: Limits) -> Bool {
 
 // Whether weather that the driver couldn't follow may now be hiding a vehicle, or imitating one.
 pub fn Tracker.is_lost(self, limits: Limits) -> Bool {
-  // Nothing is followed through a gap, so the next scan is sure to add all of that weather.
-  coming = if limits.has_gap_inside() { limits.slack } else { 0 }
-  @doubt + coming > limits.max_doubt + @grace or @is_disputed
+  @doubt + limits.doubt_to_come() > limits.max_doubt + @grace or @is_disputed
 }
 
 // Moves the baseline by this scan's drift, if anything is known of it, and decides what's here.
@@ -258,7 +256,7 @@ fn Tracker.coast(edit self, drift: Ppb?, limits: Limits) {
 
   // A break that's too short to be bridged mustn't use up the time that traffic, a missed scan or a
   // vehicle's move needs after it.
-  if limits.drift > limits.stillness and @doubt <= limits.max_doubt {
+  if limits.has_gap_before() and @doubt <= limits.max_doubt {
     @grace = min(limits.drift, limits.grace)
   }
 }

@@ -97,7 +97,11 @@ fn Tracker.is_unclear(self, signal: Ppb, limits: Limits) -> Bool {
 
   // A crawl only shows once it has left the band, which is up to an eighth of a truck's signal.
   doubt = (@load_doubt + @move_doubt) * 9 / 8
-  if signal >= @departure(limits) { return signal < doubt + @earlier.lowest(limits) / 6 }
+
+  // What seems to be a vehicle may be that weather alone, on an empty loop that noise has raised.
+  if signal >= @departure(limits) {
+    return signal < doubt + stillness_at(@earlier.lowest(limits))
+  }
 
   // A slower start hides more than that, so a signal below empty proves no more than none.
   max(signal, 0) + doubt >= @earlier.lowest(limits)
