@@ -222,7 +222,7 @@ pub fn Space.update(edit self, drift: Ppb?, limits: Limits) {
 }
 
 // How wrong the baseline may be, if there is one.
-pub fn Space.doubt(self) -> Ppb? { @calibration?.tracker.doubt }
+pub fn Space.doubt(self) -> Ppb? { @calibration?.tracker.doubt.of_baseline }
 
 // How far the loop has changed over a long break, if it's one of those that are counted.
 pub fn Space.change(self, count: u32?) -> Ppb? {

@@ -6,8 +6,9 @@ part tracker/weighing, tracker/bridging, tracker/saved, tracker/specs
 
 import bytes { Bytes }
 import ./band { Band, Course, SavedBand }
+import ./doubt { Doubt }
 import ./earlier { Earlier, Vehicle }
-import ./limits { Limits, Margin, Ppb, departure_at, fits, stillness_at }
+import ./limits { Limits, Margin, Ppb, departure_at, fits }
 import ./motion { Motion }
 import ./remainder { Remainder }
 import ./watch { Watch }
@@ -31,13 +32,12 @@ pub data Pending {
 }
 
 pub type Tracker {
+  // The loop's own readings, judged by their speed and by their size.
   pub readonly motion: Motion = Motion.new(),
   pub readonly band: Band = Band.new(),
   pub readonly contents: Contents = :empty,
   // What the loop would read if it were empty. The signal is the level above this.
   pub readonly baseline: Ppb = 0,
-  // How wrong the baseline may have gone since the loop was last still.
-  pub readonly doubt: Ppb = 0,
   // The signal of what's standing here, as of its last move. Traffic doesn't change it.
   pub readonly load: Ppb = 0,
   // The loop's own level before any fall that's under way. No baseline goes into this.
@@ -45,19 +45,12 @@ pub type Tracker {
   // An empty loop's highest level since it was last seen to come back down.
   peak: Ppb = 0,
   pub readonly pending: Pending = Pending {},
-  // How far too high the gaps during a vehicle's move may have left the baseline.
-  unseen_cooling: Ppb = 0,
-  // Whether the readings can't tell a vehicle's move from the weather. That includes an outage in
-  // which the borrowed drift says that it moved, and its own loop doesn't.
-  is_disputed: Bool = false,
+  // The weather that nothing measured.
+  pub readonly doubt: Doubt = Doubt {},
+  // What's on a free loop, and too weak to count.
   remainder: Remainder = Remainder {},
+  // What's kept of earlier values of `presence`.
   pub readonly earlier: Earlier = Earlier {},
-  // All the weather that there can have been while a vehicle moved and no loop lent drift. It's
-  // `move_doubt` until it has been weighed into the load.
-  move_doubt: Ppb = 0,
-  load_doubt: Ppb = 0,
-  // How far `doubt` may pass its limit, to let the loop settle after a short break.
-  grace: Margin = 0,
 }
 
 // Starts on an empty loop, whose readings are measured from its present frequency.
@@ -164,9 +157,7 @@ pub fn Tracker.is_below_empty(self, reading: Ppb, limits: Limits) -> Bool {
 }
 
 // Whether weather that the driver couldn't follow may now be hiding a vehicle, or imitating one.
-pub fn Tracker.is_lost(self, limits: Limits) -> Bool {
-  @doubt + limits.doubt_to_come() > limits.max_doubt + @grace or @is_disputed
-}
+pub fn Tracker.is_lost(self, limits: Limits) -> Bool { @doubt.is_too_great(limits) }
 
 // Moves the baseline by this scan's drift, if anything is known of it, and decides what's here.
 pub fn Tracker.update(edit self, drift: Ppb?, limits: Limits) {
@@ -180,11 +171,12 @@ pub fn Tracker.update(edit self, drift: Ppb?, limits: Limits) {
     @motion.level - @baseline < limits.presence
   }
 
-  if drift is none and @crawls_in_scan(limits) { @move_doubt += limits.drift }
+  if drift is none and @crawls_in_scan(limits) { @doubt.crawl(limits) }
   if @motion.movement is :resting(own) {
     @drift_by(if @may_be_crawling(limits) { drift } else { drift else own }, limits)
   } else {
-    @coast(drift, limits)
+    @drift_by(drift, limits)
+    @doubt.coast(is_lent: drift is not none, limits)
     if not @is_moving(limits) { @weigh_or_wait(limits) }
   }
 
@@ -213,7 +205,7 @@ fn Tracker.arrive(edit self, limits: Limits) {
   @contents = :vehicle
   @parked_level = @motion.level
   @remainder = Remainder {}
-  @unseen_cooling = 0
+  @doubt.forget_gaps()
   @motion.unsettle(limits)
   @band.rise(@earlier.band_sway(limits), limits)
 }
@@ -243,22 +235,6 @@ fn Tracker.signal(self) -> Ppb { @motion.level - @baseline }
 fn Tracker.drift_by(edit self, drift: Ppb?, limits: Limits) {
   @baseline += drift else 0
   if edit @earlier.watch is some(watch) { watch.follow(drift else -limits.drift, @baseline) }
-}
-
-// Carries the baseline through a scan in which the loop's own reading says nothing of the weather.
-fn Tracker.coast(edit self, drift: Ppb?, limits: Limits) {
-  @drift_by(drift, limits)
-  doubt = if drift is none { limits.drift } else { limits.local_drift }
-
-  // A gap inside a scan unsettles the loop in the next scan too. That extra second of settling is
-  // let off, or it could lose a calibration that the same gap between scans wouldn't.
-  @doubt += if limits.has_gap_inside() { max(doubt - limits.drift_a_second, 0) } else { doubt }
-
-  // A break that's too short to be bridged mustn't use up the time that traffic, a missed scan or a
-  // vehicle's move needs after it.
-  if limits.has_gap_before() and @doubt <= limits.max_doubt {
-    @grace = min(limits.drift, limits.grace)
-  }
 }
 
 // While a vehicle stands its load is constant, so the loop's own level shows where the baseline is.

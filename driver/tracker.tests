@@ -112,7 +112,7 @@ test "a baseline lasts 75 seconds on its own, and ten minutes on borrowed drift"
 test "a vehicle is parked 30 s after its move, or 90 s after a fall that traffic follows" {
   var tracker = parked(6_000)
   tracker.hold(6_000, 21)
-  expect tracker.band.course == :standing and tracker.doubt == 0
+  expect tracker.band.course == :standing and tracker.doubt.of_baseline == 0
   expect tracker.band.low == 6_000_000 and tracker.band.high == 6_000_000
 
   tracker.hold(1_200, 1)

@@ -25,7 +25,7 @@ pub fn Tracker.stay_through(edit self, reading: Ppb, weather: Ppb, limits: Limit
 
   // A move that was under way ended where it was last seen, which may have been after a stall.
   if @is_moving(limits) {
-    @doubt += @band.slack
+    @doubt.read_late(@band.slack)
     @weigh(limits)
   }
 
@@ -51,7 +51,7 @@ pub fn Tracker.move_through(edit self, reading: Ppb, weather: Ppb, limits: Limit
   @drift_by(weather, limits)
   @parked_level = max(@parked_level, max(@motion.level, reading))
   @pending.was_falling = @pending.was_falling or has_fallen
-  @unseen_cooling = 0
+  @doubt.forget_gaps()
   @restart(reading, if has_fallen { :falling } else { :rising }, limits)
   if is_sudden { @arrive(limits) } else { @check_for_arrival(limits) }
 }

@@ -1,8 +1,8 @@
 // How a tracker is written in a save, and tested when it's read back.
 part of tracker
 
-// Saves have always had these fields, under these names, so the tracker's own can be regrouped
-// without changing a byte. A field that an older save lacks gets its default.
+// The names and the shape that saves use, which let the tracker's own fields be regrouped without
+// changing a byte. A field that an older save lacks gets its default.
 pub data SavedTracker {
   motion: Motion = Motion.new(),
   band: SavedBand = SavedBand {},
@@ -36,22 +36,22 @@ pub Tracker is StandIn {
       band: @band.saved(@earlier.for_band),
       contents: @contents,
       baseline: @baseline,
-      doubt: @doubt,
+      doubt: @doubt.of_baseline,
       load: @load,
       parked_level: @parked_level,
       peak: @peak,
       was_falling: @pending.was_falling,
       before_outage: @pending.before_outage,
       before_gap: @pending.before_gap,
-      unseen_cooling: @unseen_cooling,
-      is_disputed: @is_disputed,
+      unseen_cooling: @doubt.cooling,
+      is_disputed: @doubt.is_disputed,
       leaving: @remainder.leaving,
       ignored: @remainder.ignored,
       faint: @earlier.watch,
       raised_from: @earlier.for_move,
-      move_doubt: @move_doubt,
-      load_doubt: @load_doubt,
-      grace: @grace,
+      move_doubt: @doubt.of_move,
+      load_doubt: @doubt.of_load,
+      grace: @doubt.grace,
     }
   }
 
@@ -61,7 +61,6 @@ pub Tracker is StandIn {
       band: Band.from_saved(saved.band),
       contents: saved.contents,
       baseline: saved.baseline,
-      doubt: saved.doubt,
       load: saved.load,
       parked_level: saved.parked_level,
       peak: saved.peak,
@@ -70,17 +69,20 @@ pub Tracker is StandIn {
         before_outage: saved.before_outage,
         before_gap: saved.before_gap,
       },
-      unseen_cooling: saved.unseen_cooling,
-      is_disputed: saved.is_disputed,
+      doubt: Doubt {
+        of_baseline: saved.doubt,
+        grace: saved.grace,
+        of_move: saved.move_doubt,
+        cooling: saved.unseen_cooling,
+        of_load: saved.load_doubt,
+        is_disputed: saved.is_disputed,
+      },
       remainder: Remainder { leaving: saved.leaving, ignored: saved.ignored },
       earlier: Earlier {
         for_band: saved.band.former,
         for_move: saved.raised_from,
         watch: saved.faint,
       },
-      move_doubt: saved.move_doubt,
-      load_doubt: saved.load_doubt,
-      grace: saved.grace,
     }
   }
 }
@@ -89,7 +91,7 @@ pub Tracker is StandIn {
 pub fn Tracker.is_valid(self, limits: Limits) -> Bool {
   claim result == (@is_bounded() and @is_sound(limits))
 
-  if not @is_bounded() or @is_disputed { return false }
+  if not @is_bounded() or @doubt.is_disputed { return false }
 
   reading = @band.reading
   width = @earlier.band_sway(limits) + @band.slack
@@ -107,7 +109,9 @@ pub fn Tracker.is_valid(self, limits: Limits) -> Bool {
   }
 
   if @is_moving(limits) { return true }
-  if @doubt != 0 or @pending.before_gap is not none or @pending.before_outage is not none {
+  if @doubt.of_baseline != 0
+      or @pending.before_gap is not none
+      or @pending.before_outage is not none {
     return false
   }
 
@@ -123,15 +127,15 @@ pub fn Tracker.is_bounded(self) -> Bool {
     and fits(@band.unseen)
     and fits(@band.slack)
     and fits(@baseline)
-    and fits(@doubt)
+    and fits(@doubt.of_baseline)
     and fits(@load)
-    and fits(@move_doubt)
-    and fits(@load_doubt)
+    and fits(@doubt.of_move)
+    and fits(@doubt.of_load)
     and fits(@parked_level)
     and fits(@peak)
     and fits(@pending.before_outage)
     and fits(@pending.before_gap)
-    and fits(@unseen_cooling)
+    and fits(@doubt.cooling)
     and fits(@remainder.leaving)
     and fits(@remainder.ignored)
     and fits(@earlier.watch?.floor)

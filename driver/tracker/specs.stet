@@ -3,7 +3,7 @@ part of tracker
 
 // What holds of every tracker between two scans.
 pub spec fn Tracker.is_sound(self, limits: Limits) -> Bool {
-  @is_near_reading(limits) and @is_weighed(limits) and not @is_disputed
+  @is_near_reading(limits) and @is_weighed(limits) and not @doubt.is_disputed
 }
 
 // The level and the band stay close to the last reading.
@@ -28,7 +28,7 @@ pub spec fn Tracker.is_weighed(self, limits: Limits) -> Bool {
     @remainder.leaving is none
   })
     and if not @is_moving(limits) {
-      @doubt == 0
+      @doubt.of_baseline == 0
         and @pending.before_gap is none
         and @pending.before_outage is none
         and (@contents is :empty or @baseline <= min(@band.high, @band.reading + limits.sway))
@@ -50,7 +50,7 @@ pub spec fn Tracker.is_recognized(self, limits: Limits) -> Bool {
 pub spec fn Tracker.is_parked(self, low: Int, high: Int, limits: Limits) -> Bool {
   @is_recognized(limits)
     and @earlier.watch is none
-    and @doubt == 0
+    and @doubt.of_baseline == 0
     and @band.course is :standing
     and @band.calm_for > limits.steady_time
     and low <= @band.low

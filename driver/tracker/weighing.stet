@@ -3,24 +3,20 @@ part of tracker
 
 // A fall that's in doubt may yet become clear, if the vehicle is still crawling out.
 fn Tracker.weigh_or_wait(edit self, limits: Limits) {
-  if @is_unclear(@signal(), limits) and @may_be_crawling(limits) {
-    @motion.unsettle(limits)
-  } else {
-    @weigh(limits)
-  }
+  is_blurred = @has_fallen(limits) and @doubt.blurs(@signal(), @earlier.lowest(limits))
+  if is_blurred and @may_be_crawling(limits) { @motion.unsettle(limits) } else { @weigh(limits) }
 }
 
 // Decides what a movement has left on the loop.
 fn Tracker.weigh(edit self, limits: Limits) {
   if @pending.before_outage is some(before) { @judge_outage(before, limits) }
   @update_load(limits)
-  if @is_unclear(@load, limits) or @turns_on_grace(limits) { @is_disputed = true }
+  if @depends_on_weather(limits) { @doubt.dispute() }
   if @has_departed(limits) { @depart(limits) }
   if @band.course is :falling { @remainder.follow_down(edit @baseline, @motion.level) }
   if @band.course is not :standing { @update_parked_level(limits) }
 
-  @doubt = 0
-  @grace = 0
+  @doubt.settle()
   @pending = Pending {}
 }
 
@@ -29,30 +25,42 @@ fn Tracker.weigh(edit self, limits: Limits) {
 // traffic. The baseline may have been off before the outage, so only the change since then counts.
 fn Tracker.judge_outage(edit self, before: Ppb, limits: Limits) {
   step = (@band.reading - @baseline - before).abs()
-  if step <= @doubt + @earlier.vehicle_sway(limits) {
+  if step <= @doubt.of_baseline + @earlier.vehicle_sway(limits) {
     @band.rest()
   } else if @band.course is :standing {
-    @is_disputed = true
+    @doubt.dispute()
   }
 }
 
 // Puts a change in the signal down to a vehicle's move, or to the baseline's error.
 fn Tracker.update_load(edit self, limits: Limits) {
-  if @pending.before_gap is not none { @unseen_cooling += @doubt + limits.slack }
   change = @signal() - @load
-  if change.abs() <= @doubt + limits.stillness / 2 {
-    // Nothing has changed. Blame the baseline, or each disturbance would add its error to the load.
+  has_changed = change.abs() > @doubt.of_baseline + limits.stillness / 2
+  correction = if has_changed { 0 } else { change }
+  if @pending.before_gap is not none { @doubt.add_gap(correction, limits) }
+  @doubt.weigh(has_changed)
+
+  if not has_changed {
+    // Blame the baseline, or each disturbance would add its error to the load.
     @baseline = @motion.level - @load
-    if @pending.before_gap is not none { @unseen_cooling += change }
-  } else {
-    @load_doubt += @move_doubt
-    if @contents is not :empty and @band.course is not :standing {
-      @allow_for_gap(limits)
-      @load = @signal()
-    }
+  } else if @contents is not :empty and @band.course is not :standing {
+    fall = (@pending.before_gap else @load) - @signal()
+    sway = @earlier.band_sway(limits)
+    @baseline -= @doubt.take_cooling(fall, @signal(), @departure(limits), sway, limits)
+    @load = @signal()
+  }
+}
+
+// Whether weather that nothing measured could be what hides a vehicle, or imitates one. It may have
+// come during a crawl, or in the extra time that the loop was given after a short break.
+fn Tracker.depends_on_weather(self, limits: Limits) -> Bool {
+  extra = @doubt.grace_used(limits)
+  if @contents is :empty {
+    return extra > 0 and @band.course is :rising and not @has_arrived(limits)
   }
 
-  @move_doubt = 0
+  @has_fallen(limits)
+    and (@doubt.blurs(@load, @earlier.lowest(limits)) or (@load - @departure(limits)).abs() < extra)
 }
 
 // The signal under which the vehicle that's here has gone.
@@ -60,13 +68,13 @@ fn Tracker.departure(self, limits: Limits) -> Margin { departure_at(@earlier.low
 
 // A low signal isn't enough, since the baseline may be what moved. The loop itself has to fall.
 fn Tracker.has_departed(self, limits: Limits) -> Bool {
-  @contents is not :empty and @has_fallen(limits) and @load < @departure(limits)
+  @has_fallen(limits) and @load < @departure(limits)
 }
 
 fn Tracker.depart(edit self, limits: Limits) {
   @contents = :empty
   @load = 0
-  @load_doubt = 0
+  @doubt.forget_load()
   @remainder.depart(edit @baseline, @motion.level, limits)
 }
 
@@ -76,48 +84,11 @@ fn Tracker.update_parked_level(edit self, limits: Limits) {
   @parked_level = if is_nearly_gone { max(@parked_level, @motion.level) } else { @motion.level }
 }
 
-// Until a vehicle's move is over, the band takes any fall for more of it. But the vehicle may have
-// stood still through a gap, if the fall is no more than weather and traffic could make. Then the
-// weather mustn't be what leaves too little for a vehicle, now or when more traffic goes.
-fn Tracker.allow_for_gap(edit self, limits: Limits) {
-  fall = (@pending.before_gap else @load) - @signal()
-  if fall > @doubt + limits.slack + @earlier.band_sway(limits) { @unseen_cooling = 0 }
-
-  cooling = min(fall, @unseen_cooling)
-  if @signal() < @departure(limits) <= @signal() + cooling {
-    @baseline -= cooling
-    @unseen_cooling -= cooling
-  }
-}
-
-// Whether a fall to this signal could have left a vehicle or an empty space, depending on the
-// weather that nothing measured.
-fn Tracker.is_unclear(self, signal: Ppb, limits: Limits) -> Bool {
-  if @contents is :empty or not @has_fallen(limits) { return false }
-
-  // A crawl only shows once it has left the band, which is up to an eighth of a truck's signal.
-  doubt = (@load_doubt + @move_doubt) * 9 / 8
-
-  // What seems to be a vehicle may be that weather alone, on an empty loop that noise has raised.
-  if signal >= @departure(limits) {
-    return signal < doubt + stillness_at(@earlier.lowest(limits))
-  }
-
-  // A slower start hides more than that, so a signal below empty proves no more than none.
-  max(signal, 0) + doubt >= @earlier.lowest(limits)
-}
-
-// Whether the doubt that's past its limit could be what hides a vehicle, or imitates one.
-fn Tracker.turns_on_grace(self, limits: Limits) -> Bool {
-  excess = min(@doubt - limits.max_doubt, @grace)
-  if excess <= 0 { return false }
-  if @contents is :empty { return @band.course is :rising and not @has_arrived(limits) }
-  @has_fallen(limits) and (@load - @departure(limits)).abs() < excess
-}
-
-// A small step only counts as part of a fall that has left the band.
+// Whether the loop has fallen under a vehicle. A small step only counts as part of a fall that has
+// left the band.
 fn Tracker.has_fallen(self, limits: Limits) -> Bool {
-  @pending.was_falling
+  @contents is not :empty
+    and @pending.was_falling
     and @band.course is not :standing
     and @motion.level < @parked_level - limits.stillness
 }
@@ -138,11 +109,11 @@ fn Tracker.end_move(edit self, limits: Limits) {
   @weigh(limits)
   @remainder.end_move(@signal(), has_come: @contents is :empty and @band.course is :rising, limits)
   @band.rest()
-  @unseen_cooling = 0
+  @doubt.forget_gaps()
 
   // What can't be a truck has no trailer to leave behind.
-  if @contents is :empty or (@contents is :vehicle and @load + @load_doubt < limits.trailer) {
-    @load_doubt = 0
+  if @contents is :empty or (@contents is :vehicle and @load + @doubt.of_load < limits.trailer) {
+    @doubt.forget_load()
   }
 
   // The next vehicle may have begun to come, so the one that left mustn't count as a peak.
