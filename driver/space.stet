@@ -1,4 +1,6 @@
 // One space: turns its loop's counts into readings, and keeps it faulty until they can be trusted.
+part space/specs, space/steps
+
 import bytes { Bytes }
 import ../settings { Settings }
 import ../status { Fault, Status }
@@ -42,69 +44,6 @@ CalibrationError is Shown {
       :no_reading => "the last scan got no good reading from this loop"
       :already_calibrated => "this space has to be reset before it's calibrated again"
     }
-  }
-}
-
-// A loop is broken if it gives no count, or one that's more than a tenth off its rating.
-pub spec fn is_broken(count: u32?, rated_ticks: Int) -> Bool {
-  not (count is some(ticks) and 9 * rated_ticks <= 10 * ticks <= 11 * rated_ticks)
-}
-
-pub spec fn Space.has_fault(self) -> Bool { @fault is not none }
-
-pub spec fn Space.tracker(self) -> Tracker? { @calibration?.tracker }
-
-pub spec fn Space.highest_free(self) -> Ppb? { try (try @calibration).highest_free }
-
-// What holds of every space between two scans.
-pub spec fn Space.is_sound(self, limits: Limits) -> Bool {
-  (@count() is none or not is_broken(@count(), @rated_ticks))
-    and if @tracker() is some(tracker) {
-      tracker.is_sound(limits)
-        and not @has_sunk
-        and (tracker.contents is :empty
-          or @status is :faulty(_)
-          or @status == status_of(tracker.contents))
-        and if @status is not :faulty(_) {
-          @reading(@count()) == tracker.band.reading and not tracker.band.is_stale()
-        }
-    }
-}
-
-pub spec fn Space.is_bounded(self) -> Bool {
-  fits(@highest_free()) and if @tracker() is some(tracker) { tracker.is_bounded() }
-}
-
-// The count that the last scan gave, if it was in range.
-pub spec fn Space.count(self) -> u32? { @ticks }
-
-// Whether two spaces have the same rating and calibration, so that a count reads alike in both.
-pub spec fn Space.reads_like(self, other: Space) -> Bool {
-  @rated_ticks == other.rated_ticks and @calibration?.empty_ticks == other.calibration?.empty_ticks
-}
-
-// What a count reads as, if the space is calibrated and the count is in range.
-pub spec fn Space.reading(self, count: u32?) -> Int? {
-  calibration = try @calibration
-  ticks = try count
-  if ticks == 0 or is_broken(ticks, @rated_ticks) { return none }
-  (Int(calibration.empty_ticks) - ticks) * 1_000_000_000 / ticks
-}
-
-// Whether a vehicle has come to rest and been reported, with its loop between `low` and `high`.
-pub spec fn Space.is_parked(self, low: Int, high: Int, limits: Limits) -> Bool {
-  @tracker() is some(tracker)
-    and tracker.is_parked(low, high, limits)
-    and @status == status_of(tracker.contents)
-}
-
-pub spec fn status_of(contents: Contents) -> Status {
-  if contents is :empty {
-    :free
-  } else if contents is :trailer {
-    :dropped_trailer
-  } else {
-    :occupied
   }
 }
 
@@ -328,127 +267,5 @@ fn shown_as(contents: Contents) -> Status {
     :empty => :free
     :vehicle | :truck => :occupied
     :trailer => :dropped_trailer
-  }
-}
-
-// The space after the first half of a scan, after the second, after a scan of a long break, and
-// after a change of `presence`. Only claims use these.
-pub fn Space.observed(self, count: u32?, limits: Limits) -> Space {
-  var next = copy self
-  next.observe(count, limits)
-  next
-}
-
-pub fn Space.updated(self, drift: Ppb?, limits: Limits) -> Space {
-  var next = copy self
-  next.update(drift, limits)
-  next
-}
-
-pub fn Space.crossed(self, count: u32?, crossing: Crossing, limits: Limits) -> Space {
-  var next = copy self
-  next.cross(count, crossing, limits)
-  next
-}
-
-pub fn Space.retuned(self, before: Limits, after: Limits) -> Space {
-  var next = copy self
-  next.retune(before, after)
-  next
-}
-
-pub spec fn Space.has_retuned(self, was: Space, before: Limits, after: Limits) -> Bool {
-  was.retuned(before, after) returns _ and self == was.retuned(before, after)
-}
-
-pub spec fn Space.has_crossed(
-  self,
-  was: Space,
-  count: u32?,
-  crossing: Crossing,
-  limits: Limits,
-) -> Bool {
-  opaque
-
-  was.crossed(count, crossing, limits) returns _ and self == was.crossed(count, crossing, limits)
-}
-
-pub spec fn Space.has_observed(self, was: Space, count: u32?, limits: Limits) -> Bool {
-  was.observed(count, limits) returns _ and self == was.observed(count, limits)
-}
-
-// Whether this is what one whole scan makes of a space.
-pub spec fn Space.follows(self, was: Space, count: u32?, drift: Ppb?, limits: Limits) -> Bool {
-  opaque
-
-  was.observed(count, limits) returns _
-    and was.observed(count, limits).updated(drift, limits) returns _
-    and self == was.observed(count, limits).updated(drift, limits)
-}
-
-// Whether this is what any scan makes of a space. A long break only starts with a gap, and a space
-// that it interrupts takes no other scan until it ends.
-pub spec fn Space.is_after(
-  self,
-  was: Space,
-  count: u32?,
-  drift: Ppb?,
-  crossing: Crossing?,
-  limits: Limits,
-) -> Bool {
-  if crossing is some(step) {
-    @has_crossed(was, count, step, limits) and (limits.is_after_gap() or was.status is :faulty(_))
-  } else {
-    @follows(was, count, drift, limits) and not was.is_interrupted()
-  }
-}
-
-pub proof fn stays_sound(
-  was: Space,
-  now: Space,
-  count: u32?,
-  drift: Ppb?,
-  settings: Settings,
-  elapsed: Duration,
-  overrun: Duration,
-) {
-  require elapsed >= 0s and overrun >= 0s
-  require now.follows(was, count, drift, Limits.new(settings, elapsed, overrun))
-  require was.is_sound(Limits.new(settings, 0s))
-
-  claim now.is_sound(Limits.new(settings, 0s))
-  claim if was.tracker() is none { now.tracker() is none and now.status is :faulty(_) }
-  claim if was.has_sunk { now.has_sunk and now.status is :faulty(_) }
-  claim if now.is_interrupted() { was.is_interrupted() }
-
-  // The search is much shorter for one part at a time.
-  spec halfway = was.observed(count, Limits.new(settings, elapsed, overrun))
-  prove if halfway.tracker() is some(tracker) { tracker.is_near_reading(Limits.new(settings, 0s)) }
-  if now.tracker() is some(tracker) {
-    prove tracker.is_near_reading(Limits.new(settings, 0s))
-    prove tracker.is_weighed(Limits.new(settings, 0s))
-  }
-}
-
-pub proof fn crosses_soundly(
-  was: Space,
-  now: Space,
-  count: u32?,
-  crossing: Crossing,
-  settings: Settings,
-  elapsed: Duration,
-  overrun: Duration,
-) {
-  require elapsed >= 0s and overrun >= 0s
-  require now.has_crossed(was, count, crossing, Limits.new(settings, elapsed, overrun))
-  require was.is_sound(Limits.new(settings, 0s))
-
-  claim now.is_sound(Limits.new(settings, 0s))
-  claim if was.tracker() is none { now.tracker() is none }
-  claim now.has_sunk == was.has_sunk
-
-  if now.tracker() is some(tracker) {
-    prove tracker.is_near_reading(Limits.new(settings, 0s))
-    prove tracker.is_weighed(Limits.new(settings, 0s))
   }
 }
