@@ -49,7 +49,7 @@ test "a law gets past a scan that the card really gives" {
   _ = site.run(40)
   var rehearsal = copy site
   floor = Ground { level: 5_900_000, late: 0 }
-  scans = rehearsal.run(1).map(scan => BusyScan { scan, floor })
+  scans = rehearsal.run(1).map(scan => GroundScan { scan, ground: floor })
   site.pavement.pass(1s - site.detector.scan_time())
   statuses = with Card = edit site.pavement {
     stand_in_traffic(edit site.detector, 1, floor, scans)
@@ -70,7 +70,7 @@ test "the law about a long break gets past one that's really bridged, just after
   site.detector = restart(site.detector, layout, Settings {}, 5m)
   var rehearsal = copy site
   floor = Ground { level: 600_000, late: 0 }
-  scans = rehearsal.run(1).map(scan => BusyScan { scan, floor })
+  scans = rehearsal.run(1).map(scan => GroundScan { scan, ground: floor })
   site.pavement.pass(1s - site.detector.scan_time())
   statuses = with Card = edit site.pavement {
     stand_through_a_long_break(edit site.detector, 1, floor, scans)
@@ -86,10 +86,10 @@ test "the law about changes gets past a real one, in either direction" {
   var rehearsal = copy site
   rehearsal.detector.set_presence(presence)
   floor = Ground { level: 600_000, late: 0 }
-  scans = rehearsal.run(1).map(scan => ChangedScan { presence, busy: BusyScan { scan, floor } })
+  scans = rehearsal.run(1).map(scan => GroundScan { scan, ground: floor })
   site.pavement.pass(1s - site.detector.scan_time())
   statuses = with Card = edit site.pavement {
-    stand_through_changes(edit site.detector, 1, Settings {}, floor, scans)
+    stand_through_changes(edit site.detector, 1, Settings {}, floor, scans, [presence])
   }
 
   expect statuses == [:occupied] and site.detector.settings.presence == presence

@@ -102,8 +102,11 @@ proof fn step_without_a_fall(
 // One scan of one tracker: its reading if it gave a good one, and the drift that it was lent.
 pub data Adjustment { reading: Ppb?, drift: Ppb?, limits: Limits }
 
-// An occupied space never becomes free through baseline adjustment alone. So long as its own
-// readings stay within the noise, it doesn't matter what it's lent, or how often its loop fails.
+// A tracker keeps its vehicle while its own readings stay within the noise, whatever it's lent and
+// however often its loop fails. `keep_until_it_falls` has to start from a free space, and
+// `stand_all_night` from a vehicle that has stopped, with every count coming in time. This one can
+// start in the middle of a move or an outage, and lets readings fall below the first. Each scan may
+// also have any limits, and not just those that some settings give.
 pub fn adjust_baseline(edit tracker: Tracker, scans: [Adjustment], low: Ppb, high: Ppb) {
   proved require tracker.contents is not :empty
   proved require low <= tracker.motion.level <= high and low <= tracker.parked_level <= high

@@ -8,7 +8,7 @@ pub fn stand_through_a_long_break(
   edit detector: Detector,
   at: Size,
   start: Ground,
-  scans: [BusyScan],
+  scans: [GroundScan],
 ) -> List<Status> {
   proved require at < detector.size() and detector.status(at) is not :faulty(_)
   proved require space_of(detector, at).tracker() is some(tracker)
@@ -25,12 +25,12 @@ pub fn stand_through_a_long_break(
     invariant if done == 0 {
       space_of(detector, at) == first
     } else {
-      is_kept(space_of(detector, at), first, floor_after(done, start, scans), settings)
+      is_kept(space_of(detector, at), first, ground_after(done, start, scans), settings)
     }
 
     spec was = space_of(detector, at)
     if scan_lot(edit detector, at) != busy.scan { break }
-    spec floor = floor_after(done, start, scans)
+    spec floor = ground_after(done, start, scans)
     proof if done == 0 or was.is_interrupted() {
       step_into_a_break(was, space_of(detector, at), first, floor, busy, settings)
     } else {
@@ -53,15 +53,6 @@ spec fn stood_before_break(tracker: Tracker, floor: Ground, settings: Settings) 
     and floor.level - unseen <= tracker.band.reading <= floor.level + spread(settings) + unseen
 }
 
-// Whether a tracker has a vehicle, and a band that weather and traffic can't leave.
-spec fn is_standing(tracker: Tracker, floor: Ground, settings: Settings) -> Bool {
-  unseen = floor.late + (tracker.band.unseen else 0)
-  tracker.contents is not :empty
-    and tracker.band.course is :standing
-    and floor.level - unseen <= tracker.band.low
-    and tracker.band.high <= floor.level + spread(settings) + unseen
-}
-
 // Either the calibration is lost for good, or the vehicle is remembered.
 spec fn is_kept(space: Space, first: Space, floor: Ground, settings: Settings) -> Bool {
   if space.tracker() is some(tracker) {
@@ -74,20 +65,12 @@ spec fn is_kept(space: Space, first: Space, floor: Ground, settings: Settings) -
   }
 }
 
-// Whether weather, traffic and noise are all that move a loop in one scan.
-spec fn is_stood_through(first: Space, floor: Ground, busy: BusyScan, settings: Settings) -> Bool {
-  is_weather(floor, busy.floor, busy.scan, settings)
-    and if first.reading(busy.scan.count) is some(reading) {
-      is_above(busy.floor, reading, settings)
-    }
-}
-
 proof fn step_into_a_break(
   was: Space,
   now: Space,
   first: Space,
   floor: Ground,
-  busy: BusyScan,
+  busy: GroundScan,
   settings: Settings,
 ) {
   require is_next(was, now, busy.scan, settings) and is_stood_through(first, floor, busy, settings)
@@ -96,7 +79,7 @@ proof fn step_into_a_break(
     was.reads_like(first) and stood_before_break(tracker, floor, settings)
   }
 
-  claim now.status is not :free and is_kept(now, first, busy.floor, settings)
+  claim now.status is not :free and is_kept(now, first, busy.ground, settings)
 }
 
 proof fn step_after_a_break(
@@ -104,7 +87,7 @@ proof fn step_after_a_break(
   now: Space,
   first: Space,
   floor: Ground,
-  busy: BusyScan,
+  busy: GroundScan,
   settings: Settings,
 ) {
   require is_next(was, now, busy.scan, settings) and is_stood_through(first, floor, busy, settings)
@@ -115,7 +98,7 @@ proof fn step_after_a_break(
       and tracker.earlier.watch is none
   }
 
-  claim now.status is not :free and is_kept(now, first, busy.floor, settings)
+  claim now.status is not :free and is_kept(now, first, busy.ground, settings)
 }
 
 // A resumed detector has all that the saved one knew of its spaces and its scans, and its next scan

@@ -1,64 +1,57 @@
 // A change of `presence` forgets no vehicle, and one that comes after it goes by the new value.
 part of proved
 
-// One scan of a loop in a busy lot, and the `presence` that's asked for just before it.
-pub data ChangedScan { presence: Ppm, busy: BusyScan }
-
 // A standing vehicle's space is never freed, however often `presence` is changed, and to whatever.
 // Traffic is within the limit of `settings`, which may be those from before the changes. Outages,
-// breaks and borrowed drift make no difference.
+// breaks and borrowed drift make no difference. Each of `presences` is asked for just before a
+// scan.
 pub fn stand_through_changes(
   edit detector: Detector,
   at: Size,
   settings: Settings,
   start: Ground,
-  scans: [ChangedScan],
+  scans: [GroundScan],
+  presences: [Ppm],
 ) -> List<Status> {
   proved require at < detector.size() and detector.status(at) is not :faulty(_)
   proved require detector.settings.drift_per_minute == settings.drift_per_minute
   proved require space_of(detector, at).tracker() is some(tracker)
     and is_guarded(tracker, start, settings, detector.settings)
-  proved require every done, changed in scans {
-    is_stood_through(
-      space_of(detector, at),
-      floor_before(done, start, scans),
-      changed.busy,
-      settings,
-    )
-  }
+  proved require is_only_traffic(space_of(detector, at), start, scans, settings)
+  proved require presences.size == scans.size
 
   claim every status in result { status is not :free }
 
   spec first = space_of(detector, at)
   var statuses = List<Status>()
-  for done, changed in scans {
+  for done, busy in scans {
     invariant if space_of(detector, at).tracker() is some(tracker) {
       space_of(detector, at).reads_like(first)
-        and is_guarded(tracker, floor_before(done, start, scans), settings, detector.settings)
+        and is_guarded(tracker, ground_after(done, start, scans), settings, detector.settings)
     }
 
     spec earlier = space_of(detector, at)
     spec in_force = detector.settings
-    detector.set_presence(changed.presence) catch _ {}
+    detector.set_presence(presences[done]) catch _ {}
     spec was = space_of(detector, at)
     proof if detector.settings != in_force {
       step_over_a_change(
         earlier,
         was,
-        floor_before(done, start, scans),
+        ground_after(done, start, scans),
         settings,
         in_force,
         detector.settings,
       )
     }
 
-    if scan_lot(edit detector, at) != changed.busy.scan { break }
+    if scan_lot(edit detector, at) != busy.scan { break }
     proof step_after_a_change(
       was,
       space_of(detector, at),
       first,
-      floor_before(done, start, scans),
-      changed.busy,
+      ground_after(done, start, scans),
+      busy,
       settings,
       detector.settings,
     )
@@ -66,10 +59,6 @@ pub fn stand_through_changes(
   }
 
   statuses
-}
-
-spec fn floor_before(at: Int, start: Ground, scans: [ChangedScan]) -> Ground {
-  if 0 < at <= scans.size { scans[at - 1].busy.floor } else { start }
 }
 
 // Whether a vehicle is standing, and goes by no less a `presence` than that of `settings`.
@@ -104,7 +93,7 @@ proof fn step_after_a_change(
   now: Space,
   first: Space,
   floor: Ground,
-  busy: BusyScan,
+  busy: GroundScan,
   settings: Settings,
   in_force: Settings,
 ) {
@@ -116,14 +105,14 @@ proof fn step_after_a_change(
 
   claim now.status is not :free
   claim if now.tracker() is some(tracker) {
-    now.reads_like(first) and is_guarded(tracker, busy.floor, settings, in_force)
+    now.reads_like(first) and is_guarded(tracker, busy.ground, settings, in_force)
   }
 
   // The search is much shorter for one half of the scan at a time.
   if busy.scan.crossing is none {
     spec halfway = was.observed(busy.scan.count, limits_of(busy.scan, in_force))
     prove if halfway.tracker() is some(tracker) {
-      halfway.reads_like(first) and is_guarded(tracker, busy.floor, settings, in_force)
+      halfway.reads_like(first) and is_guarded(tracker, busy.ground, settings, in_force)
     }
   } else {
     prove now.status is :faulty(_)

@@ -1,12 +1,7 @@
 // A truck that stands still all night is never forgotten, whatever the temperature does.
+//
+// No other vehicle is near, and the ground is what the loop would read with no noise.
 part of proved
-
-// One scan of a loop that no other vehicle is near. `ground` is what it would read with no noise.
-pub data NightScan { scan: Scan, ground: Ground }
-
-spec fn ground_after(done: Int, start: Ground, scans: [NightScan]) -> Ground {
-  if 0 < done <= scans.size { scans[done - 1].ground } else { start }
-}
 
 // Whether a vehicle has stopped, for as little as one scan, on a loop that has seen only noise
 // since. If it's too weak for a raised `presence`, the noise has to be within its old band.
@@ -43,7 +38,7 @@ pub fn stand_all_night(
   at: Size,
   start: Ground,
   max_noise: Ppb,
-  scans: [NightScan],
+  scans: [GroundScan],
 ) -> List<Status> {
   proved require at < detector.size() and detector.status(at) is not :faulty(_)
   proved require 2 * max_noise <= noise_spread(detector.settings)
@@ -99,7 +94,7 @@ spec fn is_calm(
   space: Space,
   ground: Ground,
   max_noise: Int,
-  night: NightScan,
+  night: GroundScan,
   settings: Settings,
 ) -> Bool {
   is_in_time(night.scan, settings)
@@ -114,7 +109,7 @@ proof fn step_at_night(
   now: Space,
   ground: Ground,
   max_noise: Int,
-  night: NightScan,
+  night: GroundScan,
   settings: Settings,
 ) {
   require is_next(was, now, night.scan, settings) and was.status is not :faulty(_)

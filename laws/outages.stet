@@ -7,7 +7,7 @@ pub fn stand_through_outages(
   edit detector: Detector,
   at: Size,
   start: Ground,
-  scans: [BusyScan],
+  scans: [GroundScan],
 ) -> List<Status> {
   proved require at < detector.size()
     and is_parked(space_of(detector, at), start, detector.settings)
@@ -22,7 +22,7 @@ pub fn stand_through_outages(
     // Either the calibration is lost for good, or the vehicle is remembered.
     invariant if space_of(detector, at).tracker() is some(tracker) {
       space_of(detector, at).reads_like(first)
-        and is_remembered(tracker, first.status, floor_after(done, start, scans), settings)
+        and is_remembered(tracker, first.status, ground_after(done, start, scans), settings)
     }
 
     spec was = space_of(detector, at)
@@ -31,7 +31,7 @@ pub fn stand_through_outages(
       was,
       space_of(detector, at),
       first,
-      floor_after(done, start, scans),
+      ground_after(done, start, scans),
       busy,
       settings,
     )
@@ -41,15 +41,12 @@ pub fn stand_through_outages(
   statuses
 }
 
-// Whether a tracker still knows its vehicle, and has a band that weather and traffic can't leave.
+// Whether a vehicle is standing, and is still taken for what it was.
 spec fn is_remembered(tracker: Tracker, status: Status, floor: Ground, settings: Settings) -> Bool {
-  unseen = floor.late + (tracker.band.unseen else 0)
-  tracker.is_recognized(Limits.new(settings, 0s))
+  is_standing(tracker, floor, settings)
+    and tracker.is_recognized(Limits.new(settings, 0s))
     and tracker.earlier.watch is none
     and status == status_of(tracker.contents)
-    and tracker.band.course is :standing
-    and floor.level - unseen <= tracker.band.low
-    and tracker.band.high <= floor.level + spread(settings) + unseen
 }
 
 proof fn step_through_outages(
@@ -57,29 +54,25 @@ proof fn step_through_outages(
   now: Space,
   first: Space,
   floor: Ground,
-  busy: BusyScan,
+  busy: GroundScan,
   settings: Settings,
 ) {
   require is_next(was, now, busy.scan, settings)
-  require is_weather(floor, busy.floor, busy.scan, settings)
-  require if first.reading(busy.scan.count) is some(reading) {
-    is_above(busy.floor, reading, settings)
-  }
-
+  require is_stood_through(first, floor, busy, settings)
   require if was.tracker() is some(tracker) {
     was.reads_like(first) and is_remembered(tracker, first.status, floor, settings)
   }
 
   claim now.status == first.status or now.status is :faulty(_)
   claim if now.tracker() is some(tracker) {
-    now.reads_like(first) and is_remembered(tracker, first.status, busy.floor, settings)
+    now.reads_like(first) and is_remembered(tracker, first.status, busy.ground, settings)
   }
 
   // The search is much shorter for one half of the scan at a time.
   if busy.scan.crossing is none {
     spec halfway = was.observed(busy.scan.count, limits_of(busy.scan, settings))
     prove if halfway.tracker() is some(tracker) {
-      halfway.reads_like(first) and is_remembered(tracker, first.status, busy.floor, settings)
+      halfway.reads_like(first) and is_remembered(tracker, first.status, busy.ground, settings)
     }
   } else {
     prove now.status is :faulty(_)

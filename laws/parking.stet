@@ -2,16 +2,16 @@
 part of proved
 
 // How much less the weather did in one scan than it might have. The band closes in by this much.
-spec fn lull_in(busy: BusyScan, floor: Ground, settings: Settings) -> Int {
-  reach(floor, busy.floor, busy.scan, settings) - (busy.floor.level - floor.level).abs()
+spec fn lull_in(busy: GroundScan, floor: Ground, settings: Settings) -> Int {
+  reach(floor, busy.ground, busy.scan, settings) - (busy.ground.level - floor.level).abs()
 }
 
-spec fn lull(at: Int, start: Ground, scans: [BusyScan], settings: Settings) -> Int {
+spec fn lull(at: Int, start: Ground, scans: [GroundScan], settings: Settings) -> Int {
   if not 0 <= at < scans.size { return 0 }
-  lull_in(scans[at], floor_after(at, start, scans), settings)
+  lull_in(scans[at], ground_after(at, start, scans), settings)
 }
 
-spec fn micros_in(scans: [BusyScan]) -> Int { scans.sum(busy => busy.scan.elapsed.micros()) }
+spec fn micros_in(scans: [GroundScan]) -> Int { scans.sum(busy => busy.scan.elapsed.micros()) }
 
 // The longest that it takes to end a move and to recognize a trailer: 90 s by default.
 spec fn micros_to_park(settings: Settings) -> Int {
@@ -33,7 +33,7 @@ pub fn come_to_rest(
   edit detector: Detector,
   at: Size,
   start: Ground,
-  scans: [BusyScan],
+  scans: [GroundScan],
   closing: Size,
   overrun: Wait,
 ) -> List<Status> {
@@ -57,7 +57,7 @@ pub fn come_to_rest(
 
   claim if result.size == scans.size
       and every status in result { status is :occupied | :dropped_trailer } {
-    is_parked(space_of(detector, at), floor_after(scans.size, start, scans), detector.settings)
+    is_parked(space_of(detector, at), ground_after(scans.size, start, scans), detector.settings)
   }
 
   spec first = space_of(detector, at)
@@ -79,7 +79,7 @@ pub fn come_to_rest(
 
     invariant is_settling(
       space_of(detector, at),
-      floor_after(done, start, scans),
+      ground_after(done, start, scans),
       excess,
       calm,
       settings,
@@ -93,7 +93,7 @@ pub fn come_to_rest(
     proof step_to_rest(
       was,
       space_of(detector, at),
-      floor_after(done, start, scans),
+      ground_after(done, start, scans),
       excess,
       calm,
       least,
@@ -143,21 +143,20 @@ proof fn step_to_rest(
   excess: Int,
   calm: Int,
   least: Int,
-  busy: BusyScan,
+  busy: GroundScan,
   settings: Settings,
 ) {
   spec left = max(excess - lull_in(busy, floor, settings), 0)
   spec later = calm + busy.scan.elapsed.micros()
 
   require is_next(was, now, busy.scan, settings) and now.status is :occupied | :dropped_trailer
-  require is_in_time(busy.scan, settings) and is_weather(floor, busy.floor, busy.scan, settings)
-  require was.reading(busy.scan.count) is some(reading) and is_above(busy.floor, reading, settings)
+  require is_read_in_time(was, busy.scan, settings) and is_stood_through(was, floor, busy, settings)
   require least <= calm and least <= -busy.scan.overrun.micros()
   require excess >= 0 and is_settling(was, floor, excess, calm, settings)
 
-  claim now.reads_like(was) and is_settling(now, busy.floor, left, least, settings)
+  claim now.reads_like(was) and is_settling(now, busy.ground, left, least, settings)
   claim if excess == 0 and later <= (100_000h).micros() {
-    is_settling(now, busy.floor, left, later, settings)
+    is_settling(now, busy.ground, left, later, settings)
   }
 
   // The search is much shorter for one half of the scan at a time.
@@ -166,10 +165,10 @@ proof fn step_to_rest(
   spec halfway = was.observed(busy.scan.count, limits_of(busy.scan, settings))
   prove not halfway.has_fault() and halfway.reads_like(was)
   prove halfway.tracker() is some(tracker)
-    and is_closing(tracker, busy.floor, left, least, settings)
+    and is_closing(tracker, busy.ground, left, least, settings)
   prove if excess == 0 and later <= (100_000h).micros() {
     halfway.tracker() is some(tracker) and tracker.band.calm_for.micros() >= later
   }
 
-  prove now.tracker() is some(tracker) and is_closing(tracker, busy.floor, left, least, settings)
+  prove now.tracker() is some(tracker) and is_closing(tracker, busy.ground, left, least, settings)
 }

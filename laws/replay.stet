@@ -14,6 +14,14 @@ pub data Scan { elapsed: Wait, overrun: Wait, count: u32?, drift: Ppb?, crossing
 // in a scan's overrun, and `late` is how far weather can go in the part of it that came first.
 pub data Ground { level: Ppb, late: Size }
 
+// One scan of one loop, and where the weather had taken it. Each law says how far its readings may
+// be from that.
+pub data GroundScan { scan: Scan, ground: Ground }
+
+spec fn ground_after(done: Int, start: Ground, scans: [GroundScan]) -> Ground {
+  if 0 < done <= scans.size { scans[done - 1].ground } else { start }
+}
+
 spec fn limits_of(scan: Scan, settings: Settings) -> Limits {
   Limits.new(settings, scan.elapsed, scan.overrun)
 }

@@ -88,7 +88,7 @@ pub fn never_sink_in_weather(
   edit detector: Detector,
   at: Size,
   start: Ground,
-  scans: [BusyScan],
+  scans: [GroundScan],
 ) -> List<Status> {
   proved require at < detector.size()
   proved require not space_of(detector, at).has_sunk
@@ -107,7 +107,7 @@ pub fn never_sink_in_weather(
   var statuses = List<Status>()
   for done, busy in scans {
     // The highest free reading stays within traffic of a floor that moves with the weather.
-    invariant is_afloat(space_of(detector, at), first, floor_after(done, start, scans), settings)
+    invariant is_afloat(space_of(detector, at), first, ground_after(done, start, scans), settings)
 
     spec was = space_of(detector, at)
     if scan_lot(edit detector, at) != busy.scan { break }
@@ -115,7 +115,7 @@ pub fn never_sink_in_weather(
       was,
       space_of(detector, at),
       first,
-      floor_after(done, start, scans),
+      ground_after(done, start, scans),
       busy,
       settings,
     )
@@ -139,14 +139,11 @@ proof fn step_afloat(
   now: Space,
   first: Space,
   floor: Ground,
-  busy: BusyScan,
+  busy: GroundScan,
   settings: Settings,
 ) {
   require is_next(was, now, busy.scan, settings) and is_afloat(was, first, floor, settings)
-  require is_weather(floor, busy.floor, busy.scan, settings)
-  require if first.reading(busy.scan.count) is some(reading) {
-    is_above(busy.floor, reading, settings)
-  }
+  require is_stood_through(first, floor, busy, settings)
 
-  claim is_afloat(now, first, busy.floor, settings)
+  claim is_afloat(now, first, busy.ground, settings)
 }
