@@ -47,8 +47,7 @@ pub fn Doubt.crawl(edit self, limits: Limits) { @of_move += limits.drift }
 // Adds the overrun of a scan whose reading has to be weighed as it is.
 pub fn Doubt.read_late(edit self, slack: Ppb) { @of_baseline += slack }
 
-// Notes that the loop has stopped after a gap. Whatever the baseline was then corrected by is
-// known.
+// Notes that the loop has stopped after a gap, and how far the baseline is being raised to fit it.
 pub fn Doubt.add_gap(edit self, correction: Ppb, limits: Limits) {
   @cooling += @of_baseline + limits.slack + correction
 }
