@@ -79,6 +79,13 @@ pub fn Earlier.retune(
 
 // Gives up each value that's no longer needed, before `reading` is taken in.
 pub fn Earlier.catch_up(edit self, here: Vehicle?, edit band: Band, reading: Ppb, limits: Limits) {
+  // It only ever gives values up, and never widens a standing vehicle's band.
+  claim @for_band is none or @for_band == old @for_band
+  claim @for_move is none or @for_move == old @for_move
+  claim @watch is none or @watch == old @watch
+  claim band.low >= old band.low
+  claim if band.course is :standing or old @for_move is none { band.high <= old band.high }
+
   if here is none or (band.course is :standing and not band.has_dipped()) { @for_move = none }
   if @for_band is some(presence) and not needs_width(presence, here, band, limits) {
     @release_band(edit band, limits)

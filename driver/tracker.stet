@@ -171,6 +171,27 @@ pub fn Tracker.update(edit self, drift: Ppb?, limits: Limits) {
     @motion.level - @baseline < limits.presence
   }
 
+  // The two parts of being sound that this has to keep, or bring about.
+  claim if (old self).is_near_reading(limits) { @is_near_reading(limits) }
+  claim if (old self).is_observed() { @is_weighed(limits) }
+
+  // While the loop is moving, it only looks for an arrival.
+  claim if (old self).is_moving(limits) {
+    @motion.movement is :moving
+      and @motion.is_suspect == old @motion.is_suspect
+      and (@motion.still_for == old @motion.still_for or @motion.still_for == -limits.stall)
+      and (@band.calm_for == old @band.calm_for or @band.calm_for == -limits.stall)
+  }
+
+  // Under a vehicle that stays, the band is at most put to rest.
+  claim if old @contents is not :empty
+      and @contents is not :empty
+      and (old self).is_near_reading(limits)
+      and limits.stillness < limits.presence {
+    @band.calm_for == old @band.calm_for
+      and (@band == old @band or (@band.low == @band.reading and @band.high == @band.reading))
+  }
+
   if drift is none and @crawls_in_scan(limits) { @doubt.crawl(limits) }
   if @motion.movement is :resting(own) {
     @drift_by(if @may_be_crawling(limits) { drift } else { drift else own }, limits)

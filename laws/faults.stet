@@ -153,6 +153,10 @@ proof fn step_while_faulty(
   if scan.crossing is none {
     spec halfway = was.observed(scan.count, limits_of(scan, settings))
     prove is_waiting(halfway, first, scan.count, later)
+  } else if not now.is_interrupted() and now.tracker() is some(tracker) {
+    prove tracker.motion.is_suspect and tracker.motion.movement is :moving
+    prove now.reads_like(first)
+    prove tracker.band.is_stale() or first.reading(scan.count) == tracker.band.reading
   }
 }
 

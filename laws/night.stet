@@ -128,5 +128,22 @@ proof fn step_at_night(
 
   spec halfway = was.observed(night.scan.count, limits_of(night.scan, settings))
   prove not halfway.has_fault() and halfway.reads_like(was)
-  prove halfway.tracker() is some(tracker) and has_stopped(tracker, night.ground, max_noise)
+  prove halfway.tracker() is some(tracker) and was.tracker()?.contents == tracker.contents
+  if halfway.tracker() is some(tracker) and was.tracker() is some(before) {
+    spec margin = max_noise + night.ground.late
+    prove tracker.earlier.watch is none or tracker.earlier.watch == before.earlier.watch
+    prove was.reading(night.scan.count) == tracker.band.reading
+    prove not before.band.is_stale()
+    if before.band.course is :standing {
+      prove tracker.band.high <= night.ground.level + margin or tracker.band.course is not :standing
+      prove tracker.band.course is :standing
+      prove night.ground.level - margin <= tracker.band.low
+    } else {
+      prove tracker.band.course is not :standing
+    }
+
+    prove tracker.motion.movement is not :moving
+    prove tracker.motion.advance <= night.ground.late
+    prove has_stopped(tracker, night.ground, max_noise)
+  }
 }

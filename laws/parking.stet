@@ -166,6 +166,13 @@ proof fn step_to_rest(
   prove not halfway.has_fault() and halfway.reads_like(was)
   prove halfway.tracker() is some(tracker)
     and is_closing(tracker, busy.ground, left, least, settings)
+  spec limits = limits_of(busy.scan, settings)
+  prove if excess == 0
+      and was.tracker() is some(earlier)
+      and was.reading(busy.scan.count) is some(reading) {
+    (reading - earlier.band.reading).abs() <= limits.sway + limits.drift + limits.slack
+  }
+
   prove if excess == 0 and later <= (100_000h).micros() {
     halfway.tracker() is some(tracker) and tracker.band.calm_for.micros() >= later
   }

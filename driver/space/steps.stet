@@ -95,6 +95,7 @@ pub proof fn stays_sound(
   // The search is much shorter for one part at a time.
   spec halfway = was.observed(count, Limits.new(settings, elapsed, overrun))
   prove if halfway.tracker() is some(tracker) { tracker.is_near_reading(Limits.new(settings, 0s)) }
+  prove if halfway.tracker() is some(tracker) { tracker.is_observed() }
   if now.tracker() is some(tracker) {
     prove tracker.is_near_reading(Limits.new(settings, 0s))
     prove tracker.is_weighed(Limits.new(settings, 0s))

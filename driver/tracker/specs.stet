@@ -19,20 +19,30 @@ pub spec fn Tracker.is_near_reading(self, limits: Limits) -> Bool {
 // An empty loop has no vehicle's signal, once it has been read with this `presence`. One that has
 // stopped has nothing left to decide.
 pub spec fn Tracker.is_weighed(self, limits: Limits) -> Bool {
-  (if @contents is :empty {
-    (@band.is_stale()
+  @fits_contents()
+    and (if @contents is :empty {
+      @band.is_stale()
         or @earlier.for_band is not none
-        or @motion.level - @baseline < limits.presence)
-      and @pending.before_outage is none
-  } else {
-    @remainder.leaving is none
-  })
+        or @motion.level - @baseline < limits.presence
+    })
     and if not @is_moving(limits) {
-      @doubt.of_baseline == 0
-        and @pending.before_gap is none
-        and @pending.before_outage is none
+      @is_decided()
         and (@contents is :empty or @baseline <= min(@band.high, @band.reading + limits.sway))
     }
+}
+
+// Only a vehicle's outage is noted, and only an empty loop has a vehicle that's leaving.
+pub spec fn Tracker.fits_contents(self) -> Bool {
+  if @contents is :empty { @pending.before_outage is none } else { @remainder.leaving is none }
+}
+
+pub spec fn Tracker.is_decided(self) -> Bool {
+  @doubt.of_baseline == 0 and @pending.before_gap is none and @pending.before_outage is none
+}
+
+// What `update` needs of a tracker. A loop at rest isn't weighed, so it can have nothing to decide.
+pub spec fn Tracker.is_observed(self) -> Bool {
+  @fits_contents() and if @motion.movement is :resting(_) { @is_decided() }
 }
 
 // Whether there's a vehicle whose load fits what it's taken for.
