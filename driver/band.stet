@@ -29,7 +29,8 @@ pub fn Band.observe(edit self, reading: Ppb, sway: Margin, limits: Limits) {
   weather = limits.drift + (@unseen else 0)
 
   // A band that an earlier `presence` keeps wide can hold a jump, but isn't calm in it.
-  is_jump = (reading - @reading).abs() > limits.sway + limits.drift + limits.slack
+  is_jump =
+    sway > limits.sway and (reading - @reading).abs() > limits.sway + limits.drift + limits.slack
   @reading = reading
   @high = max(@high - weather, reading)
   @low = min(@low + weather, reading)

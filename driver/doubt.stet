@@ -19,10 +19,6 @@ pub data Doubt {
 
   // This lasts for a truck's whole stay. It's `of_move`, added up over the moves that were weighed.
   of_load: Ppb = 0,
-
-  // Whether the readings can't tell a vehicle's move from the weather. It's never cleared, since
-  // the space loses its calibration in the same scan.
-  is_disputed: Bool = false,
 }
 
 // Adds a scan in which the loop's own reading says nothing of the weather.
@@ -70,11 +66,9 @@ pub fn Doubt.forget_gaps(edit self) { @cooling = 0 }
 // Forgets the weather in the load, once there's no truck that could leave a trailer behind.
 pub fn Doubt.forget_load(edit self) { @of_load = 0 }
 
-pub fn Doubt.dispute(edit self) { @is_disputed = true }
-
 // Whether the weather may now be hiding a vehicle, or imitating one.
 pub fn Doubt.is_too_great(self, limits: Limits) -> Bool {
-  @of_baseline + limits.doubt_to_come() > limits.max_doubt + @grace or @is_disputed
+  @of_baseline + limits.doubt_to_come() > limits.max_doubt + @grace
 }
 
 // How much of its grace the loop has used. No decision may depend on that much of a signal.

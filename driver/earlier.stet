@@ -4,7 +4,8 @@
 // free the space of one that was here already, or miss its going. So such a vehicle keeps a higher
 // value for what counts as traffic, and a lower one for what counts as gone. It can have both.
 //
-// `retune` starts keeping a value, at the change. `catch_up` gives it up, before a later reading.
+// `keep_band` and `keep_for` start keeping a value, at the change. `catch_up` and `release` give it
+// up, before a later reading.
 import ./band { Band }
 import ./limits { Limits, Margin, Ppb, departure_at, sway_at }
 import ./watch { Watch }
@@ -29,6 +30,9 @@ fn Vehicle.is_faint_at(self, presence: Margin) -> Bool { @load < departure_at(pr
 
 fn Vehicle.is_unweighed(self, band: Band) -> Bool { band.course is not :standing and @is_moving }
 
+// Nearly every scan finds nothing kept.
+pub fn Earlier.is_empty(self) -> Bool { @for_band is none and @for_move is none and @watch is none }
+
 // How much traffic and noise the band holds.
 pub fn Earlier.band_sway(self, limits: Limits) -> Margin {
   if @for_band is some(presence) { sway_at(presence) } else { limits.sway }
@@ -45,25 +49,23 @@ pub fn Earlier.lowest(self, limits: Limits) -> Margin {
   min(kept, limits.presence)
 }
 
-// Notes a change of `presence`.
-pub fn Earlier.retune(
+// Notes a change of `presence` on any loop.
+pub fn Earlier.keep_band(edit self, before: Limits) { @for_band = @for_band else before.presence }
+
+// Notes what else the change means for a vehicle that's here.
+pub fn Earlier.keep_for(
   edit self,
-  here: Vehicle?,
+  vehicle: Vehicle,
   band: Band,
   baseline: Ppb,
   before: Limits,
   after: Limits,
 ) {
-  presence = @for_band else before.presence
-  @for_band = presence
-  vehicle = here else return
-
-  // A fall that's more than noise may be the start of a move, though it's still within the band.
-  has_begun = band.course is not :standing or band.high - band.reading > before.stillness / 2
-  if after.presence > before.presence and has_begun {
+  if after.presence > before.presence and is_under_way(band, before) {
     @for_move = min(@for_move else before.presence, before.presence)
   }
 
+  presence = @for_band else before.presence
   if after.presence > presence
       and (vehicle.is_faint_at(after.presence) or @is_load_open(vehicle, band)) {
     // The baseline may not yet have followed traffic that has gone, or a stall's cooling.
@@ -77,8 +79,25 @@ pub fn Earlier.retune(
   }
 }
 
-// Gives up each value that's no longer needed, before `reading` is taken in.
-pub fn Earlier.catch_up(edit self, here: Vehicle?, edit band: Band, reading: Ppb, limits: Limits) {
+// A fall that's more than noise may be the start of a move, though it's still within the band.
+fn is_under_way(band: Band, limits: Limits) -> Bool {
+  band.course is not :standing or band.high - band.reading > limits.stillness / 2
+}
+
+// Gives up every value, on an empty loop.
+pub fn Earlier.release(edit self, edit band: Band, limits: Limits) {
+  if @for_band is not none { band.fit(limits.sway) }
+  self = Earlier {}
+}
+
+// Gives up each value that a vehicle no longer needs, before `reading` is taken in.
+pub fn Earlier.catch_up(
+  edit self,
+  vehicle: Vehicle,
+  edit band: Band,
+  reading: Ppb,
+  limits: Limits,
+) {
   // It only ever gives values up, and never widens a standing vehicle's band.
   claim @for_band is none or @for_band == old @for_band
   claim @for_move is none or @for_move == old @for_move
@@ -86,20 +105,19 @@ pub fn Earlier.catch_up(edit self, here: Vehicle?, edit band: Band, reading: Ppb
   claim band.low >= old band.low
   claim if band.course is :standing or old @for_move is none { band.high <= old band.high }
 
-  if here is none or (band.course is :standing and not band.has_dipped()) { @for_move = none }
-  if @for_band is some(presence) and not needs_width(presence, here, band, limits) {
+  if band.course is :standing and not band.has_dipped() { @for_move = none }
+  if @for_band is some(presence) and not needs_width(presence, vehicle, band, limits) {
     @release_band(edit band, limits)
   }
 
-  if @watch is some(watch) and not @needs_watch(watch, here, band, reading, limits) {
+  if @watch is some(watch) and not @needs_watch(watch, vehicle, band, reading, limits) {
     @watch = none
   }
 }
 
 // Traffic that a higher value allowed may still be on the loop, and its going mustn't pass for the
 // vehicle's. That's over once a move has left what that value would take for a departure.
-fn needs_width(presence: Margin, here: Vehicle?, band: Band, limits: Limits) -> Bool {
-  vehicle = here else return false
+fn needs_width(presence: Margin, vehicle: Vehicle, band: Band, limits: Limits) -> Bool {
   presence > limits.presence
     and (band.course is :standing or vehicle.is_moving or not vehicle.is_faint_at(presence))
 }
@@ -116,12 +134,11 @@ fn Earlier.release_band(edit self, edit band: Band, limits: Limits) {
 fn Earlier.needs_watch(
   self,
   watch: Watch,
-  here: Vehicle?,
+  vehicle: Vehicle,
   band: Band,
   reading: Ppb,
   limits: Limits,
 ) -> Bool {
-  vehicle = here else return false
   if band.course is :standing and watch.is_crowded(reading, vehicle.load) { return false }
   vehicle.is_faint_at(@for_band else limits.presence) or @is_load_open(vehicle, band)
 }

@@ -7,9 +7,12 @@ const checksum_size = 8
 
 pub type Flaw = damaged | other_format
 
-pub fn seal(contents: [u8]) -> List<u8> {
-  var sealed = concat([header, contents])
-  sealed.put_le64(checksum(contents))
+// `write` appends the contents in place, which saves copying a large lot's.
+pub fn seal(write: fn(edit List<u8>)) -> List<u8> {
+  var sealed = copy header.bytes
+  write(edit sealed)
+  sum = checksum(sealed[header.size..])
+  sealed.put_le64(sum)
   sealed
 }
 

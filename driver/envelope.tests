@@ -1,9 +1,11 @@
+fn sealing(contents: [u8]) -> List<u8> { seal((edit out) => out.extend(contents)) }
+
 test "what's sealed opens as it was" (contents: List<u8>) {
-  expect open(seal(contents)) == contents
+  expect open(sealing(contents)) == contents
 }
 
 test "a seal that's cut short, added to or changed in any byte is damaged" {
-  sealed = seal("some contents")
+  sealed = sealing("some contents")
   for at in 0..sealed.size {
     expect open(sealed[..at]) fails :damaged
     for flips in 1..=255 {

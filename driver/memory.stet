@@ -31,7 +31,9 @@ pub data Memory {
 
 Memory is Bytes
 
-pub fn Memory.encode(self) -> List<u8> { envelope.seal(bytes.encode(self)) }
+pub fn Memory.encode(self) -> List<u8> {
+  envelope.seal((edit out) => bytes.encode_to(self, edit out))
+}
 
 pub fn Memory.decode(saved: [u8]) -> Memory fails ResumeError {
   claim never panics

@@ -47,6 +47,9 @@ pub type Tracker {
   pub readonly pending: Pending = Pending {},
   // The weather that nothing measured.
   pub readonly doubt: Doubt = Doubt {},
+  // Whether the readings can't tell a vehicle's move from the weather. It's never cleared, since
+  // the space loses its calibration in the same scan.
+  is_disputed: Bool = false,
   // What's on a free loop, and too weak to count.
   remainder: Remainder = Remainder {},
   // What's kept of earlier values of `presence`.
@@ -58,23 +61,30 @@ pub fn Tracker.new() -> Tracker { Tracker {} }
 
 // Notes a change of `presence`. Nothing is decided until the loop is next read.
 pub fn Tracker.retune(edit self, before: Limits, after: Limits) {
-  @earlier.retune(@vehicle(after), @band, @baseline, before, after)
+  @earlier.keep_band(before)
   @motion.retune(@band.reading, after)
 
-  if after.presence < before.presence and @contents is :empty and not @band.is_stale() {
+  if @contents is not :empty {
+    vehicle = @vehicle(after)
+    @earlier.keep_for(vehicle, @band, @baseline, before, after)
+    if not vehicle.is_moving { @baseline = min(@baseline, @band.top(after)) }
+  } else if after.presence < before.presence and not @band.is_stale() {
     @remainder.uncover(edit @baseline, @motion.level, @band, before)
-  } else if @contents is not :empty and not @is_moving(after) {
-    @baseline = min(@baseline, @band.top(after))
   }
 }
 
 // Gives up what's kept of an earlier `presence`, as far as that can't lose track of a vehicle.
-pub fn Tracker.catch_up(edit self, reading: Ppb, limits: Limits) {
-  @earlier.catch_up(@vehicle(limits), edit @band, reading, limits)
+pub inline fn Tracker.catch_up(edit self, reading: Ppb, limits: Limits) {
+  if @earlier.is_empty() { return }
+  if @contents is :empty {
+    @earlier.release(edit @band, limits)
+  } else {
+    @earlier.catch_up(@vehicle(limits), edit @band, reading, limits)
+  }
 }
 
-fn Tracker.vehicle(self, limits: Limits) -> Vehicle? {
-  if @contents is :empty { none } else { Vehicle { load: @load, is_moving: @is_moving(limits) } }
+fn Tracker.vehicle(self, limits: Limits) -> Vehicle {
+  Vehicle { load: @load, is_moving: @is_moving(limits) }
 }
 
 pub fn Tracker.observe(edit self, reading: Ppb, limits: Limits) {
@@ -85,9 +95,7 @@ pub fn Tracker.observe(edit self, reading: Ppb, limits: Limits) {
   was_standing = @band.course is :standing
   if @band.is_stale() { @motion.restart(reading, limits) } else { @motion.observe(reading, limits) }
 
-  // A stall that's too short for a gap counts as one if the loop moved in it.
-  is_gap = limits.is_after_gap() or (limits.is_after_stall() and @motion.movement is :moving)
-  if is_gap and not was_standing {
+  if not was_standing and @has_had_gap(limits) {
     @pending.before_gap = @pending.before_gap else (@band.reading - @baseline)
   }
 
@@ -108,6 +116,11 @@ pub fn Tracker.observe(edit self, reading: Ppb, limits: Limits) {
   } else {
     @remainder.uncover_if_steady(edit @baseline, @motion, @band, limits)
   }
+}
+
+// A stall that's too short for a gap counts as one if the loop moved in it.
+fn Tracker.has_had_gap(self, limits: Limits) -> Bool {
+  limits.is_after_gap() or (limits.is_after_stall() and @motion.movement is :moving)
 }
 
 // Whether a still, empty loop has risen by a vehicle's signal since its last reading. It takes a
@@ -157,10 +170,10 @@ pub fn Tracker.is_below_empty(self, reading: Ppb, limits: Limits) -> Bool {
 }
 
 // Whether weather that the driver couldn't follow may now be hiding a vehicle, or imitating one.
-pub fn Tracker.is_lost(self, limits: Limits) -> Bool { @doubt.is_too_great(limits) }
+pub fn Tracker.is_lost(self, limits: Limits) -> Bool { @doubt.is_too_great(limits) or @is_disputed }
 
 // Moves the baseline by this scan's drift, if anything is known of it, and decides what's here.
-pub fn Tracker.update(edit self, drift: Ppb?, limits: Limits) {
+pub inline fn Tracker.update(edit self, drift: Ppb?, limits: Limits) {
   // Whatever the drift, a space is only given up when its own loop has left the band, and fallen.
   claim if old @contents is not :empty and @contents is :empty {
     @motion.level < old @parked_level - limits.stillness and old @band.course is not :standing

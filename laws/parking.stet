@@ -178,4 +178,17 @@ proof fn step_to_rest(
   }
 
   prove now.tracker() is some(tracker) and is_closing(tracker, busy.ground, left, least, settings)
+  if excess == 0 and later <= (100_000h).micros() and now.tracker() is some(tracker) {
+    prove tracker.band.calm_for.micros() >= later
+    if later >= micros_to_park(settings) {
+      prove tracker.band.course is :standing
+      prove tracker.is_recognized(Limits.new(settings, 0s))
+      prove now.is_sound(Limits.new(settings, 0s)) by {
+        space.stays_sound(
+          was, now, busy.scan.count, busy.scan.drift, settings, busy.scan.elapsed,
+          busy.scan.overrun,
+        )
+      }
+    }
+  }
 }

@@ -44,7 +44,7 @@ pub Tracker is StandIn {
       before_outage: @pending.before_outage,
       before_gap: @pending.before_gap,
       unseen_cooling: @doubt.cooling,
-      is_disputed: @doubt.is_disputed,
+      is_disputed: @is_disputed,
       leaving: @remainder.leaving,
       ignored: @remainder.ignored,
       faint: @earlier.watch,
@@ -75,8 +75,8 @@ pub Tracker is StandIn {
         of_move: saved.move_doubt,
         cooling: saved.unseen_cooling,
         of_load: saved.load_doubt,
-        is_disputed: saved.is_disputed,
       },
+      is_disputed: saved.is_disputed,
       remainder: Remainder { leaving: saved.leaving, ignored: saved.ignored },
       earlier: Earlier {
         for_band: saved.band.former,
@@ -91,7 +91,7 @@ pub Tracker is StandIn {
 pub fn Tracker.is_valid(self, limits: Limits) -> Bool {
   claim result == (@is_bounded() and @is_sound(limits))
 
-  if not @is_bounded() or @doubt.is_disputed { return false }
+  if not @is_bounded() or @is_disputed { return false }
 
   reading = @band.reading
   width = @earlier.band_sway(limits) + @band.slack

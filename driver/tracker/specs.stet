@@ -3,7 +3,7 @@ part of tracker
 
 // What holds of every tracker between two scans.
 pub spec fn Tracker.is_sound(self, limits: Limits) -> Bool {
-  @is_near_reading(limits) and @is_weighed(limits) and not @doubt.is_disputed
+  @is_near_reading(limits) and @is_weighed(limits) and not @is_disputed
 }
 
 // The level and the band stay close to the last reading.

@@ -11,7 +11,7 @@ fn Tracker.weigh_or_wait(edit self, limits: Limits) {
 fn Tracker.weigh(edit self, limits: Limits) {
   if @pending.before_outage is some(before) { @judge_outage(before, limits) }
   @update_load(limits)
-  if @depends_on_weather(limits) { @doubt.dispute() }
+  if @depends_on_weather(limits) { @is_disputed = true }
   if @has_departed(limits) { @depart(limits) }
   if @band.course is :falling { @remainder.follow_down(edit @baseline, @motion.level) }
   if @band.course is not :standing { @update_parked_level(limits) }
@@ -28,7 +28,7 @@ fn Tracker.judge_outage(edit self, before: Ppb, limits: Limits) {
   if step <= @doubt.of_baseline + @earlier.vehicle_sway(limits) {
     @band.rest()
   } else if @band.course is :standing {
-    @doubt.dispute()
+    @is_disputed = true
   }
 }
 
