@@ -58,18 +58,28 @@ test "a law gets past a scan that the card really gives" {
   expect statuses == [:occupied]
 }
 
+fn check_that_it_stood(detector: Detector, floor: Ground) {
+  tested claim space_of(detector, 1).tracker() is some(tracker)
+    and stood_before_break(tracker, floor, detector.settings)
+}
+
 test "the law about a long break gets past one that's really bridged, just after a vehicle stopped" {
   layout = Layout.grid(1, 5)
   var site = Site { detector: Detector.new(layout), pavement: Pavement.new(layout) }
   _ = site.run(1)
   for at in 0..5 { site.detector.calibrate(at) }
   _ = site.run(40)
-  site.pavement.spaces[1].metal_ppm = 700.0
-  _ = site.run(4)
 
-  site.detector = restart(site.detector, layout, Settings {}, 5m)
+  // A truck that's still watched after a raise is covered too.
+  (ppm, presence) = each((700, 600), (6_000, 1_200))
+  site.pavement.spaces[1].metal_ppm = F64(ppm)
+  _ = site.run(4)
+  site.detector.set_presence(presence)
+
+  site.detector = restart(site.detector, layout, Settings { presence }, 5m)
   var rehearsal = copy site
-  floor = Ground { level: 600_000, late: 0 }
+  floor = Ground { level: (ppm - 100) * 1_000, late: 0 }
+  check_that_it_stood(site.detector, floor)
   scans = rehearsal.run(1).map(scan => GroundScan { scan, ground: floor })
   site.pavement.pass(1s - site.detector.scan_time())
   statuses = with Card = edit site.pavement {

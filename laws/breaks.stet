@@ -44,13 +44,30 @@ pub fn stand_through_a_long_break(
 }
 
 // Whether a vehicle has no move still to be weighed, and its last reading was above `floor` by no
-// more than traffic, apart from the weather since. `stand_through_changes` has a faint one.
+// more than traffic, apart from the weather since.
 spec fn stood_before_break(tracker: Tracker, floor: Ground, settings: Settings) -> Bool {
   unseen = floor.late + (tracker.band.unseen else 0)
   tracker.contents is not :empty
-    and tracker.earlier.watch is none
+    and is_not_faint(tracker, settings)
     and (tracker.band.course is :standing or not tracker.is_moving(Limits.new(settings, 0s)))
     and floor.level - unseen <= tracker.band.reading <= floor.level + spread(settings) + unseen
+}
+
+// A raise has every moving vehicle watched until its move is over, but one that's strong enough
+// can't turn out to be faint. The end of a move may still correct its load by `presence`.
+// `stand_through_changes` has a faint one.
+spec fn is_not_faint(tracker: Tracker, settings: Settings) -> Bool {
+  presence = settings.presence * 1_000
+  correction = if tracker.band.course is :standing { 0 } else { presence }
+  tracker.earlier.watch is none
+    or tracker.load - correction >= max(tracker.earlier.for_band else 0, presence) * 2 / 3
+}
+
+// Whether a vehicle is standing, and any watch on it is sure to end before its next reading counts.
+spec fn is_clear_of_watch(tracker: Tracker, floor: Ground, settings: Settings) -> Bool {
+  is_standing(tracker, floor, settings)
+    and is_not_faint(tracker, settings)
+    and (tracker.earlier.watch is none or tracker.band.high == tracker.band.reading)
 }
 
 // Either the calibration is lost for good, or the vehicle is remembered.
@@ -60,7 +77,7 @@ spec fn is_kept(space: Space, first: Space, floor: Ground, settings: Settings) -
       and if space.is_interrupted() {
         stood_before_break(tracker, floor, settings)
       } else {
-        is_standing(tracker, floor, settings) and tracker.earlier.watch is none
+        is_clear_of_watch(tracker, floor, settings)
       }
   }
 }
@@ -93,12 +110,24 @@ proof fn step_after_a_break(
   require is_next(was, now, busy.scan, settings) and is_stood_through(first, floor, busy, settings)
   require not was.is_interrupted()
   require if was.tracker() is some(tracker) {
-    was.reads_like(first)
-      and is_standing(tracker, floor, settings)
-      and tracker.earlier.watch is none
+    was.reads_like(first) and is_clear_of_watch(tracker, floor, settings)
   }
 
   claim now.status is not :free and is_kept(now, first, busy.ground, settings)
+
+  // The search is much shorter for one half of the scan at a time.
+  if busy.scan.crossing is none {
+    spec halfway = was.observed(busy.scan.count, limits_of(busy.scan, settings))
+    prove if halfway.tracker() is some(tracker) {
+      halfway.has_fault() or tracker.earlier.watch is none
+    }
+
+    prove if halfway.tracker() is some(tracker) {
+      halfway.reads_like(first) and is_clear_of_watch(tracker, busy.ground, settings)
+    }
+  } else {
+    prove now.status is :faulty(_)
+  }
 }
 
 // A resumed detector has all that the saved one knew of its spaces and its scans, and its next scan
