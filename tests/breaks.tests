@@ -2,8 +2,8 @@
 import loopdetector { Detector }
 import loopdetector/settings { Settings }
 import loopdetector/status { Change, Counts, Event, Status }
-import ./rig { Rig, trailer_ppm, truck_ppm }
-import ./stalling { Stall, last_place, scan_through }
+import ./helpers/rig { Rig, trailer_ppm, truck_ppm }
+import ./helpers/stalling_card { Stall, last_place, scan_through }
 
 const coming_back = Status.faulty(:coming_back)
 const uncalibrated = Status.faulty(:uncalibrated)

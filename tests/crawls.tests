@@ -1,5 +1,5 @@
 // A truck crawls in and out, with or without other loops to tell the weather.
-import ./rig { Rig, trailer_ppm, truck_ppm }
+import ./helpers/rig { Rig, trailer_ppm, truck_ppm }
 
 // What the other loops are doing. In light traffic, none of them is quiet for long enough to lend.
 type Others = quiet | full | in_traffic | uncalibrated

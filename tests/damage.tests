@@ -2,7 +2,7 @@
 import loopdetector { Detector }
 import loopdetector/layout { Layout }
 import loopdetector/settings { Settings }
-import ./rig { Rig, trailer_ppm, truck_ppm }
+import ./helpers/rig { Rig, trailer_ppm, truck_ppm }
 
 // Water lowers the loop by this many ppm a second. The pavement's `wet` is sudden, so this uses its
 // temperature, which moves a loop by 60 ppm a degree.

@@ -1,6 +1,6 @@
 // A vehicle stands in space 1, while others come and go in space 2 and in the aisle.
 import loopdetector/status { Change, Status }
-import ./rig { Rig, trailer_ppm, truck_ppm }
+import ./helpers/rig { Rig, trailer_ppm, truck_ppm }
 
 // What the pavement itself lets space 1 sense of a truck in space 2.
 const spill_ppm = 30.0

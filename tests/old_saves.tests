@@ -5,7 +5,7 @@ import codec
 import loopdetector { Detector }
 import loopdetector/layout { Layout }
 import loopdetector/settings { Settings }
-import ./rig { Rig, truck_ppm }
+import ./helpers/rig { Rig, truck_ppm }
 
 const raised_in_a_drop: [u8] = embed "old_saves/raised_in_a_drop.save"
 const missed_trailer: [u8] = embed "old_saves/missed_trailer.save"

@@ -1,6 +1,6 @@
 // Space 1's loop is cut for minutes, and has only its neighbors to tell it of the weather.
 import loopdetector/status { Status }
-import ./rig { Rig, trailer_ppm, truck_ppm }
+import ./helpers/rig { Rig, trailer_ppm, truck_ppm }
 
 fn cut(edit rig: Rig) { rig.pavement.spaces[1].damage = :cut }
 

@@ -3,7 +3,7 @@ import loopdetector { Detector, ResumeError, SetupError, TooSlow }
 import loopdetector/layout { Layout }
 import loopdetector/settings { Settings }
 import loopdetector/status { Status }
-import ./rig { Rig, truck_ppm }
+import ./helpers/rig { Rig, truck_ppm }
 
 // Six trucks, a dropped trailer and five free spaces, which have all stood for 10 minutes.
 fn lot() -> Rig {

@@ -1,7 +1,7 @@
 // `presence` is raised while a tractor is leaving its trailer.
 import loopdetector/layout { Layout }
 import loopdetector/status { Change }
-import ./rig { Rig, truck_ppm }
+import ./helpers/rig { Rig, truck_ppm }
 
 fn lot_with_truck() -> Rig {
   var rig = Rig.empty()

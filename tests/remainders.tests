@@ -2,7 +2,7 @@
 import loopdetector/layout { Layout }
 import loopdetector/settings { Settings }
 import loopdetector/status { Change }
-import ./rig { Rig, truck_ppm }
+import ./helpers/rig { Rig, truck_ppm }
 
 fn lot_with_remainder(presence: Int, ppm: F64) -> Rig {
   var rig = Rig.empty(presence)

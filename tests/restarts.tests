@@ -3,8 +3,8 @@ import loopdetector { Detector }
 import loopdetector/card { Card }
 import loopdetector/pavement { Damage, Pavement }
 import loopdetector/status { Status }
-import ./rig { Rig, car_ppm, trailer_ppm, truck_ppm }
-import ./stalling { Stall, scan_through }
+import ./helpers/rig { Rig, car_ppm, trailer_ppm, truck_ppm }
+import ./helpers/stalling_card { Stall, scan_through }
 
 type Space = Int where 0 <= it < 12
 type Place = Int where 0 <= it <= 29

@@ -3,7 +3,7 @@
 import loopdetector/pavement { Conditions, Damage }
 import loopdetector/settings { Settings }
 import loopdetector/status { Change, Status }
-import ./rig { Rig }
+import ./helpers/rig { Rig }
 
 // How far something is from the least that it may be to the most.
 type Percent = Int where 0 <= it <= 100

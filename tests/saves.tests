@@ -5,7 +5,7 @@ import loopdetector/card { Card }
 import loopdetector/layout { Layout }
 import loopdetector/settings { Settings }
 import loopdetector/status { Change }
-import ./rig { Rig, trailer_ppm, truck_ppm }
+import ./helpers/rig { Rig, trailer_ppm, truck_ppm }
 
 test "what came and went in a short break is reported once, whatever the card's clock shows" {
   var rig = Rig.busy()

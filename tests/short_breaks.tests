@@ -1,7 +1,7 @@
 // A restart is short enough for each loop to carry on by itself, and the lot isn't quiet after it.
 import loopdetector/card { Card }
 import loopdetector/layout { Layout }
-import ./rig { Rig, truck_ppm }
+import ./helpers/rig { Rig, truck_ppm }
 
 // Six trucks, a dropped trailer and five free spaces, which have all stood for 10 minutes.
 fn lot() -> Rig {

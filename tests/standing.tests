@@ -2,8 +2,8 @@
 import loopdetector/layout { Layout }
 import loopdetector/settings { Settings }
 import loopdetector/status { Status }
-import ./rig { Rig, truck_ppm }
-import ./stalling { Stall }
+import ./helpers/rig { Rig, truck_ppm }
+import ./helpers/stalling_card { Stall }
 
 // A vehicle that has stood on space 1 for 10 minutes.
 fn lot_with(ppm: F64, presence: Int) -> Rig {

@@ -1,6 +1,6 @@
 // Things that happen at a truck stop, from the pavement to the attendant's count.
 import loopdetector/status { Counts }
-import ./rig { Rig, trailer_ppm, truck_ppm }
+import ./helpers/rig { Rig, trailer_ppm, truck_ppm }
 
 test "a truck arrives, drops its trailer, collects it and leaves" {
   var rig = Rig.new(1, 3)

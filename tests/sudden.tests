@@ -1,6 +1,6 @@
 // A vehicle comes at once onto a free loop, whose baseline may still hold something that has left.
 import loopdetector/layout { Layout }
-import ./rig { Rig, truck_ppm }
+import ./helpers/rig { Rig, truck_ppm }
 
 test "a car is counted just after something weak has left, and is seen to leave" {
   (presence, weak, stay, pause, car) = each(

@@ -1,7 +1,7 @@
 // Generated traffic, weather and faults. The model is what's really on the pavement.
 import loopdetector/pavement { Damage }
 import loopdetector/status { Change, Status }
-import ./rig { Rig, trailer_ppm, truck_ppm }
+import ./helpers/rig { Rig, trailer_ppm, truck_ppm }
 
 type Space = Int where 0 <= it < 6
 type Seconds = Int where 1 <= it <= 90

@@ -2,8 +2,8 @@
 import loopdetector/layout { Layout }
 import loopdetector/settings { Settings }
 import loopdetector/status { Change }
-import ./rig { Rig, truck_ppm }
-import ./stalling { Stall, scan_through }
+import ./helpers/rig { Rig, truck_ppm }
+import ./helpers/stalling_card { Stall, scan_through }
 
 type Presence = Int where 300 <= it <= 1_500
 type Percent = Int where 0 <= it <= 100
