@@ -18,10 +18,6 @@ fn pause(edit rig: Rig, length: Duration, kind: Kind = :restart) {
   }
 }
 
-fn warm(edit rig: Rig, ppm: F64) {
-  for edit here in rig.pavement.spaces { here.degrees += ppm / 60.0 }
-}
-
 // Expects every space to be coming back in the next scan, and to have come back within 15 s.
 fn expect_back(edit rig: Rig, statuses: [Status]) {
   rig.run(1s)
@@ -38,7 +34,7 @@ test "a lot that cools in a break comes back as it was, and sees its weakest veh
   var rig = Rig.busy()
   before = rig.statuses()
   pause(edit rig, 5m, each(Kind.all))
-  warm(edit rig, -1_000.0)
+  rig.warm_all(-1_000.0)
   expect_back(edit rig, before)
   expect rig.detector.counts() == Counts { free: 4, occupied: 8, faulty: 0 }
 
@@ -51,7 +47,7 @@ test "a lot that cools in a break comes back as it was, and sees its weakest veh
 fn lot_after_four_moves() -> Rig {
   var rig = Rig.busy()
   pause(edit rig, 5m, each(Kind.all))
-  warm(edit rig, 500.0)
+  rig.warm_all(500.0)
   for (space, ppm) in [(0, 0.0), (1, trailer_ppm), (6, 0.0), (8, truck_ppm)] {
     rig.pavement.spaces[space].metal_ppm = ppm
   }
@@ -95,8 +91,8 @@ test "a trailer whose loop doesn't warm with the rest is never taken to have lef
   var expected = rig.statuses()
   expected[6] = uncalibrated
   pause(edit rig, 5m)
-  warm(edit rig, 1_000.0)
-  rig.pavement.spaces[6].degrees = 0.0
+  rig.warm_all(1_000.0)
+  rig.set_weather(6, 0.0)
   rig.run(15s)
   expect rig.statuses() == expected
   rig.run(10m)
@@ -107,7 +103,7 @@ test "a loop that had sunk stays sunk, and one that's cut in a break loses its c
   var rig = Rig.busy()
   var expected = rig.statuses()
   for _ in 0..6 {
-    rig.pavement.spaces[9].degrees -= 500.0 / 60.0
+    rig.warm(9, -500.0)
     rig.run(40s)
   }
 
@@ -158,7 +154,7 @@ test "the limits of a break follow the settings" {
   expected[0] = :free
   pause(edit rig, 14m)
   rig.pavement.spaces[0].metal_ppm = 0.0
-  rig.pavement.spaces[11].degrees += 380.0 / 60.0
+  rig.warm(11, 380.0)
   rig.run(35s)
   expect rig.statuses() == expected
   pause(edit rig, 14m + 1s)
@@ -246,7 +242,7 @@ test "a move that hadn't settled before a break is weighed as it was last seen" 
   rig.pavement.spaces[space].metal_ppm = ppm
   rig.run(each(1s, 3s, 20s))
   pause(edit rig, 8m)
-  warm(edit rig, each(-1_900.0, 0.0, 1_900.0))
+  rig.warm_all(each(-1_900.0, 0.0, 1_900.0))
   rig.run(1m)
   expect rig.statuses() == expected
 
@@ -259,7 +255,7 @@ test "a truck that's halfway in or out at either end of a break is followed" {
   var expected = rig.statuses()
   rig.add_metal([(0, -3_000.0), (8, 3_000.0)], 15s)
   pause(edit rig, 8m)
-  warm(edit rig, each(-500.0, 500.0))
+  rig.warm_all(each(-500.0, 500.0))
   rig.add_metal([(0, -3_000.0), (8, 3_000.0), (1, -3_000.0), (9, 3_000.0)], 1s)
   rig.add_metal([(1, -3_000.0), (9, 3_000.0)], 15s)
   rig.run(15s)
@@ -272,7 +268,7 @@ test "a loop that's wet after a break keeps its car, even if the lot's weather i
   var rig = Rig.busy()
   pause(edit rig, 5m)
   for space in 0..12 {
-    rig.pavement.spaces[space].degrees = if space == 7 { -5.0 } else { 5.0 }
+    rig.set_weather(space, if space == 7 { -300.0 } else { 300.0 })
   }
 
   rig.pavement.spaces[7].damage = :wet
@@ -288,8 +284,8 @@ test "a loop that sinks a little in each of many breaks is found to have sunk" {
   kind = each(Kind.all)
   for _ in 0..8 {
     pause(edit rig, 80s, kind)
-    warm(edit rig, -300.0)
-    rig.pavement.spaces[9].degrees -= 320.0 / 60.0
+    rig.warm_all(-300.0)
+    rig.warm(9, -320.0)
     rig.run(12s)
   }
 

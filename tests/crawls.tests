@@ -1,4 +1,5 @@
 // A truck crawls in and out, with or without other loops to tell the weather.
+import ./helpers/draws { Percent, Warming }
 import ./helpers/rig { Rig, trailer_ppm, truck_ppm }
 
 // What the other loops are doing. In light traffic, none of them is quiet for long enough to lend.
@@ -35,7 +36,7 @@ fn Lot.drive(edit self, ppm: F64, time: Duration = 1s) {
 
 fn Lot.hold(edit self, time: Duration) { @drive(@rig.pavement.spaces[8].metal_ppm, time) }
 
-fn Lot.cool(edit self, ppm_a_minute: Int) { @rig.warming.fill(-F64(ppm_a_minute) / 60.0) }
+fn Lot.cool(edit self, ppm_a_minute: Int) { @rig.warming.fill(-F64(ppm_a_minute)) }
 
 fn drop_after_a_crawl(others: Others, cooling: Int, crawl: Duration) -> Lot {
   var lot = Lot.new(others)
@@ -105,7 +106,7 @@ test "the weather of a restart in the middle of a crawl counts too" {
   lot.cool(240)
   lot.drive(2_000.0, 30s)
   seconds = each(1, 30, 70)
-  for edit here in lot.rig.pavement.spaces { here.degrees -= F64(seconds - 1) * 4.0 / 60.0 }
+  lot.rig.warm_all(-4.0 * F64(seconds - 1))
   lot.rig.pavement.spaces[8].metal_ppm = 5_500.0
   lot.rig.restart(seconds * 1s)
   lot.drive(truck_ppm, 2s)
@@ -118,18 +119,14 @@ test "the weather of a restart in the middle of a crawl counts too" {
 
 type Truck = Int where 3_200 <= it <= 8_000
 type Trailer = Int where 700 <= it <= 1_800
-type Percent = Int where 0 <= it <= 100
-
-// In ppm a minute, up to the default limit.
-type Cooling = Int where -240 <= it <= 240
 
 // How slow one move is, the weather during it, and whether the vehicle then stands for long.
-data Move { slowness: Percent, cooling: Cooling, rests: Bool }
+data Move { slowness: Percent, warming: Warming, rests: Bool }
 
 // The slowest move is README.md's 720 ppm a minute.
 fn Lot.move(edit self, ppm: Int, move: Move) {
   longest = (F64(ppm) - @rig.pavement.spaces[8].metal_ppm).abs().to_int_clamped(0, 8_000) / 12
-  @cool(move.cooling)
+  @cool(-move.warming)
   @drive(F64(ppm), (1 + (longest - 1) * move.slowness * move.slowness / 10_000) * 1s)
   @cool(0)
   @hold(if move.rests { 2m } else { 15s })
@@ -164,7 +161,7 @@ test "a truck that crawls in, and out in steady weather, doesn't leave its space
   set_time_limit(120s)
   var lot = Lot.new(others)
   lot.move(min(truck, 6_000), coming)
-  lot.move(0, Move { slowness: going, cooling: 0, rests: true })
+  lot.move(0, Move { slowness: going, warming: 0, rests: true })
   lot.hold(10m)
   status = lot.rig.detector.status(8)
   expect status is :free or (status == :faulty(:uncalibrated) and others is not :quiet | :full)

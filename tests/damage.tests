@@ -2,11 +2,12 @@
 import loopdetector { Detector }
 import loopdetector/layout { Layout }
 import loopdetector/settings { Settings }
+import ./helpers/draws { Warming }
 import ./helpers/rig { Rig, trailer_ppm, truck_ppm }
 
 // Water lowers the loop by this many ppm a second. The pavement's `wet` is sudden, so this uses its
-// temperature, which moves a loop by 60 ppm a degree.
-fn flood(edit rig: Rig, rate: Int) { rig.warming[1] = -F64(rate) }
+// temperature.
+fn flood(edit rig: Rig, rate: Int) { rig.warming[1] = -F64(rate * 60) }
 
 test "a loop that floods gradually under a truck ends up faulty" {
   var rig = Rig.new(1, 3)
@@ -20,9 +21,6 @@ test "a loop that floods gradually under a truck ends up faulty" {
 type Metal = Int where 0 <= it <= 6_000
 type Seconds = Int where 0 <= it <= 120
 
-// In tenths of a degree a minute, up to the default limit of 240 ppm a minute.
-type Warming = Int where -35 <= it <= 35
-
 // In ppm a second, from two and a half times the fastest weather.
 type Rate = Int where 10 <= it <= 100
 
@@ -31,12 +29,12 @@ test "a loop that keeps sinking is faulty once it's below empty, whatever was on
   metal: Metal,
   stood: Seconds,
   rate: Rate,
-  tenths: Warming,
+  warming: Warming,
   is_full: Bool,
 ) {
   var rig = Rig.new(1, 3)
   if is_full { rig.add_metal([(0, truck_ppm), (2, truck_ppm)], 1s) }
-  rig.warming.fill(F64(tenths) / 10.0)
+  rig.warming.fill(F64(warming))
   rig.run(1m)
   rig.add_metal([(1, F64(metal))], 1s)
   rig.run(stood * 1s)
@@ -45,7 +43,7 @@ test "a loop that keeps sinking is faulty once it's below empty, whatever was on
   var above_empty = F64(metal)
   while above_empty > -3_000.0 {
     rig.run(1s)
-    above_empty -= F64(rate) + F64(tenths) / 10.0
+    above_empty -= F64(rate) + F64(warming) / 60.0
     if above_empty < -1_200.0 { expect rig.detector.status(1) is :faulty(_) }
   }
 }
@@ -93,7 +91,7 @@ test "a loose loop under a truck hardly ever passes for a departure, at any sett
 // Drops the loop by 500 ppm every 40 s, and expects its space to be faulty from `deadline` on.
 fn sink_for_an_hour(edit rig: Rig, deadline: Duration) {
   for second in 0..3_600 {
-    if second % 40 == 0 { rig.pavement.spaces[1].degrees -= 500.0 / 60.0 }
+    if second % 40 == 0 { rig.warm(1, -500.0) }
     rig.run(1s)
     if second * 1s >= deadline { expect rig.detector.status(1) is :faulty(_) }
     expect rig.detector.status(0) == :free and rig.detector.status(2) == :free
@@ -126,7 +124,7 @@ test "a loop that sinks in steps under a truck is faulty within 12 minutes, unti
 
 test "four hours of fast cooling, with traffic that comes slowly, isn't taken for damage" {
   var rig = Rig.new(1, 3)
-  rig.warming.fill(-200.0 / 60.0)
+  rig.warming.fill(-200.0)
   while rig.pavement.time < 4h {
     rig.add_metal([(1, 300.0)], 90s)
     rig.run(40s)
@@ -140,7 +138,7 @@ test "four hours of fast cooling, with traffic that comes slowly, isn't taken fo
 test "a loop that has sunk stays faulty, even if it comes back up, or is cut and mended" {
   var rig = Rig.new(1, 3)
   sink_for_an_hour(edit rig, 4m)
-  rig.pavement.spaces[1].degrees = 0.0
+  rig.set_weather(1, 0.0)
   rig.pavement.spaces[1].damage = each(none, :cut)
   rig.run(11m)
   rig.pavement.spaces[1].damage = none
@@ -171,7 +169,7 @@ test "a loop that keeps falling faster than weather isn't left free, in steps of
     second += 1
     if second % period == 0 { fallen = per_minute * second / 60 }
     if second == leaves_after * 10 { rig.pavement.spaces[1].metal_ppm = 0.0 }
-    rig.pavement.spaces[1].degrees = -F64(fallen) / 60.0
+    rig.set_weather(1, -F64(fallen))
     rig.run(1s)
     spare = 1_830 + 4 * (1 + stood + second) - fallen
     if rig.pavement.spaces[1].metal_ppm + F64(spare) <= 0.0 {

@@ -1,5 +1,6 @@
 // A vehicle stands in space 1, while others come and go in space 2 and in the aisle.
 import loopdetector/status { Change, Status }
+import ./helpers/draws { Warming }
 import ./helpers/rig { Rig, trailer_ppm, truck_ppm }
 
 // What the pavement itself lets space 1 sense of a truck in space 2.
@@ -75,7 +76,7 @@ test "a truck stands while others pass in the aisle" {
 test "a trailer stands through the heaviest visits, in a full lot that's cooling" {
   set_time_limit(120s)
   var rig = lot_with(trailer_ppm, trucks: [0, 3, 4, 5])
-  rig.warming.fill(-2.0 / 60.0)  // 2 ppm a minute
+  rig.warming.fill(-2.0)
   stand_through(edit rig, 24, Visit { ppm: 300.0 }, :dropped_trailer)
   leave(edit rig, trailer_ppm)
 }
@@ -113,9 +114,6 @@ type Seconds = Int where 1 <= it <= 120
 type Pause = Int where 0 <= it <= 120
 type Traffic = List<Passing> where 2 <= it.size <= 5
 
-// In tenths of a degree a minute, up to the default limit of 240 ppm a minute.
-type Warming = Int where -35 <= it <= 35
-
 table Vehicle | ppm: F64    | status: Status {
   small_car   | 650.0       | :occupied
   trailer     | trailer_ppm | :dropped_trailer
@@ -138,7 +136,7 @@ fn endure(edit rig: Rig, traffic: [Passing]) {
 test "a vehicle stands through any traffic, and is then seen to leave" (
   vehicle: Vehicle,
   traffic: Traffic,
-  tenths: Warming,
+  warming: Warming,
   is_full: Bool,
 ) {
   set_time_limit(120s)
@@ -152,7 +150,7 @@ test "a vehicle stands through any traffic, and is then seen to leave" (
   rig.run(1m)
   _ = rig.changes()
 
-  rig.warming.fill(F64(tenths) / 10.0)
+  rig.warming.fill(F64(warming))
   endure(edit rig, traffic)
   expect rig.changes() == []
   expect rig.detector.status(1) == vehicle.status

@@ -1,5 +1,6 @@
 // Space 1's loop is cut for minutes, and has only its neighbors to tell it of the weather.
 import loopdetector/status { Status }
+import ./helpers/draws { Warming }
 import ./helpers/rig { Rig, trailer_ppm, truck_ppm }
 
 fn cut(edit rig: Rig) { rig.pavement.spaces[1].damage = :cut }
@@ -13,7 +14,7 @@ test "an empty space is free after an outage in which it cooled and a neighbor c
   var rig = Rig.new(1, 3)
   rig.run(1m)
   cut(edit rig)
-  rig.warming.fill(-2.0)
+  rig.warming.fill(-120.0)
   rig.run(310s)
   rig.warming.fill(0.0)
   rig.add_metal([(1, 300.0)], 5s)
@@ -34,7 +35,7 @@ test "a trailer isn't lost in an outage because of the traffic beside its neighb
   rig.drive(2, truck_ppm)
   drop_trailer(edit rig)
   cut(edit rig)
-  rig.warming.fill(-1.2)
+  rig.warming.fill(-72.0)
   for _ in 0..3 {
     rig.add_metal([(0, 300.0)], 80s)
     rig.add_metal([(0, -300.0)], 2s)
@@ -48,9 +49,9 @@ test "a trailer isn't lost in an outage because of the traffic beside its neighb
 test "a trailer that leaves in an outage frees its space, unless weather could read the same" {
   (time, warming, status) = each(
     (3m, 0.0, Status.free),
-    (8m, -3.0, Status.free),
+    (8m, -180.0, Status.free),
     (8m, 0.0, Status.faulty(:uncalibrated)),
-    (8m, 2.5, Status.faulty(:uncalibrated)),
+    (8m, 150.0, Status.faulty(:uncalibrated)),
   )
   var rig = Rig.new(1, 3)
   drop_trailer(edit rig)
@@ -69,23 +70,21 @@ test "the last free space is still free after an outage in weather that differs 
   }
 
   rig.run(5m)
-  for space in 0..8 { rig.warming[space] = 3.5 - 0.45 * F64(space) }
+  for space in 0..8 { rig.warming[space] = 210.0 - 27.0 * F64(space) }
   cut(edit rig)
   rig.run(7m)
   mend(edit rig)
   expect rig.detector.status(1) == :free
 }
 
-// In tenths of a degree a minute. By default a loop may drift by 4 degrees, and by half a degree
-// more than its neighbor.
-type Warming = Int where -35 <= it <= 35
-type Slope = Int where -4 <= it <= 4
+// In ppm a minute. By default a loop may drift by 30 more than its neighbor.
+type Slope = Int where -24 <= it <= 24
 type Seconds = Int where 1 <= it <= 540
 
 test "a loop whose neighbors work comes back as it was, whatever the rest of the lot is doing" (
   has_trailer: Bool,
   is_taken: [Bool; 12],
-  tenths: Warming,
+  first: Warming,
   slope: Slope,
   seconds: Seconds,
 ) {
@@ -95,9 +94,7 @@ test "a loop whose neighbors work comes back as it was, whatever the rest of the
   }
 
   if has_trailer { drop_trailer(edit rig) } else { rig.run(5m) }
-  for space, edit warming in rig.warming {
-    warming = F64((tenths + slope * space).clamp(-35, 35)) / 10.0
-  }
+  for space, edit warming in rig.warming { warming = F64((first + slope * space).clamp(-240, 240)) }
 
   cut(edit rig)
   rig.run(seconds * 1s)

@@ -102,7 +102,7 @@ test "the longest break that's bridged follows the new value" {
 fn status_after_drop(presence: Int, ppm: F64) -> Status {
   var rig = lot()
   rig.set_presence(presence)
-  rig.pavement.spaces[8].degrees -= ppm / 60.0
+  rig.warm(8, -ppm)
   rig.run(1s)
   status = rig.detector.status(8)
   rig.run(5m)
@@ -152,7 +152,7 @@ test "a change before every scan hides no sinking loop" {
   var rig = lot()
   for second in 0..600 {
     rig.set_presence(if second % 2 == 0 { 600 } else { 700 })
-    if second % 40 == 0 { rig.pavement.spaces[9].degrees -= 500.0 / 60.0 }
+    if second % 40 == 0 { rig.warm(9, -500.0) }
     rig.run(1s)
   }
 

@@ -1,6 +1,7 @@
 // `presence` is raised while a tractor is leaving its trailer.
 import loopdetector/layout { Layout }
 import loopdetector/status { Change }
+import ./helpers/draws { Percent }
 import ./helpers/rig { Rig, truck_ppm }
 
 fn lot_with_truck() -> Rig {
@@ -93,7 +94,6 @@ type Partway = Int where 1_000 <= it <= 1_800
 type Seconds = Int where 1 <= it <= 480
 type Pause = Int where 0 <= it <= 20
 type TrafficPpm = Int where 0 <= it <= 300
-type Percent = Int where 0 <= it <= 100
 
 // A tractor pulls forward, pauses and pulls clear. After another pause, traffic passes for 10 s.
 data Drop {

@@ -2,6 +2,7 @@
 import loopdetector/layout { Layout }
 import loopdetector/settings { Settings }
 import loopdetector/status { Change }
+import ./helpers/draws { Percent, Warming }
 import ./helpers/rig { Rig, truck_ppm }
 
 fn lot_with_remainder(presence: Int, ppm: F64) -> Rig {
@@ -54,7 +55,7 @@ test "what a cut uncovers isn't written off again in the same scan" {
   var rig = Rig.empty(1_200)
   if each(false, true) { rig.put(8, 2_000.0, 2m) }
   rig.put(8, 760.0, 40s)
-  rig.warming.fill(-0.5)
+  rig.warming.fill(-30.0)
   rig.run(each(110..150) * 1s)
   rig.events.clear()
   rig.set_presence(600)
@@ -63,12 +64,8 @@ test "what a cut uncovers isn't written off again in the same scan" {
 }
 
 type Presence = Int where 1_200 <= it <= 1_500
-type Percent = Int where 0 <= it <= 100
 type Seconds = Int where 1 <= it <= 20
 type Pause = Int where 5 <= it <= 300
-
-// In tenths of a degree a minute, up to the default limit of 240 ppm a minute.
-type Warming = Int where -35 <= it <= 35
 
 // What was on the loop before the weak signal.
 type Origin = nothing | car | truck
@@ -82,7 +79,7 @@ test "a cut counts a weak signal if it's there, however it got there" (
   seconds: Seconds,
   pause: Pause,
   has_gone: Bool,
-  tenths: Warming,
+  warming: Warming,
 ) {
   set_time_limit(120s)
   weak = F64(presence * 7 / 12 + 30 + (presence / 12 - 60) * size / 100)
@@ -96,7 +93,7 @@ test "a cut counts a weak signal if it's there, however it got there" (
     }
   }
 
-  rig.warming.fill(F64(tenths) / 10.0)
+  rig.warming.fill(F64(warming))
   rig.run(pause * 1s)
   if has_gone { rig.put(1, 0.0, pause * 1s) }
   rig.events.clear()

@@ -9,8 +9,8 @@ import ./helpers/stalling_card { Stall, scan_through }
 type Space = Int where 0 <= it < 12
 type Place = Int where 0 <= it <= 29
 
-// A share of the fastest weather, or of some other limit.
-type Percent = Int where -100 <= it <= 100
+// A percentage of the fastest weather, or of some other limit, either way.
+type Share = Int where -100 <= it <= 100
 
 table Load | ppm: F64 {
   nothing  | 0.0
@@ -21,8 +21,7 @@ table Load | ppm: F64 {
 
 // What a loop reads, in ppm, with no noise.
 fn ppm_at(rig: Rig, space: Int) -> F64 {
-  here = rig.pavement.spaces[space]
-  var ppm = here.degrees * 60.0 + here.metal_ppm
+  var ppm = rig.weather(space) + rig.pavement.spaces[space].metal_ppm
   for (a, b) in rig.layout.adjacent {
     if a == space { ppm += rig.pavement.spaces[b].metal_ppm * 0.005 }
     if b == space { ppm += rig.pavement.spaces[a].metal_ppm * 0.005 }
@@ -81,8 +80,8 @@ type Few = List<Space> where it.size <= 4
 
 test "a long break ends as the rule says" (
   seconds: LongSeconds,
-  weather: Percent,
-  shade: [Percent; 12],
+  weather: Share,
+  shade: [Share; 12],
   moves: Moves,
   discarded: Few,
   cut: Few,
@@ -95,8 +94,8 @@ test "a long break ends as the rule says" (
 
   // The weather goes up to a tenth past its limit, and each loop has up to 100 ppm of its own.
   var rig = copy before
-  for space, edit here in rig.pavement.spaces {
-    here.degrees += (0.044 * F64(seconds * weather) + F64(shade[space])) / 60.0
+  for space in 0..12 {
+    rig.warm(space, 0.044 * F64(seconds * weather) + F64(shade[space]))
   }
 
   for (space, load) in moves { rig.pavement.spaces[space].metal_ppm = load.ppm }
@@ -117,7 +116,7 @@ type Step =
   | pause(Seconds)
   | stall(Seconds, Place)
   | move(Space, Load)
-  | warm(Percent)
+  | warm(Share)
   | damage(Space, Damage?)
   | reset(Space)
   | calibrate(Space)
@@ -134,9 +133,7 @@ test "a restart before any scan gives the same statuses and events as a stall" (
     match step {
       :pause(seconds) => running.pavement.pass(seconds * 1s)
       :move(space, load) => running.pavement.spaces[space].metal_ppm = load.ppm
-      :warm(percent) => for edit here in running.pavement.spaces {
-        here.degrees += F64(percent) / 10.0
-      }
+      :warm(share) => running.warm_all(6.0 * F64(share))
       :damage(space, damage) => running.pavement.spaces[space].damage = damage
       :reset(space) => {
         running.detector.reset(space)
@@ -181,7 +178,7 @@ fn scan_both(
 
 // A break, in which the traffic on space 0 comes or goes. The rest of the lot changes by up to
 // 2,000 ppm together, whatever the weather is. Then there's a while with no break.
-data Break { seconds: Seconds, place: Place?, weather: Percent, others: Percent, scans: Scans }
+data Break { seconds: Seconds, place: Place?, weather: Share, others: Share, scans: Scans }
 
 type Breaks = List<Break> where it.size <= 4
 

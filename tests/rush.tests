@@ -3,10 +3,8 @@
 import loopdetector/pavement { Conditions, Damage }
 import loopdetector/settings { Settings }
 import loopdetector/status { Change, Status }
+import ./helpers/draws { Percent }
 import ./helpers/rig { Rig }
-
-// How far something is from the least that it may be to the most.
-type Percent = Int where 0 <= it <= 100
 
 fn between(least: F64, most: F64, percent: Percent) -> F64 {
   least + (most - least) * F64(percent) / 100.0
@@ -164,7 +162,7 @@ fn set_weather(edit rig: Rig, settings: Settings, warmth: Percent) {
   fastest = F64(settings.drift_per_minute) * 0.875
   shade = F64(min(settings.local_drift_per_minute, settings.drift_per_minute / 8))
   for space, edit warming in rig.warming {
-    warming = (between(-fastest, fastest, warmth) - if space % 3 == 1 { shade } else { 0.0 }) / 60.0
+    warming = between(-fastest, fastest, warmth) - if space % 3 == 1 { shade } else { 0.0 }
   }
 }
 

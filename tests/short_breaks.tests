@@ -1,6 +1,7 @@
 // A restart is short enough for each loop to carry on by itself, and the lot isn't quiet after it.
 import loopdetector/card { Card }
 import loopdetector/layout { Layout }
+import ./helpers/draws { Warming }
 import ./helpers/rig { Rig, truck_ppm }
 
 // Six trucks, a dropped trailer and five free spaces, which have all stood for 10 minutes.
@@ -104,13 +105,10 @@ type TrafficPpm = Int where 0 <= it <= 200
 type Scan = Int where 0 <= it < 40
 type Jitter = Int where 0 <= it <= 20
 
-// In ppm a minute, up to the default limit.
-type Warming = Int where -240 <= it <= 240
-
 // The weather goes on through the break, and after it.
 fn restart_in(edit rig: Rig, warming: Warming, seconds: Seconds) {
-  rig.warming.fill(F64(warming) / 60.0)
-  for edit here in rig.pavement.spaces { here.degrees += F64(warming * (seconds - 1)) / 3_600.0 }
+  rig.warming.fill(F64(warming))
+  rig.warm_all(F64(warming * (seconds - 1)) / 60.0)
   rig.restart(seconds * 1s)
 }
 

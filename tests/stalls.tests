@@ -74,7 +74,7 @@ test "a slow card still finds a loop that sinks only a quarter faster than weath
   var rig = lot_with(0.0)
   place = each(0, 7, 12)
   for second in 0..1_900 by 3 {
-    if second % 30 == 0 { rig.pavement.spaces[1].degrees = -5.0 * F64(second) / 60.0 }
+    if second % 30 == 0 { rig.set_weather(1, -5.0 * F64(second)) }
     scan_slowly(edit rig, 2s, place)
   }
 

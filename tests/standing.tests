@@ -52,7 +52,7 @@ test "nor does it by leaving in a break, while the car's loop cools more than th
   rig.set_presence(500)
   seconds = each(20, 50, 70, 300)
   rig.pavement.spaces[1].metal_ppm -= 300.0
-  rig.pavement.spaces[1].degrees -= F64(seconds) * 4.0 / 60.0
+  rig.warm(1, -4.0 * F64(seconds))
   rig.restart(seconds * 1s)
   rig.run(10m)
   expect not rig.events.any(event => event.space == 1 and event.status is :free)
@@ -90,7 +90,7 @@ test "a vehicle that's too weak for a raised value is kept, and is then seen to 
   var rig = lot_with(ppm, before)
   if each(false, true) { fill_the_rest(edit rig) }
   rig.set_presence(after)
-  rig.warming.fill(each(-3.0, 0.0, 3.0))
+  rig.warming.fill(each(-180.0, 0.0, 180.0))
   rig.run(each(0s, 2h))
   expect rig.changes() == []
   rig.drive(1, 0.0, each(1s, 20s))
@@ -175,7 +175,7 @@ test "a stronger vehicle goes by a raised value at once" {
   (ppm, remainder) = each((620.0, 0.0), (truck_ppm, 500.0))
   var rig = lot_with(ppm, 400)
   rig.set_presence(900)
-  rig.warming[1] = -0.5
+  rig.warming[1] = -30.0
   for _ in 0..10 {
     rig.add_metal([(1, 450.0)], 3m)
     rig.run(10m)
@@ -191,7 +191,7 @@ test "a stronger vehicle goes by a raised value at once" {
 
 test "a vehicle that was ignored is counted after a cut, even if it has been written off" {
   var rig = Rig.on(Layout.grid(1, 7))
-  rig.warming.fill(each(-3.0, 0.0, 3.0))
+  rig.warming.fill(each(-180.0, 0.0, 180.0))
   rig.add_metal([(1, 500.0)], 1s)
   rig.run(each(40s, 10m, 2h))
   if each(false, true) {

@@ -19,14 +19,14 @@ test "a truck arrives, drops its trailer, collects it and leaves" {
 
 test "a truck is seen in and out, at any speed from a jump to a five-minute crawl, in a cloudburst" {
   var rig = Rig.new(1, 3)
-  rig.warming.fill(each(-3.0, 0.0, 3.0))
+  rig.warming.fill(each(-180.0, 0.0, 180.0))
   time = each(1s, 1m, 5m)
   rig.drive(1, truck_ppm, time)
   rig.drive(1, 0.0, time)
   expect rig.changes() == [(1, :arrived), (1, :departed)]
 }
 
-// The night's 36 degrees move each loop by nearly twice a trailer's signal.
+// The night moves a loop by up to nearly twice a trailer's signal.
 test "nothing is forgotten in a cold night, with empty neighbors or in a full lot" {
   set_time_limit(120s)
   var rig = Rig.new(1, 3)
@@ -37,7 +37,7 @@ test "nothing is forgotten in a cold night, with empty neighbors or in a full lo
   rig.run(1m)
   _ = rig.changes()
 
-  rig.warming = [-0.03, -0.04, -0.05]
+  rig.warming = [-1.8, -2.4, -3.0]
   rig.run(12h)
   expect rig.changes() == []
 
@@ -49,7 +49,7 @@ test "nothing is forgotten in a cold night, with empty neighbors or in a full lo
 test "sun or rain on the neighbors alone doesn't lose a sheltered trailer" {
   var rig = Rig.new(1, 3)
   rig.drive(1, truck_ppm)
-  rate = each(-3.0, 3.0)
+  rate = each(-180.0, 180.0)
   rig.warming = [rate, 0.0, rate]
   rig.run(10m)
   rig.drive(1, trailer_ppm)
@@ -67,7 +67,7 @@ test "a loop that's broken through a cloudburst comes back knowing what's on it"
   _ = rig.changes()
 
   rig.pavement.spaces[1].damage = each(:cut, :shorted, :wet, :loose)
-  rig.warming.fill(each(-3.0, 3.0))
+  rig.warming.fill(each(-180.0, 180.0))
   rig.run(8m)
   expect rig.detector.status(1) is :faulty(_)
   rig.pavement.spaces[1].damage = none
@@ -116,7 +116,7 @@ test "cars that crawl out, one after another, leave nothing behind in a full lot
 // Generated traffic found that what each crawl left behind built up, with no rest between them.
 test "cars that crawl in and straight out again leave nothing behind" {
   var rig = Rig.new(2, 3, 2_188_404_881)
-  rig.warming.fill(each(0.0, 3.5, -3.5))
+  rig.warming.fill(each(0.0, 210.0, -210.0))
   for _ in 0..20 {
     rig.drive(4, 1_500.0, 77s)
     rig.drive(4, 0.0, 77s)

@@ -1,5 +1,6 @@
 // A vehicle comes at once onto a free loop, whose baseline may still hold something that has left.
 import loopdetector/layout { Layout }
+import ./helpers/draws { Warming }
 import ./helpers/rig { Rig, truck_ppm }
 
 test "a car is counted just after something weak has left, and is seen to leave" {
@@ -36,12 +37,9 @@ type Leaving = Int where 1 <= it <= 20
 type Pause = Int where 9 <= it <= 100
 type Car = Int where 630 <= it <= 1_500
 
-// In tenths of a degree a minute, up to the default limit of 240 ppm a minute.
-type Warming = Int where -35 <= it <= 35
-
-fn lot_after(weak: Weak, stay: Stay, leaving: Leaving, pause: Pause, tenths: Warming) -> Rig {
+fn lot_after(weak: Weak, stay: Stay, leaving: Leaving, pause: Pause, warming: Warming) -> Rig {
   var rig = Rig.on(Layout.grid(1, 7))
-  rig.warming.fill(F64(tenths) / 10.0)
+  rig.warming.fill(F64(warming))
   rig.run(1m)
   rig.put(1, F64(weak), stay * 1s)
   rig.add_metal([(1, -F64(weak))], leaving * 1s)
@@ -55,12 +53,12 @@ test "a car that comes at once is counted, kept and seen to leave, whatever stoo
   stay: Stay,
   leaving: Leaving,
   pause: Pause,
-  tenths: Warming,
+  warming: Warming,
   car: Car,
   stood: Stay,
 ) {
   set_time_limit(120s)
-  var rig = lot_after(weak, stay, leaving, pause, tenths)
+  var rig = lot_after(weak, stay, leaving, pause, warming)
   rig.put(1, F64(car), 1s)
   expect rig.changes() == [(1, :arrived)]
   rig.run(stood * 1s)
@@ -73,10 +71,10 @@ test "what stood there before isn't taken off a truck's trailer" (
   weak: Weak,
   stay: Stay,
   pause: Pause,
-  tenths: Warming,
+  warming: Warming,
 ) {
   set_time_limit(120s)
-  var rig = lot_after(weak, stay, 1, pause, tenths)
+  var rig = lot_after(weak, stay, 1, pause, warming)
   rig.put(1, truck_ppm, 1m)
   rig.put(1, 600.0, 1m)
   expect rig.changes() == [(1, :arrived), (1, :trailer_dropped)]

@@ -1,13 +1,11 @@
 // Generated traffic, weather and faults. The model is what's really on the pavement.
 import loopdetector/pavement { Damage }
 import loopdetector/status { Change, Status }
+import ./helpers/draws { Warming }
 import ./helpers/rig { Rig, trailer_ppm, truck_ppm }
 
 type Space = Int where 0 <= it < 6
 type Seconds = Int where 1 <= it <= 90
-
-// In tenths of a degree a minute, up to the default limit of 240 ppm a minute.
-type Warming = Int where -35 <= it <= 35
 
 table Load | ppm: F64    | status: Status {
   nothing  | 0.0         | :free
@@ -47,8 +45,8 @@ test "the driver reports what really happened" (steps: Steps, seed: u64, is_hurr
         if load is :trailer { rig.run(30s) }
         expect rig.changes() == [(space, change)]
       }
-      :weather(tenths, shaded) => {
-        rig.warming.fill(F64(tenths) / 10.0)
+      :weather(warming, shaded) => {
+        rig.warming.fill(F64(warming))
         rig.warming[shaded] *= 0.87
       }
       :outage(space, damage, seconds) => {

@@ -2,16 +2,13 @@
 import loopdetector/layout { Layout }
 import loopdetector/settings { Settings }
 import loopdetector/status { Change }
+import ./helpers/draws { Percent, Warming }
 import ./helpers/rig { Rig, truck_ppm }
 import ./helpers/stalling_card { Stall, scan_through }
 
 type Presence = Int where 300 <= it <= 1_500
-type Percent = Int where 0 <= it <= 100
 type Seconds = Int where 1 <= it <= 300
 type Place = Int where 0 <= it <= 16
-
-// In tenths of a degree a minute, up to the default limit of 240 ppm a minute.
-type Warming = Int where -35 <= it <= 35
 
 type Step =
   | change(Presence)
@@ -23,7 +20,7 @@ type Steps = List<Step> where it.size <= 20
 
 fn lot(presence: Presence, warming: Warming) -> Rig {
   var rig = Rig.on(Layout.grid(1, 7), settings: Settings { presence }, noise_ppm: 5.0)
-  rig.warming.fill(F64(warming) / 10.0)
+  rig.warming.fill(F64(warming))
   rig.run(1m)
   rig
 }
@@ -41,7 +38,7 @@ fn play(edit rig: Rig, steps: [Step]) {
         traffic = next
       }
       :pause(seconds, place) => {
-        stall = Stall { time: seconds * 1s, warming_ppm: rig.warming[1] * F64(seconds) }
+        stall = Stall { time: seconds * 1s, warming_ppm: rig.warming[1] * F64(seconds) / 60.0 }
         if place is some(calls) {
           scan_through(edit rig, stall, calls)
         } else {
@@ -86,7 +83,7 @@ test "traffic and weather don't add up to a weak vehicle's going" {
     (
       636,
       28,
-      -18,
+      -108,
       [
         :traffic(100, 265, false),
         :change(1_216),
@@ -99,7 +96,7 @@ test "traffic and weather don't add up to a weak vehicle's going" {
     (
       393,
       11,
-      17,
+      102,
       [
         :change(916),
         :traffic(100, 210, false),
@@ -111,7 +108,7 @@ test "traffic and weather don't add up to a weak vehicle's going" {
     (
       528,
       13,
-      -29,
+      -174,
       [
         :traffic(100, 234, false),
         :wait(300),
@@ -124,7 +121,7 @@ test "traffic and weather don't add up to a weak vehicle's going" {
     (
       445,
       27,
-      -34,
+      -204,
       [
         :change(749),
         :traffic(79, 200, false),
@@ -137,7 +134,7 @@ test "traffic and weather don't add up to a weak vehicle's going" {
     (
       328,
       19,
-      -32,
+      -192,
       [
         :change(817),
         :traffic(100, 158, false),

@@ -10,12 +10,17 @@ pub const truck_ppm = 6_000.0
 pub const trailer_ppm = 1_200.0
 pub const car_ppm = 900.0
 
+// The tests give weather in ppm, as the settings do. The pavement takes it in degrees.
+const ppm_per_degree = 60.0
+
+pub fn degrees_for(ppm: F64) -> F64 { ppm / ppm_per_degree }
+
 pub data Rig {
   layout: Layout,
   settings: Settings,
   detector: Detector,
   pavement: Pavement,
-  // How fast each loop is warming, in degrees a minute.
+  // How fast each loop is warming, in ppm a minute.
   warming: List<F64>,
   scans_per_second: Int = 1,
   events: List<Event> = [],
@@ -79,8 +84,8 @@ pub fn Rig.busy(settings: Settings = Settings {}, seed: u64 = 0) -> Rig {
 pub fn Rig.run(edit self, time: Duration) {
   period = 1s / @scans_per_second
   for _ in 0..time / period {
-    for space, edit here in @pavement.spaces {
-      here.degrees += @warming[space] * period.float_seconds() / 60.0
+    for space in 0..@warming.size {
+      @warm(space, @warming[space] * period.float_seconds() / 60.0)
     }
 
     start = @pavement.time
@@ -122,6 +127,22 @@ pub fn Rig.set_presence(edit self, presence: Ppm) {
   @settings.presence = presence
   expect @statuses() == statuses
   expect Detector.resume(@layout, @settings, @detector.save(), 1s) succeeds
+}
+
+// How far the weather has moved a loop in all.
+pub fn Rig.weather(self, space: Size) -> F64 { @pavement.spaces[space].degrees * ppm_per_degree }
+
+pub fn Rig.set_weather(edit self, space: Size, ppm: F64) {
+  @pavement.spaces[space].degrees = degrees_for(ppm)
+}
+
+// Moves a loop at once, as weather does in a break. Water that lowers a loop reads the same.
+pub fn Rig.warm(edit self, space: Size, ppm: F64) {
+  @pavement.spaces[space].degrees += degrees_for(ppm)
+}
+
+pub fn Rig.warm_all(edit self, ppm: F64) {
+  for space in 0..@pavement.spaces.size { @warm(space, ppm) }
 }
 
 // Puts this much metal on a space at once, and scans for a while.

@@ -1,14 +1,14 @@
 // A card that hangs partway through a scan.
 import loopdetector/card { Card }
 import loopdetector/pavement { Pavement }
-import ./rig { Rig }
+import ./rig { Rig, degrees_for }
 
 // What happens while a scan hangs: every loop warms, and some get more metal or less.
 pub data Stall { time: Duration, warming_ppm: F64 = 0.0, additions: List<(Size, F64)> = [] }
 
 pub fn Stall.happen(self, edit pavement: Pavement) {
   pavement.pass(@time)
-  for edit here in pavement.spaces { here.degrees += @warming_ppm / 60.0 }
+  for edit here in pavement.spaces { here.degrees += degrees_for(@warming_ppm) }
   for (space, ppm) in @additions { pavement.spaces[space].metal_ppm += ppm }
 }
 
