@@ -9,8 +9,8 @@ const spill_ppm = 30.0
 // How long a truck takes to come into space 2 and to go, and what it adds to space 1's loop in all.
 data Visit { coming: Duration = 40s, going: Duration = 5s, ppm: F64 = 200.0 }
 
-// A lot in which space 1's vehicle has stood for ten minutes.
-fn lot_with(metal: F64, trucks: [Size] = []) -> Rig {
+// A truck came to space 1, and what it has left there has stood for ten minutes.
+fn lot_before_visits(metal: F64, trucks: [Size] = []) -> Rig {
   var rig = Rig.new(2, 3)
   for space in trucks { rig.drive(space, truck_ppm) }
   rig.drive(1, truck_ppm)
@@ -49,20 +49,20 @@ fn leave(edit rig: Rig, metal: F64, time: Duration = 10s) {
 
 test "a trailer stands through visits that come slowly and go quickly, or the other way" {
   set_time_limit(120s)
-  var rig = lot_with(trailer_ppm)
+  var rig = lot_before_visits(trailer_ppm)
   stand_through(edit rig, 24, each(Visit {}, Visit { coming: 5s, going: 40s }), :dropped_trailer)
   leave(edit rig, trailer_ppm)
 }
 
 test "a truck stands through visits" {
   set_time_limit(120s)
-  var rig = lot_with(truck_ppm)
+  var rig = lot_before_visits(truck_ppm)
   stand_through(edit rig, 24, Visit {}, :occupied)
   leave(edit rig, truck_ppm)
 }
 
 test "a truck stands while others pass in the aisle" {
-  var rig = lot_with(truck_ppm)
+  var rig = lot_before_visits(truck_ppm)
   for _ in 0..20 {
     rig.add_metal([(1, 150.0)], 5s)
     rig.add_metal([(1, -150.0)], 5s)
@@ -75,7 +75,7 @@ test "a truck stands while others pass in the aisle" {
 
 test "a trailer stands through the heaviest visits, in a full lot that's cooling" {
   set_time_limit(120s)
-  var rig = lot_with(trailer_ppm, trucks: [0, 3, 4, 5])
+  var rig = lot_before_visits(trailer_ppm, trucks: [0, 3, 4, 5])
   rig.warming.fill(-2.0)
   stand_through(edit rig, 24, Visit { ppm: 300.0 }, :dropped_trailer)
   leave(edit rig, trailer_ppm)
@@ -83,7 +83,7 @@ test "a trailer stands through the heaviest visits, in a full lot that's cooling
 
 test "a trailer leaves during a visit, and its space stays free when the visitor goes" {
   set_time_limit(120s)
-  var rig = lot_with(trailer_ppm)
+  var rig = lot_before_visits(trailer_ppm)
   stand_through(edit rig, 23, Visit {}, :dropped_trailer)
   come(edit rig, Visit {})
   rig.run(10m)
@@ -97,7 +97,7 @@ test "a trailer leaves during a visit, and its space stays free when the visitor
 
 test "after the visits, a truck drops its trailer, which then crawls out" {
   set_time_limit(120s)
-  var rig = lot_with(truck_ppm)
+  var rig = lot_before_visits(truck_ppm)
   stand_through(edit rig, 24, Visit {}, :occupied)
   rig.drive(1, trailer_ppm)
   rig.run(5m)
@@ -192,7 +192,7 @@ test "traffic that never stops hides no event, and adds none" {
 }
 
 test "a trailer that crawls out among passing trucks departs once" {
-  var rig = lot_with(trailer_ppm)
+  var rig = lot_before_visits(trailer_ppm)
   offset = each(0..20)
   for second in 0..200 {
     phase = (second + offset) % 20
@@ -215,7 +215,7 @@ test "slow crawls are still seen out" {
 
 // The status of a trailer's space after it has left in equal steps, five minutes apart.
 fn after_leaving_in(steps: Int) -> Status {
-  var rig = lot_with(trailer_ppm)
+  var rig = lot_before_visits(trailer_ppm)
   for _ in 0..steps {
     rig.add_metal([(1, -trailer_ppm / F64(steps))], 2s)
     rig.run(5m)

@@ -5,20 +5,8 @@ import loopdetector/settings { Settings }
 import loopdetector/status { Status }
 import ./helpers/rig { Rig, truck_ppm }
 
-// Six trucks, a dropped trailer and five free spaces, which have all stood for 10 minutes.
-fn lot() -> Rig {
-  var rig = Rig.on(Layout.grid(2, 6))
-  for space in 0..=6 { rig.pavement.spaces[space].metal_ppm = truck_ppm }
-  rig.run(1m)
-  rig.pavement.spaces[6].metal_ppm = 1_800.0
-  rig.run(10m)
-  expect rig.detector.counts().free == 5 and rig.detector.status(6) == :dropped_trailer
-  rig.events.clear()
-  rig
-}
-
 test "a higher value ignores a weaker signal, and still sees a car come and a truck go" {
-  var rig = lot()
+  var rig = Rig.with_trucks()
   rig.set_presence(900)
   rig.run(10m)
   rig.put(8, 700.0, 1m)
@@ -31,7 +19,7 @@ test "a higher value ignores a weaker signal, and still sees a car come and a tr
 }
 
 test "a lower value sees a pickup that the old one missed" {
-  var rig = lot()
+  var rig = Rig.with_trucks()
   is_changed = each(true, false)
   if is_changed { rig.set_presence(400) }
   rig.put(8, 500.0, 1s)
@@ -42,7 +30,7 @@ test "a lower value sees a pickup that the old one missed" {
 }
 
 test "a change that's refused, or that's to the value in force, changes nothing" {
-  var rig = lot()
+  var rig = Rig.with_trucks()
   saved = rig.detector.save()
   expect rig.detector.set_presence(1_501) fails :weak_truck
   expect rig.detector.save() == saved
@@ -70,7 +58,7 @@ test "a value is refused just when a new detector would be, and with the same er
 }
 
 test "a save holds the value in force, even with no scan since the change" {
-  var rig = lot()
+  var rig = Rig.with_trucks()
   before = rig.detector.save()
   rig.set_presence(900)
   after = rig.detector.save()
@@ -87,7 +75,7 @@ test "a save holds the value in force, even with no scan since the change" {
 }
 
 test "the longest break that's bridged follows the new value" {
-  var rig = lot()
+  var rig = Rig.with_trucks()
   before = rig.statuses()
   (presence, longest) = each((900, 12m), (400, 5m + 20s))
   rig.set_presence(presence)
@@ -100,7 +88,7 @@ test "the longest break that's bridged follows the new value" {
 }
 
 fn status_after_drop(presence: Int, ppm: F64) -> Status {
-  var rig = lot()
+  var rig = Rig.with_trucks()
   rig.set_presence(presence)
   rig.warm(8, -ppm)
   rig.run(1s)
@@ -116,7 +104,7 @@ test status_after_drop {
 }
 
 test "trying one value after another reports nothing, and a trailer is then seen to leave" {
-  var rig = lot()
+  var rig = Rig.with_trucks()
   for presence in [900, 400, 600] {
     rig.set_presence(presence)
     rig.run(1m)
@@ -128,7 +116,7 @@ test "trying one value after another reports nothing, and a trailer is then seen
 }
 
 test "a weak vehicle that has just come is counted by the first scan after a cut, even in a restart" {
-  var rig = lot()
+  var rig = Rig.with_trucks()
   rig.put(8, 500.0, each(1s, 10s, 1m))
   rig.set_presence(400)
   if each(true, false) { rig.restart(1s) }
@@ -139,7 +127,7 @@ test "a weak vehicle that has just come is counted by the first scan after a cut
 }
 
 test "a change before every scan hides no crawl" {
-  var rig = lot()
+  var rig = Rig.with_trucks()
   for second in 0..120 {
     rig.set_presence(if second % 2 == 0 { 400 } else { 900 })
     rig.put(6, max(1_800.0 - 20.0 * F64(second), 0.0), 1s)
@@ -149,7 +137,7 @@ test "a change before every scan hides no crawl" {
 }
 
 test "a change before every scan hides no sinking loop" {
-  var rig = lot()
+  var rig = Rig.with_trucks()
   for second in 0..600 {
     rig.set_presence(if second % 2 == 0 { 600 } else { 700 })
     if second % 40 == 0 { rig.warm(9, -500.0) }

@@ -6,8 +6,7 @@ import ./helpers/rig { Rig, truck_ppm }
 
 fn lot_with_truck() -> Rig {
   var rig = Rig.empty()
-  rig.put(8, truck_ppm, 10m)
-  expect rig.changes() == [(8, :arrived)]
+  rig.park(8, truck_ppm)
   rig
 }
 
@@ -130,7 +129,7 @@ test "no raise turns a drop into a departure, wherever in it the raise falls" (
   moment: Percent,
 ) {
   set_time_limit(120s)
-  var rig = Rig.on(Layout.grid(1, 7))
+  var rig = Rig.row()
   rig.set_presence(first else 600)
   rig.put(1, truck_ppm, 2m)
   rig.set_presence(600)

@@ -83,7 +83,7 @@ test "a cut counts a weak signal if it's there, however it got there" (
 ) {
   set_time_limit(120s)
   weak = F64(presence * 7 / 12 + 30 + (presence / 12 - 60) * size / 100)
-  var rig = Rig.on(Layout.grid(1, 7), settings: Settings { presence }, noise_ppm: 5.0)
+  var rig = Rig.row(presence, noise_ppm: 5.0)
   rig.run(1m)
   match origin {
     :nothing => rig.put(1, weak, 1s)

@@ -4,17 +4,6 @@ import loopdetector/layout { Layout }
 import ./helpers/draws { Warming }
 import ./helpers/rig { Rig, truck_ppm }
 
-// Six trucks, a dropped trailer and five free spaces, which have all stood for 10 minutes.
-fn lot() -> Rig {
-  var rig = Rig.empty()
-  for space in 0..=6 { rig.pavement.spaces[space].metal_ppm = truck_ppm }
-  rig.run(1m)
-  rig.put(6, 1_800.0, 10m)
-  expect rig.detector.counts().free == 5 and rig.detector.status(6) == :dropped_trailer
-  rig.events.clear()
-  rig
-}
-
 fn add_everywhere(edit rig: Rig, ppm: F64) {
   for edit here in rig.pavement.spaces { here.metal_ppm += ppm }
 }
@@ -32,7 +21,7 @@ fn expect_as_it_was(edit rig: Rig, start: Rig) {
 }
 
 test "light traffic after a restart loses nothing, and nor does a scan with no counts" {
-  start = lot()
+  start = Rig.with_trucks()
   var rig = copy start
   rig.restart(each(60s, 66s, 70s, 73s, 74s, 300s))
   if each(true, false) {
@@ -49,7 +38,7 @@ test "light traffic after a restart loses nothing, and nor does a scan with no c
 }
 
 test "nor do scans that are a millisecond early or late" {
-  start = lot()
+  start = Rig.with_trucks()
   var rig = copy start
   rig.restart(72.5s)
   for jitter in [each(-1ms, 0ms, 1ms), each(-1ms, 0ms, 1ms), each(-1ms, 0ms, 1ms)] {
@@ -61,7 +50,7 @@ test "nor do scans that are a millisecond early or late" {
 }
 
 test "three restarts in a row lose nothing, though each has a scan with no counts after it" {
-  start = lot()
+  start = Rig.with_trucks()
   var rig = copy start
   for _ in 0..3 {
     rig.restart(70s)
@@ -75,7 +64,7 @@ test "three restarts in a row lose nothing, though each has a scan with no count
 }
 
 test "a truck that takes 20 s to go or come straight after a restart is seen" {
-  var rig = lot()
+  var rig = Rig.with_trucks()
   rig.restart(each(60s, 73s))
   leaves = each(true, false)
   rig.add_metal([if leaves { (0, -truck_ppm) } else { (8, truck_ppm) }], 20s)
@@ -84,7 +73,7 @@ test "a truck that takes 20 s to go or come straight after a restart is seen" {
 }
 
 test "what came and went in a restart of 70 s is reported as usual" {
-  var rig = lot()
+  var rig = Rig.with_trucks()
   rig.restart(70s)
   rig.pavement.spaces[0].metal_ppm = 0.0
   rig.put(8, truck_ppm, 2m)
@@ -119,7 +108,7 @@ test "no short restart loses a space, whatever light traffic and one missed scan
   missed: Scan?,
 ) {
   set_time_limit(120s)
-  start = lot()
+  start = Rig.with_trucks()
   var rig = copy start
   restart_in(edit rig, warming, seconds)
   for done, (traffic, jitter) in scans {
@@ -151,7 +140,7 @@ test "a vehicle that moves straight after a restart is followed rightly, or not 
   car: Car,
 ) {
   set_time_limit(120s)
-  var rig = lot()
+  var rig = Rig.with_trucks()
   restart_in(edit rig, warming, seconds)
   rig.add_metal([(0, F64(trailer) - truck_ppm), (3, -truck_ppm), (11, F64(car))], slowness * 1s)
   rig.warming.fill(0.0)

@@ -7,16 +7,15 @@ import ./helpers/stalling_card { Stall, last_place, scan_through }
 // them: the first group is measured in the fifth, and the second in the tenth.
 type Place = Int where 0 <= it <= 12
 
-fn lot_with(metal: F64) -> Rig {
+// With no metal, the middle space stays empty.
+fn row_of_three(metal: F64) -> Rig {
   var rig = Rig.new(1, 3)
-  rig.drive(1, metal, 1s)
-  rig.run(10m)
-  _ = rig.changes()
+  if metal > 0.0 { rig.park(1, metal) } else { rig.run(10m) }
   rig
 }
 
 test "a car stands through a stall in which the lot cools and the traffic leaves" {
-  var rig = lot_with(850.0)
+  var rig = row_of_three(850.0)
   rig.add_metal([(1, 300.0)], 1s)
   rig.run(10m)
   stall = Stall { time: 60s, warming_ppm: -230.0, additions: [(1, -300.0)] }
@@ -30,7 +29,7 @@ test "a car stands through a stall in which the lot cools and the traffic leaves
 }
 
 test "what came and went in a stall is reported once" {
-  var rig = lot_with(truck_ppm)
+  var rig = row_of_three(truck_ppm)
   stall = Stall { time: each(20s, 60s), additions: [(0, truck_ppm), (1, -truck_ppm)] }
   scan_through(edit rig, stall, each(0..=12))
   rig.run(14s)
@@ -46,7 +45,7 @@ fn scan_slowly(edit rig: Rig, time: Duration, place: Place) {
 }
 
 test "a card whose every scan takes 2 s, or 20, sees a truck in and out" {
-  var rig = lot_with(0.0)
+  var rig = row_of_three(0.0)
   time = each(2s, 20s)
   place = each(0..=12)
   for metal in [0.0, truck_ppm, 0.0] {
@@ -60,7 +59,7 @@ test "a card whose every scan takes 2 s, or 20, sees a truck in and out" {
 // These two would fail if a scan's overrun were allowed for again in the next scan.
 test "a slow card still sees the slowest crawls out" {
   (ppm, seconds) = each((700.0, 80), (1_200.0, 200))
-  var rig = lot_with(ppm)
+  var rig = row_of_three(ppm)
   place = each(0, 7, 12)
   for second in 0..600 by 3 {
     rig.pavement.spaces[1].metal_ppm = ppm * F64(max(seconds - second, 0)) / F64(seconds)
@@ -71,7 +70,7 @@ test "a slow card still sees the slowest crawls out" {
 }
 
 test "a slow card still finds a loop that sinks only a quarter faster than weather" {
-  var rig = lot_with(0.0)
+  var rig = row_of_three(0.0)
   place = each(0, 7, 12)
   for second in 0..1_900 by 3 {
     if second % 30 == 0 { rig.set_weather(1, -5.0 * F64(second)) }
@@ -82,14 +81,14 @@ test "a slow card still finds a loop that sinks only a quarter faster than weath
 }
 
 test "a stall of 80 s loses every calibration" {
-  var rig = lot_with(each(0.0, truck_ppm))
+  var rig = row_of_three(each(0.0, truck_ppm))
   scan_through(edit rig, Stall { time: 80s }, each(0..=12))
   rig.run(1s)
   expect rig.statuses() == List.filled(3, :faulty(:uncalibrated))
 }
 
 test "a stall in the scan that finds a loop mended doesn't count as steady time" {
-  var rig = lot_with(0.0)
+  var rig = row_of_three(0.0)
   rig.pavement.spaces[1].damage = :cut
   rig.run(30s)
   rig.pavement.spaces[1].damage = none
@@ -101,7 +100,7 @@ test "a stall in the scan that finds a loop mended doesn't count as steady time"
 }
 
 test "a weak remainder that's just settling stands through a stall in which the lot cools" {
-  var rig = lot_with(1_200.0)
+  var rig = row_of_three(1_200.0)
   rig.add_metal([(1, -750.0)], 1s)
   rig.run(each(0..5) * 1s)
   scan_through(edit rig, Stall { time: 22s, warming_ppm: -85.0 }, each(0..=12))
@@ -125,7 +124,7 @@ table Load | ppm: F64 {
 }
 
 fn lot_in_traffic(load: Load, is_busy: Bool) -> Rig {
-  var rig = lot_with(load.ppm)
+  var rig = row_of_three(load.ppm)
   if is_busy { rig.add_metal([(1, traffic_ppm)], 1s) }
   rig.run(10m)
   rig

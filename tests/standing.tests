@@ -5,18 +5,9 @@ import loopdetector/status { Status }
 import ./helpers/rig { Rig, truck_ppm }
 import ./helpers/stalling_card { Stall }
 
-// A vehicle that has stood on space 1 for 10 minutes.
-fn lot_with(ppm: F64, presence: Int) -> Rig {
-  var rig = Rig.on(Layout.grid(1, 7), settings: Settings { presence })
-  rig.add_metal([(1, ppm)], 1s)
-  rig.run(10m)
-  expect rig.changes() == [(1, :arrived)]
-  rig
-}
-
 // The smallest car, beside traffic that came too slowly to be seen.
 fn car_in_traffic() -> Rig {
-  var rig = lot_with(620.0, 600)
+  var rig = Rig.row_with(620.0, 600)
   rig.add_metal([(1, 300.0)], 3m)
   rig.run(15m)
   rig
@@ -59,7 +50,7 @@ test "nor does it by leaving in a break, while the car's loop cools more than th
 }
 
 test "a faulty loop under an old vehicle has to be steady by the new value" {
-  var rig = lot_with(truck_ppm, 900)
+  var rig = Rig.row_with(truck_ppm, 900)
   rig.set_presence(400)
   rig.pavement.spaces[1].damage = :cut
   rig.run(1s)
@@ -74,7 +65,7 @@ test "a faulty loop under an old vehicle has to be steady by the new value" {
 }
 
 test "the next vehicle goes by the lower value, however soon it comes" {
-  var rig = lot_with(2_000.0, 900)
+  var rig = Rig.row_with(2_000.0, 900)
   rig.set_presence(400)
   rig.pavement.spaces[1].metal_ppm = 0.0
   rig.run(each(0s, 2s, 4s, 1m))
@@ -87,7 +78,7 @@ test "the next vehicle goes by the lower value, however soon it comes" {
 
 test "a vehicle that's too weak for a raised value is kept, and is then seen to leave" {
   (ppm, before, after) = each((500.0, 400, 900), (650.0, 600, 1_500), (900.0, 600, 1_500))
-  var rig = lot_with(ppm, before)
+  var rig = Rig.row_with(ppm, before)
   if each(false, true) { fill_the_rest(edit rig) }
   rig.set_presence(after)
   rig.warming.fill(each(-180.0, 0.0, 180.0))
@@ -104,7 +95,7 @@ test "a vehicle that's too weak for a raised value is kept, and is then seen to 
 }
 
 test "so is one that's only driving across as the value is raised" {
-  var rig = Rig.on(Layout.grid(1, 7), settings: Settings { presence: 400 })
+  var rig = Rig.row(400)
   rig.add_metal([(1, 500.0)], 1s)
   rig.set_presence(900)
   rig.run(each(0s, 2s, 5s))
@@ -113,7 +104,7 @@ test "so is one that's only driving across as the value is raised" {
 }
 
 test "such a vehicle stands through traffic at the new limit, however it comes" {
-  var rig = lot_with(500.0, 400)
+  var rig = Rig.row_with(500.0, 400)
   if each(false, true) { fill_the_rest(edit rig) }
   rig.set_presence(900)
   time = each(1s, 1m, 3m, 30m)
@@ -128,7 +119,7 @@ test "such a vehicle stands through traffic at the new limit, however it comes" 
 }
 
 test "or if that traffic comes in a break" {
-  var rig = lot_with(500.0, 400)
+  var rig = Rig.row_with(500.0, 400)
   rig.set_presence(900)
   rig.pavement.spaces[1].metal_ppm += 450.0
   rig.restart(each(20s, 100s, 10m))
@@ -139,7 +130,7 @@ test "or if that traffic comes in a break" {
 }
 
 test "once it has had such traffic, its space stays occupied until the next vehicle has gone" {
-  var rig = lot_with(500.0, 400)
+  var rig = Rig.row_with(500.0, 400)
   rig.set_presence(900)
   for ppm in [950.0, 500.0, 0.0, truck_ppm] {
     rig.drive(1, ppm, 1s)
@@ -151,7 +142,7 @@ test "once it has had such traffic, its space stays occupied until the next vehi
 }
 
 test "if it leaves in a long break, its space isn't left occupied" {
-  var rig = lot_with(500.0, 400)
+  var rig = Rig.row_with(500.0, 400)
   rig.set_presence(900)
   rig.pavement.spaces[1].metal_ppm = 0.0
   rig.restart(5m)
@@ -160,7 +151,7 @@ test "if it leaves in a long break, its space isn't left occupied" {
 }
 
 test "a weak trailer that has just been dropped isn't freed by a raise, or by a stall after it" {
-  var rig = lot_with(truck_ppm, 600)
+  var rig = Rig.row_with(truck_ppm, 600)
   rig.pavement.spaces[1].metal_ppm = 500.0
   rig.run(each(1s, 5s, 20s))
   rig.set_presence(900)
@@ -173,7 +164,7 @@ test "a weak trailer that has just been dropped isn't freed by a raise, or by a 
 
 test "a stronger vehicle goes by a raised value at once" {
   (ppm, remainder) = each((620.0, 0.0), (truck_ppm, 500.0))
-  var rig = lot_with(ppm, 400)
+  var rig = Rig.row_with(ppm, 400)
   rig.set_presence(900)
   rig.warming[1] = -30.0
   for _ in 0..10 {
@@ -190,7 +181,7 @@ test "a stronger vehicle goes by a raised value at once" {
 }
 
 test "a vehicle that was ignored is counted after a cut, even if it has been written off" {
-  var rig = Rig.on(Layout.grid(1, 7))
+  var rig = Rig.row()
   rig.warming.fill(each(-180.0, 0.0, 180.0))
   rig.add_metal([(1, 500.0)], 1s)
   rig.run(each(40s, 10m, 2h))
@@ -210,7 +201,7 @@ test "a vehicle that was ignored is counted after a cut, even if it has been wri
 }
 
 test "one that has gone by then leaves no trace, and the next is seen" {
-  var rig = Rig.on(Layout.grid(1, 7))
+  var rig = Rig.row()
   rig.add_metal([(1, 500.0)], 1s)
   rig.run(each(1m, 1h))
   rig.add_metal([(1, -500.0)], each(1s, 20s, 1m))
@@ -223,7 +214,7 @@ test "one that has gone by then leaves no trace, and the next is seen" {
 }
 
 test "one that was small enough for traffic isn't remembered, and leaves its space faulty" {
-  var rig = Rig.on(Layout.grid(1, 7), settings: Settings { presence: 900 })
+  var rig = Rig.row(900)
   rig.add_metal([(1, 500.0)], 1s)
   rig.run(1h)
   rig.set_presence(400)
@@ -234,7 +225,7 @@ test "one that was small enough for traffic isn't remembered, and leaves its spa
 }
 
 test "one that leaves just after a cut to under a third of its signal has its loop taken for sunk" {
-  var rig = Rig.on(Layout.grid(1, 7), settings: Settings { presence: 1_500 })
+  var rig = Rig.row(1_500)
   rig.add_metal([(1, 1_400.0)], 1s)
   rig.run(1h)
   rig.set_presence(400)

@@ -38,7 +38,7 @@ type Pause = Int where 9 <= it <= 100
 type Car = Int where 630 <= it <= 1_500
 
 fn lot_after(weak: Weak, stay: Stay, leaving: Leaving, pause: Pause, warming: Warming) -> Rig {
-  var rig = Rig.on(Layout.grid(1, 7))
+  var rig = Rig.row()
   rig.warming.fill(F64(warming))
   rig.run(1m)
   rig.put(1, F64(weak), stay * 1s)

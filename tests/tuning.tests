@@ -18,8 +18,8 @@ type Step =
 
 type Steps = List<Step> where it.size <= 20
 
-fn lot(presence: Presence, warming: Warming) -> Rig {
-  var rig = Rig.on(Layout.grid(1, 7), settings: Settings { presence }, noise_ppm: 5.0)
+fn row_in_weather(presence: Presence, warming: Warming) -> Rig {
+  var rig = Rig.row(presence, noise_ppm: 5.0)
   rig.warming.fill(F64(warming))
   rig.run(1m)
   rig
@@ -52,16 +52,14 @@ fn play(edit rig: Rig, steps: [Step]) {
 }
 
 // A vehicle stands on space 1, from a little over `presence` to three times that.
-fn lot_with(presence: Presence, size: Percent, warming: Warming) -> Rig {
-  var rig = lot(presence, warming)
-  rig.add_metal([(1, F64(presence + 30 + presence * size * size / 5_000))], 1s)
-  rig.run(2m)
-  expect rig.changes() == [(1, :arrived)]
+fn row_with_a_car(presence: Presence, size: Percent, warming: Warming) -> Rig {
+  var rig = row_in_weather(presence, warming)
+  rig.park(1, F64(presence + 30 + presence * size * size / 5_000), 2m)
   rig
 }
 
 fn stand_through(presence: Presence, size: Percent, warming: Warming, steps: [Step]) {
-  var rig = lot_with(presence, size, warming)
+  var rig = row_with_a_car(presence, size, warming)
   play(edit rig, steps)
   rig.run(3m)
   expect not rig.events.any(event => event.space == 1 and event.status is :free)
@@ -168,7 +166,7 @@ test "a vehicle is seen to leave after any changes" (
   tries: Tries,
 ) {
   set_time_limit(120s)
-  var rig = lot_with(presence, size, warming)
+  var rig = row_with_a_car(presence, size, warming)
   try_values(edit rig, tries)
   rig.drive(1, 0.0, 1s)
   rig.run(2m)
@@ -185,7 +183,7 @@ test "a vehicle that comes after any changes is judged by the last" (
   stay: Seconds,
 ) {
   set_time_limit(120s)
-  var rig = lot(presence, warming)
+  var rig = row_in_weather(presence, warming)
   if had_truck { rig.drive(1, truck_ppm, 1s) }
   try_values(edit rig, tries)
   if had_truck { rig.drive(1, 0.0, 1s) }

@@ -67,16 +67,40 @@ pub fn Rig.empty(presence: Ppm = 600, seed: u64 = 0) -> Rig {
   rig
 }
 
-// Six trucks, a dropped trailer, a car and four free spaces, which have all stood for 10 minutes.
+// The same lot with six trucks and a dropped trailer, which have all stood for 10 minutes.
+pub fn Rig.with_trucks() -> Rig {
+  var rig = Rig.empty()
+  rig.park_trucks(1_800.0)
+  expect rig.detector.counts().free == 5
+  rig
+}
+
+// Such a lot with loops of several frequencies, a weaker trailer, and a car on space 7.
 pub fn Rig.busy(settings: Settings = Settings {}, seed: u64 = 0) -> Rig {
   var rig = Rig.new(2, 6, seed, settings)
-  for space in 0..=6 { rig.pavement.spaces[space].metal_ppm = truck_ppm }
   rig.pavement.spaces[7].metal_ppm = car_ppm
-  rig.run(1m)
-  rig.pavement.spaces[6].metal_ppm = trailer_ppm
-  rig.run(10m)
-  expect rig.detector.counts().free == 4 and rig.detector.status(6) == :dropped_trailer
-  rig.events.clear()
+  rig.park_trucks(trailer_ppm)
+  expect rig.detector.counts().free == 4
+  rig
+}
+
+fn Rig.park_trucks(edit self, trailer: F64) {
+  for space in 0..=6 { @pavement.spaces[space].metal_ppm = truck_ppm }
+  @run(1m)
+  @put(6, trailer, 10m)
+  expect @detector.status(6) == :dropped_trailer
+  @events.clear()
+}
+
+// One row of seven spaces, which is enough to bridge a break.
+pub fn Rig.row(presence: Ppm = 600, noise_ppm: F64 = 10.0) -> Rig {
+  Rig.on(Layout.grid(1, 7), settings: Settings { presence }, noise_ppm: noise_ppm)
+}
+
+// That row with a vehicle that has stood on space 1 for 10 minutes.
+pub fn Rig.row_with(ppm: F64, presence: Ppm) -> Rig {
+  var rig = Rig.row(presence)
+  rig.park(1, ppm)
   rig
 }
 
@@ -149,6 +173,12 @@ pub fn Rig.warm_all(edit self, ppm: F64) {
 pub fn Rig.put(edit self, space: Size, ppm: F64, time: Duration) {
   @pavement.spaces[space].metal_ppm = ppm
   @run(time)
+}
+
+// Has a vehicle come at once and stand for a while, and checks that nothing else is reported.
+pub fn Rig.park(edit self, space: Size, ppm: F64, time: Duration = 10m) {
+  @put(space, ppm, 1s + time)
+  expect @changes() == [(space, :arrived)]
 }
 
 // Changes the metal above a space gradually, as a moving vehicle does.
