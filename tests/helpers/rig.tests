@@ -194,6 +194,12 @@ pub fn Rig.drive(edit self, space: Size, ppm: F64, time: Duration = 20s) {
   @run(2s + if ppm == truck_ppm { 9s } else { 3s })
 }
 
+// Has a vehicle go at once, and checks that its departure is all that's reported.
+pub fn Rig.expect_to_see_leave(edit self, space: Size) {
+  @drive(space, 0.0, 1s)
+  expect @changes() == [(space, :departed)]
+}
+
 // Adds to the metal above several spaces at once, evenly over a time.
 pub fn Rig.add_metal(edit self, additions: [(Size, F64)], time: Duration) {
   for _ in 0..time.seconds() {

@@ -1,9 +1,73 @@
-// A truck leaves something behind that's too weak to count, and `presence` is then cut.
-import loopdetector/layout { Layout }
-import loopdetector/settings { Settings }
-import loopdetector/status { Change }
-import ./helpers/draws { Percent, Warming }
-import ./helpers/rig { Rig, truck_ppm }
+// A cut finds something that was too weak to count. It came by itself, or a truck left it behind.
+import loopdetector/status { Change, Status }
+import ../helpers/draws { Percent, Warming }
+import ../helpers/rig { Rig, truck_ppm }
+
+test "a weak vehicle that has just come is counted by the first scan after a cut, even in a restart" {
+  var rig = Rig.with_trucks()
+  rig.put(8, 500.0, each(1s, 10s, 1m))
+  rig.set_presence(400)
+  if each(true, false) { rig.restart(1s) }
+  rig.run(1s)
+  expect rig.changes() == [(8, :arrived)]
+  rig.put(8, 0.0, 15s)
+  expect rig.changes() == [(8, :departed)]
+}
+
+test "a vehicle that was ignored is counted after a cut, even if it has been written off" {
+  var rig = Rig.row()
+  rig.warming.fill(each(-180.0, 0.0, 180.0))
+  rig.add_metal([(1, 500.0)], 1s)
+  rig.run(each(40s, 10m, 2h))
+  if each(false, true) {
+    rig.restart(5m)
+    rig.run(1m)
+    rig.events.clear()
+  }
+
+  rig.set_presence(400)
+  rig.run(1s)
+  expect rig.changes() == [(1, :arrived)]
+  rig.run(1m)
+  rig.expect_to_see_leave(1)
+  rig.drive(1, 500.0, 1s)
+  expect rig.changes() == [(1, :arrived)]
+}
+
+test "one that has gone by then leaves no trace, and the next is seen" {
+  var rig = Rig.row()
+  rig.add_metal([(1, 500.0)], 1s)
+  rig.run(each(1m, 1h))
+  rig.add_metal([(1, -500.0)], each(1s, 20s, 1m))
+  rig.run(each(0s, 10s, 1h))
+  rig.set_presence(400)
+  rig.run(each(1s, 10m))
+  expect rig.changes() == []
+  rig.add_metal([(1, 500.0)], 1s)
+  expect rig.changes() == [(1, :arrived)]
+}
+
+test "one that was small enough for traffic isn't remembered, and leaves its space faulty" {
+  var rig = Rig.row(900)
+  rig.add_metal([(1, 500.0)], 1s)
+  rig.run(1h)
+  rig.set_presence(400)
+  rig.run(1m)
+  expect rig.changes() == []
+  rig.drive(1, 0.0, 1s)
+  expect rig.detector.status(1) == :faulty(:below_empty)
+}
+
+test "one that leaves just after a cut to under a third of its signal has its loop taken for sunk" {
+  var rig = Rig.row(1_500)
+  rig.add_metal([(1, 1_400.0)], 1s)
+  rig.run(1h)
+  rig.set_presence(400)
+  (time, status) = each((10s, Status.faulty(:sunk)), (1m, Status.free))
+  rig.run(time)
+  rig.drive(1, 0.0, 1s)
+  expect rig.detector.status(1) == status
+}
 
 fn lot_with_remainder(presence: Int, ppm: F64) -> Rig {
   var rig = Rig.empty(presence)

@@ -1,10 +1,41 @@
-// Generated changes of `presence`, among vehicles, traffic, weather and breaks.
-import loopdetector/layout { Layout }
-import loopdetector/settings { Settings }
+// `presence` is changed again and again, among vehicles, traffic, weather and breaks.
 import loopdetector/status { Change }
-import ./helpers/draws { Percent, Warming }
-import ./helpers/rig { Rig, truck_ppm }
-import ./helpers/stalling_card { Stall, scan_through }
+import ../helpers/draws { Percent, Warming }
+import ../helpers/rig { Rig, truck_ppm }
+import ../helpers/stalling_card { Stall, scan_through }
+
+test "trying one value after another reports nothing, and a trailer is then seen to leave" {
+  var rig = Rig.with_trucks()
+  for presence in [900, 400, 600] {
+    rig.set_presence(presence)
+    rig.run(1m)
+  }
+
+  expect rig.changes() == []
+  rig.put(6, 0.0, 15s)
+  expect rig.changes() == [(6, :departed)]
+}
+
+test "a change before every scan hides no crawl" {
+  var rig = Rig.with_trucks()
+  for second in 0..120 {
+    rig.set_presence(if second % 2 == 0 { 400 } else { 900 })
+    rig.put(6, max(1_800.0 - 20.0 * F64(second), 0.0), 1s)
+  }
+
+  expect rig.changes() == [(6, :departed)]
+}
+
+test "a change before every scan hides no sinking loop" {
+  var rig = Rig.with_trucks()
+  for second in 0..600 {
+    rig.set_presence(if second % 2 == 0 { 600 } else { 700 })
+    if second % 40 == 0 { rig.warm(9, -500.0) }
+    rig.run(1s)
+  }
+
+  expect rig.changes() == [(9, :failed)] and rig.detector.status(9) == :faulty(:sunk)
+}
 
 type Presence = Int where 300 <= it <= 1_500
 type Seconds = Int where 1 <= it <= 300

@@ -1,8 +1,51 @@
-// `presence` is raised while a tractor is leaving its trailer.
-import loopdetector/layout { Layout }
+// `presence` is raised, before a vehicle comes, under one or in the middle of its move.
 import loopdetector/status { Change }
-import ./helpers/draws { Percent }
-import ./helpers/rig { Rig, truck_ppm }
+import ../helpers/draws { Percent }
+import ../helpers/rig { Rig, truck_ppm }
+import ../helpers/stalling_card { Stall }
+
+test "a higher value ignores a weaker signal, and still sees a car come and a truck go" {
+  var rig = Rig.with_trucks()
+  rig.set_presence(900)
+  rig.run(10m)
+  rig.put(8, 700.0, 1m)
+  rig.put(8, 0.0, 1m)
+  expect rig.changes() == []
+  rig.put(9, 1_000.0, 1s)
+  expect rig.changes() == [(9, :arrived)]
+  rig.put(0, 0.0, 15s)
+  expect rig.changes() == [(0, :departed)]
+}
+
+test "a stronger vehicle goes by a raised value at once" {
+  (ppm, remainder) = each((620.0, 0.0), (truck_ppm, 500.0))
+  var rig = Rig.row_with(ppm, 400)
+  rig.set_presence(900)
+  rig.warming[1] = -30.0
+  for _ in 0..10 {
+    rig.add_metal([(1, 450.0)], 3m)
+    rig.run(10m)
+    rig.add_metal([(1, -450.0)], 1s)
+  }
+
+  expect rig.changes() == []
+  rig.warming[1] = 0.0
+  rig.run(5m)
+  rig.drive(1, remainder, 1s)
+  expect rig.changes() == [(1, :departed)]
+}
+
+test "a weak trailer that has just been dropped isn't freed by a raise, or by a stall after it" {
+  var rig = Rig.row_with(truck_ppm, 600)
+  rig.pavement.spaces[1].metal_ppm = 500.0
+  rig.run(each(1s, 5s, 20s))
+  rig.set_presence(900)
+  seconds = each(0, 60)
+  Stall { time: seconds * 1s, warming_ppm: -4.0 * F64(seconds) }.happen(edit rig.pavement)
+  rig.run(5m)
+  expect rig.changes() == [(1, :trailer_dropped)]
+  rig.expect_to_see_leave(1)
+}
 
 fn lot_with_truck() -> Rig {
   var rig = Rig.empty()

@@ -1,33 +1,9 @@
-// `presence` is changed on a running detector.
+// Which values `set_presence` takes, and the saves and limits that follow from one.
 import loopdetector { Detector, ResumeError, SetupError, TooSlow }
 import loopdetector/layout { Layout }
 import loopdetector/settings { Settings }
 import loopdetector/status { Status }
-import ./helpers/rig { Rig, truck_ppm }
-
-test "a higher value ignores a weaker signal, and still sees a car come and a truck go" {
-  var rig = Rig.with_trucks()
-  rig.set_presence(900)
-  rig.run(10m)
-  rig.put(8, 700.0, 1m)
-  rig.put(8, 0.0, 1m)
-  expect rig.changes() == []
-  rig.put(9, 1_000.0, 1s)
-  expect rig.changes() == [(9, :arrived)]
-  rig.put(0, 0.0, 15s)
-  expect rig.changes() == [(0, :departed)]
-}
-
-test "a lower value sees a pickup that the old one missed" {
-  var rig = Rig.with_trucks()
-  is_changed = each(true, false)
-  if is_changed { rig.set_presence(400) }
-  rig.put(8, 500.0, 1s)
-  expect rig.changes() == if is_changed { [(8, :arrived)] } else { [] }
-  rig.run(1m)
-  rig.put(8, 0.0, 15s)
-  expect rig.changes() == if is_changed { [(8, :departed)] } else { [] }
-}
+import ../helpers/rig { Rig }
 
 test "a change that's refused, or that's to the value in force, changes nothing" {
   var rig = Rig.with_trucks()
@@ -101,48 +77,4 @@ fn status_after_drop(presence: Int, ppm: F64) -> Status {
 test status_after_drop {
   400, 500.0 => :faulty(:below_empty)
   900, 700.0 => :free
-}
-
-test "trying one value after another reports nothing, and a trailer is then seen to leave" {
-  var rig = Rig.with_trucks()
-  for presence in [900, 400, 600] {
-    rig.set_presence(presence)
-    rig.run(1m)
-  }
-
-  expect rig.changes() == []
-  rig.put(6, 0.0, 15s)
-  expect rig.changes() == [(6, :departed)]
-}
-
-test "a weak vehicle that has just come is counted by the first scan after a cut, even in a restart" {
-  var rig = Rig.with_trucks()
-  rig.put(8, 500.0, each(1s, 10s, 1m))
-  rig.set_presence(400)
-  if each(true, false) { rig.restart(1s) }
-  rig.run(1s)
-  expect rig.changes() == [(8, :arrived)]
-  rig.put(8, 0.0, 15s)
-  expect rig.changes() == [(8, :departed)]
-}
-
-test "a change before every scan hides no crawl" {
-  var rig = Rig.with_trucks()
-  for second in 0..120 {
-    rig.set_presence(if second % 2 == 0 { 400 } else { 900 })
-    rig.put(6, max(1_800.0 - 20.0 * F64(second), 0.0), 1s)
-  }
-
-  expect rig.changes() == [(6, :departed)]
-}
-
-test "a change before every scan hides no sinking loop" {
-  var rig = Rig.with_trucks()
-  for second in 0..600 {
-    rig.set_presence(if second % 2 == 0 { 600 } else { 700 })
-    if second % 40 == 0 { rig.warm(9, -500.0) }
-    rig.run(1s)
-  }
-
-  expect rig.changes() == [(9, :failed)] and rig.detector.status(9) == :faulty(:sunk)
 }
