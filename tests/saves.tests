@@ -1,61 +1,9 @@
-// The detector is saved, and another is made from the bytes.
+// Which saves are resumed, and which are refused.
 import crc
 import loopdetector { Detector, ResumeError }
-import loopdetector/card { Card }
 import loopdetector/layout { Layout }
 import loopdetector/settings { Settings }
-import loopdetector/status { Change }
-import ./helpers/rig { Rig, trailer_ppm, truck_ppm }
-
-test "what came and went in a short break is reported once, whatever the card's clock shows" {
-  var rig = Rig.busy()
-  rig.restart(30s, each(0s, rig.pavement.time + 24h))
-  rig.pavement.spaces[0].metal_ppm = 0.0
-  rig.pavement.spaces[8].metal_ppm = truck_ppm
-  rig.run(15s)
-  expect rig.changes() == [(8, :arrived), (0, :departed)]
-  rig.run(10m)
-  expect rig.changes() == [] and rig.detector.status(6) == :dropped_trailer
-}
-
-test "a break that's unknown, negative or too long loses every calibration" {
-  var rig = Rig.busy()
-  rig.restart(each(none, -1s, -1us, 8m + 1s, 8m + 1us, Duration.from_seconds(Int.max_value())))
-  for time in [1s, 10m] {
-    rig.run(time)
-    expect rig.statuses() == List.filled(12, :faulty(:uncalibrated))
-  }
-}
-
-test "a detector that's resumed after every scan reports what one that never stops does" {
-  var steady = Rig.busy()
-  var restarted = copy steady.detector
-  var changes = List<(Size, Change)>()
-  for second in 1..=800 {
-    steady.pavement.spaces[8].metal_ppm = match second {
-      1..=30 => truck_ppm * F64(second) / 30.0
-      31..=330 | 631..=690 => truck_ppm
-      331..=630 => trailer_ppm
-      else => 0.0
-    }
-
-    // It's given the same counts, and its card's clock always shows zero.
-    var twin = copy steady
-    twin.detector = Detector.resume(steady.layout, Settings {}, restarted.save(), 1s)
-    with Card = edit twin.pavement {
-      Card.uptime.answer_next(0s)
-      Card.uptime.answer_next(twin.detector.scan_time())
-      twin.events = twin.detector.scan()
-    }
-
-    restarted = twin.detector
-    steady.run(1s)
-    expect twin.events == steady.events and restarted.save() == steady.detector.save()
-    changes.append(steady.changes())
-  }
-
-  expect changes == [(8, :arrived), (8, :trailer_dropped), (8, :trailer_collected), (8, :departed)]
-}
+import ./helpers/rig { Rig, truck_ppm }
 
 test "a detector can be saved before its first scan, whether it's new or resumed" {
   rig = Rig.busy()

@@ -1,8 +1,19 @@
-// A restart is short enough for each loop to carry on by itself, and the lot isn't quiet after it.
+// A break is short enough for each loop to carry on by itself.
 import loopdetector/card { Card }
 import loopdetector/layout { Layout }
-import ./helpers/draws { Warming }
-import ./helpers/rig { Rig, truck_ppm }
+import ../helpers/draws { Warming }
+import ../helpers/rig { Rig, truck_ppm }
+
+test "what came and went in a short break is reported once, whatever the card's clock shows" {
+  var rig = Rig.busy()
+  rig.restart(30s, each(0s, rig.pavement.time + 24h))
+  rig.pavement.spaces[0].metal_ppm = 0.0
+  rig.pavement.spaces[8].metal_ppm = truck_ppm
+  rig.run(15s)
+  expect rig.changes() == [(8, :arrived), (0, :departed)]
+  rig.run(10m)
+  expect rig.changes() == [] and rig.detector.status(6) == :dropped_trailer
+}
 
 fn add_everywhere(edit rig: Rig, ppm: F64) {
   for edit here in rig.pavement.spaces { here.metal_ppm += ppm }

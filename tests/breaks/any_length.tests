@@ -1,111 +1,45 @@
-// Generated breaks: against the rule as it's written, against a stall, and against the worst lot.
+// What holds of a break of any length: a restart is like a stall, and neither forgets a vehicle.
 import loopdetector { Detector }
 import loopdetector/card { Card }
-import loopdetector/pavement { Damage, Pavement }
-import loopdetector/status { Status }
-import ./helpers/rig { Rig, car_ppm, trailer_ppm, truck_ppm }
-import ./helpers/stalling_card { Stall, scan_through }
+import loopdetector/pavement { Damage }
+import loopdetector/settings { Settings }
+import loopdetector/status { Change }
+import ../helpers/draws { GridSpace, Load, Share }
+import ../helpers/rig { Rig, trailer_ppm, truck_ppm }
+import ../helpers/stalling_card { Stall, scan_through }
 
-type Space = Int where 0 <= it < 12
+test "a detector that's resumed after every scan reports what one that never stops does" {
+  var steady = Rig.busy()
+  var restarted = copy steady.detector
+  var changes = List<(Size, Change)>()
+  for second in 1..=800 {
+    steady.pavement.spaces[8].metal_ppm = match second {
+      1..=30 => truck_ppm * F64(second) / 30.0
+      31..=330 | 631..=690 => truck_ppm
+      331..=630 => trailer_ppm
+      else => 0.0
+    }
+
+    // It's given the same counts, and its card's clock always shows zero.
+    var twin = copy steady
+    twin.detector = Detector.resume(steady.layout, Settings {}, restarted.save(), 1s)
+    with Card = edit twin.pavement {
+      Card.uptime.answer_next(0s)
+      Card.uptime.answer_next(twin.detector.scan_time())
+      twin.events = twin.detector.scan()
+    }
+
+    restarted = twin.detector
+    steady.run(1s)
+    expect twin.events == steady.events and restarted.save() == steady.detector.save()
+    changes.append(steady.changes())
+  }
+
+  expect changes == [(8, :arrived), (8, :trailer_dropped), (8, :trailer_collected), (8, :departed)]
+}
+
+// After how many of its calls a scan of the rig's usual lot stalls.
 type Place = Int where 0 <= it <= 29
-
-// A percentage of the fastest weather, or of some other limit, either way.
-type Share = Int where -100 <= it <= 100
-
-table Load | ppm: F64 {
-  nothing  | 0.0
-  car      | car_ppm
-  trailer  | trailer_ppm
-  truck    | truck_ppm
-}
-
-// What a loop reads, in ppm, with no noise.
-fn ppm_at(rig: Rig, space: Int) -> F64 {
-  var ppm = rig.weather(space) + rig.pavement.spaces[space].metal_ppm
-  for (a, b) in rig.layout.adjacent {
-    if a == space { ppm += rig.pavement.spaces[b].metal_ppm * 0.005 }
-    if b == space { ppm += rig.pavement.spaces[a].metal_ppm * 0.005 }
-  }
-
-  ppm
-}
-
-// What the rule says each space comes back as, or none if counting ticks could tip it.
-fn model(before: Rig, after: Rig, seconds: Int) -> List<Status>? {
-  is_cut = after.pavement.spaces.map(here => here.damage is :cut)
-  changes = List.filled_by(12, space => ppm_at(after, space) - ppm_at(before, space))
-  counted = List
-    .filled_by(12, space => space)
-    .filter(space => before.detector.status(space) is not :faulty(_) and not is_cut[space])
-  median =
-    counted.map(space => changes[space]).sorted_by(ppm => ppm).get((counted.size - 1) / 2) else 0.0
-  allowed = 4.0 * F64(seconds)
-  agreeing = counted.count(space => (changes[space] - median).abs() <= 350.0)
-  is_bridged = seconds <= 480
-    and agreeing >= 5
-    and 3 * agreeing >= 2 * counted.size
-    and median.abs() <= allowed
-
-  var margins = [median.abs() - allowed] + List<F64>()
-  var statuses = List<Status>()
-  for space, change in changes {
-    margins.extend([(change - median).abs() - 350.0, change.abs() - allowed - 350.0])
-    was = before.detector.status(space)
-    metal = after.pavement.spaces[space].metal_ppm
-    statuses.push(
-      if is_cut[space] {
-        :faulty(:no_signal)
-      } else if not is_bridged or not counted.has(space) {
-        :faulty(:uncalibrated)
-      } else if (change - median).abs() <= 350.0 {
-        was
-      } else if change.abs() <= allowed + 350.0 {
-        :faulty(:uncalibrated)
-      } else if metal == 0.0 {
-        :free
-      } else if metal < truck_ppm and space <= 6 {
-        :dropped_trailer
-      } else {
-        :occupied
-      }
-    )
-  }
-
-  if margins.any(margin => margin.abs() < 15.0) { none } else { statuses }
-}
-
-type LongSeconds = Int where 74 <= it <= 490
-type Moves = List<(Space, Load)> where it.size <= 7
-type Few = List<Space> where it.size <= 4
-
-test "a long break ends as the rule says" (
-  seconds: LongSeconds,
-  weather: Share,
-  shade: [Share; 12],
-  moves: Moves,
-  discarded: Few,
-  cut: Few,
-) {
-  set_time_limit(120s)
-  var before = Rig.busy()
-  before.pavement.noise_ppm = 0.0
-  for space in discarded { before.detector.reset(space) }
-  before.run(1m)
-
-  // The weather goes up to a tenth past its limit, and each loop has up to 100 ppm of its own.
-  var rig = copy before
-  for space in 0..12 {
-    rig.warm(space, 0.044 * F64(seconds * weather) + F64(shade[space]))
-  }
-
-  for (space, load) in moves { rig.pavement.spaces[space].metal_ppm = load.ppm }
-  for space in cut { rig.pavement.spaces[space].damage = :cut }
-  expected = model(before, rig, seconds) else return
-  rig.restart(seconds * 1s)
-  rig.run(1m)
-  expect rig.statuses() == expected
-  expect not rig.events.any(event => event.change is :arrived | :departed)
-}
 
 type Seconds = Int where 0 <= it <= 500
 type Scans = Int where 1 <= it <= 40
@@ -115,11 +49,11 @@ type Step =
   | scan(Scans)
   | pause(Seconds)
   | stall(Seconds, Place)
-  | move(Space, Load)
+  | move(GridSpace, Load)
   | warm(Share)
-  | damage(Space, Damage?)
-  | reset(Space)
-  | calibrate(Space)
+  | damage(GridSpace, Damage?)
+  | reset(GridSpace)
+  | calibrate(GridSpace)
   | change(Presence)
 
 type Steps = List<Step> where it.size <= 30

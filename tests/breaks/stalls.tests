@@ -1,7 +1,7 @@
 // A scan hangs partway, and the world goes on meanwhile.
 import loopdetector/status { Event }
-import ./helpers/rig { Rig, truck_ppm }
-import ./helpers/stalling_card { Stall, last_place, scan_through }
+import ../helpers/rig { Rig, truck_ppm }
+import ../helpers/stalling_card { Stall, last_place, scan_through }
 
 // A scan of a row of three makes twelve calls that can take time. A stall comes after this many of
 // them: the first group is measured in the fifth, and the second in the tenth.

@@ -2,8 +2,8 @@
 import loopdetector { Detector }
 import loopdetector/settings { Settings }
 import loopdetector/status { Change, Counts, Event, Status }
-import ./helpers/rig { Rig, trailer_ppm, truck_ppm }
-import ./helpers/stalling_card { Stall, last_place, scan_through }
+import ../helpers/rig { Rig, trailer_ppm, truck_ppm }
+import ../helpers/stalling_card { Stall, last_place, scan_through }
 
 const coming_back = Status.faulty(:coming_back)
 const uncalibrated = Status.faulty(:uncalibrated)
@@ -84,6 +84,15 @@ test "a break of exactly 8 minutes is bridged, and a longer one isn't" {
   pause(edit rig, 8m + 1us, kind)
   rig.run(1s)
   expect rig.statuses() == List.filled(12, uncalibrated)
+}
+
+test "a break that's unknown, negative or too long loses every calibration" {
+  var rig = Rig.busy()
+  rig.restart(each(none, -1s, -1us, 8m + 1s, 8m + 1us, Duration.from_seconds(Int.max_value())))
+  for time in [1s, 10m] {
+    rig.run(time)
+    expect rig.statuses() == List.filled(12, :faulty(:uncalibrated))
+  }
 }
 
 test "a trailer whose loop doesn't warm with the rest is never taken to have left" {
