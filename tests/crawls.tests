@@ -1,4 +1,4 @@
-// A truck crawls in and out, with or without other loops to tell the weather.
+// A vehicle crawls in and out, with or without other loops to tell the weather.
 import ./helpers/draws { Percent, Warming }
 import ./helpers/rig { Rig, trailer_ppm, truck_ppm }
 
@@ -115,6 +115,31 @@ test "the weather of a restart in the middle of a crawl counts too" {
   lot.drive(750.0)
   lot.hold(5m)
   expect not lot.rig.events.any(event => event.space == 8 and event.status is :free)
+}
+
+// Generated traffic found that each crawl passed partly for drift, until the space stayed occupied.
+test "cars that crawl out, one after another, leave nothing behind in a full lot" {
+  var rig = Rig.new(1, 3)
+  rig.drive(0, truck_ppm)
+  rig.drive(2, truck_ppm)
+  rig.run(1m)
+  _ = rig.changes()
+  for seconds in 50..90 {
+    rig.drive(1, 1_500.0, 1s)
+    rig.drive(1, 0.0, seconds * 1s)
+    expect rig.changes() == [(1, :arrived), (1, :departed)]
+  }
+}
+
+// Generated traffic found that what each crawl left behind built up, with no rest between them.
+test "cars that crawl in and straight out again leave nothing behind" {
+  var rig = Rig.new(2, 3, 2_188_404_881)
+  rig.warming.fill(each(0.0, 210.0, -210.0))
+  for _ in 0..20 {
+    rig.drive(4, 1_500.0, 77s)
+    rig.drive(4, 0.0, 77s)
+    expect rig.changes() == [(4, :arrived), (4, :departed)]
+  }
 }
 
 type Truck = Int where 3_200 <= it <= 8_000

@@ -1,4 +1,4 @@
-// Space 1's loop is cut for minutes, and has only its neighbors to tell it of the weather.
+// A loop is broken for minutes, and has only its neighbors to tell it of the weather.
 import loopdetector/status { Status }
 import ./helpers/draws { Warming }
 import ./helpers/rig { Rig, trailer_ppm, truck_ppm }
@@ -75,6 +75,35 @@ test "the last free space is still free after an outage in weather that differs 
   rig.run(7m)
   mend(edit rig)
   expect rig.detector.status(1) == :free
+}
+
+// Only borrowing can do this: the loop drifts by more than a trailer's signal while it's dead.
+test "a loop that's broken through a cloudburst comes back knowing what's on it" {
+  var rig = Rig.new(1, 3)
+  metal = each(0.0, trailer_ppm)
+  rig.drive(1, metal)
+  _ = rig.changes()
+
+  rig.pavement.spaces[1].damage = each(:cut, :shorted, :wet, :loose)
+  rig.warming.fill(each(-180.0, 180.0))
+  rig.run(8m)
+  expect rig.detector.status(1) is :faulty(_)
+  rig.pavement.spaces[1].damage = none
+  rig.run(10s)
+  expect rig.statuses() == [:free, if metal == 0.0 { :free } else { :occupied }, :free]
+}
+
+test "a loop that has been broken for too long needs an attendant" {
+  var rig = Rig.new(1, 2)
+  rig.pavement.spaces[0].damage = :cut
+  rig.run(11m)
+  rig.pavement.spaces[0].damage = none
+  rig.run(1m)
+  expect rig.statuses() == [:faulty(:uncalibrated), :free]
+
+  rig.detector.calibrate(0)
+  rig.run(3s)
+  expect rig.statuses() == [:free, :free]
 }
 
 // In ppm a minute. By default a loop may drift by 30 more than its neighbor.

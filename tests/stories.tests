@@ -59,35 +59,6 @@ test "sun or rain on the neighbors alone doesn't lose a sheltered trailer" {
   expect rig.statuses() == [:free, :free, :free]
 }
 
-// Only borrowing can do this: the loop drifts by more than a trailer's signal while it's dead.
-test "a loop that's broken through a cloudburst comes back knowing what's on it" {
-  var rig = Rig.new(1, 3)
-  metal = each(0.0, trailer_ppm)
-  rig.drive(1, metal)
-  _ = rig.changes()
-
-  rig.pavement.spaces[1].damage = each(:cut, :shorted, :wet, :loose)
-  rig.warming.fill(each(-180.0, 180.0))
-  rig.run(8m)
-  expect rig.detector.status(1) is :faulty(_)
-  rig.pavement.spaces[1].damage = none
-  rig.run(10s)
-  expect rig.statuses() == [:free, if metal == 0.0 { :free } else { :occupied }, :free]
-}
-
-test "a loop that has been broken for too long needs an attendant" {
-  var rig = Rig.new(1, 2)
-  rig.pavement.spaces[0].damage = :cut
-  rig.run(11m)
-  rig.pavement.spaces[0].damage = none
-  rig.run(1m)
-  expect rig.statuses() == [:faulty(:uncalibrated), :free]
-
-  rig.detector.calibrate(0)
-  rig.run(3s)
-  expect rig.statuses() == [:free, :free]
-}
-
 test "an empty space stays free between eight trucks" {
   var rig = Rig.new(3, 3)
   for metal in [truck_ppm, 0.0] {
@@ -97,31 +68,6 @@ test "an empty space stays free between eight trucks" {
   }
 
   expect rig.events.size == 16 and rig.events.all(event => event.space != 4)
-}
-
-// Generated traffic found that each crawl passed partly for drift, until the space stayed occupied.
-test "cars that crawl out, one after another, leave nothing behind in a full lot" {
-  var rig = Rig.new(1, 3)
-  rig.drive(0, truck_ppm)
-  rig.drive(2, truck_ppm)
-  rig.run(1m)
-  _ = rig.changes()
-  for seconds in 50..90 {
-    rig.drive(1, 1_500.0, 1s)
-    rig.drive(1, 0.0, seconds * 1s)
-    expect rig.changes() == [(1, :arrived), (1, :departed)]
-  }
-}
-
-// Generated traffic found that what each crawl left behind built up, with no rest between them.
-test "cars that crawl in and straight out again leave nothing behind" {
-  var rig = Rig.new(2, 3, 2_188_404_881)
-  rig.warming.fill(each(0.0, 210.0, -210.0))
-  for _ in 0..20 {
-    rig.drive(4, 1_500.0, 77s)
-    rig.drive(4, 0.0, 77s)
-    expect rig.changes() == [(4, :arrived), (4, :departed)]
-  }
 }
 
 test "a lot of a thousand spaces fills and empties at once, with some loops cut" {
