@@ -134,7 +134,7 @@ test "the smallest car isn't lost when a neighbor leaves just after it has come"
   expect tracker.contents == :empty
 }
 
-test "nor is it lost if the weather is cooling its loop as the neighbor leaves" {
+test "the smallest car isn't lost if the weather is cooling its loop as a neighbor leaves" {
   var tracker = parked(300)
   tracker.hold(300, 1_000)
   for second in 0..100 {

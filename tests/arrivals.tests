@@ -67,7 +67,7 @@ test "a car that comes at once is counted, kept and seen to leave, whatever stoo
   expect rig.changes() == [(1, :departed)]
 }
 
-test "what stood there before isn't taken off a truck's trailer" (
+test "something weak that has just left isn't taken off the next truck's trailer" (
   weak: Weak,
   stay: Stay,
   pause: Pause,
@@ -80,7 +80,7 @@ test "what stood there before isn't taken off a truck's trailer" (
   expect rig.changes() == [(1, :arrived), (1, :trailer_dropped)]
 }
 
-test "nor does it hide a car that comes in a break" {
+test "something weak that has just left doesn't hide a car that comes in a break" {
   var rig = lot_after(500, 900, 1, 10, 0)
   rig.restart(each(1s, 30s, 73s, 80s))
   rig.put(1, 900.0, 5m)

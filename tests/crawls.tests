@@ -58,7 +58,7 @@ test "a truck that crawled in with no loop to lend drift doesn't free its traile
   expect lot.rig.detector.status(8) == :faulty(:uncalibrated)
 }
 
-test "its trailer is reported if no weather could read the same" {
+test "a trailer that's dropped after a crawl is reported, if no weather could read the same" {
   var lot = Lot.new(each(Others.in_traffic, Others.uncalibrated))
   lot.cool(120)
   lot.drive(truck_ppm, 4m)
@@ -69,7 +69,7 @@ test "its trailer is reported if no weather could read the same" {
   expect lot.rig.changes() == [(8, :arrived), (8, :trailer_dropped)]
 }
 
-test "one that took a minute, or came into a quiet lot, is followed until it has gone" {
+test "a truck that crawled for a minute, or into a quiet lot, is followed until it has gone" {
   (others, crawl) = each((Others.in_traffic, 1m), (Others.quiet, 4m))
   var lot = drop_after_a_crawl(others, 120, crawl)
   expect lot.rig.changes() == [(8, :arrived), (8, :trailer_dropped)]
@@ -101,7 +101,7 @@ test "the slowest truck that README.md allows in steady weather keeps the weakes
   expect lot.rig.detector.status(8) is :dropped_trailer | :faulty(_)
 }
 
-test "the weather of a restart in the middle of a crawl counts too" {
+test "a restart's weather in the middle of a crawl doesn't free a trailer's space" {
   var lot = Lot.new(each(Others.all))
   lot.cool(240)
   lot.drive(2_000.0, 30s)

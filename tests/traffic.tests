@@ -95,7 +95,7 @@ test "a trailer leaves during a visit, and its space stays free when the visitor
   expect rig.changes() == [(2, :departed)]
 }
 
-test "after the visits, a truck drops its trailer, which then crawls out" {
+test "after many visits, a truck is seen to drop its trailer, which then crawls out" {
   set_time_limit(120s)
   var rig = lot_before_visits(truck_ppm)
   stand_through(edit rig, 24, Visit {}, :occupied)

@@ -48,7 +48,7 @@ test "light traffic after a restart loses nothing, and nor does a scan with no c
   expect_as_it_was(edit rig, start)
 }
 
-test "nor do scans that are a millisecond early or late" {
+test "scans that are a millisecond early or late after a restart lose nothing" {
   start = Rig.with_trucks()
   var rig = copy start
   rig.restart(72.5s)

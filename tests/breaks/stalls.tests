@@ -237,7 +237,7 @@ test "a weak trailer that has just been dropped stands through a stall, as it wo
 }
 
 // Generated stalls found that the gap only showed in the next scan, when the fall had been read.
-test "so does one whose stall is just about long enough for a gap" {
+test "a trailer that has just been dropped stands through a stall that's barely a gap" {
   events = drop_before_a_stall(750.0, 1s, each(23..=26), each(none, 0, 12))
   expect events.map(event => event.change) == [:trailer_dropped]
 }
@@ -279,8 +279,8 @@ test "a trailer that has just been dropped stands through a stall, and the traff
   expect rig.changes() == [(1, :departed)]
 }
 
-// Generated breaks found this too. The trailer is weighed in the very scan that stalled.
-test "so does one whose loop has been calm for a while, in a short stall inside a scan" {
+// Generated breaks found this. The trailer is weighed in the very scan that stalled.
+test "a new trailer whose loop has been calm for a while stands through a stall inside a scan" {
   var rig = lot_in_traffic(:truck, true)
   rig.add_metal([(1, 720.0 - truck_ppm)], 1s)
   rig.run(8s)
@@ -293,8 +293,9 @@ test "so does one whose loop has been calm for a while, in a short stall inside 
   expect rig.changes() == [(1, :trailer_dropped)]
 }
 
-// And this. The cooling that the neighbors had lent made the fall seem too large for traffic.
-test "so does one that's in three stalls in a row, of which only the last is a gap" {
+// Generated breaks found this. The cooling that the neighbors had lent made the fall seem too large
+// for traffic.
+test "a new trailer stands through three stalls in a row, of which only the last is a gap" {
   var rig = lot_in_traffic(:truck, true)
   rig.add_metal([(1, 750.0 - truck_ppm)], 1s)
   rig.run(each(0..4) * 1s)
@@ -306,7 +307,7 @@ test "so does one that's in three stalls in a row, of which only the last is a g
   expect rig.changes() == [(1, :trailer_dropped)]
 }
 
-test "so does one that has no loop to lend it drift, in a stall that's too short for a gap" {
+test "a new trailer with no loop to lend it drift stands through a stall that's under a gap" {
   var rig = Rig.new(1, 1)
   rig.drive(0, truck_ppm, 1s)
   rig.run(1m)

@@ -33,7 +33,7 @@ test "traffic that was within the old limit doesn't free a car by leaving, befor
   rig.expect_to_see_leave(1)
 }
 
-test "nor does it by leaving in a break, while the car's loop cools more than the rest" {
+test "old traffic that leaves in a break after a cut doesn't free a car whose loop cools" {
   var rig = car_in_traffic()
   rig.set_presence(500)
   seconds = each(20, 50, 70, 300)
@@ -44,7 +44,7 @@ test "nor does it by leaving in a break, while the car's loop cools more than th
   expect not rig.events.any(event => event.space == 1 and event.status is :free)
 }
 
-test "a faulty loop under an old vehicle has to be steady by the new value" {
+test "after a cut, a faulty loop under an old vehicle has to be steady by the new value" {
   var rig = Rig.row_with(truck_ppm, 900)
   rig.set_presence(400)
   rig.pavement.spaces[1].damage = :cut
@@ -59,7 +59,7 @@ test "a faulty loop under an old vehicle has to be steady by the new value" {
   expect rig.changes() == [(1, :restored)]
 }
 
-test "the next vehicle goes by the lower value, however soon it comes" {
+test "after a cut, the next vehicle goes by the lower value, however soon it comes" {
   var rig = Rig.row_with(2_000.0, 900)
   rig.set_presence(400)
   rig.pavement.spaces[1].metal_ppm = 0.0

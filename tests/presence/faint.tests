@@ -26,7 +26,7 @@ test "a vehicle that's too weak for a raised value is kept, and is then seen to 
   expect rig.changes() == [(1, :arrived)]
 }
 
-test "so is one that's only driving across as the value is raised" {
+test "a faint vehicle that's only driving across as the value is raised is seen to leave" {
   var rig = Rig.row(400)
   rig.add_metal([(1, 500.0)], 1s)
   rig.set_presence(900)
@@ -35,7 +35,7 @@ test "so is one that's only driving across as the value is raised" {
   expect rig.changes() == [(1, :arrived), (1, :departed)]
 }
 
-test "such a vehicle stands through traffic at the new limit, however it comes" {
+test "a faint vehicle stands through traffic at the new limit, however it comes" {
   var rig = Rig.row_with(500.0, 400)
   if each(false, true) { fill_the_rest(edit rig) }
   rig.set_presence(900)
@@ -50,7 +50,7 @@ test "such a vehicle stands through traffic at the new limit, however it comes" 
   expect rig.changes() == []
 }
 
-test "or if that traffic comes in a break" {
+test "a faint vehicle stands through traffic at the new limit that comes in a break" {
   var rig = Rig.row_with(500.0, 400)
   rig.set_presence(900)
   rig.pavement.spaces[1].metal_ppm += 450.0
@@ -61,7 +61,7 @@ test "or if that traffic comes in a break" {
   expect rig.detector.status(1) == :occupied
 }
 
-test "once it has had such traffic, its space stays occupied until the next vehicle has gone" {
+test "after heavy traffic, a faint vehicle's space stays occupied until the next one has gone" {
   var rig = Rig.row_with(500.0, 400)
   rig.set_presence(900)
   for ppm in [950.0, 500.0, 0.0, truck_ppm] {
@@ -73,7 +73,7 @@ test "once it has had such traffic, its space stays occupied until the next vehi
   rig.expect_to_see_leave(1)
 }
 
-test "if it leaves in a long break, its space isn't left occupied" {
+test "a faint vehicle that leaves in a long break doesn't leave its space occupied" {
   var rig = Rig.row_with(500.0, 400)
   rig.set_presence(900)
   rig.pavement.spaces[1].metal_ppm = 0.0

@@ -17,7 +17,7 @@ test "a higher value ignores a weaker signal, and still sees a car come and a tr
   expect rig.changes() == [(0, :departed)]
 }
 
-test "a stronger vehicle goes by a raised value at once" {
+test "a vehicle that's strong enough for a raised value goes by it at once" {
   (ppm, remainder) = each((620.0, 0.0), (truck_ppm, 500.0))
   var rig = Rig.row_with(ppm, 400)
   rig.set_presence(900)
@@ -65,7 +65,7 @@ test "a raise as a tractor pulls clear doesn't free its trailer's space" {
   expect rig.changes() == [(8, :trailer_collected), (8, :departed)]
 }
 
-test "nor does one just after the drop, if traffic follows" {
+test "a raise just after a drop doesn't free the trailer's space, even if traffic follows" {
   var rig = lot_with_truck()
   rig.put(8, 800.0, 12s)
   rig.set_presence(1_500)
@@ -77,7 +77,7 @@ test "nor does one just after the drop, if traffic follows" {
 
 // The generated test found that the wider band ended such a crawl's move, and the old value with
 // it.
-test "nor does one in a drop that takes 8 minutes" {
+test "a raise in a drop that takes 8 minutes doesn't free the trailer's space" {
   var rig = lot_with_truck()
   raised_at = each(15, 160)
   for second in 1..=480 {
@@ -89,7 +89,7 @@ test "nor does one in a drop that takes 8 minutes" {
   expect rig.changes() == [(8, :trailer_dropped)]
 }
 
-test "once the drop is over, the next move goes by the new value" {
+test "once a drop with a raise in it is over, the next move goes by the new value" {
   var rig = lot_with_truck()
   rig.put(8, 1_500.0, 10s)
   rig.set_presence(1_200)

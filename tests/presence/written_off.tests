@@ -34,7 +34,7 @@ test "a vehicle that was ignored is counted after a cut, even if it has been wri
   expect rig.changes() == [(1, :arrived)]
 }
 
-test "one that has gone by then leaves no trace, and the next is seen" {
+test "an ignored vehicle that has gone before a cut leaves no trace, and the next is seen" {
   var rig = Rig.row()
   rig.add_metal([(1, 500.0)], 1s)
   rig.run(each(1m, 1h))
@@ -47,7 +47,7 @@ test "one that has gone by then leaves no trace, and the next is seen" {
   expect rig.changes() == [(1, :arrived)]
 }
 
-test "one that was small enough for traffic isn't remembered, and leaves its space faulty" {
+test "a cut doesn't find what was small enough for traffic, whose going then leaves a fault" {
   var rig = Rig.row(900)
   rig.add_metal([(1, 500.0)], 1s)
   rig.run(1h)
@@ -58,7 +58,7 @@ test "one that was small enough for traffic isn't remembered, and leaves its spa
   expect rig.detector.status(1) == :faulty(:below_empty)
 }
 
-test "one that leaves just after a cut to under a third of its signal has its loop taken for sunk" {
+test "a vehicle that leaves just after a cut to under a third of its signal passes for sinking" {
   var rig = Rig.row(1_500)
   rig.add_metal([(1, 1_400.0)], 1s)
   rig.run(1h)
@@ -92,7 +92,7 @@ test "a cut finds a trailer that the old value missed, and sees it taken away" {
   expect rig.changes() == []
 }
 
-test "a cut doesn't find one that has been taken away" {
+test "a cut doesn't find a missed trailer that has been taken away" {
   (before, trailer, after) = each((900, 550.0, 450), (1_500, 900.0, 600))
   var rig = lot_with_remainder(before, trailer)
   rig.put(8, truck_ppm, 1m)
@@ -103,7 +103,7 @@ test "a cut doesn't find one that has been taken away" {
   expect rig.changes() == []
 }
 
-test "a cut straight after the departure finds it once it has been steady for 9 s" {
+test "a cut straight after a departure finds what was left, once it has been steady for 9 s" {
   var rig = Rig.empty(900)
   rig.put(8, truck_ppm, 10m)
   pause = each(4..=9) * 1s
