@@ -1,8 +1,8 @@
 // `presence` is raised, before a vehicle comes, under one or in the middle of its move.
-import loopdetector/status { Change }
-import ../helpers/draws { Percent }
+import loopdetector/status { Change, Status }
+import ../helpers/draws { Percent, Warming }
 import ../helpers/rig { Rig, truck_ppm }
-import ../helpers/stalling_card { Stall }
+import ../helpers/stalling_card { Stall, scan_through }
 
 test "a higher value ignores a weaker signal, and still sees a car come and a truck go" {
   var rig = Rig.with_trucks()
@@ -191,4 +191,82 @@ test "no raise turns a drop into a departure, wherever in it the raise falls" (
   rig.put(1, truck_ppm, 1m)
   rig.put(1, 0.0, 15s)
   expect rig.changes() == [(1, :trailer_collected), (1, :departed)]
+}
+
+type Truck = Int where 3_200 <= it <= 8_000
+type Place = Int where 0 <= it <= 16
+
+// A break of this length is long, and can be bridged, under every raised value.
+type LongSeconds = Int where 190 <= it <= 540
+
+// A truck stops in 4 s, and its move is over in 30.
+type Stood = Int where 4 <= it <= 45
+
+// Traffic changes to a share of the raised value's limit, over some seconds or during a long break.
+// The break is a restart, unless it has a place inside a scan.
+type Disturbance = passing(Percent, Pause) | pause(Percent, LongSeconds, Place?)
+type Disturbances = List<Disturbance> where it.size <= 8
+
+// Returns how far the traffic changed in each break.
+fn disturb(edit rig: Rig, truck: Truck, disturbances: [Disturbance]) -> List<F64> {
+  var changes = List<F64>()
+  for disturbance in disturbances {
+    (:passing(share, _) | :pause(share, _, _)) = disturbance
+    metal = F64(truck + rig.settings.presence * share / 200)
+    additions: List<(Size, F64)> = [(1, metal - rig.pavement.spaces[1].metal_ppm)]
+    match disturbance {
+      :passing(_, seconds) => rig.add_metal(additions, (1 + seconds) * 1s)
+      :pause(_, seconds, place) => {
+        changes.push(additions[0].1.abs())
+        warming_ppm = rig.warming[1] * F64(seconds) / 60.0
+        stall = Stall { time: seconds * 1s, warming_ppm, additions }
+        if place is some(calls) {
+          scan_through(edit rig, stall, calls)
+        } else {
+          stall.happen(edit rig.pavement)
+          rig.restart(stall.time + 1s)
+        }
+
+        rig.run(15s)
+      }
+    }
+  }
+
+  changes
+}
+
+// Most of the laws leave this truck out, since it's watched until its move is over. Traffic that
+// leaves just before the raise has that happen to a truck that's standing, too.
+test "a truck that has stopped is kept through any raise, traffic and long breaks" (
+  truck: Truck,
+  stood: Stood,
+  had_traffic: Bool,
+  raised: Raised,
+  warming: Warming,
+  disturbances: Disturbances,
+) {
+  set_time_limit(120s)
+  var rig = Rig.row()
+
+  // A lot whose weather is at the limit, with noise on top, isn't bridged.
+  rig.warming.fill(F64(warming) * 0.9)
+  rig.run(1m)
+  rig.park(1, F64(truck) + if had_traffic { 200.0 } else { 0.0 }, stood * 1s)
+  if had_traffic { rig.put(1, F64(truck), 1s) }
+  rig.set_presence(raised)
+  changes = disturb(edit rig, truck, disturbances)
+  rig.run(2m)
+
+  said = rig.events.filter(event => event.space == 1).map(event => event.status)
+
+  // The first break ends the watch. But traffic that's past the old limit in it leaves the two
+  // values in dispute, which loses the calibration, as NOTES.md says.
+  if changes.first() is some(change) and change > 300.0 and said.last() == :faulty(:uncalibrated) {
+    expect said.size <= 2 and said.all(status => status is :faulty(_))
+    return
+  }
+
+  expect said == changes.flat_map(_ => [Status.faulty(:coming_back), :occupied])
+  rig.events.clear()
+  rig.expect_to_see_leave(1)
 }
