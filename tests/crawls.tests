@@ -92,7 +92,7 @@ test "a truck that takes a minute to come and a minute to go needs no loop to le
   expect lot.rig.changes() == [(8, :arrived), (8, :departed)]
 }
 
-test "the slowest truck that README.md allows in steady weather keeps the weakest trailer" {
+test "the slowest truck that LIMITS.md allows in steady weather keeps the weakest trailer" {
   var lot = Lot.new(each(Others.all))
   lot.drive(truck_ppm, 12m)
   lot.hold(5m)
@@ -148,7 +148,7 @@ type Trailer = Int where 700 <= it <= 1_800
 // How slow one move is, the weather during it, and whether the vehicle then stands for long.
 data Move { slowness: Percent, warming: Warming, rests: Bool }
 
-// The slowest move is README.md's 720 ppm a minute.
+// The slowest move is LIMITS.md's 720 ppm a minute.
 fn Lot.move(edit self, ppm: Int, move: Move) {
   longest = (F64(ppm) - @rig.pavement.spaces[8].metal_ppm).abs().to_int_clamped(0, 8_000) / 12
   @cool(-move.warming)

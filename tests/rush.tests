@@ -41,7 +41,7 @@ fn Site.settings(self) -> Settings {
   }
 }
 
-// Up to README.md's limit for a loop in traffic, less what counting whole ticks adds to it.
+// Up to LIMITS.md's limit for a loop in traffic, less what counting whole ticks adds to it.
 fn Site.noise_ppm(self) -> F64 { between(0.0, F64(@settings().presence) / 24.0 - 2.5, @noise) }
 
 fn Site.heaviest_ppm(self) -> F64 {

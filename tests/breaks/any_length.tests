@@ -116,7 +116,7 @@ data Break { seconds: Seconds, place: Place?, weather: Share, others: Share, sca
 
 type Breaks = List<Break> where it.size <= 4
 
-// From README.md's 700 ppm, under which traffic alone can free it, with room for noise.
+// From LIMITS.md's 700 ppm, under which traffic alone can free it, with room for noise.
 type Trailer = Int where 750 <= it <= 1_200
 
 fn stand_through(trailer: Int, stood: Int, breaks: [Break], has_lenders: Bool) {

@@ -129,7 +129,7 @@ test "no short restart loses a space, whatever light traffic and one missed scan
     rig.pavement.pass(jitter * 1ms)
   }
 
-  // Traffic can take an empty space if the lot warms fast through a stall, as README.md says.
+  // Traffic can take an empty space if the lot warms fast through a stall, as LIMITS.md says.
   if warming <= 120 { return expect_as_it_was(edit rig, start) }
   rig.run(2m)
   expect rig.statuses()[..7] == start.statuses()[..7] and rig.detector.counts().faulty == 0

@@ -146,7 +146,7 @@ test "nothing comes or goes because of stalls, wherever they fall" (load: Load, 
   set_time_limit(120s)
   start = lot_in_traffic(load, true)
   for weather in weathers {
-    // Traffic that comes as the lot warms can take an empty space, as README.md says.
+    // Traffic that comes as the lot warms can take an empty space, as LIMITS.md says.
     if load is :nothing and weather > 0.0 { continue }
     var rig = copy start
     for done, (seconds, place, pause) in stalls {
@@ -242,7 +242,7 @@ test "a trailer that has just been dropped stands through a stall that's barely 
   expect events.map(event => event.change) == [:trailer_dropped]
 }
 
-// From README.md's 700 ppm, under which traffic alone can do it, with room for noise.
+// From LIMITS.md's 700 ppm, under which traffic alone can do it, with room for noise.
 type Trailer = Int where 750 <= it <= 1_200
 
 test "a stall never frees a trailer, however soon after it was dropped" (
