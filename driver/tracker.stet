@@ -20,7 +20,8 @@ const still_before_arrival = 8s
 // what was a `truck` can become a `trailer`.
 pub type Contents = empty | vehicle | truck | trailer
 
-// What has happened since the loop last stopped. `weigh` takes it into account, and clears it.
+// What has happened since the loop last stopped. `weigh` takes it into account, and clears it. A
+// long break also clears the last two.
 pub data Pending {
   // Whether the band has been falling. It may have risen again since.
   was_falling: Bool = false,
